@@ -24,9 +24,21 @@ pub data Timing { washed: Int, leaves: Int, dryer: Size, ready: Int }
 pub fn Timing.stall(self) -> Int { @leaves - @washed }
 
 pub fn forecast(jobs: [Job]) -> List<Timing> {
+  claim result.size == jobs.size and follows_the_rules(jobs, result)
+
   var timings = List<Timing>()
   var free_from = [Int.min_value(); most_dryers]
-  for job in jobs {
+  for done, job in jobs {
+    invariant timings.size == done and follows_the_rules(jobs, timings)
+    invariant every earlier in timings {
+      earlier.dryer < most_dryers and earlier.ready <= free_from[earlier.dryer]
+    }
+
+    invariant every d in 0..most_dryers {
+      free_from[d] == Int.min_value()
+        or any k in 0..done { timings[k].dryer == d and timings[k].ready == free_from[d] }
+    }
+
     washed = washed_at(jobs, timings)
     dryer = first_free(free_from[..job.washer.dryers], washed)
     leaves = max(washed, free_from[dryer])
@@ -37,8 +49,60 @@ pub fn forecast(jobs: [Job]) -> List<Timing> {
   timings
 }
 
+spec fn follows_the_rules(jobs: [Job], timings: [Timing]) -> Bool {
+  timings.size <= jobs.size
+    and leave_in_order(jobs, timings)
+    and dry_alone(jobs, timings)
+    and take_the_first_free_dryer(jobs, timings)
+}
+
+// A load is washed a whole beat after the one in front has left, however long that one waited.
+spec fn leave_in_order(jobs: [Job], timings: [Timing]) -> Bool {
+  require timings.size <= jobs.size
+
+  every i in 0..timings.size {
+    timings[i].washed <= timings[i].leaves
+      and (i == 0 or timings[i].washed >= timings[i - 1].leaves + jobs[i].washer.pace)
+  }
+}
+
+// Each load has a working dryer to itself, for all of its drying time.
+spec fn dry_alone(jobs: [Job], timings: [Timing]) -> Bool {
+  require timings.size <= jobs.size
+
+  every i in 0..timings.size {
+    timings[i].dryer < jobs[i].washer.dryers
+      and timings[i].ready == timings[i].leaves + jobs[i].drying
+      and every k in 0..i {
+        timings[k].dryer != timings[i].dryer or timings[k].ready <= timings[i].leaves
+      }
+  }
+}
+
+// A load only waits while every dryer is busy, and only passes over a dryer that's still busy.
+spec fn take_the_first_free_dryer(jobs: [Job], timings: [Timing]) -> Bool {
+  require timings.size <= jobs.size
+
+  every i in 0..timings.size {
+    every d in 0..jobs[i].washer.dryers {
+      (timings[i].leaves == timings[i].washed or is_busy_until(timings, i, d, timings[i].leaves))
+        and (d >= timings[i].dryer or is_busy_until(timings, i, d, timings[i].leaves + 1))
+    }
+  }
+}
+
+// Whether one of the first `count` loads keeps this dryer until `time`.
+spec fn is_busy_until(timings: [Timing], count: Int, dryer: Int, time: Int) -> Bool {
+  require 0 <= count <= timings.size
+
+  any k in 0..count { timings[k].dryer == dryer and timings[k].ready >= time }
+}
+
 // When the load that follows those `ahead` reaches the end of the tunnel.
 fn washed_at(jobs: [Job], ahead: [Timing]) -> Int {
+  proved require ahead.size < jobs.size
+  claim if ahead.last() is some(last) { result >= last.leaves + jobs[ahead.size].washer.pace }
+
   job = jobs[ahead.size]
   previous = ahead.last() else return job.enters + job.washer.wash_time()
   in_step = previous.leaves + job.washer.pace
@@ -54,8 +118,17 @@ fn washed_at(jobs: [Job], ahead: [Timing]) -> Int {
 
 // The dryer that can take a load soonest. Of several that can, it's the lowest.
 fn first_free(free_from: [Int], washed: Int) -> Size {
+  require free_from.size > 0
+  claim result < free_from.size
+  claim every d in 0..free_from.size { max(free_from[result], washed) <= max(free_from[d], washed) }
+  claim every d in 0..result { max(free_from[result], washed) < free_from[d] }
+
   var best: Size = 0
   for dryer, time in free_from {
+    invariant best < free_from.size and best <= dryer
+    invariant every d in 0..dryer { max(free_from[best], washed) <= max(free_from[d], washed) }
+    invariant every d in 0..best { max(free_from[best], washed) < free_from[d] }
+
     if max(time, washed) < max(free_from[best], washed) { best = dryer }
   }
 
