@@ -59,6 +59,10 @@ export mutation remove(_: Staff, edit db: State, seen: Seen<ListedHospital>) {
   id = seen.value.id
   hospital = db.hospitals.get(id) else return
   seen.check_unchanged(listed(db, id, hospital))
+  if db.loads.count_by(it => it.hospital, id) > 0 {
+    fail calls.invalid("{hospital.name} has loads on record, so it can't be removed.")
+  }
+
   db.hospitals.remove(id)
 }
 

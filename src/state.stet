@@ -1,8 +1,12 @@
 // What the server saves, and the rules that it follows. Rows are held in memory, and each change is
 // synced to a log on disk before the reply is sent.
+import time { Date, TimeOfDay }
 import server/members
+import server/private_rows { Private }
 import server/saved_state
 import server/store
+import ../share/linen { Linen }
+import ./forecast { DryingTime, Washer }
 import ./roles
 import ./roles { Role }
 
@@ -15,13 +19,42 @@ pub type HospitalName = Text
 
 pub data Hospital { name: HospitalName, distributor_id: Text }
 
+// Dates and times are as the laundry's own clock shows them.
+pub data Load { linen: Linen, drying: DryingTime, truck_day: Date, truck_time: TimeOfDay }
+
+pub data LoadIndexes { hospital: store.Index<Text> }
+
+pub LoadIndexes is store.Indexes<(Date, Text), Private<Load>> {
+  fn add_keys(edit self, _key: (Date, Text), load: Private<Load>) { @hospital.add(load.owner) }
+}
+
+// A load keeps the washer's settings from when it went in, so that changing them at noon doesn't
+// rewrite the morning.
+pub data Start { load_id: Text, minute: Int, washer: Washer }
+
+// One day's loads. With two lists, there's no way to put a waiting load ahead of a started one.
+pub data Order { started: List<Start> = [], waiting: List<Text> = [] }
+
+pub fn Order.ids(self) -> List<Text> { @started.map(start => start.load_id) + @waiting }
+
+pub fn Order.has_started(self, id: Str) -> Bool { @started.any(start => start.load_id == id) }
+
+pub data Setup { opens: TimeOfDay, washer: Washer }
+
 pub type State {
   // By user id. Show these to others, and not email addresses.
   pub names: store.Table<Text, UserName> = store.Table(),
   pub hospitals: store.Table<Text, Hospital> = store.Table(),  // by id
+  // By the day of washing and the id. Each row's owner is its hospital.
+  pub loads: store.Table<(Date, Text), Private<Load>, store.InMemory, LoadIndexes> = store.Table(),
+  pub orders: store.Table<Date, Order> = store.Table(),
+  pub setups: store.Table<Date, Setup> = store.Table(),  // Each holds from its day until the next.
+  pub zone: Text = "UTC",
 }
 
 pub State is store.Tables
+
+pub fn State.order_on(self, day: Date) -> Order { @orders.get(day) else Order {} }
 
 pub const database = saved_state.Database<State>.new()
 
@@ -42,7 +75,7 @@ pub State is saved_state.Stored {
   // This runs after every change, whichever mutation, job or sign-up made it. If a rule is broken,
   // nothing is saved.
   fn rules(before: State, after: State, edit tx: saved_state.Tx) {
-    State { names, hospitals } = after
+    State { names, hospitals, loads, orders, setups, zone } = after
     is_lead = roles.is_lead(tx.role)
 
     only_own_name = names.all_changes(before.names, (member_id, _, _) => member_id == tx.user_id)
@@ -52,5 +85,78 @@ pub State is saved_state.Stored {
     kept_hospitals =
       tx.keeps_rule("only a shift lead changes a hospital", is_lead or same_hospitals)
     proved require kept_hospitals
+
+    same_setup = setups.all_changes(before.setups, (_, _, _) => false) and zone == before.zone
+    kept_setup = tx.keeps_rule("only a shift lead sets up the washer", is_lead or same_setup)
+    proved require kept_setup
+
+    only_own_loads = loads.all_changes(before.loads, (_, old_load, new_load) => {
+      (is_lead and new_load is none) or (after.is_own(old_load, tx) and after.is_own(new_load, tx))
+    })
+
+    kept_own_loads = tx.keeps_rule("only its distributor adds or edits a load", only_own_loads)
+    proved require kept_own_loads
+
+    starts_stay = orders.all_changes(before.orders, (day, _, _) => {
+      begins_with(after.order_on(day).started, before.order_on(day).started)
+    })
+
+    kept_starts = tx.keeps_rule("a started load keeps its place", starts_stay)
+    proved require kept_starts
+
+    started_loads_stay = loads.all_changes(before.loads, ((day, id), old_load, _) => {
+      old_load is none or not before.order_on(day).has_started(id)
+    })
+
+    kept_started_loads = tx.keeps_rule("a started load isn't edited or removed", started_loads_stay)
+    proved require kept_started_loads
+
+    nobody_jumps = orders.all_changes(before.orders, (day, _, _) => {
+      only_joins_or_leaves(before.order_on(day), after.order_on(day))
+    })
+
+    kept_turns = tx.keeps_rule("only a shift lead orders or starts loads", is_lead or nobody_jumps)
+    proved require kept_turns
   }
+
+  // These are also tested on the saved rows when a new release starts.
+  fn invariants(before: State, after: State, edit checks: saved_state.Checks) {
+    State { hospitals, loads, orders, .. } = after
+
+    all_placed = orders.all_changes(before.orders, (day, _, _) => after.places_each_load_once(day))
+      and loads.all_changes(before.loads, ((day, _), _, _) => after.places_each_load_once(day))
+    checks.guard_rule("every load has exactly one place in the order", all_placed)
+
+    hospital_exists = loads.all_new_values(
+      before.loads,
+      load => load.owner,
+      id => hospitals.has(id),
+    )
+      and hospitals.all_changes(before.hospitals, (id, _, _) => {
+        hospitals.has(id) or loads.count_by(it => it.hospital, id) == 0
+      })
+
+    kept_hospital = checks.keeps_rule("a load's hospital exists", hospital_exists)
+    proved require kept_hospital
+  }
+}
+
+// A load is none before it's added and after it's removed, and is then nobody else's.
+fn State.is_own(self, load: Private<Load>?, tx: saved_state.Tx) -> Bool {
+  hospital_id = load?.owner else return true
+  @hospitals.get(hospital_id)?.distributor_id == tx.user_id
+}
+
+fn begins_with<T: Equal>(items: [T], front: [T]) -> Bool {
+  front.size <= items.size and items[..front.size] == front
+}
+
+// The loads that stay are in the same order, and ahead of any that are new.
+fn only_joins_or_leaves(before: Order, after: Order) -> Bool {
+  staying = before.waiting.filter(id => after.waiting.has(id))
+  after.started == before.started and begins_with(after.waiting, staying)
+}
+
+fn State.places_each_load_once(self, day: Date) -> Bool {
+  @order_on(day).ids().sorted() == @loads.all().under(day).keys().map(key => key.1)
 }

@@ -1,11 +1,27 @@
 // These tests break each rule on purpose. The mutations never do, so nothing else would notice if
 // one were weakened or removed.
 
-// Ann looks after Mercy, and Bo after Royal.
+const monday = Date { year: 2027, month: 3, day: 1 }
+const noon = TimeOfDay { hour: 12, minute: 0, second: 0, ms: 0 }
+const usual_washer = Washer { pace: 5, dryers: 2, compartments: 2 }
+
+fn load_for(hospital_id: Str, drying: DryingTime = 10) -> Private<Load> {
+  Private(hospital_id, Load { linen: :towels, drying, truck_day: monday, truck_time: noon })
+}
+
+fn put_order(edit db: State, started: [Str], waiting: List<Text>) {
+  starts = started.map(id => Start { load_id: id, minute: 540, washer: usual_washer })
+  db.orders.put(monday, Order { started: starts, waiting })
+}
+
+// Ann looks after Mercy, and Bo after Royal. Each has a started load, and one that's waiting.
 fn sample_state() -> State {
   var sample = State {}
   sample.hospitals.insert("mercy", Hospital { name: "Mercy", distributor_id: "ann" })
   sample.hospitals.insert("royal", Hospital { name: "Royal", distributor_id: "bo" })
+  for id in ["a1", "a2"] { sample.loads.insert((monday, id), load_for("mercy")) }
+  for id in ["b1", "b2"] { sample.loads.insert((monday, id), load_for("royal")) }
+  put_order(edit sample, ["a1", "b1"], ["a2", "b2"])
   sample
 }
 
@@ -30,4 +46,72 @@ test "only a shift lead changes a hospital" {
   expect broken_rule("lee", db => db.hospitals.put(id, taken)) is none
   expect broken_rule("bo", db => db.hospitals.put(id, taken))
     == "only a shift lead changes a hospital"
+}
+
+test "only a shift lead sets up the washer" {
+  setup = Setup { opens: noon, washer: usual_washer }
+  rule = "only a shift lead sets up the washer"
+  expect broken_rule("lee", db => db.setups.put(monday, setup)) is none
+  expect broken_rule("ann", db => db.setups.put(monday, setup)) == rule
+  expect broken_rule("ann", db => { db.zone = "Asia/Tokyo" }) == rule
+}
+
+test "only its distributor adds or edits a load" {
+  rule = "only its distributor adds or edits a load"
+  expect broken_rule("ann", db => db.loads.put((monday, "a2"), load_for("mercy", 20))) is none
+  expect broken_rule(each("bo", "lee"), db => db.loads.put((monday, "a2"), load_for("mercy", 20)))
+    == rule
+  expect broken_rule(each("ann", "bo"), db => db.loads.put((monday, "a2"), load_for("royal")))
+    == rule
+  expect broken_rule("bo", db => {
+    db.loads.put((monday, "a3"), load_for("mercy"))
+    put_order(edit db, ["a1", "b1"], ["a2", "b2", "a3"])
+  }) == rule
+}
+
+test "a waiting load is removed only by its distributor or a shift lead" {
+  user_id = each("ann", "lee", "bo")
+  broken = broken_rule(user_id, db => {
+    db.loads.remove((monday, "a2"))
+    put_order(edit db, ["a1", "b1"], ["b2"])
+  })
+
+  expect (broken is none) == (user_id != "bo")
+}
+
+test "a started load keeps its place" {
+  rule = "a started load keeps its place"
+  expect broken_rule("lee", db => put_order(edit db, ["a1", "b1", "a2"], ["b2"])) is none
+  expect broken_rule("lee", db => put_order(edit db, ["b1", "a1"], ["a2", "b2"])) == rule
+  expect broken_rule("lee", db => put_order(edit db, ["a1"], ["b1", "a2", "b2"])) == rule
+  expect broken_rule("lee", db => put_order(edit db, ["a1", "a2", "b1"], ["b2"])) == rule
+  expect broken_rule("lee", db => db.orders.remove(monday)) == rule
+}
+
+test "a started load isn't edited or removed" {
+  rule = "a started load isn't edited or removed"
+  expect broken_rule("ann", db => db.loads.put((monday, "a1"), load_for("mercy", 20))) == rule
+  expect broken_rule(each("ann", "lee"), db => db.loads.remove((monday, "a1"))) == rule
+}
+
+test "only a shift lead orders or starts loads" {
+  rule = "only a shift lead orders or starts loads"
+  expect broken_rule("lee", db => put_order(edit db, ["a1", "b1"], ["b2", "a2"])) is none
+  expect broken_rule("bo", db => put_order(edit db, ["a1", "b1"], ["b2", "a2"])) == rule
+  expect broken_rule("ann", db => put_order(edit db, ["a1", "b1", "a2"], ["b2"])) == rule
+  expect broken_rule("bo", db => {
+    db.loads.put((monday, "b3"), load_for("royal"))
+    put_order(edit db, ["a1", "b1"], ["a2", "b3", "b2"])
+  }) == rule
+}
+
+test "every load has exactly one place in the order" {
+  rule = "every load has exactly one place in the order"
+  expect broken_rule("bo", db => put_order(edit db, ["a1", "b1"], ["b2"])) == rule
+  expect broken_rule("lee", db => put_order(edit db, ["a1", "b1"], ["a2", "b2", "a1"])) == rule
+  expect broken_rule("bo", db => db.loads.put((monday, "b3"), load_for("royal"))) == rule
+}
+
+test "a load's hospital exists" {
+  expect broken_rule("lee", db => db.hospitals.remove("mercy")) == "a load's hospital exists"
 }
