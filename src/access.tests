@@ -1,24 +1,39 @@
+import calls { Edit, Seen }
 import server/access_test { Customer }
 import server/scenarios { anonymous }
 import server/two_worlds
 import ./account { joined, signed_in }
+import ./laundry { distributor, open_laundry }
+import ./loads
+import ./loads { LoadDetails }
 import ./main { play }
 import ./people { invited }
 
-// This fails if a user can see or change what's another's, or use what's only for staff. It finds
-// each export by itself, so keep it when you replace the example. If the app is meant to share
-// something, list that here.
+// This fails if a distributor can change what's another's, or use what's only for shift leads. It
+// finds each export by itself. The board is meant to be shared among them.
 test "each route keeps users apart" with scenarios {
   set_time_limit(5m)
   access_test.run(play, set_up_users, [
     :shared("/_calls/account/join"),
     :shared("/_calls/reset/*"),
+    :shared_reply("/_calls/board/* /_calls/hospitals/list"),
   ])
 }
 
-// The test above lets a `:shared` route send anything. This one plays a scene twice, changing only
-// a secret, and fails if any route then sends an outsider something different. Copy it for each
-// thing that your app hides, such as a private title or a bid.
+// The next tests play a scene twice, changing only a secret, and fail if any route then sends an
+// outsider something different.
+test "someone who has no hospital can't tell what's been booked" with scenarios {
+  set_time_limit(5m)
+  two_worlds.run(play, worlds => {
+    (ann, newcomer) = (open_laundry().ann, joined("mal"))
+    _ = worlds.secretly(
+      owner: ann.client,
+      outsiders: [newcomer, anonymous()],
+      () => ann.client.post_call(Server.loads.add(ann.details(:towels, 36, "12:00"), 1)),
+    )
+  })
+}
+
 test "only shift leads can tell what a member's email address is" with scenarios {
   set_time_limit(5m)
   two_worlds.run(play, worlds => {
@@ -41,14 +56,19 @@ const only_for_admins = """
 // This is called for each of two users, on one server. If the test can't make an export work, it
 // prints a line to add here, and a release waits for that.
 fn set_up_users(name: Str) -> Customer {
-  (user, signed_out, admin) = (joined(name), joined("old-{name}"), signed_in("admin"))
+  (signed_out, admin) = (joined("old-{name}"), signed_in("admin"))
+  user = distributor(admin, name, "{name}'s hospital")
+  (kept, removed) = (user.book(:towels, 36, "23:00"), user.book(:sheets, 8, "23:00"))
+  quicker = Edit.of(kept.details, LoadDetails { ..kept.details, drying: 30 })
+  _ = user.client.send(Server.loads.update(kept.details.day, kept.id, quicker))
+  user.client.send(Server.loads.remove(Seen.of(removed)))
   expect signed_out.post("/_calls/sign_out", "").status() == 204
   ((clerk, _), (leaver, leaver_id)) =
     (invited("clerk-{name}", :lead), invited("left-{name}", :lead))
   Customer {
-    people: [user],
+    people: [user.client],
     staff: [copy admin, copy clerk],  // They may see every user's data.
-    staff_only: ["/_calls/people/*", "/_calls/hospitals/*"],
+    staff_only: ["/_calls/people/*", "/_calls/hospitals/* except /_calls/hospitals/list"],
     refused: [(signed_out, "/_calls/account/me"), (clerk, only_for_admins)],
     leavers: [(leaver, admin.new_call(Server.people.set_disabled(leaver_id, true)))],
   }

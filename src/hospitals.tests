@@ -55,6 +55,16 @@ test "a hospital needs a name of its own, and a distributor who can sign in" {
   })
 }
 
+test "a hospital that has loads can't be removed" {
+  play(() => {
+    laundry = open_laundry()
+    _ = laundry.ann.book(:sheets, 8, "12:00")
+    mercy = copy laundry.lead.send(Server.hospitals.list())[0]
+    expect laundry.lead.send(Server.hospitals.remove(Seen.of(mercy))) fails e
+      and e.message == "Mercy has loads on record, so it can't be removed."
+  })
+}
+
 test "a distributor can't add, take over or remove a hospital" {
   play(() => {
     laundry = open_laundry()

@@ -1,0 +1,115 @@
+// A day's order and its forecast, as the page shows them.
+import time { Date }
+import server/backend { Now, User }
+import ./access
+import ./access { Viewer }
+import ./account
+import ./forecast
+import ./forecast { Job, Timing }
+import ./loads { BookedLoad }
+import ./plan
+import ./plan { Plan }
+import ./state { State }
+import ./wall_clock
+import ./wall_clock { WallClock }
+import ./washer
+import ./washer { Settings }
+
+// What's shown of a load whether or not it has a forecast. `color` tells distributors apart.
+pub data Card {
+  load: BookedLoad,
+  hospital: Text,
+  distributor_id: Text,
+  distributor: Text,
+  color: Int,
+  departs: Int,
+  may_edit: Bool,
+  may_remove: Bool,
+}
+
+// `number` is the load's place in the order, from 1.
+pub data Row { card: Card, number: Int, started_at: Int?, timing: Timing, minutes_late: Int }
+
+pub data Totals { stalls: Int, stalled: Int, late_loads: Int, lateness: Int, last_ready: Int? }
+
+pub data Board {
+  day: Date,
+  clock: WallClock,
+  is_open: Bool,
+  is_lead: Bool,
+  settings: Settings,
+  rows: List<Row>,
+  unwashed: List<Card>,
+  totals: Totals,
+}
+
+// With no day, it's today at the laundry.
+export query show(user: User, now: Now, db: State, chosen_day: Date?) -> Board {
+  (viewer, clock) = (access.viewer(db, user), wall_clock.read(db, now))
+  day = chosen_day else clock.today
+  planned = plan.for_day(db, viewer, clock, day)
+  Board {
+    day,
+    clock,
+    is_open: clock.is_open(day),
+    is_lead: viewer.is_lead,
+    settings: washer.settings_on(db, day),
+    rows: rows_of(db, viewer, planned),
+    unwashed: planned.unwashed.map(load => card(db, viewer, load, is_started: false)),
+    totals: totals_of(planned.jobs),
+  }
+}
+
+pub fn rows_of(db: State, viewer: Viewer, planned: Plan) -> List<Row> {
+  var rows = List<Row>()
+  for i, timing in forecast.forecast(planned.jobs) {
+    (job, is_started) = (planned.jobs[i], i < planned.started)
+    rows.push(Row {
+      card: card(db, viewer, planned.loads[i], is_started),
+      number: i + 1,
+      started_at: if is_started { job.enters } else { none },
+      timing,
+      minutes_late: forecast.minutes_late(job, timing),
+    })
+  }
+
+  rows
+}
+
+pub fn totals_of(jobs: [Job]) -> Totals {
+  timings = forecast.forecast(jobs)
+  late = List.filled_by(jobs.size, i => forecast.minutes_late(jobs[i], timings[i]))
+  Totals {
+    stalls: timings.count(timing => timing.stall() > 0),
+    stalled: timings.sum(timing => timing.stall()),
+    late_loads: late.count(minutes => minutes > 0),
+    lateness: late.sum(),
+    last_ready: timings.map(timing => timing.ready).max(),
+  }
+}
+
+pub fn card(db: State, viewer: Viewer, load: BookedLoad, is_started: Bool) -> Card {
+  hospital = db.hospitals.get(load.details.hospital_id) else panic("a load's hospital exists")
+  Card {
+    load,
+    hospital: hospital.name,
+    distributor_id: hospital.distributor_id,
+    distributor: account.name_of(db, hospital.distributor_id),
+    color: color_of(db, hospital.distributor_id),
+    departs: load.details.departs(),
+    may_edit: access.load_refusal(viewer, hospital, is_started, :update) is none,
+    may_remove: access.load_refusal(viewer, hospital, is_started, :remove) is none,
+  }
+}
+
+// Distributors are numbered by their oldest hospitals, so each has the same color on every day.
+fn color_of(db: State, distributor_id: Str) -> Int {
+  var earlier = Set<Text>()
+  for row in db.hospitals.all() {
+    id = row.value().distributor_id
+    if id == distributor_id { break }
+    earlier.add(id)
+  }
+
+  earlier.size
+}

@@ -1,0 +1,133 @@
+// What distributors do with their loads.
+import calls { Edit, Seen }
+import time { Date, TimeOfDay }
+import server/backend { Now, Tx, User }
+import server/private_rows { Private }
+import ../share/linen { Linen }
+import ../share/minutes
+import ./access
+import ./access { Viewer }
+import ./forecast { DryingTime }
+import ./state { Load, State }
+import ./wall_clock
+import ./wall_clock { WallClock }
+
+// Finding the best swap takes time that grows with the cube of this.
+pub const most_loads_a_day = 300
+
+const longest_wait_for_truck = 7  // days
+
+pub type LoadCount = Int where 1 <= it <= 20, "Add 1 to 20 loads at a time."
+
+// All that a distributor says about a load. `day` is when it's to be washed.
+pub data LoadDetails {
+  hospital_id: Text,
+  linen: Linen,
+  drying: DryingTime,
+  day: Date,
+  truck_day: Date,
+  truck_time: TimeOfDay,
+}
+
+// A load as someone saw it when they chose to start or remove it.
+pub data BookedLoad { key id: Text, details: LoadDetails }
+
+pub fn LoadDetails.departs(self) -> Int { minutes.since_start_of(@day, @truck_day, @truck_time) }
+
+pub fn details_of(viewer: Viewer, day: Date, stored: Private<Load>) -> LoadDetails {
+  Load { linen, drying, truck_day, truck_time } = access.open(viewer, stored)
+  LoadDetails { hospital_id: stored.owner, linen, drying, day, truck_day, truck_time }
+}
+
+// Adds `count` loads that are alike, at the end of the order.
+export mutation add(
+  user: User,
+  now: Now,
+  edit db: State,
+  edit tx: Tx,
+  details: LoadDetails,
+  count: LoadCount = 1,
+) {
+  access.check_looks_after(db, access.viewer(db, user), details.hospital_id)
+  check_times(wall_clock.read(db, now), details)
+  for _ in 0..count { join_order(edit db, tx.new_id(), details) }
+}
+
+// A load keeps its place, unless it's moved to another day, where it joins the end.
+export mutation update(
+  user: User,
+  now: Now,
+  edit db: State,
+  day: Date,
+  id: Text,
+  change: Edit<LoadDetails>,
+) -> LoadDetails {
+  viewer = access.viewer(db, user)
+  saved = details_of(viewer, day, access.load(db, viewer, day, id, :update))
+  details = change.over(saved)
+  access.check_looks_after(db, viewer, details.hospital_id)
+
+  // A load that has missed its truck can still have its drying time corrected.
+  clock = wall_clock.read(db, now)
+  if details.day == day and details.departs() == saved.departs() {
+    clock.check_is_open(day, field: "day")
+  } else {
+    check_times(clock, details)
+  }
+
+  if details.day == day {
+    db.loads.put((day, id), as_stored(details))
+  } else {
+    leave_order(edit db, day, id)
+    join_order(edit db, id, details)
+  }
+
+  details
+}
+
+export mutation remove(user: User, edit db: State, seen: Seen<BookedLoad>) {
+  (viewer, day, id) = (access.viewer(db, user), seen.value.details.day, seen.value.id)
+  details = details_of(viewer, day, access.load(db, viewer, day, id, :remove))
+  seen.check_unchanged(BookedLoad { id, details })
+  leave_order(edit db, day, id)
+}
+
+fn check_times(clock: WallClock, details: LoadDetails) {
+  clock.check_is_open(details.day, field: "day")
+  days_waiting = time.days_between(details.day, details.truck_day)
+  if days_waiting < 0 {
+    fail calls.invalid("The truck can't leave before the day of washing.", field: "truck_day")
+  }
+
+  if days_waiting > longest_wait_for_truck {
+    fail calls.invalid("Choose a truck that leaves within a week of washing.", field: "truck_day")
+  }
+
+  if details.day == clock.today and details.departs() < clock.minute {
+    message = "That truck has left. It's {minutes.as_time(clock.minute)} at the laundry."
+    fail calls.invalid(message, field: "truck_time")
+  }
+}
+
+fn as_stored(details: LoadDetails) -> Private<Load> {
+  LoadDetails { linen, drying, truck_day, truck_time, .. } = details
+  Private(details.hospital_id, Load { linen, drying, truck_day, truck_time })
+}
+
+pub fn join_order(edit db: State, id: Str, details: LoadDetails) {
+  var order = db.order_on(details.day)
+  if order.started.size + order.waiting.size >= most_loads_a_day {
+    fail calls.invalid("A day has room for {most_loads_a_day} loads. Choose another day.")
+  }
+
+  order.waiting.push(id)
+  db.orders.put(details.day, order)
+  db.loads.insert((details.day, id), as_stored(details))
+}
+
+pub fn leave_order(edit db: State, day: Date, id: Str) {
+  var order = db.order_on(day)
+  order.waiting.retain(other => other != id)
+  db.orders.put(day, order)
+  db.loads.remove((day, id))
+}

@@ -1,0 +1,61 @@
+// Gathers a day's saved rows into what the forecast needs.
+import time { Date }
+import ../share/minutes
+import ./access { Viewer }
+import ./forecast { Job, Washer }
+import ./loads
+import ./loads { BookedLoad, LoadDetails }
+import ./state { Setup, State }
+import ./wall_clock { WallClock }
+import ./washer
+
+// `jobs` has an item for each of `loads`, of which the first `started` have been started. Once a
+// day is over, the loads that were still waiting are `unwashed`, and have no forecast.
+pub data Plan {
+  loads: List<BookedLoad> = [],
+  jobs: List<Job> = [],
+  started: Size = 0,
+  unwashed: List<BookedLoad> = [],
+}
+
+pub fn for_day(db: State, viewer: Viewer, clock: WallClock, day: Date) -> Plan {
+  with_setup(db, viewer, clock, day, washer.setup_on(db, day))
+}
+
+pub fn with_setup(db: State, viewer: Viewer, clock: WallClock, day: Date, setup: Setup) -> Plan {
+  order = db.order_on(day)
+  var plan = Plan { started: order.started.size }
+  for start in order.started {
+    load = booked(db, viewer, day, start.load_id)
+    plan.jobs.push(job(load.details, start.minute, start.washer))
+    plan.loads.push(load)
+  }
+
+  for id in order.waiting {
+    load = booked(db, viewer, day, id)
+    if day < clock.today {
+      plan.unwashed.push(load)
+    } else {
+      plan.jobs.push(waiting_job(clock, setup, load.details))
+      plan.loads.push(load)
+    }
+  }
+
+  plan
+}
+
+// A load that hasn't been started can't go in before the washer opens, or in the past.
+pub fn waiting_job(clock: WallClock, setup: Setup, details: LoadDetails) -> Job {
+  opens = minutes.of(setup.opens)
+  enters = if details.day == clock.today { max(opens, clock.minute) } else { opens }
+  job(details, enters, setup.washer)
+}
+
+fn job(details: LoadDetails, enters: Int, washer: Washer) -> Job {
+  Job { enters, washer, drying: details.drying, departs: details.departs() }
+}
+
+fn booked(db: State, viewer: Viewer, day: Date, id: Str) -> BookedLoad {
+  stored = db.loads.get((day, id)) else panic("an order only lists loads that exist")
+  BookedLoad { id, details: loads.details_of(viewer, day, stored) }
+}

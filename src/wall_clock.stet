@@ -1,0 +1,28 @@
+// The laundry's own clock, which everyone goes by, wherever their device is.
+import calls
+import time { Date }
+import tzdata
+import ../share/minutes
+import ./state { State }
+
+const days_ahead = 28
+
+pub data WallClock { today: Date, minute: Int }
+
+pub fn read(db: State, now: Moment) -> WallClock {
+  zone = tzdata.load(db.zone) else panic("only a known zone is saved")
+  local = zone.to_local(now)
+  WallClock { today: local.date, minute: minutes.of(local.time) }
+}
+
+// Whether a day's order can be changed.
+pub fn WallClock.is_open(self, day: Date) -> Bool {
+  0 <= time.days_between(@today, day) <= days_ahead
+}
+
+pub fn WallClock.check_is_open(self, day: Date, field: Str? = none) {
+  if day < @today { fail calls.invalid("That day is over.", field: field) }
+  if not @is_open(day) {
+    fail calls.invalid("Days can only be planned up to {days_ahead} days ahead.", field: field)
+  }
+}

@@ -1,0 +1,22 @@
+// How the washer is set up on each day.
+import time { Date, TimeOfDay }
+import ./forecast { Compartments, DryerCount, Pace, Washer }
+import ./state { Setup, State }
+
+const first_setup = Setup {
+  opens: TimeOfDay { hour: 6, minute: 0, second: 0, ms: 0 },
+  washer: Washer { pace: 4, dryers: 4, compartments: 8 },
+}
+
+pub data Settings { pace: Pace, dryers: DryerCount, opens: TimeOfDay, compartments: Compartments }
+
+// A day that has no setup of its own keeps the one from the day before.
+pub fn setup_on(db: State, day: Date) -> Setup {
+  db.setups.all().through(day).reversed().limit(1).values().first() else first_setup
+}
+
+pub fn settings_on(db: State, day: Date) -> Settings {
+  setup = setup_on(db, day)
+  Washer { pace, dryers, compartments } = setup.washer
+  Settings { pace, dryers, opens: setup.opens, compartments }
+}
