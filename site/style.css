@@ -4,6 +4,78 @@
 @palette { color: #1f63b5; gray: cool }
 
 .short-form { max-width: 28rem }
+.field-pairs { display: grid; grid-template-columns: 1fr 1fr; gap: 1rem; align-items: start }
+.field-pairs input { width: 100%; min-width: 0 }
+.day-picker { --gap: 0 }
+
+/* Each distributor has a hue. None is red. */
+.color-0 { --hue: 255 }
+.color-1 { --hue: 80 }
+.color-2 { --hue: 175 }
+.color-3 { --hue: 305 }
+.color-4 { --hue: 130 }
+.color-5 { --hue: 215 }
+.color-6 { --hue: 340 }
+.color-7 { --hue: 55 }
+[class*="color-"] {
+  --fill: light-dark(oklch(0.88 0.085 var(--hue)), oklch(0.42 0.085 var(--hue)));
+  --ink: light-dark(oklch(0.33 0.08 var(--hue)), oklch(0.95 0.04 var(--hue)));
+}
+
+.place {
+  display: inline-grid;
+  place-items: center;
+  width: 2rem;
+  height: 2rem;
+  border-radius: var(--radius);
+  background: var(--fill);
+  color: var(--ink);
+  font-weight: 650;
+}
+
+/* The washing order. */
+.order { gap: 0 }
+.order > h2 { margin-bottom: 0.75rem }
+.loads { margin: 0; padding: 0; list-style: none }
+.loads > li { border-top: 1px solid var(--border) }
+.loads.started { background: var(--muted) }
+.load-line {
+  display: grid;
+  grid-template-columns: 2rem minmax(8rem, 1fr) 8.5rem 5rem 5rem 5rem 7.5rem 7rem;
+  gap: 0.25rem 0.75rem;
+  align-items: center;
+  padding: 0.4rem 0.5rem;
+  font-variant-numeric: tabular-nums;
+}
+.load-line.column-names { color: var(--muted-foreground); font-size: 0.85em }
+.load-line small, .load-name small { display: block; font-size: 0.85em; line-height: 1.25 }
+.load-line small:not(.danger), .load-name small { color: var(--muted-foreground) }
+.load-line .actions { --gap: 0.25rem; justify-content: end; flex-wrap: nowrap }
+.load-name { overflow-wrap: anywhere }
+.load-name strong { font-weight: 550 }
+
+@media (width > 60rem) {
+  .fact .label { position: absolute; clip-path: inset(50%); width: 1px; overflow: hidden; white-space: nowrap }
+}
+
+@media (width <= 60rem) {
+  .load-line {
+    grid-template-columns: 2rem 1.5fr 1fr 1fr 1fr;
+    grid-template-areas: "place name name name actions" ". leaves drying ready truck" ". verdict verdict verdict verdict";
+    column-gap: 0.5rem;
+    align-items: start;
+    padding-block: 0.6rem;
+  }
+  .load-line.column-names { display: none }
+  .load-line .load-name { grid-area: name }
+  .load-line .actions { grid-area: actions }
+  .load-line .leaves { grid-area: leaves }
+  .load-line .drying { grid-area: drying }
+  .load-line .ready { grid-area: ready }
+  .load-line .truck { grid-area: truck }
+  .load-line .verdict { grid-area: verdict }
+  .fact .label { display: block; color: var(--muted-foreground); font-size: 0.8em }
+}
 
 .door {
   display: grid;

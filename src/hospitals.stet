@@ -27,6 +27,14 @@ export query list(user: User, db: State) -> List<ListedHospital> {
   db.hospitals.all().map(row => listed(db, row.key(), row.value()))
 }
 
+// The hospitals that the user can book loads for.
+export query mine(user: User, db: State) -> List<ListedHospital> {
+  viewer = access.viewer(db, user)
+  db.hospitals.all().to_list().filter_map(((id, hospital)) => {
+    if access.looks_after(viewer, hospital) { listed(db, id, hospital) } else { none }
+  })
+}
+
 export mutation add(_: Staff, edit db: State, edit tx: Tx, details: HospitalDetails) -> Text {
   id = tx.new_id()
   check_name_is_free(db, id, details.name)

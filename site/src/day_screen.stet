@@ -1,7 +1,130 @@
-// One day's washing order.
+// One day's washing order, with its forecast.
+import icons { Icon }
+import locale
+import time { Date }
+import ../../share/minutes
+import ../../src/board { Board }
+import ../../src/hospitals
 import ./layout { Shell }
+import ./load_dialogs { LoadEditor, NewLoadDialog }
+import ./order_list { OrderList, UnwashedList }
 
-view Today() at "/" in Shell {
-  <h1>"Today"</h1>
-  <p class="empty">"There are no loads yet."</p>
+// With no day in the address, it's today at the laundry.
+view DayScreen(day: Date? = none) at "/" in Shell {
+  live shown = await Server.board.show(day)
+  live my_hospitals = await Server.hospitals.mine()
+  live cards = @shown.rows.map(row => row.card) + @shown.unwashed
+  var is_adding = false
+  var editing_id: Text? = none
+
+  <title>"{day_name(@shown)} · Washing order"</title>
+  <header>
+    <DayHeading shown={@shown}/>
+    <DayPicker shown={@shown}/>
+    if @shown.is_open and not @my_hospitals.is_empty() {
+      <button class="primary" on.click={@is_adding = true}>
+        <Icon name={icons.plus}/>"Add loads"
+      </button>
+    }
+  </header>
+  if @cards.is_empty() { <EmptyDay shown={@shown}/> }
+  if not @shown.rows.is_empty() {
+    <Figures shown={@shown}/>
+    <OrderList shown={@shown} on.edit={@editing_id = value}/>
+  }
+  if not @shown.unwashed.is_empty() {
+    <UnwashedList cards={@shown.unwashed} on.edit={@editing_id = value}/>
+  }
+
+  if @is_adding {
+    <NewLoadDialog day={@shown.day} choices={@my_hospitals} on.close={@is_adding = false}/>
+  }
+
+  // The editor is drawn here and not in its row, so that it stays open if the row moves.
+  if @cards.first_where(card => card.load.id == @editing_id) is some(card) {
+    <LoadEditor load={card.load} choices={@my_hospitals} on.close={@editing_id = none}/>
+  }
+}
+
+fn day_name(shown: Board) -> Text {
+  match time.days_between(shown.clock.today, shown.day) {
+    -1 => "Yesterday"
+    0 => "Today"
+    1 => "Tomorrow"
+    else => locale.date(shown.day, :weekday)
+  }
+}
+
+view DayHeading(shown: Board) {
+  <hgroup>
+    <h1>{day_name(shown)}</h1>
+    <p>
+      {locale.date(shown.day, :full)}
+      if shown.day == shown.clock.today {
+        " · {minutes.as_time(shown.clock.minute)} at the laundry"
+      }
+    </p>
+  </hgroup>
+}
+
+view DayPicker(shown: Board) {
+  <nav class="row day-picker" aria-label="Days">
+    if shown.day.plus_days(-1) is some(before) {
+      <a class="button ghost icon" href="/?day={before}" aria-label="Previous day">
+        <Icon name={icons.chevron_left}/>
+      </a>
+    }
+    <a class="button ghost" href="/">"Today"</a>
+    if shown.day.plus_days(1) is some(after) {
+      <a class="button ghost icon" href="/?day={after}" aria-label="Next day">
+        <Icon name={icons.chevron_right}/>
+      </a>
+    }
+  </nav>
+}
+
+view EmptyDay(shown: Board) {
+  <div class="empty">
+    <Icon name={icons.washing_machine}/>
+    if shown.day < shown.clock.today {
+      <p>"Nothing was washed on this day."</p>
+    } else {
+      <p>"No loads are booked yet. They'll show here as distributors add them."</p>
+    }
+  </div>
+}
+
+view Figures(shown: Board) {
+  live totals = shown.totals
+
+  <dl class="stats">
+    <div>
+      <dt>"Loads"</dt>
+      <dd>"{shown.rows.size}"</dd>
+      <dd>"{shown.rows.count(row => row.started_at is not none)} started"</dd>
+    </div>
+    <div>
+      <dt>"Washer stalled"</dt>
+      <dd>{minutes.as_length(@totals.stalled)}</dd>
+      <dd class={if @totals.stalls > 0 { "danger" } else { "success" }}>
+        {@totals.stalls.with_noun("stall", "stalls")}
+      </dd>
+    </div>
+    <div>
+      <dt>"Lateness"</dt>
+      <dd>{minutes.as_length(@totals.lateness)}</dd>
+      <dd class={if @totals.late_loads > 0 { "danger" } else { "success" }}>
+        {@totals.late_loads.with_noun("late load", "late loads")}
+      </dd>
+    </div>
+    if @totals.last_ready is some(last) {
+      <div>
+        <dt>"All dry by"</dt>
+        <dd>{minutes.as_time(last)}</dd>
+        <dd>
+          "{shown.settings.dryers.with_noun("dryer", "dryers")}, {shown.settings.pace} min pace"
+        </dd>
+      </div>
+    }
+  </dl>
 }

@@ -31,10 +31,22 @@ pub view Shell(children: view()) in Layout {
 
   task live { await Server.follow_changes() }
 
+  // Forecasts move with the clock, even when nobody changes anything.
+  task follow_clock {
+    loop {
+      await sleep(20s)
+      Server.refresh()
+    }
+  }
+
   <div class="shell">
     <header>
       <a class="brand" href="/"><Icon name={icons.washing_machine}/>"Loads Through the Tunnel"</a>
       <nav>
+        <a href="/" aria-current={if @section == "" { "page" }}>
+          <Icon name={icons.list_ordered}/>
+          "Order"
+        </a>
         <a href="/hospitals" aria-current={if @section == "hospitals" { "page" }}>
           <Icon name={icons.hospital}/>
           "Hospitals"

@@ -1,0 +1,101 @@
+// The forms that add loads and edit one.
+import editing { Draft }
+import time { Date }
+import widgets/dialog
+import widgets/toasts
+import ../../share/linen { Linen }
+import ../../src/hospitals { ListedHospital }
+import ../../src/loads { BookedLoad, LoadDetails }
+import ./layout { Field }
+
+pub view NewLoadDialog(day: Date, choices: [ListedHospital], on.close) {
+  var draft = Draft<LoadDetails>.blank().preset((edit new) => {
+    if choices.first() is some(hospital) { new.hospital_id.set(hospital.id) }
+    new.linen.set(:sheets)
+    new.drying.set(Linen.sheets.usual_drying)
+    new.day.set(day)
+    new.truck_day.set(day)
+  })
+
+  <dialog.Dialog aria-label="Add loads" on.close={on.close()}>
+    <form
+      edits={edit @draft}
+      key={1}
+      on.submit={
+        await Server.loads.add(form)
+        toasts.show("Added to the end of the order.", kind: :success)
+        on.close()
+      }
+    >
+      <h2>"Add loads"</h2>
+      <LoadFields details={edit @draft} choices={choices}>
+        <Field label="How many loads" name="count" type="number" value="1" required/>
+      </LoadFields>
+      <footer>
+        <button type="button" on.click={on.close()}>"Cancel"</button>
+        <button class="primary">"Add"</button>
+      </footer>
+    </form>
+  </dialog.Dialog>
+}
+
+pub view LoadEditor(load: BookedLoad, choices: [ListedHospital], on.close) {
+  var draft = Draft.of(load.details)
+
+  <dialog.Dialog aria-label="Edit a load" on.close={on.close()}>
+    <form
+      edits={edit @draft}
+      key={load.id}
+      on.submit={
+        await Server.loads.update(load.details.day, load.id, form)
+        await on.close()
+      }
+    >
+      <h2>"Edit a load"</h2>
+      <LoadFields details={edit @draft} choices={choices}/>
+      <footer>
+        <button type="button" on.click={on.close()}>"Cancel"</button>
+        <button class="primary">"Save"</button>
+      </footer>
+    </form>
+  </dialog.Dialog>
+}
+
+view LoadFields(edit details: Draft<LoadDetails>, choices: [ListedHospital], children: view()) {
+  fn suggest_drying() {
+    if @details.linen.value() is some(linen) { @details.drying.set(linen.usual_drying) }
+  }
+
+  // Most trucks leave on the day of washing.
+  fn bring_truck_along() {
+    if @details.day.value() is some(day) { @details.truck_day.set(day) }
+  }
+
+  <label>
+    "Hospital"
+    <select value={edit @details.hospital_id}>
+      for hospital in choices {
+        <option value={hospital.id}>{hospital.details.name}</option>
+      }
+    </select>
+  </label>
+  <div class="field-pairs">
+    <label>
+      "Linen"
+      <select value={edit @details.linen} on.change={suggest_drying()}>
+        for linen in Linen.all { <option value={linen.name}>{linen.label}</option> }
+      </select>
+    </label>
+    <Field label="Minutes to dry" type="number" value={edit @details.drying} required/>
+    <Field label="Truck leaves at" type="time" value={edit @details.truck_time} required/>
+    <Field label="Truck leaves on" type="date" value={edit @details.truck_day} required/>
+    <Field
+      label="Wash on"
+      type="date"
+      value={edit @details.day}
+      on.change={bring_truck_along()}
+      required
+    />
+    children()
+  </div>
+}

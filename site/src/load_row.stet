@@ -1,0 +1,104 @@
+// One load in a list.
+import calls
+import icons { Icon }
+import widgets/dialog
+import widgets/menus
+import ../../share/minutes
+import ../../src/board { Card, Row }
+import ../../src/loads
+
+// The style sheet has this many colors for distributors.
+const color_count = 8
+
+pub fn color_number(card: Card) -> Int { card.color % color_count }
+
+// Gives "Towels for Mercy".
+pub fn title(card: Card) -> Text { "{card.load.details.linen.label} for {card.hospital}" }
+
+pub view LoadLine(row: Row, on.edit) {
+  live timing = row.timing
+  live stall = @timing.leaves - @timing.washed
+
+  <div class="load-line" class.stalled={@stall > 0}>
+    <span class="place color-{color_number(row.card)}">"{row.number}"</span>
+    <LoadName card={row.card} started_at={row.started_at}/>
+    <Fact label="Leaves washer" class="leaves">
+      {minutes.as_time(@timing.leaves)}
+      if @stall > 0 {
+        <small class="danger">"after a {minutes.as_length(@stall)} stall"</small>
+      }
+    </Fact>
+    <Fact label="Drying" class="drying">
+      "{row.card.load.details.drying} min"
+      <small>"Dryer {@timing.dryer + 1}"</small>
+    </Fact>
+    <Fact label="Ready" class="ready"><strong>{minutes.as_time(@timing.ready)}</strong></Fact>
+    <Fact label="Truck" class="truck">{minutes.as_time(row.card.departs)}</Fact>
+    <span class="verdict"><Verdict spare={row.card.departs - @timing.ready}/></span>
+    <span class="row actions">
+      <LoadMenu card={row.card} name="load {row.number}" on.edit={on.edit()}/>
+    </span>
+  </div>
+}
+
+// On a wide screen the column's heading names the fact, and only a screen reader gets its label.
+view Fact(label: Str, children: view(), ...div) {
+  <div class="fact" ...>
+    <span class="label">{label}</span>
+    <span class="value">children()</span>
+  </div>
+}
+
+pub view LoadName(card: Card, started_at: Int? = none) {
+  <div class="load-name">
+    <strong>{title(card)}</strong>
+    <small>
+      {card.distributor}
+      if started_at is some(minute) { " · started {minutes.as_time(minute)}" }
+    </small>
+  </div>
+}
+
+// A load that has less than this to spare would be made late by one short stall.
+const tight_margin = 10
+
+// `spare` is the minutes from a load's being ready until its truck leaves.
+pub view Verdict(spare: Int) {
+  if spare < 0 {
+    <span class="badge danger">"{minutes.as_length(-spare)} late"</span>
+  } else if spare < tight_margin {
+    <span class="badge warning">"{spare} min to spare"</span>
+  } else {
+    <span class="badge success">"On time"</span>
+  }
+}
+
+// `name` tells this load from others that are alike.
+pub view LoadMenu(card: Card, name: Str, on.edit) {
+  live decision = calls.deciding_on(card.load)
+
+  action remove() {
+    skip if running
+
+    if await dialog.confirm(
+      "Remove {name}?",
+      detail: title(card),
+      accept: "Remove",
+      is_destructive: true,
+    ) {
+      await Server.loads.remove(@decision.seen)
+    }
+  }
+
+  if card.may_edit or card.may_remove {
+    <menus.Menu class="ghost icon" aria-label="Change {name}">
+      view label() { <Icon name={icons.ellipsis}/> }
+      if card.may_edit {
+        <menus.MenuItem on.click={on.edit()}>"Edit…"</menus.MenuItem>
+      }
+      if card.may_remove {
+        <menus.MenuItem on.click={remove()}>"Remove…"</menus.MenuItem>
+      }
+    </menus.Menu>
+  }
+}

@@ -1,0 +1,129 @@
+// These scenes read the day's screen back, and compare it with figures worked out by hand.
+import test_tabs { BrowserTab, css }
+import server/scenarios { becomes_true, wait }
+import ./laundry { Laundry, open_laundry, tuesday }
+import ./main { play }
+
+with scenarios, test_tabs
+
+// The washer takes 32 minutes, passes a load every 4, and has 4 dryers. From 06:00, the towels
+// leave it at 06:32, 06:36, 06:40 and 06:44, and are ready 36 minutes later. The sheets are washed
+// at 06:48, wait until 07:08 and are ready at 07:16. The gowns leave at 07:12, ready at 07:24.
+pub fn towel_morning() -> Laundry {
+  laundry = open_laundry()
+  for _ in 0..4 { _ = laundry.ann.book(:towels, 36, "07:25", tuesday) }
+  _ = laundry.bo.book(:sheets, 8, "07:00", tuesday)
+  _ = laundry.bo.book(:gowns, 12, "07:15", tuesday)
+  laundry
+}
+
+pub fn column(tab: BrowserTab, name: Literal) -> List<Text> {
+  tab.texts(css(".loads .{name} .value"))
+}
+
+pub fn figures(tab: BrowserTab) -> List<Text> { tab.texts(css(".stats dd")) }
+
+test "the order shows when each load is ready, and how late" {
+  play(() => {
+    tab = towel_morning().bo.client.open_tab("/")
+    expect tab.has_text(css("main"), "No loads are booked yet.")
+    tab.click("Next day")
+    expect tab.texts(css("h1")) == ["Tomorrow"]
+    expect figures(tab) == [
+      "6",
+      "0 started",
+      "20 min",
+      "1 stall",
+      "25 min",
+      "2 late loads",
+      "07:24",
+      "4 dryers, 4 min pace",
+    ]
+    expect tab.texts(css(".load-name strong"))[3..]
+      == ["Towels for Mercy", "Sheets for Royal", "Gowns for Royal"]
+    expect tab.texts(css(".load-name small")) == ["Ann", "Ann", "Ann", "Ann", "Bo", "Bo"]
+    expect column(tab, "leaves")[3..] == ["06:44", "07:08 after a 20 min stall", "07:12"]
+    expect column(tab, "drying")[3..] == ["36 min Dryer 4", "8 min Dryer 1", "12 min Dryer 2"]
+    expect column(tab, "ready") == ["07:08", "07:12", "07:16", "07:20", "07:16", "07:24"]
+    expect column(tab, "truck")[3..] == ["07:25", "07:00", "07:15"]
+    expect tab.texts(css(".verdict"))
+      == ["On time", "On time", "9 min to spare", "5 min to spare", "16 min late", "9 min late"]
+    expect tab.is_visible("Change load 5") and not tab.is_visible("Change load 4")
+  })
+}
+
+test "a distributor adds, edits and removes loads, and the others see it happen" {
+  play(() => {
+    laundry = open_laundry()
+    (tab, other) =
+      (laundry.ann.client.open_tab("/"), laundry.bo.client.open_tab("/", browser: "bo"))
+    tab.click("Add loads")
+    tab.type("Linen", "Towels")
+    expect tab.value("Minutes to dry") == "36"
+    tab.type("How many loads", "2")
+    tab.type("Truck leaves at", "08:30")
+    tab.click("Add")
+    expect tab.has_text(css("dialog"), "That truck has left. It's 09:00 at the laundry.")
+    tab.type("Truck leaves on", "2027-03-02")
+    tab.click("Add")
+    expect column(tab, "ready") == ["10:08", "10:12"]
+    expect column(tab, "truck") == ["08:30 +1d", "08:30 +1d"]
+
+    tab.click("Change load 2")
+    tab.click("Edit…")
+    tab.type("Minutes to dry", "0")
+    tab.click("Save")
+    expect tab.is_visible("Enter a drying time of 1 to 180 minutes.")
+    tab.type("Minutes to dry", "20")
+    tab.click("Save")
+    expect column(tab, "ready") == ["10:08", "09:56"] and figures(tab)[6] == "10:08"
+
+    tab.click("Change load 1")
+    tab.click("Remove…")
+    tab.click("Remove")
+    expect becomes_true(15s, () => column(other, "ready") == ["09:52"])
+  })
+}
+
+test "loads are added once, whatever the network does" {
+  play(() => {
+    laundry = open_laundry()
+    tab = laundry.ann.client.open_tab("/")
+    tab.click("Add loads")
+    tab.type("Truck leaves at", "12:00")
+    tab.set_network(each(:lost_request(1), :lost_reply(1), :repeat(5s)))
+    tab.click("Add")
+    wait(45s)
+    expect laundry.order().size == 1 and tab.count(css("dialog[open]")) == 0
+  })
+}
+
+test "a waiting load's forecast follows the clock" {
+  play(() => {
+    ann = open_laundry().ann
+    _ = ann.book(:sheets, 8, "09:45")
+    tab = ann.client.open_tab("/")
+    expect column(tab, "ready") == ["09:40"]
+    wait(10m + 25s)
+    expect column(tab, "ready") == ["09:50"] and tab.is_visible("5 min late")
+  })
+}
+
+test "a load that's left at midnight is shown as not washed, and can be booked again" {
+  play(() => {
+    laundry = open_laundry()
+    _ = laundry.ann.book(:sheets, 8, "12:00")
+    wait(15h)
+    tab = laundry.ann.client.open_tab("/?day=2027-03-01")
+    expect tab.texts(css("h1")) == ["Yesterday"] and not tab.is_visible("Add loads")
+    expect tab.texts(css(".unwashed strong")) == ["Sheets for Mercy"] and figures(tab).is_empty()
+
+    tab.click("Change unwashed load 1")
+    tab.click("Edit…")
+    tab.type("Wash on", "2027-03-02")
+    tab.click("Save")
+    expect tab.is_visible("Nothing was washed on this day.")
+    tab.click("Today")
+    expect column(tab, "ready") == ["06:40"] and tab.count(css("dialog[open]")) == 0
+  })
+}
