@@ -34,20 +34,36 @@
 }
 
 /* The washing order. */
-.order { gap: 0 }
-.order > h2 { margin-bottom: 0.75rem }
-.loads { margin: 0; padding: 0; list-style: none }
-.loads > li { border-top: 1px solid var(--border) }
-.loads.started { background: var(--muted) }
+.order { display: block }
+.order > hgroup { margin-bottom: 0.75rem }
+.loads { display: block; margin: 0; padding: 0; list-style: none }
+
+/* The first column has a handle or a lock, or else nothing. */
+.loads > li {
+  display: grid;
+  grid-template-columns: 2rem minmax(0, 1fr);
+  gap: 0;
+  align-items: center;
+  padding: 0;
+  border: 0;
+  border-top: 1px solid var(--border);
+  border-radius: 0;
+  background: var(--card);
+}
+.loads > li:has(.stalled) { background: var(--destructive-soft) }
+.loads.started > li:not(:has(.stalled)) { background: var(--secondary) }
+.loads > li > :first-child:not(.load-line) { justify-self: center }
+.loads > li > :last-child { grid-column: 2 }
+.loads .lock { width: 0.9rem; color: var(--muted-foreground) }
 .load-line {
   display: grid;
   grid-template-columns: 2rem minmax(8rem, 1fr) 8.5rem 5rem 5rem 5rem 7.5rem 7rem;
   gap: 0.25rem 0.75rem;
   align-items: center;
-  padding: 0.4rem 0.5rem;
+  padding: 0.35rem 0.5rem 0.35rem 0;
   font-variant-numeric: tabular-nums;
 }
-.load-line.column-names { color: var(--muted-foreground); font-size: 0.85em }
+.load-line.column-names { padding-inline-start: 2rem; color: var(--muted-foreground); font-size: 0.85em }
 .load-line small, .load-name small { display: block; font-size: 0.85em; line-height: 1.25 }
 .load-line small:not(.danger), .load-name small { color: var(--muted-foreground) }
 .load-line .actions { --gap: 0.25rem; justify-content: end; flex-wrap: nowrap }

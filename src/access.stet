@@ -2,7 +2,7 @@
 // only for shift leads take `Staff`, and the rest ask these functions.
 import calls
 import time { Date }
-import server/backend { User }
+import server/backend { Staff, User }
 import server/private_rows { Private }
 import ./roles
 import ./state { Hospital, Load, State }
@@ -25,6 +25,8 @@ pub fn viewer(db: State, user: User) -> Viewer {
 
   Viewer { id: user.id, is_lead: roles.is_lead(user.role) }
 }
+
+pub fn lead(staff: Staff) -> Viewer { Viewer { id: staff.id, is_lead: true } }
 
 // Every viewer may read every load, since each can hold up the others.
 pub fn open(_viewer: Viewer, stored: Private<Load>) -> Load {

@@ -34,9 +34,14 @@ pub data BookedLoad { key id: Text, details: LoadDetails }
 
 pub fn LoadDetails.departs(self) -> Int { minutes.since_start_of(@day, @truck_day, @truck_time) }
 
-pub fn details_of(viewer: Viewer, day: Date, stored: Private<Load>) -> LoadDetails {
+fn details_of(viewer: Viewer, day: Date, stored: Private<Load>) -> LoadDetails {
   Load { linen, drying, truck_day, truck_time } = access.open(viewer, stored)
   LoadDetails { hospital_id: stored.owner, linen, drying, day, truck_day, truck_time }
+}
+
+pub fn booked(db: State, viewer: Viewer, day: Date, id: Str) -> BookedLoad {
+  stored = db.loads.get((day, id)) else panic("an order only lists loads that exist")
+  BookedLoad { id, details: details_of(viewer, day, stored) }
 }
 
 // Adds `count` loads that are alike, at the end of the order.

@@ -26,13 +26,13 @@ pub fn with_setup(db: State, viewer: Viewer, clock: WallClock, day: Date, setup:
   order = db.order_on(day)
   var plan = Plan { started: order.started.size }
   for start in order.started {
-    load = booked(db, viewer, day, start.load_id)
+    load = loads.booked(db, viewer, day, start.load_id)
     plan.jobs.push(job(load.details, start.minute, start.washer))
     plan.loads.push(load)
   }
 
   for id in order.waiting {
-    load = booked(db, viewer, day, id)
+    load = loads.booked(db, viewer, day, id)
     if day < clock.today {
       plan.unwashed.push(load)
     } else {
@@ -53,9 +53,4 @@ pub fn waiting_job(clock: WallClock, setup: Setup, details: LoadDetails) -> Job 
 
 fn job(details: LoadDetails, enters: Int, washer: Washer) -> Job {
   Job { enters, washer, drying: details.drying, departs: details.departs() }
-}
-
-fn booked(db: State, viewer: Viewer, day: Date, id: Str) -> BookedLoad {
-  stored = db.loads.get((day, id)) else panic("an order only lists loads that exist")
-  BookedLoad { id, details: loads.details_of(viewer, day, stored) }
 }

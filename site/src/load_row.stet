@@ -15,7 +15,8 @@ pub fn color_number(card: Card) -> Int { card.color % color_count }
 // Gives "Towels for Mercy".
 pub fn title(card: Card) -> Text { "{card.load.details.linen.label} for {card.hospital}" }
 
-pub view LoadLine(row: Row, on.edit) {
+// The children are the load's buttons.
+pub view LoadLine(row: Row, children: view()) {
   live timing = row.timing
   live stall = @timing.leaves - @timing.washed
 
@@ -35,9 +36,7 @@ pub view LoadLine(row: Row, on.edit) {
     <Fact label="Ready" class="ready"><strong>{minutes.as_time(@timing.ready)}</strong></Fact>
     <Fact label="Truck" class="truck">{minutes.as_time(row.card.departs)}</Fact>
     <span class="verdict"><Verdict spare={row.card.departs - @timing.ready}/></span>
-    <span class="row actions">
-      <LoadMenu card={row.card} name="load {row.number}" on.edit={on.edit()}/>
-    </span>
+    <span class="row actions">children()</span>
   </div>
 }
 
@@ -73,8 +72,8 @@ pub view Verdict(spare: Int) {
   }
 }
 
-// `name` tells this load from others that are alike.
-pub view LoadMenu(card: Card, name: Str, on.edit) {
+// `name` tells this load from others that are alike. The children are more items for the menu.
+pub view LoadMenu(card: Card, name: Str, on.edit, children: view()) {
   live decision = calls.deciding_on(card.load)
 
   action remove() {
@@ -93,6 +92,7 @@ pub view LoadMenu(card: Card, name: Str, on.edit) {
   if card.may_edit or card.may_remove {
     <menus.Menu class="ghost icon" aria-label="Change {name}">
       view label() { <Icon name={icons.ellipsis}/> }
+      children()
       if card.may_edit {
         <menus.MenuItem on.click={on.edit()}>"Edit…"</menus.MenuItem>
       }

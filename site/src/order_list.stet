@@ -1,14 +1,27 @@
-// The loads in the order that they go through the washer.
-import ../../src/board { Board, Card }
-import ./load_row { LoadLine, LoadMenu, LoadName }
+// The loads in the order that they go through the washer. A shift lead can drag those that wait.
+import calls
+import icons { Icon }
+import extra/sortable { Sortable }
+import widgets/dialog
+import widgets/menus
+import ../../share/reorder
+import ../../src/board { Board, Card, Row }
+import ../../src/order
+import ./load_row { LoadLine, LoadMenu, LoadName, title }
 
 pub view OrderList(shown: Board, on.edit: Text) {
   live started = shown.rows.filter(row => row.started_at is not none)
   live waiting = shown.rows.filter(row => row.started_at is none)
+  live may_order = shown.is_lead and shown.is_open
 
   <section class="order">
-    <h2>"Washing order"</h2>
-    <div class="load-line column-names wide-only" aria-hidden="true">
+    <hgroup>
+      <h2>"Washing order"</h2>
+      if @may_order {
+        <p>"Drag a load to move it. Once it's started, its place is fixed."</p>
+      }
+    </hgroup>
+    <div class="load-line column-names" aria-hidden="true">
       <span>"No."</span>
       <span>"Load"</span>
       <span>"Leaves washer"</span>
@@ -16,19 +29,84 @@ pub view OrderList(shown: Board, on.edit: Text) {
       <span>"Ready"</span>
       <span>"Truck"</span>
     </div>
-    if not @started.is_empty() {
-      <ol class="loads started" aria-label="Started loads">
-        for row in @started key row.card.load.id {
-          <li><LoadLine row={row} on.edit={on.edit(row.card.load.id)}/></li>
-        }
-      </ol>
+    <FixedList rows={@started} class="started" aria-label="Started loads" on.edit={on.edit(value)}/>
+    if @may_order {
+      <Queue shown={shown} waiting={@waiting} on.edit={on.edit(value)}/>
+    } else {
+      <FixedList rows={@waiting} aria-label="Waiting loads" on.edit={on.edit(value)}/>
     }
-    <ol class="loads" aria-label="Waiting loads">
-      for row in @waiting key row.card.load.id {
-        <li><LoadLine row={row} on.edit={on.edit(row.card.load.id)}/></li>
+  </section>
+}
+
+view FixedList(rows: [Row], on.edit: Text, ...ol) {
+  if not rows.is_empty() {
+    <ol class="loads" ...>
+      for row in rows key row.card.load.id {
+        <li>
+          if row.started_at is not none { <Icon name={icons.lock} class="lock"/> }
+          <LoadLine row={row}>
+            <LoadMenu card={row.card} name="load {row.number}" on.edit={on.edit(row.card.load.id)}/>
+          </LoadLine>
+        </li>
       }
     </ol>
-  </section>
+  }
+}
+
+view Queue(shown: Board, waiting: [Row], on.edit: Text) {
+  // A dropped load stays where it was put while the move is being saved.
+  live rows = {
+    var ids = waiting.map(row => row.card.load.id)
+    for call in Server.order.move.pending {
+      ids = reorder.moved(ids, call.args.id, call.args.before)
+    }
+
+    ids.filter_map(id => waiting.first_where(row => row.card.load.id == id))
+  }
+
+  live first_id = @rows.first()?.card.load.id
+
+  fn move(id: Str, before: Text?) { Server.order.move(shown.day, id, before) }
+
+  <Sortable
+    class="loads"
+    items={@rows}
+    id={row => row.card.load.id}
+    name={row => "load {row.number}"}
+    label="Waiting loads"
+    on.move={move(value.id, value.before)}
+  >
+    view row(item) {
+      id = item.card.load.id
+      <LoadLine row={item}>
+        if id == @first_id and shown.day == shown.clock.today { <StartButton row={item}/> }
+        <LoadMenu card={item.card} name="load {item.number}" on.edit={on.edit(id)}>
+          <menus.MenuItem on.click={move(id, @first_id)}>"Wash next"</menus.MenuItem>
+          <menus.MenuItem on.click={move(id, none)}>"Wash last"</menus.MenuItem>
+        </LoadMenu>
+      </LoadLine>
+    }
+  </Sortable>
+}
+
+view StartButton(row: Row) {
+  live decision = calls.deciding_on(row.card.load)
+
+  <button
+    class="primary small"
+    aria-label="Start load {row.number}"
+    on.click={
+      if await dialog.confirm(
+        "Has load {row.number} gone into the washer?",
+        detail: "{title(row.card)}. Once it's marked as started, nobody can move or change it.",
+        accept: "Mark as started",
+      ) {
+        await Server.order.start(@decision.seen)
+      }
+    }
+  >
+    "Start"
+  </button>
 }
 
 pub view UnwashedList(cards: [Card], on.edit: Text) {

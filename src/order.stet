@@ -1,0 +1,57 @@
+// What a shift lead does to a day's order.
+import calls { Seen }
+import time { Date }
+import server/backend { Now, Staff }
+import ../share/reorder
+import ./access
+import ./loads
+import ./loads { BookedLoad }
+import ./state { Order, Start, State }
+import ./wall_clock
+import ./washer
+
+// Puts a load just ahead of another, or at the end. It goes by ids, so it means the same thing if
+// other loads have come or gone since the page was drawn.
+export mutation move(_: Staff, now: Now, edit db: State, day: Date, id: Text, before: Text?) {
+  wall_clock.read(db, now).check_is_open(day)
+  var order = db.order_on(day)
+  check_is_waiting(order, id)
+  if before is some(other) and not order.waiting.has(other) {
+    fail calls.invalid("The load that it was to go ahead of has been started or removed.")
+  }
+
+  order.waiting = reorder.moved(order.waiting, id, before)
+  db.orders.put(day, order)
+}
+
+// Marks the next load as having gone into the washer now.
+export mutation start(staff: Staff, now: Now, edit db: State, seen: Seen<BookedLoad>) {
+  (clock, day, id) = (wall_clock.read(db, now), seen.value.details.day, seen.value.id)
+  if day != clock.today { fail calls.invalid("Only today's loads can be started.") }
+
+  var order = db.order_on(day)
+  check_is_waiting(order, id)
+  if order.waiting[0] != id {
+    fail calls.invalid("That load isn't next. Move it to the front of the queue first.")
+  }
+
+  seen.check_unchanged(loads.booked(db, access.lead(staff), day, id))
+  load_id = order.waiting.remove(0)
+  order.started.push(Start {
+    load_id,
+    minute: clock.minute,
+    washer: washer.setup_on(db, day).washer,
+  })
+
+  db.orders.put(day, order)
+}
+
+fn check_is_waiting(order: Order, id: Str) {
+  if order.has_started(id) {
+    fail calls.invalid("That load has already been started, so it keeps its place.")
+  }
+
+  if not order.waiting.has(id) {
+    fail calls.not_found("That load has been removed, or moved to another day.")
+  }
+}
