@@ -8,6 +8,11 @@
 .field-pairs input { width: 100%; min-width: 0 }
 .day-picker { --gap: 0 }
 
+.effect { --gap: 0.75rem; padding: 0.75rem 1rem; border-radius: var(--radius); background: var(--selected) }
+.comparison { display: flex; flex-wrap: wrap; gap: 0.5rem 1.75rem; margin: 0 }
+.comparison dt { color: var(--muted-foreground); font-size: 0.85em; font-weight: 400 }
+.comparison dd { margin: 0; font-variant-numeric: tabular-nums }
+
 /* Each distributor has a hue. None is red. */
 .color-0 { --hue: 255 }
 .color-1 { --hue: 80 }

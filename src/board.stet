@@ -1,6 +1,6 @@
 // A day's order and its forecast, as the page shows them.
 import time { Date }
-import server/backend { Now, User }
+import server/backend { Now, Staff, User }
 import ./access
 import ./access { Viewer }
 import ./account
@@ -58,6 +58,18 @@ export query show(user: User, now: Now, db: State, chosen_day: Date?) -> Board {
     unwashed: planned.unwashed.map(load => card(db, viewer, load, is_started: false)),
     totals: totals_of(planned.jobs),
   }
+}
+
+// What the day would come to if the washer were set up like this.
+export query try_settings(
+  staff: Staff,
+  now: Now,
+  db: State,
+  day: Date,
+  settings: Settings,
+) -> Totals {
+  clock = wall_clock.read(db, now)
+  totals_of(plan.with_setup(db, access.lead(staff), clock, day, settings.as_setup()).jobs)
 }
 
 pub fn rows_of(db: State, viewer: Viewer, planned: Plan) -> List<Row> {

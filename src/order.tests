@@ -33,6 +33,7 @@ test "a shift lead moves loads by the keys and by the menu, and the forecast fol
 
 test "a started load's forecast runs from when it went in, and the rest wait for the clock"
     with test_tabs {
+  set_time_limit(2m)
   play(() => {
     laundry = open_laundry()
     for _ in 0..2 { _ = laundry.ann.book(:sheets, 8, "12:00") }

@@ -1,7 +1,10 @@
 // How the washer is set up on each day.
+import calls { Edit }
 import time { Date, TimeOfDay }
+import server/backend { Now, Staff }
 import ./forecast { Compartments, DryerCount, Pace, Washer }
 import ./state { Setup, State }
+import ./wall_clock
 
 const first_setup = Setup {
   opens: TimeOfDay { hour: 6, minute: 0, second: 0, ms: 0 },
@@ -19,4 +22,24 @@ pub fn settings_on(db: State, day: Date) -> Settings {
   setup = setup_on(db, day)
   Washer { pace, dryers, compartments } = setup.washer
   Settings { pace, dryers, opens: setup.opens, compartments }
+}
+
+pub fn Settings.as_setup(self) -> Setup {
+  Setup {
+    opens: @opens,
+    washer: Washer { pace: @pace, dryers: @dryers, compartments: @compartments },
+  }
+}
+
+export mutation set_up(
+  _: Staff,
+  now: Now,
+  edit db: State,
+  day: Date,
+  change: Edit<Settings>,
+) -> Settings {
+  wall_clock.read(db, now).check_is_open(day)
+  settings = change.over(settings_on(db, day))
+  db.setups.put(day, settings.as_setup())
+  settings
 }

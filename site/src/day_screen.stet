@@ -8,6 +8,7 @@ import ../../src/hospitals
 import ./layout { Shell }
 import ./load_dialogs { LoadEditor, NewLoadDialog }
 import ./order_list { OrderList, UnwashedList }
+import ./washer_dialog { WasherDialog }
 
 // With no day in the address, it's today at the laundry.
 view DayScreen(day: Date? = none) at "/" in Shell {
@@ -15,12 +16,18 @@ view DayScreen(day: Date? = none) at "/" in Shell {
   live my_hospitals = await Server.hospitals.mine()
   live cards = @shown.rows.map(row => row.card) + @shown.unwashed
   var is_adding = false
+  var is_setting_up = false
   var editing_id: Text? = none
 
   <title>"{day_name(@shown)} · Washing order"</title>
   <header>
     <DayHeading shown={@shown}/>
     <DayPicker shown={@shown}/>
+    if @shown.is_open and @shown.is_lead {
+      <button on.click={@is_setting_up = true}>
+        <Icon name={icons.sliders_horizontal}/>"Washer and dryers"
+      </button>
+    }
     if @shown.is_open and not @my_hospitals.is_empty() {
       <button class="primary" on.click={@is_adding = true}>
         <Icon name={icons.plus}/>"Add loads"
@@ -36,6 +43,9 @@ view DayScreen(day: Date? = none) at "/" in Shell {
     <UnwashedList cards={@shown.unwashed} on.edit={@editing_id = value}/>
   }
 
+  if @is_setting_up {
+    <WasherDialog shown={@shown} on.close={@is_setting_up = false}/>
+  }
   if @is_adding {
     <NewLoadDialog day={@shown.day} choices={@my_hospitals} on.close={@is_adding = false}/>
   }

@@ -1,0 +1,76 @@
+// The shift lead's form for the washer's pace and dryers, which shows the effect before it's saved.
+import calls
+import editing { Draft }
+import widgets/dialog
+import ../../share/minutes
+import ../../src/board { Board, Totals }
+import ../../src/washer { Settings }
+import ./layout { Field }
+
+pub view WasherDialog(shown: Board, on.close) {
+  var draft = Draft.of(shown.settings)
+
+  <dialog.Dialog aria-label="Washer and dryers" on.close={on.close()}>
+    <form
+      edits={edit @draft}
+      key={"{shown.day}"}
+      on.submit={
+        await Server.washer.set_up(shown.day, form)
+        on.close()
+      }
+    >
+      <h2>"Washer and dryers"</h2>
+      <div class="field-pairs">
+        <Field label="Minutes between loads" type="number" value={edit @draft.pace} required/>
+        <Field label="Dryers in service" type="number" value={edit @draft.dryers} required/>
+        <Field label="Washer opens at" type="time" value={edit @draft.opens} required/>
+        <Field label="Compartments" type="number" value={edit @draft.compartments} required/>
+      </div>
+      if @draft.value() is some(settings) { <Effect shown={shown} settings={settings}/> }
+      <p class="muted">
+        "This is for the loads that haven't been started, and for later days until it's changed again."
+      </p>
+      <footer>
+        <button type="button" on.click={on.close()}>"Cancel"</button>
+        <button class="primary">"Save"</button>
+      </footer>
+    </form>
+  </dialog.Dialog>
+}
+
+view Effect(shown: Board, settings: Settings) {
+  live latest = Server.board.try_settings(shown.day, settings)
+  live tried = calls.keep_previous(@latest)
+
+  <div class="effect stack" role="status">
+    <p>
+      "A wash takes {settings.pace * settings.compartments} min. The dryers keep up with loads that dry in {settings.pace * settings.dryers} min."
+    </p>
+    if not shown.rows.is_empty() and @tried.value is some(totals) {
+      <Comparison before={shown.totals} after={totals}/>
+    }
+  </div>
+}
+
+pub view Comparison(before: Totals, after: Totals) {
+  <dl class="comparison">
+    <Change label="Lateness" before={before.lateness} after={after.lateness}/>
+    <Change label="Late loads" before={before.late_loads} after={after.late_loads} is_count/>
+    <Change label="Stalled" before={before.stalled} after={after.stalled}/>
+  </dl>
+}
+
+// Less is better for each of these figures.
+view Change(label: Str, before: Int, after: Int, is_count: Bool = false) {
+  fn written(amount: Int) -> Text {
+    if is_count { "{amount}" } else { minutes.as_length(amount) }
+  }
+
+  <div>
+    <dt>{label}</dt>
+    <dd>
+      if after != before { "{written(before)} → " }
+      <strong class.success={after < before} class.danger={after > before}>{written(after)}</strong>
+    </dd>
+  </div>
+}

@@ -1,0 +1,77 @@
+import test_tabs { css }
+import server/scenarios
+import ./board { column, figures, towel_morning }
+import ./laundry { Laundry, monday, open_laundry, tuesday }
+import ./main { play }
+import ./order
+
+with scenarios
+
+fn set_pace_and_dryers(laundry: Laundry, day: Date, pace: Pace, dryers: DryerCount) {
+  seen = laundry.board(day).settings
+  _ = laundry.lead.send(Server.washer.set_up(day, Edit.of(seen, Settings { ..seen, pace, dryers })))
+}
+
+test "a shift lead sees what a fifth dryer would do before saving it" with test_tabs {
+  play(() => {
+    laundry = towel_morning()
+    tab = laundry.lead.open_tab("/?day=2027-03-02")
+    tab.click("Washer and dryers")
+    tab.type("Dryers in service", "13")
+    tab.click("Save")
+    expect tab.is_visible("Enter 1 to 12 dryers.")
+
+    // The sheets are then ready at 06:56, and the gowns wait 4 minutes for their dryer.
+    tab.type("Dryers in service", "5")
+    expect tab.is_visible("A wash takes 32 min. The dryers keep up with loads that dry in 20 min.")
+    expect tab.texts(css("dialog .comparison dd")) == ["25 min → 0 min", "2 → 0", "20 min → 4 min"]
+    expect laundry.board(tuesday).settings.dryers == 4
+
+    tab.type("Washer opens at", "05:00")
+    tab.click("Save")
+    expect column(tab, "ready")[4..] == ["05:56", "06:08"]
+    expect figures(tab)[7] == "5 dryers, 4 min pace"
+  })
+}
+
+test "a setup holds for later days until it's changed, and not for earlier ones" {
+  play(() => {
+    laundry = open_laundry()
+    set_pace_and_dryers(laundry, monday.plus_days(3) else never, 6, 2)
+    set_pace_and_dryers(laundry, tuesday, 5, 3)
+    paces = [0, 1, 2, 3, 4].map(n => laundry.board(monday.plus_days(n) else never).settings.pace)
+    expect paces == [4, 5, 5, 6, 6]
+  })
+}
+
+test "a new setup leaves started loads as they were" {
+  play(() => {
+    laundry = open_laundry()
+    for _ in 0..2 {
+      laundry.lead.send(Server.order.start(calls.Seen.of(laundry.ann.book(:towels, 36, "12:00"))))
+    }
+
+    _ = laundry.bo.book(:sheets, 8, "12:00")
+    set_pace_and_dryers(laundry, monday, 2, 1)
+
+    // The towels leave at 09:32 and 09:36, and the sheets wait for the first dryer until 10:08.
+    expect laundry.board().rows.map(row => (row.timing.leaves, row.timing.dryer))
+      == [(572, 0), (576, 1), (608, 0)]
+  })
+}
+
+test "the washer isn't set up by a distributor, over someone's change, or for a day that's over"
+    with test_tabs {
+  play(() => {
+    laundry = open_laundry()
+    seen = laundry.board().settings
+    slower = Server.washer.set_up(monday, Edit.of(seen, Settings { ..seen, pace: 9 }))
+    expect not laundry.ann.client.open_tab("/").is_visible("Washer and dryers")
+    expect laundry.ann.client.send(slower) fails e and e.kind is :forbidden
+    set_pace_and_dryers(laundry, monday, 5, 3)
+    expect laundry.lead.send(slower) fails e and e.code == "changed_elsewhere"
+    yesterday = monday.plus_days(-1) else never
+    expect laundry.lead.send(Server.washer.set_up(yesterday, Edit.of(seen, seen))) fails e
+      and e.message == "That day is over."
+  })
+}
