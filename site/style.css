@@ -38,6 +38,13 @@
   font-weight: 650;
 }
 
+/* What's causing the stalls, and what to do about them. */
+.findings { display: grid; grid-template-columns: repeat(auto-fit, minmax(min(100%, 22rem), 1fr)); gap: 1rem }
+.finding { --gap: 0.75rem; align-content: start }
+.finding > h2 { display: flex; gap: 0.5rem; align-items: center; font-size: 1rem }
+.pair { display: flex; flex-wrap: wrap; gap: 0.5rem 1.5rem; margin: 0; padding: 0; list-style: none }
+.pair > li { display: flex; gap: 0.5rem; align-items: center; margin: 0; font-weight: 550 }
+
 /* The washing order. */
 .order { display: block }
 .order > hgroup { margin-bottom: 0.75rem }

@@ -4,6 +4,8 @@ import server/backend { Now, Staff, User }
 import ./access
 import ./access { Viewer }
 import ./account
+import ./advice
+import ./advice { Advice }
 import ./forecast
 import ./forecast { Job, Timing }
 import ./loads { BookedLoad }
@@ -41,6 +43,7 @@ pub data Board {
   rows: List<Row>,
   unwashed: List<Card>,
   totals: Totals,
+  advice: Advice?,
 }
 
 // With no day, it's today at the laundry.
@@ -57,6 +60,7 @@ export query show(user: User, now: Now, db: State, chosen_day: Date?) -> Board {
     rows: rows_of(db, viewer, planned),
     unwashed: planned.unwashed.map(load => card(db, viewer, load, is_started: false)),
     totals: totals_of(planned.jobs),
+    advice: if viewer.is_lead { advice.for_plan(db, viewer, planned) } else { none },
   }
 }
 

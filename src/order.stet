@@ -15,7 +15,7 @@ import ./washer
 export mutation move(_: Staff, now: Now, edit db: State, day: Date, id: Text, before: Text?) {
   wall_clock.read(db, now).check_is_open(day)
   var order = db.order_on(day)
-  check_is_waiting(order, id)
+  _ = place_in_queue(order, id)
   if before is some(other) and not order.waiting.has(other) {
     fail calls.invalid("The load that it was to go ahead of has been started or removed.")
   }
@@ -30,8 +30,7 @@ export mutation start(staff: Staff, now: Now, edit db: State, seen: Seen<BookedL
   if day != clock.today { fail calls.invalid("Only today's loads can be started.") }
 
   var order = db.order_on(day)
-  check_is_waiting(order, id)
-  if order.waiting[0] != id {
+  if place_in_queue(order, id) > 0 {
     fail calls.invalid("That load isn't next. Move it to the front of the queue first.")
   }
 
@@ -46,12 +45,12 @@ export mutation start(staff: Staff, now: Now, edit db: State, seen: Seen<BookedL
   db.orders.put(day, order)
 }
 
-fn check_is_waiting(order: Order, id: Str) {
+// Returns how many waiting loads are ahead of this one, and refuses a load that isn't waiting.
+pub fn place_in_queue(order: Order, id: Str) -> Size {
   if order.has_started(id) {
     fail calls.invalid("That load has already been started, so it keeps its place.")
   }
 
-  if not order.waiting.has(id) {
-    fail calls.not_found("That load has been removed, or moved to another day.")
-  }
+  order.waiting.find_where(other => other == id)
+    else fail calls.not_found("That load has been removed, or moved to another day.")
 }

@@ -5,6 +5,7 @@ import time { Date }
 import ../../share/minutes
 import ../../src/board { Board }
 import ../../src/hospitals
+import ./advice_card { AdviceCard }
 import ./layout { Shell }
 import ./load_dialogs { LoadEditor, NewLoadDialog }
 import ./order_list { OrderList, UnwashedList }
@@ -37,6 +38,9 @@ view DayScreen(day: Date? = none) at "/" in Shell {
   if @cards.is_empty() { <EmptyDay shown={@shown}/> }
   if not @shown.rows.is_empty() {
     <Figures shown={@shown}/>
+    <div class="findings">
+      if @shown.is_lead and @shown.is_open { <AdviceCard shown={@shown}/> }
+    </div>
     <OrderList shown={@shown} on.edit={@editing_id = value}/>
   }
   if not @shown.unwashed.is_empty() {

@@ -1,0 +1,61 @@
+// The suggested swap, with what it gains and who would lose by it.
+import calls
+import icons { Icon }
+import locale
+import widgets/toasts
+import ../../share/minutes
+import ../../src/advice { Advice }
+import ../../src/board { Board, Row }
+import ./load_row { color_number, title }
+import ./washer_dialog { Comparison }
+
+pub view AdviceCard(shown: Board) {
+  <div class="card stack finding advice">
+    <h2><Icon name={icons.arrow_up_down}/>"Suggested swap"</h2>
+    if shown.advice is some(suggested) {
+      <Suggestion shown={shown} suggested={suggested}/>
+    } else if shown.totals.lateness == 0 {
+      <p class="muted">"Every load makes its truck, so there's nothing to swap."</p>
+    } else {
+      <p class="muted">"No single swap of waiting loads would reduce the lateness."</p>
+    }
+  </div>
+}
+
+view Suggestion(shown: Board, suggested: Advice) {
+  live decision = calls.deciding_on(suggested.pair)
+  live pair = shown.rows.filter(
+    row => row.card.load == suggested.pair.first or row.card.load == suggested.pair.second
+  )
+  live newly_late = suggested.rows.filter(
+    row => row.minutes_late > 0 and shown.rows[row.number - 1].minutes_late == 0
+  )
+
+  <ul class="pair">
+    for row in @pair key row.number {
+      <li>
+        <span class="place color-{color_number(row.card)}">"{row.number}"</span>
+        <span>{title(row.card)}</span>
+      </li>
+    }
+  </ul>
+  <Comparison before={shown.totals} after={suggested.totals}/>
+  if not @newly_late.is_empty() {
+    <p class="warning">"It would make {locale.list(@newly_late.map(loss))}."</p>
+  }
+  <div class="row">
+    <button
+      class="primary"
+      on.click={
+        await Server.advice.follow(@decision.seen)
+        toasts.show("The loads have been swapped.", kind: :success)
+      }
+    >
+      "Swap them"
+    </button>
+  </div>
+}
+
+fn loss(row: Row) -> Text {
+  "load {row.number} late by {minutes.as_length(row.minutes_late)}"
+}
