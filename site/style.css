@@ -24,6 +24,7 @@
 .color-7 { --hue: 55 }
 [class*="color-"] {
   --fill: light-dark(oklch(0.88 0.085 var(--hue)), oklch(0.42 0.085 var(--hue)));
+  --edge: oklch(0.68 0.14 var(--hue));
   --ink: light-dark(oklch(0.33 0.08 var(--hue)), oklch(0.95 0.04 var(--hue)));
 }
 
@@ -42,6 +43,8 @@
 .findings { display: grid; grid-template-columns: repeat(auto-fit, minmax(min(100%, 22rem), 1fr)); gap: 1rem }
 .finding { --gap: 0.75rem; align-content: start }
 .finding > h2 { display: flex; gap: 0.5rem; align-items: center; font-size: 1rem }
+.run { padding-inline-start: 0.75rem; border-inline-start: 4px solid var(--edge) }
+.run > p { margin: 0 }
 .pair { display: flex; flex-wrap: wrap; gap: 0.5rem 1.5rem; margin: 0; padding: 0; list-style: none }
 .pair > li { display: flex; gap: 0.5rem; align-items: center; margin: 0; font-weight: 550 }
 
@@ -69,7 +72,7 @@
 .loads .lock { width: 0.9rem; color: var(--muted-foreground) }
 .load-line {
   display: grid;
-  grid-template-columns: 2rem minmax(8rem, 1fr) 8.5rem 5rem 5rem 5rem 7.5rem 7rem;
+  grid-template-columns: 2rem minmax(8rem, 1fr) 8.5rem 6.5rem 5rem 5rem 7.5rem 7rem;
   gap: 0.25rem 0.75rem;
   align-items: center;
   padding: 0.35rem 0.5rem 0.35rem 0;

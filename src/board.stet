@@ -11,6 +11,8 @@ import ./forecast { Job, Timing }
 import ./loads { BookedLoad }
 import ./plan
 import ./plan { Plan }
+import ./runs
+import ./runs { Run }
 import ./state { State }
 import ./wall_clock
 import ./wall_clock { WallClock }
@@ -30,7 +32,14 @@ pub data Card {
 }
 
 // `number` is the load's place in the order, from 1.
-pub data Row { card: Card, number: Int, started_at: Int?, timing: Timing, minutes_late: Int }
+pub data Row {
+  card: Card,
+  number: Int,
+  started_at: Int?,
+  timing: Timing,
+  minutes_late: Int,
+  is_slow: Bool,
+}
 
 pub data Totals { stalls: Int, stalled: Int, late_loads: Int, lateness: Int, last_ready: Int? }
 
@@ -43,6 +52,7 @@ pub data Board {
   rows: List<Row>,
   unwashed: List<Card>,
   totals: Totals,
+  runs: List<Run>,
   advice: Advice?,
 }
 
@@ -51,13 +61,15 @@ export query show(user: User, now: Now, db: State, chosen_day: Date?) -> Board {
   (viewer, clock) = (access.viewer(db, user), wall_clock.read(db, now))
   day = chosen_day else clock.today
   planned = plan.for_day(db, viewer, clock, day)
+  rows = rows_of(db, viewer, planned)
   Board {
     day,
     clock,
     is_open: clock.is_open(day),
     is_lead: viewer.is_lead,
     settings: washer.settings_on(db, day),
-    rows: rows_of(db, viewer, planned),
+    runs: worst_runs_first(planned, rows, if day == clock.today { clock.minute } else { 0 }),
+    rows,
     unwashed: planned.unwashed.map(load => card(db, viewer, load, is_started: false)),
     totals: totals_of(planned.jobs),
     advice: if viewer.is_lead { advice.for_plan(db, viewer, planned) } else { none },
@@ -86,10 +98,17 @@ pub fn rows_of(db: State, viewer: Viewer, planned: Plan) -> List<Row> {
       started_at: if is_started { job.enters } else { none },
       timing,
       minutes_late: forecast.minutes_late(job, timing),
+      is_slow: runs.is_slow(job),
     })
   }
 
   rows
+}
+
+// Runs that are dry by `minute` go last, since nothing can be done about them.
+fn worst_runs_first(planned: Plan, rows: [Row], minute: Int) -> List<Run> {
+  found = runs.find(planned.jobs, rows.map(row => row.card.distributor_id))
+  found.sorted_by(run => (run.places.all(place => rows[place].timing.ready <= minute), -run.stall))
 }
 
 pub fn totals_of(jobs: [Job]) -> Totals {

@@ -1,8 +1,10 @@
 // These scenes read the day's screen back, and compare it with figures worked out by hand.
+import calls { Seen }
 import test_tabs { BrowserTab, css }
 import server/scenarios { becomes_true, wait }
 import ./laundry { Laundry, open_laundry, tuesday }
 import ./main { play }
+import ./order
 
 with scenarios, test_tabs
 
@@ -43,12 +45,44 @@ test "the order shows when each load is ready, and how late" {
       == ["Towels for Mercy", "Sheets for Royal", "Gowns for Royal"]
     expect tab.texts(css(".load-name small")) == ["Ann", "Ann", "Ann", "Ann", "Bo", "Bo"]
     expect column(tab, "leaves")[3..] == ["06:44", "07:08 after a 20 min stall", "07:12"]
-    expect column(tab, "drying")[3..] == ["36 min Dryer 4", "8 min Dryer 1", "12 min Dryer 2"]
+    expect column(tab, "drying")[3..]
+      == ["36 min · slow Dryer 4", "8 min Dryer 1", "12 min Dryer 2"]
     expect column(tab, "ready") == ["07:08", "07:12", "07:16", "07:20", "07:16", "07:24"]
     expect column(tab, "truck")[3..] == ["07:25", "07:00", "07:15"]
     expect tab.texts(css(".verdict"))
       == ["On time", "On time", "9 min to spare", "5 min to spare", "16 min late", "9 min late"]
     expect tab.is_visible("Change load 5") and not tab.is_visible("Change load 4")
+  })
+}
+
+// Had the towels dried in 16 minutes, the sheets would be ready at 06:56 and the gowns at 07:04.
+test "everyone is told whose towels stall the washer, and at what cost" {
+  play(() => {
+    laundry = towel_morning()
+    tab = laundry.bo.client.open_tab("/?day=2027-03-02")
+    expect tab.texts(css(".runs p")) == [
+      "Ann's run of 4 loads of towels (no. 1 to 4) stalls it for 20 min.",
+      "That holds up 2 of other people's loads, and makes 2 late.",
+    ]
+
+    laundry.lead.send(Server.loads.remove(Seen.of(laundry.order(tuesday)[0])))
+    laundry.lead.send(Server.loads.remove(Seen.of(laundry.order(tuesday)[0])))
+    expect becomes_true(15s, () => tab.is_visible("Nothing does. Every load finds a free dryer."))
+  })
+}
+
+test "the worst run comes first, until it's over" {
+  play(() => {
+    laundry = open_laundry()
+    for _ in 0..5 {
+      laundry.lead.send(Server.order.start(Seen.of(laundry.ann.book(:towels, 60, "23:00"))))
+    }
+
+    for _ in 0..5 { _ = laundry.bo.book(:sheets, 4, "23:00") }
+    for _ in 0..5 { _ = laundry.bo.book(:blankets, 20, "23:00") }
+    expect laundry.board().runs.map(run => run.places[0]) == [0, 10]
+    wait(3h)
+    expect laundry.board().runs.map(run => run.places[0]) == [10, 0]
   })
 }
 

@@ -9,6 +9,7 @@ import ./advice_card { AdviceCard }
 import ./layout { Shell }
 import ./load_dialogs { LoadEditor, NewLoadDialog }
 import ./order_list { OrderList, UnwashedList }
+import ./runs_card { RunsCard }
 import ./washer_dialog { WasherDialog }
 
 // With no day in the address, it's today at the laundry.
@@ -39,6 +40,7 @@ view DayScreen(day: Date? = none) at "/" in Shell {
   if not @shown.rows.is_empty() {
     <Figures shown={@shown}/>
     <div class="findings">
+      <RunsCard shown={@shown}/>
       if @shown.is_lead and @shown.is_open { <AdviceCard shown={@shown}/> }
     </div>
     <OrderList shown={@shown} on.edit={@editing_id = value}/>

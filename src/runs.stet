@@ -1,0 +1,58 @@
+// Finds each distributor's runs of slow-drying loads, and what they cost everyone else.
+import ./forecast { Job, Timing, forecast, minutes_late }
+
+// The dryers can keep up with any number of loads that aren't slow.
+pub fn is_slow(job: Job) -> Bool { job.drying > job.washer.pace * job.washer.dryers }
+
+// `places` count from 0. The rest is measured against a day on which the run's loads dried just
+// fast enough: the extra minutes of stall, and how many of other people's loads are ready later, or
+// miss a truck that they'd have made.
+pub data Run { places: List<Size>, stall: Int, held_up: Int, made_late: Int }
+
+// `distributors` says whose each job is. A run that stalls nothing is left out.
+pub fn find(jobs: [Job], distributors: [Text]) -> List<Run> {
+  require distributors.size == jobs.size
+
+  timings = forecast(jobs)
+  slow_groups(jobs, timings, distributors)
+    .map(places => measure(jobs, timings, distributors, places))
+    .filter(run => run.stall > 0)
+}
+
+// A slow load belongs to the same run as its distributor's previous one if it reaches the dryers
+// before that has left them. So a quick load in between doesn't hide a run.
+fn slow_groups(jobs: [Job], timings: [Timing], distributors: [Text]) -> List<List<Size>> {
+  var groups = List<List<Size>>()
+  for place, job in jobs {
+    if not is_slow(job) { continue }
+    overlapping = groups.find_last_where(group => {
+      group.any(
+        other => distributors[other] == distributors[place]
+          and timings[other].ready > timings[place].washed
+      )
+    })
+
+    if overlapping is some(i) { groups[i].push(place) } else { groups.push([place]) }
+  }
+
+  groups
+}
+
+fn measure(jobs: [Job], timings: [Timing], distributors: [Text], places: [Size]) -> Run {
+  var quicker = jobs.list()
+  for place in places {
+    quicker[place].drying = jobs[place].washer.pace * jobs[place].washer.dryers
+  }
+
+  var run = Run { places, stall: 0, held_up: 0, made_late: 0 }
+  for i, ideal in forecast(quicker) {
+    run.stall += timings[i].stall() - ideal.stall()
+    if distributors[i] == distributors[places[0]] { continue }
+    if timings[i].ready > ideal.ready { run.held_up += 1 }
+    if minutes_late(jobs[i], timings[i]) > 0 and minutes_late(jobs[i], ideal) == 0 {
+      run.made_late += 1
+    }
+  }
+
+  run
+}
