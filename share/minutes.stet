@@ -10,6 +10,12 @@ pub fn since_start_of(day: Date, other_day: Date, time_of_day: TimeOfDay) -> Int
   time.days_between(day, other_day) * minutes_in_day + of(time_of_day)
 }
 
+// The reverse of `since_start_of`.
+pub fn on_calendar(day: Date, minute: Int) -> (Date, TimeOfDay) {
+  moment = day.start_of_day() + 1m * minute
+  (time.date(moment), time.time_of_day(moment))
+}
+
 // Gives "09:05", or "01:10 +1d" for a time on the next day.
 pub fn as_time(minute: Int) -> Text {
   (days, rest) = (minute.floor_div(minutes_in_day), minute.floor_mod(minutes_in_day))

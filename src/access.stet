@@ -34,7 +34,7 @@ pub fn open(_viewer: Viewer, stored: Private<Load>) -> Load {
 }
 
 pub fn looks_after(viewer: Viewer, hospital: Hospital) -> Bool {
-  hospital.distributor_id == viewer.id
+  hospital.distributor_id == viewer.id or (hospital.is_sample and viewer.is_lead)
 }
 
 pub fn check_looks_after(db: State, viewer: Viewer, hospital_id: Str) {

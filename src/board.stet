@@ -26,6 +26,7 @@ pub data Card {
   distributor_id: Text,
   distributor: Text,
   color: Int,
+  is_sample: Bool,
   departs: Int,
   may_edit: Bool,
   may_remove: Bool,
@@ -131,6 +132,7 @@ pub fn card(db: State, viewer: Viewer, load: BookedLoad, is_started: Bool) -> Ca
     distributor_id: hospital.distributor_id,
     distributor: account.name_of(db, hospital.distributor_id),
     color: color_of(db, hospital.distributor_id),
+    is_sample: hospital.is_sample,
     departs: load.details.departs(),
     may_edit: access.load_refusal(viewer, hospital, is_started, :update) is none,
     may_remove: access.load_refusal(viewer, hospital, is_started, :remove) is none,

@@ -57,6 +57,7 @@ export mutation update(
   if details.distributor_id != hospital.distributor_id {
     check_is_active(tx, details.distributor_id)
     hospital.distributor_id = details.distributor_id
+    hospital.is_sample = false
   }
 
   db.hospitals.put(id, hospital)

@@ -55,7 +55,7 @@ export mutation add(
 ) {
   access.check_looks_after(db, access.viewer(db, user), details.hospital_id)
   check_times(wall_clock.read(db, now), details)
-  for _ in 0..count { join_order(edit db, tx.new_id(), details) }
+  join_order(edit db, edit tx, details, count)
 }
 
 // A load keeps its place, unless it's moved to another day, where it joins the end.
@@ -63,6 +63,7 @@ export mutation update(
   user: User,
   now: Now,
   edit db: State,
+  edit tx: Tx,
   day: Date,
   id: Text,
   change: Edit<LoadDetails>,
@@ -84,7 +85,7 @@ export mutation update(
     db.loads.put((day, id), as_stored(details))
   } else {
     leave_order(edit db, day, id)
-    join_order(edit db, id, details)
+    join_order(edit db, edit tx, details, 1)
   }
 
   details
@@ -119,15 +120,16 @@ fn as_stored(details: LoadDetails) -> Private<Load> {
   Private(details.hospital_id, Load { linen, drying, truck_day, truck_time })
 }
 
-pub fn join_order(edit db: State, id: Str, details: LoadDetails) {
+pub fn join_order(edit db: State, edit tx: Tx, details: LoadDetails, count: Size) {
   var order = db.order_on(details.day)
-  if order.started.size + order.waiting.size >= most_loads_a_day {
+  if order.started.size + order.waiting.size + count > most_loads_a_day {
     fail calls.invalid("A day has room for {most_loads_a_day} loads. Choose another day.")
   }
 
-  order.waiting.push(id)
+  ids = List.filled_by(count, _ => tx.new_id())
+  for id in ids { db.loads.insert((details.day, id), as_stored(details)) }
+  order.waiting.extend(ids)
   db.orders.put(details.day, order)
-  db.loads.insert((details.day, id), as_stored(details))
 }
 
 pub fn leave_order(edit db: State, day: Date, id: Str) {

@@ -18,14 +18,14 @@ test "a new load joins the end, an edited one keeps its place, and a moved one j
     laundry = open_laundry()
     (ann, bo) = (laundry.ann, laundry.bo)
     (towels, sheets) = (ann.book(:towels, 36, "12:00"), bo.book(:sheets, 8, "11:00"))
-    gowns = bo.book(:gowns, 12, "11:00", tuesday)
+    _ = bo.book(:gowns, 12, "11:00", tuesday)
     quicker = ann.client.send(changing(towels, LoadDetails { ..towels.details, drying: 30 }))
     edited = BookedLoad { id: towels.id, details: quicker }
     expect quicker.drying == 30 and laundry.order() == [edited, sheets]
 
     _ = ann.client.send(changing(edited, ann.details(:towels, 30, "12:00", tuesday)))
     expect laundry.order() == [sheets]
-    expect laundry.order(tuesday).map(load => load.id) == [gowns.id, towels.id]
+    expect laundry.order(tuesday).map(load => load.details.linen) == [:gowns, :towels]
   })
 }
 

@@ -36,7 +36,7 @@ pub fn with_setup(db: State, viewer: Viewer, clock: WallClock, day: Date, setup:
     if day < clock.today {
       plan.unwashed.push(load)
     } else {
-      plan.jobs.push(waiting_job(clock, setup, load.details))
+      plan.jobs.push(job(load.details, next_entry(clock, day, setup), setup.washer))
       plan.loads.push(load)
     }
   }
@@ -45,10 +45,9 @@ pub fn with_setup(db: State, viewer: Viewer, clock: WallClock, day: Date, setup:
 }
 
 // A load that hasn't been started can't go in before the washer opens, or in the past.
-pub fn waiting_job(clock: WallClock, setup: Setup, details: LoadDetails) -> Job {
+pub fn next_entry(clock: WallClock, day: Date, setup: Setup) -> Int {
   opens = minutes.of(setup.opens)
-  enters = if details.day == clock.today { max(opens, clock.minute) } else { opens }
-  job(details, enters, setup.washer)
+  if day == clock.today { max(opens, clock.minute) } else { opens }
 }
 
 fn job(details: LoadDetails, enters: Int, washer: Washer) -> Job {

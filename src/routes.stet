@@ -10,6 +10,7 @@ import ./loads
 import ./order
 import ./people
 import ./reset
+import ./sample
 import ./state { database }
 import ./washer
 
@@ -30,6 +31,7 @@ pub fn add(edit router: backend.Router) {
   order.add_routes(edit router)
   people.add_routes(edit router)
   reset.add_routes(edit router)
+  sample.add_routes(edit router)
   washer.add_routes(edit router)
   backend.add_sign_out(edit router, database)
   router.background(() => account_mail.send_codes(database))

@@ -24,7 +24,7 @@ pub fn find(jobs: [Job], distributors: [Text]) -> List<Run> {
 fn slow_groups(jobs: [Job], timings: [Timing], distributors: [Text]) -> List<List<Size>> {
   var groups = List<List<Size>>()
   for place, job in jobs {
-    if not is_slow(job) { continue }
+    if not is_slow(job) or not meets_a_stall(timings[place], timings) { continue }
     overlapping = groups.find_last_where(group => {
       group.any(
         other => distributors[other] == distributors[place]
@@ -36,6 +36,13 @@ fn slow_groups(jobs: [Job], timings: [Timing], distributors: [Text]) -> List<Lis
   }
 
   groups
+}
+
+// A slow load that's never waiting or drying while the washer stands still has done no harm.
+fn meets_a_stall(load: Timing, timings: [Timing]) -> Bool {
+  timings.any(
+    other => other.stall() > 0 and other.washed < load.ready and load.washed < other.leaves
+  )
 }
 
 fn measure(jobs: [Job], timings: [Timing], distributors: [Text], places: [Size]) -> Run {

@@ -26,6 +26,11 @@ test "a quick load in between doesn't end a run, but a long gap does" {
   expect runs_of(pair + pair).map(run => run.places) == [[0, 1], [4, 5]]
 }
 
+test "a slow load that only comes once the stall is over isn't part of the run" {
+  runs = runs_of([("ann", 20, 0), ("ann", 40, 0), ("bo", 5, 0), ("ann", 12, 0)])
+  expect runs.map(run => run.places) == [[0, 1]]
+}
+
 test "two distributors whose slow loads take turns each have a run" {
   runs = runs_of([("ann", 30, 0), ("bo", 30, 0), ("cy", 5, 0)])
   expect runs.map(run => (run.places, run.stall)) == [([0], 20), ([1], 15)]

@@ -17,7 +17,8 @@ pub type UserName = Text
 pub type HospitalName = Text
   where not it.is_blank() and it.char_count() <= 60, "Enter a name of up to 60 characters."
 
-pub data Hospital { name: HospitalName, distributor_id: Text }
+// A sample hospital's distributor is made up, so shift leads play their part.
+pub data Hospital { name: HospitalName, distributor_id: Text, is_sample: Bool = false }
 
 // Dates and times are as the laundry's own clock shows them.
 pub data Load { linen: Linen, drying: DryingTime, truck_day: Date, truck_time: TimeOfDay }
@@ -144,7 +145,8 @@ pub State is saved_state.Stored {
 // A load is none before it's added and after it's removed, and is then nobody else's.
 fn State.is_own(self, load: Private<Load>?, tx: saved_state.Tx) -> Bool {
   hospital_id = load?.owner else return true
-  @hospitals.get(hospital_id)?.distributor_id == tx.user_id
+  hospital = @hospitals.get(hospital_id) else return false
+  hospital.distributor_id == tx.user_id or (hospital.is_sample and roles.is_lead(tx.role))
 }
 
 fn begins_with<T: Equal>(items: [T], front: [T]) -> Bool {

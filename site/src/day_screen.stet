@@ -2,9 +2,11 @@
 import icons { Icon }
 import locale
 import time { Date }
+import widgets/dialog
 import ../../share/minutes
 import ../../src/board { Board }
 import ../../src/hospitals
+import ../../src/sample
 import ./advice_card { AdviceCard }
 import ./layout { Shell }
 import ./load_dialogs { LoadEditor, NewLoadDialog }
@@ -36,6 +38,9 @@ view DayScreen(day: Date? = none) at "/" in Shell {
       </button>
     }
   </header>
+  if @shown.is_lead and @cards.any(card => card.is_sample and card.may_remove) {
+    <SampleNotice day={@shown.day}/>
+  }
   if @cards.is_empty() { <EmptyDay shown={@shown}/> }
   if not @shown.rows.is_empty() {
     <Figures shown={@shown}/>
@@ -107,6 +112,35 @@ view EmptyDay(shown: Board) {
     } else {
       <p>"No loads are booked yet. They'll show here as distributors add them."</p>
     }
+    if shown.is_lead and shown.is_open {
+      <div class="row">
+        <a class="button" href="/hospitals">"Set up hospitals"</a>
+        <button on.click={await Server.sample.load(shown.day)}>"Try a sample day"</button>
+      </div>
+    }
+  </div>
+}
+
+view SampleNotice(day: Date) {
+  <div class="row sample-notice">
+    <span class="badge primary">"Sample"</span>
+    <span class="muted">
+      "This day has made-up loads, which you can edit as their distributors would."
+    </span>
+    <button
+      class="link"
+      on.click={
+        if await dialog.confirm(
+          "Clear the sample?",
+          detail: "Real loads stay, and so do any that have been started.",
+          accept: "Clear",
+        ) {
+          await Server.sample.clear(day)
+        }
+      }
+    >
+      "Clear the sample"
+    </button>
   </div>
 }
 
