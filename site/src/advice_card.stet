@@ -9,11 +9,11 @@ import ../../src/board { Board, Row }
 import ./load_row { color_number, title }
 import ./washer_dialog { Comparison }
 
-pub view AdviceCard(shown: Board) {
+pub view AdviceCard(shown: Board, edit shows_swap: Bool) {
   <div class="card stack finding advice">
     <h2><Icon name={icons.arrow_up_down}/>"Suggested swap"</h2>
     if shown.advice is some(suggested) {
-      <Suggestion shown={shown} suggested={suggested}/>
+      <Suggestion shown={shown} suggested={suggested} shows_swap={edit @shows_swap}/>
     } else if shown.totals.lateness == 0 {
       <p class="muted">"Every load makes its truck, so there's nothing to swap."</p>
     } else {
@@ -22,7 +22,7 @@ pub view AdviceCard(shown: Board) {
   </div>
 }
 
-view Suggestion(shown: Board, suggested: Advice) {
+view Suggestion(shown: Board, suggested: Advice, edit shows_swap: Bool) {
   live decision = calls.deciding_on(suggested.pair)
   live pair = shown.rows.filter(
     row => row.card.load == suggested.pair.first or row.card.load == suggested.pair.second
@@ -48,11 +48,15 @@ view Suggestion(shown: Board, suggested: Advice) {
       class="primary"
       on.click={
         await Server.advice.follow(@decision.seen)
+        @shows_swap = false
         toasts.show("The loads have been swapped.", kind: :success)
       }
     >
       "Swap them"
     </button>
+    <label>
+      <input type="checkbox" role="switch" checked={edit @shows_swap}/>"Preview on the chart"
+    </label>
   </div>
 }
 

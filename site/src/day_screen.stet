@@ -8,6 +8,7 @@ import ../../src/board { Board }
 import ../../src/hospitals
 import ../../src/sample
 import ./advice_card { AdviceCard }
+import ./chart { Chart }
 import ./layout { Shell }
 import ./load_dialogs { LoadEditor, NewLoadDialog }
 import ./order_list { OrderList, UnwashedList }
@@ -21,6 +22,7 @@ view DayScreen(day: Date? = none) at "/" in Shell {
   live cards = @shown.rows.map(row => row.card) + @shown.unwashed
   var is_adding = false
   var is_setting_up = false
+  var shows_swap = false
   var editing_id: Text? = none
 
   <title>"{day_name(@shown)} · Washing order"</title>
@@ -44,9 +46,12 @@ view DayScreen(day: Date? = none) at "/" in Shell {
   if @cards.is_empty() { <EmptyDay shown={@shown}/> }
   if not @shown.rows.is_empty() {
     <Figures shown={@shown}/>
+    <Chart shown={@shown} shows_swap={@shows_swap}/>
     <div class="findings">
       <RunsCard shown={@shown}/>
-      if @shown.is_lead and @shown.is_open { <AdviceCard shown={@shown}/> }
+      if @shown.is_lead and @shown.is_open {
+        <AdviceCard shown={@shown} shows_swap={edit @shows_swap}/>
+      }
     </div>
     <OrderList shown={@shown} on.edit={@editing_id = value}/>
   }
