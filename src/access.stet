@@ -11,15 +11,14 @@ import ./state { Hospital, Load, State }
 // test.
 pub check Viewer { pub readonly id: Text, pub readonly is_lead: Bool }
 
-// Anyone can join, so an account alone shows nothing. A distributor is let in by being given a
-// hospital.
-pub fn is_let_in(db: State, user: User) -> Bool {
-  roles.is_lead(user.role)
-    or db.hospitals.all().values().any(hospital => hospital.distributor_id == user.id)
+pub fn has_hospital(db: State, user: User) -> Bool {
+  db.hospitals.all().values().any(hospital => hospital.distributor_id == user.id)
 }
 
+// Anyone can join, so an account alone shows nothing. A distributor is let in by being given a
+// hospital.
 pub fn viewer(db: State, user: User) -> Viewer {
-  if not is_let_in(db, user) {
+  if not roles.is_lead(user.role) and not has_hospital(db, user) {
     fail calls.forbidden("Ask the shift lead to give you a hospital.").with_code("no_hospital")
   }
 

@@ -2,6 +2,7 @@
 import calls
 import server/backend { Password, Session, User }
 import ../share/joining { anyone_may_join }
+import ./access
 import ./account_mail
 import ./roles
 import ./roles { Role }
@@ -11,11 +12,16 @@ pub type UserName = state.UserName
 
 pub fn name_of(db: State, user_id: Str) -> Text { db.names.get(user_id) else "" }
 
-pub data Me { name: Text, role: Role, is_lead: Bool }
+pub data Me { name: Text, role: Role, is_lead: Bool, has_hospital: Bool }
 
 export query me(user: User, db: State) -> Me {
   role = roles.with_rank(user.role)
-  Me { name: name_of(db, user.id), role, is_lead: roles.is_lead(user.role) }
+  Me {
+    name: name_of(db, user.id),
+    role,
+    is_lead: roles.is_lead(user.role),
+    has_hospital: access.has_hospital(db, user),
+  }
 }
 
 // The page calls this twice: the first call mails a code, and the second brings it. Without that, a

@@ -27,6 +27,7 @@ pub data Card {
   distributor: Text,
   color: Int,
   is_sample: Bool,
+  is_mine: Bool,
   departs: Int,
   may_edit: Bool,
   may_remove: Bool,
@@ -133,6 +134,7 @@ pub fn card(db: State, viewer: Viewer, load: BookedLoad, is_started: Bool) -> Ca
     distributor: account.name_of(db, hospital.distributor_id),
     color: color_of(db, hospital.distributor_id),
     is_sample: hospital.is_sample,
+    is_mine: access.looks_after(viewer, hospital),
     departs: load.details.departs(),
     may_edit: access.load_refusal(viewer, hospital, is_started, :update) is none,
     may_remove: access.load_refusal(viewer, hospital, is_started, :remove) is none,

@@ -7,6 +7,7 @@ import ./advice
 import ./board
 import ./hospitals
 import ./loads
+import ./my_loads
 import ./order
 import ./people
 import ./reset
@@ -28,6 +29,7 @@ pub fn add(edit router: backend.Router) {
   board.add_routes(edit router)
   hospitals.add_routes(edit router)
   loads.add_routes(edit router)
+  my_loads.add_routes(edit router)
   order.add_routes(edit router)
   people.add_routes(edit router)
   reset.add_routes(edit router)

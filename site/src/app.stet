@@ -5,6 +5,7 @@ import ./layout { Door, Layout }
 import ./account_screen
 import ./day_screen
 import ./hospitals_screen
+import ./my_loads_screen
 import ./people_screen
 import ./reset_screens
 import ./sign_in { SignInForm }

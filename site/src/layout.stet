@@ -47,6 +47,12 @@ pub view Shell(children: view()) in Layout {
           <Icon name={icons.list_ordered}/>
           "Order"
         </a>
+        if @me.has_hospital {
+          <a href="/my-loads" aria-current={if @section == "my-loads" { "page" }}>
+            <Icon name={icons.truck}/>
+            "My loads"
+          </a>
+        }
         <a href="/hospitals" aria-current={if @section == "hospitals" { "page" }}>
           <Icon name={icons.hospital}/>
           "Hospitals"

@@ -1,0 +1,113 @@
+// A distributor's own loads on every day, to sort, search and filter.
+import fields
+import locale
+import time { Date }
+import extra/data_table
+import extra/data_table { DataTable }
+import ../../share/minutes
+import ../../src/hospitals
+import ../../src/my_loads { MyLoad, Stage }
+import ./layout { Shell }
+import ./load_dialogs { LoadEditor }
+import ./load_row { LoadMenu, Verdict }
+
+table stage_name(stage: Stage) -> Str {
+  :waiting    => "Waiting"
+  :started    => "Started"
+  :dry        => "Should be dry"
+  :not_washed => "Not washed"
+}
+
+// What the table sorts and filters by.
+data Line {
+  id: Text,
+  day: Date,
+  number: Int?,
+  hospital: Text,
+  linen: Text,
+  stage: Text,
+  ready: Int?,
+  truck: Int,
+  spare: Int?,
+}
+
+Line is fields.Fields
+
+fn line_for(mine: MyLoad) -> Line {
+  Line {
+    id: mine.card.load.id,
+    day: mine.card.load.details.day,
+    number: mine.number,
+    hospital: mine.card.hospital,
+    linen: mine.card.load.details.linen.label,
+    stage: stage_name(mine.stage),
+    ready: mine.ready,
+    truck: mine.card.departs,
+    spare: mine.ready.map(ready => mine.card.departs - ready),
+  }
+}
+
+view MyLoadsScreen() at "/my-loads" in Shell {
+  live mine = await Server.my_loads.list()
+  live my_hospitals = await Server.hospitals.mine()
+  var editing_id: Text? = none
+
+  <title>"My loads"</title>
+  <header>
+    <hgroup>
+      <h1>"My loads"</h1>
+      <p>{summary(@mine)}</p>
+    </hgroup>
+  </header>
+  <LoadTable mine={@mine} on.edit={@editing_id = value}/>
+  if @mine.first_where(it => it.card.load.id == @editing_id) is some(chosen) {
+    <LoadEditor load={chosen.card.load} choices={@my_hospitals} on.close={@editing_id = none}/>
+  }
+}
+
+fn summary(mine: [MyLoad]) -> Text {
+  unwashed = mine.count(it => it.stage is :not_washed)
+  late = mine.count(it => it.ready is some(ready) and ready > it.card.departs)
+  booked = "{(mine.size - unwashed).with_noun("load", "loads")} from today on, {late} late"
+  if unwashed == 0 { "{booked}." } else { "{booked}. {unwashed} left unwashed on earlier days." }
+}
+
+view LoadTable(mine: [MyLoad], on.edit: Text) {
+  live columns = [
+    data_table.column("linen", "Linen", filter: true),
+    data_table.column("hospital", "Hospital", filter: true),
+    data_table.column("day", "Day"),
+    data_table.column("number", "No."),
+    data_table.column("stage", "Stage", filter: true),
+    data_table.column("ready", "Ready", searchable: false),
+    data_table.column("truck", "Truck", searchable: false),
+    data_table.column("spare", "Forecast", searchable: false),
+    data_table.actions_column("Actions"),
+  ]
+  live lines = mine.map(line_for)
+  live table = data_table.table(@lines, line => line.id, @columns)
+
+  <DataTable
+    table={@table}
+    label="My loads"
+    empty="You have no loads. Add some on the day's order."
+  >
+    view cell(line, field) {
+      match field {
+        "day" => <a href="/?day={line.day}">{locale.date(line.day, :month_and_day)}</a>
+        "ready" => if line.ready is some(ready) { {minutes.as_time(ready)} }
+        "truck" => "{minutes.as_time(line.truck)}"
+        "spare" => if line.spare is some(spare) { <Verdict spare={spare}/> }
+        "actions" => if mine.first_where(it => it.card.load.id == line.id) is some(load) {
+          <LoadMenu card={load.card} name={name_of(line)} on.edit={on.edit(line.id)}/>
+        }
+        else => "{@table.cell_text(line, field)}"
+      }
+    }
+  </DataTable>
+}
+
+fn name_of(line: Line) -> Text {
+  day = locale.date(line.day, :month_and_day)
+  if line.number is some(number) { "load {number} of {day}" } else { "the unwashed load of {day}" }
+}

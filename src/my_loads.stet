@@ -1,0 +1,46 @@
+// A distributor's own loads, across the days.
+import server/backend { Now, User }
+import ./access
+import ./board
+import ./board { Card }
+import ./plan
+import ./state { State }
+import ./wall_clock
+
+const days_back = 7
+
+pub type Stage = waiting | started | dry | not_washed
+
+// A load that wasn't washed has no place in the order, and is never ready.
+pub data MyLoad { card: Card, stage: Stage, number: Int? = none, ready: Int? = none }
+
+// Lists today's loads and later ones, after any from the past week that weren't washed.
+export query list(user: User, now: Now, db: State) -> List<MyLoad> {
+  (viewer, clock) = (access.viewer(db, user), wall_clock.read(db, now))
+  var found = List<MyLoad>()
+  for day in db.orders.all().from(clock.today.plus_days(-days_back) else clock.today).keys() {
+    planned = plan.for_day(db, viewer, clock, day)
+    for load in planned.unwashed {
+      found.push(MyLoad {
+        card: board.card(db, viewer, load, is_started: false),
+        stage: :not_washed,
+      })
+    }
+
+    if day < clock.today { continue }
+    for row in board.rows_of(db, viewer, planned) {
+      ready = row.timing.ready
+      stage =
+        stage_of(row.started_at is not none, is_dry: day == clock.today and ready <= clock.minute)
+      found.push(MyLoad { card: row.card, stage, number: row.number, ready })
+    }
+  }
+
+  found.filter(load => load.card.is_mine)
+}
+
+table stage_of(is_started: Bool, is_dry: Bool) -> Stage {
+  false | _     => :waiting
+  true  | false => :started
+  true  | true  => :dry
+}

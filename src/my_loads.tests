@@ -1,0 +1,52 @@
+import calls { Seen }
+import test_tabs { BrowserTab, css }
+import server/scenarios { wait }
+import ./laundry { open_laundry, tuesday }
+import ./main { play }
+import ./order
+
+with scenarios, test_tabs
+
+fn cells(tab: BrowserTab, row: Int) -> List<Text> {
+  tab.texts(css("tbody tr:nth-child({row}) td"))[..8]
+}
+
+test "a distributor sees their own loads on every day, with the forecast for each" {
+  set_time_limit(2m)
+  play(() => {
+    laundry = open_laundry()
+    (ann, bo, wednesday) = (laundry.ann, laundry.bo, tuesday.plus_days(1) else never)
+    laundry.lead.send(Server.order.start(Seen.of(bo.book(:blankets, 24, "12:00"))))
+    _ = bo.book(:scrubs, 14, "12:00")
+    wait(24h)
+    laundry.lead.send(Server.order.start(Seen.of(bo.book(:sheets, 8, "12:00", tuesday))))
+    wait(40m)
+    laundry.lead.send(Server.order.start(Seen.of(bo.book(:gowns, 12, "10:30", tuesday))))
+    _ = ann.book(:towels, 36, "12:00", wednesday)
+    _ = bo.book(:sheets, 8, "06:40", wednesday)
+
+    tab = bo.client.open_tab("/my-loads")
+    expect tab.is_visible("3 loads from today on, 1 late. 1 left unwashed on earlier days.")
+    expect tab.count(css("tbody tr")) == 4
+    expect cells(tab, 1) == ["Scrubs", "Royal", "Mar 1", "", "Not washed", "", "12:00", ""]
+    expect cells(tab, 2)
+      == ["Sheets", "Royal", "Mar 2", "1", "Should be dry", "09:40", "12:00", "On time"]
+    expect cells(tab, 3)
+      == ["Gowns", "Royal", "Mar 2", "2", "Started", "10:24", "10:30", "6 min to spare"]
+    expect cells(tab, 4)
+      == ["Sheets", "Royal", "Mar 3", "2", "Waiting", "06:44", "06:40", "4 min late"]
+
+    tab.click("Change load 2 of Mar 3")
+    tab.click("Edit…")
+    tab.type("Truck leaves at", "07:00")
+    tab.click("Save")
+    expect cells(tab, 4)[6..] == ["07:00", "On time"]
+  })
+}
+
+test "a distributor with no loads is told where to add some" {
+  play(() => {
+    tab = open_laundry().ann.client.open_tab("/my-loads")
+    expect tab.is_visible("You have no loads. Add some on the day's order.")
+  })
+}
