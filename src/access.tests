@@ -70,7 +70,7 @@ fn set_up_users(name: Str) -> Customer {
     staff: [copy admin, copy clerk],  // They may see every user's data.
     staff_only: [
       "/_calls/people/*",
-      "/_calls/advice/* /_calls/order/* /_calls/sample/* /_calls/washer/* /_calls/board/try_settings",
+      "/_calls/advice/* /_calls/order/* /_calls/sample/* /_calls/time_zone/* /_calls/washer/* /_calls/board/try_settings",
       "/_calls/hospitals/* except /_calls/hospitals/list /_calls/hospitals/mine",
     ],
     refused: [(signed_out, "/_calls/account/me"), (clerk, only_for_admins)],

@@ -13,6 +13,7 @@ import ./people
 import ./reset
 import ./sample
 import ./state { database }
+import ./time_zone
 import ./washer
 
 // To keep one user from filling the server, add `calls_per_tenant` (`stet doc OVERLOAD`).
@@ -34,6 +35,7 @@ pub fn add(edit router: backend.Router) {
   people.add_routes(edit router)
   reset.add_routes(edit router)
   sample.add_routes(edit router)
+  time_zone.add_routes(edit router)
   washer.add_routes(edit router)
   backend.add_sign_out(edit router, database)
   router.background(() => account_mail.send_codes(database))

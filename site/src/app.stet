@@ -9,6 +9,7 @@ import ./my_loads_screen
 import ./people_screen
 import ./reset_screens
 import ./sign_in { SignInForm }
+import ./time_zone_screen
 
 const config = site.Config {}
 

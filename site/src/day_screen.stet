@@ -13,6 +13,7 @@ import ./layout { Shell }
 import ./load_dialogs { LoadEditor, NewLoadDialog }
 import ./order_list { OrderList, UnwashedList }
 import ./runs_card { RunsCard }
+import ./time_zone_screen { TimeZoneHint }
 import ./washer_dialog { WasherDialog }
 
 // With no day in the address, it's today at the laundry.
@@ -40,6 +41,7 @@ view DayScreen(day: Date? = none) at "/" in Shell {
       </button>
     }
   </header>
+  if @shown.is_lead { <TimeZoneHint/> }
   if @shown.is_lead and @cards.any(card => card.is_sample and card.may_remove) {
     <SampleNotice day={@shown.day}/>
   }
@@ -127,7 +129,7 @@ view EmptyDay(shown: Board) {
 }
 
 view SampleNotice(day: Date) {
-  <div class="row sample-notice">
+  <div class="row">
     <span class="badge primary">"Sample"</span>
     <span class="muted">
       "This day has made-up loads, which you can edit as their distributors would."

@@ -64,17 +64,20 @@ pub view Shell(children: view()) in Layout {
           </a>
         }
       </nav>
-      <div class="row"><AccountMenu name={@me.name}/></div>
+      <div class="row"><AccountMenu name={@me.name} is_lead={@me.is_lead}/></div>
     </header>
     <main class="flow">children()</main>
   </div>
 }
 
-view AccountMenu(name: Str) {
+view AccountMenu(name: Str, is_lead: Bool) {
   <menus.Menu class="ghost" aria-label="Your account">
     view label() {
       <Avatar name={name}/>
       <span class="wide-only">{name}</span>
+    }
+    if is_lead {
+      <menus.MenuLink href="/time-zone">"Time zone"</menus.MenuLink>
     }
     <menus.MenuLink href="/account">"Change password"</menus.MenuLink>
     <menus.MenuItem on.click={Server.sign_out("/")}>"Sign out"</menus.MenuItem>
