@@ -28,6 +28,7 @@
   --ink: light-dark(oklch(0.33 0.08 var(--hue)), oklch(0.95 0.04 var(--hue)));
 }
 
+.swatch { flex: none; width: 0.9rem; height: 0.9rem; border-radius: 3px; background: var(--fill) }
 .place {
   display: inline-grid;
   place-items: center;
@@ -45,6 +46,8 @@
 .finding > h2 { display: flex; gap: 0.5rem; align-items: center; font-size: 1rem }
 .run { padding-inline-start: 0.75rem; border-inline-start: 4px solid var(--edge) }
 .run > p { margin: 0 }
+.held-up { margin: 0; padding: 0; list-style: none }
+.held-up > li { display: flex; gap: 0.5rem; align-items: center; margin: 0.4rem 0 0 }
 .pair { display: flex; flex-wrap: wrap; gap: 0.5rem 1.5rem; margin: 0; padding: 0; list-style: none }
 .pair > li { display: flex; gap: 0.5rem; align-items: center; margin: 0; font-weight: 550 }
 

@@ -4,10 +4,10 @@ import ./forecast { Job, Timing, forecast, minutes_late }
 // The dryers can keep up with any number of loads that aren't slow.
 pub fn is_slow(job: Job) -> Bool { job.drying > job.washer.pace * job.washer.dryers }
 
-// `places` count from 0. The rest is measured against a day on which the run's loads dried just
-// fast enough: the extra minutes of stall, and how many of other people's loads are ready later, or
-// miss a truck that they'd have made.
-pub data Run { places: List<Size>, stall: Int, held_up: Int, made_late: Int }
+// The lists are of places in the order, counted from 0. A run's cost is measured against a day on
+// which its loads dried just fast enough: the extra minutes of stall, and which of other people's
+// loads are ready later, or miss a truck that they'd have made.
+pub data Run { places: List<Size>, stall: Int, held_up: List<Size>, made_late: List<Size> }
 
 // `distributors` says whose each job is. A run that stalls nothing is left out.
 pub fn find(jobs: [Job], distributors: [Text]) -> List<Run> {
@@ -51,13 +51,13 @@ fn measure(jobs: [Job], timings: [Timing], distributors: [Text], places: [Size])
     quicker[place].drying = jobs[place].washer.pace * jobs[place].washer.dryers
   }
 
-  var run = Run { places, stall: 0, held_up: 0, made_late: 0 }
+  var run = Run { places, stall: 0, held_up: [], made_late: [] }
   for i, ideal in forecast(quicker) {
     run.stall += timings[i].stall() - ideal.stall()
     if distributors[i] == distributors[places[0]] { continue }
-    if timings[i].ready > ideal.ready { run.held_up += 1 }
+    if timings[i].ready > ideal.ready { run.held_up.push(i) }
     if minutes_late(jobs[i], timings[i]) > 0 and minutes_late(jobs[i], ideal) == 0 {
-      run.made_late += 1
+      run.made_late.push(i)
     }
   }
 

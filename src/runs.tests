@@ -11,7 +11,7 @@ test "a run's cost counts only other people's loads, and only trucks that they w
   runs = runs_of([
     ("ann", 30, 0), ("ann", 30, 0), ("bo", 5, 30), ("bo", 5, 20), ("ann", 5, 40), ("cy", 5, 99),
   ])
-  expect runs == [Run { places: [0, 1], stall: 20, held_up: 3, made_late: 1 }]
+  expect runs == [Run { places: [0, 1], stall: 20, held_up: [2, 3, 5], made_late: [2] }]
 }
 
 test "a slow load that the other dryer makes up for isn't blamed" {

@@ -19,6 +19,8 @@ test "the first admin loads the sample, plays its distributors, and clears it" w
     expect figures(tab)[..6] == ["20", "0 started", "20 min", "1 stall", "46 min", "5 late loads"]
     expect tab.texts(css(".runs p"))[0]
       == "Rosa Delgado's run of 5 loads of towels (no. 5 to 9) stalls it for 20 min."
+    expect tab.texts(css(".held-up li"))
+      == ["Priya Nair: 3 loads held up 3 made late", "Tomas Novak: 5 loads held up 2 made late"]
 
     tab.click("Change load 1")
     tab.click("Edit…")

@@ -4,7 +4,6 @@
 
 .legend { display: flex; flex-wrap: wrap; gap: 0.25rem 1rem; margin: 0; padding: 0; list-style: none; font-size: 0.85em }
 .legend > li { display: flex; gap: 0.4rem; align-items: center; margin: 0; color: var(--muted-foreground) }
-.swatch { width: 0.9rem; height: 0.9rem; border-radius: 3px; background: var(--fill) }
 
 .timeline { overflow-x: auto; padding-bottom: 0.25rem }
 .lanes { position: relative; padding-top: 1.5rem }

@@ -1,7 +1,7 @@
 // Says whose slow-drying loads stall the washer, and what that does to everyone else's.
 import icons { Icon }
 import ../../share/minutes
-import ../../src/board { Board, Row }
+import ../../src/board { Board, Card, Row }
 import ../../src/runs { Run }
 import ./load_row { color_number }
 
@@ -18,7 +18,7 @@ pub view RunsCard(shown: Board) {
       </p>
     }
     for i, run in shown.runs if i < most_shown key i {
-      <RunNote run={run} rows={run.places.map(place => shown.rows[place])}/>
+      <RunNote run={run} all_rows={shown.rows}/>
     }
     if shown.runs.size > most_shown {
       <p class="muted">
@@ -28,7 +28,8 @@ pub view RunsCard(shown: Board) {
   </div>
 }
 
-view RunNote(run: Run, rows: [Row]) {
+view RunNote(run: Run, all_rows: [Row]) {
+  rows = run.places.map(place => all_rows[place])
   (first, last) = (rows[0], rows[rows.size - 1])
 
   <div class="run color-{color_number(first.card)}">
@@ -42,7 +43,33 @@ view RunNote(run: Run, rows: [Row]) {
       " stalls it for {minutes.as_length(run.stall)}."
     </p>
     <p class="muted">{cost_to_others(run)}</p>
+    <ul class="held-up">
+      for id, cost in costs_by_distributor(run, all_rows) key id {
+        <li>
+          <span class="swatch color-{color_number(cost.card)}"></span>
+          <span>"{cost.card.distributor}: {cost.held_up.with_noun("load", "loads")} held up"</span>
+          if cost.made_late > 0 {
+            <span class="badge danger">"{cost.made_late} made late"</span>
+          }
+        </li>
+      }
+    </ul>
   </div>
+}
+
+// `card` is that of one of the distributor's loads.
+data Cost { card: Card, held_up: Int = 0, made_late: Int = 0 }
+
+fn costs_by_distributor(run: Run, all_rows: [Row]) -> Map<Text, Cost> {
+  var costs = Map<Text, Cost>()
+  for place in run.held_up {
+    card = all_rows[place].card
+    edit cost = costs.get_or_insert(card.distributor_id, Cost { card })
+    cost.held_up += 1
+    if run.made_late.has(place) { cost.made_late += 1 }
+  }
+
+  costs
 }
 
 fn run_name(rows: [Row]) -> Text {
@@ -53,7 +80,11 @@ fn run_name(rows: [Row]) -> Text {
 }
 
 fn cost_to_others(run: Run) -> Text {
-  if run.held_up == 0 { return "That holds up nobody else." }
-  held_up = "That holds up {run.held_up} of other people's loads"
-  if run.made_late == 0 { "{held_up}." } else { "{held_up}, and makes {run.made_late} late." }
+  if run.held_up.is_empty() { return "That holds up nobody else." }
+  held_up = "That holds up {run.held_up.size} of other people's loads"
+  if run.made_late.is_empty() {
+    "{held_up}."
+  } else {
+    "{held_up}, and makes {run.made_late.size} late."
+  }
 }
