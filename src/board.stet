@@ -8,7 +8,7 @@ import ./advice
 import ./advice { Advice }
 import ./forecast
 import ./forecast { Job, Timing }
-import ./loads { BookedLoad }
+import ./loads { BookedLoad, LoadCount, LoadDetails }
 import ./plan
 import ./plan { Plan }
 import ./runs
@@ -88,6 +88,28 @@ export query try_settings(
 ) -> Totals {
   clock = wall_clock.read(db, now)
   totals_of(plan.with_setup(db, access.lead(staff), clock, day, settings.as_setup()).jobs)
+}
+
+// When the last of some new loads would be ready, and how much longer the washer would stall.
+pub data Estimate { ready: Int, spare: Int, extra_stall: Int }
+
+// It's none for a day that can't be booked.
+export query try_loads(
+  user: User,
+  now: Now,
+  db: State,
+  details: LoadDetails,
+  count: LoadCount,
+) -> Estimate? {
+  (viewer, clock, day) = (access.viewer(db, user), wall_clock.read(db, now), details.day)
+  if not clock.is_open(day) { return none }
+
+  setup = washer.setup_on(db, day)
+  booked = plan.for_day(db, viewer, clock, day).jobs
+  job = plan.job(details, plan.next_entry(clock, day, setup), setup.washer)
+  added = forecast.forecast(booked + List.filled(count, job))[booked.size..].list()
+  ready = added[count - 1].ready
+  Estimate { ready, spare: job.departs - ready, extra_stall: added.sum(timing => timing.stall()) }
 }
 
 pub fn rows_of(db: State, viewer: Viewer, planned: Plan) -> List<Row> {

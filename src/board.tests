@@ -119,6 +119,26 @@ test "a distributor adds, edits and removes loads, and the others see it happen"
   })
 }
 
+// Behind the gowns, towels leave at 07:16, 07:20, 07:24 and 07:28, which fills the dryers until
+// 07:52.
+test "a distributor is warned of a stall and a missed truck before they add loads" {
+  play(() => {
+    tab = towel_morning().ann.client.open_tab("/?day=2027-03-02")
+    tab.click("Add loads")
+    tab.type("Linen", "Towels")
+    tab.type("Truck leaves at", "08:15")
+    expect tab.texts(css(".effect p")) == ["It would be ready at 07:52. On time"]
+    tab.type("How many loads", "5")
+    expect tab.texts(css(".effect p")) == [
+      "The last would be ready at 08:28. 13 min late",
+      "The washer would stall for 20 min more.",
+    ]
+    tab.type("How many loads", "21")
+    tab.click("Add")
+    expect tab.is_visible("Add 1 to 20 loads at a time.")
+  })
+}
+
 test "loads are added once, whatever the network does" {
   play(() => {
     laundry = open_laundry()

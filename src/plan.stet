@@ -50,6 +50,6 @@ pub fn next_entry(clock: WallClock, day: Date, setup: Setup) -> Int {
   if day == clock.today { max(opens, clock.minute) } else { opens }
 }
 
-fn job(details: LoadDetails, enters: Int, washer: Washer) -> Job {
+pub fn job(details: LoadDetails, enters: Int, washer: Washer) -> Job {
   Job { enters, washer, drying: details.drying, departs: details.departs() }
 }

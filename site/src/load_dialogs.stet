@@ -1,12 +1,16 @@
 // The forms that add loads and edit one.
+import calls
 import editing { Draft }
 import time { Date }
 import widgets/dialog
 import widgets/toasts
 import ../../share/linen { Linen }
+import ../../share/minutes
+import ../../src/board
 import ../../src/hospitals { ListedHospital }
-import ../../src/loads { BookedLoad, LoadDetails }
+import ../../src/loads { BookedLoad, LoadCount, LoadDetails }
 import ./layout { Field }
+import ./load_row { Verdict }
 
 pub view NewLoadDialog(day: Date, choices: [ListedHospital], on.close) {
   var draft = Draft<LoadDetails>.blank().preset((edit new) => {
@@ -16,6 +20,8 @@ pub view NewLoadDialog(day: Date, choices: [ListedHospital], on.close) {
     new.day.set(day)
     new.truck_day.set(day)
   })
+
+  var count: LoadCount? = 1
 
   <dialog.Dialog aria-label="Add loads" on.close={on.close()}>
     <form
@@ -29,14 +35,38 @@ pub view NewLoadDialog(day: Date, choices: [ListedHospital], on.close) {
     >
       <h2>"Add loads"</h2>
       <LoadFields details={edit @draft} choices={choices}>
-        <Field label="How many loads" name="count" type="number" value="1" required/>
+        <Field label="How many loads" name="count" type="number" value={edit @count} required/>
       </LoadFields>
+      if @draft.value() is some(details) and @count is some(count) {
+        <Outlook details={details} count={count}/>
+      }
       <footer>
         <button type="button" on.click={on.close()}>"Cancel"</button>
         <button class="primary">"Add"</button>
       </footer>
     </form>
   </dialog.Dialog>
+}
+
+// What would become of these loads at the end of the order as it stands.
+view Outlook(details: LoadDetails, count: LoadCount) {
+  live latest = Server.board.try_loads(details, count)
+  live tried = calls.keep_previous(@latest)
+
+  if @tried.value is some(some(estimate)) {
+    <div class="effect stack" role="status">
+      <p>
+        if count == 1 { "It would be ready at " } else { "The last would be ready at " }
+        "{minutes.as_time(estimate.ready)}. "
+        <Verdict spare={estimate.spare}/>
+      </p>
+      if estimate.extra_stall > 0 {
+        <p class="danger">
+          "The washer would stall for {minutes.as_length(estimate.extra_stall)} more."
+        </p>
+      }
+    </div>
+  }
 }
 
 pub view LoadEditor(load: BookedLoad, choices: [ListedHospital], on.close) {
