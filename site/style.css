@@ -53,6 +53,8 @@
 
 /* The washing order. */
 .order { display: block }
+.order > * { margin-block: 0 }
+.unfold { width: 100%; border-top: 1px solid var(--border); border-radius: 0 }
 .order > hgroup { margin-bottom: 0.75rem }
 .loads { display: block; margin: 0; padding: 0; list-style: none }
 

@@ -38,11 +38,13 @@ test "a started load's forecast runs from when it went in, and the rest wait for
     laundry = open_laundry()
     for _ in 0..2 { _ = laundry.ann.book(:sheets, 8, "12:00") }
     wait(5m)
+    earlier = laundry.lead.open_tab("/")
+    expect not earlier.is_visible("Start load 2")
+    earlier.click("Start load 1")
+    earlier.click("Mark as started")
+    earlier.close()
+    wait(15m)
     tab = laundry.lead.open_tab("/")
-    expect not tab.is_visible("Start load 2")
-    tab.click("Start load 1")
-    tab.click("Mark as started")
-    wait(15m + 25s)
     expect tab.is_visible("Ann · started 09:05") and figures(tab)[1] == "1 started"
     expect column(tab, "ready") == ["09:45", "10:00"]
     expect tab.is_visible("Start load 2") and not tab.is_visible("Change load 1")
@@ -75,6 +77,18 @@ test "a started load can't be moved, passed, edited, removed or started again, e
     }
 
     expect laundry.order() == [towels, sheets]
+  })
+}
+
+test "all but the last three started loads are folded away" with test_tabs {
+  play(() => {
+    laundry = towel_morning()
+    wait(20h)
+    for load in laundry.order(tuesday)[..5] { laundry.lead.send(Server.order.start(Seen.of(load))) }
+    tab = laundry.bo.client.open_tab("/")
+    expect tab.texts(css(".loads .place")) == ["3", "4", "5", "6"]
+    tab.click("Show 2 earlier loads")
+    expect tab.texts(css(".loads .place")) == ["1", "2", "3", "4", "5", "6"]
   })
 }
 

@@ -36,7 +36,7 @@ view DayScreen(day: Date? = none) at "/" in Shell {
       </button>
     }
     if @shown.is_open and not @my_hospitals.is_empty() {
-      <button class="primary" on.click={@is_adding = true}>
+      <button class.primary={not @shown.is_lead} on.click={@is_adding = true}>
         <Icon name={icons.plus}/>"Add loads"
       </button>
     }

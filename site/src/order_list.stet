@@ -9,10 +9,15 @@ import ../../src/board { Board, Card, Row }
 import ../../src/order
 import ./load_row { LoadLine, LoadMenu, LoadName, title }
 
+// Earlier ones are folded away while there's a queue, so that it stays in reach all day.
+const started_shown = 3
+
 pub view OrderList(shown: Board, on.edit: Text) {
   live started = shown.rows.filter(row => row.started_at is not none)
   live waiting = shown.rows.filter(row => row.started_at is none)
   live may_order = shown.is_lead and shown.is_open
+  var is_unfolded = false
+  live folded = if @is_unfolded or @waiting.is_empty() { 0 } else { max(0, @started.size - started_shown) }
 
   <section class="order">
     <hgroup>
@@ -29,7 +34,12 @@ pub view OrderList(shown: Board, on.edit: Text) {
       <span>"Ready"</span>
       <span>"Truck"</span>
     </div>
-    <FixedList rows={@started} class="started" aria-label="Started loads" on.edit={on.edit(value)}/>
+    if @folded > 0 {
+      <button class="ghost unfold" on.click={@is_unfolded = true}>
+        "Show {@folded.with_noun("earlier load", "earlier loads")}"
+      </button>
+    }
+    <FixedList rows={@started[@folded..]} class="started" aria-label="Started loads" on.edit={on.edit(value)}/>
     if @may_order {
       <Queue shown={shown} waiting={@waiting} on.edit={on.edit(value)}/>
     } else {
