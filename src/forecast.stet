@@ -14,8 +14,15 @@ pub data Washer { pace: Pace, dryers: DryerCount, compartments: Compartments }
 pub fn Washer.wash_time(self) -> Int { @pace * @compartments }
 
 // A load, as far as the forecast cares. It goes into the washer at `enters`, or as soon after that
-// as its turn comes.
-pub data Job { enters: Int, washer: Washer, drying: DryingTime, departs: Int }
+// as its turn comes. If the number of dryers changed while it was in there, `dryers_since` says
+// when, so that it can't take a dryer before that was brought in.
+pub data Job {
+  enters: Int,
+  washer: Washer,
+  drying: DryingTime,
+  departs: Int,
+  dryers_since: Size = 0,
+}
 
 // From `washed` until `leaves` the load is waiting for a dryer, and the washer stands still. Dryers
 // are numbered from 0.
@@ -27,7 +34,7 @@ pub fn forecast(jobs: [Job]) -> List<Timing> {
   claim result.size == jobs.size and follows_the_rules(jobs, result)
 
   var timings = List<Timing>()
-  var free_from = [Int.min_value(); most_dryers]
+  var free_from = [0; most_dryers]
   for done, job in jobs {
     invariant timings.size == done and follows_the_rules(jobs, timings)
     invariant every earlier in timings {
@@ -35,13 +42,14 @@ pub fn forecast(jobs: [Job]) -> List<Timing> {
     }
 
     invariant every d in 0..most_dryers {
-      free_from[d] == Int.min_value()
+      free_from[d] == 0
         or any k in 0..done { timings[k].dryer == d and timings[k].ready == free_from[d] }
     }
 
     washed = washed_at(jobs, timings)
-    dryer = first_free(free_from[..job.washer.dryers], washed)
-    leaves = max(washed, free_from[dryer])
+    soonest = max(washed, job.dryers_since)
+    dryer = first_free(free_from[..job.washer.dryers], soonest)
+    leaves = max(soonest, free_from[dryer])
     free_from[dryer] = leaves + job.drying
     timings.push(Timing { washed, leaves, dryer, ready: leaves + job.drying })
   }
@@ -85,7 +93,8 @@ spec fn take_the_first_free_dryer(jobs: [Job], timings: [Timing]) -> Bool {
 
   every i in 0..timings.size {
     every d in 0..jobs[i].washer.dryers {
-      (timings[i].leaves == timings[i].washed or is_busy_until(timings, i, d, timings[i].leaves))
+      (timings[i].leaves == max(timings[i].washed, jobs[i].dryers_since)
+          or is_busy_until(timings, i, d, timings[i].leaves))
         and (d >= timings[i].dryer or is_busy_until(timings, i, d, timings[i].leaves + 1))
     }
   }
@@ -117,19 +126,22 @@ fn washed_at(jobs: [Job], ahead: [Timing]) -> Int {
 }
 
 // The dryer that can take a load soonest. Of several that can, it's the lowest.
-fn first_free(free_from: [Int], washed: Int) -> Size {
+fn first_free(free_from: [Int], soonest: Int) -> Size {
   require free_from.size > 0
   claim result < free_from.size
-  claim every d in 0..free_from.size { max(free_from[result], washed) <= max(free_from[d], washed) }
-  claim every d in 0..result { max(free_from[result], washed) < free_from[d] }
+  claim every d in 0..free_from.size {
+    max(free_from[result], soonest) <= max(free_from[d], soonest)
+  }
+
+  claim every d in 0..result { max(free_from[result], soonest) < free_from[d] }
 
   var best: Size = 0
   for dryer, time in free_from {
     invariant best < free_from.size and best <= dryer
-    invariant every d in 0..dryer { max(free_from[best], washed) <= max(free_from[d], washed) }
-    invariant every d in 0..best { max(free_from[best], washed) < free_from[d] }
+    invariant every d in 0..dryer { max(free_from[best], soonest) <= max(free_from[d], soonest) }
+    invariant every d in 0..best { max(free_from[best], soonest) < free_from[d] }
 
-    if max(time, washed) < max(free_from[best], washed) { best = dryer }
+    if max(time, soonest) < max(free_from[best], soonest) { best = dryer }
   }
 
   best

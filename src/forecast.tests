@@ -33,7 +33,7 @@ test "a stall holds up a load that has a gap in front of it" {
   expect forecast(jobs).map(timing => timing.washed) == [10, 15, 27]
 }
 
-test "a load only uses the dryers that were in service when it went in" {
+test "a load only uses the dryers that are in service for it" {
   var jobs = queue(3, [(30, 0), (30, 0), (30, 0), (5, 0)])
   jobs[2].washer.dryers = 2
   expect forecast(jobs).map(timing => (timing.dryer, timing.leaves))

@@ -6,7 +6,7 @@ import server/private_rows { Private }
 import server/saved_state
 import server/store
 import ../share/linen { Linen }
-import ./forecast { DryingTime, Washer }
+import ./forecast { DryerCount, DryingTime, Washer }
 import ./roles
 import ./roles { Role }
 
@@ -50,6 +50,8 @@ pub type State {
   pub loads: store.Table<(Date, Text), Private<Load>, store.InMemory, LoadIndexes> = store.Table(),
   pub orders: store.Table<Date, Order> = store.Table(),
   pub setups: store.Table<Date, Setup> = store.Table(),  // Each holds from its day until the next.
+  // By the day and the minute at which the number of dryers was changed, while that day ran.
+  pub dryer_changes: store.Table<(Date, Size), DryerCount> = store.Table(),
   pub zone: Text = "UTC",
 }
 
@@ -76,7 +78,7 @@ pub State is saved_state.Stored {
   // This runs after every change, whichever mutation, job or sign-up made it. If a rule is broken,
   // nothing is saved.
   fn rules(before: State, after: State, edit tx: saved_state.Tx) {
-    State { names, hospitals, loads, orders, setups, zone } = after
+    State { names, hospitals, loads, orders, setups, dryer_changes, zone } = after
     is_lead = roles.is_lead(tx.role)
 
     only_own_name = names.all_changes(before.names, (member_id, _, _) => member_id == tx.user_id)
@@ -87,7 +89,9 @@ pub State is saved_state.Stored {
       tx.keeps_rule("only a shift lead changes a hospital", is_lead or same_hospitals)
     proved require kept_hospitals
 
-    same_setup = setups.all_changes(before.setups, (_, _, _) => false) and zone == before.zone
+    same_setup = setups.all_changes(before.setups, (_, _, _) => false)
+      and dryer_changes.all_changes(before.dryer_changes, (_, _, _) => false)
+      and zone == before.zone
     kept_setup = tx.keeps_rule("only a shift lead sets up the washer", is_lead or same_setup)
     proved require kept_setup
 

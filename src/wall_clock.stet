@@ -7,7 +7,7 @@ import ./state { State }
 
 const days_ahead = 28
 
-pub data WallClock { today: Date, minute: Int }
+pub data WallClock { today: Date, minute: Size }
 
 pub fn read(db: State, now: Moment) -> WallClock {
   zone = tzdata.load(db.zone) else panic("only a known zone is saved")

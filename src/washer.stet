@@ -38,8 +38,13 @@ export mutation set_up(
   day: Date,
   change: Edit<Settings>,
 ) -> Settings {
-  wall_clock.read(db, now).check_is_open(day)
-  settings = change.over(settings_on(db, day))
+  (clock, saved) = (wall_clock.read(db, now), settings_on(db, day))
+  clock.check_is_open(day)
+  settings = change.over(saved)
+  if day == clock.today and settings.dryers != saved.dryers {
+    db.dryer_changes.put((day, clock.minute), settings.dryers)
+  }
+
   db.setups.put(day, settings.as_setup())
   settings
 }

@@ -1,5 +1,7 @@
 import test_tabs { css }
 import server/scenarios
+import server/scenarios { wait }
+import ../share/minutes
 import ./board { column, figures, towel_morning }
 import ./laundry { Laundry, monday, open_laundry, tuesday }
 import ./main { play }
@@ -44,19 +46,49 @@ test "a setup holds for later days until it's changed, and not for earlier ones"
   })
 }
 
-test "a new setup leaves started loads as they were" {
+fn start_towels(laundry: Laundry, count: Int) {
+  for _ in 0..count {
+    laundry.lead.send(Server.order.start(calls.Seen.of(laundry.ann.book(:towels, 36, "12:00"))))
+  }
+}
+
+// Each load's time of leaving the washer, and its dryer.
+fn exits(laundry: Laundry) -> List<Text> {
+  laundry.board().rows.map(row => "{minutes.as_time(row.timing.leaves)} to {row.timing.dryer + 1}")
+}
+
+test "a new pace leaves started loads as they were" {
   play(() => {
     laundry = open_laundry()
-    for _ in 0..2 {
-      laundry.lead.send(Server.order.start(calls.Seen.of(laundry.ann.book(:towels, 36, "12:00"))))
-    }
-
+    start_towels(laundry, 2)
     _ = laundry.bo.book(:sheets, 8, "12:00")
-    set_pace_and_dryers(laundry, monday, 2, 1)
+    set_pace_and_dryers(laundry, monday, 2, 4)
+    expect exits(laundry) == ["09:32 to 1", "09:36 to 2", "09:38 to 3"]
+  })
+}
 
-    // The towels leave at 09:32 and 09:36, and the sheets wait for the first dryer until 10:08.
-    expect laundry.board().rows.map(row => (row.timing.leaves, row.timing.dryer))
-      == [(572, 0), (576, 1), (608, 0)]
+test "a dryer that breaks down affects the loads in the washer, and not those that have left" {
+  play(() => {
+    laundry = open_laundry()
+    start_towels(laundry, 3)
+    wait(36m)
+    set_pace_and_dryers(laundry, monday, 4, 1)
+    expect exits(laundry) == ["09:32 to 1", "09:36 to 2", "10:08 to 1"]
+  })
+}
+
+test "a dryer that's brought in ends a stall from that minute, and no sooner" {
+  play(() => {
+    laundry = open_laundry()
+    start_towels(laundry, 5)
+    wait(55m)
+    expect exits(laundry)[4] == "10:08 to 1"
+    five_dryers = Settings { ..laundry.board().settings, dryers: 5 }
+    expect laundry.lead.send(Server.board.try_settings(monday, five_dryers)).stalled == 7
+
+    set_pace_and_dryers(laundry, monday, 4, 5)
+    wait(1h)
+    expect exits(laundry)[4] == "09:55 to 5" and laundry.board().totals.stalled == 7
   })
 }
 

@@ -28,7 +28,7 @@ pub view WasherDialog(shown: Board, on.close) {
       </div>
       if @draft.value() is some(settings) { <Effect shown={shown} settings={settings}/> }
       <p class="muted">
-        "This is for the loads that haven't been started, and for later days until it's changed again."
+        "Loads that are in the washer keep their pace, but go by the new number of dryers. Later days keep all this until it's changed again."
       </p>
       <footer>
         <button type="button" on.click={on.close()}>"Cancel"</button>
