@@ -6,6 +6,7 @@
 .short-form { max-width: 28rem }
 .field-pairs { display: grid; grid-template-columns: 1fr 1fr; gap: 1rem; align-items: start }
 .field-pairs input { width: 100%; min-width: 0 }
+.empty > .row { margin-top: 1rem }
 .day-picker { --gap: 0 }
 
 .effect { --gap: 0.75rem; padding: 0.75rem 1rem; border-radius: var(--radius); background: var(--selected) }
@@ -16,16 +17,16 @@
 /* Each distributor has a hue. None is red. */
 .color-0 { --hue: 255 }
 .color-1 { --hue: 80 }
-.color-2 { --hue: 175 }
+.color-2 { --hue: 160 }
 .color-3 { --hue: 305 }
-.color-4 { --hue: 130 }
-.color-5 { --hue: 215 }
+.color-4 { --hue: 205 }
+.color-5 { --hue: 115 }
 .color-6 { --hue: 340 }
 .color-7 { --hue: 55 }
 [class*="color-"] {
-  --fill: light-dark(oklch(0.88 0.085 var(--hue)), oklch(0.42 0.085 var(--hue)));
+  --fill: light-dark(oklch(0.88 0.085 var(--hue)), oklch(0.78 0.095 var(--hue)));
   --edge: oklch(0.68 0.14 var(--hue));
-  --ink: light-dark(oklch(0.33 0.08 var(--hue)), oklch(0.95 0.04 var(--hue)));
+  --ink: oklch(0.3 0.07 var(--hue));
 }
 
 .swatch { flex: none; width: 0.9rem; height: 0.9rem; border-radius: 3px; background: var(--fill) }
@@ -96,14 +97,18 @@
 
 @media (width <= 60rem) {
   .load-line {
-    grid-template-columns: 2rem 1.5fr 1fr 1fr 1fr;
-    grid-template-areas: "place name name name actions" ". leaves drying ready truck" ". verdict verdict verdict verdict";
+    grid-template-columns: 2rem 3.1rem minmax(0, 1.9fr) minmax(0, 1fr) minmax(0, 1fr);
+    grid-template-areas:
+      "place name name actions actions"
+      "leaves leaves drying ready truck"
+      "leaves leaves drying verdict verdict";
     column-gap: 0.5rem;
     align-items: start;
     padding-block: 0.6rem;
   }
   .load-line.column-names { display: none }
   .load-line .load-name { grid-area: name }
+  .load-line:not(:has(.actions > .primary)) .load-name { grid-column-end: -2 }
   .load-line .actions { grid-area: actions }
   .load-line .leaves { grid-area: leaves }
   .load-line .drying { grid-area: drying }

@@ -10,8 +10,9 @@ with scenarios
 test "a newcomer sees nothing until a shift lead gives them a hospital" with test_tabs {
   play(() => {
     (lead, _) = invited("Lee", :lead)
-    (newcomer, office) = (joined("cy").open_tab("/hospitals"), lead.open_tab("/hospitals"))
+    (newcomer, office) = (joined("cy").open_tab("/hospitals"), lead.open_tab("/people"))
     expect newcomer.is_visible("Ask the shift lead to give you a hospital.")
+    office.click("Needs a hospital")
     expect office.is_visible("There are no hospitals yet.")
 
     office.click("Add a hospital")

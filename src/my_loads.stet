@@ -1,4 +1,5 @@
 // A distributor's own loads, across the days.
+import time { Date }
 import server/backend { Now, User }
 import ./access
 import ./board
@@ -14,8 +15,10 @@ pub type Stage = waiting | started | dry | not_washed
 // A load that wasn't washed has no place in the order, and is never ready.
 pub data MyLoad { card: Card, stage: Stage, number: Int? = none, ready: Int? = none }
 
+pub data MyLoads { today: Date, loads: List<MyLoad> }
+
 // Lists today's loads and later ones, after any from the past week that weren't washed.
-export query list(user: User, now: Now, db: State) -> List<MyLoad> {
+export query list(user: User, now: Now, db: State) -> MyLoads {
   (viewer, clock) = (access.viewer(db, user), wall_clock.read(db, now))
   var found = List<MyLoad>()
   for day in db.orders.all().from(clock.today.plus_days(-days_back) else clock.today).keys() {
@@ -36,7 +39,7 @@ export query list(user: User, now: Now, db: State) -> List<MyLoad> {
     }
   }
 
-  found.filter(load => load.card.is_mine)
+  MyLoads { today: clock.today, loads: found.filter(load => load.card.is_mine) }
 }
 
 table stage_of(is_started: Bool, is_dry: Bool) -> Stage {

@@ -44,9 +44,13 @@ test "a distributor sees their own loads on every day, with the forecast for eac
   })
 }
 
-test "a distributor with no loads is told where to add some" {
+test "a distributor with no loads adds one for today" {
   play(() => {
     tab = open_laundry().ann.client.open_tab("/my-loads")
-    expect tab.is_visible("You have no loads. Add some on the day's order.")
+    expect tab.is_visible("You have no loads booked.")
+    tab.click("Add loads")
+    tab.type("Truck leaves at", "12:00")
+    tab.click("Add")
+    expect cells(tab, 1)[..6] == ["Sheets", "Mercy", "Mar 1", "1", "Waiting", "09:40"]
   })
 }

@@ -55,7 +55,7 @@
 /* A label is left off a bar that's too short for it. */
 @container (width < 4.4rem) { .bar > span { display: none } }
 @container (width < 2.8rem) { .bar.stall > b { display: none } }
-@container (width < 1.3rem) { .bar > b { display: none } }
+@container (width < 1rem) { .bar > b { display: none } }
 
 .truck-mark {
   position: absolute;

@@ -1,5 +1,6 @@
 // A distributor's own loads on every day, to sort, search and filter.
 import fields
+import icons { Icon }
 import locale
 import time { Date }
 import extra/data_table
@@ -8,7 +9,7 @@ import ../../share/minutes
 import ../../src/hospitals
 import ../../src/my_loads { MyLoad, Stage }
 import ./layout { Shell }
-import ./load_dialogs { LoadEditor }
+import ./load_dialogs { LoadEditor, NewLoadDialog }
 import ./load_row { LoadMenu, Verdict }
 
 table stage_name(stage: Stage) -> Str {
@@ -48,8 +49,10 @@ fn line_for(mine: MyLoad) -> Line {
 }
 
 view MyLoadsScreen() at "/my-loads" in Shell {
-  live mine = await Server.my_loads.list()
+  live listed = await Server.my_loads.list()
+  live mine = @listed.loads
   live my_hospitals = await Server.hospitals.mine()
+  var is_adding = false
   var editing_id: Text? = none
 
   <title>"My loads"</title>
@@ -58,8 +61,12 @@ view MyLoadsScreen() at "/my-loads" in Shell {
       <h1>"My loads"</h1>
       <p>{summary(@mine)}</p>
     </hgroup>
+    if not @my_hospitals.is_empty() {
+      <button class="primary" on.click={@is_adding = true}><Icon name={icons.plus}/>"Add loads"</button>
+    }
   </header>
   <LoadTable mine={@mine} on.edit={@editing_id = value}/>
+  if @is_adding { <NewLoadDialog day={@listed.today} choices={@my_hospitals} on.close={@is_adding = false}/> }
   if @mine.first_where(it => it.card.load.id == @editing_id) is some(chosen) {
     <LoadEditor load={chosen.card.load} choices={@my_hospitals} on.close={@editing_id = none}/>
   }
@@ -90,7 +97,7 @@ view LoadTable(mine: [MyLoad], on.edit: Text) {
   <DataTable
     table={@table}
     label="My loads"
-    empty="You have no loads. Add some on the day's order."
+    empty="You have no loads booked."
   >
     view cell(line, field) {
       match field {

@@ -4,6 +4,7 @@ import icons { Icon }
 import extra/data_table
 import widgets/menus
 import ../../src/account
+import ../../src/hospitals
 import ../../src/people { Person }
 import ../../src/roles { Role }
 import ./layout { Field, Shell }
@@ -17,6 +18,7 @@ table title(role: Role) -> Str {
 view PeopleScreen() at "/people" in Shell {
   live everyone = await Server.people.list()
   live me = await Server.account.me()
+  live all_hospitals = await Server.hospitals.list()
   live is_admin = @me.role is :admin
   live columns = [
     data_table.column("name", "Name"),
@@ -37,7 +39,7 @@ view PeopleScreen() at "/people" in Shell {
   <data_table.Table table={@table} label="People">
     view cell(person, field) {
       match field {
-        "role" => <Standing person={person}/>
+        "role" => <Standing person={person} has_hospital={@all_hospitals.any(it => it.details.distributor_id == person.id)}/>
         "actions" => if person.may_change { <PersonMenu person={person} is_admin={@is_admin}/> }
         else => "{@table.cell_text(person, field)}"
       }
@@ -46,10 +48,13 @@ view PeopleScreen() at "/people" in Shell {
   <InviteForm is_admin={@is_admin}/>
 }
 
-view Standing(person: Person) {
+view Standing(person: Person, has_hospital: Bool) {
   "{title(person.role)} "
   if person.is_invited { <span class="badge">"Invited"</span> }
   if person.is_disabled { <span class="badge warning">"Disabled"</span> }
+  if person.role is :distributor and not has_hospital and not person.is_disabled {
+    <a class="badge warning" href="/hospitals">"Needs a hospital"</a>
+  }
 }
 
 view PersonMenu(person: Person, is_admin: Bool) {
