@@ -1,0 +1,65 @@
+#!/usr/bin/env python3
+"""Fills a day to its limit on the built server, and follows the suggested swap."""
+import datetime
+import http.cookiejar
+import json
+import os
+import subprocess
+import time
+import urllib.request
+import uuid
+
+URL = os.environ["URL"]
+EMAIL, PASSWORD = "admin@example.com", "a-long-password"
+DAY = str(datetime.date.today() + datetime.timedelta(days=2))
+browser = urllib.request.build_opener(urllib.request.HTTPCookieProcessor(http.cookiejar.CookieJar()))
+
+
+def call(name, **arguments):
+    headers = {"content-type": "application/json", "origin": URL, "idempotency-key": str(uuid.uuid4())}
+    request = urllib.request.Request(f"{URL}/_calls/{name}", json.dumps(arguments).encode(), headers)
+    with browser.open(request, timeout=30) as reply:
+        return json.loads(reply.read() or "null")
+
+
+def wait_for_server():
+    for _ in range(300):
+        try:
+            return browser.open(f"{URL}/healthz").close()
+        except OSError:
+            time.sleep(0.1)
+    raise SystemExit("the server didn't start")
+
+
+def fill_the_day():
+    me = call("people/list")[0]["id"]
+    hospital = call("hospitals/add", details={"name": "Mercy", "distributor_id": me})
+    usual = call("board/show", chosen_day=DAY)["settings"]
+    call("washer/set_up", day=DAY, change={"was": usual, "now": {**usual, "pace": 2, "dryers": 12}})
+    for batch in range(30):
+        linen, drying = ("towels", 45) if batch % 3 == 0 else ("sheets", 9)
+        truck = f"{7 + batch * 7 % 12:02}:00"
+        details = dict(hospital_id=hospital, linen=linen, drying=drying, day=DAY, truck_day=DAY, truck_time=truck)
+        call("loads/add", details=details, count=10)
+
+
+settings = {**os.environ, "ADMIN_EMAIL": EMAIL, "ADMIN_PASSWORD": PASSWORD, "DATA": "data"}
+server = subprocess.Popen([os.environ["PROGRAM"]], env=settings)
+try:
+    wait_for_server()
+    call("account/sign_in", email=EMAIL, password=PASSWORD)
+    fill_the_day()
+
+    began = time.monotonic()
+    before = call("board/show", chosen_day=DAY)
+    seconds = time.monotonic() - began
+    print(f"A full day's board and its best swap took {seconds:.2f} s.")
+    assert len(before["rows"]) == 300 and seconds < 10
+
+    call("advice/follow", seen=before["advice"]["pair"])
+    after = call("board/show", chosen_day=DAY)
+    assert after["totals"] == before["advice"]["totals"]
+    assert after["totals"]["lateness"] < before["totals"]["lateness"]
+finally:
+    server.terminate()
+    server.wait()
