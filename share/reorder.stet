@@ -1,6 +1,8 @@
 // Moves `id` to just ahead of `before`, or to the end if that's none or isn't there. The page uses
 // this too, to show a move before the server has answered.
 pub fn moved(ids: [Text], id: Str, before: Text?) -> List<Text> {
+  claim is_permutation(result, ids)
+
   var order = ids.list()
   from = ids.find_where(other => other == id) else return order
   if before == id { return order }

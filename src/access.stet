@@ -5,6 +5,7 @@ import time { Date }
 import server/backend { Staff, User }
 import server/private_rows { Private }
 import ./roles
+import ./roles { Role }
 import ./state { Hospital, Load, State }
 
 // Someone who works with the laundry. Only this module can make one, so a query can't skip the
@@ -18,6 +19,10 @@ pub fn has_hospital(db: State, user: User) -> Bool {
 // Anyone can join, so an account alone shows nothing. A distributor is let in by being given a
 // hospital.
 pub fn viewer(db: State, user: User) -> Viewer {
+  claim succeeds
+    == (user.role >= Role.lead.rank()
+      or any _, hospital in db.hospitals.contents() { hospital.distributor_id == user.id })
+
   if not roles.is_lead(user.role) and not has_hospital(db, user) {
     fail calls.forbidden("Ask the shift lead to give you a hospital.").with_code("no_hospital")
   }

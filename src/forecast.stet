@@ -64,12 +64,15 @@ spec fn follows_the_rules(jobs: [Job], timings: [Timing]) -> Bool {
     and take_the_first_free_dryer(jobs, timings)
 }
 
-// A load is washed a whole beat after the one in front has left, however long that one waited.
+// A load gets its whole wash, which ends at least a beat after the one in front has left, however
+// long that one waited.
 spec fn leave_in_order(jobs: [Job], timings: [Timing]) -> Bool {
   require timings.size <= jobs.size
 
   every i in 0..timings.size {
-    timings[i].washed <= timings[i].leaves
+    jobs[i].enters + jobs[i].washer.pace * jobs[i].washer.compartments
+        <= timings[i].washed
+        <= timings[i].leaves
       and (i == 0 or timings[i].washed >= timings[i - 1].leaves + jobs[i].washer.pace)
   }
 }
@@ -109,7 +112,8 @@ spec fn is_busy_until(timings: [Timing], count: Int, dryer: Int, time: Int) -> B
 
 // When the load that follows those `ahead` reaches the end of the tunnel.
 fn washed_at(jobs: [Job], ahead: [Timing]) -> Int {
-  proved require ahead.size < jobs.size
+  proved require ahead.size < jobs.size and leave_in_order(jobs, ahead)
+  claim result >= jobs[ahead.size].enters + jobs[ahead.size].washer.wash_time()
   claim if ahead.last() is some(last) { result >= last.leaves + jobs[ahead.size].washer.pace }
 
   job = jobs[ahead.size]
@@ -152,6 +156,10 @@ pub fn minutes_late(job: Job, timing: Timing) -> Int { max(0, timing.ready - job
 
 // The minutes by which each load misses its truck, added up.
 pub fn lateness(jobs: [Job]) -> Int {
+  claim result >= 0
+  claim result
+    == range_list(0, jobs.size).sum(i => max(0, forecast(jobs)[i].ready - jobs[i].departs))
+
   var total = 0
   for i, timing in forecast(jobs) { total += minutes_late(jobs[i], timing) }
   total

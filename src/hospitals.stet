@@ -5,7 +5,7 @@ import unicode
 import server/backend { Staff, Tx, User }
 import ./access
 import ./account
-import ./state { Hospital, HospitalName, State }
+import ./state { Hospital, HospitalName, HospitalTable, State }
 
 pub data HospitalDetails { name: HospitalName, distributor_id: Text }
 
@@ -75,9 +75,9 @@ export mutation remove(_: Staff, edit db: State, seen: Seen<ListedHospital>) {
   db.hospitals.remove(id)
 }
 
-pub fn id_named(db: State, name: Str) -> Text? {
+pub fn id_named(saved: HospitalTable, name: Str) -> Text? {
   wanted = unicode.name_key(name)
-  for row in db.hospitals.all() {
+  for row in saved.all() {
     if unicode.name_key(row.value().name) == wanted { return row.key() }
   }
 
@@ -85,7 +85,7 @@ pub fn id_named(db: State, name: Str) -> Text? {
 }
 
 fn check_name_is_free(db: State, id: Str, name: Str) {
-  if id_named(db, name) is some(holder) and holder != id {
+  if id_named(db.hospitals, name) is some(holder) and holder != id {
     fail calls.invalid("There's already a hospital with that name.", field: "name")
   }
 }

@@ -8,7 +8,7 @@ import ../share/minutes
 import ./access
 import ./access { Viewer }
 import ./forecast { DryingTime }
-import ./state { Load, State }
+import ./state { Load, LoadTable, State }
 import ./wall_clock
 import ./wall_clock { WallClock }
 
@@ -55,7 +55,7 @@ export mutation add(
 ) {
   access.check_looks_after(db, access.viewer(db, user), details.hospital_id)
   check_times(wall_clock.read(db, now), details)
-  join_order(edit db, edit tx, details, count)
+  join_order(edit db, details.day, tx.new_id(), List.filled(count, details))
 }
 
 // A load keeps its place, unless it's moved to another day, where it joins the end.
@@ -84,8 +84,8 @@ export mutation update(
   if details.day == day {
     db.loads.put((day, id), as_stored(details))
   } else {
-    leave_order(edit db, day, id)
-    join_order(edit db, edit tx, details, 1)
+    leave_order(edit db, day, [id])
+    join_order(edit db, details.day, tx.new_id(), [details])
   }
 
   details
@@ -95,7 +95,7 @@ export mutation remove(user: User, edit db: State, seen: Seen<BookedLoad>) {
   (viewer, day, id) = (access.viewer(db, user), seen.value.details.day, seen.value.id)
   details = details_of(viewer, day, access.load(db, viewer, day, id, :remove))
   seen.check_unchanged(BookedLoad { id, details })
-  leave_order(edit db, day, id)
+  leave_order(edit db, day, [id])
 }
 
 fn check_times(clock: WallClock, details: LoadDetails) {
@@ -120,21 +120,60 @@ fn as_stored(details: LoadDetails) -> Private<Load> {
   Private(details.hospital_id, Load { linen, drying, truck_day, truck_time })
 }
 
-pub fn join_order(edit db: State, edit tx: Tx, details: LoadDetails, count: Size) {
-  var order = db.order_on(details.day)
-  if order.started.size + order.waiting.size + count > most_loads_a_day {
+pub fn join_order(edit db: State, day: Date, batch_id: Str, batch: [LoadDetails]) {
+  var order = db.order_on(day)
+  if order.started.size + order.waiting.size + batch.size > most_loads_a_day {
     fail calls.invalid("A day has room for {most_loads_a_day} loads. Choose another day.")
   }
 
-  ids = List.filled_by(count, _ => tx.new_id())
-  for id in ids { db.loads.insert((details.day, id), as_stored(details)) }
-  order.waiting.extend(ids)
-  db.orders.put(details.day, order)
+  order.waiting.extend(insert_all(edit db.loads, day, batch_id, batch))
+  db.orders.put(day, order)
 }
 
-pub fn leave_order(edit db: State, day: Date, id: Str) {
+// Returns the new loads' ids.
+fn insert_all(edit table: LoadTable, day: Date, batch_id: Str, batch: [LoadDetails]) -> List<Text> {
+  claim only_gains(old table, table, batch)
+
+  var ids = List<Text>()
+  for i, details in batch {
+    invariant only_gains(old table, table, batch)
+
+    id = "{batch_id}-{i}"
+    table.insert((day, id), as_stored(details))
+    ids.push(id)
+  }
+
+  ids
+}
+
+spec fn only_gains(before: LoadTable, after: LoadTable, batch: [LoadDetails]) -> Bool {
+  every key: (Date, Text) {
+    after.row(key) == before.row(key)
+      or (before.row(key) is none
+        and any details in batch { after.row(key)?.owner == details.hospital_id })
+  }
+}
+
+pub fn leave_order(edit db: State, day: Date, ids: [Text]) {
   var order = db.order_on(day)
-  order.waiting.retain(other => other != id)
+  order.waiting.retain(id => not ids.has(id))
   db.orders.put(day, order)
-  db.loads.remove((day, id))
+  remove_all(edit db.loads, day, ids)
+}
+
+fn remove_all(edit table: LoadTable, day: Date, ids: [Text]) {
+  claim only_loses(old table, table, day, ids)
+
+  for id in ids {
+    invariant only_loses(old table, table, day, ids)
+
+    table.remove((day, id))
+  }
+}
+
+spec fn only_loses(before: LoadTable, after: LoadTable, day: Date, ids: [Text]) -> Bool {
+  every key: (Date, Text) {
+    after.row(key) == before.row(key)
+      or (after.row(key) is none and key.0 == day and ids.has(key.1))
+  }
 }

@@ -2,13 +2,14 @@
 import calls
 import time { Date, TimeOfDay }
 import server/backend { Now, Staff, Tx }
+import server/store
 import ../share/linen { Linen }
 import ../share/minutes
 import ./hospitals
 import ./loads
 import ./loads { LoadDetails }
 import ./plan
-import ./state { Hospital, State }
+import ./state { Hospital, HospitalTable, LoadTable, State, UserName }
 import ./wall_clock
 import ./washer
 
@@ -20,6 +21,8 @@ table Site  | title: Str            | distributor: Str | truck: Int {
   northgate | "Northgate Infirmary" | "Tomas Novak"    | 135
   hillview  | "Hillview Hospice"    | "Rosa Delgado"   | 180
 }
+
+fn Site.id(self) -> Text { "sample-{Int(self)}" }
 
 const batches: List<(Site, Linen, Int)> = [
   (:st_anne, :sheets, 2),
@@ -44,50 +47,64 @@ export mutation load(_: Staff, now: Now, edit db: State, edit tx: Tx, day: Date)
     fail calls.invalid("The sample can only go into a day that has no loads.")
   }
 
+  add_hospitals(edit db.hospitals, edit db.names)
   begins = plan.next_entry(clock, day, washer.setup_on(db, day)).ceil_div(5) * 5
-  for (site, linen, count) in batches {
-    hospital_id = sample_hospital(edit db, edit tx, site) else continue
+
+  // A hospital that has been given to a real distributor gets no more made-up loads.
+  batch = sample_loads(day, begins).filter(details => is_sample(db.hospitals, details.hospital_id))
+  loads.join_order(edit db, day, tx.new_id(), batch)
+}
+
+fn sample_loads(day: Date, begins: Int) -> List<LoadDetails> {
+  batches.flat_map(((site, linen, count)) => {
     (truck_day, truck_time) = minutes.on_calendar(day, begins + site.truck)
-    details = LoadDetails {
-      hospital_id,
+    drying = linen.usual_drying
+    List.filled(count, LoadDetails {
+      hospital_id: site.id(),
       linen,
-      drying: linen.usual_drying,
+      drying,
       day,
       truck_day,
       truck_time,
-    }
+    })
+  })
+}
 
-    loads.join_order(edit db, edit tx, details, count)
+fn add_hospitals(edit saved: HospitalTable, edit names: store.Table<Text, UserName>) {
+  claim every id: Text {
+    if (old saved).row(id) is not none { saved.row(id) is not none }
+  }
+
+  for site in Site.all {
+    if saved.has(site.id()) or hospitals.id_named(saved, site.title) is not none { continue }
+    distributor_id = "sample-{site.distributor}"
+    names.put(distributor_id, site.distributor)
+    saved.insert(site.id(), Hospital { name: site.title, distributor_id, is_sample: true })
   }
 }
 
-// Finds the hospital or adds it. It's none if a real one has its name.
-fn sample_hospital(edit db: State, edit tx: Tx, site: Site) -> Text? {
-  if hospitals.id_named(db, site.title) is some(id) {
-    return if is_sample(db, id) { id } else { none }
-  }
-
-  (id, distributor_id) = (tx.new_id(), "sample-{site.distributor}")
-  db.names.put(distributor_id, site.distributor)
-  db.hospitals.insert(id, Hospital { name: site.title, distributor_id, is_sample: true })
-  id
-}
-
-fn is_sample(db: State, hospital_id: Str) -> Bool {
-  db.hospitals.get(hospital_id)?.is_sample == true
-}
+fn is_sample(saved: HospitalTable, id: Str) -> Bool { saved.get(id)?.is_sample == true }
 
 // Takes the sample's waiting loads out of a day, and removes its hospitals once they have no loads.
 export mutation clear(_: Staff, edit db: State, day: Date) {
-  for id in db.order_on(day).waiting {
-    if db.loads.get((day, id)) is some(stored) and is_sample(db, stored.owner) {
-      loads.leave_order(edit db, day, id)
-    }
+  order = db.order_on(day)
+  made_up = order.ids().filter(id => {
+    not order.has_started(id)
+      and db.loads.get((day, id)) is some(stored)
+      and is_sample(db.hospitals, stored.owner)
+  })
+
+  loads.leave_order(edit db, day, made_up)
+  remove_unused_hospitals(edit db.hospitals, db.loads)
+}
+
+fn remove_unused_hospitals(edit saved: HospitalTable, booked: LoadTable) {
+  claim every id: Text {
+    saved.row(id) == (old saved).row(id) or booked.count_by(it => it.hospital, id) == 0
   }
 
-  for id in db.hospitals.all().keys() {
-    if is_sample(db, id) and db.loads.count_by(it => it.hospital, id) == 0 {
-      db.hospitals.remove(id)
-    }
+  for site in Site.all {
+    id = site.id()
+    if is_sample(saved, id) and booked.count_by(it => it.hospital, id) == 0 { saved.remove(id) }
   }
 }

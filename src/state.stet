@@ -20,6 +20,8 @@ pub type HospitalName = Text
 // A sample hospital's distributor is made up, so shift leads play their part.
 pub data Hospital { name: HospitalName, distributor_id: Text, is_sample: Bool = false }
 
+pub type HospitalTable = store.Table<Text, Hospital>
+
 // Dates and times are as the laundry's own clock shows them.
 pub data Load { linen: Linen, drying: DryingTime, truck_day: Date, truck_time: TimeOfDay }
 
@@ -28,6 +30,8 @@ pub data LoadIndexes { hospital: store.Index<Text> }
 pub LoadIndexes is store.Indexes<(Date, Text), Private<Load>> {
   fn add_keys(edit self, _key: (Date, Text), load: Private<Load>) { @hospital.add(load.owner) }
 }
+
+pub type LoadTable = store.Table<(Date, Text), Private<Load>, store.InMemory, LoadIndexes>
 
 // A load keeps the washer's settings from when it went in, so that changing them at noon doesn't
 // rewrite the morning.
@@ -45,9 +49,9 @@ pub data Setup { opens: TimeOfDay, washer: Washer }
 pub type State {
   // By user id. Show these to others, and not email addresses.
   pub names: store.Table<Text, UserName> = store.Table(),
-  pub hospitals: store.Table<Text, Hospital> = store.Table(),  // by id
+  pub hospitals: HospitalTable = store.Table(),  // by id
   // By the day of washing and the id. Each row's owner is its hospital.
-  pub loads: store.Table<(Date, Text), Private<Load>, store.InMemory, LoadIndexes> = store.Table(),
+  pub loads: LoadTable = store.Table(),
   pub orders: store.Table<Date, Order> = store.Table(),
   pub setups: store.Table<Date, Setup> = store.Table(),  // Each holds from its day until the next.
   // By the day and the minute at which the number of dryers was changed, while that day ran.
@@ -157,10 +161,11 @@ fn begins_with<T: Equal>(items: [T], front: [T]) -> Bool {
   front.size <= items.size and items[..front.size] == front
 }
 
-// The loads that stay are in the same order, and ahead of any that are new.
+// Either new loads have joined the end, or some have left and the rest are in the same order.
 fn only_joins_or_leaves(before: Order, after: Order) -> Bool {
   staying = before.waiting.filter(id => after.waiting.has(id))
-  after.started == before.started and begins_with(after.waiting, staying)
+  after.started == before.started
+    and (begins_with(after.waiting, before.waiting) or after.waiting == staying)
 }
 
 fn State.places_each_load_once(self, day: Date) -> Bool {

@@ -20,8 +20,9 @@ test "a shift lead sets the laundry's clock, which decides what day it is" with 
 
     tab.click("Your account")
     tab.click("Time zone")
-    tab.type("The laundry's time zone", "Pacific/Pago Pago")
+    tab.type("Change it to", "Pacific/Pago Pago")
     tab.click("Save")
+    expect tab.is_visible("The laundry's clock is on Pacific/Pago Pago time.")
     expect laundry.ann.client.open_tab("/")
       .is_visible("Sunday, February 28, 2027 · 22:00 at the laundry")
   })

@@ -31,7 +31,11 @@ pub view LoadLine(row: Row, children: view()) {
     </Fact>
     <Fact label="Drying" class="drying">
       "{row.card.load.details.drying} min"
-      if row.is_slow { <span class="warning" data-tip="The dryers can't keep up with a run of these">" · slow"</span> }
+      if row.is_slow {
+        <span class="warning" data-tip="The dryers can't keep up with a run of these">
+          " · slow"
+        </span>
+      }
       <small>"Dryer {@timing.dryer + 1}"</small>
     </Fact>
     <Fact label="Ready" class="ready"><strong>{minutes.as_time(@timing.ready)}</strong></Fact>

@@ -62,11 +62,15 @@ view MyLoadsScreen() at "/my-loads" in Shell {
       <p>{summary(@mine)}</p>
     </hgroup>
     if not @my_hospitals.is_empty() {
-      <button class="primary" on.click={@is_adding = true}><Icon name={icons.plus}/>"Add loads"</button>
+      <button class="primary" on.click={@is_adding = true}>
+        <Icon name={icons.plus}/>"Add loads"
+      </button>
     }
   </header>
   <LoadTable mine={@mine} on.edit={@editing_id = value}/>
-  if @is_adding { <NewLoadDialog day={@listed.today} choices={@my_hospitals} on.close={@is_adding = false}/> }
+  if @is_adding {
+    <NewLoadDialog day={@listed.today} choices={@my_hospitals} on.close={@is_adding = false}/>
+  }
   if @mine.first_where(it => it.card.load.id == @editing_id) is some(chosen) {
     <LoadEditor load={chosen.card.load} choices={@my_hospitals} on.close={@editing_id = none}/>
   }
@@ -94,11 +98,7 @@ view LoadTable(mine: [MyLoad], on.edit: Text) {
   live lines = mine.map(line_for)
   live table = data_table.table(@lines, line => line.id, @columns)
 
-  <DataTable
-    table={@table}
-    label="My loads"
-    empty="You have no loads booked."
-  >
+  <DataTable table={@table} label="My loads" empty="You have no loads booked.">
     view cell(line, field) {
       match field {
         "day" => <a href="/?day={line.day}">{locale.date(line.day, :month_and_day)}</a>

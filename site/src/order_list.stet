@@ -17,7 +17,11 @@ pub view OrderList(shown: Board, on.edit: Text) {
   live waiting = shown.rows.filter(row => row.started_at is none)
   live may_order = shown.is_lead and shown.is_open
   var is_unfolded = false
-  live folded = if @is_unfolded or @waiting.is_empty() { 0 } else { max(0, @started.size - started_shown) }
+  live folded = if @is_unfolded or @waiting.is_empty() {
+    0
+  } else {
+    max(0, @started.size - started_shown)
+  }
 
   <section class="order">
     <hgroup>
@@ -39,7 +43,12 @@ pub view OrderList(shown: Board, on.edit: Text) {
         "Show {@folded.with_noun("earlier load", "earlier loads")}"
       </button>
     }
-    <FixedList rows={@started[@folded..]} class="started" aria-label="Started loads" on.edit={on.edit(value)}/>
+    <FixedList
+      rows={@started[@folded..]}
+      class="started"
+      aria-label="Started loads"
+      on.edit={on.edit(value)}
+    />
     if @may_order {
       <Queue shown={shown} waiting={@waiting} on.edit={on.edit(value)}/>
     } else {

@@ -39,7 +39,10 @@ view PeopleScreen() at "/people" in Shell {
   <data_table.Table table={@table} label="People">
     view cell(person, field) {
       match field {
-        "role" => <Standing person={person} has_hospital={@all_hospitals.any(it => it.details.distributor_id == person.id)}/>
+        "role" => <Standing
+          person={person}
+          has_hospital={@all_hospitals.any(it => it.details.distributor_id == person.id)}
+        />
         "actions" => if person.may_change { <PersonMenu person={person} is_admin={@is_admin}/> }
         else => "{@table.cell_text(person, field)}"
       }

@@ -21,21 +21,26 @@ view TimeZoneScreen() at "/time-zone" in Shell {
     .filter(option => text_search.contains(option.label, @typed))
 
   <title>"Time zone"</title>
-  <h1>"Time zone"</h1>
+  <hgroup>
+    <h1>"Time zone"</h1>
+    <p>"The laundry's clock is on {option_for(@current).label} time."</p>
+  </hgroup>
+
+  // allow(unchecked-edit): The field starts blank, so it never holds a saved value.
   <form
     class="card short-form"
     on.submit={
       await Server.time_zone.set(form)
+      form.reset()
       toasts.show("The laundry's clock has been set.", kind: :success)
     }
   >
     <div>
       <label>
-        "The laundry's time zone"
+        "Change it to"
         <combobox.SearchableSelect
           name="zone"
           options={@offered[..min(@offered.size, most_offered)]}
-          initial={option_for(@current)}
           on.search={@typed = value}
           required
         />
