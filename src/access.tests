@@ -3,20 +3,22 @@ import server/access_test { Customer }
 import server/scenarios { anonymous }
 import server/two_worlds
 import ./account { joined, signed_in }
-import ./laundry { distributor, open_laundry }
+import ./laundry { distributor, open_laundry, tuesday }
 import ./loads
 import ./loads { LoadDetails }
 import ./main { play }
 import ./people { invited }
 
 // This fails if a distributor can change what's another's, or use what's only for shift leads. It
-// finds each export by itself. The board is meant to be shared among them.
+// finds each export by itself. The board and the days are meant to be shared among them.
 test "each route keeps users apart" with scenarios {
   set_time_limit(5m)
   access_test.run(play, set_up_users, [
     :shared("/_calls/account/join"),
     :shared("/_calls/reset/*"),
     :shared_reply("/_calls/board/* /_calls/hospitals/list"),
+    :shared_input("/_calls/board/* /_calls/loads/*", "day"),
+    :shared_input("/_calls/board/* /_calls/loads/*", "truck_day"),
   ])
 }
 
@@ -37,10 +39,12 @@ test "someone who has no hospital can't tell what's been booked" with scenarios 
 test "only shift leads can tell what a member's email address is" with scenarios {
   set_time_limit(5m)
   two_worlds.run(play, worlds => {
-    (admin, (bo, _)) = (signed_in("admin"), invited("bo"))
+    admin = signed_in("admin")
+    bo = distributor(admin, "bo", "Royal")
+    _ = bo.book(:sheets, 8, "12:00")
     _ = worlds.secretly_either(
       owner: admin,
-      outsiders: [bo, anonymous()],
+      outsiders: [bo.client, anonymous()],
       () => admin.post_call(Server.people.invite("Ann", "ann@example.com", :distributor)),
       () => admin.post_call(Server.people.invite("Ann", "amy@example.com", :distributor)),
     )
@@ -58,13 +62,16 @@ const only_for_admins = """
 fn set_up_users(name: Str) -> Customer {
   (signed_out, admin) = (joined("old-{name}"), signed_in("admin"))
   user = distributor(admin, name, "{name}'s hospital")
-  (kept, removed) = (user.book(:towels, 36, "23:00"), user.book(:sheets, 8, "23:00"))
-  quicker = Edit.of(kept.details, LoadDetails { ..kept.details, drying: 30 })
-  _ = user.client.send(Server.loads.update(kept.details.day, kept.id, quicker))
-  user.client.send(Server.loads.remove(Seen.of(removed)))
   expect signed_out.post("/_calls/sign_out", "").status() == 204
   ((clerk, _), (leaver, leaver_id)) =
     (invited("clerk-{name}", :lead), invited("left-{name}", :lead))
+
+  // Each has a day to themselves, so that the test doesn't take the other's load off the board.
+  day = tuesday.plus_days(10 + name.size) else never
+  (kept, removed) = (user.book(:towels, 36, "23:00", day), user.book(:sheets, 8, "23:00", day))
+  quicker = Edit.of(kept.details, LoadDetails { ..kept.details, drying: 30 })
+  _ = user.client.send(Server.loads.update(day, kept.id, quicker))
+  user.client.send(Server.loads.remove(Seen.of(removed)))
   Customer {
     people: [user.client],
     staff: [copy admin, copy clerk],  // They may see every user's data.

@@ -102,6 +102,7 @@ export query try_loads(
   count: LoadCount,
 ) -> Estimate? {
   (viewer, clock, day) = (access.viewer(db, user), wall_clock.read(db, now), details.day)
+  access.check_looks_after(db, viewer, details.hospital_id)
   if not clock.is_open(day) { return none }
 
   setup = washer.setup_on(db, day)

@@ -31,6 +31,27 @@ test "a shift lead moves loads by the keys and by the menu, and the forecast fol
   })
 }
 
+test "a dragged load shows in its new place at once, and goes back if that can't be saved"
+    with test_tabs {
+  set_time_limit(2m)
+  play(() => {
+    laundry = towel_morning()
+    tab = laundry.lead.open_tab("/?day=2027-03-02")
+    tab.resize(1280, 1600)
+    tab.drag("Move load 6", "Move load 1")
+    wait(1s)
+    expect laundry.order(tuesday).map(load => load.details.linen).find(:gowns) == 0
+
+    tab.set_network(:offline)
+    tab.click("Change load 6")
+    tab.click("Wash next")
+    expect tab.texts(css(".load-name strong"))[0] == "Sheets for Royal"
+    wait(40s)
+    expect tab.texts(css(".load-name strong"))[5] == "Sheets for Royal"
+    expect tab.has_text(css("body"), "The server can't be reached")
+  })
+}
+
 test "a started load's forecast runs from when it went in, and the rest wait for the clock"
     with test_tabs {
   set_time_limit(2m)

@@ -88,3 +88,12 @@ test "a sample that's loaded late at night has its trucks on the next day" {
     expect laundry.order()[0].details.truck_day == tuesday and laundry.board().totals.lateness == 46
   })
 }
+
+test "clicking about at random breaks nothing" with test_tabs {
+  set_time_limit(5m)
+  play(() => {
+    admin = signed_in("admin")
+    admin.send(Server.sample.load(monday))
+    admin.open_tab(each("/", "/my-loads", "/hospitals")).run_random_steps(40)
+  })
+}
