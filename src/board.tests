@@ -139,6 +139,21 @@ test "a distributor is warned of a stall and a missed truck before they add load
   })
 }
 
+test "a distributor whose load is removed while they edit it is told so" {
+  play(() => {
+    laundry = open_laundry()
+    towels = laundry.ann.book(:towels, 36, "12:00")
+    tab = laundry.ann.client.open_tab("/")
+    tab.click("Change load 1")
+    tab.click("Edit…")
+    tab.type("Minutes to dry", "20")
+    laundry.lead.send(Server.loads.remove(Seen.of(towels)))
+    wait(5s)
+    tab.click("Save")
+    expect tab.is_visible("That load has been removed, or moved to another day.")
+  })
+}
+
 test "loads are added once, whatever the network does" {
   play(() => {
     laundry = open_laundry()

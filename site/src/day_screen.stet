@@ -6,6 +6,7 @@ import widgets/dialog
 import ../../share/minutes
 import ../../src/board { Board }
 import ../../src/hospitals
+import ../../src/loads { BookedLoad }
 import ../../src/sample
 import ./advice_card { AdviceCard }
 import ./chart { Chart }
@@ -24,7 +25,7 @@ view DayScreen(day: Date? = none) at "/" in Shell {
   var is_adding = false
   var is_setting_up = false
   var shows_swap = false
-  var editing_id: Text? = none
+  var editing: BookedLoad? = none
 
   <title>"{day_name(@shown)} · Washing order"</title>
   <header>
@@ -55,10 +56,10 @@ view DayScreen(day: Date? = none) at "/" in Shell {
         <AdviceCard shown={@shown} shows_swap={edit @shows_swap}/>
       }
     </div>
-    <OrderList shown={@shown} on.edit={@editing_id = value}/>
+    <OrderList shown={@shown} on.edit={@editing = value}/>
   }
   if not @shown.unwashed.is_empty() {
-    <UnwashedList cards={@shown.unwashed} on.edit={@editing_id = value}/>
+    <UnwashedList cards={@shown.unwashed} on.edit={@editing = value}/>
   }
 
   if @is_setting_up {
@@ -69,8 +70,8 @@ view DayScreen(day: Date? = none) at "/" in Shell {
   }
 
   // The editor is drawn here and not in its row, so that it stays open if the row moves.
-  if @cards.first_where(card => card.load.id == @editing_id) is some(card) {
-    <LoadEditor load={card.load} choices={@my_hospitals} on.close={@editing_id = none}/>
+  if @editing is some(load) {
+    <LoadEditor opened={load} cards={@cards} choices={@my_hospitals} on.close={@editing = none}/>
   }
 }
 

@@ -6,7 +6,7 @@ import widgets/dialog
 import widgets/toasts
 import ../../share/linen { Linen }
 import ../../share/minutes
-import ../../src/board
+import ../../src/board { Card }
 import ../../src/hospitals { ListedHospital }
 import ../../src/loads { BookedLoad, LoadCount, LoadDetails }
 import ./layout { Field }
@@ -69,15 +69,17 @@ view Outlook(details: LoadDetails, count: LoadCount) {
   }
 }
 
-pub view LoadEditor(load: BookedLoad, choices: [ListedHospital], on.close) {
-  var draft = Draft.of(load.details)
+// It follows the load among `cards`. If that goes, the form stays open, so that saving can say why.
+pub view LoadEditor(opened: BookedLoad, cards: [Card], choices: [ListedHospital], on.close) {
+  live load = cards.first_where(card => card.load.id == opened.id)?.load else opened
+  var draft = Draft.of(@load.details)
 
   <dialog.Dialog aria-label="Edit a load" on.close={on.close()}>
     <form
       edits={edit @draft}
-      key={load.id}
+      key={@load.id}
       on.submit={
-        await Server.loads.update(load.details.day, load.id, form)
+        await Server.loads.update(@load.details.day, @load.id, form)
         await on.close()
       }
     >

@@ -7,6 +7,7 @@ import extra/data_table
 import extra/data_table { DataTable }
 import ../../share/minutes
 import ../../src/hospitals
+import ../../src/loads { BookedLoad }
 import ../../src/my_loads { MyLoad, Stage }
 import ./layout { Shell }
 import ./load_dialogs { LoadEditor, NewLoadDialog }
@@ -53,7 +54,7 @@ view MyLoadsScreen() at "/my-loads" in Shell {
   live mine = @listed.loads
   live my_hospitals = await Server.hospitals.mine()
   var is_adding = false
-  var editing_id: Text? = none
+  var editing: BookedLoad? = none
 
   <title>"My loads"</title>
   <header>
@@ -67,12 +68,12 @@ view MyLoadsScreen() at "/my-loads" in Shell {
       </button>
     }
   </header>
-  <LoadTable mine={@mine} on.edit={@editing_id = value}/>
+  <LoadTable mine={@mine} on.edit={@editing = value}/>
   if @is_adding {
     <NewLoadDialog day={@listed.today} choices={@my_hospitals} on.close={@is_adding = false}/>
   }
-  if @mine.first_where(it => it.card.load.id == @editing_id) is some(chosen) {
-    <LoadEditor load={chosen.card.load} choices={@my_hospitals} on.close={@editing_id = none}/>
+  if @editing is some(load) {
+    <LoadEditor opened={load} cards={@mine.map(it => it.card)} choices={@my_hospitals} on.close={@editing = none}/>
   }
 }
 
@@ -83,7 +84,7 @@ fn summary(mine: [MyLoad]) -> Text {
   if unwashed == 0 { "{booked}." } else { "{booked}. {unwashed} left unwashed on earlier days." }
 }
 
-view LoadTable(mine: [MyLoad], on.edit: Text) {
+view LoadTable(mine: [MyLoad], on.edit: BookedLoad) {
   live columns = [
     data_table.column("linen", "Linen", filter: true),
     data_table.column("hospital", "Hospital", filter: true),
@@ -106,7 +107,7 @@ view LoadTable(mine: [MyLoad], on.edit: Text) {
         "truck" => "{minutes.as_time(line.truck)}"
         "spare" => if line.spare is some(spare) { <Verdict spare={spare}/> }
         "actions" => if mine.first_where(it => it.card.load.id == line.id) is some(load) {
-          <LoadMenu card={load.card} name={name_of(line)} on.edit={on.edit(line.id)}/>
+          <LoadMenu card={load.card} name={name_of(line)} on.edit={on.edit(load.card.load)}/>
         }
         else => "{@table.cell_text(line, field)}"
       }

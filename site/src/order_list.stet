@@ -6,13 +6,14 @@ import widgets/dialog
 import widgets/menus
 import ../../share/reorder
 import ../../src/board { Board, Card, Row }
+import ../../src/loads { BookedLoad }
 import ../../src/order
 import ./load_row { LoadLine, LoadMenu, LoadName, title }
 
 // Earlier ones are folded away while there's a queue, so that it stays in reach all day.
 const started_shown = 3
 
-pub view OrderList(shown: Board, on.edit: Text) {
+pub view OrderList(shown: Board, on.edit: BookedLoad) {
   live started = shown.rows.filter(row => row.started_at is not none)
   live waiting = shown.rows.filter(row => row.started_at is none)
   live may_order = shown.is_lead and shown.is_open
@@ -57,14 +58,14 @@ pub view OrderList(shown: Board, on.edit: Text) {
   </section>
 }
 
-view FixedList(rows: [Row], on.edit: Text, ...ol) {
+view FixedList(rows: [Row], on.edit: BookedLoad, ...ol) {
   if not rows.is_empty() {
     <ol class="loads" ...>
       for row in rows key row.card.load.id {
         <li>
           if row.started_at is not none { <Icon name={icons.lock} class="lock"/> }
           <LoadLine row={row}>
-            <LoadMenu card={row.card} name="load {row.number}" on.edit={on.edit(row.card.load.id)}/>
+            <LoadMenu card={row.card} name="load {row.number}" on.edit={on.edit(row.card.load)}/>
           </LoadLine>
         </li>
       }
@@ -72,7 +73,7 @@ view FixedList(rows: [Row], on.edit: Text, ...ol) {
   }
 }
 
-view Queue(shown: Board, waiting: [Row], on.edit: Text) {
+view Queue(shown: Board, waiting: [Row], on.edit: BookedLoad) {
   // A dropped load stays where it was put while the move is being saved.
   live rows = {
     var ids = waiting.map(row => row.card.load.id)
@@ -99,7 +100,7 @@ view Queue(shown: Board, waiting: [Row], on.edit: Text) {
       id = item.card.load.id
       <LoadLine row={item}>
         if id == @first_id and shown.day == shown.clock.today { <StartButton row={item}/> }
-        <LoadMenu card={item.card} name="load {item.number}" on.edit={on.edit(id)}>
+        <LoadMenu card={item.card} name="load {item.number}" on.edit={on.edit(item.card.load)}>
           <menus.MenuItem on.click={move(id, @first_id)}>"Wash next"</menus.MenuItem>
           <menus.MenuItem on.click={move(id, none)}>"Wash last"</menus.MenuItem>
         </LoadMenu>
@@ -128,7 +129,7 @@ view StartButton(row: Row) {
   </button>
 }
 
-pub view UnwashedList(cards: [Card], on.edit: Text) {
+pub view UnwashedList(cards: [Card], on.edit: BookedLoad) {
   <section class="unwashed">
     <h2>"Not washed"</h2>
     <p class="muted">
@@ -138,7 +139,7 @@ pub view UnwashedList(cards: [Card], on.edit: Text) {
       for i, card in cards key card.load.id {
         <li>
           <LoadName card={card}/>
-          <LoadMenu card={card} name="unwashed load {i + 1}" on.edit={on.edit(card.load.id)}/>
+          <LoadMenu card={card} name="unwashed load {i + 1}" on.edit={on.edit(card.load)}/>
         </li>
       }
     </ul>
