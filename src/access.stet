@@ -12,8 +12,8 @@ import ./state { Hospital, Load, State }
 // test.
 pub check Viewer { pub readonly id: Text, pub readonly is_lead: Bool }
 
-pub fn has_hospital(db: State, user: User) -> Bool {
-  db.hospitals.all().values().any(hospital => hospital.distributor_id == user.id)
+pub fn has_hospital(db: State, user_id: Str) -> Bool {
+  db.hospitals.all().values().any(hospital => hospital.distributor_id == user_id)
 }
 
 // Anyone can join, so an account alone shows nothing. A distributor is let in by being given a
@@ -23,7 +23,7 @@ pub fn viewer(db: State, user: User) -> Viewer {
     == (user.role >= Role.lead.rank()
       or any _, hospital in db.hospitals.contents() { hospital.distributor_id == user.id })
 
-  if not roles.is_lead(user.role) and not has_hospital(db, user) {
+  if not roles.is_lead(user.role) and not has_hospital(db, user.id) {
     fail calls.forbidden("Ask the shift lead to give you a hospital.").with_code("no_hospital")
   }
 

@@ -20,7 +20,7 @@ export query me(user: User, db: State) -> Me {
     name: name_of(db, user.id),
     role,
     is_lead: roles.is_lead(user.role),
-    has_hospital: access.has_hospital(db, user),
+    has_hospital: access.has_hospital(db, user.id),
   }
 }
 

@@ -66,6 +66,19 @@ test "a hospital that has loads can't be removed" {
   })
 }
 
+test "an invitation isn't withdrawn while a hospital depends on it" {
+  play(() => {
+    (lead, _) = invited("Lee", :lead)
+    lead.send(Server.people.invite("Cy", "cy@example.com", :distributor))
+    cy = copy (lead.send(Server.people.list()).first_where(it => it.is_invited) else never).id
+    _ = lead.send(Server.hospitals.add(HospitalDetails { name: "Hope", distributor_id: cy }))
+    expect lead.send(Server.people.withdraw(cy)) fails e
+      and e.message == "Give their hospitals to someone else first."
+    lead.send(Server.hospitals.remove(Seen.of(lead.send(Server.hospitals.list())[0])))
+    lead.send(Server.people.withdraw(cy))
+  })
+}
+
 test "a distributor can't add, take over or remove a hospital" {
   play(() => {
     laundry = open_laundry()

@@ -73,7 +73,12 @@ view MyLoadsScreen() at "/my-loads" in Shell {
     <NewLoadDialog day={@listed.today} choices={@my_hospitals} on.close={@is_adding = false}/>
   }
   if @editing is some(load) {
-    <LoadEditor opened={load} cards={@mine.map(it => it.card)} choices={@my_hospitals} on.close={@editing = none}/>
+    <LoadEditor
+      opened={load}
+      cards={@mine.map(it => it.card)}
+      choices={@my_hospitals}
+      on.close={@editing = none}
+    />
   }
 }
 
