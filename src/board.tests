@@ -2,6 +2,7 @@
 import calls { Seen }
 import test_tabs { BrowserTab, css }
 import server/scenarios { becomes_true, wait }
+import ./hospitals { HospitalDetails }
 import ./laundry { Laundry, open_laundry, tuesday }
 import ./main { play }
 import ./order
@@ -52,6 +53,30 @@ test "the order shows when each load is ready, and how late" {
     expect tab.texts(css(".verdict"))
       == ["On time", "On time", "9 min to spare", "5 min to spare", "16 min late", "9 min late"]
     expect tab.is_visible("Change load 5") and not tab.is_visible("Change load 4")
+  })
+}
+
+test "a load that's ready as its truck leaves is on time, and one minute later isn't" {
+  play(() => {
+    ann = open_laundry().ann
+    for truck in ["06:40", "06:43", "06:58"] { _ = ann.book(:sheets, 8, truck, tuesday) }
+    tab = ann.client.open_tab("/?day=2027-03-02")
+    expect tab.texts(css(".verdict")) == ["0 min to spare", "1 min late", "On time"]
+    expect figures(tab)[2..6] == ["0 min", "0 stalls", "1 min", "1 late load"]
+  })
+}
+
+test "each distributor has one color, for all of their hospitals" {
+  play(() => {
+    laundry = towel_morning()
+    details = HospitalDetails { name: "Hope", distributor_id: laundry.ann.id }
+    var hope = laundry.ann.details(:sheets, 8, "12:00", tuesday)
+    hope.hospital_id = laundry.lead.send(Server.hospitals.add(details))
+    laundry.ann.client.send(Server.loads.add(hope, 1))
+    tab = laundry.bo.client.open_tab("/?day=2027-03-02")
+    expect tab.texts(css(".loads .color-0")) == ["1", "2", "3", "4", "7"]
+    expect tab.texts(css(".loads .color-1")) == ["5", "6"]
+    expect tab.texts(css(".legend li"))[..3] == ["Ann", "Bo", "Stall"]
   })
 }
 
