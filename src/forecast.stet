@@ -57,59 +57,6 @@ pub fn forecast(jobs: [Job]) -> List<Timing> {
   timings
 }
 
-spec fn follows_the_rules(jobs: [Job], timings: [Timing]) -> Bool {
-  timings.size <= jobs.size
-    and leave_in_order(jobs, timings)
-    and dry_alone(jobs, timings)
-    and take_the_first_free_dryer(jobs, timings)
-}
-
-// A load gets its whole wash, which ends at least a beat after the one in front has left, however
-// long that one waited.
-spec fn leave_in_order(jobs: [Job], timings: [Timing]) -> Bool {
-  require timings.size <= jobs.size
-
-  every i in 0..timings.size {
-    jobs[i].enters + jobs[i].washer.pace * jobs[i].washer.compartments
-        <= timings[i].washed
-        <= timings[i].leaves
-      and (i == 0 or timings[i].washed >= timings[i - 1].leaves + jobs[i].washer.pace)
-  }
-}
-
-// Each load has a working dryer to itself, for all of its drying time.
-spec fn dry_alone(jobs: [Job], timings: [Timing]) -> Bool {
-  require timings.size <= jobs.size
-
-  every i in 0..timings.size {
-    timings[i].dryer < jobs[i].washer.dryers
-      and timings[i].ready == timings[i].leaves + jobs[i].drying
-      and every k in 0..i {
-        timings[k].dryer != timings[i].dryer or timings[k].ready <= timings[i].leaves
-      }
-  }
-}
-
-// A load only waits while every dryer is busy, and only passes over a dryer that's still busy.
-spec fn take_the_first_free_dryer(jobs: [Job], timings: [Timing]) -> Bool {
-  require timings.size <= jobs.size
-
-  every i in 0..timings.size {
-    every d in 0..jobs[i].washer.dryers {
-      (timings[i].leaves == max(timings[i].washed, jobs[i].dryers_since)
-          or is_busy_until(timings, i, d, timings[i].leaves))
-        and (d >= timings[i].dryer or is_busy_until(timings, i, d, timings[i].leaves + 1))
-    }
-  }
-}
-
-// Whether one of the first `count` loads keeps this dryer until `time`.
-spec fn is_busy_until(timings: [Timing], count: Int, dryer: Int, time: Int) -> Bool {
-  require 0 <= count <= timings.size
-
-  any k in 0..count { timings[k].dryer == dryer and timings[k].ready >= time }
-}
-
 // When the load that follows those `ahead` reaches the end of the tunnel.
 fn washed_at(jobs: [Job], ahead: [Timing]) -> Int {
   proved require ahead.size < jobs.size and leave_in_order(jobs, ahead)
@@ -163,4 +110,59 @@ pub fn lateness(jobs: [Job]) -> Int {
   var total = 0
   for i, timing in forecast(jobs) { total += minutes_late(jobs[i], timing) }
   total
+}
+
+// ## What every forecast is proved to do
+
+spec fn follows_the_rules(jobs: [Job], timings: [Timing]) -> Bool {
+  timings.size <= jobs.size
+    and leave_in_order(jobs, timings)
+    and dry_alone(jobs, timings)
+    and take_the_first_free_dryer(jobs, timings)
+}
+
+// A load gets its whole wash, which ends at least a beat after the one in front has left, however
+// long that one waited.
+spec fn leave_in_order(jobs: [Job], timings: [Timing]) -> Bool {
+  require timings.size <= jobs.size
+
+  every i in 0..timings.size {
+    jobs[i].enters + jobs[i].washer.pace * jobs[i].washer.compartments
+        <= timings[i].washed
+        <= timings[i].leaves
+      and (i == 0 or timings[i].washed >= timings[i - 1].leaves + jobs[i].washer.pace)
+  }
+}
+
+// Each load has a working dryer to itself, for all of its drying time.
+spec fn dry_alone(jobs: [Job], timings: [Timing]) -> Bool {
+  require timings.size <= jobs.size
+
+  every i in 0..timings.size {
+    timings[i].dryer < jobs[i].washer.dryers
+      and timings[i].ready == timings[i].leaves + jobs[i].drying
+      and every k in 0..i {
+        timings[k].dryer != timings[i].dryer or timings[k].ready <= timings[i].leaves
+      }
+  }
+}
+
+// A load only waits while every dryer is busy, and only passes over a dryer that's still busy.
+spec fn take_the_first_free_dryer(jobs: [Job], timings: [Timing]) -> Bool {
+  require timings.size <= jobs.size
+
+  every i in 0..timings.size {
+    every d in 0..jobs[i].washer.dryers {
+      (timings[i].leaves == max(timings[i].washed, jobs[i].dryers_since)
+          or is_busy_until(timings, i, d, timings[i].leaves))
+        and (d >= timings[i].dryer or is_busy_until(timings, i, d, timings[i].leaves + 1))
+    }
+  }
+}
+
+// Whether one of the first `count` loads keeps this dryer until `time`.
+spec fn is_busy_until(timings: [Timing], count: Int, dryer: Int, time: Int) -> Bool {
+  require 0 <= count <= timings.size
+
+  any k in 0..count { timings[k].dryer == dryer and timings[k].ready >= time }
 }

@@ -34,7 +34,7 @@ pub LoadIndexes is store.Indexes<(Date, Text), Private<Load>> {
 pub type LoadTable = store.Table<(Date, Text), Private<Load>, store.InMemory, LoadIndexes>
 
 // A load keeps the washer's settings from when it went in, so that changing them at noon doesn't
-// rewrite the morning.
+// rewrite the morning. A change of dryers while it's still in there is in `dryer_changes`.
 pub data Start { load_id: Text, minute: Int, washer: Washer }
 
 // One day's loads. With two lists, there's no way to put a waiting load ahead of a started one.

@@ -6,6 +6,9 @@ pub data Swap { first: Size, second: Size }
 
 pub fn swapped<T: Copy + Owned>(items: [T], first: Size, second: Size) -> List<T> {
   require first < items.size and second < items.size
+  claim result.size == items.size
+  claim identical(result[first], items[second]) and identical(result[second], items[first])
+  claim every i in 0..items.size { i == first or i == second or identical(result[i], items[i]) }
 
   var changed = items.list()
   changed.swap(first, second)
