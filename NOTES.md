@@ -24,7 +24,7 @@ Who may see and do what:
 1. Loads leave the washer in order, and no faster than its pace.
 2. Each load takes the first free dryer, and no dryer holds two loads at once.
 3. The washer only stalls while every dryer is busy, and a stall holds up every load behind it.
-4. Only a hospital's distributor adds or edits its loads. A shift lead may remove one.
+4. Only a hospital's distributor adds or edits its loads. A shift lead may remove one. Shift leads also stand in for the sample's made-up distributors.
 5. Nobody reorders a load that has been marked as started, or takes the mark back.
 6. Nobody edits or removes a started load.
 7. Only a shift lead orders loads or starts them. A distributor's new load joins the end.
@@ -32,3 +32,29 @@ Who may see and do what:
 9. Every load has exactly one place in its day's order, and belongs to a hospital that exists.
 10. A suggested swap always reduces lateness, and never moves a started load.
 11. Someone who is neither a shift lead nor any hospital's distributor learns nothing about the loads.
+
+## Other rules that a user would notice
+The forecast:
+- A wash takes the pace times the number of compartments. A new laundry opens at 06:00, with a pace of 4 minutes, 8 compartments and 4 dryers.
+- A started load went in at the minute that it was marked. A waiting load goes in no sooner than the washer opens, or than now, so its forecast slips until it's started.
+- Of several free dryers, a load takes the lowest number. One that's ready at the minute that its truck leaves is on time.
+- A new pace is for the loads that haven't been started. A new number of dryers is also for those that are still in the washer, and it's the highest-numbered dryers that go out of service.
+- A day keeps the setup of the day before, until it's given its own.
+- Times are by the laundry's wall clock, which is on UTC until a shift lead sets it. A forecast that spans a change of the clocks doesn't allow for it.
+
+Runs and swaps:
+- A load is slow if it takes longer to dry than the pace times the number of dryers.
+- A run is one distributor's slow loads that overlap at the dryers and meet a stall. Its cost is measured against a day on which they dried just fast enough, so two runs' costs needn't add up to the day's.
+- Of swaps that do equally well, the one whose loads are closest is suggested. The page says if it would make a punctual load late, and the server refuses it if it no longer helps.
+
+Booking:
+- Loads are booked up to 28 days ahead, 20 at a time and 300 to a day, with 1 to 180 minutes of drying.
+- A truck leaves within a week of the wash, and can't be one that has already left.
+- An edited load keeps its place. One that's moved to another day joins the end of that.
+- Only the first waiting load of today's order can be started.
+- A load that's still waiting at midnight is shown as not washed, until it's moved to another day or removed.
+
+Hospitals and the sample:
+- A hospital has one distributor, who may be a shift lead. No two hospitals share a name, and one that has loads can't be removed.
+- An invitation can't be withdrawn from someone who has a hospital.
+- The sample only goes into an empty day. Clearing it leaves real loads and started ones. A sample hospital that's given to someone becomes real.
