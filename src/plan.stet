@@ -2,7 +2,9 @@
 import time { Date }
 import ../share/minutes
 import ./access { Viewer }
-import ./forecast { DryerCount, Job, Washer, forecast }
+import ./dryer_changes
+import ./dryer_changes { DryerChange }
+import ./forecast { Job, Washer }
 import ./loads
 import ./loads { BookedLoad, LoadDetails }
 import ./state { Setup, State }
@@ -31,15 +33,15 @@ pub fn with_setup(db: State, viewer: Viewer, clock: WallClock, day: Date, setup:
     plan.loads.push(load)
   }
 
-  for ((_, minute), dryers) in db.dryer_changes.all().under(day).to_list() {
-    change_dryers(edit plan.jobs, minute, dryers)
-  }
+  var changes = db.dryer_changes.all().under(day).to_list()
+    .map((((_, minute), dryers)) => DryerChange { minute, dryers })
 
   // A setup that's only being tried would take effect now.
   if day == clock.today and setup.washer.dryers != washer.setup_on(db, day).washer.dryers {
-    change_dryers(edit plan.jobs, clock.minute, setup.washer.dryers)
+    changes.push(DryerChange { minute: clock.minute, dryers: setup.washer.dryers })
   }
 
+  plan.jobs = dryer_changes.apply(plan.jobs, changes)
   for id in order.waiting {
     load = loads.booked(db, viewer, day, id)
     if day < clock.today {
@@ -51,17 +53,6 @@ pub fn with_setup(db: State, viewer: Viewer, clock: WallClock, day: Date, setup:
   }
 
   plan
-}
-
-// A dryer that's brought in or breaks down matters to every load that's still in the washer.
-fn change_dryers(edit jobs: List<Job>, minute: Size, dryers: DryerCount) {
-  timings = forecast(jobs)
-  for i, timing in timings {
-    if timing.leaves > minute {
-      jobs[i].washer.dryers = dryers
-      jobs[i].dryers_since = minute
-    }
-  }
 }
 
 // A load that hasn't been started can't go in before the washer opens, or in the past.

@@ -1,0 +1,82 @@
+// A slow model of a day on which the washer's setup changes. It shares no sums with the forecast.
+import ./dryer_changes { DryerChange }
+import ./forecast { Job, Timing, Washer }
+
+// Runs the plant a minute at a time, as someone standing beside it would see it. `dryers` is how
+// many were in service to begin with, so the number in each job is ignored.
+pub fn watch(jobs: [Job], dryers: Int, changes: [DryerChange]) -> List<Timing> {
+  var timings = List<Timing>(), in_service = dryers, drying_left = List.filled(12, 0)
+  var washing_left = jobs.map(job => job.washer.pace * job.washer.compartments)
+  var since_exit = 60, waited = 0, minute = 0
+  while jobs.get(timings.size) is some(front) {
+    is_at_end = washing_left[timings.size] == 0 and since_exit >= front.washer.pace
+
+    // A load that can leave at the very minute of a change gets out ahead of it.
+    var free = drying_left[..in_service].find(0)
+    for change in changes {
+      if change.minute == minute { in_service = change.dryers }
+    }
+
+    if free is none { free = drying_left[..in_service].find(0) }
+    if is_at_end and free is some(dryer) {
+      drying_left[dryer] = front.drying
+      ready = minute + front.drying
+      timings.push(Timing { washed: minute - waited, leaves: minute, dryer, ready })
+      since_exit = 0
+    }
+
+    is_stalled = is_at_end and free is none
+    if not is_stalled {
+      since_exit += 1
+      for i, job in jobs {
+        if job.enters <= minute { washing_left[i] = max(0, washing_left[i] - 1) }
+      }
+    }
+
+    waited = if is_stalled { waited + 1 } else { 0 }
+    for edit left in drying_left { left = max(0, left - 1) }
+    minute += 1
+  }
+
+  timings
+}
+
+// These ranges are small, so that most days have stalls, ties and changes that come during both.
+pub type Few = Int where 1 <= it <= 4
+pub type Minutes = Int where 1 <= it <= 30
+pub type Person = ann | bo | cy
+
+pub data Batch { whose: Person, count: Few, drying: Minutes, truck_in: Minutes }
+
+// Some loads are started. After `pause` minutes, the shift lead may change the setup.
+pub data Turn { batch: Batch, pause: Minutes?, pace: Few?, compartments: Few?, dryers: Few? }
+
+// `jobs` are as they went in, and `dryers` is the number that the day began with.
+pub data Day {
+  dryers: Int = 2,
+  jobs: List<Job> = [],
+  distributors: List<Text> = [],
+  changes: List<DryerChange> = [],
+}
+
+pub fn day_of(turns: [Turn]) -> Day {
+  var day = Day {}, washer = Washer { pace: 2, dryers: 2, compartments: 2 }, minute = 0
+  for Turn { batch, pause, pace, compartments, dryers } in turns {
+    for _ in 0..batch.count {
+      departs = minute + 4 * batch.truck_in
+      day.jobs.push(Job { enters: minute, washer, drying: batch.drying, departs })
+      day.distributors.push(batch.whose.name)
+    }
+
+    minute += pause else 0
+    washer.pace = pace else washer.pace
+    washer.compartments = compartments else washer.compartments
+    if dryers is some(count) {
+      washer.dryers = count
+      day.changes.retain(change => change.minute != minute)
+      day.changes.push(DryerChange { minute, dryers: count })
+    }
+  }
+
+  day
+}
