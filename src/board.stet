@@ -132,7 +132,7 @@ pub fn rows_of(db: State, viewer: Viewer, planned: Plan) -> List<Row> {
 
 // Runs that are dry by `minute` go last, since nothing can be done about them.
 fn worst_runs_first(planned: Plan, rows: [Row], minute: Int) -> List<Run> {
-  found = runs.find(planned.jobs, rows.map(row => row.card.distributor_id))
+  found = runs.find(planned.jobs, planned.changes, rows.map(row => row.card.distributor_id))
   found.sorted_by(run => (run.places.all(place => rows[place].timing.ready <= minute), -run.stall))
 }
 

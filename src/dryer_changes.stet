@@ -1,18 +1,14 @@
 // Applies a day's changes in the number of dryers to the loads that were in the washer at the time.
-import ./forecast { DryerCount, Job, forecast }
+import ./forecast { DryerChange, Job, forecast }
 
-pub data DryerChange { minute: Size, dryers: DryerCount }
-
-// A dryer that's brought in or breaks down matters to every load that's still in the washer.
-// `changes` are in order of time.
+// `changes` are in order of time. Which loads each one catches depends on the drying times, so this
+// starts afresh, even if the jobs have been through it before.
 pub fn apply(jobs: [Job], changes: [DryerChange]) -> List<Job> {
-  var changed = jobs.list()
+  var changed = jobs.map(job => Job { ..job, change: none })
   for change in changes {
-    for i, timing in forecast(copy changed) {
-      if timing.leaves > change.minute {
-        changed[i].washer.dryers = change.dryers
-        changed[i].dryers_since = change.minute
-      }
+    timings = forecast(changed)
+    for i, timing in timings {
+      if changed[i].enters <= change.minute < timing.leaves { changed[i].change = change }
     }
   }
 

@@ -13,16 +13,24 @@ pub data Washer { pace: Pace, dryers: DryerCount, compartments: Compartments }
 
 pub fn Washer.wash_time(self) -> Int { @pace * @compartments }
 
+pub data DryerChange { minute: Size, dryers: DryerCount }
+
 // A load, as far as the forecast cares. It goes into the washer at `enters`, or as soon after that
-// as its turn comes. If the number of dryers changed while it was in there, `dryers_since` says
-// when, so that it can't take a dryer before that was brought in.
+// as its turn comes. `washer` is the setup that it went in with, and `change` is the last change of
+// dryers while it was in there.
 pub data Job {
   enters: Int,
   washer: Washer,
   drying: DryingTime,
   departs: Int,
-  dryers_since: Size = 0,
+  change: DryerChange? = none,
 }
+
+// How many dryers the load can choose from.
+pub fn Job.dryers(self) -> DryerCount { @change?.dryers else @washer.dryers }
+
+// A load can't take a dryer before that was brought in.
+fn Job.dryers_since(self) -> Size { @change?.minute else 0 }
 
 // From `washed` until `leaves` the load is waiting for a dryer, and the washer stands still. Dryers
 // are numbered from 0.
@@ -47,8 +55,8 @@ pub fn forecast(jobs: [Job]) -> List<Timing> {
     }
 
     washed = washed_at(jobs, timings)
-    soonest = max(washed, job.dryers_since)
-    dryer = first_free(free_from[..job.washer.dryers], soonest)
+    soonest = max(washed, job.dryers_since())
+    dryer = first_free(free_from[..job.dryers()], soonest)
     leaves = max(soonest, free_from[dryer])
     free_from[dryer] = leaves + job.drying
     timings.push(Timing { washed, leaves, dryer, ready: leaves + job.drying })
@@ -139,7 +147,7 @@ spec fn dry_alone(jobs: [Job], timings: [Timing]) -> Bool {
   require timings.size <= jobs.size
 
   every i in 0..timings.size {
-    timings[i].dryer < jobs[i].washer.dryers
+    timings[i].dryer < jobs[i].dryers()
       and timings[i].ready == timings[i].leaves + jobs[i].drying
       and every k in 0..i {
         timings[k].dryer != timings[i].dryer or timings[k].ready <= timings[i].leaves
@@ -152,8 +160,8 @@ spec fn take_the_first_free_dryer(jobs: [Job], timings: [Timing]) -> Bool {
   require timings.size <= jobs.size
 
   every i in 0..timings.size {
-    every d in 0..jobs[i].washer.dryers {
-      (timings[i].leaves == max(timings[i].washed, jobs[i].dryers_since)
+    every d in 0..jobs[i].dryers() {
+      (timings[i].leaves == max(timings[i].washed, jobs[i].dryers_since())
           or is_busy_until(timings, i, d, timings[i].leaves))
         and (d >= timings[i].dryer or is_busy_until(timings, i, d, timings[i].leaves + 1))
     }

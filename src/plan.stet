@@ -3,8 +3,7 @@ import time { Date }
 import ../share/minutes
 import ./access { Viewer }
 import ./dryer_changes
-import ./dryer_changes { DryerChange }
-import ./forecast { Job, Washer }
+import ./forecast { DryerChange, Job, Washer }
 import ./loads
 import ./loads { BookedLoad, LoadDetails }
 import ./state { Setup, State }
@@ -17,6 +16,7 @@ pub data Plan {
   loads: List<BookedLoad> = [],
   jobs: List<Job> = [],
   started: Size = 0,
+  changes: List<DryerChange> = [],
   unwashed: List<BookedLoad> = [],
 }
 
@@ -33,15 +33,15 @@ pub fn with_setup(db: State, viewer: Viewer, clock: WallClock, day: Date, setup:
     plan.loads.push(load)
   }
 
-  var changes = db.dryer_changes.all().under(day).to_list()
+  plan.changes = db.dryer_changes.all().under(day).to_list()
     .map((((_, minute), dryers)) => DryerChange { minute, dryers })
 
   // A setup that's only being tried would take effect now.
   if day == clock.today and setup.washer.dryers != washer.setup_on(db, day).washer.dryers {
-    changes.push(DryerChange { minute: clock.minute, dryers: setup.washer.dryers })
+    plan.changes.push(DryerChange { minute: clock.minute, dryers: setup.washer.dryers })
   }
 
-  plan.jobs = dryer_changes.apply(plan.jobs, changes)
+  plan.jobs = dryer_changes.apply(plan.jobs, plan.changes)
   for id in order.waiting {
     load = loads.booked(db, viewer, day, id)
     if day < clock.today {

@@ -1,6 +1,5 @@
 // A slow model of a day on which the washer's setup changes. It shares no sums with the forecast.
-import ./dryer_changes { DryerChange }
-import ./forecast { Job, Timing, Washer }
+import ./forecast { DryerChange, Job, Timing, Washer }
 
 // Runs the plant a minute at a time, as someone standing beside it would see it. `dryers` is how
 // many were in service to begin with, so the number in each job is ignored.

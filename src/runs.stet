@@ -1,21 +1,23 @@
 // Finds each distributor's runs of slow-drying loads, and what they cost everyone else.
-import ./forecast { Job, Timing, forecast, minutes_late }
+import ./dryer_changes
+import ./forecast { DryerChange, Job, Timing, forecast, minutes_late }
 
 // The dryers can keep up with any number of loads that aren't slow.
-pub fn is_slow(job: Job) -> Bool { job.drying > job.washer.pace * job.washer.dryers }
+pub fn is_slow(job: Job) -> Bool { job.drying > job.washer.pace * job.dryers() }
 
 // The lists are of places in the order, counted from 0. A run's cost is measured against a day on
 // which its loads dried just fast enough: the extra minutes of stall, and which of other people's
 // loads are ready later, or miss a truck that they'd have made.
 pub data Run { places: List<Size>, stall: Int, held_up: List<Size>, made_late: List<Size> }
 
-// `distributors` says whose each job is. A run that stalls nothing is left out.
-pub fn find(jobs: [Job], distributors: [Text]) -> List<Run> {
+// `changes` have already been applied to the jobs, and `distributors` says whose each job is. A run
+// that stalls nothing is left out.
+pub fn find(jobs: [Job], changes: [DryerChange], distributors: [Text]) -> List<Run> {
   require distributors.size == jobs.size
 
   timings = forecast(jobs)
   slow_groups(jobs, timings, distributors)
-    .map(places => measure(jobs, timings, distributors, places))
+    .map(places => measure(jobs, changes, timings, distributors, places))
     .filter(run => run.stall > 0)
 }
 
@@ -45,14 +47,21 @@ fn meets_a_stall(load: Timing, timings: [Timing]) -> Bool {
   )
 }
 
-fn measure(jobs: [Job], timings: [Timing], distributors: [Text], places: [Size]) -> Run {
+fn measure(
+  jobs: [Job],
+  changes: [DryerChange],
+  timings: [Timing],
+  distributors: [Text],
+  places: [Size],
+) -> Run {
   var quicker = jobs.list()
   for place in places {
-    quicker[place].drying = jobs[place].washer.pace * jobs[place].washer.dryers
+    quicker[place].drying = jobs[place].washer.pace * jobs[place].dryers()
   }
 
+  // On the quicker day, a load may be out of the washer before a change that caught it on this one.
   var run = Run { places, stall: 0, held_up: [], made_late: [] }
-  for i, ideal in forecast(quicker) {
+  for i, ideal in forecast(dryer_changes.apply(quicker, changes)) {
     run.stall += timings[i].stall() - ideal.stall()
     if distributors[i] == distributors[places[0]] { continue }
     if timings[i].ready > ideal.ready { run.held_up.push(i) }

@@ -2,7 +2,7 @@ import ./forecast { DryerCount, queue }
 
 // With two dryers at this pace, a load is slow if it takes over 10 minutes.
 fn runs_of(loads: [(Str, Int, Int)]) -> List<Run> {
-  find(queue(2, loads.map(load => (load.1, load.2))), loads.map(load => Text(load.0)))
+  find(queue(2, loads.map(load => (load.1, load.2))), [], loads.map(load => Text(load.0)))
 }
 
 expect runs_of([]).is_empty()

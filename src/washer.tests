@@ -92,6 +92,16 @@ test "a dryer that's brought in ends a stall from that minute, and no sooner" {
   })
 }
 
+test "a run is still blamed for a stall that an extra dryer cut short" {
+  play(() => {
+    laundry = open_laundry()
+    start_towels(laundry, 5)
+    wait(55m)
+    set_pace_and_dryers(laundry, monday, 4, 5)
+    expect laundry.board().runs.map(run => (run.places, run.stall)) == [([0, 1, 2, 3, 4], 7)]
+  })
+}
+
 test "the washer isn't set up by a distributor, over someone's change, or for a day that's over"
     with test_tabs {
   play(() => {
