@@ -36,8 +36,9 @@ pub fn with_setup(db: State, viewer: Viewer, clock: WallClock, day: Date, setup:
   plan.changes = db.dryer_changes.all().under(day).to_list()
     .map((((_, minute), dryers)) => DryerChange { minute, dryers })
 
-  // A setup that's only being tried would take effect now.
+  // A setup that's only being tried would take effect now, and replace what saving it would.
   if day == clock.today and setup.washer.dryers != washer.setup_on(db, day).washer.dryers {
+    plan.changes.retain(change => change.minute < clock.minute)
     plan.changes.push(DryerChange { minute: clock.minute, dryers: setup.washer.dryers })
   }
 

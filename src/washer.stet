@@ -42,6 +42,11 @@ export mutation set_up(
   clock.check_is_open(day)
   settings = change.over(saved)
   if day == clock.today and settings.dryers != saved.dryers {
+    // If the clock has been put back, an older change could otherwise come after this one.
+    for key in db.dryer_changes.all().under(day).keys() {
+      if key.1 > clock.minute { db.dryer_changes.remove(key) }
+    }
+
     db.dryer_changes.put((day, clock.minute), settings.dryers)
   }
 

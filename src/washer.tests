@@ -6,6 +6,7 @@ import ./board { column, figures, towel_morning }
 import ./laundry { Laundry, monday, open_laundry, tuesday }
 import ./main { play }
 import ./order
+import ./time_zone
 
 with scenarios
 
@@ -89,6 +90,31 @@ test "a dryer that's brought in ends a stall from that minute, and no sooner" {
     set_pace_and_dryers(laundry, monday, 4, 5)
     wait(1h)
     expect exits(laundry)[4] == "09:55 to 5" and laundry.board().totals.stalled == 7
+  })
+}
+
+test "taking back a change of dryers in the same minute does what its preview said" {
+  play(() => {
+    laundry = open_laundry()
+    start_towels(laundry, 5)
+    wait(55m)
+    four_dryers = laundry.board().settings
+    set_pace_and_dryers(laundry, monday, 4, 5)
+    tried = laundry.lead.send(Server.board.try_settings(monday, four_dryers))
+    set_pace_and_dryers(laundry, monday, 4, 4)
+    expect tried.stalled == 20 and laundry.board().totals == tried
+  })
+}
+
+test "a change of dryers doesn't come round again after the clock is put back" {
+  play(() => {
+    laundry = open_laundry()
+    set_pace_and_dryers(laundry, monday, 4, 1)
+    laundry.lead.send(Server.time_zone.set("Atlantic/Azores"))
+    set_pace_and_dryers(laundry, monday, 4, 4)
+    wait(45m)
+    start_towels(laundry, 2)
+    expect exits(laundry) == ["09:17 to 1", "09:21 to 2"]
   })
 }
 
