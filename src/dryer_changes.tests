@@ -28,5 +28,7 @@ test "the forecast is what the plant does, however the pace and the dryers chang
   turns: List<Turn>,
 ) {
   day = plant.day_of(turns)
-  expect forecast(apply(day.jobs, day.changes)) == plant.watch(day.jobs, day.dryers, day.changes)
+  (jobs, seen) = (apply(day.jobs, day.changes), plant.watch(day.jobs, day.dryers, day.changes))
+  expect forecast(jobs) == seen.map(exit => exit.timing)
+  expect jobs.map(job => Int(job.dryers())) == seen.map(exit => exit.in_service)
 }

@@ -1,26 +1,26 @@
 // A slow model of a day on which the washer's setup changes. It shares no sums with the forecast.
 import ./forecast { DryerChange, Job, Timing, Washer }
 
+// `in_service` is how many dryers the load had to choose from.
+pub data Exit { timing: Timing, in_service: Int }
+
 // Runs the plant a minute at a time, as someone standing beside it would see it. `dryers` is how
 // many were in service to begin with, so the number in each job is ignored.
-pub fn watch(jobs: [Job], dryers: Int, changes: [DryerChange]) -> List<Timing> {
-  var timings = List<Timing>(), in_service = dryers, drying_left = List.filled(12, 0)
+pub fn watch(jobs: [Job], dryers: Int, changes: [DryerChange]) -> List<Exit> {
+  var exits = List<Exit>(), in_service = dryers, drying_left = List.filled(12, 0)
   var washing_left = jobs.map(job => job.washer.pace * job.washer.compartments)
   var since_exit = 60, waited = 0, minute = 0
-  while jobs.get(timings.size) is some(front) {
-    is_at_end = washing_left[timings.size] == 0 and since_exit >= front.washer.pace
+  while jobs.get(exits.size) is some(front) {
+    is_at_end = washing_left[exits.size] == 0 and since_exit >= front.washer.pace
 
     // A load that can leave at the very minute of a change gets out ahead of it.
-    var free = drying_left[..in_service].find(0)
-    for change in changes {
-      if change.minute == minute { in_service = change.dryers }
-    }
-
-    if free is none { free = drying_left[..in_service].find(0) }
+    next = changes.first_where(change => change.minute == minute)?.dryers else in_service
+    if not drying_left[..in_service].has(0) { in_service = next }
+    free = drying_left[..in_service].find(0)
     if is_at_end and free is some(dryer) {
       drying_left[dryer] = front.drying
-      ready = minute + front.drying
-      timings.push(Timing { washed: minute - waited, leaves: minute, dryer, ready })
+      timing = Timing { washed: minute - waited, leaves: minute, dryer, ready: minute + front.drying }
+      exits.push(Exit { timing, in_service })
       since_exit = 0
     }
 
@@ -34,10 +34,11 @@ pub fn watch(jobs: [Job], dryers: Int, changes: [DryerChange]) -> List<Timing> {
 
     waited = if is_stalled { waited + 1 } else { 0 }
     for edit left in drying_left { left = max(0, left - 1) }
+    in_service = next
     minute += 1
   }
 
-  timings
+  exits
 }
 
 // These ranges are small, so that most days have stalls, ties and changes that come during both.

@@ -1,4 +1,6 @@
-import ./forecast { DryerCount, queue }
+import ./forecast { DryerCount, DryingTime, queue }
+import ./plant
+import ./plant { Day, Exit, Turn }
 
 // With two dryers at this pace, a load is slow if it takes over 10 minutes.
 fn runs_of(loads: [(Str, Int, Int)]) -> List<Run> {
@@ -39,4 +41,73 @@ test "two distributors whose slow loads take turns each have a run" {
 test "the washer never stalls unless some load is slow" (dryers: DryerCount, dryings: List<u8>) {
   jobs = queue(dryers, dryings.map(n => (1 + Int(n) % (5 * dryers), 0)))
   expect not jobs.any(is_slow) and forecast(jobs).all(timing => timing.stall() == 0)
+}
+
+// Finds the runs from what the plant does each minute, and costs each by running the day again.
+pub fn watch_for_runs(day: Day) -> List<Run> {
+  seen = plant.watch(day.jobs, day.dryers, day.changes)
+  places = List.filled_by(seen.size, place => Size(place))
+  fast_enough = places.map(place => day.jobs[place].washer.pace * seen[place].in_service)
+  stalled = stalled_minutes(seen)
+  suspects = places.filter(place => {
+    day.jobs[place].drying > fast_enough[place]
+      and stalled.any(minute => is_at_dryers(seen[place], minute))
+  })
+
+  // Each load begins in a run of its own. Two runs become one when they meet at the dryers.
+  var leaders = copy places
+  for minute in 0..(seen.map(exit => exit.timing.ready).max() else 0) {
+    present = suspects.filter(place => is_at_dryers(seen[place], minute))
+    for a in present {
+      for b in present {
+        (kept, merged) = (leaders[a], leaders[b])
+        if kept >= merged or day.distributors[a] != day.distributors[b] { continue }
+        leaders = leaders.map(leader => if leader == merged { kept } else { leader })
+      }
+    }
+  }
+
+  suspects.filter(place => leaders[place] == place).filter_map(leader => {
+    members = suspects.filter(place => leaders[place] == leader)
+    var quicker = copy day.jobs
+    for place in members { quicker[place].drying = fast_enough[place] }
+    ideal = plant.watch(quicker, day.dryers, day.changes)
+    others = places.filter(place => day.distributors[place] != day.distributors[leader])
+    run = Run {
+      places: members,
+      stall: stalled.size - stalled_minutes(ideal).size,
+      held_up: others.filter(place => ideal[place].timing.ready < seen[place].timing.ready),
+      made_late: others.filter(place => {
+        ideal[place].timing.ready <= day.jobs[place].departs < seen[place].timing.ready
+      }),
+    }
+
+    if run.stall > 0 { some(run) } else { none }
+  })
+}
+
+fn stalled_minutes(seen: [Exit]) -> List<Int> {
+  seen.flat_map(exit => {
+    List.filled_by(exit.timing.leaves - exit.timing.washed, waited => exit.timing.washed + waited)
+  })
+}
+
+fn is_at_dryers(exit: Exit, minute: Int) -> Bool {
+  exit.timing.washed <= minute < exit.timing.ready
+}
+
+test "the runs and their costs are those that the plant shows" (turns: List<Turn>) {
+  day = plant.day_of(turns[..min(turns.size, 8)])
+  jobs = dryer_changes.apply(day.jobs, day.changes)
+  expect find(jobs, day.changes, day.distributors) == watch_for_runs(day)
+}
+
+test "someone whose loads are the only slow ones is always blamed for a stall" (
+  dryers: DryerCount,
+  loads: List<(DryingTime, Bool)>,
+) {
+  jobs = queue(dryers, loads.map(load => (Int(load.0), 0)))
+  whose =
+    List.filled_by(jobs.size, i => Text(if is_slow(jobs[i]) or loads[i].1 { "ann" } else { "bo" }))
+  expect find(jobs, [], whose).is_empty() == forecast(jobs).all(timing => timing.stall() == 0)
 }
