@@ -1,5 +1,6 @@
 // Works out when each load leaves the washer, which dryer it takes and when it's ready. Times are
 // whole minutes, counted from the midnight that begins the day.
+part proofs/forecast
 
 pub type Pace = Int where 1 <= it <= 60, "Enter a pace of 1 to 60 minutes."
 pub type DryerCount = Int where 1 <= it <= 12, "Enter 1 to 12 dryers."
@@ -68,8 +69,8 @@ pub fn forecast(jobs: [Job]) -> List<Timing> {
 // When the load that follows those `ahead` reaches the end of the tunnel.
 fn washed_at(jobs: [Job], ahead: [Timing]) -> Int {
   proved require ahead.size < jobs.size and leave_in_order(jobs, ahead)
-  claim result >= jobs[ahead.size].enters + jobs[ahead.size].washer.wash_time()
-  claim if ahead.last() is some(last) { result >= last.leaves + jobs[ahead.size].washer.pace }
+  proved require wash_on_time(jobs, ahead)
+  claim result == end_of_wash(jobs[ahead.size], ahead)
 
   job = jobs[ahead.size]
   previous = ahead.last() else return job.enters + job.washer.wash_time()
@@ -122,9 +123,10 @@ pub fn lateness(jobs: [Job]) -> Int {
 
 // ## What every forecast is proved to do
 
-spec fn follows_the_rules(jobs: [Job], timings: [Timing]) -> Bool {
+pub spec fn follows_the_rules(jobs: [Job], timings: [Timing]) -> Bool {
   timings.size <= jobs.size
     and leave_in_order(jobs, timings)
+    and wash_on_time(jobs, timings)
     and dry_alone(jobs, timings)
     and take_the_first_free_dryer(jobs, timings)
 }
@@ -142,12 +144,31 @@ spec fn leave_in_order(jobs: [Job], timings: [Timing]) -> Bool {
   }
 }
 
+// No wash ends sooner or later than the stalls and the load in front make it.
+spec fn wash_on_time(jobs: [Job], timings: [Timing]) -> Bool {
+  require timings.size <= jobs.size
+
+  every i in 0..timings.size { timings[i].washed == end_of_wash(jobs[i], timings[..i]) }
+}
+
+// A wash takes its usual time, plus every minute of stall since the load went in, even if there's
+// a gap in front of it. It only takes longer than that to stay one beat behind the load in front.
+spec fn end_of_wash(job: Job, ahead: [Timing]) -> Int {
+  alone = job.enters + job.washer.pace * job.washer.compartments + stalled_since(job.enters, ahead)
+  if ahead.last() is some(in_front) { max(alone, in_front.leaves + job.washer.pace) } else { alone }
+}
+
+spec fn stalled_since(minute: Int, timings: [Timing]) -> Int {
+  timings.sum(timing => max(0, timing.leaves - max(timing.washed, minute)))
+}
+
 // Each load has a working dryer to itself, for all of its drying time.
 spec fn dry_alone(jobs: [Job], timings: [Timing]) -> Bool {
   require timings.size <= jobs.size
 
   every i in 0..timings.size {
     timings[i].dryer < jobs[i].dryers()
+      and timings[i].leaves >= jobs[i].dryers_since()
       and timings[i].ready == timings[i].leaves + jobs[i].drying
       and every k in 0..i {
         timings[k].dryer != timings[i].dryer or timings[k].ready <= timings[i].leaves
@@ -169,7 +190,7 @@ spec fn take_the_first_free_dryer(jobs: [Job], timings: [Timing]) -> Bool {
 }
 
 // Whether one of the first `count` loads keeps this dryer until `time`.
-spec fn is_busy_until(timings: [Timing], count: Int, dryer: Int, time: Int) -> Bool {
+pub spec fn is_busy_until(timings: [Timing], count: Int, dryer: Int, time: Int) -> Bool {
   require 0 <= count <= timings.size
 
   any k in 0..count { timings[k].dryer == dryer and timings[k].ready >= time }
