@@ -20,7 +20,7 @@ pub data DryerChange { minute: Size, dryers: DryerCount }
 // as its turn comes. `washer` is the setup that it went in with, and `change` is the last change of
 // dryers while it was in there.
 pub data Job {
-  enters: Int,
+  enters: Size,
   washer: Washer,
   drying: DryingTime,
   departs: Int,
