@@ -1,6 +1,10 @@
 // Finds each distributor's runs of slow-drying loads, and what they cost everyone else.
+part proofs/runs
+
 import ./dryer_changes
-import ./forecast { DryerChange, Job, Timing, forecast, minutes_late }
+import ./forecast {
+  DryerChange, Job, Timing, follows_the_rules, forecast, minutes_late, nobody_overtakes,
+}
 
 // The dryers can keep up with any number of loads that aren't slow.
 pub fn is_slow(job: Job) -> Bool { job.drying > job.washer.pace * job.dryers() }
@@ -15,17 +19,60 @@ pub data Run { places: List<Size>, stall: Int, held_up: List<Size>, made_late: L
 pub fn find(jobs: [Job], changes: [DryerChange], distributors: [Text]) -> List<Run> {
   require distributors.size == jobs.size
 
+  claim every run in result { is_fair(jobs, changes, forecast(jobs), distributors, run) }
+  claim blames_no_load_twice(result)
+
+  // Nobody is blamed for more stall than the day has, or for lateness that they had no part in.
+  claim every run in result {
+    run.stall <= stalled(forecast(jobs)) and every place in run.made_late { run.held_up.has(place) }
+  }
+
+  // A slow load that meets a stall is only let off if its run adds nothing to the day's stalls.
+  claim every place in 0..jobs.size {
+    if is_suspect(jobs, forecast(jobs), place) {
+      (any run in result { run.places.has(place) }) or any places: List<Size> {
+        places.has(place) and is_harmless(jobs, changes, forecast(jobs), distributors, places)
+      }
+    }
+  }
+
   timings = forecast(jobs)
-  slow_groups(jobs, timings, distributors)
-    .map(places => measure(jobs, changes, timings, distributors, places))
-    .filter(run => run.stall > 0)
+  groups = slow_groups(jobs, timings, distributors)
+  var found = List<Run>()
+  for done, places in groups {
+    invariant every run in found { is_fair(jobs, changes, timings, distributors, run) }
+    invariant blames_no_load_twice(found)
+    invariant every run in found {
+      run.stall <= stalled(timings) and every place in run.made_late { run.held_up.has(place) }
+    }
+
+    invariant every run in found {
+      any g in 0..done { run.places == groups[g] }
+    }
+
+    invariant every g in 0..done {
+      (any run in found { run.places == groups[g] })
+        or is_harmless(jobs, changes, timings, distributors, groups[g])
+    }
+
+    proof is_whole(jobs, timings, distributors, groups, done)
+    run = measure(jobs, timings, quicker_day(jobs, changes, places), distributors, places)
+    if run.stall > 0 { found.push(run) }
+  }
+
+  found
 }
 
 // A slow load belongs to the same run as its distributor's previous one if it reaches the dryers
 // before that has left them. So a quick load in between doesn't hide a run.
 fn slow_groups(jobs: [Job], timings: [Timing], distributors: [Text]) -> List<List<Size>> {
+  proved require follows_the_rules(jobs, timings) and timings.size == jobs.size == distributors.size
+  claim are_grouped(jobs, timings, distributors, result, jobs.size)
+
   var groups = List<List<Size>>()
   for place, job in jobs {
+    invariant are_grouped(jobs, timings, distributors, groups, place)
+
     if not is_slow(job) or not meets_a_stall(timings[place], timings) { continue }
     overlapping = groups.find_last_where(group => {
       group.any(
@@ -34,7 +81,21 @@ fn slow_groups(jobs: [Job], timings: [Timing], distributors: [Text]) -> List<Lis
       )
     })
 
-    if overlapping is some(i) { groups[i].push(place) } else { groups.push([place]) }
+    spec before = groups
+    if overlapping is some(i) {
+      groups[i].push(place)
+      proof joins_a_group(jobs, timings, distributors, before, groups, place, i)
+    } else {
+      prove every group in groups {
+        every other in group {
+          distributors[other] != distributors[place]
+            or timings[other].ready <= timings[place].washed
+        }
+      }
+
+      groups.push([place])
+      proof begins_a_group(jobs, timings, distributors, before, groups, place)
+    }
   }
 
   groups
@@ -42,33 +103,170 @@ fn slow_groups(jobs: [Job], timings: [Timing], distributors: [Text]) -> List<Lis
 
 // A slow load that's never waiting or drying while the washer stands still has done no harm.
 fn meets_a_stall(load: Timing, timings: [Timing]) -> Bool {
+  proved require load.washed < load.ready
+  claim result == any other in timings {
+    max(other.washed, load.washed) < min(other.leaves, load.ready)
+  }
+
   timings.any(
     other => other.stall() > 0 and other.washed < load.ready and load.washed < other.leaves
   )
 }
 
-fn measure(
-  jobs: [Job],
-  changes: [DryerChange],
-  timings: [Timing],
-  distributors: [Text],
-  places: [Size],
-) -> Run {
+// On this day, a load may be out of the washer before a change that caught it on the real one.
+fn quicker_day(jobs: [Job], changes: [DryerChange], places: [Size]) -> List<Timing> {
+  forecast(dryer_changes.apply(dried_just_fast_enough(jobs, places), changes))
+}
+
+fn dried_just_fast_enough(jobs: [Job], places: [Size]) -> List<Job> {
+  claim result.size == jobs.size
+  claim every i, job in jobs {
+    result[i] == Job { ..job, drying: result[i].drying }
+      and result[i].drying
+        == if places.has(i) { job.washer.pace * job.dryers() } else { job.drying }
+  }
+
   var quicker = jobs.list()
   for place in places {
     quicker[place].drying = jobs[place].washer.pace * jobs[place].dryers()
   }
 
-  // On the quicker day, a load may be out of the washer before a change that caught it on this one.
+  quicker
+}
+
+fn measure(
+  jobs: [Job],
+  timings: [Timing],
+  ideal: [Timing],
+  distributors: [Text],
+  places: [Size],
+) -> Run {
+  proved require ideal.size == timings.size == jobs.size == distributors.size
+  proved require places.size > 0 and places[0] < jobs.size
+  claim result.places == places and is_true_cost(jobs, timings, ideal, distributors, result)
+
   var run = Run { places, stall: 0, held_up: [], made_late: [] }
-  for i, ideal in forecast(dryer_changes.apply(quicker, changes)) {
-    run.stall += timings[i].stall() - ideal.stall()
+  for i in 0..jobs.size {
+    invariant run.places == places
+      and is_true_cost(jobs[..i], timings[..i], ideal[..i], distributors, run)
+
+    run.stall += timings[i].stall() - ideal[i].stall()
     if distributors[i] == distributors[places[0]] { continue }
-    if timings[i].ready > ideal.ready { run.held_up.push(i) }
-    if minutes_late(jobs[i], timings[i]) > 0 and minutes_late(jobs[i], ideal) == 0 {
+    if timings[i].ready > ideal[i].ready { run.held_up.push(i) }
+    if minutes_late(jobs[i], timings[i]) > 0 and minutes_late(jobs[i], ideal[i]) == 0 {
       run.made_late.push(i)
     }
   }
 
   run
 }
+
+// ## What's proved of the runs
+
+// It's a whole run, it adds to the day's stalls, and its figures are right.
+spec fn is_fair(
+  jobs: [Job],
+  changes: [DryerChange],
+  timings: [Timing],
+  distributors: [Text],
+  run: Run,
+) -> Bool {
+  is_run(jobs, timings, distributors, run.places)
+    and run.stall > 0
+    and if quicker_day(jobs, changes, run.places) returns ideal {
+      is_true_cost(jobs, timings, ideal, distributors, run)
+    }
+}
+
+spec fn is_harmless(
+  jobs: [Job],
+  changes: [DryerChange],
+  timings: [Timing],
+  distributors: [Text],
+  places: [Size],
+) -> Bool {
+  is_run(jobs, timings, distributors, places)
+    and if quicker_day(jobs, changes, places) returns ideal { stalled(ideal) >= stalled(timings) }
+}
+
+spec fn blames_no_load_twice(runs: [Run]) -> Bool {
+  every i in 0..runs.size {
+    every k in 0..i {
+      every place in runs[i].places { not runs[k].places.has(place) }
+    }
+  }
+}
+
+// A run is one distributor's suspects, each of which reaches the dryers while an earlier one is
+// still there. It has every suspect of theirs that it overlaps.
+spec fn is_run(jobs: [Job], timings: [Timing], distributors: [Text], places: [Size]) -> Bool {
+  is_chain(jobs, timings, distributors, places) and every place in places {
+    every other in 0..jobs.size {
+      if is_suspect(jobs, timings, other) and go_together(timings, distributors, place, other) {
+        places.has(other)
+      }
+    }
+  }
+}
+
+spec fn is_chain(jobs: [Job], timings: [Timing], distributors: [Text], places: [Size]) -> Bool {
+  places.size > 0
+    and timings.size == jobs.size == distributors.size
+    and (every place in places { is_suspect(jobs, timings, place) })
+    and every i in 1..places.size {
+      places[i - 1] < places[i]
+        and distributors[places[i]] == distributors[places[0]]
+        and any k in 0..i { go_together(timings, distributors, places[k], places[i]) }
+    }
+}
+
+// A load that's slow, and is waiting or drying at some time when the washer stands still.
+spec fn is_suspect(jobs: [Job], timings: [Timing], place: Int) -> Bool {
+  0 <= place < min(jobs.size, timings.size)
+    and jobs[place].drying > jobs[place].washer.pace * jobs[place].dryers()
+    and any other in timings {
+      max(other.washed, timings[place].washed) < min(other.leaves, timings[place].ready)
+    }
+}
+
+spec fn go_together(timings: [Timing], distributors: [Text], a: Int, b: Int) -> Bool {
+  0 <= min(a, b)
+    and max(a, b) < min(timings.size, distributors.size)
+    and distributors[a] == distributors[b]
+    and timings[a].washed < timings[b].ready
+    and timings[b].washed < timings[a].ready
+}
+
+// `ideal` is the day on which the run dried just fast enough.
+spec fn is_true_cost(
+  jobs: [Job],
+  timings: [Timing],
+  ideal: [Timing],
+  distributors: [Text],
+  run: Run,
+) -> Bool {
+  require ideal.size == timings.size == jobs.size and jobs.size <= distributors.size
+  require run.places.size > 0 and run.places[0] < distributors.size
+
+  owner = distributors[run.places[0]]
+  run.stall == stalled(timings) - stalled(ideal)
+    and lists_just(
+      run.held_up,
+      jobs.size,
+      i => distributors[i] != owner and ideal[i].ready < timings[i].ready,
+    )
+    and lists_just(
+      run.made_late,
+      jobs.size,
+      i => distributors[i] != owner and ideal[i].ready <= jobs[i].departs < timings[i].ready,
+    )
+}
+
+// Whether `places` has each of the first `count` that passes the test, once, and nothing else.
+spec fn lists_just(places: [Size], count: Int, passes: fn(Int) -> Bool) -> Bool {
+  (every place in places { place < count })
+    and (every i in 1..places.size { places[i - 1] < places[i] })
+    and every place in 0..count { places.has(place) == passes(place) }
+}
+
+spec fn stalled(timings: [Timing]) -> Int { timings.sum(timing => timing.leaves - timing.washed) }
