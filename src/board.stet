@@ -11,6 +11,7 @@ import ./forecast { Job, Timing }
 import ./loads { BookedLoad, LoadCount, LoadDetails }
 import ./plan
 import ./plan { Plan }
+import ./roles { Role }
 import ./runs
 import ./runs { Run }
 import ./state { State }
@@ -60,6 +61,8 @@ pub data Board {
 
 // With no day, it's today at the laundry.
 export query show(user: User, now: Now, db: State, chosen_day: Date?) -> Board {
+  claim if succeeds and user.role < Role.lead.rank() { result.advice is none }
+
   (viewer, clock) = (access.viewer(db, user), wall_clock.read(db, now))
   day = chosen_day else clock.today
   planned = plan.for_day(db, viewer, clock, day)
@@ -114,6 +117,11 @@ export query try_loads(
 }
 
 pub fn rows_of(db: State, viewer: Viewer, planned: Plan) -> List<Row> {
+  claim result.size == planned.jobs.size
+  claim every i, row in result {
+    row.number == i + 1 and describes(row, planned, forecast.forecast(planned.jobs), i)
+  }
+
   var rows = List<Row>()
   for i, timing in forecast.forecast(planned.jobs) {
     (job, is_started) = (planned.jobs[i], i < planned.started)
@@ -130,6 +138,18 @@ pub fn rows_of(db: State, viewer: Viewer, planned: Plan) -> List<Row> {
   rows
 }
 
+// Whether the row shows the load at this place, with that load's own forecast.
+pub spec fn describes(row: Row, planned: Plan, timings: [Timing], place: Int) -> Bool {
+  require 0 <= place < min(planned.jobs.size, timings.size)
+
+  job = planned.jobs[place]
+  row.card.load == planned.loads[place]
+    and row.timing == timings[place]
+    and row.minutes_late == max(0, timings[place].ready - job.departs)
+    and row.is_slow == (job.drying > job.washer.pace * job.dryers())
+    and row.started_at == if place < planned.started { some(Int(job.enters)) } else { none }
+}
+
 // Runs that are dry by `minute` go last, since nothing can be done about them.
 fn worst_runs_first(planned: Plan, rows: [Row], minute: Int) -> List<Run> {
   found = runs.find(planned.jobs, planned.changes, rows.map(row => row.card.distributor_id))
@@ -137,6 +157,8 @@ fn worst_runs_first(planned: Plan, rows: [Row], minute: Int) -> List<Run> {
 }
 
 pub fn totals_of(jobs: [Job]) -> Totals {
+  claim result.lateness == forecast.lateness(jobs)
+
   timings = forecast.forecast(jobs)
   late = List.filled_by(jobs.size, i => forecast.minutes_late(jobs[i], timings[i]))
   Totals {

@@ -39,8 +39,8 @@ fn details_of(viewer: Viewer, day: Date, stored: Private<Load>) -> LoadDetails {
   LoadDetails { hospital_id: stored.owner, linen, drying, day, truck_day, truck_time }
 }
 
-pub fn booked(db: State, viewer: Viewer, day: Date, id: Str) -> BookedLoad {
-  stored = db.loads.get((day, id)) else panic("an order only lists loads that exist")
+pub fn booked(table: LoadTable, viewer: Viewer, day: Date, id: Str) -> BookedLoad {
+  stored = table.get((day, id)) else panic("an order only lists loads that exist")
   BookedLoad { id, details: details_of(viewer, day, stored) }
 }
 

@@ -34,7 +34,7 @@ export mutation start(staff: Staff, now: Now, edit db: State, seen: Seen<BookedL
     fail calls.invalid("That load isn't next. Move it to the front of the queue first.")
   }
 
-  seen.check_unchanged(loads.booked(db, access.lead(staff), day, id))
+  seen.check_unchanged(loads.booked(db.loads, access.lead(staff), day, id))
   load_id = order.waiting.remove(0)
   order.started.push(Start {
     load_id,
