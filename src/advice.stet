@@ -1,19 +1,23 @@
 // The swap that's suggested to a shift lead, and what it would do.
+part proofs/advice
+
 import calls { Seen }
-import server/backend { Now, Staff }
+import time { Date }
+import server/backend { Now, Staff, User }
 import ./access
 import ./access { Viewer }
 import ./board
 import ./board { Row, Totals }
-import ./forecast { lateness }
+import ./forecast { Washer, forecast, lateness }
 import ./loads { BookedLoad }
 import ./order
 import ./plan
 import ./plan { Plan }
-import ./state { State }
+import ./state { LoadTable, Order, State }
 import ./swaps
 import ./swaps { swapped }
 import ./wall_clock
+import ./washer
 
 pub data Pair { first: BookedLoad, second: BookedLoad }
 
@@ -21,33 +25,111 @@ pub data Pair { first: BookedLoad, second: BookedLoad }
 pub data Advice { pair: Pair, rows: List<Row>, totals: Totals }
 
 pub fn for_plan(db: State, viewer: Viewer, planned: Plan) -> Advice? {
+  spec best = swaps.best(planned.jobs, planned.started)
+  claim (result is none) == (best is none)
+  claim if result is some(advice) and best is some(swap) {
+    previews(advice, planned, swap.first, swap.second)
+  }
+
   swaps.Swap { first, second } = try swaps.best(planned.jobs, planned.started)
-  jobs = swapped(planned.jobs, first, second)
-  after = Plan { ..planned, loads: swapped(planned.loads, first, second), jobs }
+  after = with_swap(planned, first, second)
   var rows = board.rows_of(db, viewer, after)
   rows[first].number = second + 1
   rows[second].number = first + 1
   pair = Pair { first: planned.loads[first], second: planned.loads[second] }
-  Advice { pair, rows, totals: board.totals_of(jobs) }
+  Advice { pair, rows, totals: board.totals_of(after.jobs) }
+}
+
+fn with_swap(planned: Plan, first: Size, second: Size) -> Plan {
+  Plan {
+    ..planned,
+    loads: swapped(planned.loads, first, second),
+    jobs: swapped(planned.jobs, first, second),
+  }
+}
+
+// The advice names the loads at these two places, and shows the day with them swapped.
+spec fn previews(advice: Advice, planned: Plan, first: Size, second: Size) -> Bool {
+  require first < planned.loads.size and second < planned.loads.size
+
+  after = with_swap(planned, first, second)
+  advice.pair == Pair { first: planned.loads[first], second: planned.loads[second] }
+    and advice.totals == board.totals_of(after.jobs)
+    and advice.rows.size == after.jobs.size
+    and every i, row in advice.rows {
+      board.describes(row, after, forecast(after.jobs), i)
+        and planned.loads.get(row.number - 1) == row.card.load
+    }
 }
 
 // The order may have changed since the swap was suggested, so this works out its effect again.
 export mutation follow(staff: Staff, now: Now, edit db: State, seen: Seen<Pair>) {
+  claim if succeeds { trades_places(old db, db, seen.value) }
+
+  // On an open day, it's accepted just when both loads are waiting as they were seen, and it helps.
+  spec laundry_clock = wall_clock.read(old db, now)
+  spec seen_day = seen.value.first.details.day
+  claim if plan.for_day(old db, access.lead(staff), laundry_clock, seen_day) returns planned {
+    if lists_no_load_twice((old db).order_on(seen_day)) {
+      succeeds == (laundry_clock.is_open(seen_day) and still_helps(planned, seen.value))
+    }
+  }
+
   (clock, day) = (wall_clock.read(db, now), seen.value.first.details.day)
   clock.check_is_open(day)
   var changed = db.order_on(day)
-  (i, j) = (
-    order.place_in_queue(changed, seen.value.first.id),
-    order.place_in_queue(changed, seen.value.second.id),
-  )
+  (i, j) = places_if_it_helps(plan.for_day(db, access.lead(staff), clock, day), changed, seen)
+  changed.waiting.swap(i, j)
+  db.orders.put(day, changed)
+}
 
-  planned = plan.for_day(db, access.lead(staff), clock, day)
+// Returns the two loads' places among those that are waiting.
+fn places_if_it_helps(planned: Plan, saved: Order, seen: Seen<Pair>) -> (Size, Size) {
+  proved require plan.lays_out(planned, saved, is_over: false)
+  claim if lists_no_load_twice(saved) { succeeds == still_helps(planned, seen.value) }
+  claim if succeeds {
+    saved.waiting.get(result.0) == seen.value.first.id
+      and saved.waiting.get(result.1) == seen.value.second.id
+  }
+
+  prove every place in planned.started..planned.loads.size {
+    planned.loads[place].id == saved.waiting[place - planned.started]
+  }
+
+  (i, j) = (
+    order.place_in_queue(saved, seen.value.first.id),
+    order.place_in_queue(saved, seen.value.second.id),
+  )
   (first, second) = (planned.started + i, planned.started + j)
   seen.check_unchanged(Pair { first: planned.loads[first], second: planned.loads[second] })
   if lateness(swapped(planned.jobs, first, second)) >= lateness(planned.jobs) {
     fail calls.invalid("Things have changed, and that swap no longer reduces lateness.")
   }
 
-  changed.waiting.swap(i, j)
-  db.orders.put(day, changed)
+  (i, j)
+}
+
+// The two loads, which were both waiting, have each other's places, and nothing else has changed.
+spec fn trades_places(before: State, after: State, pair: Pair) -> Bool {
+  day = pair.first.details.day
+  (was, is_now) = (before.order_on(day), after.order_on(day))
+  identical(after, State { ..before, orders: after.orders })
+    and after.orders.differs_only_at(before.orders, day)
+    and is_now.started == was.started
+    and any i in 0..was.waiting.size {
+      any j in 0..was.waiting.size {
+        was.waiting[i] == pair.first.id
+          and was.waiting[j] == pair.second.id
+          and is_now.waiting == was.waiting.swapped(i, j)
+      }
+    }
+}
+
+spec fn still_helps(planned: Plan, pair: Pair) -> Bool {
+  any first in planned.started..planned.loads.size {
+    any second in planned.started..planned.loads.size {
+      pair == Pair { first: planned.loads[first], second: planned.loads[second] }
+        and lateness(swapped(planned.jobs, first, second)) < lateness(planned.jobs)
+    }
+  }
 }

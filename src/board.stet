@@ -108,7 +108,7 @@ export query try_loads(
   access.check_looks_after(db, viewer, details.hospital_id)
   if not clock.is_open(day) { return none }
 
-  setup = washer.setup_on(db, day)
+  setup = washer.setup_on(db.setups, day)
   booked = plan.for_day(db, viewer, clock, day).jobs
   job = plan.job(details, plan.next_entry(clock, day, setup), setup.washer)
   added = forecast.forecast(booked + List.filled(count, job))[booked.size..].list()

@@ -44,6 +44,10 @@ pub fn booked(table: LoadTable, viewer: Viewer, day: Date, id: Str) -> BookedLoa
   BookedLoad { id, details: details_of(viewer, day, stored) }
 }
 
+pub spec fn is_as_saved(load: BookedLoad, table: LoadTable, viewer: Viewer, day: Date) -> Bool {
+  table.row((day, load.id)) is some(stored) and load.details == details_of(viewer, day, stored)
+}
+
 // Adds `count` loads that are alike, at the end of the order.
 export mutation add(
   user: User,

@@ -39,7 +39,7 @@ export mutation start(staff: Staff, now: Now, edit db: State, seen: Seen<BookedL
   order.started.push(Start {
     load_id,
     minute: clock.minute,
-    washer: washer.setup_on(db, day).washer,
+    washer: washer.setup_on(db.setups, day).washer,
   })
 
   db.orders.put(day, order)
@@ -47,6 +47,11 @@ export mutation start(staff: Staff, now: Now, edit db: State, seen: Seen<BookedL
 
 // Returns how many waiting loads are ahead of this one, and refuses a load that isn't waiting.
 pub fn place_in_queue(order: Order, id: Str) -> Size {
+  claim succeeds
+    == ((every start in order.started { start.load_id != id })
+      and any other in order.waiting { other == id })
+  claim if succeeds { result < order.waiting.size and order.waiting[result] == id }
+
   if order.has_started(id) {
     fail calls.invalid("That load has already been started, so it keeps its place.")
   }

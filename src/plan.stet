@@ -1,12 +1,13 @@
 // Gathers a day's saved rows into what the forecast needs.
 import time { Date }
+import server/store
 import ../share/minutes
 import ./access { Viewer }
 import ./dryer_changes
 import ./forecast { DryerChange, DryerCount, Job, Washer, forecast }
 import ./loads
 import ./loads { BookedLoad, LoadDetails }
-import ./state { LoadTable, Setup, Start, State }
+import ./state { LoadTable, Order, Setup, Start, State }
 import ./wall_clock { WallClock }
 import ./washer
 
@@ -21,48 +22,60 @@ pub data Plan {
 } where started <= loads.size and loads.size == jobs.size
 
 pub fn for_day(db: State, viewer: Viewer, clock: WallClock, day: Date) -> Plan {
-  with_setup(db, viewer, clock, day, washer.setup_on(db, day))
+  claim result.changes == saved_changes(db.dryer_changes, day)
+
+  changes = saved_changes(db.dryer_changes, day)
+  gather(db.loads, viewer, clock, day, db.order_on(day), washer.setup_on(db.setups, day), changes)
 }
 
+// A setup that's only being tried would take effect now, and replace what saving it would.
 pub fn with_setup(db: State, viewer: Viewer, clock: WallClock, day: Date, setup: Setup) -> Plan {
-  // Every load in the order is there, in its place, with its own drying time and truck.
-  claim (result.loads + result.unwashed).map(load => load.id) == db.order_on(day).ids()
-  claim result.started == db.order_on(day).started.size
-  claim if day < clock.today {
-    result.loads.size == result.started
-  } else {
-    result.unwashed.is_empty()
+  var changes = saved_changes(db.dryer_changes, day)
+  dryers = setup.washer.dryers
+  if day == clock.today and dryers != washer.setup_on(db.setups, day).washer.dryers {
+    changes = changes.filter(change => change.minute < clock.minute)
+      + [DryerChange { minute: clock.minute, dryers }]
   }
 
-  claim every i, load in result.loads {
-    load == loads.booked(db.loads, viewer, day, load.id)
-      and result.jobs[i].drying == load.details.drying
-      and result.jobs[i].departs == load.details.departs()
+  gather(db.loads, viewer, clock, day, db.order_on(day), setup, changes)
+}
+
+fn saved_changes(table: store.Table<(Date, Size), DryerCount>, day: Date) -> List<DryerChange> {
+  claim dryer_changes.are_in_order(result)
+
+  rows = table.all().under(day).to_list()
+  prove every row in rows { row.0.0 == day }
+  prove every i in 0..rows.size {
+    every k in 0..i { rows[k].0 < rows[i].0 }
   }
 
-  // A started load keeps its minute and its washer. The rest go by the setup and the clock.
-  claim every i, start in db.order_on(day).started {
-    result.jobs[i].enters == start.minute and result.jobs[i].washer == start.washer
+  rows.map((((_, minute), dryers)) => DryerChange { minute, dryers })
+}
+
+fn gather(
+  table: LoadTable,
+  viewer: Viewer,
+  clock: WallClock,
+  day: Date,
+  order: Order,
+  setup: Setup,
+  changes: [DryerChange],
+) -> Plan {
+  proved require dryer_changes.are_in_order(changes)
+  claim lays_out(result, order, is_over: day < clock.today) and result.changes == changes
+  claim has_loads_as_saved(result, table, viewer, day)
+
+  // The waiting loads go by the setup and the clock, and the started ones by the changes of dryers.
+  claim queues_from(result, next_entry(clock, day, setup), setup.washer)
+  spec in_washer = result.jobs[..result.started]
+  claim in_washer
+    == dryer_changes.apply(as_started(order.started, result.loads[..result.started]), changes)
+  claim if forecast(in_washer) returns timings {
+    dryer_changes.go_by_the_dryers_in_service(in_washer, timings, changes)
   }
 
-  claim every job in result.jobs[result.started..] {
-    job.enters == next_entry(clock, day, setup)
-      and job.washer == setup.washer
-      and job.change is none
-  }
-
-  claim if forecast(result.jobs[..result.started]) returns timings {
-    dryer_changes.go_by_the_dryers_in_service(
-      result.jobs[..result.started],
-      timings,
-      result.changes,
-    )
-  }
-
-  order = db.order_on(day)
-  started = all_booked(db.loads, viewer, day, order.started.map(start => start.load_id))
-  waiting = all_booked(db.loads, viewer, day, order.waiting)
-  changes = changes_on(db, clock, day, setup.washer.dryers)
+  started = order.started.map(start => loads.booked(table, viewer, day, start.load_id))
+  waiting = order.waiting.map(id => loads.booked(table, viewer, day, id))
   jobs = dryer_changes.apply(as_started(order.started, started), changes)
   if day < clock.today {
     return Plan { loads: started, jobs, started: started.size, changes, unwashed: waiting }
@@ -70,39 +83,42 @@ pub fn with_setup(db: State, viewer: Viewer, clock: WallClock, day: Date, setup:
 
   enters = next_entry(clock, day, setup)
   queued = waiting.map(load => job(load.details, enters, setup.washer))
-  prove (jobs + queued)[..started.size] == jobs
+  prove (jobs + queued)[..started.size] == jobs and (started + waiting)[..started.size] == started
   Plan { loads: started + waiting, jobs: jobs + queued, started: started.size, changes }
 }
 
-fn all_booked(table: LoadTable, viewer: Viewer, day: Date, ids: [Text]) -> List<BookedLoad> {
-  ids.map(id => loads.booked(table, viewer, day, id))
+// Every load of the order is in the plan, in its place. A started one keeps its minute and washer.
+pub spec fn lays_out(plan: Plan, order: Order, is_over: Bool) -> Bool {
+  waiting = if is_over { plan.unwashed[..] } else { plan.loads[plan.started..] }
+  plan.started == order.started.size
+    and plan.loads.size + plan.unwashed.size == order.started.size + order.waiting.size
+    and waiting.size == order.waiting.size
+    and (every i, id in order.waiting { waiting[i].id == id })
+    and every i, start in order.started {
+      plan.loads[i].id == start.load_id
+        and plan.jobs[i].enters == start.minute
+        and plan.jobs[i].washer == start.washer
+    }
+}
+
+pub spec fn has_loads_as_saved(plan: Plan, table: LoadTable, viewer: Viewer, day: Date) -> Bool {
+  (every load in plan.loads { loads.is_as_saved(load, table, viewer, day) })
+    and (every load in plan.unwashed { loads.is_as_saved(load, table, viewer, day) })
+    and every i, job in plan.jobs {
+      job.drying == plan.loads[i].details.drying and job.departs == plan.loads[i].details.departs()
+    }
+}
+
+pub spec fn queues_from(plan: Plan, enters: Int, washer: Washer) -> Bool {
+  every i in plan.started..plan.jobs.size {
+    plan.jobs[i].enters == enters and plan.jobs[i].washer == washer and plan.jobs[i].change is none
+  }
 }
 
 fn as_started(starts: [Start], booked: [BookedLoad]) -> List<Job> {
+  proved require starts.size == booked.size
+
   List.filled_by(starts.size, i => job(booked[i].details, starts[i].minute, starts[i].washer))
-}
-
-// The day's changes of dryers, as they'd be if it were given this many.
-fn changes_on(db: State, clock: WallClock, day: Date, dryers: DryerCount) -> List<DryerChange> {
-  claim dryer_changes.are_in_order(result)
-
-  rows = db.dryer_changes.all().under(day).to_list()
-  prove every row in rows { row.0.0 == day }
-  prove every i in 0..rows.size {
-    every k in 0..i { rows[k].0 != rows[i].0 }
-  }
-
-  prove every i in 0..rows.size {
-    every k in 0..i { rows[k].0 < rows[i].0 }
-  }
-
-  saved = rows.map((((_, minute), count)) => DryerChange { minute, dryers: count })
-  prove dryer_changes.are_in_order(saved)
-  if day != clock.today or dryers == washer.setup_on(db, day).washer.dryers { return saved }
-
-  // A setup that's only being tried would take effect now, and replace what saving it would.
-  saved.filter(change => change.minute < clock.minute)
-    + [DryerChange { minute: clock.minute, dryers }]
 }
 
 // A load that hasn't been started can't go in before the washer opens, or in the past.

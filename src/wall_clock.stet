@@ -21,6 +21,9 @@ pub fn WallClock.is_open(self, day: Date) -> Bool {
 }
 
 pub fn WallClock.check_is_open(self, day: Date, field: Str? = none) {
+  claim succeeds == @is_open(day)
+  claim if succeeds { day >= @today }
+
   if day < @today { fail calls.invalid("That day is over.", field: field) }
   if not @is_open(day) {
     fail calls.invalid("Days can only be planned up to {days_ahead} days ahead.", field: field)

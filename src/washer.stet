@@ -2,6 +2,7 @@
 import calls { Edit }
 import time { Date, TimeOfDay }
 import server/backend { Now, Staff }
+import server/store
 import ./forecast { Compartments, DryerCount, Pace, Washer }
 import ./state { Setup, State }
 import ./wall_clock
@@ -14,12 +15,12 @@ const first_setup = Setup {
 pub data Settings { pace: Pace, dryers: DryerCount, opens: TimeOfDay, compartments: Compartments }
 
 // A day that has no setup of its own keeps the one from the day before.
-pub fn setup_on(db: State, day: Date) -> Setup {
-  db.setups.all().through(day).reversed().limit(1).values().first() else first_setup
+pub fn setup_on(setups: store.Table<Date, Setup>, day: Date) -> Setup {
+  setups.all().through(day).reversed().limit(1).values().first() else first_setup
 }
 
 pub fn settings_on(db: State, day: Date) -> Settings {
-  setup = setup_on(db, day)
+  setup = setup_on(db.setups, day)
   Washer { pace, dryers, compartments } = setup.washer
   Settings { pace, dryers, opens: setup.opens, compartments }
 }

@@ -1,0 +1,145 @@
+// Proves what happens when a shift lead follows the board's advice. Nothing calls this code.
+part of advice
+
+// If the day and the minute are still the same, the swap is accepted, and the board then has the
+// rows and totals that were previewed, with less lateness than before.
+pub fn following_gives_what_was_previewed(
+  staff: Staff,
+  now: Now,
+  edit db: State,
+  day: Date,
+) -> ProofOnly<Bool> {
+  // `State.invariants` checks this on every change.
+  proved require lists_no_load_twice(db.order_on(day))
+  claim succeeds and result
+
+  (viewer, clock) = (access.lead(staff), wall_clock.read(db, now))
+  if not clock.is_open(day) { return proof_only(true) }
+  before = plan.for_day(db, viewer, clock, day)
+  advice = for_plan(db, viewer, before) else return proof_only(true)
+  swaps.Swap { first, second } = swaps.best(before.jobs, before.started) else never
+  prove lateness(swapped(before.jobs, first, second)) < lateness(before.jobs)
+  spec earlier = db
+  spec was = db.order_on(day)
+  prove day >= clock.today and advice.pair.first.details.day == day
+  prove still_helps(before, advice.pair)
+  follow(staff, now, edit db, Seen.of(advice.pair))
+  proof trades_these_places(earlier, db, before, advice.pair, first, second)
+  prove identical(db.dryer_changes, earlier.dryer_changes) and identical(db.setups, earlier.setups)
+  after = plan.for_day(db, viewer, clock, day)
+  proof swaps_the_loads(before, after, was, db.order_on(day), db.loads, viewer, day, first, second)
+  prove after.changes == before.changes
+  prove after.jobs[..after.started] == before.jobs[..before.started]
+  spec setup = washer.setup_on(db.setups, day)
+  proof swaps_the_jobs(
+    before,
+    after,
+    db.loads,
+    viewer,
+    day,
+    plan.next_entry(clock, day, setup),
+    setup.washer,
+    first,
+    second,
+  )
+  previewed = with_swap(before, first, second)
+  prove after.jobs == previewed.jobs and after.loads == previewed.loads
+  (rows, totals) = (board.rows_of(db, viewer, after), board.totals_of(after.jobs))
+  gain = lateness(before.jobs) - lateness(after.jobs)
+  prove gain > 0
+  prove totals == advice.totals
+  proof_only(totals == advice.totals and gain > 0 and show_the_same(rows, advice.rows))
+}
+
+// A previewed row still has its old number.
+spec fn show_the_same(rows: [Row], previewed: [Row]) -> Bool {
+  rows.size == previewed.size and every i, row in rows {
+    row.card.load == previewed[i].card.load
+      and row.timing == previewed[i].timing
+      and row.minutes_late == previewed[i].minutes_late
+  }
+}
+
+spec fn lists_no_load_twice(saved: Order) -> Bool {
+  every i, id in saved.waiting {
+    (every start in saved.started { start.load_id != id })
+      and every k in 0..i { saved.waiting[k] != id }
+  }
+}
+
+proof fn trades_these_places(
+  earlier: State,
+  later: State,
+  planned: Plan,
+  pair: Pair,
+  first: Int,
+  second: Int,
+) {
+  spec was = earlier.order_on(pair.first.details.day)
+
+  require trades_places(earlier, later, pair) and lists_no_load_twice(was)
+  require plan.lays_out(planned, was, is_over: false)
+    and planned.started <= first < second < planned.loads.size
+  require pair == Pair { first: planned.loads[first], second: planned.loads[second] }
+
+  claim later.order_on(pair.first.details.day).waiting
+    == was.waiting.swapped(first - planned.started, second - planned.started)
+
+  prove pair.first.id == was.waiting[first - planned.started]
+    and pair.second.id == was.waiting[second - planned.started]
+}
+
+proof fn swaps_the_loads(
+  before: Plan,
+  after: Plan,
+  was: Order,
+  is_now: Order,
+  table: LoadTable,
+  viewer: Viewer,
+  day: Date,
+  first: Int,
+  second: Int,
+) {
+  require plan.lays_out(before, was, is_over: false)
+    and plan.has_loads_as_saved(before, table, viewer, day)
+  require plan.lays_out(after, is_now, is_over: false)
+    and plan.has_loads_as_saved(after, table, viewer, day)
+  require before.started <= first < second < before.loads.size and is_now.started == was.started
+  require is_now.waiting == was.waiting.swapped(first - before.started, second - before.started)
+
+  claim after.started == before.started and after.loads == before.loads.swapped(first, second)
+  claim after.loads[..after.started] == before.loads[..before.started]
+
+  prove after.loads.size == before.loads.size
+  prove every i in 0..before.started { after.loads[i].id == before.loads[i].id }
+  prove every i in before.started..before.loads.size {
+    before.loads[i].id == was.waiting[i - before.started]
+      and after.loads[i].id == is_now.waiting[i - before.started]
+  }
+
+  prove every i, load in after.loads { load.id == before.loads.swapped(first, second)[i].id }
+}
+
+proof fn swaps_the_jobs(
+  before: Plan,
+  after: Plan,
+  table: LoadTable,
+  viewer: Viewer,
+  day: Date,
+  enters: Int,
+  setting: Washer,
+  first: Int,
+  second: Int,
+) {
+  require plan.has_loads_as_saved(before, table, viewer, day)
+    and plan.queues_from(before, enters, setting)
+  require plan.has_loads_as_saved(after, table, viewer, day)
+    and plan.queues_from(after, enters, setting)
+  require before.started <= first < second < before.loads.size and after.started == before.started
+  require after.loads == before.loads.swapped(first, second)
+  require after.jobs[..after.started] == before.jobs[..before.started]
+
+  claim after.jobs == before.jobs.swapped(first, second)
+
+  prove every i in 0..before.started { after.jobs[i] == before.jobs[i] }
+}
