@@ -1,0 +1,159 @@
+// Plays generated shifts on the real server, and compares each board with the plant's.
+import calls { Edit, Seen }
+import server/scenarios { wait }
+import ../share/minutes
+import ./advice
+import ./board { Board, Totals }
+import ./forecast { DryerChange, Job, Washer }
+import ./laundry { Laundry, monday, open_laundry }
+import ./loads { BookedLoad }
+import ./main { play }
+import ./order
+import ./plant
+import ./plant { Batch, Day, Exit, Few, Minutes }
+import ./runs { watch_for_runs }
+import ./washer { Settings }
+
+with scenarios
+
+// A load is picked by how far it is from the front of the queue.
+type Step =
+  | book(Batch)
+  | start(Few)
+  | pause(Minutes)
+  | set_up(pace: Few, dryers: Few, compartments: Few)
+  | wash_next(Few)
+  | remove(Few)
+  | follow_advice
+
+type Steps = List<Step> where 20 <= it.size <= 30
+
+// What someone would have written down. `day` has the loads that have been started.
+data Logbook {
+  minute: Int = 540,
+  washer: Washer = Washer { pace: 4, dryers: 4, compartments: 8 },
+  day: Day = Day { dryers: 4 },
+  started: List<BookedLoad> = [],
+  waiting: List<BookedLoad> = [],
+}
+
+fn Logbook.start_next(edit self) {
+  load = @waiting.remove(0)
+  departs = load.details.truck_time.hour * 60 + load.details.truck_time.minute
+  @day.jobs.push(Job { enters: @minute, washer: @washer, drying: load.details.drying, departs })
+  @day.distributors.push(load.details.hospital_id)
+  @started.push(load)
+}
+
+// The forecast is for a day on which every waiting load is let in from now.
+fn Logbook.whole_day(self) -> Day {
+  var rest = copy self
+  while not rest.waiting.is_empty() { rest.start_next() }
+  rest.day
+}
+
+fn Logbook.totals(self) -> Totals {
+  day = @whole_day()
+  var totals = Totals { stalls: 0, stalled: 0, late_loads: 0, lateness: 0, last_ready: none }
+  for i, Exit { timing, .. } in plant.watch(day.jobs, day.dryers, day.changes) {
+    if timing.leaves > timing.washed {
+      totals.stalls += 1
+      totals.stalled += timing.leaves - timing.washed
+    }
+
+    if timing.ready > day.jobs[i].departs {
+      totals.late_loads += 1
+      totals.lateness += timing.ready - day.jobs[i].departs
+    }
+
+    totals.last_ready = max(timing.ready, totals.last_ready else 0)
+  }
+
+  totals
+}
+
+// Tries every swap of two waiting loads, the closest first.
+fn Logbook.best_swap(self) -> (Int, Int)? {
+  var least = @totals().lateness, best: (Int, Int)? = none
+  for gap in 1..@waiting.size {
+    for first in 0..@waiting.size - gap {
+      var tried = copy self
+      tried.waiting.swap(first, first + gap)
+      lateness = tried.totals().lateness
+      if lateness < least { (least, best) = (lateness, (first, first + gap)) }
+    }
+  }
+
+  best
+}
+
+fn take_step(laundry: Laundry, edit log: Logbook, shown: Board, step: Step) {
+  lead = laundry.lead
+  match step {
+    :book(batch) => if log.waiting.size < 6 {
+      distributor = if batch.whose is :ann { laundry.ann } else { laundry.bo }
+      truck = minutes.as_time(min(log.minute + 3 * batch.truck_in, 1439))
+      for _ in 0..batch.count {
+        log.waiting.push(distributor.book(:towels, batch.drying, truck))
+      }
+    }
+    :start(count) => for _ in 0..min(count, log.waiting.size) {
+      lead.send(Server.order.start(Seen.of(log.waiting[0])))
+      log.start_next()
+    }
+    :pause(length) => {
+      wait(1m * length)
+      log.minute += length
+    }
+    :set_up(pace, dryers, compartments) => {
+      settings = Settings { ..shown.settings, pace, dryers, compartments }
+      tried = lead.send(Server.board.try_settings(monday, settings))
+      _ = lead.send(Server.washer.set_up(monday, Edit.of(shown.settings, settings)))
+      if dryers != log.washer.dryers {
+        log.day.changes.retain(change => change.minute != log.minute)
+        log.day.changes.push(DryerChange { minute: log.minute, dryers })
+      }
+
+      log.washer = Washer { pace, dryers, compartments }
+      expect tried == log.totals()
+    }
+    :wash_next(place) => if place < log.waiting.size {
+      lead.send(Server.order.move(monday, log.waiting[place].id, log.waiting[0].id))
+      moved = log.waiting.remove(place)
+      log.waiting.insert(0, moved)
+    }
+    :remove(place) => if place < log.waiting.size {
+      lead.send(Server.loads.remove(Seen.of(log.waiting.remove(place))))
+    }
+    :follow_advice => {
+      best = log.best_swap()
+      expect (shown.advice is none) == (best is none)
+      if shown.advice is some(advice) and best is some((first, second)) {
+        expect [advice.pair.first, advice.pair.second] == [log.waiting[first], log.waiting[second]]
+        lead.send(Server.advice.follow(Seen.of(advice.pair)))
+        log.waiting.swap(first, second)
+        expect advice.totals == log.totals()
+        expect advice.rows.map(row => (row.card, row.timing))
+          == laundry.board().rows.map(row => (row.card, row.timing))
+      }
+    }
+  }
+}
+
+test "through any shift, the board shows what the plant will do" (steps: Steps) {
+  set_time_limit(2m)
+  play(() => {
+    laundry = open_laundry()
+    var log = Logbook {}, shown = laundry.board()
+    for step in steps {
+      take_step(laundry, edit log, shown, step)
+      shown = laundry.board()
+      day = log.whole_day()
+      expect shown.rows.map(row => row.card.load) == log.started + log.waiting
+      expect shown.rows.map(row => row.timing)
+        == plant.watch(day.jobs, day.dryers, day.changes).map(exit => exit.timing)
+      expect shown.totals == log.totals()
+      expect shown.runs.sorted_by(run => run.places[0]) == watch_for_runs(day)
+    }
+  })
+}
