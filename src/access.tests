@@ -1,13 +1,19 @@
 import calls { Edit, Seen }
 import server/access_test { Customer }
-import server/scenarios { anonymous }
+import server/scenarios { TestClient, anonymous }
 import server/two_worlds
 import ./account { joined, signed_in }
-import ./laundry { distributor, open_laundry, tuesday }
+import ./advice { Pair }
+import ./board
+import ./hospitals { HospitalDetails }
+import ./laundry { Laundry, distributor, monday, open_laundry, tuesday }
 import ./loads
 import ./loads { LoadDetails }
 import ./main { play }
+import ./order
 import ./people { invited }
+import ./time_zone
+import ./washer { Settings }
 
 // This fails if a distributor can change what's another's, or use what's only for shift leads. It
 // finds each export by itself. The board and the days are meant to be shared among them.
@@ -34,6 +40,61 @@ test "someone who has no hospital can't tell what's been booked" with scenarios 
       () => ann.client.post_call(Server.loads.add(ann.details(:towels, 36, "12:00"), 1)),
     )
   })
+}
+
+type Secret = start | order | setup | hospitals
+
+// Cy's only hospital has been handed to Ann, so Cy knows all that a request about its load needs.
+test "someone who has no hospital can't tell what the shift lead has done" with scenarios {
+  set_time_limit(5m)
+  secret = each(Secret.all)
+  two_worlds.run(play, worlds => {
+    Laundry { lead, ann, bo } = open_laundry()
+    cy = distributor(lead, "Cy", "Hope")
+    (towels, sheets) = (cy.book(:towels, 36, "12:00"), bo.book(:sheets, 8, "09:40"))
+    hand_over(lead, "Hope", ann.id)
+    usual = lead.send(Server.board.show(monday)).settings
+    starting = Server.order.start(Seen.of(towels))
+    moving = Server.order.move(monday, towels.id, none)
+    setting_up =
+      Server.washer.set_up(monday, Edit.of(usual, Settings { ..usual, pace: 5, dryers: 1 }))
+    outsiders = [copy cy.client, anonymous()]
+    _ = worlds.secretly(owner: lead, outsiders: outsiders, () => match secret {
+      :start => lead.post_call(starting)
+      :order => lead.post_call(moving)
+      :setup => {
+        lead.send(Server.time_zone.set("Europe/Berlin"))
+        lead.post_call(setting_up)
+      }
+      :hospitals => {
+        hand_over(lead, "Hope", bo.id)
+        lead.post_call(Server.hospitals.add(HospitalDetails {
+          name: "Grace",
+          distributor_id: bo.id,
+        }))
+      }
+    })
+
+    // Several of each call's inputs have to agree, so the test couldn't make these up.
+    quicker = Edit.of(towels.details, LoadDetails { ..towels.details, drying: 30 })
+    for outsider in outsiders {
+      _ = outsider.post_call(Server.loads.update(monday, towels.id, quicker))
+      _ = outsider.post_call(Server.loads.remove(Seen.of(towels)))
+      _ = outsider.post_call(Server.loads.add(towels.details, 1))
+      _ = outsider.post_call(Server.board.try_loads(towels.details, 1))
+      _ = outsider.post_call(Server.advice.follow(Seen.of(Pair { first: towels, second: sheets })))
+      _ = outsider.post_call(starting)
+      _ = outsider.post_call(moving)
+      _ = outsider.post_call(setting_up)
+    }
+  })
+}
+
+fn hand_over(lead: TestClient, name: Str, distributor_id: Str) {
+  listed = lead.send(Server.hospitals.list())
+  hospital = listed.first_where(other => other.details.name == name) else panic("it isn't listed")
+  change = Edit.of(hospital.details, HospitalDetails { name, distributor_id })
+  _ = lead.send(Server.hospitals.update(hospital.id, change))
 }
 
 test "only shift leads can tell what a member's email address is" with scenarios {
