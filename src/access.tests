@@ -145,3 +145,23 @@ fn set_up_users(name: Str) -> Customer {
     leavers: [(leaver, admin.new_call(Server.people.set_disabled(leaver_id, true)))],
   }
 }
+
+test "a distributor who's disabled, and a shift lead who's demoted, are shut out at once"
+    with scenarios {
+  play(() => {
+    (ann, admin, (kim, kim_id)) = (open_laundry().ann, signed_in("admin"), invited("Kim", :lead))
+    towels = ann.book(:towels, 36, "12:00")
+    expect kim.send(Server.board.show(monday)).rows.size == 1
+    admin.send(Server.people.set_disabled(ann.id, true))
+    admin.send(Server.people.set_role(kim_id, :distributor))
+
+    for (former, kind) in [
+      (copy ann.client, calls.CallErrorKind.signed_out),
+      (copy kim, calls.CallErrorKind.forbidden),
+    ] {
+      expect former.send(Server.board.show(monday)) fails e and e.kind == kind
+      expect former.send(Server.loads.remove(Seen.of(towels))) fails e and e.kind == kind
+      expect former.send(Server.order.start(Seen.of(towels))) fails e and e.kind == kind
+    }
+  })
+}
