@@ -3,6 +3,15 @@
 pub fn moved(ids: [Text], id: Str, before: Text?) -> List<Text> {
   claim is_permutation(result, ids)
 
+  // It lands where it was asked to, and the others stay in their order.
+  claim if ids.find_where(other => other == id) is some(was) and before != id {
+    any place in 0..result.size {
+      result[place] == id
+        and result.without(place) == ids.without(was)
+        and result.get(place + 1) == ids.first_where(other => other == before)
+    }
+  }
+
   var order = ids.list()
   from = ids.find_where(other => other == id) else return order
   if before == id { return order }
