@@ -159,6 +159,10 @@ spec fn only_gains(before: LoadTable, after: LoadTable, batch: [LoadDetails]) ->
 }
 
 pub fn leave_order(edit db: State, day: Date, ids: [Text]) {
+  // The loads that stay are in the same order as before.
+  claim db.order_on(day).waiting
+    == (old db).order_on(day).waiting.filter(id => db.order_on(day).waiting.has(id))
+
   var order = db.order_on(day)
   order.waiting.retain(id => not ids.has(id))
   db.orders.put(day, order)

@@ -19,7 +19,13 @@ pub fn watch(jobs: [Job], dryers: Int, changes: [DryerChange]) -> List<Exit> {
     free = drying_left[..in_service].find(0)
     if is_at_end and free is some(dryer) {
       drying_left[dryer] = front.drying
-      timing = Timing { washed: minute - waited, leaves: minute, dryer, ready: minute + front.drying }
+      timing = Timing {
+        washed: minute - waited,
+        leaves: minute,
+        dryer,
+        ready: minute + front.drying,
+      }
+
       exits.push(Exit { timing, in_service })
       since_exit = 0
     }
