@@ -3,7 +3,7 @@ part proofs/advice
 
 import calls { Seen }
 import time { Date }
-import server/backend { Now, Staff, User }
+import server/backend { Now, Staff }
 import ./access
 import ./access { Viewer }
 import ./board
@@ -131,5 +131,12 @@ spec fn still_helps(planned: Plan, pair: Pair) -> Bool {
       pair == Pair { first: planned.loads[first], second: planned.loads[second] }
         and lateness(swapped(planned.jobs, first, second)) < lateness(planned.jobs)
     }
+  }
+}
+
+spec fn lists_no_load_twice(saved: Order) -> Bool {
+  every i, id in saved.waiting {
+    (every start in saved.started { start.load_id != id })
+      and every k in 0..i { saved.waiting[k] != id }
   }
 }

@@ -56,7 +56,8 @@ pub fn find(jobs: [Job], changes: [DryerChange], distributors: [Text]) -> List<R
     }
 
     proof is_whole(jobs, timings, distributors, groups, done)
-    run = measure(jobs, timings, quicker_day(jobs, changes, places), distributors, places)
+    ideal = forecast(quicker_day(jobs, changes, places))
+    run = measure(jobs, timings, ideal, distributors, places)
     if run.stall > 0 { found.push(run) }
   }
 
@@ -113,17 +114,18 @@ fn meets_a_stall(load: Timing, timings: [Timing]) -> Bool {
   )
 }
 
-// On this day, a load may be out of the washer before a change that caught it on the real one.
-fn quicker_day(jobs: [Job], changes: [DryerChange], places: [Size]) -> List<Timing> {
-  forecast(dryer_changes.apply(dried_just_fast_enough(jobs, places), changes))
-}
-
-fn dried_just_fast_enough(jobs: [Job], places: [Size]) -> List<Job> {
+// The same loads, but with those at `places` drying just fast enough.
+fn quicker_day(jobs: [Job], changes: [DryerChange], places: [Size]) -> List<Job> {
   claim result.size == jobs.size
   claim every i, job in jobs {
-    result[i] == Job { ..job, drying: result[i].drying }
+    result[i] == Job { ..job, drying: result[i].drying, change: result[i].change }
       and result[i].drying
         == if places.has(i) { job.washer.pace * job.dryers() } else { job.drying }
+  }
+
+  // A load may now be out of the washer before a change that caught it on the real day.
+  claim if dryer_changes.are_in_order(changes) and forecast(result) returns timings {
+    dryer_changes.go_by_the_dryers_in_service(result, timings, changes)
   }
 
   var quicker = jobs.list()
@@ -131,7 +133,7 @@ fn dried_just_fast_enough(jobs: [Job], places: [Size]) -> List<Job> {
     quicker[place].drying = jobs[place].washer.pace * jobs[place].dryers()
   }
 
-  quicker
+  dryer_changes.apply(quicker, changes)
 }
 
 fn measure(
@@ -173,7 +175,7 @@ spec fn is_fair(
 ) -> Bool {
   is_run(jobs, timings, distributors, run.places)
     and run.stall > 0
-    and if quicker_day(jobs, changes, run.places) returns ideal {
+    and if forecast(quicker_day(jobs, changes, run.places)) returns ideal {
       is_true_cost(jobs, timings, ideal, distributors, run)
     }
 }
@@ -186,7 +188,9 @@ spec fn is_harmless(
   places: [Size],
 ) -> Bool {
   is_run(jobs, timings, distributors, places)
-    and if quicker_day(jobs, changes, places) returns ideal { stalled(ideal) >= stalled(timings) }
+    and if forecast(quicker_day(jobs, changes, places)) returns ideal {
+      stalled(ideal) >= stalled(timings)
+    }
 }
 
 spec fn blames_no_load_twice(runs: [Run]) -> Bool {

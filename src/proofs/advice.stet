@@ -60,13 +60,6 @@ spec fn show_the_same(rows: [Row], previewed: [Row]) -> Bool {
   }
 }
 
-spec fn lists_no_load_twice(saved: Order) -> Bool {
-  every i, id in saved.waiting {
-    (every start in saved.started { start.load_id != id })
-      and every k in 0..i { saved.waiting[k] != id }
-  }
-}
-
 proof fn trades_these_places(
   earlier: State,
   later: State,
