@@ -38,6 +38,12 @@ test "two distributors whose slow loads take turns each have a run" {
   expect runs.map(run => (run.places, run.stall)) == [([0], 20), ([1], 15)]
 }
 
+// Cy's load keeps Ann's second waiting for 2 minutes, which her third would otherwise have waited.
+test "a run that only brings a stall forward isn't shown" {
+  runs = runs_of([("cy", 12, 99), ("ann", 20, 99), ("ann", 20, 40), ("ann", 20, 99)])
+  expect runs.map(run => (run.places, run.stall)) == [([1, 2, 3], 8)]
+}
+
 test "the washer never stalls unless some load is slow" (dryers: DryerCount, dryings: List<u8>) {
   jobs = queue(dryers, dryings.map(n => (1 + Int(n) % (5 * dryers), 0)))
   expect not jobs.any(is_slow) and forecast(jobs).all(timing => timing.stall() == 0)
