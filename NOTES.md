@@ -8,6 +8,7 @@ The brief is silent on these. Each has the answer that the app gives today.
 - **Whose load is it when a hospital changes hands?** The new distributor's, on past days too. That lets someone cover a holiday.
 - **Do distributors see each other's loads?** Yes, since they can't otherwise see what holds theirs up.
 - **What is lateness?** The minutes by which each load misses its truck, added up. No hospital counts for more than another.
+- **Is a run to blame if it only brings a stall forward?** No. One that adds nothing to the day's minutes of stall isn't shown, even if waiting sooner makes someone's load late.
 - **Does the washer run past midnight?** Loads that were started finish, but each day has its own order, which begins with empty dryers and closes at midnight. A laundry that works through the night would need shifts in place of days.
 
 ## Rules that must always hold
@@ -39,12 +40,13 @@ The forecast:
 - A started load went in at the minute that it was marked. A waiting load goes in no sooner than the washer opens, or than now, so its forecast slips until it's started.
 - Of several free dryers, a load takes the lowest number. One that's ready at the minute that its truck leaves is on time.
 - A new pace is for the loads that haven't been started. A new number of dryers is also for those that are still in the washer, and it's the highest-numbered dryers that go out of service.
+- A load that can leave at the very minute of a change of dryers gets out ahead of it. A change replaces another from the same minute, and any that seem later because the clock has been put back.
 - A day keeps the setup of the day before, until it's given its own.
 - Times are by the laundry's wall clock, which is on UTC until a shift lead sets it. A forecast that spans a change of the clocks doesn't allow for it.
 
 Runs and swaps:
 - A load is slow if it takes longer to dry than the pace times the number of dryers.
-- A run is one distributor's slow loads that overlap at the dryers and meet a stall. Its cost is measured against a day on which they dried just fast enough, so two runs' costs needn't add up to the day's.
+- A run is one distributor's slow loads that overlap at the dryers and meet a stall. Its cost is measured against a day on which they dried just fast enough, and the dryers changed at the same times. So two runs' costs needn't add up to the day's.
 - Of swaps that do equally well, the one whose loads are closest is suggested. The page says if it would make a punctual load late, and the server refuses it if it no longer helps.
 
 Booking:
