@@ -1,8 +1,11 @@
+import calls { Seen }
 import test_tabs
 import server/scenarios
+import server/scenarios { wait }
 import ./account { sign_in_by_form }
 import ./laundry { open_laundry }
 import ./main { play }
+import ./order
 
 with scenarios
 
@@ -34,5 +37,23 @@ test "a distributor can't set the clock, and nobody can set it to a zone that do
     expect laundry.ann.client.send(Server.time_zone.set("Asia/Tokyo")) fails e
       and e.kind is :forbidden
     expect laundry.lead.send(Server.time_zone.set("Mars/Olympus")) fails e and e.kind is :invalid
+  })
+}
+
+// The towels are dry at 10:08. New York's clock is five hours behind, and Berlin's an hour ahead.
+test "the clock isn't moved until the started loads are dry by both the old time and the new" {
+  (zone, delay, in_words) =
+    each(("America/New_York", 368m, "6 h 8 min"), ("Europe/Berlin", 68m, "68 min"))
+  play(() => {
+    laundry = open_laundry()
+    laundry.lead.send(Server.order.start(Seen.of(laundry.ann.book(:towels, 36, "12:00"))))
+    setting = Server.time_zone.set(zone)
+    expect laundry.lead.send(setting) fails e and e.message.contains("Try again in {in_words}")
+    laundry.lead.send(Server.time_zone.set("Europe/London"))  // It reads the same as UTC.
+
+    wait(delay - 1m)
+    expect laundry.lead.send(setting) fails e and e.message.contains("Try again in 1 min")
+    wait(1m)
+    laundry.lead.send(setting)
   })
 }

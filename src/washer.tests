@@ -118,6 +118,18 @@ test "a change of dryers doesn't come round again after the clock is put back" {
   })
 }
 
+test "a dryer that was mended doesn't break down again after the clock is put back" {
+  play(() => {
+    laundry = open_laundry()
+    set_pace_and_dryers(laundry, monday, 4, 1)
+    wait(30m)
+    set_pace_and_dryers(laundry, monday, 4, 4)
+    laundry.lead.send(Server.time_zone.set("Atlantic/Azores"))
+    start_towels(laundry, 2)
+    expect exits(laundry) == ["09:02 to 1", "09:06 to 2"]
+  })
+}
+
 test "a run is still blamed for a stall that an extra dryer cut short" {
   play(() => {
     laundry = open_laundry()
