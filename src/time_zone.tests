@@ -1,11 +1,15 @@
-import calls { Seen }
+import calls { Edit, Seen }
 import test_tabs
 import server/scenarios
 import server/scenarios { wait }
 import ./account { sign_in_by_form }
-import ./laundry { open_laundry }
+import ./forecast { DryerChange, Job, Washer }
+import ./laundry { monday, open_laundry }
 import ./main { play }
 import ./order
+import ./plant
+import ./plant { Day, Few, Minutes }
+import ./washer { Settings }
 
 with scenarios
 
@@ -55,5 +59,51 @@ test "the clock isn't moved until the started loads are dry by both the old time
     expect laundry.lead.send(setting) fails e and e.message.contains("Try again in 1 min")
     wait(1m)
     laundry.lead.send(setting)
+  })
+}
+
+table Place | zone: Str {
+  azores    | "Atlantic/Azores"
+  london    | "Europe/London"
+  berlin    | "Europe/Berlin"
+}
+
+type Step = start(count: Few, drying: Minutes) | pause(Minutes) | set_dryers(Few) | set_zone(Place)
+type Steps = List<Step> where 10 <= it.size <= 15
+
+// The plant's minutes go by a stopwatch, which knows nothing of zones.
+test "however the zone is changed, each load is ready when the plant has it ready" (steps: Steps) {
+  set_time_limit(2m)
+  play(() => {
+    laundry = open_laundry()
+    var day = Day { dryers: 4 }, minute = 0, shown = laundry.board()
+    for step in steps {
+      match step {
+        :start(count, drying) => for _ in 0..count {
+          laundry.lead.send(Server.order.start(Seen.of(laundry.ann.book(:towels, drying, "23:59"))))
+          washer = Washer { pace: 4, dryers: 4, compartments: 8 }
+          day.jobs.push(Job { enters: minute, washer, drying, departs: 0 })
+        }
+        :pause(length) => {
+          wait(1m * length)
+          minute += length
+        }
+        :set_dryers(dryers) => if dryers != shown.settings.dryers {
+          change = Edit.of(shown.settings, Settings { ..shown.settings, dryers })
+          _ = laundry.lead.send(Server.washer.set_up(monday, change))
+          day.changes.retain(other => other.minute != minute)
+          day.changes.push(DryerChange { minute, dryers })
+        }
+        :set_zone(place) => {
+          status = laundry.lead.post_call(Server.time_zone.set(place.zone)).status()
+          expect status == 200 or (status == 400 and not day.jobs.is_empty())
+        }
+      }
+
+      shown = laundry.board()
+      exits = plant.watch(day.jobs, day.dryers, day.changes)
+      expect shown.rows.map(row => max(0, row.timing.ready - shown.clock.minute))
+        == exits.map(exit => max(0, exit.timing.ready - minute))
+    }
   })
 }
