@@ -43,6 +43,7 @@ The forecast:
 - A load that can leave at the very minute of a change of dryers gets out ahead of it. A change replaces another from the same minute, and any that seem later because the clock has been put back.
 - A day keeps the setup of the day before, until it's given its own.
 - Times are by the laundry's wall clock, which is on UTC until a shift lead sets it. A forecast that spans a change of the clocks doesn't allow for it.
+- A new time zone that moves the clock is refused until every started load is dry by both the old time and the new, and the refusal says how long that is. It forgets the changes of dryers that it would put in the future.
 
 Runs and swaps:
 - A load is slow if it takes longer to dry than the pace times the number of dryers.

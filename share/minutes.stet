@@ -1,13 +1,13 @@
 // The forecast counts minutes from the midnight that begins the day of washing.
 import time { Date, TimeOfDay }
 
-const minutes_in_day = 1440
+pub const in_day = 1440
 
 pub fn of(time_of_day: TimeOfDay) -> Int { time_of_day.hour * 60 + time_of_day.minute }
 
 // The minute at which the clock shows this time on `other_day`.
 pub fn since_start_of(day: Date, other_day: Date, time_of_day: TimeOfDay) -> Int {
-  time.days_between(day, other_day) * minutes_in_day + of(time_of_day)
+  time.days_between(day, other_day) * in_day + of(time_of_day)
 }
 
 // The reverse of `since_start_of`.
@@ -18,7 +18,7 @@ pub fn on_calendar(day: Date, minute: Int) -> (Date, TimeOfDay) {
 
 // Gives "09:05", or "01:10 +1d" for a time on the next day.
 pub fn as_time(minute: Int) -> Text {
-  (days, rest) = (minute.floor_div(minutes_in_day), minute.floor_mod(minutes_in_day))
+  (days, rest) = (minute.floor_div(in_day), minute.floor_mod(in_day))
   clock = "{(rest / 60).zero_pad(2)}:{(rest % 60).zero_pad(2)}"
   if days > 0 { "{clock} +{days}d" } else { clock }
 }

@@ -21,6 +21,11 @@ pub data Plan {
   unwashed: List<BookedLoad> = [],
 } where started <= loads.size and loads.size == jobs.size
 
+// When the last of the started loads is ready, if there are any.
+pub fn Plan.started_dry_at(self) -> Int? {
+  forecast(@jobs[..@started]).map(timing => timing.ready).max()
+}
+
 pub fn for_day(db: State, viewer: Viewer, clock: WallClock, day: Date) -> Plan {
   claim result.changes == saved_changes(db.dryer_changes, day)
 

@@ -62,6 +62,17 @@ test "the clock isn't moved until the started loads are dry by both the old time
   })
 }
 
+test "the clock isn't moved under a load from last night, or put back to before that was dry" {
+  (after_start, zone) = each((11m, "Europe/Berlin"), (2h, "America/New_York"))
+  play(() => {
+    laundry = open_laundry()
+    wait(14h + 50m)
+    laundry.lead.send(Server.order.start(Seen.of(laundry.ann.book(:towels, 36, "23:59"))))
+    wait(after_start)
+    expect laundry.lead.send(Server.time_zone.set(zone)) fails e and e.message.contains("Try again")
+  })
+}
+
 table Place | zone: Str {
   azores    | "Atlantic/Azores"
   london    | "Europe/London"

@@ -9,6 +9,8 @@ const days_ahead = 28
 
 pub data WallClock { today: Date, minute: Size }
 
+pub WallClock is Ordered
+
 pub fn read(db: State, now: Moment) -> WallClock {
   zone = tzdata.load(db.zone) else panic("only a known zone is saved")
   local = zone.to_local(now)

@@ -118,6 +118,25 @@ test "a change of dryers doesn't come round again after the clock is put back" {
   })
 }
 
+// Sydney's clocks go back from 03:00 to 02:00 on 4 April.
+test "a change of dryers replaces one that seems later because summer time has ended" {
+  play(() => {
+    wait(24h * 33 + 6h + 30m)
+    (laundry, day) = (open_laundry(), Date { year: 2027, month: 4, day: 4 })
+    laundry.lead.send(Server.time_zone.set("Australia/Sydney"))
+    set_pace_and_dryers(laundry, day, 4, 1)
+    wait(30m)
+    set_pace_and_dryers(laundry, day, 4, 4)
+    for _ in 0..2 {
+      towels = laundry.ann.book(:towels, 36, "12:00", day)
+      laundry.lead.send(Server.order.start(calls.Seen.of(towels)))
+    }
+
+    expect laundry.board(day).rows.map(row => minutes.as_time(row.timing.leaves))
+      == ["02:32", "02:36"]
+  })
+}
+
 test "a dryer that was mended doesn't break down again after the clock is put back" {
   play(() => {
     laundry = open_laundry()

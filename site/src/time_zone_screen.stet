@@ -47,7 +47,7 @@ view TimeZoneScreen() at "/time-zone" in Shell {
       </label>
     </div>
     <p class="muted">
-      "Everyone sees times by the laundry's clock, wherever they are. Times that have already been entered stay as they read."
+      "Everyone sees times by the laundry's clock, wherever they are. Times that have already been entered stay as they read, so change it before the day's first load is started."
     </p>
     <button class="primary">"Save"</button>
   </form>
