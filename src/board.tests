@@ -96,6 +96,41 @@ test "everyone is told whose towels stall the washer, and at what cost" {
   })
 }
 
+// The blankets keep their dryer until 06:50, so load 5 waits 2 minutes and is ready at 07:26. Load
+// 6 waits until 07:12 either way.
+test "a distributor is told whose load makes theirs late, though the day stalls no longer for it" {
+  play(() => {
+    laundry = open_laundry()
+    _ = laundry.ann.book(:blankets, 18, "12:00", tuesday)
+    for _ in 0..5 { _ = laundry.bo.book(:towels, 36, "07:25", tuesday) }
+    expect laundry.bo.client.open_tab("/?day=2027-03-02").texts(css(".runs p")) == [
+      "Bo's run of 5 loads of towels (no. 2 to 6) stalls it for 18 min.",
+      "That holds up nobody else.",
+      "Ann's load of blankets (no. 1) makes it stall sooner.",
+      "That holds up 1 of other people's loads, and makes 1 late.",
+    ]
+  })
+}
+
+test "every run can be read, however many the day has" {
+  count = each(3, 4, 6)
+  play(() => {
+    Laundry { ann, bo, .. } = open_laundry()
+    for _ in 0..count {
+      ann.client.send(Server.loads.add(ann.details(:towels, 36, "23:00"), 4))
+      bo.client.send(Server.loads.add(bo.details(:sheets, 8, "23:00"), 4))
+    }
+
+    tab = bo.client.open_tab("/")
+    expect tab.count(css(".run")) == 3
+    if count > 3 {
+      tab.click("Show {(count - 3).with_noun("more run", "more runs")}")
+    }
+
+    expect tab.count(css(".run")) == count and tab.count(css(".runs button")) == 0
+  })
+}
+
 test "the worst run comes first, until it's over" {
   play(() => {
     laundry = open_laundry()

@@ -39,9 +39,10 @@ test "two distributors whose slow loads take turns each have a run" {
 }
 
 // Cy's load keeps Ann's second waiting for 2 minutes, which her third would otherwise have waited.
-test "a run that only brings a stall forward isn't shown" {
+test "a run that only brings a stall forward is blamed for the load that it makes late" {
   runs = runs_of([("cy", 12, 99), ("ann", 20, 99), ("ann", 20, 40), ("ann", 20, 99)])
-  expect runs.map(run => (run.places, run.stall)) == [([1, 2, 3], 8)]
+  expect runs.map(run => (run.places, run.stall, run.made_late))
+    == [([0], 0, [2]), ([1, 2, 3], 8, [])]
 }
 
 test "the washer never stalls unless some load is slow" (dryers: DryerCount, dryings: List<u8>) {
