@@ -27,7 +27,7 @@ pub fn find(jobs: [Job], changes: [DryerChange], distributors: [Text]) -> List<R
     run.stall <= stalled(forecast(jobs)) and every place in run.made_late { run.held_up.has(place) }
   }
 
-  // A slow load that meets a stall is only let off if its run adds nothing to the day's stalls.
+  // A slow load that meets a stall is only let off if its run does no harm.
   claim every place in 0..jobs.size {
     if is_suspect(jobs, forecast(jobs), place) {
       (any run in result { run.places.has(place) }) or any places: List<Size> {
@@ -180,6 +180,8 @@ spec fn is_fair(
     }
 }
 
+// If it dried just fast enough, the washer would stall as long, and nobody else's load would be
+// ready any sooner.
 spec fn is_harmless(
   jobs: [Job],
   changes: [DryerChange],
@@ -189,7 +191,9 @@ spec fn is_harmless(
 ) -> Bool {
   is_run(jobs, timings, distributors, places)
     and if forecast(quicker_day(jobs, changes, places)) returns ideal {
-      stalled(ideal) >= stalled(timings)
+      stalled(ideal) >= stalled(timings) and every i in 0..jobs.size {
+        distributors[i] == distributors[places[0]] or ideal[i].ready >= timings[i].ready
+      }
     }
 }
 

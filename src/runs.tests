@@ -89,7 +89,7 @@ pub fn watch_for_runs(day: Day) -> List<Run> {
       }),
     }
 
-    if run.stall > 0 { some(run) } else { none }
+    if run.stall <= 0 and run.held_up.is_empty() { none } else { some(run) }
   })
 }
 
@@ -117,4 +117,24 @@ test "someone whose loads are the only slow ones is always blamed for a stall" (
   whose =
     List.filled_by(jobs.size, i => Text(if is_slow(jobs[i]) or loads[i].1 { "ann" } else { "bo" }))
   expect find(jobs, [], whose).is_empty() == forecast(jobs).all(timing => timing.stall() == 0)
+}
+
+// This knows nothing of how loads are sorted into runs. The number of dryers is steady, since a
+// load can otherwise gain or lose by the luck of which dryer is taken out of service.
+test "someone whose slow loads make another's miss its truck is always blamed" (turns: List<Turn>) {
+  day = plant.day_of(turns[..min(turns.size, 8)].map(turn => Turn { ..turn, dryers: none }))
+  var quicker = copy day.jobs
+  for i, whose in day.distributors {
+    if whose == "ann" {
+      quicker[i].drying = min(quicker[i].drying, quicker[i].washer.pace * day.dryers)
+    }
+  }
+
+  (seen, ideal) = (plant.watch(day.jobs, day.dryers, []), plant.watch(quicker, day.dryers, []))
+  is_blamed =
+    find(day.jobs, [], day.distributors).any(run => day.distributors[run.places[0]] == "ann")
+  for i, job in day.jobs {
+    is_made_late = ideal[i].timing.ready <= job.departs < seen[i].timing.ready
+    if is_made_late and day.distributors[i] != "ann" { expect is_blamed }
+  }
 }
