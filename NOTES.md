@@ -8,7 +8,6 @@ The brief is silent on these. Each has the answer that the app gives today.
 - **Whose load is it when a hospital changes hands?** The new distributor's, on past days too. That lets someone cover a holiday.
 - **Do distributors see each other's loads?** Yes, since they can't otherwise see what holds theirs up.
 - **What is lateness?** The minutes by which each load misses its truck, added up. No hospital counts for more than another.
-- **Is a run to blame if it only brings a stall forward?** No. One that adds nothing to the day's minutes of stall isn't shown, even if waiting sooner makes someone's load late.
 - **Does the washer run past midnight?** Loads that were started finish, but each day has its own order, which begins with empty dryers and closes at midnight. A laundry that works through the night would need shifts in place of days.
 
 ## Rules that must always hold
@@ -48,6 +47,7 @@ The forecast:
 Runs and swaps:
 - A load is slow if it takes longer to dry than the pace times the number of dryers.
 - A run is one distributor's slow loads that overlap at the dryers and meet a stall. Its cost is measured against a day on which they dried just fast enough, and the dryers changed at the same times. So two runs' costs needn't add up to the day's.
+- A run is shown if it adds to the day's minutes of stall, or holds up someone else's load by making the washer stall sooner. Those that add most come first, and any that are already dry come last.
 - Of swaps that do equally well, the one whose loads are closest is suggested. The page says if it would make a punctual load late, and the server refuses it if it no longer helps.
 
 Booking:

@@ -15,7 +15,7 @@ pub fn is_slow(job: Job) -> Bool { job.drying > job.washer.pace * job.dryers() }
 pub data Run { places: List<Size>, stall: Int, held_up: List<Size>, made_late: List<Size> }
 
 // `changes` have already been applied to the jobs, and `distributors` says whose each job is. A run
-// that stalls nothing is left out.
+// that adds no stall and holds up nobody is left out.
 pub fn find(jobs: [Job], changes: [DryerChange], distributors: [Text]) -> List<Run> {
   require distributors.size == jobs.size
 
@@ -58,7 +58,7 @@ pub fn find(jobs: [Job], changes: [DryerChange], distributors: [Text]) -> List<R
     proof is_whole(jobs, timings, distributors, groups, done)
     ideal = forecast(quicker_day(jobs, changes, places))
     run = measure(jobs, timings, ideal, distributors, places)
-    if run.stall > 0 { found.push(run) }
+    if run.stall > 0 or not run.held_up.is_empty() { found.push(run) }
   }
 
   found
@@ -102,7 +102,7 @@ fn slow_groups(jobs: [Job], timings: [Timing], distributors: [Text]) -> List<Lis
   groups
 }
 
-// A slow load that's never waiting or drying while the washer stands still has done no harm.
+// A slow load that's never waiting or drying while the washer stands still isn't blamed.
 fn meets_a_stall(load: Timing, timings: [Timing]) -> Bool {
   proved require load.washed < load.ready
   claim result == any other in timings {
@@ -165,7 +165,7 @@ fn measure(
 
 // ## What's proved of the runs
 
-// It's a whole run, it adds to the day's stalls, and its figures are right.
+// It's a whole run, it adds to the day's stalls or holds someone up, and its figures are right.
 spec fn is_fair(
   jobs: [Job],
   changes: [DryerChange],
@@ -174,7 +174,7 @@ spec fn is_fair(
   run: Run,
 ) -> Bool {
   is_run(jobs, timings, distributors, run.places)
-    and run.stall > 0
+    and (run.stall > 0 or run.held_up.size > 0)
     and if forecast(quicker_day(jobs, changes, run.places)) returns ideal {
       is_true_cost(jobs, timings, ideal, distributors, run)
     }

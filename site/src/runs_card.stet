@@ -5,9 +5,13 @@ import ../../src/board { Board, Card, Row }
 import ../../src/runs { Run }
 import ./load_row { color_number }
 
+// The rest are folded away, so that the order below stays in reach.
 const most_shown = 3
 
 pub view RunsCard(shown: Board) {
+  var is_unfolded = false
+  live folded = if @is_unfolded { 0 } else { max(0, shown.runs.size - most_shown) }
+
   <div class="card stack finding runs">
     <h2><Icon name={icons.octagon_pause}/>"What stalls the washer"</h2>
     if shown.totals.stalls == 0 {
@@ -17,13 +21,13 @@ pub view RunsCard(shown: Board) {
         "No one distributor's loads are the cause. Between them, they fill the dryers."
       </p>
     }
-    for i, run in shown.runs if i < most_shown key i {
+    for i, run in shown.runs if i < shown.runs.size - @folded key i {
       <RunNote run={run} all_rows={shown.rows}/>
     }
-    if shown.runs.size > most_shown {
-      <p class="muted">
-        "And {(shown.runs.size - most_shown).with_noun("more run", "more runs")}."
-      </p>
+    if @folded > 0 {
+      <button class="ghost" on.click={@is_unfolded = true}>
+        "Show {@folded.with_noun("more run", "more runs")}"
+      </button>
     }
   </div>
 }
@@ -40,7 +44,11 @@ view RunNote(run: Run, all_rows: [Row]) {
       } else {
         " (no. {first.number} to {last.number})"
       }
-      " stalls it for {minutes.as_length(run.stall)}."
+      if run.stall > 0 {
+        " stalls it for {minutes.as_length(run.stall)}."
+      } else {
+        " makes it stall sooner."
+      }
     </p>
     <p class="muted">{cost_to_others(run)}</p>
     <ul class="held-up">
