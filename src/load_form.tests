@@ -1,9 +1,11 @@
 // The form for a load suggests a drying time and a truck's day. These scenes check what's saved.
 import test_tabs
 import server/scenarios
+import ../share/linen { Linen }
 import ./laundry { monday, open_laundry, tuesday }
 import ./loads { LoadDetails }
 import ./main { play }
+import ./plant { Few, Minutes }
 
 with scenarios, test_tabs
 
@@ -33,5 +35,60 @@ test "washing a load a day sooner doesn't bring its truck forward" {
     tab.type("Wash on", "2027-03-01")
     tab.click("Save")
     expect laundry.order()[0].details == LoadDetails { ..towels.details, day: monday }
+  })
+}
+
+// The days are of March.
+type Entry = linen(Linen) | drying(Minutes) | wash_on(Few) | truck_on(Few)
+type Entries = List<Entry> where 4 <= it.size <= 6
+type Opened = blank | usual_towels | thick_towels
+
+test "in whatever order the form is filled in, it only suggests what nobody has given" (
+  opened: Opened,
+  entries: Entries,
+) {
+  set_time_limit(2m)
+  play(() => {
+    ann = open_laundry().ann
+    var linen = Linen.sheets, wash_on = 2, given_drying: Int? = none, given_truck: Int? = none
+    if opened is not :blank {
+      _ = ann.book(:towels, if opened is :thick_towels { 45 } else { 36 }, "12:00", tuesday)
+      (linen, given_truck) = (:towels, 2)
+      if opened is :thick_towels { given_drying = 45 }
+    }
+
+    tab = ann.client.open_tab("/?day=2027-03-02")
+    if opened is :blank {
+      tab.click("Add loads")
+    } else {
+      tab.click("Change load 1")
+      tab.click("Edit…")
+    }
+
+    for entry in entries {
+      // Entering what a field already shows isn't a change that the page hears of.
+      match entry {
+        :linen(chosen) => {
+          tab.type("Linen", chosen.label)
+          linen = chosen
+        }
+        :drying(length) => if tab.value("Minutes to dry") != "{length}" {
+          tab.type("Minutes to dry", "{length}")
+          given_drying = length
+        }
+        :truck_on(day) => if day >= wash_on and tab.value("Truck leaves on") != "2027-03-0{day}" {
+          tab.type("Truck leaves on", "2027-03-0{day}")
+          given_truck = day
+        }
+        :wash_on(day) => {
+          tab.type("Wash on", "2027-03-0{day}")
+          wash_on = day
+        }
+      }
+
+      truck_on = if given_truck is some(day) and day >= wash_on { day } else { wash_on }
+      expect tab.value("Truck leaves on") == "2027-03-0{truck_on}"
+      expect tab.value("Minutes to dry") == "{given_drying else linen.usual_drying}"
+    }
   })
 }
