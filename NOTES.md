@@ -53,6 +53,7 @@ Runs and swaps:
 Booking:
 - Loads are booked up to 28 days ahead, 20 at a time and 300 to a day, with 1 to 180 minutes of drying.
 - A truck leaves within a week of the wash, and can't be one that has already left.
+- The form suggests the linen's usual drying time, and a truck on the day of washing. Neither replaces what was typed or booked, except that a truck moves on to the day of washing if it would leave before that.
 - An edited load keeps its place. One that's moved to another day joins the end of that.
 - Only the first waiting load of today's order can be started.
 - A load that's still waiting at midnight is shown as not washed, until it's moved to another day or removed.

@@ -84,7 +84,7 @@ pub view LoadEditor(opened: BookedLoad, cards: [Card], choices: [ListedHospital]
       }
     >
       <h2>"Edit a load"</h2>
-      <LoadFields details={edit @draft} choices={choices}/>
+      <LoadFields details={edit @draft} choices={choices} booked={@load.details}/>
       <footer>
         <button type="button" on.click={on.close()}>"Cancel"</button>
         <button class="primary">"Save"</button>
@@ -93,14 +93,27 @@ pub view LoadEditor(opened: BookedLoad, cards: [Card], choices: [ListedHospital]
   </dialog.Dialog>
 }
 
-view LoadFields(edit details: Draft<LoadDetails>, choices: [ListedHospital], children: view()) {
+// A suggestion gives way to what the person has typed, or had `booked` before.
+view LoadFields(
+  edit details: Draft<LoadDetails>,
+  choices: [ListedHospital],
+  booked: LoadDetails? = none,
+  children: view(),
+) {
+  var has_typed_drying = false
+  var typed_truck_day: Date? = none
+
   fn suggest_drying() {
+    is_unusual = booked is some(load) and load.drying != load.linen.usual_drying
+    if @has_typed_drying or is_unusual { return }
     if @details.linen.value() is some(linen) { @details.drying.set(linen.usual_drying) }
   }
 
-  // Most trucks leave on the day of washing.
-  fn bring_truck_along() {
-    if @details.day.value() is some(day) { @details.truck_day.set(day) }
+  // Most trucks leave on the day of washing, and none can leave before it.
+  fn suggest_truck_day() {
+    day = @details.day.value() else return
+    given = @typed_truck_day else booked?.truck_day else day
+    @details.truck_day.set(if given < day { day } else { given })
   }
 
   <label>
@@ -118,14 +131,14 @@ view LoadFields(edit details: Draft<LoadDetails>, choices: [ListedHospital], chi
         for linen in Linen.all { <option value={linen.name}>{linen.label}</option> }
       </select>
     </label>
-    <Field label="Minutes to dry" type="number" value={edit @details.drying} required/>
+    <Field label="Minutes to dry" type="number" value={edit @details.drying} on.change={@has_typed_drying = true} required/>
     <Field label="Truck leaves at" type="time" value={edit @details.truck_time} required/>
-    <Field label="Truck leaves on" type="date" value={edit @details.truck_day} required/>
+    <Field label="Truck leaves on" type="date" value={edit @details.truck_day} on.change={@typed_truck_day = @details.truck_day.value()} required/>
     <Field
       label="Wash on"
       type="date"
       value={edit @details.day}
-      on.change={bring_truck_along()}
+      on.change={suggest_truck_day()}
       required
     />
     children()
