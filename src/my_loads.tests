@@ -54,3 +54,14 @@ test "a distributor with no loads adds one for today" {
     expect cells(tab, 1)[..6] == ["Sheets", "Mercy", "Mar 1", "1", "Waiting", "09:40"]
   })
 }
+
+test "sorting by truck puts today's at noon ahead of tomorrow's at dawn" {
+  play(() => {
+    ann = open_laundry().ann
+    _ = ann.book(:gowns, 12, "07:00", tuesday)
+    _ = ann.book(:sheets, 8, "12:00")
+    tab = ann.client.open_tab("/my-loads")
+    tab.click("Truck")
+    expect tab.texts(css("tbody td:first-child")) == ["Sheets", "Gowns"]
+  })
+}
