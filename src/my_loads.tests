@@ -1,9 +1,12 @@
 import calls { Seen }
 import test_tabs { BrowserTab, css }
 import server/scenarios { wait }
-import ./laundry { open_laundry, tuesday }
+import ../share/linen { Linen }
+import ./laundry { monday, open_laundry, tuesday }
 import ./main { play }
 import ./order
+import ./plant { Few, Minutes }
+import ./loads
 
 with scenarios, test_tabs
 
@@ -63,5 +66,42 @@ test "sorting by truck puts today's at noon ahead of tomorrow's at dawn" {
     tab = ann.client.open_tab("/my-loads")
     tab.click("Truck")
     expect tab.texts(css("tbody td:first-child")) == ["Sheets", "Gowns"]
+  })
+}
+
+data Booking { wash_on: Few, truck_after: Few, truck_at_night: Bool, drying: Minutes }
+
+type Bookings = List<Booking> where 3 <= it.size <= 5
+
+// Each load has a kind of linen to itself, by which its row is known.
+test "the times in My loads sort in the order that they happen" (bookings: Bookings) {
+  set_time_limit(2m)
+  play(() => {
+    laundry = open_laundry()
+    for i, Booking { wash_on, truck_after, truck_at_night, drying } in bookings {
+      day = monday.plus_days(wash_on - 1) else never
+      var details = laundry.ann.details(
+        Linen.all[i],
+        drying,
+        if truck_at_night { "23:00" } else { "10:00" },
+        day,
+      )
+      details.truck_day = day.plus_days(truck_after - 1) else never
+      laundry.ann.client.send(Server.loads.add(details, 1))
+    }
+
+    rows = [0, 1, 2, 3].flat_map(n => laundry.board(monday.plus_days(n) else never).rows)
+    loads = rows.map(row => (row.card.load.details, row.timing.ready))
+    tab = laundry.ann.client.open_tab("/my-loads")
+    tab.click("Truck")
+    expect tab.texts(css("tbody td:first-child"))
+      == loads
+        .sorted_by(((load, _)) => (load.truck_day, load.truck_time))
+        .map(((load, _)) => Text(load.linen.label))
+    tab.click("Ready")
+    expect tab.texts(css("tbody td:first-child"))
+      == loads
+        .sorted_by(((load, ready)) => (load.day, ready))
+        .map(((load, _)) => Text(load.linen.label))
   })
 }
