@@ -10,9 +10,12 @@ pub fn since_start_of(day: Date, other_day: Date, time_of_day: TimeOfDay) -> Int
   time.days_between(day, other_day) * in_day + of(time_of_day)
 }
 
+// For comparing times on different days. It treats the laundry's clock as if it were on UTC.
+pub fn as_moment(day: Date, minute: Int) -> Moment { day.start_of_day() + 1m * minute }
+
 // The reverse of `since_start_of`.
 pub fn on_calendar(day: Date, minute: Int) -> (Date, TimeOfDay) {
-  moment = day.start_of_day() + 1m * minute
+  moment = as_moment(day, minute)
   (time.date(moment), time.time_of_day(moment))
 }
 

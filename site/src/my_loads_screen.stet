@@ -28,23 +28,24 @@ data Line {
   hospital: Text,
   linen: Text,
   stage: Text,
-  ready: Int?,
-  truck: Int,
+  ready: Moment?,
+  truck: Moment,
   spare: Int?,
 }
 
 Line is fields.Fields
 
 fn line_for(mine: MyLoad) -> Line {
+  day = mine.card.load.details.day
   Line {
     id: mine.card.load.id,
-    day: mine.card.load.details.day,
+    day,
     number: mine.number,
     hospital: mine.card.hospital,
     linen: mine.card.load.details.linen.label,
     stage: stage_name(mine.stage),
-    ready: mine.ready,
-    truck: mine.card.departs,
+    ready: mine.ready.map(ready => minutes.as_moment(day, ready)),
+    truck: minutes.as_moment(day, mine.card.departs),
     spare: mine.ready.map(ready => mine.card.departs - ready),
   }
 }
@@ -106,14 +107,13 @@ view LoadTable(mine: [MyLoad], on.edit: BookedLoad) {
 
   <DataTable table={@table} label="My loads" empty="You have no loads booked.">
     view cell(line, field) {
+      load = mine.first_where(it => it.card.load.id == line.id) else return
       match field {
         "day" => <a href="/?day={line.day}">{locale.date(line.day, :month_and_day)}</a>
-        "ready" => if line.ready is some(ready) { {minutes.as_time(ready)} }
-        "truck" => "{minutes.as_time(line.truck)}"
+        "ready" => if load.ready is some(ready) { {minutes.as_time(ready)} }
+        "truck" => "{minutes.as_time(load.card.departs)}"
         "spare" => if line.spare is some(spare) { <Verdict spare={spare}/> }
-        "actions" => if mine.first_where(it => it.card.load.id == line.id) is some(load) {
-          <LoadMenu card={load.card} name={name_of(line)} on.edit={on.edit(load.card.load)}/>
-        }
+        "actions" => <LoadMenu card={load.card} name={name_of(line)} on.edit={on.edit(load.card.load)}/>
         else => "{@table.cell_text(line, field)}"
       }
     }
