@@ -40,6 +40,7 @@ The forecast:
 - Of several free dryers, a load takes the lowest number. One that's ready at the minute that its truck leaves is on time.
 - A new pace is for the loads that haven't been started. A new number of dryers is also for those that are still in the washer, and it's the highest-numbered dryers that go out of service.
 - A load that can leave at the very minute of a change of dryers gets out ahead of it. A change replaces another from the same minute, and any that seem later because the clock has been put back.
+- A day's forecast warns that it may be too early if the day before's loads aren't all dry when its own begin.
 - A day keeps the setup of the day before, until it's given its own.
 - Times are by the laundry's wall clock, which is on UTC until a shift lead sets it. A forecast that spans a change of the clocks doesn't allow for it.
 - A new time zone that moves the clock is refused until every started load is dry by both the old time and the new, and the refusal says how long that is. It forgets the changes of dryers that it would put in the future.
@@ -56,7 +57,7 @@ Booking:
 - The form suggests the linen's usual drying time, and a truck on the day of washing. Neither replaces what was typed or booked, except that a truck moves on to the day of washing if it would leave before that.
 - An edited load keeps its place. One that's moved to another day joins the end of that.
 - Only the first waiting load of today's order can be started.
-- A load that's still waiting at midnight is shown as not washed, until it's moved to another day or removed.
+- A load that's still waiting at midnight is shown as not washed, until it's moved to another day or removed. It isn't in that day's figures or chart, and My loads lists it for a week. One that was started stays in My loads until it's dry.
 
 Hospitals and the sample:
 - A hospital has one distributor, who may be a shift lead. No two hospitals share a name, and one that has loads can't be removed.

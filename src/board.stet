@@ -1,6 +1,7 @@
 // A day's order and its forecast, as the page shows them.
 import time { Date }
 import server/backend { Now, Staff, User }
+import ../share/minutes
 import ./access
 import ./access { Viewer }
 import ./account
@@ -46,6 +47,7 @@ pub data Row {
 
 pub data Totals { stalls: Int, stalled: Int, late_loads: Int, lateness: Int, last_ready: Int? }
 
+// `overrun` is when the day before's loads are all dry, if that's after this day's have begun.
 pub data Board {
   day: Date,
   clock: WallClock,
@@ -57,6 +59,7 @@ pub data Board {
   totals: Totals,
   runs: List<Run>,
   advice: Advice?,
+  overrun: Int?,
 }
 
 // With no day, it's today at the laundry.
@@ -78,7 +81,16 @@ export query show(user: User, now: Now, db: State, chosen_day: Date?) -> Board {
     unwashed: planned.unwashed.map(load => card(db, viewer, load, is_started: false)),
     totals: totals_of(planned.jobs),
     advice: if viewer.is_lead { advice.for_plan(db, viewer, planned) } else { none },
+    overrun: overrun_into(day, db, viewer, clock, planned),
   }
+}
+
+// Each day's forecast begins with an empty washer and dryers, which is only right if this is none.
+fn overrun_into(day: Date, db: State, viewer: Viewer, clock: WallClock, planned: Plan) -> Int? {
+  day_before = plan.for_day(db, viewer, clock, try day.plus_days(-1))
+  dry_at = (try totals_of(day_before.jobs).last_ready) - minutes.in_day
+  begins = planned.jobs.first()?.enters else plan.next_entry(clock, day, washer.setup_on(db.setups, day))
+  if dry_at > begins { dry_at } else { none }
 }
 
 // What the day would come to if the washer were set up like this.
@@ -164,7 +176,7 @@ pub fn totals_of(jobs: [Job]) -> Totals {
   Totals {
     stalls: timings.count(timing => timing.stall() > 0),
     stalled: timings.sum(timing => timing.stall()),
-    late_loads: late.count(minutes => minutes > 0),
+    late_loads: late.count(length => length > 0),
     lateness: late.sum(),
     last_ready: timings.map(timing => timing.ready).max(),
   }

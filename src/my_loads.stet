@@ -17,7 +17,7 @@ pub data MyLoad { card: Card, stage: Stage, number: Int? = none, ready: Int? = n
 
 pub data MyLoads { today: Date, loads: List<MyLoad> }
 
-// Lists today's loads and later ones, after any from the past week that weren't washed.
+// Lists today's loads and later ones, after any from the past week that aren't dry yet.
 export query list(user: User, now: Now, db: State) -> MyLoads {
   (viewer, clock) = (access.viewer(db, user), wall_clock.read(db, now))
   var found = List<MyLoad>()
@@ -30,11 +30,11 @@ export query list(user: User, now: Now, db: State) -> MyLoads {
       })
     }
 
-    if day < clock.today { continue }
     for row in board.rows_of(db, viewer, planned) {
       ready = row.timing.ready
-      stage =
-        stage_of(row.started_at is not none, is_dry: day == clock.today and ready <= clock.minute)
+      is_dry = ready <= clock.minute_of(day)
+      if is_dry and day < clock.today { continue }
+      stage = stage_of(row.started_at is not none, is_dry)
       found.push(MyLoad { card: row.card, stage, number: row.number, ready })
     }
   }

@@ -1,6 +1,5 @@
 // The time zone that the laundry's clock goes by.
 import calls
-import time
 import tzdata
 import server/backend { Now, Staff }
 import ../share/minutes
@@ -41,7 +40,7 @@ fn minutes_until_dry(db: State, viewer: Viewer, clock: WallClock) -> Int {
   var left = 0
   for day in db.orders.all().from(clock.today.plus_days(-1) else clock.today).keys() {
     dry_at = plan.for_day(db, viewer, clock, day).started_dry_at() else continue
-    left = max(left, time.days_between(clock.today, day) * minutes.in_day + dry_at - clock.minute)
+    left = max(left, dry_at - clock.minute_of(day))
   }
 
   left

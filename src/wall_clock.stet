@@ -17,6 +17,11 @@ pub fn read(db: State, now: Moment) -> WallClock {
   WallClock { today: local.date, minute: minutes.of(local.time) }
 }
 
+// The present, in minutes from the midnight that begins `day`.
+pub fn WallClock.minute_of(self, day: Date) -> Int {
+  time.days_between(day, @today) * minutes.in_day + @minute
+}
+
 // Whether a day's order can be changed.
 pub fn WallClock.is_open(self, day: Date) -> Bool {
   0 <= time.days_between(@today, day) <= days_ahead

@@ -46,6 +46,7 @@ view DayScreen(day: Date? = none) at "/" in Shell {
   if @shown.is_lead and @cards.any(card => card.is_sample and card.may_remove) {
     <SampleNotice day={@shown.day}/>
   }
+  if @shown.overrun is some(minute) { <OverrunNotice until={minute}/> }
   if @cards.is_empty() { <EmptyDay shown={@shown}/> }
   if not @shown.rows.is_empty() {
     <Figures shown={@shown}/>
@@ -149,6 +150,15 @@ view SampleNotice(day: Date) {
     >
       "Clear the sample"
     </button>
+  </div>
+}
+
+view OverrunNotice(until: Int) {
+  <div class="row overrun">
+    <span class="badge warning">"Overnight"</span>
+    <span class="muted">
+      "The day before's loads are in the washer or the dryers until {minutes.as_time(until)}. This forecast doesn't allow for them, so its times may be too early."
+    </span>
   </div>
 }
 
