@@ -89,7 +89,8 @@ export query show(user: User, now: Now, db: State, chosen_day: Date?) -> Board {
 fn overrun_into(day: Date, db: State, viewer: Viewer, clock: WallClock, planned: Plan) -> Int? {
   day_before = plan.for_day(db, viewer, clock, try day.plus_days(-1))
   dry_at = (try totals_of(day_before.jobs).last_ready) - minutes.in_day
-  begins = planned.jobs.first()?.enters else plan.next_entry(clock, day, washer.setup_on(db.setups, day))
+  begins =
+    planned.jobs.first()?.enters else plan.next_entry(clock, day, washer.setup_on(db.setups, day))
   if dry_at > begins { dry_at } else { none }
 }
 

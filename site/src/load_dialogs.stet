@@ -131,9 +131,21 @@ view LoadFields(
         for linen in Linen.all { <option value={linen.name}>{linen.label}</option> }
       </select>
     </label>
-    <Field label="Minutes to dry" type="number" value={edit @details.drying} on.change={@has_typed_drying = true} required/>
+    <Field
+      label="Minutes to dry"
+      type="number"
+      value={edit @details.drying}
+      on.change={@has_typed_drying = true}
+      required
+    />
     <Field label="Truck leaves at" type="time" value={edit @details.truck_time} required/>
-    <Field label="Truck leaves on" type="date" value={edit @details.truck_day} on.change={@typed_truck_day = @details.truck_day.value()} required/>
+    <Field
+      label="Truck leaves on"
+      type="date"
+      value={edit @details.truck_day}
+      on.change={@typed_truck_day = @details.truck_day.value()}
+      required
+    />
     <Field
       label="Wash on"
       type="date"

@@ -113,7 +113,11 @@ view LoadTable(mine: [MyLoad], on.edit: BookedLoad) {
         "ready" => if load.ready is some(ready) { {minutes.as_time(ready)} }
         "truck" => "{minutes.as_time(load.card.departs)}"
         "spare" => if line.spare is some(spare) { <Verdict spare={spare}/> }
-        "actions" => <LoadMenu card={load.card} name={name_of(line)} on.edit={on.edit(load.card.load)}/>
+        "actions" => <LoadMenu
+          card={load.card}
+          name={name_of(line)}
+          on.edit={on.edit(load.card.load)}
+        />
         else => "{@table.cell_text(line, field)}"
       }
     }
