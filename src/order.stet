@@ -13,6 +13,10 @@ import ./washer
 // Puts a load just ahead of another, or at the end. It goes by ids, so it means the same thing if
 // other loads have come or gone since the page was drawn.
 export mutation move(_: Staff, now: Now, edit db: State, day: Date, id: Text, before: Text?) {
+  claim if succeeds {
+    db.order_on(day).waiting == reorder.moved((old db).order_on(day).waiting, id, before)
+  }
+
   wall_clock.read(db, now).check_is_open(day)
   var order = db.order_on(day)
   _ = place_in_queue(order, id)
@@ -26,6 +30,17 @@ export mutation move(_: Staff, now: Now, edit db: State, day: Date, id: Text, be
 
 // Marks the next load as having gone into the washer now.
 export mutation start(staff: Staff, now: Now, edit db: State, seen: Seen<BookedLoad>) {
+  // The load that was confirmed is the one that's marked, at this minute, and it was next.
+  spec present = wall_clock.read(old db, now)
+  spec was = (old db).order_on(present.today)
+  claim if succeeds {
+    is_now = db.order_on(present.today)
+    was.waiting == [seen.value.id] + is_now.waiting
+      and is_now.started.size == was.started.size + 1
+      and is_now.started[was.started.size].load_id == seen.value.id
+      and is_now.started[was.started.size].minute == present.minute
+  }
+
   (clock, day, id) = (wall_clock.read(db, now), seen.value.details.day, seen.value.id)
   if day != clock.today { fail calls.invalid("Only today's loads can be started.") }
 
