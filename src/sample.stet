@@ -9,7 +9,7 @@ import ./hospitals
 import ./loads
 import ./loads { LoadDetails }
 import ./plan
-import ./state { Hospital, HospitalTable, LoadTable, State, UserName }
+import ./state { Hospital, HospitalTable, LoadTable, State, UserName, made_up_prefix }
 import ./wall_clock
 import ./washer
 
@@ -77,7 +77,7 @@ fn add_hospitals(edit saved: HospitalTable, edit names: store.Table<Text, UserNa
 
   for site in Site.all {
     if saved.has(site.id()) or hospitals.id_named(saved, site.title) is not none { continue }
-    distributor_id = "sample-{site.distributor}"
+    distributor_id = "{made_up_prefix}{site.distributor}"
     names.put(distributor_id, site.distributor)
     saved.insert(site.id(), Hospital { name: site.title, distributor_id, is_sample: true })
   }

@@ -20,6 +20,8 @@ pub type HospitalName = Text
 // A sample hospital's distributor is made up, so shift leads play their part.
 pub data Hospital { name: HospitalName, distributor_id: Text, is_sample: Bool = false }
 
+pub const made_up_prefix = "sample-"  // No account's id begins with this.
+
 pub type HospitalTable = store.Table<Text, Hospital>
 
 // Dates and times are as the laundry's own clock shows them.
@@ -92,6 +94,16 @@ pub State is saved_state.Stored {
     kept_hospitals =
       tx.keeps_rule("only a shift lead changes a hospital", is_lead or same_hospitals)
     proved require kept_hospitals
+
+    // Any shift lead can edit a sample hospital's loads, and clearing the sample removes them.
+    is_made_up = hospitals.all_new_values(
+      before.hospitals,
+      hospital => (hospital.is_sample, hospital.distributor_id),
+      ((is_sample, id)) => not is_sample or id.starts_with(made_up_prefix),
+    )
+
+    kept_made_up = tx.keeps_rule("a sample hospital's distributor is made up", is_made_up)
+    proved require kept_made_up
 
     same_setup = setups.all_changes(before.setups, (_, _, _) => false)
       and dryer_changes.all_changes(before.dryer_changes, (_, _, _) => false)

@@ -48,6 +48,16 @@ test "only a shift lead changes a hospital" {
     == "only a shift lead changes a hospital"
 }
 
+test "a sample hospital's distributor is made up" {
+  id = each("mercy", "new")
+  sample = Hospital { name: "Mercy", distributor_id: "sample-Rosa", is_sample: true }
+  expect broken_rule("lee", db => db.hospitals.put(id, sample)) is none
+  expect broken_rule("lee", db => db.hospitals.put(id, Hospital {
+    ..sample,
+    distributor_id: "ann",
+  })) == "a sample hospital's distributor is made up"
+}
+
 test "only a shift lead sets up the washer" {
   setup = Setup { opens: noon, washer: usual_washer }
   rule = "only a shift lead sets up the washer"
