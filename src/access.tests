@@ -118,6 +118,8 @@ const only_for_admins = """
   /_calls/people/set_disabled
   """
 
+const only_for_members = "/_calls/* except /_calls/account/join /_calls/account/sign_in /_calls/reset/* /_calls/live /_calls/sign_out"
+
 // This is called for each of two users, on one server. If the test can't make an export work, it
 // prints a line to add here, and a release waits for that.
 fn set_up_users(name: Str) -> Customer {
@@ -126,6 +128,8 @@ fn set_up_users(name: Str) -> Customer {
   expect signed_out.post("/_calls/sign_out", "").status() == 204
   ((clerk, _), (leaver, leaver_id)) =
     (invited("clerk-{name}", :lead), invited("left-{name}", :lead))
+  (disabled, disabled_id) = invited("gone-{name}", :lead)
+  admin.send(Server.people.set_disabled(disabled_id, true))
 
   // Each has a day to themselves, so that the test doesn't take the other's load off the board.
   day = tuesday.plus_days(10 + name.size) else never
@@ -141,7 +145,11 @@ fn set_up_users(name: Str) -> Customer {
       "/_calls/advice/* /_calls/order/* /_calls/sample/* /_calls/time_zone/* /_calls/washer/* /_calls/board/try_settings",
       "/_calls/hospitals/* except /_calls/hospitals/list /_calls/hospitals/mine",
     ],
-    refused: [(signed_out, "/_calls/account/me"), (clerk, only_for_admins)],
+    refused: [
+      (signed_out, "/_calls/account/me"),
+      (disabled, only_for_members),
+      (clerk, only_for_admins),
+    ],
     leavers: [(leaver, admin.new_call(Server.people.set_disabled(leaver_id, true)))],
   }
 }
