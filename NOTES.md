@@ -1,17 +1,10 @@
 # Notes
 
 ## Open questions
-The brief is silent on these. Each has the answer that the app gives today. The first three can make a forecast wrong.
+The brief is silent on these. Each has the answer that the app gives today.
 
 - **Does the washer run past midnight?** Each day has its own order, which begins with empty dryers and closes at midnight, so rules 1 to 3 only hold within a day. With last night's towels in every dryer until 00:58, sheets that go in at 00:06 are shown as ready at 00:46, and not 01:06, under a warning. A load that can't go in until after midnight still has a forecast, with no warning, but it then has to be booked again. A laundry that works through the night would need one running order, or shifts in place of days.
 - **Are loads in the plant when summer time begins or ends?** If so, they're an hour out, with no warning, since a start is saved as the clock read. One that's started at 01:50 as the clocks go forward is shown as ready at 02:58, and not 03:58. Saving the moment of each start would mend that, and would let the time zone be changed at any time.
-- **Does starting a load early open the washer?** No. If one is started at 05:00, the rest are still forecast from 06:00, until a shift lead changes the opening time. They could follow it straight in instead.
-- **May one distributor fill a day?** Yes, all 300 places, and a shift lead can only remove them one at a time. Each could have a share instead.
-- **Can a start be taken back?** No, since that would be a way to reorder a started load. The page asks before it marks one.
-- **Can a started load be edited or removed?** No, not even its truck. So a wrong drying time stays in the forecast of every load behind it.
-- **Whose load is it when a hospital changes hands?** The new distributor's, on past days too. That lets someone cover a holiday.
-- **Do distributors see each other's loads?** Yes, since they can't otherwise see what holds theirs up.
-- **What is lateness?** The minutes by which each load misses its truck, added up. No hospital counts for more than another, and a load whose truck has already left still counts. So the swap may make a punctual load late, with a warning, to help one that will miss its truck anyway.
 
 ## Rules that must always hold
 Who may see and do what:
@@ -40,6 +33,8 @@ Who may see and do what:
 The forecast:
 - A wash takes the pace times the number of compartments. A new laundry opens at 06:00, with a pace of 4 minutes, 8 compartments and 4 dryers.
 - A started load went in at the minute that it was marked. A waiting load goes in no sooner than the washer opens, or than now, so its forecast slips until it's started.
+- An early start doesn't open the washer. If one load is started at 05:00, the rest are still forecast from 06:00, until a shift lead changes the opening time.
+- Lateness is the minutes by which each load misses its truck, added up. No hospital counts for more than another, and a load whose truck has already left still counts.
 - Of several free dryers, a load takes the lowest number. One that's ready at the minute that its truck leaves is on time.
 - A new pace is for the loads that haven't been started. A new number of dryers is also for those that are still in the washer, and it's the highest-numbered dryers that go out of service.
 - A load that can leave at the very minute of a change of dryers gets out ahead of it. A change replaces another from the same minute, and any that seem later because the clock has been put back.
@@ -56,13 +51,16 @@ Runs and swaps:
 
 Booking:
 - Loads are booked up to 28 days ahead, 20 at a time and 300 to a day, with 1 to 180 minutes of drying.
+- Distributors have no shares of a day, so one may take all 300 places. A shift lead removes loads one at a time.
 - A truck leaves within a week of the wash, and can't be one that has already left.
 - The form suggests the linen's usual drying time, and a truck on the day of washing. Neither replaces what was typed or booked, except that a usual drying time follows the linen, and a truck moves on to the day of washing if it would leave before that.
 - An edited load keeps its place. One that's moved to another day joins the end of that.
-- Only the first waiting load of today's order can be started.
+- Only the first waiting load of today's order can be started, and the page asks before it marks one. Not even its truck or a wrong drying time can be corrected after that.
 - A load that's still waiting at midnight is shown as not washed, until it's moved to another day or removed. It isn't in that day's figures or chart, and My loads lists it for a week. One that was started stays in My loads until it's dry.
 
 Hospitals and the sample:
 - A hospital has one distributor, who may be a shift lead. No two hospitals share a name, and one that has loads can't be removed.
+- When a hospital changes hands, its loads are the new distributor's, on past days too.
+- Distributors see each other's loads, since they couldn't otherwise see what holds theirs up.
 - An invitation can't be withdrawn from someone who has a hospital.
 - The sample only goes into an empty day. Clearing it leaves real loads and started ones. A sample hospital that's given to someone becomes real.
