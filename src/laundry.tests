@@ -1,15 +1,19 @@
 // The people, hospitals and loads that the scenes share. A scene begins on Monday just after 09:00.
+import calls { Edit, Seen }
 import time { Date, TimeOfDay }
-import server/scenarios { TestClient }
+import server/scenarios { TestClient, wait }
 import ../share/linen { Linen }
 import ./board
 import ./board { Board }
-import ./forecast { DryingTime }
+import ./forecast { DryerCount, DryingTime }
 import ./loads
 import ./loads { BookedLoad, LoadDetails }
 import ./hospitals
 import ./hospitals { HospitalDetails }
+import ./order
 import ./people { invited }
+import ./time_zone
+import ./washer { Settings }
 
 pub const monday = Date { year: 2027, month: 3, day: 1 }
 pub const tuesday = Date { year: 2027, month: 3, day: 2 }
@@ -22,6 +26,14 @@ pub type Laundry { pub lead: TestClient, pub ann: Distributor, pub bo: Distribut
 pub fn open_laundry() -> Laundry {
   (lead, _) = invited("Lee", :lead)
   Laundry { ann: distributor(lead, "Ann", "Mercy"), bo: distributor(lead, "Bo", "Royal"), lead }
+}
+
+// The scene skips ahead to a time such as "2027-03-28T01:50:00+01:00".
+pub fn open_laundry_at(zone: Str, when: Str) -> Laundry {
+  wait((time.parse(when) else panic("that isn't a time")) - Clock.now() + 1s)
+  laundry = open_laundry()
+  laundry.lead.send(Server.time_zone.set(zone))
+  laundry
 }
 
 pub fn distributor(lead: TestClient, name: Str, hospital: Str) -> Distributor {
@@ -65,4 +77,16 @@ pub fn Laundry.board(self, day: Date = monday) -> Board { @lead.send(Server.boar
 
 pub fn Laundry.order(self, day: Date = monday) -> List<BookedLoad> {
   @board(day).rows.map(row => row.card.load)
+}
+
+pub fn Laundry.start(self, load: BookedLoad) { @lead.send(Server.order.start(Seen.of(load))) }
+
+pub fn Laundry.set_dryers(self, day: Date, dryers: DryerCount) {
+  seen = @board(day).settings
+  _ = @lead.send(Server.washer.set_up(day, Edit.of(seen, Settings { ..seen, dryers })))
+}
+
+pub fn Laundry.open_at(self, day: Date, clock: Str) {
+  seen = @board(day).settings
+  _ = @lead.send(Server.washer.set_up(day, Edit.of(seen, Settings { ..seen, opens: at(clock) })))
 }
