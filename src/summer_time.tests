@@ -4,8 +4,12 @@ import time { Date }
 import server/scenarios
 import server/scenarios { wait }
 import ./board { column }
+import ./forecast { DryerChange, Job, Washer }
 import ./laundry { open_laundry_at }
+import ./loads { BookedLoad }
 import ./main { play }
+import ./plant
+import ./plant { Few, Minutes }
 
 with scenarios, test_tabs
 
@@ -41,5 +45,88 @@ test "towels that are started in each of the two hours that read alike are told 
     expect tab.is_visible("Sunday, October 31, 2027 · 02:10 at the laundry")
     expect tab.texts(css(".load-name small")) == ["Ann · started 02:50", "Ann · started 02:10"]
     expect column(tab, "ready") == ["02:58", "03:18"]
+  })
+}
+
+// When a stopwatch that was started at midnight shows `at`, the clock's hands move by `by`. The
+// scene begins 40 minutes before that.
+table Night | zone: Str             | begins: Str                 | at: Int | by: Int {
+  forward   | "Europe/Berlin"       | "2027-03-28T01:20:00+01:00" | 120     | 60
+  back      | "Europe/Berlin"       | "2027-10-31T02:20:00+02:00" | 180     | -60
+  half_back | "Australia/Lord_Howe" | "2027-04-04T01:20:00+11:00" | 120     | -30
+}
+
+fn Night.hands(self, stopwatch: Int) -> Int {
+  if stopwatch < @at { stopwatch } else { stopwatch + @by }
+}
+
+// A truck leaves, and the washer opens, as soon as the hands have reached its time.
+fn Night.reaches(self, hands: Int) -> Int {
+  var stopwatch = 0
+  while @hands(stopwatch) < hands { stopwatch += 1 }
+  stopwatch
+}
+
+fn written(hands: Int) -> Text { "{(hands / 60).zero_pad(2)}:{(hands % 60).zero_pad(2)}" }
+
+// Some loads are booked and some started. After a pause, the number of dryers may change.
+data Round {
+  booked: Few,
+  drying: Minutes,
+  truck_in: Minutes,
+  started: Few,
+  pause: Minutes,
+  dryers: Few?,
+}
+
+type Rounds = List<Round> where 3 <= it.size <= 5
+
+test "however the clocks change, the page shows what they'll read as the plant does each thing" (
+  opens_after: Minutes,
+  rounds: Rounds,
+) {
+  set_time_limit(2m)
+  night = each(Night.all)
+  play(() => {
+    laundry = open_laundry_at(night.zone, night.begins)
+    day = Date.parse(night.begins[..10]) else never
+    opens = 80 + 4 * opens_after
+    laundry.open_at(day, written(opens))
+    var now = night.at - 40, washer = Washer { pace: 4, dryers: 4, compartments: 8 }
+    var jobs = List<Job>(), waiting = List<BookedLoad>(), changes = List<DryerChange>()
+    tab = laundry.bo.client.open_tab("/")
+    for round in rounds {
+      truck = max(night.hands(now), min(now, night.at)) + 3 * round.truck_in
+      for _ in 0..round.booked {
+        waiting.push(laundry.ann.book(:towels, round.drying, written(truck), day))
+        jobs.push(Job { enters: 0, washer, drying: round.drying, departs: night.reaches(truck) })
+      }
+
+      for _ in 0..min(round.started, waiting.size) {
+        jobs[jobs.size - waiting.size].enters = now
+        laundry.start(waiting.remove(0))
+      }
+
+      wait(1m * round.pause)
+      now += round.pause
+      if round.dryers is some(dryers) and dryers != washer.dryers {
+        laundry.set_dryers(day, dryers)
+        washer.dryers = dryers
+        changes.push(DryerChange { minute: now, dryers })
+      }
+
+      for edit job in jobs[jobs.size - waiting.size..] {
+        job.enters = max(now, night.reaches(opens))
+      }
+
+      ready = plant.watch(jobs, 4, changes).map(exit => exit.timing.ready)
+      expect laundry.board(day).rows.map(row => row.minutes_late)
+        == List.filled_by(jobs.size, i => max(0, ready[i] - jobs[i].departs))
+
+      tab.reload()
+      if tab.count(css(".unfold")) > 0 { tab.click(css(".unfold")) }
+      expect column(tab, "ready") == ready.map(minute => written(night.hands(minute)))
+      expect column(tab, "truck") == jobs.map(job => written(night.hands(job.departs)))
+    }
   })
 }
