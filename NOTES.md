@@ -4,7 +4,6 @@
 The brief is silent on these. Each has the answer that the app gives today.
 
 - **Does the washer run past midnight?** Each day has its own order, which begins with empty dryers and closes at midnight, so rules 1 to 3 only hold within a day. With last night's towels in every dryer until 00:58, sheets that go in at 00:06 are shown as ready at 00:46, and not 01:06, under a warning. A load that can't go in until after midnight still has a forecast, with no warning, but it then has to be booked again. A laundry that works through the night would need one running order, or shifts in place of days.
-- **Are loads in the plant when summer time begins or ends?** If so, they're an hour out, with no warning, since a start is saved as the clock read. One that's started at 01:50 as the clocks go forward is shown as ready at 02:58, and not 03:58. Saving the moment of each start would mend that, and would let the time zone be changed at any time.
 
 ## Rules that must always hold
 Who may see and do what:
@@ -41,7 +40,9 @@ The forecast:
 - A day's forecast warns that it may be too early if the day before's loads aren't all dry when its own begin.
 - A day keeps the setup of the day before, until it's given its own.
 - Times are by the laundry's wall clock, which is on UTC until a shift lead sets it.
-- A new time zone that moves the clock is refused until every started load is dry by both the old time and the new, and the refusal says how long that is. It forgets the changes of dryers that it would put in the future.
+- When the clocks change, washes, stalls, drying, changes of dryers and lateness go by the time that really passes. Times are shown as the clock will read.
+- A truck or an opening time in an hour that repeats means the first of the two. One in an hour that's skipped means the moment that the clocks jump, and the truck is shown as leaving then. A start or a change of dryers that was saved without saying which hour it was in is read in the same way.
+- A new time zone that moves the clock, or the time that a started load has to go, is refused until every started load is dry by both the old time and the new, and the refusal says how long that is. It forgets the changes of dryers that it would put in the future.
 
 Runs and swaps:
 - A load is slow if it takes longer to dry than the pace times the number of dryers.

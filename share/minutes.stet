@@ -1,22 +1,14 @@
-// The forecast counts minutes from the midnight that begins the day of washing.
+// Times as a clock reads them, in minutes from 00:00 on the day of washing. The forecast counts the
+// minutes that really pass, so show those with a Dial.
 import time { Date, TimeOfDay }
 
 pub const in_day = 1440
 
 pub fn of(time_of_day: TimeOfDay) -> Int { time_of_day.hour * 60 + time_of_day.minute }
 
-// The minute at which the clock shows this time on `other_day`.
+// The reading for this time on `other_day`.
 pub fn since_start_of(day: Date, other_day: Date, time_of_day: TimeOfDay) -> Int {
   time.days_between(day, other_day) * in_day + of(time_of_day)
-}
-
-// For comparing times on different days. It treats the laundry's clock as if it were on UTC.
-pub fn as_moment(day: Date, minute: Int) -> Moment { day.start_of_day() + 1m * minute }
-
-// The reverse of `since_start_of`.
-pub fn on_calendar(day: Date, minute: Int) -> (Date, TimeOfDay) {
-  moment = as_moment(day, minute)
-  (time.date(moment), time.time_of_day(moment))
 }
 
 // Gives "09:05", or "01:10 +1d" for a time on the next day.

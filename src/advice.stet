@@ -17,6 +17,7 @@ import ./state { LoadTable, Order, State }
 import ./swaps
 import ./swaps { swapped }
 import ./wall_clock
+import ./wall_clock { WallClock }
 import ./washer
 
 pub data Pair { first: BookedLoad, second: BookedLoad }

@@ -1,7 +1,7 @@
 // A day's order and its forecast, as the page shows them.
 import time { Date }
 import server/backend { Now, Staff, User }
-import ../share/minutes
+import ../share/dial { Dial }
 import ./access
 import ./access { Viewer }
 import ./account
@@ -47,10 +47,13 @@ pub data Row {
 
 pub data Totals { stalls: Int, stalled: Int, late_loads: Int, lateness: Int, last_ready: Int? }
 
+// `today` and `minute` are the present at the laundry, and `dial` shows any minute of `day`.
 // `overrun` is when the day before's loads are all dry, if that's after this day's have begun.
 pub data Board {
   day: Date,
-  clock: WallClock,
+  today: Date,
+  minute: Int,
+  dial: Dial,
   is_open: Bool,
   is_lead: Bool,
   settings: Settings,
@@ -72,13 +75,17 @@ export query show(user: User, now: Now, db: State, chosen_day: Date?) -> Board {
   rows = rows_of(db, viewer, planned)
   Board {
     day,
-    clock,
+    today: clock.today,
+    minute: clock.minute,
+    dial: clock.dial(day),
     is_open: clock.is_open(day),
     is_lead: viewer.is_lead,
     settings: washer.settings_on(db, day),
     runs: worst_runs_first(planned, rows, if day == clock.today { clock.minute } else { 0 }),
     rows,
-    unwashed: planned.unwashed.map(load => card(db, viewer, load, is_started: false)),
+    unwashed: planned.unwashed.map(
+      load => card(db, viewer, load, load.details.departs(clock), is_started: false)
+    ),
     totals: totals_of(planned.jobs),
     advice: if viewer.is_lead { advice.for_plan(db, viewer, planned) } else { none },
     overrun: overrun_into(day, db, viewer, clock, planned),
@@ -87,8 +94,9 @@ export query show(user: User, now: Now, db: State, chosen_day: Date?) -> Board {
 
 // Each day's forecast begins with an empty washer and dryers, which is only right if this is none.
 fn overrun_into(day: Date, db: State, viewer: Viewer, clock: WallClock, planned: Plan) -> Int? {
-  day_before = plan.for_day(db, viewer, clock, try day.plus_days(-1))
-  dry_at = (try totals_of(day_before.jobs).last_ready) - minutes.in_day
+  day_before = try day.plus_days(-1)
+  last_ready = try totals_of(plan.for_day(db, viewer, clock, day_before).jobs).last_ready
+  dry_at = clock.start_of(day_before, day) + last_ready
   begins =
     planned.jobs.first()?.enters else plan.next_entry(clock, day, washer.setup_on(db.setups, day))
   if dry_at > begins { dry_at } else { none }
@@ -107,7 +115,7 @@ export query try_settings(
 }
 
 // When the last of some new loads would be ready, and how much longer the washer would stall.
-pub data Estimate { ready: Int, spare: Int, extra_stall: Int }
+pub data Estimate { ready: Int, spare: Int, extra_stall: Int, dial: Dial }
 
 // It's none for a day that can't be booked.
 export query try_loads(
@@ -123,10 +131,15 @@ export query try_loads(
 
   setup = washer.setup_on(db.setups, day)
   booked = plan.for_day(db, viewer, clock, day).jobs
-  job = plan.job(details, plan.next_entry(clock, day, setup), setup.washer)
+  job = plan.job(clock, details, plan.next_entry(clock, day, setup), setup.washer)
   added = forecast.forecast(booked + List.filled(count, job))[booked.size..].list()
   ready = added[count - 1].ready
-  Estimate { ready, spare: job.departs - ready, extra_stall: added.sum(timing => timing.stall()) }
+  Estimate {
+    ready,
+    spare: job.departs - ready,
+    extra_stall: added.sum(timing => timing.stall()),
+    dial: clock.dial(day),
+  }
 }
 
 pub fn rows_of(db: State, viewer: Viewer, planned: Plan) -> List<Row> {
@@ -139,7 +152,7 @@ pub fn rows_of(db: State, viewer: Viewer, planned: Plan) -> List<Row> {
   for i, timing in forecast.forecast(planned.jobs) {
     (job, is_started) = (planned.jobs[i], i < planned.started)
     rows.push(Row {
-      card: card(db, viewer, planned.loads[i], is_started),
+      card: card(db, viewer, planned.loads[i], job.departs, is_started),
       number: i + 1,
       started_at: if is_started { job.enters } else { none },
       timing,
@@ -183,7 +196,7 @@ pub fn totals_of(jobs: [Job]) -> Totals {
   }
 }
 
-pub fn card(db: State, viewer: Viewer, load: BookedLoad, is_started: Bool) -> Card {
+pub fn card(db: State, viewer: Viewer, load: BookedLoad, departs: Int, is_started: Bool) -> Card {
   hospital = db.hospitals.get(load.details.hospital_id) else panic("a load's hospital exists")
   Card {
     load,
@@ -193,7 +206,7 @@ pub fn card(db: State, viewer: Viewer, load: BookedLoad, is_started: Bool) -> Ca
     color: color_of(db, hospital.distributor_id),
     is_sample: hospital.is_sample,
     is_mine: access.looks_after(viewer, hospital),
-    departs: load.details.departs(),
+    departs,
     may_edit: access.load_refusal(viewer, hospital, is_started, :update) is none,
     may_remove: access.load_refusal(viewer, hospital, is_started, :remove) is none,
   }

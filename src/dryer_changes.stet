@@ -37,6 +37,14 @@ pub fn apply(jobs: [Job], changes: [DryerChange]) -> List<Job> {
   changed
 }
 
+// A change replaces any from the same minute or later.
+pub fn add(edit changes: List<DryerChange>, change: DryerChange) {
+  claim if are_in_order(old changes) { are_in_order(changes) }
+
+  while changes.last() is some(last) and last.minute >= change.minute { _ = changes.pop() }
+  changes.push(change)
+}
+
 pub spec fn are_in_order(changes: [DryerChange]) -> Bool {
   every i in 0..changes.size {
     every k in 0..i { changes[k].minute < changes[i].minute }

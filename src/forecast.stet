@@ -1,5 +1,5 @@
 // Works out when each load leaves the washer, which dryer it takes and when it's ready. Times are
-// whole minutes, counted from the midnight that begins the day.
+// the whole minutes that really pass, counted from the midnight that begins the day.
 part proofs/forecast
 
 pub type Pace = Int where 1 <= it <= 60, "Enter a pace of 1 to 60 minutes."

@@ -8,7 +8,7 @@ import ../share/minutes
 import ./access
 import ./access { Viewer }
 import ./forecast { DryingTime }
-import ./state { Load, LoadTable, State }
+import ./state { Load, LoadTable, Reading, State }
 import ./wall_clock
 import ./wall_clock { WallClock }
 
@@ -32,7 +32,12 @@ pub data LoadDetails {
 // A load as someone saw it when they chose to start or remove it.
 pub data BookedLoad { key id: Text, details: LoadDetails }
 
-pub fn LoadDetails.departs(self) -> Int { minutes.since_start_of(@day, @truck_day, @truck_time) }
+fn LoadDetails.truck(self) -> Reading {
+  Reading { minute: minutes.since_start_of(@day, @truck_day, @truck_time) }
+}
+
+// The minute of its day of washing at which the load's truck leaves.
+pub fn LoadDetails.departs(self, clock: WallClock) -> Int { clock.reaches(@day, @truck()) }
 
 fn details_of(viewer: Viewer, day: Date, stored: Private<Load>) -> LoadDetails {
   Load { linen, drying, truck_day, truck_time } = access.open(viewer, stored)
@@ -79,7 +84,7 @@ export mutation update(
 
   // A load that has missed its truck can still have its drying time corrected.
   clock = wall_clock.read(db, now)
-  if details.day == day and details.departs() == saved.departs() {
+  if details.day == day and details.truck() == saved.truck() {
     clock.check_is_open(day, field: "day")
   } else {
     check_times(clock, details)
@@ -113,8 +118,8 @@ fn check_times(clock: WallClock, details: LoadDetails) {
     fail calls.invalid("Choose a truck that leaves within a week of washing.", field: "truck_day")
   }
 
-  if details.day == clock.today and details.departs() < clock.minute {
-    message = "That truck has left. It's {minutes.as_time(clock.minute)} at the laundry."
+  if details.day == clock.today and details.departs(clock) < clock.minute {
+    message = "That truck has left. It's {minutes.as_time(clock.reading.minute)} at the laundry."
     fail calls.invalid(message, field: "truck_time")
   }
 }

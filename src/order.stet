@@ -38,7 +38,7 @@ export mutation start(staff: Staff, now: Now, edit db: State, seen: Seen<BookedL
     was.waiting == [seen.value.id] + is_now.waiting
       and is_now.started.size == was.started.size + 1
       and is_now.started[was.started.size].load_id == seen.value.id
-      and is_now.started[was.started.size].minute == present.minute
+      and is_now.started[was.started.size].reading() == present.reading
   }
 
   (clock, day, id) = (wall_clock.read(db, now), seen.value.details.day, seen.value.id)
@@ -53,7 +53,8 @@ export mutation start(staff: Staff, now: Now, edit db: State, seen: Seen<BookedL
   load_id = order.waiting.remove(0)
   order.started.push(Start {
     load_id,
-    minute: clock.minute,
+    minute: clock.reading.minute,
+    is_repeat: clock.reading.is_repeat,
     washer: washer.setup_on(db.setups, day).washer,
   })
 

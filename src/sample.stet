@@ -4,13 +4,13 @@ import time { Date, TimeOfDay }
 import server/backend { Now, Staff, Tx }
 import server/store
 import ../share/linen { Linen }
-import ../share/minutes
 import ./hospitals
 import ./loads
 import ./loads { LoadDetails }
 import ./plan
 import ./state { Hospital, HospitalTable, LoadTable, State, UserName, made_up_prefix }
 import ./wall_clock
+import ./wall_clock { WallClock }
 import ./washer
 
 // `truck` is how many minutes after the first load goes in that the hospital's truck leaves.
@@ -51,13 +51,14 @@ export mutation load(_: Staff, now: Now, edit db: State, edit tx: Tx, day: Date)
   begins = plan.next_entry(clock, day, washer.setup_on(db.setups, day)).ceil_div(5) * 5
 
   // A hospital that has been given to a real distributor gets no more made-up loads.
-  batch = sample_loads(day, begins).filter(details => is_sample(db.hospitals, details.hospital_id))
+  batch =
+    sample_loads(clock, day, begins).filter(details => is_sample(db.hospitals, details.hospital_id))
   loads.join_order(edit db, day, tx.new_id(), batch)
 }
 
-fn sample_loads(day: Date, begins: Int) -> List<LoadDetails> {
+fn sample_loads(clock: WallClock, day: Date, begins: Int) -> List<LoadDetails> {
   batches.flat_map(((site, linen, count)) => {
-    (truck_day, truck_time) = minutes.on_calendar(day, begins + site.truck)
+    (truck_day, truck_time) = clock.shows(day, begins + site.truck)
     drying = linen.usual_drying
     List.filled(count, LoadDetails {
       hospital_id: site.id(),

@@ -35,9 +35,17 @@ pub LoadIndexes is store.Indexes<(Date, Text), Private<Load>> {
 
 pub type LoadTable = store.Table<(Date, Text), Private<Load>, store.InMemory, LoadIndexes>
 
+// The minutes since 00:00 by the clock's hands. When the clocks go back, an hour's readings come
+// round again, and `is_repeat` means the second time.
+pub data Reading { minute: Int, is_repeat: Bool = false }
+
+pub Reading is Ordered
+
 // A load keeps the washer's settings from when it went in, so that changing them at noon doesn't
 // rewrite the morning. A change of dryers while it's still in there is in `dryer_changes`.
-pub data Start { load_id: Text, minute: Int, washer: Washer }
+pub data Start { load_id: Text, minute: Int, washer: Washer, is_repeat: Bool = false }
+
+pub fn Start.reading(self) -> Reading { Reading { minute: @minute, is_repeat: @is_repeat } }
 
 // One day's loads. With two lists, there's no way to put a waiting load ahead of a started one.
 pub data Order { started: List<Start> = [], waiting: List<Text> = [] }
@@ -48,6 +56,8 @@ pub fn Order.has_started(self, id: Str) -> Bool { @started.any(start => start.lo
 
 pub data Setup { opens: TimeOfDay, washer: Washer }
 
+pub type DryerChangeTable = store.Table<(Date, Reading), DryerCount>
+
 pub type State {
   // By user id. Show these to others, and not email addresses.
   pub names: store.Table<Text, UserName> = store.Table(),
@@ -56,12 +66,14 @@ pub type State {
   pub loads: LoadTable = store.Table(),
   pub orders: store.Table<Date, Order> = store.Table(),
   pub setups: store.Table<Date, Setup> = store.Table(),  // Each holds from its day until the next.
-  // By the day and the minute at which the number of dryers was changed, while that day ran.
-  pub dryer_changes: store.Table<(Date, Size), DryerCount> = store.Table(),
+  // By the day and the time at which the number of dryers was changed, while that day ran.
+  pub dryer_changes: DryerChangeTable = store.Table(),
   pub zone: Text = "UTC",
 }
 
-pub State is store.Tables
+pub State is store.Tables { dryer_changes as store.key_version(2, by: with_reading) }
+
+fn with_reading(old: (Date, Size)) -> (Date, Reading)? { (old.0, Reading { minute: old.1 }) }
 
 pub fn State.order_on(self, day: Date) -> Order { @orders.get(day) else Order {} }
 

@@ -63,7 +63,8 @@ test "only a shift lead sets up the washer" {
   rule = "only a shift lead sets up the washer"
   expect broken_rule("lee", db => db.setups.put(monday, setup)) is none
   expect broken_rule("ann", db => db.setups.put(monday, setup)) == rule
-  expect broken_rule("ann", db => db.dryer_changes.put((monday, 600), 5)) == rule
+  expect broken_rule("ann", db => db.dryer_changes.put((monday, Reading { minute: 600 }), 5))
+    == rule
   expect broken_rule("ann", db => { db.zone = "Asia/Tokyo" }) == rule
 }
 

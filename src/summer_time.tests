@@ -1,15 +1,17 @@
 // The clocks change twice a year, but the washer and the dryers go by the time that really passes.
-import test_tabs { css }
+import test_tabs { css, role }
 import time { Date }
 import server/scenarios
 import server/scenarios { wait }
 import ./board { column }
 import ./forecast { DryerChange, Job, Washer }
 import ./laundry { open_laundry_at }
+import ./loads
 import ./loads { BookedLoad }
 import ./main { play }
 import ./plant
 import ./plant { Few, Minutes }
+import ./time_zone
 
 with scenarios, test_tabs
 
@@ -45,6 +47,51 @@ test "towels that are started in each of the two hours that read alike are told 
     expect tab.is_visible("Sunday, October 31, 2027 · 02:10 at the laundry")
     expect tab.texts(css(".load-name small")) == ["Ann · started 02:50", "Ann · started 02:10"]
     expect column(tab, "ready") == ["02:58", "03:18"]
+  })
+}
+
+test "a truck in the hour that repeats is the first of the two" {
+  play(() => {
+    laundry = open_laundry_at("Europe/Berlin", "2027-10-31T02:10:00+02:00")
+    laundry.start(laundry.ann.book(:towels, 36, "02:30", fall))
+    tab = laundry.ann.client.open_tab("/")
+    expect column(tab, "ready") == ["02:18"] and tab.texts(css(".verdict")) == ["48 min late"]
+
+    wait(1h)
+    booking = Server.loads.add(laundry.ann.details(:sheets, 8, "02:30", fall), 1)
+    expect laundry.ann.client.send(booking) fails e
+      and e.message == "That truck has left. It's 02:10 at the laundry."
+  })
+}
+
+test "the chart and the form's estimate skip the hour that the clocks do" {
+  play(() => {
+    laundry = open_laundry_at("Europe/Berlin", "2027-03-28T01:10:00+01:00")
+    laundry.open_at(spring, "02:30")
+    laundry.start(laundry.ann.book(:towels, 36, "03:30", spring))
+    tab = laundry.bo.client.open_tab("/")
+    expect tab.texts(css(".tick")) == ["01:40", "01:50", "03:00", "03:10", "03:20", "03:30"]
+    expect tab.is_visible(role(:img, "Load 1: Towels for Mercy, dries 01:42–03:18"))
+
+    tab.click("Add loads")
+    tab.type("Truck leaves at", "03:30")
+    expect tab.texts(css(".effect p")) == ["It would be ready at 03:40. 10 min late"]
+  })
+}
+
+// Johannesburg's clock reads 03:10 as well, but 01:50 there was 80 minutes ago.
+test "a zone that reads the same is only refused while it would misdate a started load" {
+  play(() => {
+    laundry = open_laundry_at("Europe/Berlin", "2027-03-28T01:50:00+01:00")
+    laundry.start(laundry.ann.book(:towels, 36, "12:00", spring))
+    wait(20m)
+    setting = Server.time_zone.set("Africa/Johannesburg")
+    expect laundry.lead.send(setting) fails e and e.message.contains("Try again in 48 min")
+
+    wait(48m)
+    laundry.start(laundry.ann.book(:towels, 36, "12:00", spring))
+    laundry.lead.send(setting)
+    expect column(laundry.ann.client.open_tab("/"), "ready")[1] == "05:06"
   })
 }
 

@@ -5,6 +5,7 @@ import server/backend { Now, Staff }
 import ../share/minutes
 import ./access
 import ./access { Viewer }
+import ./forecast { forecast }
 import ./plan
 import ./state { State }
 import ./wall_clock
@@ -17,31 +18,34 @@ export query names(_: Staff) -> List<Text> { tzdata.names() }
 // Starts and changes of dryers are saved as the clock read, so they don't move with it.
 export mutation set(staff: Staff, now: Now, edit db: State, zone: Text) {
   if tzdata.load(zone) is none { fail calls.invalid("That isn't a time zone that we know.") }
-  before = wall_clock.read(db, now)
+  (viewer, before) = (access.lead(staff), wall_clock.read(db, now))
+  was_left = minutes_until_dry(db, viewer, before)
   db.zone = zone
   after = wall_clock.read(db, now)
-  if after == before { return }
+  is_left = minutes_until_dry(db, viewer, after)
 
-  left = minutes_until_dry(db, access.lead(staff), if after < before { after } else { before })
-  if left > 0 {
+  // Two clocks that agree now may not have when a load was started, if one has just changed.
+  reads_alike = after.today == before.today and after.reading.minute == before.reading.minute
+  if not (reads_alike and is_left == was_left) and (was_left + is_left).max() is some(left) {
     fail calls.invalid(
       "That would put the started loads at the wrong times. Try again in {minutes.as_length(left)}, or before the first load of another day."
     )
   }
 
   // These would otherwise happen a second time. The day's setup has the latest number of dryers.
-  for key in db.dryer_changes.all().from((after.today, after.minute)).keys() {
-    db.dryer_changes.remove(key)
+  first_stale = if reads_alike { after.minute + 1 } else { after.minute }
+  for (day, reading) in db.dryer_changes.all().from(after.today).keys() {
+    minute = after.start_of(day, after.today) + after.reaches(day, reading)
+    if minute >= first_stale { db.dryer_changes.remove((day, reading)) }
   }
 }
 
-// How long this clock has to run until it shows every started load as dry.
-fn minutes_until_dry(db: State, viewer: Viewer, clock: WallClock) -> Int {
-  var left = 0
-  for day in db.orders.all().from(clock.today.plus_days(-1) else clock.today).keys() {
-    dry_at = plan.for_day(db, viewer, clock, day).started_dry_at() else continue
-    left = max(left, dry_at - clock.minute_of(day))
-  }
-
-  left
+// How long this clock has to run for each started load that it doesn't show as dry.
+fn minutes_until_dry(db: State, viewer: Viewer, clock: WallClock) -> List<Int> {
+  days = db.orders.all().from(clock.today.plus_days(-1) else clock.today).keys()
+  days.flat_map(day => {
+    planned = plan.for_day(db, viewer, clock, day)
+    timings = forecast(planned.jobs[..planned.started])
+    timings.map(timing => timing.ready - clock.minute_of(day)).filter(left => left > 0)
+  })
 }

@@ -113,7 +113,7 @@ test "however the zone is changed, each load is ready when the plant has it read
 
       shown = laundry.board()
       exits = plant.watch(day.jobs, day.dryers, day.changes)
-      expect shown.rows.map(row => max(0, row.timing.ready - shown.clock.minute))
+      expect shown.rows.map(row => max(0, row.timing.ready - shown.minute))
         == exits.map(exit => max(0, exit.timing.ready - minute))
     }
   })

@@ -45,10 +45,10 @@ export mutation set_up(
   if day == clock.today and settings.dryers != saved.dryers {
     // If the clock has been put back, an older change could otherwise come after this one.
     for key in db.dryer_changes.all().under(day).keys() {
-      if key.1 > clock.minute { db.dryer_changes.remove(key) }
+      if clock.reaches(day, key.1) >= clock.minute { db.dryer_changes.remove(key) }
     }
 
-    db.dryer_changes.put((day, clock.minute), settings.dryers)
+    db.dryer_changes.put((day, clock.reading), settings.dryers)
   }
 
   db.setups.put(day, settings.as_setup())

@@ -132,8 +132,8 @@ test "a change of dryers replaces one that seems later because summer time has e
       laundry.lead.send(Server.order.start(calls.Seen.of(towels)))
     }
 
-    expect laundry.board(day).rows.map(row => minutes.as_time(row.timing.leaves))
-      == ["02:32", "02:36"]
+    shown = laundry.board(day)
+    expect shown.rows.map(row => shown.dial.time(row.timing.leaves)) == ["02:32", "02:36"]
   })
 }
 
@@ -146,6 +146,18 @@ test "a dryer that was mended doesn't break down again after the clock is put ba
     laundry.lead.send(Server.time_zone.set("Atlantic/Azores"))
     start_towels(laundry, 2)
     expect exits(laundry) == ["09:02 to 1", "09:06 to 2"]
+  })
+}
+
+test "nor does it if the clock is put back to the very minute that it broke down" {
+  play(() => {
+    laundry = open_laundry()
+    laundry.set_dryers(monday, 1)
+    wait(1h)
+    laundry.set_dryers(monday, 4)
+    laundry.lead.send(Server.time_zone.set("Atlantic/Azores"))
+    start_towels(laundry, 2)
+    expect exits(laundry) == ["09:32 to 1", "09:36 to 2"]
   })
 }
 

@@ -14,14 +14,11 @@ const zoomed_pixels_a_minute = 7
 // With `shows_swap`, it draws the day as it would be after the suggested swap.
 pub view Chart(shown: Board, shows_swap: Bool) {
   var wants_zoom = false
-  live swapped_rows = shown.advice?.rows else []
-  live rows = if shows_swap and shown.advice is not none { @swapped_rows } else { shown.rows }
-
-  // Both versions of the day share an axis, so that they can be compared.
-  live whole = timeline.axis_for(shown.rows + @swapped_rows, shown.settings.pace, false)
+  live rows = if shows_swap and shown.advice is some(advice) { advice.rows } else { shown.rows }
+  live whole = timeline.axis_for(shown, false)
   live is_long = @whole.to - @whole.from > longest_readable
   live is_zoomed = @wants_zoom and @is_long
-  live axis = timeline.axis_for(shown.rows + @swapped_rows, shown.settings.pace, @is_zoomed)
+  live axis = timeline.axis_for(shown, @is_zoomed)
   live width = if @is_zoomed { (@axis.to - @axis.from) * zoomed_pixels_a_minute } else { 720 }
   live dryers = max(shown.settings.dryers, (@rows.map(row => row.timing.dryer).max() else 0) + 1)
   live stalled = @rows.filter(row => row.timing.leaves > row.timing.washed)
@@ -44,7 +41,7 @@ pub view Chart(shown: Board, shows_swap: Bool) {
         <Backdrop
           axis={@axis}
           stalled={@stalled}
-          now={if shown.day == shown.clock.today { shown.clock.minute } else { none }}
+          now={if shown.day == shown.today { shown.minute } else { none }}
         />
         <Lane name="Washer">
           <WasherBars rows={@rows} axis={@axis} pace={shown.settings.pace}/>
@@ -78,7 +75,7 @@ view Legend(rows: [Row]) {
 view Backdrop(axis: Axis, stalled: [Row], now: Int?) {
   <div class="backdrop" aria-hidden="true">
     for tick in axis.ticks() {
-      <div class="tick" style.left="{axis.at(tick)}%">{minutes.as_time(tick)}</div>
+      <div class="tick" style.left="{axis.at(tick)}%">{axis.time(tick)}</div>
     }
     for row in stalled key row.card.load.id {
       <Bar class="band" axis={axis} from={row.timing.washed} to={row.timing.leaves}/>
@@ -110,13 +107,13 @@ view WasherBars(rows: [Row], axis: Axis, pace: Int) {
       axis={axis}
       from={arrives}
       to={washed}
-      data-tip="Load {row.number} is washed at {minutes.as_time(washed)}"
+      data-tip="Load {row.number} is washed at {axis.time(washed)}"
       aria-hidden="true"
     >
       <b>"{row.number}"</b>
     </Bar>
     if leaves > washed {
-      tip = "Stalled {span(washed, leaves)}, while load {row.number} waits for a dryer"
+      tip = "Stalled {axis.span(washed, leaves)}, while load {row.number} waits for a dryer"
       <Bar
         class="bar stall"
         axis={axis}
@@ -135,7 +132,7 @@ view WasherBars(rows: [Row], axis: Axis, pace: Int) {
 view DryerBar(row: Row, axis: Axis) {
   (leaves, ready) = (row.timing.leaves, row.timing.ready)
   late = if row.minutes_late > 0 { ", {minutes.as_length(row.minutes_late)} late" } else { "" }
-  tip = "Load {row.number}: {title(row.card)}, dries {span(leaves, ready)}{late}"
+  tip = "Load {row.number}: {title(row.card)}, dries {axis.span(leaves, ready)}{late}"
 
   <Bar
     class="bar dry color-{color_number(row.card)}"
@@ -167,7 +164,7 @@ view TruckLane(trucks: [Truck], axis: Axis) {
 // The label ends at the minute that the truck leaves.
 view TruckMark(truck: Truck, axis: Axis) {
   departs = truck.card.departs
-  tip = "{truck.card.hospital} leaves at {minutes.as_time(departs)}, with {truck.loads - truck.late_loads} of {truck.loads} ready"
+  tip = "{truck.card.hospital} leaves at {axis.time(departs)}, with {truck.loads - truck.late_loads} of {truck.loads} ready"
 
   <Bar
     class="truck-mark"
@@ -183,5 +180,3 @@ view TruckMark(truck: Truck, axis: Axis) {
     <Icon name={icons.truck}/>
   </Bar>
 }
-
-fn span(from: Int, to: Int) -> Text { "{minutes.as_time(from)}–{minutes.as_time(to)}" }

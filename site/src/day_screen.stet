@@ -46,7 +46,7 @@ view DayScreen(day: Date? = none) at "/" in Shell {
   if @shown.is_lead and @cards.any(card => card.is_sample and card.may_remove) {
     <SampleNotice day={@shown.day}/>
   }
-  if @shown.overrun is some(minute) { <OverrunNotice until={minute}/> }
+  if @shown.overrun is some(minute) { <OverrunNotice until={@shown.dial.time(minute)}/> }
   if @cards.is_empty() { <EmptyDay shown={@shown}/> }
   if not @shown.rows.is_empty() {
     <Figures shown={@shown}/>
@@ -77,7 +77,7 @@ view DayScreen(day: Date? = none) at "/" in Shell {
 }
 
 fn day_name(shown: Board) -> Text {
-  match time.days_between(shown.clock.today, shown.day) {
+  match time.days_between(shown.today, shown.day) {
     -1 => "Yesterday"
     0 => "Today"
     1 => "Tomorrow"
@@ -90,9 +90,7 @@ view DayHeading(shown: Board) {
     <h1>{day_name(shown)}</h1>
     <p>
       {locale.date(shown.day, :full)}
-      if shown.day == shown.clock.today {
-        " · {minutes.as_time(shown.clock.minute)} at the laundry"
-      }
+      if shown.day == shown.today { " · {shown.dial.time(shown.minute)} at the laundry" }
     </p>
   </hgroup>
 }
@@ -116,7 +114,7 @@ view DayPicker(shown: Board) {
 view EmptyDay(shown: Board) {
   <div class="empty">
     <Icon name={icons.washing_machine}/>
-    if shown.day < shown.clock.today {
+    if shown.day < shown.today {
       <p>"Nothing was washed on this day."</p>
     } else {
       <p>"No loads are booked yet. They'll show here as distributors add them."</p>
@@ -153,11 +151,11 @@ view SampleNotice(day: Date) {
   </div>
 }
 
-view OverrunNotice(until: Int) {
+view OverrunNotice(until: Str) {
   <div class="row overrun">
     <span class="badge warning">"Overnight"</span>
     <span class="muted">
-      "The day before's loads are in the washer or the dryers until {minutes.as_time(until)}. This forecast doesn't allow for them, so its times may be too early."
+      "The day before's loads are in the washer or the dryers until {until}. This forecast doesn't allow for them, so its times may be too early."
     </span>
   </div>
 }
@@ -188,7 +186,7 @@ view Figures(shown: Board) {
     if @totals.last_ready is some(last) {
       <div>
         <dt>"All dry by"</dt>
-        <dd>{minutes.as_time(last)}</dd>
+        <dd>{shown.dial.time(last)}</dd>
         <dd>
           "{shown.settings.dryers.with_noun("dryer", "dryers")}, {shown.settings.pace} min pace"
         </dd>

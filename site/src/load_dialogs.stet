@@ -57,7 +57,7 @@ view Outlook(details: LoadDetails, count: LoadCount) {
     <div class="effect stack" role="status">
       <p>
         if count == 1 { "It would be ready at " } else { "The last would be ready at " }
-        "{minutes.as_time(estimate.ready)}. "
+        "{estimate.dial.time(estimate.ready)}. "
         <Verdict spare={estimate.spare}/>
       </p>
       if estimate.extra_stall > 0 {

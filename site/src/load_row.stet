@@ -3,6 +3,7 @@ import calls
 import icons { Icon }
 import widgets/dialog
 import widgets/menus
+import ../../share/dial { Dial }
 import ../../share/minutes
 import ../../src/board { Card, Row }
 import ../../src/loads
@@ -16,15 +17,15 @@ pub fn color_number(card: Card) -> Int { card.color % color_count }
 pub fn title(card: Card) -> Text { "{card.load.details.linen.label} for {card.hospital}" }
 
 // The children are the load's buttons.
-pub view LoadLine(row: Row, children: view()) {
+pub view LoadLine(row: Row, dial: Dial, children: view()) {
   live timing = row.timing
   live stall = @timing.leaves - @timing.washed
 
   <div class="load-line" class.stalled={@stall > 0}>
     <span class="place color-{color_number(row.card)}">"{row.number}"</span>
-    <LoadName card={row.card} started_at={row.started_at}/>
+    <LoadName card={row.card} started_at={row.started_at.map(minute => dial.time(minute))}/>
     <Fact label="Leaves washer" class="leaves">
-      {minutes.as_time(@timing.leaves)}
+      {dial.time(@timing.leaves)}
       if @stall > 0 {
         <small class="danger">"after a {minutes.as_length(@stall)} stall"</small>
       }
@@ -38,8 +39,8 @@ pub view LoadLine(row: Row, children: view()) {
       }
       <small>"Dryer {@timing.dryer + 1}"</small>
     </Fact>
-    <Fact label="Ready" class="ready"><strong>{minutes.as_time(@timing.ready)}</strong></Fact>
-    <Fact label="Truck" class="truck">{minutes.as_time(row.card.departs)}</Fact>
+    <Fact label="Ready" class="ready"><strong>{dial.time(@timing.ready)}</strong></Fact>
+    <Fact label="Truck" class="truck">{dial.time(row.card.departs)}</Fact>
     <span class="verdict"><Verdict spare={row.card.departs - @timing.ready}/></span>
     <span class="row actions">children()</span>
   </div>
@@ -53,12 +54,12 @@ view Fact(label: Str, children: view(), ...div) {
   </div>
 }
 
-pub view LoadName(card: Card, started_at: Int? = none) {
+pub view LoadName(card: Card, started_at: Text? = none) {
   <div class="load-name">
     <strong>{title(card)}</strong>
     <small>
       {card.distributor}
-      if started_at is some(minute) { " · started {minutes.as_time(minute)}" }
+      if started_at is some(time) { " · started {time}" }
     </small>
   </div>
 }

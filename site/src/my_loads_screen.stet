@@ -5,7 +5,6 @@ import locale
 import time { Date }
 import extra/data_table
 import extra/data_table { DataTable }
-import ../../share/minutes
 import ../../src/hospitals
 import ../../src/loads { BookedLoad }
 import ../../src/my_loads { MyLoad, Stage }
@@ -36,16 +35,15 @@ data Line {
 Line is fields.Fields
 
 fn line_for(mine: MyLoad) -> Line {
-  day = mine.card.load.details.day
   Line {
     id: mine.card.load.id,
-    day,
+    day: mine.card.load.details.day,
     number: mine.number,
     hospital: mine.card.hospital,
     linen: mine.card.load.details.linen.label,
     stage: stage_name(mine.stage),
-    ready: mine.ready.map(ready => minutes.as_moment(day, ready)),
-    truck: minutes.as_moment(day, mine.card.departs),
+    ready: mine.ready.map(ready => mine.dial.moment(ready)),
+    truck: mine.dial.moment(mine.card.departs),
     spare: mine.ready.map(ready => mine.card.departs - ready),
   }
 }
@@ -110,8 +108,8 @@ view LoadTable(mine: [MyLoad], on.edit: BookedLoad) {
       load = mine.first_where(it => it.card.load.id == line.id) else return
       match field {
         "day" => <a href="/?day={line.day}">{locale.date(line.day, :month_and_day)}</a>
-        "ready" => if load.ready is some(ready) { {minutes.as_time(ready)} }
-        "truck" => "{minutes.as_time(load.card.departs)}"
+        "ready" => if load.ready is some(ready) { {load.dial.time(ready)} }
+        "truck" => "{load.dial.time(load.card.departs)}"
         "spare" => if line.spare is some(spare) { <Verdict spare={spare}/> }
         "actions" => <LoadMenu
           card={load.card}

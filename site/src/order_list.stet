@@ -4,6 +4,7 @@ import icons { Icon }
 import extra/sortable { Sortable }
 import widgets/dialog
 import widgets/menus
+import ../../share/dial { Dial }
 import ../../share/reorder
 import ../../src/board { Board, Card, Row }
 import ../../src/loads { BookedLoad }
@@ -46,6 +47,7 @@ pub view OrderList(shown: Board, on.edit: BookedLoad) {
     }
     <FixedList
       rows={@started[@folded..]}
+      dial={shown.dial}
       class="started"
       aria-label="Started loads"
       on.edit={on.edit(value)}
@@ -53,18 +55,23 @@ pub view OrderList(shown: Board, on.edit: BookedLoad) {
     if @may_order {
       <Queue shown={shown} waiting={@waiting} on.edit={on.edit(value)}/>
     } else {
-      <FixedList rows={@waiting} aria-label="Waiting loads" on.edit={on.edit(value)}/>
+      <FixedList
+        rows={@waiting}
+        dial={shown.dial}
+        aria-label="Waiting loads"
+        on.edit={on.edit(value)}
+      />
     }
   </section>
 }
 
-view FixedList(rows: [Row], on.edit: BookedLoad, ...ol) {
+view FixedList(rows: [Row], dial: Dial, on.edit: BookedLoad, ...ol) {
   if not rows.is_empty() {
     <ol class="loads" ...>
       for row in rows key row.card.load.id {
         <li>
           if row.started_at is not none { <Icon name={icons.lock} class="lock"/> }
-          <LoadLine row={row}>
+          <LoadLine row={row} dial={dial}>
             <LoadMenu card={row.card} name="load {row.number}" on.edit={on.edit(row.card.load)}/>
           </LoadLine>
         </li>
@@ -98,8 +105,8 @@ view Queue(shown: Board, waiting: [Row], on.edit: BookedLoad) {
   >
     view row(item) {
       id = item.card.load.id
-      <LoadLine row={item}>
-        if id == @first_id and shown.day == shown.clock.today { <StartButton row={item}/> }
+      <LoadLine row={item} dial={shown.dial}>
+        if id == @first_id and shown.day == shown.today { <StartButton row={item}/> }
         <LoadMenu card={item.card} name="load {item.number}" on.edit={on.edit(item.card.load)}>
           <menus.MenuItem on.click={move(id, @first_id)}>"Wash next"</menus.MenuItem>
           <menus.MenuItem on.click={move(id, none)}>"Wash last"</menus.MenuItem>

@@ -1,8 +1,9 @@
 // Where things go along the chart's axis of time.
-import ../../src/board { Card, Row }
+import ../../share/dial { Dial }
+import ../../src/board { Board, Card, Row }
 
 // The chart runs from `from` to `to`, with a label every `step` minutes.
-pub data Axis { from: Int, to: Int, step: Int }
+pub data Axis { from: Int, to: Int, step: Int, dial: Dial }
 
 const steps = [10, 15, 30, 60, 120, 240, 720, 1440]
 const most_labels = 14
@@ -11,8 +12,10 @@ const most_labels = 14
 const truck_reach = 30
 
 // A zoomed chart is wide enough for a label every 15 minutes.
-pub fn axis_for(rows: [Row], pace: Int, is_zoomed: Bool) -> Axis {
-  first = (rows.map(row => row.timing.washed).min() else 0) - pace
+pub fn axis_for(shown: Board, is_zoomed: Bool) -> Axis {
+  // Both versions of the day share an axis, so that they can be compared.
+  rows = shown.rows + (shown.advice?.rows else [])
+  first = (rows.map(row => row.timing.washed).min() else 0) - shown.settings.pace
   last_ready = rows.map(row => row.timing.ready).max() else 0
   trucks = rows.map(row => row.card.departs).filter(departs => departs <= last_ready + truck_reach)
   last = max(last_ready, trucks.max() else 0)
@@ -22,10 +25,14 @@ pub fn axis_for(rows: [Row], pace: Int, is_zoomed: Bool) -> Axis {
     steps.first_where(it => last - first <= it * most_labels) else 10_080
   }
 
-  Axis { from: first.floor_div(5) * 5, to: (last.floor_div(5) + 1) * 5, step }
+  Axis { from: first.floor_div(5) * 5, to: (last.floor_div(5) + 1) * 5, step, dial: shown.dial }
 }
 
 pub fn Axis.has(self, minute: Int) -> Bool { @from <= minute <= @to }
+
+pub fn Axis.time(self, minute: Int) -> Text { @dial.time(minute) }
+
+pub fn Axis.span(self, from: Int, to: Int) -> Text { "{@time(from)}–{@time(to)}" }
 
 pub fn Axis.percent(self, minutes: Int) -> F64 { F64(minutes) * 100.0 / F64(@to - @from) }
 

@@ -27,7 +27,18 @@ pub fn following_gives_what_was_previewed(
   proof trades_these_places(earlier, db, before, advice.pair, first, second)
   prove identical(db.dryer_changes, earlier.dryer_changes) and identical(db.setups, earlier.setups)
   after = plan.for_day(db, viewer, clock, day)
-  proof swaps_the_loads(before, after, was, db.order_on(day), db.loads, viewer, day, first, second)
+  proof swaps_the_loads(
+    before,
+    after,
+    was,
+    db.order_on(day),
+    db.loads,
+    viewer,
+    clock,
+    day,
+    first,
+    second,
+  )
   prove after.changes == before.changes
   prove after.jobs[..after.started] == before.jobs[..before.started]
   spec setup = washer.setup_on(db.setups, day)
@@ -36,6 +47,7 @@ pub fn following_gives_what_was_previewed(
     after,
     db.loads,
     viewer,
+    clock,
     day,
     plan.next_entry(clock, day, setup),
     setup.washer,
@@ -89,14 +101,15 @@ proof fn swaps_the_loads(
   is_now: Order,
   table: LoadTable,
   viewer: Viewer,
+  clock: WallClock,
   day: Date,
   first: Int,
   second: Int,
 ) {
   require plan.lays_out(before, was, is_over: false)
-    and plan.has_loads_as_saved(before, table, viewer, day)
+    and plan.has_loads_as_saved(before, table, viewer, clock, day)
   require plan.lays_out(after, is_now, is_over: false)
-    and plan.has_loads_as_saved(after, table, viewer, day)
+    and plan.has_loads_as_saved(after, table, viewer, clock, day)
   require before.started <= first < second < before.loads.size and is_now.started == was.started
   require is_now.waiting == was.waiting.swapped(first - before.started, second - before.started)
 
@@ -118,15 +131,16 @@ proof fn swaps_the_jobs(
   after: Plan,
   table: LoadTable,
   viewer: Viewer,
+  clock: WallClock,
   day: Date,
   enters: Int,
   setting: Washer,
   first: Int,
   second: Int,
 ) {
-  require plan.has_loads_as_saved(before, table, viewer, day)
+  require plan.has_loads_as_saved(before, table, viewer, clock, day)
     and plan.queues_from(before, enters, setting)
-  require plan.has_loads_as_saved(after, table, viewer, day)
+  require plan.has_loads_as_saved(after, table, viewer, clock, day)
     and plan.queues_from(after, enters, setting)
   require before.started <= first < second < before.loads.size and after.started == before.started
   require after.loads == before.loads.swapped(first, second)
