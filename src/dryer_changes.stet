@@ -82,6 +82,7 @@ spec fn goes_by_the_dryers_in_service(
 ) -> Bool {
   require 0 <= i < timings.size
 
+  if job.origin is :left_in_dryer(_) { return true }  // It made its choice on an earlier day.
   leaves = timings[i].leaves
   (job.dryers() == in_service(job, changes, leaves)
       or job.dryers() == in_service(job, changes, leaves - 1))

@@ -9,6 +9,8 @@ pub type DryingTime = Int where 1 <= it <= 180, "Enter a drying time of 1 to 180
 
 const most_dryers = 12
 
+pub type Dryer = Int where 0 <= it < most_dryers
+
 // Every `pace` minutes, each load moves on by one compartment, and the last goes to a dryer.
 pub data Washer { pace: Pace, dryers: DryerCount, compartments: Compartments }
 
@@ -16,22 +18,26 @@ pub fn Washer.wash_time(self) -> Int { @pace * @compartments }
 
 pub data DryerChange { minute: Size, dryers: DryerCount }
 
+// A load is the day's own, or was left in the plant by an earlier day.
+pub type Origin = own | left_in_washer | left_in_dryer(Dryer)
+
 // A load, as far as the forecast cares. It goes into the washer at `enters`, or as soon after that
 // as its turn comes. `washer` is the setup that it went in with, and `change` is the last change of
 // dryers while it was in there.
 pub data Job {
-  enters: Size,
+  enters: Int,
   washer: Washer,
   drying: DryingTime,
   departs: Int,
   change: DryerChange? = none,
+  origin: Origin = :own,
 }
 
 // How many dryers the load can choose from.
 pub fn Job.dryers(self) -> DryerCount { @change?.dryers else @washer.dryers }
 
 // A load can't take a dryer before that was brought in.
-fn Job.dryers_since(self) -> Size { @change?.minute else 0 }
+fn Job.dryers_since(self) -> Int { @change?.minute else @enters }
 
 // From `washed` until `leaves` the load is waiting for a dryer, and the washer stands still. Dryers
 // are numbered from 0.
@@ -43,7 +49,8 @@ pub fn forecast(jobs: [Job]) -> List<Timing> {
   claim result.size == jobs.size and follows_the_rules(jobs, result)
 
   var timings = List<Timing>()
-  var free_from = [0; most_dryers]
+  opening = jobs.first()?.enters else 0
+  var free_from = [opening; most_dryers]
   for done, job in jobs {
     invariant timings.size == done and follows_the_rules(jobs, timings)
     invariant every earlier in timings {
@@ -51,13 +58,17 @@ pub fn forecast(jobs: [Job]) -> List<Timing> {
     }
 
     invariant every d in 0..most_dryers {
-      free_from[d] == 0
+      free_from[d] == opening
         or any k in 0..done { timings[k].dryer == d and timings[k].ready == free_from[d] }
     }
 
     washed = washed_at(jobs, timings)
     soonest = max(washed, job.dryers_since())
-    dryer = first_free(free_from[..job.dryers()], soonest)
+    dryer = match job.origin {
+      :left_in_dryer(taken) => Size(taken)
+      else => first_free(free_from[..job.dryers()], soonest)
+    }
+
     leaves = max(soonest, free_from[dryer])
     free_from[dryer] = leaves + job.drying
     timings.push(Timing { washed, leaves, dryer, ready: leaves + job.drying })
@@ -110,14 +121,20 @@ fn first_free(free_from: [Int], soonest: Int) -> Size {
 // A load that's ready at the very minute that its truck leaves is on time.
 pub fn minutes_late(job: Job, timing: Timing) -> Int { max(0, timing.ready - job.departs) }
 
-// The minutes by which each load misses its truck, added up.
+// The minutes by which each of the day's own loads misses its truck, added up.
 pub fn lateness(jobs: [Job]) -> Int {
   claim result >= 0
-  claim result
-    == range_list(0, jobs.size).sum(i => max(0, forecast(jobs)[i].ready - jobs[i].departs))
+  claim result == range_list(0, jobs.size).sum(i => if jobs[i].origin is :own {
+    max(0, forecast(jobs)[i].ready - jobs[i].departs)
+  } else {
+    0
+  })
 
   var total = 0
-  for i, timing in forecast(jobs) { total += minutes_late(jobs[i], timing) }
+  for i, timing in forecast(jobs) {
+    if jobs[i].origin is :own { total += minutes_late(jobs[i], timing) }
+  }
+
   total
 }
 
@@ -162,12 +179,17 @@ spec fn stalled_since(minute: Int, timings: [Timing]) -> Int {
   timings.sum(timing => max(0, timing.leaves - max(timing.washed, minute)))
 }
 
+// A load that's already in a dryer when the day begins stays there.
+spec fn may_take(job: Job, dryer: Int) -> Bool {
+  if job.origin is :left_in_dryer(taken) { dryer == taken } else { 0 <= dryer < job.dryers() }
+}
+
 // Each load has a working dryer to itself, for all of its drying time.
 spec fn dry_alone(jobs: [Job], timings: [Timing]) -> Bool {
   require timings.size <= jobs.size
 
   every i in 0..timings.size {
-    timings[i].dryer < jobs[i].dryers()
+    may_take(jobs[i], timings[i].dryer)
       and timings[i].leaves >= jobs[i].dryers_since()
       and timings[i].ready == timings[i].leaves + jobs[i].drying
       and every k in 0..i {
@@ -181,10 +203,12 @@ spec fn take_the_first_free_dryer(jobs: [Job], timings: [Timing]) -> Bool {
   require timings.size <= jobs.size
 
   every i in 0..timings.size {
-    every d in 0..jobs[i].dryers() {
-      (timings[i].leaves == max(timings[i].washed, jobs[i].dryers_since())
-          or is_busy_until(timings, i, d, timings[i].leaves))
-        and (d >= timings[i].dryer or is_busy_until(timings, i, d, timings[i].leaves + 1))
+    every d in 0..most_dryers {
+      if may_take(jobs[i], d) {
+        (timings[i].leaves == max(timings[i].washed, jobs[i].dryers_since())
+            or is_busy_until(timings, i, d, timings[i].leaves))
+          and (d >= timings[i].dryer or is_busy_until(timings, i, d, timings[i].leaves + 1))
+      }
     }
   }
 }

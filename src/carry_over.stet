@@ -1,0 +1,42 @@
+// Restates the loads that are in the plant at midnight for the next day's forecast, so that it
+// needs to know nothing of those that are dry.
+import ./forecast { Job, Origin, Timing, Washer, forecast }
+
+// `place` is among the old day's jobs, and `job` is in the new day's minutes.
+pub data Carried { place: Size, job: Job }
+
+// The jobs have all been started before `midnight`, and have had their changes of dryers applied.
+pub fn at(midnight: Int, jobs: [Job]) -> List<Carried> {
+  // Every load that isn't dry is carried over, once and in its order, and no other is.
+  claim result.map(carried => Int(carried.place))
+    == range_list(0, jobs.size).filter(place => forecast(jobs)[place].ready > midnight)
+
+  var found = List<Carried>(), stalls_ahead = 0
+  for place, timing in forecast(jobs) {
+    if timing.ready <= midnight { continue }
+    job = jobs[place]
+
+    // Each is given the minute that it would have gone in to be where it is, had only the loads
+    // that are still in the washer ever stalled it.
+    var enters = timing.leaves - job.washer.wash_time(), origin = Origin.left_in_dryer(timing.dryer)
+    if timing.leaves > midnight {
+      // Loads that were started all at once may still be queuing, and go in as their turn comes.
+      enters = min(midnight, timing.washed - stalls_ahead - job.washer.wash_time())
+      origin = :left_in_washer
+      stalls_ahead += timing.stall()
+    }
+
+    found.push(Carried {
+      place,
+      job: Job {
+        enters: enters - midnight,
+        washer: Washer { ..job.washer, dryers: job.dryers() },
+        drying: job.drying,
+        departs: job.departs - midnight,
+        origin,
+      },
+    })
+  }
+
+  found
+}
