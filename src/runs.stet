@@ -11,7 +11,8 @@ pub fn is_slow(job: Job) -> Bool { job.drying > job.washer.pace * job.dryers() }
 
 // The lists are of places in the order, counted from 0. A run's cost is measured against a day on
 // which its loads dried just fast enough: the extra minutes of stall, and which of other people's
-// loads are ready later, or miss a truck that they'd have made.
+// loads are ready later, or miss a truck that they'd have made. An earlier day's load can be in a
+// run, but its own wait and lateness are that day's cost, and not this one's.
 pub data Run { places: List<Size>, stall: Int, held_up: List<Size>, made_late: List<Size> }
 
 // `changes` have already been applied to the jobs, and `distributors` says whose each job is. A run
@@ -24,7 +25,8 @@ pub fn find(jobs: [Job], changes: [DryerChange], distributors: [Text]) -> List<R
 
   // Nobody is blamed for more stall than the day has, or for lateness that they had no part in.
   claim every run in result {
-    run.stall <= stalled(forecast(jobs)) and every place in run.made_late { run.held_up.has(place) }
+    run.stall <= stalled(jobs, forecast(jobs))
+      and every place in run.made_late { run.held_up.has(place) }
   }
 
   // A slow load that meets a stall is only let off if its run does no harm.
@@ -43,7 +45,8 @@ pub fn find(jobs: [Job], changes: [DryerChange], distributors: [Text]) -> List<R
     invariant every run in found { is_fair(jobs, changes, timings, distributors, run) }
     invariant blames_no_load_twice(found)
     invariant every run in found {
-      run.stall <= stalled(timings) and every place in run.made_late { run.held_up.has(place) }
+      run.stall <= stalled(jobs, timings)
+        and every place in run.made_late { run.held_up.has(place) }
     }
 
     invariant every run in found {
@@ -152,6 +155,7 @@ fn measure(
     invariant run.places == places
       and is_true_cost(jobs[..i], timings[..i], ideal[..i], distributors, run)
 
+    if jobs[i].origin is not :own { continue }
     run.stall += timings[i].stall() - ideal[i].stall()
     if distributors[i] == distributors[places[0]] { continue }
     if timings[i].ready > ideal[i].ready { run.held_up.push(i) }
@@ -191,8 +195,10 @@ spec fn is_harmless(
 ) -> Bool {
   is_run(jobs, timings, distributors, places)
     and if forecast(quicker_day(jobs, changes, places)) returns ideal {
-      stalled(ideal) >= stalled(timings) and every i in 0..jobs.size {
-        distributors[i] == distributors[places[0]] or ideal[i].ready >= timings[i].ready
+      stalled(jobs, ideal) >= stalled(jobs, timings) and every i in 0..jobs.size {
+        if is_anothers(jobs, distributors, i, distributors[places[0]]) {
+          ideal[i].ready >= timings[i].ready
+        }
       }
     }
 }
@@ -257,16 +263,17 @@ spec fn is_true_cost(
   require run.places.size > 0 and run.places[0] < distributors.size
 
   owner = distributors[run.places[0]]
-  run.stall == stalled(timings) - stalled(ideal)
+  run.stall == stalled(jobs, timings) - stalled(jobs, ideal)
     and lists_just(
       run.held_up,
       jobs.size,
-      i => distributors[i] != owner and ideal[i].ready < timings[i].ready,
+      i => is_anothers(jobs, distributors, i, owner) and ideal[i].ready < timings[i].ready,
     )
     and lists_just(
       run.made_late,
       jobs.size,
-      i => distributors[i] != owner and ideal[i].ready <= jobs[i].departs < timings[i].ready,
+      i => is_anothers(jobs, distributors, i, owner)
+        and ideal[i].ready <= jobs[i].departs < timings[i].ready,
     )
 }
 
@@ -277,4 +284,17 @@ spec fn lists_just(places: [Size], count: Int, passes: fn(Int) -> Bool) -> Bool 
     and every place in 0..count { places.has(place) == passes(place) }
 }
 
-spec fn stalled(timings: [Timing]) -> Int { timings.sum(timing => timing.leaves - timing.washed) }
+// Whether this is one of the day's own loads, and someone else's.
+spec fn is_anothers(jobs: [Job], distributors: [Text], place: Int, owner: Text) -> Bool {
+  require 0 <= place < min(jobs.size, distributors.size)
+
+  jobs[place].origin is :own and distributors[place] != owner
+}
+
+// The minutes that the day's own loads wait.
+spec fn stalled(jobs: [Job], timings: [Timing]) -> Int {
+  require timings.size == jobs.size
+
+  range_list(0, jobs.size)
+    .sum(i => if jobs[i].origin is :own { timings[i].leaves - timings[i].washed } else { 0 })
+}

@@ -45,6 +45,15 @@ test "a run that only brings a stall forward is blamed for the load that it make
     == [([0], 0, [2]), ([1, 2, 3], 8, [])]
 }
 
+// Cy's load waits for 20 minutes and misses its truck, and Bo's waits for 5.
+test "an earlier day's run is blamed for what it costs this day's loads, and not that day's" {
+  var jobs = queue(2, [(30, 0), (35, 0), (10, 30), (5, 40)])
+  for edit job in jobs[..3] { job.origin = :left_in_washer }
+  expect find(jobs, [], ["ann", "ann", "cy", "bo"])
+    == [Run { places: [0, 1], stall: 5, held_up: [3], made_late: [3] }]
+  expect find(jobs[..3], [], ["ann", "ann", "cy"]).is_empty()
+}
+
 test "the washer never stalls unless some load is slow" (dryers: DryerCount, dryings: List<u8>) {
   jobs = queue(dryers, dryings.map(n => (1 + Int(n) % (5 * dryers), 0)))
   expect not jobs.any(is_slow) and forecast(jobs).all(timing => timing.stall() == 0)
