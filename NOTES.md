@@ -1,9 +1,7 @@
 # Notes
 
 ## Open questions
-The brief is silent on these. Each has the answer that the app gives today.
-
-- **Does the washer run past midnight?** Each day has its own order, which begins with empty dryers and closes at midnight, so rules 1 to 3 only hold within a day. With last night's towels in every dryer until 00:58, sheets that go in at 00:06 are shown as ready at 00:46, and not 01:06, under a warning. A load that can't go in until after midnight still has a forecast, with no warning, but it then has to be booked again. A laundry that works through the night would need one running order, or shifts in place of days.
+None.
 
 ## Rules that must always hold
 Who may see and do what:
@@ -27,6 +25,8 @@ Who may see and do what:
 9. Every load has exactly one place in its day's order, and belongs to a hospital that exists.
 10. A suggested swap always reduces lateness, and never moves a started load.
 11. Someone who is neither a shift lead nor any hospital's distributor learns nothing about the loads.
+12. Rules 1 to 3 hold across midnight, and across a change of the clocks.
+13. Last night's loads have the same ready times on every page that shows them.
 
 ## Other rules that a user would notice
 The forecast:
@@ -37,12 +37,17 @@ The forecast:
 - Of several free dryers, a load takes the lowest number. One that's ready at the minute that its truck leaves is on time.
 - A new pace is for the loads that haven't been started. A new number of dryers is also for those that are still in the washer, and it's the highest-numbered dryers that go out of service.
 - A load that can leave at the very minute of a change of dryers gets out ahead of it. A change replaces another from the same minute, and any that seem later because the clock has been put back.
-- A day's forecast warns that it may be too early if the day before's loads aren't all dry when its own begin.
 - A day keeps the setup of the day before, until it's given its own.
 - Times are by the laundry's wall clock, which is on UTC until a shift lead sets it.
 - When the clocks change, washes, stalls, drying, changes of dryers and lateness go by the time that really passes. Times are shown as the clock will read.
 - A truck or an opening time in an hour that repeats means the first of the two. One in an hour that's skipped means the moment that the clocks jump, and the truck is shown as leaving then. A start or a change of dryers that was saved without saying which hour it was in is read in the same way.
 - A new time zone that moves the clock, or the time that a started load has to go, is refused until every started load is dry by both the old time and the new, and the refusal says how long that is. It forgets the changes of dryers that it would put in the future.
+
+Through the night:
+- Each day has its own order, but its loads go in behind all that were started on earlier days, however long ago. Every time, preview, estimate and swap allows for those.
+- A change of dryers also applies to earlier days' loads that are still in the washer, and a day's own number of dryers counts as a change at its midnight. The new day's board shows that in advance. The old day's board and My loads show it from midnight.
+- A load's wait and lateness count in its own day's figures only.
+- The day before's waiting loads aren't allowed for. The board warns of them if they wouldn't all be dry when the day's washer opens.
 
 Runs and swaps:
 - A load is slow if it takes longer to dry than the pace times the number of dryers.

@@ -35,8 +35,8 @@ pub fn for_plan(db: State, viewer: Viewer, planned: Plan) -> Advice? {
   swaps.Swap { first, second } = try swaps.best(planned.jobs, planned.started)
   after = with_swap(planned, first, second)
   var rows = board.rows_of(db, viewer, after)
-  rows[first].number = second + 1
-  rows[second].number = first + 1
+  rows[first - planned.leftovers.size].number = planned.number(second)
+  rows[second - planned.leftovers.size].number = planned.number(first)
   pair = Pair { first: planned.loads[first], second: planned.loads[second] }
   Advice { pair, rows, totals: board.totals_of(after.jobs) }
 }
@@ -53,13 +53,13 @@ fn with_swap(planned: Plan, first: Size, second: Size) -> Plan {
 spec fn previews(advice: Advice, planned: Plan, first: Size, second: Size) -> Bool {
   require first < planned.loads.size and second < planned.loads.size
 
-  after = with_swap(planned, first, second)
+  (after, ahead) = (with_swap(planned, first, second), planned.leftovers.size)
   advice.pair == Pair { first: planned.loads[first], second: planned.loads[second] }
     and advice.totals == board.totals_of(after.jobs)
-    and advice.rows.size == after.jobs.size
+    and advice.rows.size == after.jobs.size - ahead
     and every i, row in advice.rows {
-      board.describes(row, after, forecast(after.jobs), i)
-        and planned.loads.get(row.number - 1) == row.card.load
+      board.describes(row, after, forecast(after.jobs), ahead + i)
+        and planned.loads.get(ahead + row.number - 1) == row.card.load
     }
 }
 

@@ -7,8 +7,9 @@ import ./access { Viewer }
 import ./account
 import ./advice
 import ./advice { Advice }
+import ./dryer_changes
 import ./forecast
-import ./forecast { Job, Timing }
+import ./forecast { DryerChange, Job, Timing }
 import ./loads { BookedLoad, LoadCount, LoadDetails }
 import ./plan
 import ./plan { Plan }
@@ -35,7 +36,7 @@ pub data Card {
   may_remove: Bool,
 }
 
-// `number` is the load's place in the order, from 1.
+// `number` is the load's place in its own day's order, from 1.
 pub data Row {
   card: Card,
   number: Int,
@@ -48,7 +49,8 @@ pub data Row {
 pub data Totals { stalls: Int, stalled: Int, late_loads: Int, lateness: Int, last_ready: Int? }
 
 // `today` and `minute` are the present at the laundry, and `dial` shows any minute of `day`.
-// `overrun` is when the day before's loads are all dry, if that's after this day's have begun.
+// `leftovers` are earlier days' loads that run into it, and a run's places count those first.
+// `overrun` is when the day before's waiting loads would all be dry, if this day's begin sooner.
 pub data Board {
   day: Date,
   today: Date,
@@ -57,6 +59,7 @@ pub data Board {
   is_open: Bool,
   is_lead: Bool,
   settings: Settings,
+  leftovers: List<Row>,
   rows: List<Row>,
   unwashed: List<Card>,
   totals: Totals,
@@ -72,7 +75,7 @@ export query show(user: User, now: Now, db: State, chosen_day: Date?) -> Board {
   (viewer, clock) = (access.viewer(db, user), wall_clock.read(db, now))
   day = chosen_day else clock.today
   planned = plan.for_day(db, viewer, clock, day)
-  rows = rows_of(db, viewer, planned)
+  rows = all_rows(db, viewer, planned)
   Board {
     day,
     today: clock.today,
@@ -82,24 +85,26 @@ export query show(user: User, now: Now, db: State, chosen_day: Date?) -> Board {
     is_lead: viewer.is_lead,
     settings: washer.settings_on(db, day),
     runs: worst_runs_first(planned, rows, if day == clock.today { clock.minute } else { 0 }),
-    rows,
+    leftovers: rows[..planned.leftovers.size].list(),
+    rows: rows[planned.leftovers.size..].list(),
     unwashed: planned.unwashed.map(
-      load => card(db, viewer, load, load.details.departs(clock), is_started: false)
+      load => card(db, viewer, load, load.details.departs(clock, day), is_started: false)
     ),
     totals: totals_of(planned.jobs),
     advice: if viewer.is_lead { advice.for_plan(db, viewer, planned) } else { none },
-    overrun: overrun_into(day, db, viewer, clock, planned),
+    overrun: overrun_into(day, db, viewer, clock),
   }
 }
 
-// Each day's forecast begins with an empty washer and dryers, which is only right if this is none.
-fn overrun_into(day: Date, db: State, viewer: Viewer, clock: WallClock, planned: Plan) -> Int? {
-  day_before = try day.plus_days(-1)
-  last_ready = try totals_of(plan.for_day(db, viewer, clock, day_before).jobs).last_ready
-  dry_at = clock.start_of(day_before, day) + last_ready
-  begins =
-    planned.jobs.first()?.enters else plan.next_entry(clock, day, washer.setup_on(db.setups, day))
-  if dry_at > begins { dry_at } else { none }
+// The forecast doesn't allow for the day before's waiting loads, which is only right if this is none.
+fn overrun_into(day: Date, db: State, viewer: Viewer, clock: WallClock) -> Int? {
+  if day <= clock.today { return none }
+  (day_before, setup) = (try day.plus_days(-1), washer.setup_on(db.setups, day))
+  (planned, midnight) = (plan.for_day(db, viewer, clock, day_before), clock.start_of(day, day_before))
+  changes = planned.changes + [DryerChange { minute: midnight, dryers: setup.washer.dryers }]
+  waiting = forecast.forecast(dryer_changes.apply(planned.jobs, changes))[planned.started..].list()
+  dry_at = (try waiting.map(timing => timing.ready).max()) - midnight
+  if dry_at > plan.next_entry(clock, day, setup) { dry_at } else { none }
 }
 
 // What the day would come to if the washer were set up like this.
@@ -131,7 +136,7 @@ export query try_loads(
 
   setup = washer.setup_on(db.setups, day)
   booked = plan.for_day(db, viewer, clock, day).jobs
-  job = plan.job(clock, details, plan.next_entry(clock, day, setup), setup.washer)
+  job = plan.job(clock, day, details, plan.next_entry(clock, day, setup), setup.washer)
   added = forecast.forecast(booked + List.filled(count, job))[booked.size..].list()
   ready = added[count - 1].ready
   Estimate {
@@ -142,19 +147,30 @@ export query try_loads(
   }
 }
 
+// The day's own loads.
 pub fn rows_of(db: State, viewer: Viewer, planned: Plan) -> List<Row> {
+  spec first = planned.leftovers.size
+  claim result.size == planned.jobs.size - first
+  claim every i, row in result {
+    row.number == i + 1 and describes(row, planned, forecast.forecast(planned.jobs), first + i)
+  }
+
+  all_rows(db, viewer, planned)[planned.leftovers.size..].list()
+}
+
+fn all_rows(db: State, viewer: Viewer, planned: Plan) -> List<Row> {
   claim result.size == planned.jobs.size
   claim every i, row in result {
-    row.number == i + 1 and describes(row, planned, forecast.forecast(planned.jobs), i)
+    row.number == planned.number(i) and describes(row, planned, forecast.forecast(planned.jobs), i)
   }
 
   var rows = List<Row>()
   for i, timing in forecast.forecast(planned.jobs) {
-    (job, is_started) = (planned.jobs[i], i < planned.started)
+    job = planned.jobs[i]
     rows.push(Row {
-      card: card(db, viewer, planned.loads[i], job.departs, is_started),
-      number: i + 1,
-      started_at: if is_started { job.enters } else { none },
+      card: card(db, viewer, planned.loads[i], job.departs, is_started: i < planned.started),
+      number: planned.number(i),
+      started_at: planned.started_at(i),
       timing,
       minutes_late: forecast.minutes_late(job, timing),
       is_slow: runs.is_slow(job),
@@ -173,7 +189,8 @@ pub spec fn describes(row: Row, planned: Plan, timings: [Timing], place: Int) ->
     and row.timing == timings[place]
     and row.minutes_late == max(0, timings[place].ready - job.departs)
     and row.is_slow == (job.drying > job.washer.pace * job.dryers())
-    and row.started_at == if place < planned.started { some(Int(job.enters)) } else { none }
+    and (row.started_at is none) == (place >= planned.started)
+    and if planned.leftovers.size <= place < planned.started { row.started_at == job.enters }
 }
 
 // Runs that are dry by `minute` go last, since nothing can be done about them.
@@ -182,16 +199,18 @@ fn worst_runs_first(planned: Plan, rows: [Row], minute: Int) -> List<Run> {
   found.sorted_by(run => (run.places.all(place => rows[place].timing.ready <= minute), -run.stall))
 }
 
+// An earlier day's loads count in its figures, and not in this one's.
 pub fn totals_of(jobs: [Job]) -> Totals {
   claim result.lateness == forecast.lateness(jobs)
 
-  timings = forecast.forecast(jobs)
-  late = List.filled_by(jobs.size, i => forecast.minutes_late(jobs[i], timings[i]))
+  all = forecast.forecast(jobs)
+  own = List.filled_by(jobs.size, i => i).filter(i => jobs[i].origin is :own)
+  timings = own.map(i => all[i])
   Totals {
     stalls: timings.count(timing => timing.stall() > 0),
     stalled: timings.sum(timing => timing.stall()),
-    late_loads: late.count(length => length > 0),
-    lateness: late.sum(),
+    late_loads: own.count(i => forecast.minutes_late(jobs[i], all[i]) > 0),
+    lateness: forecast.lateness(jobs),
     last_ready: timings.map(timing => timing.ready).max(),
   }
 }

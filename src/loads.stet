@@ -32,12 +32,10 @@ pub data LoadDetails {
 // A load as someone saw it when they chose to start or remove it.
 pub data BookedLoad { key id: Text, details: LoadDetails }
 
-fn LoadDetails.truck(self) -> Reading {
-  Reading { minute: minutes.since_start_of(@day, @truck_day, @truck_time) }
+// The minute of `day` at which the load's truck leaves.
+pub fn LoadDetails.departs(self, clock: WallClock, day: Date) -> Int {
+  clock.reaches(day, Reading { minute: minutes.since_start_of(day, @truck_day, @truck_time) })
 }
-
-// The minute of its day of washing at which the load's truck leaves.
-pub fn LoadDetails.departs(self, clock: WallClock) -> Int { clock.reaches(@day, @truck()) }
 
 fn details_of(viewer: Viewer, day: Date, stored: Private<Load>) -> LoadDetails {
   Load { linen, drying, truck_day, truck_time } = access.open(viewer, stored)
@@ -84,7 +82,7 @@ export mutation update(
 
   // A load that has missed its truck can still have its drying time corrected.
   clock = wall_clock.read(db, now)
-  if details.day == day and details.truck() == saved.truck() {
+  if details.day == day and details.departs(clock, day) == saved.departs(clock, day) {
     clock.check_is_open(day, field: "day")
   } else {
     check_times(clock, details)
@@ -118,7 +116,7 @@ fn check_times(clock: WallClock, details: LoadDetails) {
     fail calls.invalid("Choose a truck that leaves within a week of washing.", field: "truck_day")
   }
 
-  if details.day == clock.today and details.departs(clock) < clock.minute {
+  if details.day == clock.today and details.departs(clock, clock.today) < clock.minute {
     message = "That truck has left. It's {minutes.as_time(clock.reading.minute)} at the laundry."
     fail calls.invalid(message, field: "truck_time")
   }

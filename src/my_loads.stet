@@ -5,6 +5,7 @@ import ../share/dial { Dial }
 import ./access
 import ./board
 import ./board { Card }
+import ./leftovers
 import ./plan
 import ./state { State }
 import ./wall_clock
@@ -18,15 +19,18 @@ pub data MyLoad { card: Card, dial: Dial, stage: Stage, number: Int? = none, rea
 
 pub data MyLoads { today: Date, loads: List<MyLoad> }
 
-// Lists today's loads and later ones, after any from the past week that aren't dry yet.
+// Lists today's loads and later ones, after any that aren't dry yet or weren't washed this past week.
 export query list(user: User, now: Now, db: State) -> MyLoads {
   (viewer, clock) = (access.viewer(db, user), wall_clock.read(db, now))
   var found = List<MyLoad>()
-  for day in db.orders.all().from(clock.today.plus_days(-days_back) else clock.today).keys() {
+  week_ago = clock.today.plus_days(-days_back) else clock.today
+  oldest = leftovers.on(db, viewer, clock, clock.today).first()?.day else week_ago
+  for day in db.orders.all().from(if oldest < week_ago { oldest } else { week_ago }).keys() {
     (planned, dial) = (plan.for_day(db, viewer, clock, day), clock.dial(day))
     for load in planned.unwashed {
+      if day < week_ago { break }
       found.push(MyLoad {
-        card: board.card(db, viewer, load, load.details.departs(clock), is_started: false),
+        card: board.card(db, viewer, load, load.details.departs(clock, day), is_started: false),
         dial,
         stage: :not_washed,
       })

@@ -4,111 +4,151 @@ import ../share/minutes
 import ./access { Viewer }
 import ./dryer_changes
 import ./forecast { DryerChange, Job, Washer, forecast }
+import ./leftovers
 import ./loads
 import ./loads { BookedLoad, LoadDetails }
-import ./state { DryerChangeTable, LoadTable, Order, Reading, Setup, Start, State }
+import ./state { Leftover, LoadTable, Order, Reading, Setup, Start, State }
 import ./wall_clock { WallClock }
 import ./washer
 
-// `jobs` has an item for each of `loads`, of which the first `started` have been started. Once a
-// day is over, the loads that were still waiting are `unwashed`, and have no forecast.
+// `jobs` has an item for each of `loads`. The first `started` have been started, and they begin
+// with the `leftovers` from earlier days. Once a day is over, the loads that were still waiting are
+// `unwashed`, and have no forecast.
 pub data Plan {
+  leftovers: List<Leftover> = [],
   loads: List<BookedLoad> = [],
   jobs: List<Job> = [],
   started: Size = 0,
   changes: List<DryerChange> = [],
   unwashed: List<BookedLoad> = [],
-} where started <= loads.size and loads.size == jobs.size
+} where leftovers.size <= started <= loads.size and loads.size == jobs.size
+
+// A load's place in its own day's order, from 1.
+pub fn Plan.number(self, place: Int) -> Int {
+  @leftovers.get(place)?.number else place - @leftovers.size + 1
+}
+
+pub fn Plan.started_at(self, place: Size) -> Int? {
+  if place >= @started { return none }
+  @leftovers.get(place)?.started_at else @jobs[place].enters
+}
 
 pub fn for_day(db: State, viewer: Viewer, clock: WallClock, day: Date) -> Plan {
-  claim result.changes == saved_changes(db.dryer_changes, clock, day)
+  (setup, ahead) = (washer.setup_on(db.setups, day), leftovers.on(db, viewer, clock, day))
+  changes = washer.changes_on(db.setups, db.dryer_changes, clock, day)
+  planned = gather(db.loads, viewer, clock, day, ahead, db.order_on(day), setup, changes)
+  if day >= clock.today { return planned }
 
-  changes = saved_changes(db.dryer_changes, clock, day)
-  gather(db.loads, viewer, clock, day, db.order_on(day), washer.setup_on(db.setups, day), changes)
+  so_far = with_later_changes(db, clock, day, planned.jobs, changes)
+  gather(db.loads, viewer, clock, day, ahead, db.order_on(day), setup, so_far)
 }
 
-// A setup that's only being tried would take effect now, and replace what saving it would.
-pub fn with_setup(db: State, viewer: Viewer, clock: WallClock, day: Date, setup: Setup) -> Plan {
-  var changes = saved_changes(db.dryer_changes, clock, day)
-  dryers = setup.washer.dryers
-  if day == clock.today and dryers != washer.setup_on(db.setups, day).washer.dryers {
-    dryer_changes.add(edit changes, DryerChange { minute: clock.minute, dryers })
-  }
-
-  gather(db.loads, viewer, clock, day, db.order_on(day), setup, changes)
-}
-
-fn saved_changes(table: DryerChangeTable, clock: WallClock, day: Date) -> List<DryerChange> {
+// Adds the changes of dryers on each day since that began with some of these loads in the washer.
+fn with_later_changes(
+  db: State,
+  clock: WallClock,
+  day: Date,
+  jobs: [Job],
+  take own: List<DryerChange>,
+) -> List<DryerChange> {
+  proved require dryer_changes.are_in_order(own)
   claim dryer_changes.are_in_order(result)
 
-  rows = table.all().under(day).to_list()
-  saved = rows.map((((_, reading), dryers)) => DryerChange {
-    minute: clock.reaches(day, reading),
-    dryers,
-  })
+  var changes = own, latest = day
+  while latest < clock.today and latest.plus_days(1) is some(next) {
+    midnight = clock.start_of(next, day)
+    if forecast(dryer_changes.apply(jobs, changes)).all(it => it.leaves <= midnight) { break }
+    for change in washer.changes_on(db.setups, db.dryer_changes, clock, next) {
+      dryer_changes.add(edit changes, DryerChange { ..change, minute: midnight + change.minute })
+    }
 
-  var changes = List<DryerChange>()
-  for change in saved.sorted_by(change => change.minute) { dryer_changes.add(edit changes, change) }
+    latest = next
+  }
+
   changes
 }
 
-fn gather(
+// A setup that's only being tried would take effect now, or as its day begins, and replace what
+// saving it would.
+pub fn with_setup(db: State, viewer: Viewer, clock: WallClock, day: Date, setup: Setup) -> Plan {
+  var changes = for_day(db, viewer, clock, day).changes
+  dryers = setup.washer.dryers
+  if day >= clock.today and dryers != washer.setup_on(db.setups, day).washer.dryers {
+    minute = if day == clock.today { clock.minute } else { 0 }
+    dryer_changes.add(edit changes, DryerChange { minute, dryers })
+  }
+
+  ahead = leftovers.on(db, viewer, clock, day)
+  gather(db.loads, viewer, clock, day, ahead, db.order_on(day), setup, changes)
+}
+
+pub fn gather(
   table: LoadTable,
   viewer: Viewer,
   clock: WallClock,
   day: Date,
+  ahead: [Leftover],
   order: Order,
   setup: Setup,
   changes: [DryerChange],
 ) -> Plan {
   proved require dryer_changes.are_in_order(changes)
+  claim result.leftovers == ahead and result.changes == changes
   claim lays_out(result, order, is_over: day < clock.today)
-    and keeps_starts(result, order, clock, day)
-    and result.changes == changes
+  claim keeps_starts(result, order, clock, day)
   claim has_loads_as_saved(result, table, viewer, clock, day)
 
   // The waiting loads go by the setup and the clock, and the started ones by the changes of dryers.
   claim queues_from(result, next_entry(clock, day, setup), setup.washer)
   spec in_washer = result.jobs[..result.started]
-  claim in_washer == dryer_changes.apply(
-    as_started(clock, day, order.started, result.loads[..result.started]),
-    changes,
-  )
+  claim in_washer
+    == dryer_changes.apply(
+      as_started(clock, day, ahead, order.started, result.loads[..result.started]),
+      changes,
+    )
   claim if forecast(in_washer) returns timings {
     dryer_changes.go_by_the_dryers_in_service(in_washer, timings, changes)
   }
 
-  started = order.started.map(start => loads.booked(table, viewer, day, start.load_id))
+  started = ahead.map(left => loads.booked(table, viewer, left.day, left.load_id))
+    + order.started.map(start => loads.booked(table, viewer, day, start.load_id))
   waiting = order.waiting.map(id => loads.booked(table, viewer, day, id))
-  jobs = dryer_changes.apply(as_started(clock, day, order.started, started), changes)
+  jobs = dryer_changes.apply(as_started(clock, day, ahead, order.started, started), changes)
   if day < clock.today {
-    return Plan { loads: started, jobs, started: started.size, changes, unwashed: waiting }
+    return Plan { leftovers: ahead, loads: started, jobs, started: started.size, changes, unwashed: waiting }
   }
 
   enters = next_entry(clock, day, setup)
-  queued = waiting.map(load => job(clock, load.details, enters, setup.washer))
+  queued = waiting.map(load => job(clock, day, load.details, enters, setup.washer))
   prove (jobs + queued)[..started.size] == jobs and (started + waiting)[..started.size] == started
-  Plan { loads: started + waiting, jobs: jobs + queued, started: started.size, changes }
+  Plan { leftovers: ahead, loads: started + waiting, jobs: jobs + queued, started: started.size, changes }
 }
 
-// Every load of the order is in the plan, in its place.
+// Every load of the order is in the plan, in its place, behind those from earlier days.
 pub spec fn lays_out(plan: Plan, order: Order, is_over: Bool) -> Bool {
   waiting = if is_over { plan.unwashed[..] } else { plan.loads[plan.started..] }
-  plan.started == order.started.size
-    and plan.loads.size + plan.unwashed.size == order.started.size + order.waiting.size
+  plan.started == plan.leftovers.size + order.started.size
+    and plan.loads.size + plan.unwashed.size == plan.started + order.waiting.size
     and waiting.size == order.waiting.size
     and (every i, id in order.waiting { waiting[i].id == id })
-    and every i, start in order.started { plan.loads[i].id == start.load_id }
+    and (every i, left in plan.leftovers { plan.loads[i].id == left.load_id })
+    and every i, start in order.started { plan.loads[plan.leftovers.size + i].id == start.load_id }
 }
 
-// A started load keeps the minute and the washer that it went in with.
+// A started load keeps the minute and the washer that it went in with, or else where it had got to.
 spec fn keeps_starts(plan: Plan, order: Order, clock: WallClock, day: Date) -> Bool {
-  require plan.started == order.started.size
-
-  every i, start in order.started {
-    plan.jobs[i].enters == clock.reaches(day, start.reading())
-      and plan.jobs[i].washer == start.washer
-  }
+  plan.started == plan.leftovers.size + order.started.size
+    and (every i, left in plan.leftovers {
+      plan.jobs[i].enters == left.enters
+        and plan.jobs[i].washer == left.washer
+        and plan.jobs[i].origin == left.origin
+    })
+    and every i, start in order.started {
+      started = plan.jobs[plan.leftovers.size + i]
+      started.enters == clock.reaches(day, start.reading())
+        and started.washer == start.washer
+        and started.origin is :own
+    }
 }
 
 pub spec fn has_loads_as_saved(
@@ -118,25 +158,41 @@ pub spec fn has_loads_as_saved(
   clock: WallClock,
   day: Date,
 ) -> Bool {
-  (every load in plan.loads { loads.is_as_saved(load, table, viewer, day) })
+  (every i, load in plan.loads {
+    loads.is_as_saved(load, table, viewer, plan.leftovers.get(i)?.day else day)
+  })
     and (every load in plan.unwashed { loads.is_as_saved(load, table, viewer, day) })
     and every i, job in plan.jobs {
       job.drying == plan.loads[i].details.drying
-        and job.departs == plan.loads[i].details.departs(clock)
+        and job.departs == plan.loads[i].details.departs(clock, day)
     }
 }
 
 pub spec fn queues_from(plan: Plan, enters: Int, washer: Washer) -> Bool {
   every i in plan.started..plan.jobs.size {
-    plan.jobs[i].enters == enters and plan.jobs[i].washer == washer and plan.jobs[i].change is none
+    plan.jobs[i].enters == enters
+      and plan.jobs[i].washer == washer
+      and plan.jobs[i].change is none
+      and plan.jobs[i].origin is :own
   }
 }
 
-fn as_started(clock: WallClock, day: Date, starts: [Start], booked: [BookedLoad]) -> List<Job> {
-  proved require starts.size == booked.size
+fn as_started(
+  clock: WallClock,
+  day: Date,
+  ahead: [Leftover],
+  starts: [Start],
+  booked: [BookedLoad],
+) -> List<Job> {
+  proved require ahead.size + starts.size == booked.size
 
-  List.filled_by(starts.size, i => {
-    job(clock, booked[i].details, clock.reaches(day, starts[i].reading()), starts[i].washer)
+  List.filled_by(booked.size, i => {
+    if ahead.get(i) is some(left) {
+      Job { ..job(clock, day, booked[i].details, left.enters, left.washer), origin: left.origin }
+    } else {
+      start = starts[i - ahead.size]
+      job(clock, day, booked[i].details, clock.reaches(day, start.reading()), start.washer)
+    }
   })
 }
 
@@ -146,6 +202,6 @@ pub fn next_entry(clock: WallClock, day: Date, setup: Setup) -> Int {
   if day == clock.today { max(opens, clock.minute) } else { opens }
 }
 
-pub fn job(clock: WallClock, details: LoadDetails, enters: Int, washer: Washer) -> Job {
-  Job { enters, washer, drying: details.drying, departs: details.departs(clock) }
+pub fn job(clock: WallClock, day: Date, details: LoadDetails, enters: Int, washer: Washer) -> Job {
+  Job { enters, washer, drying: details.drying, departs: details.departs(clock, day) }
 }

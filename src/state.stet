@@ -6,7 +6,7 @@ import server/private_rows { Private }
 import server/saved_state
 import server/store
 import ../share/linen { Linen }
-import ./forecast { DryerCount, DryingTime, Washer }
+import ./forecast { DryerCount, DryingTime, Origin, Washer }
 import ./roles
 import ./roles { Role }
 
@@ -54,6 +54,18 @@ pub fn Order.ids(self) -> List<Text> { @started.map(start => start.load_id) + @w
 
 pub fn Order.has_started(self, id: Str) -> Bool { @started.any(start => start.load_id == id) }
 
+// A load that's in the plant when a later day begins. `day` and `number` are its place in its own
+// day's order, and the minutes are the later day's. The last three say where it has got to.
+pub data Leftover {
+  day: Date,
+  load_id: Text,
+  number: Int,
+  started_at: Int,
+  enters: Int,
+  washer: Washer,
+  origin: Origin,
+}
+
 pub data Setup { opens: TimeOfDay, washer: Washer }
 
 pub type DryerChangeTable = store.Table<(Date, Reading), DryerCount>
@@ -67,6 +79,7 @@ pub type State {
   pub orders: store.Table<Date, Order> = store.Table(),
   pub setups: store.Table<Date, Setup> = store.Table(),  // Each holds from its day until the next.
   // By the day and the time at which the number of dryers was changed, while that day ran.
+  // A day that has any also has the number that it began with, at 00:00.
   pub dryer_changes: DryerChangeTable = store.Table(),
   pub zone: Text = "UTC",
 }

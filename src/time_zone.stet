@@ -42,8 +42,8 @@ export mutation set(staff: Staff, now: Now, edit db: State, zone: Text) {
 
 // How long this clock has to run for each started load that it doesn't show as dry.
 fn minutes_until_dry(db: State, viewer: Viewer, clock: WallClock) -> List<Int> {
-  days = db.orders.all().from(clock.today.plus_days(-1) else clock.today).keys()
-  days.flat_map(day => {
+  later_days = db.orders.all().after(clock.today).keys()
+  ([clock.today] + later_days).flat_map(day => {
     planned = plan.for_day(db, viewer, clock, day)
     timings = forecast(planned.jobs[..planned.started])
     timings.map(timing => timing.ready - clock.minute_of(day)).filter(left => left > 0)

@@ -155,7 +155,7 @@ view OverrunNotice(until: Str) {
   <div class="row overrun">
     <span class="badge warning">"Overnight"</span>
     <span class="muted">
-      "The day before's loads are in the washer or the dryers until {until}. This forecast doesn't allow for them, so its times may be too early."
+      "The day before's waiting loads would be in the washer or the dryers until {until}. This forecast doesn't allow for them, so its times may be too early."
     </span>
   </div>
 }

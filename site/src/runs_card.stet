@@ -22,7 +22,7 @@ pub view RunsCard(shown: Board) {
       </p>
     }
     for i, run in shown.runs if i < shown.runs.size - @folded key i {
-      <RunNote run={run} all_rows={shown.rows}/>
+      <RunNote run={run} all_rows={shown.leftovers + shown.rows}/>
     }
     if @folded > 0 {
       <button class="ghost" on.click={@is_unfolded = true}>
