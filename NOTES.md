@@ -46,7 +46,8 @@ The forecast:
 Through the night:
 - Each day has its own order, but its loads go in behind all that were started on earlier days, however long ago. Every time, preview, estimate and swap allows for those.
 - A change of dryers also applies to earlier days' loads that are still in the washer, and a day's own number of dryers counts as a change at its midnight. The new day's board shows that in advance. The old day's board and My loads show it from midnight.
-- A load's wait and lateness count in its own day's figures only.
+- A day's chart also shows the earlier days' loads that aren't dry when it begins, marked as such, from midnight on. Their trucks stay on their own day's chart.
+- A load's wait and lateness count in its own day's figures only. So a run of an earlier day's loads is named for what it costs this day's, and has only those that weren't dry at midnight.
 - The day before's waiting loads aren't allowed for. The board warns of them if they wouldn't all be dry when the day's washer opens.
 
 Runs and swaps:

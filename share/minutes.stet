@@ -11,11 +11,11 @@ pub fn since_start_of(day: Date, other_day: Date, time_of_day: TimeOfDay) -> Int
   time.days_between(day, other_day) * in_day + of(time_of_day)
 }
 
-// Gives "09:05", or "01:10 +1d" for a time on the next day.
+// Gives "09:05", or "01:10 +1d" for a time on the next day, or "23:50 -1d" on the day before.
 pub fn as_time(minute: Int) -> Text {
   (days, rest) = (minute.floor_div(in_day), minute.floor_mod(in_day))
   clock = "{(rest / 60).zero_pad(2)}:{(rest % 60).zero_pad(2)}"
-  if days > 0 { "{clock} +{days}d" } else { clock }
+  if days == 0 { clock } else if days > 0 { "{clock} +{days}d" } else { "{clock} {days}d" }
 }
 
 pub fn as_length(minutes: Int) -> Text {
@@ -24,4 +24,5 @@ pub fn as_length(minutes: Int) -> Text {
 }
 
 expect as_time(545) == "09:05" and as_time(1439) == "23:59" and as_time(1510) == "01:10 +1d"
+expect as_time(-10) == "23:50 -1d"
 expect as_length(99) == "99 min" and as_length(120) == "2 h" and as_length(125) == "2 h 5 min"

@@ -96,11 +96,13 @@ export query show(user: User, now: Now, db: State, chosen_day: Date?) -> Board {
   }
 }
 
-// The forecast doesn't allow for the day before's waiting loads, which is only right if this is none.
+// The forecast doesn't allow for the day before's waiting loads, which is only right if this is
+// none.
 fn overrun_into(day: Date, db: State, viewer: Viewer, clock: WallClock) -> Int? {
   if day <= clock.today { return none }
   (day_before, setup) = (try day.plus_days(-1), washer.setup_on(db.setups, day))
-  (planned, midnight) = (plan.for_day(db, viewer, clock, day_before), clock.start_of(day, day_before))
+  (planned, midnight) =
+    (plan.for_day(db, viewer, clock, day_before), clock.start_of(day, day_before))
   changes = planned.changes + [DryerChange { minute: midnight, dryers: setup.washer.dryers }]
   waiting = forecast.forecast(dryer_changes.apply(planned.jobs, changes))[planned.started..].list()
   dry_at = (try waiting.map(timing => timing.ready).max()) - midnight

@@ -3,22 +3,23 @@ import calls { Seen }
 import test_tabs { BrowserTab, css, role }
 import server/scenarios
 import server/scenarios { kill, start, wait }
+import ./advice
+import ./board
 import ./board { column, figures }
 import ./laundry { Laundry, monday, open_laundry, tuesday }
+import ./loads
 import ./main { play }
 import ./my_loads
-import ./order
+import ./washer { Settings }
 
 with scenarios, test_tabs
 
 // Four loads of towels go in at 23:50, and have every dryer from 00:34 to 00:58. The last is ready
 // at 01:10. It's then 00:06 on Tuesday.
-fn late_towels() -> Laundry {
+fn late_towels(count: Int = 4) -> Laundry {
   laundry = open_laundry()
   wait(14h + 50m)
-  for _ in 0..4 {
-    laundry.lead.send(Server.order.start(Seen.of(laundry.ann.book(:towels, 36, "23:59"))))
-  }
+  for _ in 0..count { laundry.start(laundry.ann.book(:towels, 36, "23:59")) }
 
   wait(16m)
   laundry
@@ -126,6 +127,87 @@ test "the day before's waiting loads are warned of, and allowed for once they're
     for load in laundry.order() { laundry.start(load) }
     tab.reload()
     expect column(tab, "ready") == ["01:06"] and tab.count(css(".overrun")) == 0
+  })
+}
+
+// The fifth waits from 00:38 to 00:58, which holds up the sheets, though they then find a dryer.
+test "a wait of last night's is in last night's figures, and its run is named on both days" {
+  play(() => {
+    laundry = late_towels(5)
+    laundry.start(laundry.bo.book(:sheets, 8, "01:00", tuesday))
+    tab = laundry.bo.client.open_tab("/")
+    expect figures(tab)[2..7] == ["0 min", "0 stalls", "10 min", "1 late load", "01:10"]
+    expect tab.is_visible(
+      role(:img, "Stalled 00:38–00:58, while load 5 of Mar 1 waits for a dryer")
+    )
+    expect tab.texts(css(".runs p")) == [
+      "Ann's run of 5 loads of towels (no. 1 to 5 of Mar 1) stalls it ahead of this day's loads.",
+      "That holds up 1 of other people's loads, and makes 1 late.",
+    ]
+
+    tab.click("Previous day")
+    expect figures(tab)[2..4] == ["20 min", "1 stall"]
+    expect tab.texts(css(".runs p"))[0]
+      == "Ann's run of 5 loads of towels (no. 1 to 5) stalls it for 20 min."
+  })
+}
+
+// By 00:28 two loads have left. The third would still have found dryer 3 had the cut come at 00:31.
+test "a cut only applies from its own minute, and not from midnight" {
+  (cut_after, ready) = each((22m, [58, 62, 94, 98]), (25m, [58, 62, 66, 94]))
+  play(() => {
+    laundry = late_towels()
+    wait(cut_after)
+    laundry.set_dryers(tuesday, 2)
+    expect laundry.board(tuesday).leftovers.map(row => row.timing.ready) == ready
+  })
+}
+
+test "a preview of tomorrow's dryers allows for tonight's loads, and so does the swap" {
+  play(() => {
+    laundry = open_laundry()
+    wait(14h + 50m)
+    for _ in 0..4 { laundry.start(laundry.ann.book(:towels, 36, "23:59")) }
+    laundry.open_at(tuesday, "00:00")
+    towels = laundry.ann.book(:towels, 36, "03:00", tuesday)
+    sheets = laundry.bo.book(:sheets, 8, "01:06", tuesday)
+
+    // With an empty plant, the sheets would be ready at 00:44. They're ready at 01:10, or 01:06.
+    advice = laundry.board(tuesday).advice else panic("there's no suggestion")
+    expect advice.rows.map(row => (row.number, row.timing.ready)) == [(2, 66), (1, 98)]
+    laundry.lead.send(Server.advice.follow(Seen.of(advice.pair)))
+    expect laundry.order(tuesday) == [sheets, towels]
+      and laundry.board(tuesday).totals == advice.totals
+
+    // The last two of tonight's then have the dryers until 01:34 and 01:38.
+    two_dryers = Settings { ..laundry.board(tuesday).settings, dryers: 2 }
+    tried = laundry.lead.send(Server.board.try_settings(tuesday, two_dryers))
+    laundry.set_dryers(tuesday, 2)
+    expect tried.lateness == 36 and laundry.board(tuesday).totals == tried
+  })
+}
+
+// With one dryer, 70 loads of 3 hours each take until 03:32 on the tenth.
+test "a backlog holds up the days after it for as long as it lasts" {
+  set_time_limit(2m)
+  play(() => {
+    laundry = open_laundry()
+    laundry.set_dryers(monday, 1)
+    for _ in 0..7 {
+      laundry.ann.client.send(Server.loads.add(laundry.ann.details(:towels, 180, "12:00"), 10))
+    }
+
+    for load in laundry.order() { laundry.start(load) }
+    ninth = monday.plus_days(8) else never
+    _ = laundry.bo.book(:sheets, 8, "12:00", ninth)
+    for days_on in [0, 8] {
+      wait(24h * days_on)
+      shown = laundry.board(ninth)
+      expect shown.rows.map(row => shown.dial.time(row.timing.ready)) == ["03:40 +1d"]
+    }
+
+    listed = laundry.ann.client.send(Server.my_loads.list()).loads
+    expect listed.map(mine => mine.number) == [64, 65, 66, 67, 68, 69, 70]
   })
 }
 

@@ -79,6 +79,25 @@ test "the chart and the form's estimate skip the hour that the clocks do" {
   })
 }
 
+// Santiago's clocks go back from midnight to 23:00 on 3 April, and on from midnight on 5 September.
+test "last night's loads are right when the clocks change at midnight" {
+  (begins, ready) = each(
+    ("2027-04-03T23:50:00-03:00", ["00:58 +1d", "00:58"]),
+    ("2027-09-04T23:50:00-04:00", ["02:58 +1d", "02:58"]),
+  )
+  play(() => {
+    laundry = open_laundry_at("America/Santiago", begins)
+    day = Date.parse(begins[..10]) else never
+    laundry.start(laundry.ann.book(:towels, 96, "23:59", day))
+    wait(80m)
+    (old_day, new_day) = (laundry.board(day), laundry.board(day.plus_days(1) else never))
+    expect [
+      old_day.dial.time(old_day.rows[0].timing.ready),
+      new_day.dial.time(new_day.leftovers[0].timing.ready),
+    ] == ready
+  })
+}
+
 // Johannesburg's clock reads 03:10 as well, but 01:50 there was 80 minutes ago.
 test "a zone that reads the same is only refused while it would misdate a started load" {
   play(() => {

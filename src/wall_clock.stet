@@ -54,10 +54,10 @@ pub fn WallClock.shows(self, day: Date, minute: Int) -> (Date, TimeOfDay) {
   (local.date, local.time)
 }
 
-// It has the changes of the clocks for the next year, which is far beyond any load or truck.
+// It runs from the day before, for last night's loads, to a year on, which is far beyond any truck.
 pub fn WallClock.dial(self, day: Date) -> Dial {
   begins = @zone.start_of_day(day)
-  var settings = List<Setting>(), next: Moment? = begins
+  var settings = List<Setting>(), next: Moment? = begins - 24h
   while next is some(moment) and moment < begins + 24h * 365 {
     (from, local) = (whole_minutes(moment - begins), @zone.to_local(moment))
     ahead = minutes.since_start_of(day, local.date, local.time) - from

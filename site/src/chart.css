@@ -49,6 +49,8 @@
   background: repeating-linear-gradient(135deg, #c62828 0 6px, #b01f1f 6px 12px);
   color: white;
 }
+.bar.leftover, .swatch.leftover { outline: 2px dashed var(--edge, var(--muted-foreground)); outline-offset: -2px }
+.bar.leftover { background: color-mix(in srgb, var(--fill) 30%, var(--background)); color: var(--foreground) }
 .overdue { position: absolute; right: 0; bottom: 0; height: 4px; background: var(--stall) }
 .swatch.overdue { position: static; height: 4px; border-radius: 0; background: var(--stall) }
 

@@ -2,7 +2,7 @@
 import icons { Icon }
 import ../../share/minutes
 import ../../src/board { Board, Row }
-import ./load_row { color_number, title }
+import ./load_row { color_number, is_leftover, number_on, title }
 import ./timeline
 import ./timeline { Axis, Truck }
 
@@ -14,7 +14,8 @@ const zoomed_pixels_a_minute = 7
 // With `shows_swap`, it draws the day as it would be after the suggested swap.
 pub view Chart(shown: Board, shows_swap: Bool) {
   var wants_zoom = false
-  live rows = if shows_swap and shown.advice is some(advice) { advice.rows } else { shown.rows }
+  live own = if shows_swap and shown.advice is some(advice) { advice.rows } else { shown.rows }
+  live rows = shown.leftovers + @own
   live whole = timeline.axis_for(shown, false)
   live is_long = @whole.to - @whole.from > longest_readable
   live is_zoomed = @wants_zoom and @is_long
@@ -26,9 +27,9 @@ pub view Chart(shown: Board, shows_swap: Bool) {
   <section class="chart">
     <header>
       <h2>
-        if @rows == shown.rows { "Stalls and dryers" } else { "Stalls and dryers, after the swap" }
+        if @own == shown.rows { "Stalls and dryers" } else { "Stalls and dryers, after the swap" }
       </h2>
-      <Legend rows={shown.rows}/>
+      <Legend shown={shown}/>
       if @is_long {
         <button class="small" aria-pressed={@wants_zoom} on.click={@wants_zoom = not @wants_zoom}>
           <Icon name={icons.zoom_in}/>
@@ -53,18 +54,21 @@ pub view Chart(shown: Board, shows_swap: Bool) {
             }
           </Lane>
         }
-        <TruckLane trucks={timeline.trucks(@rows, @axis)} axis={@axis}/>
+        <TruckLane trucks={timeline.trucks(@own, @axis)} axis={@axis}/>
       </div>
     </div>
   </section>
 }
 
-view Legend(rows: [Row]) {
-  live distributors = Map.of(rows, row => (row.card.distributor_id, row.card))
+view Legend(shown: Board) {
+  live distributors = Map.of(shown.leftovers + shown.rows, row => (row.card.distributor_id, row.card))
 
   <ul class="legend">
     for id, card in @distributors key id {
       <li><span class="swatch color-{color_number(card)}"></span>{card.distributor}</li>
+    }
+    if not shown.leftovers.is_empty() {
+      <li><span class="swatch leftover"></span>"From an earlier day"</li>
     }
     <li><span class="swatch stall"></span>"Stall"</li>
     <li><span class="swatch overdue"></span>"Truck has left"</li>
@@ -93,27 +97,33 @@ view Lane(name: Str, children: view()) {
   </div>
 }
 
+// A bar that began before the chart does is cut off there.
 view Bar(axis: Axis, from: Int, to: Int, children: view(), ...div) {
-  <div style.left="{axis.at(from)}%" style.width="{axis.percent(to - from)}%" ...>children()</div>
+  live left = max(from, axis.from)
+
+  <div style.left="{axis.at(@left)}%" style.width="{axis.percent(to - @left)}%" ...>children()</div>
 }
 
 // Each load is drawn for its time in the last compartment, followed by any wait for a dryer.
 view WasherBars(rows: [Row], axis: Axis, pace: Int) {
   for i, row in rows key row.card.load.id {
-    (washed, leaves) = (row.timing.washed, row.timing.leaves)
+    (washed, leaves, number) = (row.timing.washed, row.timing.leaves, number_on(axis.day, row))
     arrives = max(washed - pace, rows.get(i - 1)?.timing.leaves else axis.from)
-    <Bar
-      class="bar wash color-{color_number(row.card)}"
-      axis={axis}
-      from={arrives}
-      to={washed}
-      data-tip="Load {row.number} is washed at {axis.time(washed)}"
-      aria-hidden="true"
-    >
-      <b>"{row.number}"</b>
-    </Bar>
-    if leaves > washed {
-      tip = "Stalled {axis.span(washed, leaves)}, while load {row.number} waits for a dryer"
+    if washed > axis.from {
+      <Bar
+        class="bar wash color-{color_number(row.card)}"
+        class.leftover={is_leftover(row, axis.day)}
+        axis={axis}
+        from={arrives}
+        to={washed}
+        data-tip="Load {number} is washed at {axis.time(washed)}"
+        aria-hidden="true"
+      >
+        <b>"{row.number}"</b>
+      </Bar>
+    }
+    if leaves > max(washed, axis.from) {
+      tip = "Stalled {axis.span(washed, leaves)}, while load {number} waits for a dryer"
       <Bar
         class="bar stall"
         axis={axis}
@@ -132,10 +142,11 @@ view WasherBars(rows: [Row], axis: Axis, pace: Int) {
 view DryerBar(row: Row, axis: Axis) {
   (leaves, ready) = (row.timing.leaves, row.timing.ready)
   late = if row.minutes_late > 0 { ", {minutes.as_length(row.minutes_late)} late" } else { "" }
-  tip = "Load {row.number}: {title(row.card)}, dries {axis.span(leaves, ready)}{late}"
+  tip = "Load {number_on(axis.day, row)}: {title(row.card)}, dries {axis.span(leaves, ready)}{late}"
 
   <Bar
     class="bar dry color-{color_number(row.card)}"
+    class.leftover={is_leftover(row, axis.day)}
     axis={axis}
     from={leaves}
     to={ready}
@@ -146,7 +157,8 @@ view DryerBar(row: Row, axis: Axis) {
     <b>"{row.number}"</b>
     <span>{row.card.load.details.linen.label}</span>
     if row.minutes_late > 0 {
-      <i class="overdue" style.width="{min(100, row.minutes_late * 100 / (ready - leaves))}%"></i>
+      drawn = ready - max(leaves, axis.from)
+      <i class="overdue" style.width="{min(100, row.minutes_late * 100 / drawn)}%"></i>
     }
   </Bar>
 }
@@ -170,7 +182,7 @@ view TruckMark(truck: Truck, axis: Axis) {
     class="truck-mark"
     class.missed={truck.late_loads > 0}
     axis={axis}
-    from={max(axis.from, departs - timeline.label_room(axis))}
+    from={departs - timeline.label_room(axis)}
     to={departs}
     role="img"
     aria-label={tip}

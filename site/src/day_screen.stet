@@ -48,9 +48,11 @@ view DayScreen(day: Date? = none) at "/" in Shell {
   }
   if @shown.overrun is some(minute) { <OverrunNotice until={@shown.dial.time(minute)}/> }
   if @cards.is_empty() { <EmptyDay shown={@shown}/> }
-  if not @shown.rows.is_empty() {
-    <Figures shown={@shown}/>
+  if not @shown.rows.is_empty() { <Figures shown={@shown}/> }
+  if not @shown.rows.is_empty() or not @shown.leftovers.is_empty() {
     <Chart shown={@shown} shows_swap={@shows_swap}/>
+  }
+  if not @shown.rows.is_empty() {
     <div class="findings">
       <RunsCard shown={@shown}/>
       if @shown.is_lead and @shown.is_open {
@@ -115,7 +117,7 @@ view EmptyDay(shown: Board) {
   <div class="empty">
     <Icon name={icons.washing_machine}/>
     if shown.day < shown.today {
-      <p>"Nothing was washed on this day."</p>
+      <p>{if shown.leftovers.is_empty() { "Nothing was washed on this day." } else { "No loads were started on this day." }}</p>
     } else {
       <p>"No loads are booked yet. They'll show here as distributors add them."</p>
     }

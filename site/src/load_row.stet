@@ -1,6 +1,8 @@
 // One load in a list.
 import calls
 import icons { Icon }
+import locale
+import time { Date }
 import widgets/dialog
 import widgets/menus
 import ../../share/dial { Dial }
@@ -15,6 +17,14 @@ pub fn color_number(card: Card) -> Int { card.color % color_count }
 
 // Gives "Towels for Mercy".
 pub fn title(card: Card) -> Text { "{card.load.details.linen.label} for {card.hospital}" }
+
+pub fn is_leftover(row: Row, day: Date) -> Bool { row.card.load.details.day != day }
+
+// Gives "3", or "3 of Mar 1" for a load from before `day`.
+pub fn number_on(day: Date, row: Row) -> Text {
+  if not is_leftover(row, day) { return "{row.number}" }
+  "{row.number} of {locale.date(row.card.load.details.day, :month_and_day)}"
+}
 
 // The children are the load's buttons.
 pub view LoadLine(row: Row, dial: Dial, children: view()) {
@@ -59,7 +69,7 @@ pub view LoadName(card: Card, started_at: Text? = none) {
     <strong>{title(card)}</strong>
     <small>
       {card.distributor}
-      if started_at is some(time) { " · started {time}" }
+      if started_at is some(clock) { " · started {clock}" }
     </small>
   </div>
 }

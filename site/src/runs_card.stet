@@ -1,9 +1,10 @@
 // Says whose slow-drying loads stall the washer, and what that does to everyone else's.
 import icons { Icon }
+import time { Date }
 import ../../share/minutes
 import ../../src/board { Board, Card, Row }
 import ../../src/runs { Run }
-import ./load_row { color_number }
+import ./load_row { color_number, is_leftover, number_on }
 
 // The rest are folded away, so that the order below stays in reach.
 const most_shown = 3
@@ -14,15 +15,19 @@ pub view RunsCard(shown: Board) {
 
   <div class="card stack finding runs">
     <h2><Icon name={icons.octagon_pause}/>"What stalls the washer"</h2>
-    if shown.totals.stalls == 0 {
-      <p class="muted">"Nothing does. Every load finds a free dryer."</p>
+    if shown.totals.stalls == 0 and shown.runs.is_empty() {
+      if shown.leftovers.any(row => row.timing.leaves > row.timing.washed) {
+        <p class="muted">"Only an earlier day's loads wait for a dryer."</p>
+      } else {
+        <p class="muted">"Nothing does. Every load finds a free dryer."</p>
+      }
     } else if shown.runs.is_empty() {
       <p class="muted">
         "No one distributor's loads are the cause. Between them, they fill the dryers."
       </p>
     }
     for i, run in shown.runs if i < shown.runs.size - @folded key i {
-      <RunNote run={run} all_rows={shown.leftovers + shown.rows}/>
+      <RunNote run={run} shown={shown}/>
     }
     if @folded > 0 {
       <button class="ghost" on.click={@is_unfolded = true}>
@@ -32,20 +37,19 @@ pub view RunsCard(shown: Board) {
   </div>
 }
 
-view RunNote(run: Run, all_rows: [Row]) {
+view RunNote(run: Run, shown: Board) {
+  all_rows = shown.leftovers + shown.rows
   rows = run.places.map(place => all_rows[place])
-  (first, last) = (rows[0], rows[rows.size - 1])
+  first = rows[0]
 
   <div class="run color-{color_number(first.card)}">
     <p>
       <strong>"{first.card.distributor}'s {run_name(rows)}"</strong>
-      if rows.size == 1 {
-        " (no. {first.number})"
-      } else {
-        " (no. {first.number} to {last.number})"
-      }
+      " ({numbers(rows, shown.day)})"
       if run.stall > 0 {
         " stalls it for {minutes.as_length(run.stall)}."
+      } else if is_leftover(first, shown.day) {
+        " stalls it ahead of this day's loads."
       } else {
         " makes it stall sooner."
       }
@@ -78,6 +82,12 @@ fn costs_by_distributor(run: Run, all_rows: [Row]) -> Map<Text, Cost> {
   }
 
   costs
+}
+
+fn numbers(rows: [Row], day: Date) -> Text {
+  (first, last) = (rows[0], rows[rows.size - 1])
+  if rows.size == 1 { return "no. {number_on(day, first)}" }
+  "no. {number_on(last.card.load.details.day, first)} to {number_on(day, last)}"
 }
 
 fn run_name(rows: [Row]) -> Text {

@@ -1,9 +1,10 @@
 // Where things go along the chart's axis of time.
+import time { Date }
 import ../../share/dial { Dial }
 import ../../src/board { Board, Card, Row }
 
-// The chart runs from `from` to `to`, with a label every `step` minutes.
-pub data Axis { from: Int, to: Int, step: Int, dial: Dial }
+// The chart of `day` runs from `from` to `to`, with a label every `step` minutes.
+pub data Axis { day: Date, from: Int, to: Int, step: Int, dial: Dial }
 
 const steps = [10, 15, 30, 60, 120, 240, 720, 1440]
 const most_labels = 14
@@ -14,10 +15,13 @@ const truck_reach = 30
 // A zoomed chart is wide enough for a label every 15 minutes.
 pub fn axis_for(shown: Board, is_zoomed: Bool) -> Axis {
   // Both versions of the day share an axis, so that they can be compared.
-  rows = shown.rows + (shown.advice?.rows else [])
-  first = (rows.map(row => row.timing.washed).min() else 0) - shown.settings.pace
+  own = shown.rows + (shown.advice?.rows else [])
+  rows = shown.leftovers + own
+
+  // What last night's loads did before midnight is on their own day's chart.
+  first = max(0, (rows.map(row => row.timing.washed).min() else 0) - shown.settings.pace)
   last_ready = rows.map(row => row.timing.ready).max() else 0
-  trucks = rows.map(row => row.card.departs).filter(departs => departs <= last_ready + truck_reach)
+  trucks = own.map(row => row.card.departs).filter(departs => departs <= last_ready + truck_reach)
   last = max(last_ready, trucks.max() else 0)
   step = if is_zoomed {
     15
@@ -25,7 +29,7 @@ pub fn axis_for(shown: Board, is_zoomed: Bool) -> Axis {
     steps.first_where(it => last - first <= it * most_labels) else 10_080
   }
 
-  Axis { from: first.floor_div(5) * 5, to: (last.floor_div(5) + 1) * 5, step, dial: shown.dial }
+  Axis { day: shown.day, from: first.floor_div(5) * 5, to: (last.floor_div(5) + 1) * 5, step, dial: shown.dial }
 }
 
 pub fn Axis.has(self, minute: Int) -> Bool { @from <= minute <= @to }
