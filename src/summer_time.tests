@@ -160,7 +160,6 @@ test "however the clocks change, the page shows what they'll read as the plant d
     laundry.open_at(day, written(opens))
     var now = night.at - 40, washer = Washer { pace: 4, dryers: 4, compartments: 8 }
     var jobs = List<Job>(), waiting = List<BookedLoad>(), changes = List<DryerChange>()
-    tab = laundry.bo.client.open_tab("/")
     for round in rounds {
       truck = max(night.hands(now), min(now, night.at)) + 3 * round.truck_in
       for _ in 0..round.booked {
@@ -189,10 +188,11 @@ test "however the clocks change, the page shows what they'll read as the plant d
       expect laundry.board(day).rows.map(row => row.minutes_late)
         == List.filled_by(jobs.size, i => max(0, ready[i] - jobs[i].departs))
 
-      tab.reload()
+      tab = laundry.bo.client.open_tab("/")
       if tab.count(css(".unfold")) > 0 { tab.click(css(".unfold")) }
       expect column(tab, "ready") == ready.map(minute => written(night.hands(minute)))
       expect column(tab, "truck") == jobs.map(job => written(night.hands(job.departs)))
+      tab.close()
     }
   })
 }
