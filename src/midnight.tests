@@ -6,6 +6,7 @@ import server/scenarios { kill, start, wait }
 import ./advice
 import ./board
 import ./board { column, figures }
+import ./forecast { Timing }
 import ./laundry { Laundry, monday, open_laundry, tuesday }
 import ./loads
 import ./main { play }
@@ -160,6 +161,24 @@ test "a cut only applies from its own minute, and not from midnight" {
     wait(cut_after)
     laundry.set_dryers(tuesday, 2)
     expect laundry.board(tuesday).leftovers.map(row => row.timing.ready) == ready
+  })
+}
+
+// The fifth load has been waiting since 23:48, and would have until 00:08.
+test "a day's own number of dryers ends a wait at its midnight" {
+  play(() => {
+    laundry = open_laundry()
+    laundry.set_dryers(tuesday, 5)
+    wait(14h)
+    for _ in 0..5 { laundry.start(laundry.ann.book(:towels, 36, "23:59")) }
+    released = Timing { washed: -12, leaves: 0, dryer: 4, ready: 36 }
+    expect laundry.board(tuesday).leftovers[4].timing == released
+
+    wait(65m)
+    laundry.set_dryers(tuesday, 4)
+    expect laundry.board(tuesday).leftovers[4].timing == released
+    expect laundry.board(monday).rows[4].timing.ready == 1440 + 36
+    expect laundry.board(monday).totals.stalled == 12
   })
 }
 

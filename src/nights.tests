@@ -116,14 +116,15 @@ fn check_pages(laundry: Laundry, log: Logbook) {
     expect shown.totals.lateness == own.sum(timing => max(0, timing.ready - day * 1440 - 2160))
     expect shown.overrun is none
 
-    // What an earlier day's load did before this one began isn't shown.
+    // A wait that was over when the day began isn't shown, so it may be forgotten.
     left = places.filter(
       place => log.loads[place].details.day < date(day) and timings[place].ready > day * 1440
     )
     expect shown.leftovers.map(row => row.card.load) == left.map(place => log.loads[place])
     for i, row in shown.leftovers {
       real = timings[left[i]]
-      washed = if real.leaves > day * 1440 { real.washed } else { real.leaves }
+      is_forgotten = real.leaves <= day * 1440 and row.timing.stall() == 0
+      washed = if is_forgotten { real.leaves } else { real.washed }
       expect as_in_plant(row, day) == Timing { ..real, washed }
       expect row.started_at == log.jobs[left[i]].enters - day * 1440
     }
