@@ -173,3 +173,6 @@ test "a distributor who's disabled, and a shift lead who's demoted, are shut out
     }
   })
 }
+
+// For tests that call the server's functions directly.
+pub fn any_lead() -> Viewer { Viewer { id: "lee", is_lead: true } }

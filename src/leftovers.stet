@@ -6,17 +6,42 @@ import ./carry_over
 import ./forecast { Job }
 import ./plan
 import ./plan { Plan }
-import ./state { DryerChangeTable, Leftover, LoadTable, Order, Setup, Start, State }
+import ./state { DryerChangeTable, Leftover, LeftoverTable, LoadTable, Order, Setup, Start, State }
 import ./wall_clock { WallClock }
 import ./washer
 
 // The loads that were started on a day.
 pub data Batch { day: Date, starts: List<Start> }
 
+// It goes on from the last day whose leftovers were saved, or else from the first load ever
+// started.
 pub fn on(db: State, viewer: Viewer, clock: WallClock, day: Date) -> List<Leftover> {
-  orders = db.orders.all().before(day).to_list()
-  batches = orders.map(((begun, order)) => Batch { day: begun, starts: order.started })
-  follow(db.loads, db.setups, db.dryer_changes, viewer, clock, batches, until: day)
+  (since, known) = last_saved(db.leftovers, day)
+  batches = batches_between(db.orders, since, day)
+  follow(db.loads, db.setups, db.dryer_changes, viewer, clock, known, batches, since, until: day)
+}
+
+// Nothing that's done on a day changes what it began with, so that's only worked out once.
+pub fn save(edit db: State, viewer: Viewer, clock: WallClock) {
+  claim identical(db, State { ..old db, leftovers: db.leftovers })
+
+  (since, _) = last_saved(db.leftovers, clock.today)
+  for day in db.orders.all().after(since).through(clock.today).keys() {
+    invariant identical(db, State { ..old db, leftovers: db.leftovers })
+
+    found = on(db, viewer, clock, day)
+    db.leftovers.put(day, found)
+  }
+}
+
+fn last_saved(table: LeftoverTable, day: Date) -> (Date, List<Leftover>) {
+  latest = table.all().through(day).reversed().limit(1).to_list()
+  latest.first() else (Date { year: 0, month: 1, day: 1 }, [])
+}
+
+fn batches_between(orders: store.Table<Date, Order>, since: Date, until: Date) -> List<Batch> {
+  rows = orders.all().from(since).before(until).to_list()
+  rows.map(((day, order)) => Batch { day, starts: order.started })
 }
 
 // Runs the plant from one midnight to the next. A backlog can last for weeks.
@@ -26,10 +51,12 @@ fn follow(
   dryer_changes: DryerChangeTable,
   viewer: Viewer,
   clock: WallClock,
+  known: [Leftover],
   batches: [Batch],
+  since: Date,
   until: Date,
 ) -> List<Leftover> {
-  var left = List<Leftover>(), day = until, done = 0
+  var left = known.list(), day = since, done = 0
   loop {
     if left.is_empty() { day = batches.get(done)?.day else until }
     if day >= until { return left }
@@ -40,7 +67,8 @@ fn follow(
       done += 1
     }
 
-    (setup, changes) = (washer.setup_on(setups, day), washer.changes_on(setups, dryer_changes, clock, day))
+    (setup, changes) =
+      (washer.setup_on(setups, day), washer.changes_on(setups, dryer_changes, clock, day))
     planned = plan.gather(loads, viewer, clock, day, left, order, setup, changes)
     next = day.plus_days(1) else panic("it's before another day")
     (left, day) = (at_midnight(planned, clock.start_of(next, day)), next)

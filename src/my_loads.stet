@@ -19,7 +19,8 @@ pub data MyLoad { card: Card, dial: Dial, stage: Stage, number: Int? = none, rea
 
 pub data MyLoads { today: Date, loads: List<MyLoad> }
 
-// Lists today's loads and later ones, after any that aren't dry yet or weren't washed this past week.
+// Lists today's loads and later ones, after any that aren't dry yet or weren't washed this past
+// week.
 export query list(user: User, now: Now, db: State) -> MyLoads {
   (viewer, clock) = (access.viewer(db, user), wall_clock.read(db, now))
   var found = List<MyLoad>()

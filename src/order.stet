@@ -4,6 +4,7 @@ import time { Date }
 import server/backend { Now, Staff }
 import ../share/reorder
 import ./access
+import ./leftovers
 import ./loads
 import ./loads { BookedLoad }
 import ./state { Order, Start, State }
@@ -59,6 +60,7 @@ export mutation start(staff: Staff, now: Now, edit db: State, seen: Seen<BookedL
   })
 
   db.orders.put(day, order)
+  leftovers.save(edit db, access.lead(staff), clock)
 }
 
 // Returns how many waiting loads are ahead of this one, and refuses a load that isn't waiting.

@@ -101,11 +101,10 @@ pub fn gather(
   // The waiting loads go by the setup and the clock, and the started ones by the changes of dryers.
   claim queues_from(result, next_entry(clock, day, setup), setup.washer)
   spec in_washer = result.jobs[..result.started]
-  claim in_washer
-    == dryer_changes.apply(
-      as_started(clock, day, ahead, order.started, result.loads[..result.started]),
-      changes,
-    )
+  claim in_washer == dryer_changes.apply(
+    as_started(clock, day, ahead, order.started, result.loads[..result.started]),
+    changes,
+  )
   claim if forecast(in_washer) returns timings {
     dryer_changes.go_by_the_dryers_in_service(in_washer, timings, changes)
   }
@@ -115,13 +114,26 @@ pub fn gather(
   waiting = order.waiting.map(id => loads.booked(table, viewer, day, id))
   jobs = dryer_changes.apply(as_started(clock, day, ahead, order.started, started), changes)
   if day < clock.today {
-    return Plan { leftovers: ahead, loads: started, jobs, started: started.size, changes, unwashed: waiting }
+    return Plan {
+      leftovers: ahead,
+      loads: started,
+      jobs,
+      started: started.size,
+      changes,
+      unwashed: waiting,
+    }
   }
 
   enters = next_entry(clock, day, setup)
   queued = waiting.map(load => job(clock, day, load.details, enters, setup.washer))
   prove (jobs + queued)[..started.size] == jobs and (started + waiting)[..started.size] == started
-  Plan { leftovers: ahead, loads: started + waiting, jobs: jobs + queued, started: started.size, changes }
+  Plan {
+    leftovers: ahead,
+    loads: started + waiting,
+    jobs: jobs + queued,
+    started: started.size,
+    changes,
+  }
 }
 
 // Every load of the order is in the plan, in its place, behind those from earlier days.

@@ -70,6 +70,8 @@ pub data Setup { opens: TimeOfDay, washer: Washer }
 
 pub type DryerChangeTable = store.Table<(Date, Reading), DryerCount>
 
+pub type LeftoverTable = store.Table<Date, List<Leftover>>
+
 pub type State {
   // By user id. Show these to others, and not email addresses.
   pub names: store.Table<Text, UserName> = store.Table(),
@@ -82,6 +84,8 @@ pub type State {
   // A day that has any also has the number that it began with, at 00:00.
   pub dryer_changes: DryerChangeTable = store.Table(),
   pub zone: Text = "UTC",
+  // What each day began with. This only saves working it out again from all the earlier orders.
+  pub leftovers: LeftoverTable = store.Table(),
 }
 
 pub State is store.Tables { dryer_changes as store.key_version(2, by: with_reading) }
@@ -109,7 +113,7 @@ pub State is saved_state.Stored {
   // This runs after every change, whichever mutation, job or sign-up made it. If a rule is broken,
   // nothing is saved.
   fn rules(before: State, after: State, edit tx: saved_state.Tx) {
-    State { names, hospitals, loads, orders, setups, dryer_changes, zone } = after
+    State { names, hospitals, loads, orders, setups, dryer_changes, zone, leftovers } = after
     is_lead = roles.is_lead(tx.role)
 
     only_own_name = names.all_changes(before.names, (member_id, _, _) => member_id == tx.user_id)
@@ -163,6 +167,11 @@ pub State is saved_state.Stored {
 
     kept_turns = tx.keeps_rule("only a shift lead orders or starts loads", is_lead or nobody_jumps)
     proved require kept_turns
+
+    same_leftovers = leftovers.all_changes(before.leftovers, (_, _, _) => false)
+    kept_leftovers =
+      tx.keeps_rule("only a shift lead saves what a day began with", is_lead or same_leftovers)
+    proved require kept_leftovers
   }
 
   // These are also tested on the saved rows when a new release starts.

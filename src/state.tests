@@ -117,6 +117,12 @@ test "only a shift lead orders or starts loads" {
   }) == rule
 }
 
+test "only a shift lead saves what a day began with" {
+  expect broken_rule("lee", db => db.leftovers.put(monday, [])) is none
+  expect broken_rule("ann", db => db.leftovers.put(monday, []))
+    == "only a shift lead saves what a day began with"
+}
+
 test "every load has exactly one place in the order" {
   rule = "every load has exactly one place in the order"
   expect broken_rule("bo", db => put_order(edit db, ["a1", "b1"], ["b2"])) == rule

@@ -6,6 +6,7 @@ import ../share/minutes
 import ./access
 import ./access { Viewer }
 import ./forecast { forecast }
+import ./leftovers
 import ./plan
 import ./state { State }
 import ./wall_clock
@@ -22,6 +23,10 @@ export mutation set(staff: Staff, now: Now, edit db: State, zone: Text) {
   was_left = minutes_until_dry(db, viewer, before)
   db.zone = zone
   after = wall_clock.read(db, now)
+
+  // The new zone's clocks may have changed on other nights.
+  db.leftovers.clear()
+  leftovers.save(edit db, viewer, after)
   is_left = minutes_until_dry(db, viewer, after)
 
   // Two clocks that agree now may not have when a load was started, if one has just changed.

@@ -31,11 +31,15 @@ pub fn changes_on(
   claim dryer_changes.are_in_order(result)
 
   rows = table.all().under(day).to_list()
-  if rows.is_empty() { return [DryerChange { minute: 0, dryers: setup_on(setups, day).washer.dryers }] }
+  if rows.is_empty() {
+    return [DryerChange { minute: 0, dryers: setup_on(setups, day).washer.dryers }]
+  }
 
-  saved = rows.map(
-    (((_, reading), dryers)) => DryerChange { minute: clock.reaches(day, reading), dryers }
-  )
+  saved = rows.map((((_, reading), dryers)) => DryerChange {
+    minute: clock.reaches(day, reading),
+    dryers,
+  })
+
   var changes = List<DryerChange>()
   for change in saved.sorted_by(change => change.minute) { dryer_changes.add(edit changes, change) }
   changes

@@ -61,7 +61,8 @@ pub view Chart(shown: Board, shows_swap: Bool) {
 }
 
 view Legend(shown: Board) {
-  live distributors = Map.of(shown.leftovers + shown.rows, row => (row.card.distributor_id, row.card))
+  live distributors =
+    Map.of(shown.leftovers + shown.rows, row => (row.card.distributor_id, row.card))
 
   <ul class="legend">
     for id, card in @distributors key id {

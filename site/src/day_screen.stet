@@ -117,7 +117,15 @@ view EmptyDay(shown: Board) {
   <div class="empty">
     <Icon name={icons.washing_machine}/>
     if shown.day < shown.today {
-      <p>{if shown.leftovers.is_empty() { "Nothing was washed on this day." } else { "No loads were started on this day." }}</p>
+      <p>
+        {
+          if shown.leftovers.is_empty() {
+            "Nothing was washed on this day."
+          } else {
+            "No loads were started on this day."
+          }
+        }
+      </p>
     } else {
       <p>"No loads are booked yet. They'll show here as distributors add them."</p>
     }

@@ -29,7 +29,13 @@ pub fn axis_for(shown: Board, is_zoomed: Bool) -> Axis {
     steps.first_where(it => last - first <= it * most_labels) else 10_080
   }
 
-  Axis { day: shown.day, from: first.floor_div(5) * 5, to: (last.floor_div(5) + 1) * 5, step, dial: shown.dial }
+  Axis {
+    day: shown.day,
+    from: first.floor_div(5) * 5,
+    to: (last.floor_div(5) + 1) * 5,
+    step,
+    dial: shown.dial,
+  }
 }
 
 pub fn Axis.has(self, minute: Int) -> Bool { @from <= minute <= @to }
