@@ -40,8 +40,12 @@ test "a load only uses the dryers that are in service for it" {
     == [(0, 10), (1, 15), (0, 40), (1, 45)]
 }
 
+// `entries` are the minutes at which the loads went into the washer.
+pub data Seen { entries: List<Int>, timings: List<Timing> }
+
 // Runs the plant a minute at a time, as someone standing beside it would see it.
-fn watch_the_plant(jobs: [Job], washer: Washer) -> List<Timing> {
+pub fn watch_the_plant(jobs: [Job], washer: Washer) -> Seen {
+  var entries = List<Int>()
   var timings = List<Timing>(), drying_left = List.filled(washer.dryers, 0)
   var tunnel = List<Int>()  // how long each load that's in it has been moving
   var since_entry: Int = washer.pace, waited = 0, minute = 0
@@ -65,6 +69,7 @@ fn watch_the_plant(jobs: [Job], washer: Washer) -> List<Timing> {
       next = jobs.get(timings.size + tunnel.size)
       if next is some(job) and job.enters <= minute and since_entry >= washer.pace {
         tunnel.push(0)
+        entries.push(minute)
         since_entry = 0
       }
 
@@ -77,7 +82,7 @@ fn watch_the_plant(jobs: [Job], washer: Washer) -> List<Timing> {
     minute += 1
   }
 
-  timings
+  Seen { entries, timings }
 }
 
 test "the forecast is what the plant does, minute by minute" (
@@ -90,7 +95,7 @@ test "the forecast is what the plant does, minute by minute" (
     jobs.push(Job { enters, washer, drying, departs: 0 })
   }
 
-  expect forecast(jobs) == watch_the_plant(jobs, washer)
+  expect forecast(jobs) == watch_the_plant(jobs, washer).timings
 }
 
 test "a load's forecast doesn't depend on those behind it" (

@@ -3,9 +3,11 @@ import test_tabs { BrowserTab, css }
 import server/scenarios
 import server/scenarios { wait }
 import ./board { column, figures }
+import ./forecast { Job, Washer, watch_the_plant }
 import ./laundry { open_laundry }
 import ./loads
 import ./main { play }
+import ./plant { Few, Minutes }
 
 with scenarios, test_tabs
 
@@ -48,5 +50,37 @@ test "the form says if any of the new loads won't go in before midnight" {
     tab.type("Truck leaves at", "23:59")
     tab.type("How many loads", count)
     expect tab.texts(css(".effect p")).filter(line => line.contains("midnight")).join("") == warning
+  })
+}
+
+data Booking { count: Few, drying: Minutes }
+
+type Bookings = List<Booking> where 3 <= it.size <= 5
+
+test "on any evening, just the waiting loads that the plant can't take today are marked" (
+  bookings: Bookings,
+  started: Few,
+  early_by: Minutes,
+) {
+  set_time_limit(2m)
+  play(() => {
+    (laundry, now) = (open_laundry(), 1440 - 2 * early_by)
+    wait(1m * (now - 540))
+    washer = Washer { pace: 4, dryers: 4, compartments: 8 }
+    var jobs = List<Job>()
+    for Booking { count, drying } in bookings {
+      details = laundry.ann.details(:towels, 2 * drying, "23:59")
+      laundry.ann.client.send(Server.loads.add(details, count))
+      jobs.extend(List.filled(count, Job { enters: now, washer, drying: 2 * drying, departs: 0 }))
+    }
+
+    for load in laundry.order()[..started - 1] { laundry.start(load) }
+    entries = watch_the_plant(jobs, washer).entries
+    numbers = List.filled_by(jobs.size, i => i + 1)
+    too_late = numbers.filter(number => number >= started and entries[number - 1] >= 1440)
+    tab = laundry.ann.client.open_tab("/")
+    expect marked(tab, ".loads > li") == too_late
+    tab.click("My loads")
+    expect marked(tab, "tbody tr") == too_late
   })
 }
