@@ -63,6 +63,7 @@ Booking:
 - The form suggests the linen's usual drying time, and a truck on the day of washing. Neither replaces what was typed or booked, except that a usual drying time follows the linen, and a truck moves on to the day of washing if it would leave before that.
 - An edited load keeps its place. One that's moved to another day joins the end of that.
 - Only the first waiting load of today's order can be started, and the page asks before it marks one. Not even its truck or a wrong drying time can be corrected after that.
+- A waiting load that's forecast to go in at or after the midnight that ends its day is marked "Won't go in before midnight", on the board and in My loads, and the booking form says so of new ones. It keeps its times, and counts in the day's figures. A load goes in once the one in front has moved on a compartment, there's room for it, and the washer isn't stalled.
 - A load that's still waiting at midnight is shown as not washed, until it's moved to another day or removed. It isn't in that day's figures or chart, and My loads lists it for a week. One that was started stays in My loads until it's dry.
 
 Hospitals and the sample:

@@ -8,6 +8,7 @@ import ./account
 import ./advice
 import ./advice { Advice }
 import ./dryer_changes
+import ./entries
 import ./forecast
 import ./forecast { DryerChange, Job, Timing }
 import ./loads { BookedLoad, LoadCount, LoadDetails }
@@ -36,7 +37,8 @@ pub data Card {
   may_remove: Bool,
 }
 
-// `number` is the load's place in its own day's order, from 1.
+// `number` is the load's place in its own day's order, from 1. A waiting load `misses_midnight` if
+// its turn to go in doesn't come before its day is over.
 pub data Row {
   card: Card,
   number: Int,
@@ -44,6 +46,7 @@ pub data Row {
   timing: Timing,
   minutes_late: Int,
   is_slow: Bool,
+  misses_midnight: Bool,
 }
 
 pub data Totals { stalls: Int, stalled: Int, late_loads: Int, lateness: Int, last_ready: Int? }
@@ -101,11 +104,11 @@ export query show(user: User, now: Now, db: State, chosen_day: Date?) -> Board {
 fn overrun_into(day: Date, db: State, viewer: Viewer, clock: WallClock) -> Int? {
   if day <= clock.today { return none }
   (day_before, setup) = (try day.plus_days(-1), washer.setup_on(db.setups, day))
-  (planned, midnight) =
-    (plan.for_day(db, viewer, clock, day_before), clock.start_of(day, day_before))
-  changes = planned.changes + [DryerChange { minute: midnight, dryers: setup.washer.dryers }]
+  planned = plan.for_day(db, viewer, clock, day_before)
+  changes =
+    planned.changes + [DryerChange { minute: planned.midnight, dryers: setup.washer.dryers }]
   waiting = forecast.forecast(dryer_changes.apply(planned.jobs, changes))[planned.started..].list()
-  dry_at = (try waiting.map(timing => timing.ready).max()) - midnight
+  dry_at = (try waiting.map(timing => timing.ready).max()) - planned.midnight
   if dry_at > plan.next_entry(clock, day, setup) { dry_at } else { none }
 }
 
@@ -121,8 +124,9 @@ export query try_settings(
   totals_of(plan.with_setup(db, access.lead(staff), clock, day, settings.as_setup()).jobs)
 }
 
-// When the last of some new loads would be ready, and how much longer the washer would stall.
-pub data Estimate { ready: Int, spare: Int, extra_stall: Int, dial: Dial }
+// When the last of some new loads would be ready, how much longer the washer would stall, and how
+// many of them wouldn't go in before midnight.
+pub data Estimate { ready: Int, spare: Int, extra_stall: Int, miss_midnight: Int, dial: Dial }
 
 // It's none for a day that can't be booked.
 export query try_loads(
@@ -137,14 +141,18 @@ export query try_loads(
   if not clock.is_open(day) { return none }
 
   setup = washer.setup_on(db.setups, day)
-  booked = plan.for_day(db, viewer, clock, day).jobs
+  planned = plan.for_day(db, viewer, clock, day)
   job = plan.job(clock, day, details, plan.next_entry(clock, day, setup), setup.washer)
-  added = forecast.forecast(booked + List.filled(count, job))[booked.size..].list()
+  jobs = planned.jobs + List.filled(count, job)
+  timings = forecast.forecast(jobs)
+  added = timings[planned.jobs.size..]
   ready = added[count - 1].ready
   Estimate {
     ready,
     spare: job.departs - ready,
     extra_stall: added.sum(timing => timing.stall()),
+    miss_midnight: entries.of(jobs, timings)[planned.jobs.size..]
+      .count(it => it >= planned.midnight),
     dial: clock.dial(day),
   }
 }
@@ -166,8 +174,10 @@ fn all_rows(db: State, viewer: Viewer, planned: Plan) -> List<Row> {
     row.number == planned.number(i) and describes(row, planned, forecast.forecast(planned.jobs), i)
   }
 
+  timings = forecast.forecast(planned.jobs)
+  goes_in = entries.of(planned.jobs, timings)
   var rows = List<Row>()
-  for i, timing in forecast.forecast(planned.jobs) {
+  for i, timing in timings {
     job = planned.jobs[i]
     rows.push(Row {
       card: card(db, viewer, planned.loads[i], job.departs, is_started: i < planned.started),
@@ -176,6 +186,7 @@ fn all_rows(db: State, viewer: Viewer, planned: Plan) -> List<Row> {
       timing,
       minutes_late: forecast.minutes_late(job, timing),
       is_slow: runs.is_slow(job),
+      misses_midnight: i >= planned.started and goes_in[i] >= planned.midnight,
     })
   }
 

@@ -1,10 +1,11 @@
 // A load that's still waiting at midnight isn't washed, so its distributor has to be told in time.
 import test_tabs { BrowserTab, css }
+import time { Date }
 import server/scenarios
 import server/scenarios { wait }
 import ./board { column, figures }
 import ./forecast { Job, Washer, watch_the_plant }
-import ./laundry { open_laundry }
+import ./laundry { open_laundry, open_laundry_at }
 import ./loads
 import ./main { play }
 import ./plant { Few, Minutes }
@@ -37,6 +38,8 @@ test "the form says if any of the new loads won't go in before midnight" {
   (booked, count, warning) = each(
     (12, "1", "Won't go in before midnight."),
     (11, "1", ""),
+    (12, "2", "Won't go in before midnight: all of these loads."),
+    (11, "2", "Won't go in before midnight: the last of these loads."),
     (11, "3", "Won't go in before midnight: the last 2 of these loads."),
   )
   play(() => {
@@ -50,6 +53,21 @@ test "the form says if any of the new loads won't go in before midnight" {
     tab.type("Truck leaves at", "23:59")
     tab.type("How many loads", count)
     expect tab.texts(css(".effect p")).filter(line => line.contains("midnight")).join("") == warning
+  })
+}
+
+// The day is 23 hours long in spring, and 25 in the fall.
+test "a load that would go in at midnight itself is marked, however long the day has been" {
+  begins =
+    each("2027-03-02T23:52:00+01:00", "2027-03-28T23:52:00+02:00", "2027-10-31T23:52:00+01:00")
+  play(() => {
+    laundry = open_laundry_at("Europe/Berlin", begins)
+    day = Date.parse(begins[..10]) else never
+    for _ in 0..3 { _ = laundry.bo.book(:sheets, 8, "23:59", day) }
+    expect laundry.board(day).rows.map(row => row.misses_midnight) == [false, false, true]
+
+    for load in laundry.order(day) { laundry.start(load) }
+    expect not laundry.board(day).rows.any(row => row.misses_midnight)
   })
 }
 

@@ -70,13 +70,13 @@ fn follow(
     (setup, changes) =
       (washer.setup_on(setups, day), washer.changes_on(setups, dryer_changes, clock, day))
     planned = plan.gather(loads, viewer, clock, day, left, order, setup, changes)
-    next = day.plus_days(1) else panic("it's before another day")
-    (left, day) = (at_midnight(planned, clock.start_of(next, day)), next)
+    left = at_midnight(planned)
+    day = day.plus_days(1) else panic("it's before another day")
   }
 }
 
-fn at_midnight(planned: Plan, midnight: Int) -> List<Leftover> {
-  carry_over.at(midnight, planned.jobs).map(carried => {
+fn at_midnight(planned: Plan) -> List<Leftover> {
+  carry_over.at(planned.midnight, planned.jobs).map(carried => {
     Job { enters, washer, origin, .. } = carried.job
     load = planned.loads[carried.place]
     started_at = planned.started_at(carried.place) else panic("waiting loads aren't carried over")
@@ -84,7 +84,7 @@ fn at_midnight(planned: Plan, midnight: Int) -> List<Leftover> {
       day: load.details.day,
       load_id: load.id,
       number: planned.number(carried.place),
-      started_at: started_at - midnight,
+      started_at: started_at - planned.midnight,
       enters,
       washer,
       origin,

@@ -15,7 +15,14 @@ const days_back = 7
 pub type Stage = waiting | started | dry | not_washed
 
 // A load that wasn't washed has no place in the order, and is never ready.
-pub data MyLoad { card: Card, dial: Dial, stage: Stage, number: Int? = none, ready: Int? = none }
+pub data MyLoad {
+  card: Card,
+  dial: Dial,
+  stage: Stage,
+  number: Int? = none,
+  ready: Int? = none,
+  misses_midnight: Bool = false,
+}
 
 pub data MyLoads { today: Date, loads: List<MyLoad> }
 
@@ -42,7 +49,14 @@ export query list(user: User, now: Now, db: State) -> MyLoads {
       is_dry = ready <= clock.minute_of(day)
       if is_dry and day < clock.today { continue }
       stage = stage_of(row.started_at is not none, is_dry)
-      found.push(MyLoad { card: row.card, dial, stage, number: row.number, ready })
+      found.push(MyLoad {
+        card: row.card,
+        dial,
+        stage,
+        number: row.number,
+        ready,
+        misses_midnight: row.misses_midnight,
+      })
     }
   }
 

@@ -13,13 +13,14 @@ import ./washer
 
 // `jobs` has an item for each of `loads`. The first `started` have been started, and they begin
 // with the `leftovers` from earlier days. Once a day is over, the loads that were still waiting are
-// `unwashed`, and have no forecast.
+// `unwashed`, and have no forecast. `midnight` is the one that ends the day.
 pub data Plan {
   leftovers: List<Leftover> = [],
   loads: List<BookedLoad> = [],
   jobs: List<Job> = [],
   started: Size = 0,
   changes: List<DryerChange> = [],
+  midnight: Int,
   unwashed: List<BookedLoad> = [],
 } where leftovers.size <= started <= loads.size and loads.size == jobs.size
 
@@ -94,6 +95,7 @@ pub fn gather(
 ) -> Plan {
   proved require dryer_changes.are_in_order(changes)
   claim result.leftovers == ahead and result.changes == changes
+  claim result.midnight == clock.end_of(day)
   claim lays_out(result, order, is_over: day < clock.today)
   claim keeps_starts(result, order, clock, day)
   claim has_loads_as_saved(result, table, viewer, clock, day)
@@ -120,6 +122,7 @@ pub fn gather(
       jobs,
       started: started.size,
       changes,
+      midnight: clock.end_of(day),
       unwashed: waiting,
     }
   }
@@ -133,6 +136,7 @@ pub fn gather(
     jobs: jobs + queued,
     started: started.size,
     changes,
+    midnight: clock.end_of(day),
   }
 }
 

@@ -32,6 +32,11 @@ pub fn WallClock.start_of(self, other_day: Date, day: Date) -> Int {
   whole_minutes(@zone.start_of_day(other_day) - @zone.start_of_day(day))
 }
 
+// The minute of `day` at which it's over.
+pub fn WallClock.end_of(self, day: Date) -> Int {
+  @reaches(day, Reading { minute: minutes.in_day })
+}
+
 // The present, as a minute of `day`.
 pub fn WallClock.minute_of(self, day: Date) -> Int { @start_of(@today, day) + @minute }
 

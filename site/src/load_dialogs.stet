@@ -10,7 +10,7 @@ import ../../src/board { Card }
 import ../../src/hospitals { ListedHospital }
 import ../../src/loads { BookedLoad, LoadCount, LoadDetails }
 import ./layout { Field }
-import ./load_row { Verdict }
+import ./load_row { Verdict, midnight_warning }
 
 pub view NewLoadDialog(day: Date, choices: [ListedHospital], on.close) {
   var draft = Draft<LoadDetails>.blank().preset((edit new) => {
@@ -63,6 +63,20 @@ view Outlook(details: LoadDetails, count: LoadCount) {
       if estimate.extra_stall > 0 {
         <p class="danger">
           "The washer would stall for {minutes.as_length(estimate.extra_stall)} more."
+        </p>
+      }
+      if estimate.miss_midnight > 0 {
+        <p class="danger">
+          {midnight_warning}
+          if count == 1 {
+            "."
+          } else if estimate.miss_midnight >= count {
+            ": all of these loads."
+          } else if estimate.miss_midnight == 1 {
+            ": the last of these loads."
+          } else {
+            ": the last {estimate.miss_midnight} of these loads."
+          }
         </p>
       }
     </div>

@@ -26,6 +26,8 @@ pub fn number_on(day: Date, row: Row) -> Text {
   "{row.number} of {locale.date(row.card.load.details.day, :month_and_day)}"
 }
 
+pub const midnight_warning = "Won't go in before midnight"
+
 // The children are the load's buttons.
 pub view LoadLine(row: Row, dial: Dial, children: view()) {
   live timing = row.timing
@@ -33,7 +35,9 @@ pub view LoadLine(row: Row, dial: Dial, children: view()) {
 
   <div class="load-line" class.stalled={@stall > 0}>
     <span class="place color-{color_number(row.card)}">"{row.number}"</span>
-    <LoadName card={row.card} started_at={row.started_at.map(minute => dial.time(minute))}/>
+    <LoadName card={row.card} started_at={row.started_at.map(minute => dial.time(minute))}>
+      if row.misses_midnight { <MidnightMark/> }
+    </LoadName>
     <Fact label="Leaves washer" class="leaves">
       {dial.time(@timing.leaves)}
       if @stall > 0 {
@@ -64,14 +68,19 @@ view Fact(label: Str, children: view(), ...div) {
   </div>
 }
 
-pub view LoadName(card: Card, started_at: Text? = none) {
+pub view LoadName(card: Card, started_at: Text? = none, children: view()) {
   <div class="load-name">
     <strong>{title(card)}</strong>
     <small>
       {card.distributor}
       if started_at is some(clock) { " · started {clock}" }
     </small>
+    children()
   </div>
+}
+
+pub view MidnightMark() {
+  <span class="badge danger midnight">{midnight_warning}</span>
 }
 
 // A load that has less than this to spare would be made late by one short stall.

@@ -10,7 +10,7 @@ import ../../src/loads { BookedLoad }
 import ../../src/my_loads { MyLoad, Stage }
 import ./layout { Shell }
 import ./load_dialogs { LoadEditor, NewLoadDialog }
-import ./load_row { LoadMenu, Verdict }
+import ./load_row { LoadMenu, MidnightMark, Verdict }
 
 table stage_name(stage: Stage) -> Str {
   :waiting    => "Waiting"
@@ -108,6 +108,10 @@ view LoadTable(mine: [MyLoad], on.edit: BookedLoad) {
       load = mine.first_where(it => it.card.load.id == line.id) else return
       match field {
         "day" => <a href="/?day={line.day}">{locale.date(line.day, :month_and_day)}</a>
+        "stage" => {
+          "{line.stage}"
+          if load.misses_midnight { <MidnightMark/> }
+        }
         "ready" => if load.ready is some(ready) { {load.dial.time(ready)} }
         "truck" => "{load.dial.time(load.card.departs)}"
         "spare" => if line.spare is some(spare) { <Verdict spare={spare}/> }
