@@ -45,7 +45,7 @@ test "the order shows when each load is ready, and how late" {
     expect tab.texts(css(".load-name strong"))[3..]
       == ["Towels for Mercy", "Sheets for Royal", "Gowns for Royal"]
     expect tab.texts(css(".load-name small")) == ["Ann", "Ann", "Ann", "Ann", "Bo", "Bo"]
-    expect column(tab, "leaves")[3..] == ["06:44", "07:08 after a 20 min stall", "07:12"]
+    expect column(tab, "leaves")[3..] == ["06:44", "07:08 after a stall of 20 min", "07:12"]
     expect column(tab, "drying")[3..]
       == ["36 min · slow Dryer 4", "8 min Dryer 1", "12 min Dryer 2"]
     expect column(tab, "ready") == ["07:08", "07:12", "07:16", "07:20", "07:16", "07:24"]
@@ -63,6 +63,15 @@ test "a load that's ready as its truck leaves is on time, and one minute later i
     tab = ann.client.open_tab("/?day=2027-03-02")
     expect tab.texts(css(".verdict")) == ["0 min to spare", "1 min late", "On time"]
     expect figures(tab)[2..6] == ["0 min", "0 stalls", "1 min", "1 late load"]
+  })
+}
+
+test "a stall reads well, whatever its length" {
+  length = each(1, 8, 11, 80)
+  play(() => {
+    ann = open_laundry().ann
+    ann.client.send(Server.loads.add(ann.details(:towels, 16 + length, "23:00"), 5))
+    expect ann.client.open_tab("/").texts(css(".leaves small")) == ["after a stall of {length} min"]
   })
 }
 
