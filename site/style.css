@@ -78,7 +78,7 @@
 .loads .lock { width: 0.9rem; color: var(--muted-foreground) }
 .load-line {
   display: grid;
-  grid-template-columns: 2rem minmax(8rem, 1fr) 8.5rem 6.5rem 5rem 5rem 7.5rem 7rem;
+  grid-template-columns: 2rem minmax(8rem, 1fr) 9rem 6.5rem 5rem 5rem 7.5rem 7rem;
   gap: 0.25rem 0.75rem;
   align-items: center;
   padding: 0.35rem 0.5rem 0.35rem 0;

@@ -41,7 +41,7 @@ pub view LoadLine(row: Row, dial: Dial, children: view()) {
     <Fact label="Leaves washer" class="leaves">
       {dial.time(@timing.leaves)}
       if @stall > 0 {
-        <small class="danger">"after a {minutes.as_length(@stall)} stall"</small>
+        <small class="danger">"after a stall of {minutes.as_length(@stall)}"</small>
       }
     </Fact>
     <Fact label="Drying" class="drying">
