@@ -83,3 +83,30 @@ test "a long day fits the window until it's zoomed, and the page fits a phone" {
     expect not tab.overflows_horizontally(css("html"))
   })
 }
+
+// Each label is whole and clear of the others. A tick is as wide as its label.
+fn check_labels(tab: BrowserTab) {
+  visible = tab.bounding_box(css(".lanes"))
+  boxes = tab.bounding_boxes(css(".tick")) + tab.bounding_boxes(css(".now > span"))
+  for i, box in boxes {
+    expect box.x + box.width <= visible.x + visible.width
+    expect not boxes[..i].any(other => other.overlaps(box))
+  }
+}
+
+test "a long day's last label isn't cut off, and the Now flag doesn't cover one" {
+  set_time_limit(2m)
+  play(() => {
+    laundry = open_laundry()
+    wait(10m)
+    for drying in [8, 8, 8, 8, 20] {
+      laundry.ann.client.send(Server.loads.add(laundry.ann.details(:sheets, drying, "18:00"), 20))
+    }
+
+    laundry.start(laundry.order()[0])
+    wait(55m)
+    tab = laundry.ann.client.open_tab("/")
+    expect labels(tab).last() == "18:00" and tab.count(css(".now")) == 1
+    check_labels(tab)
+  })
+}
