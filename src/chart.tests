@@ -4,10 +4,13 @@ import test_tabs { BrowserTab, css, role }
 import server/scenarios
 import server/scenarios { wait }
 import ./board { towel_morning }
+import ./forecast { DryingTime }
 import ./laundry { open_laundry }
 import ./loads
+import ./loads { LoadCount }
 import ./main { play }
 import ./order
+import ./plant { Few, Minutes }
 
 with scenarios, test_tabs
 
@@ -108,5 +111,26 @@ test "a long day's last label isn't cut off, and the Now flag doesn't cover one"
     tab = laundry.ann.client.open_tab("/")
     expect labels(tab).last() == "18:00" and tab.count(css(".now")) == 1
     check_labels(tab)
+  })
+}
+
+test "on any day and in any window, every label can be read" (
+  count: LoadCount,
+  drying: DryingTime,
+  hours_on: Few,
+  pause: Minutes,
+) {
+  set_time_limit(2m)
+  play(() => {
+    laundry = open_laundry()
+    wait(3h * hours_on)
+    laundry.ann.client.send(Server.loads.add(laundry.ann.details(:towels, drying, "23:00"), count))
+    laundry.start(laundry.order()[0])
+    wait(30m + 2m * pause)
+    tab = laundry.ann.client.open_tab("/")
+    for width in [1280, 390] {
+      tab.resize(width, 800)
+      check_labels(tab)
+    }
   })
 }
