@@ -89,7 +89,7 @@
 .load-line small:not(.danger), .load-name small { color: var(--muted-foreground) }
 .load-line .actions { --gap: 0.25rem; justify-content: end; flex-wrap: nowrap }
 .load-name { overflow-wrap: anywhere }
-.badge.midnight { display: block; width: fit-content; margin-top: 0.15rem; white-space: normal }
+.badge.midnight { display: block; width: fit-content; margin-top: 0.15rem; border: 1px solid; white-space: normal }
 .load-name strong { font-weight: 550 }
 
 @media (width > 60rem) {
