@@ -87,10 +87,10 @@ test "a long day fits the window until it's zoomed, and the page fits a phone" {
   })
 }
 
-// Each label is whole and clear of the others. A tick is as wide as its label.
+// Each label is whole and clear of the others.
 fn check_labels(tab: BrowserTab) {
   visible = tab.bounding_box(css(".lanes"))
-  boxes = tab.bounding_boxes(css(".tick")) + tab.bounding_boxes(css(".now > span"))
+  boxes = tab.bounding_boxes(css(".tick > span, .now > span"))
   for i, box in boxes {
     expect box.x + box.width <= visible.x + visible.width
     expect not boxes[..i].any(other => other.overlaps(box))

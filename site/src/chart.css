@@ -1,4 +1,5 @@
-.chart { --names: 4.5rem; --stall: light-dark(#c62828, #e5534b) }
+/* The last label has room beyond the end of the axis, and the Now flag has a row under the labels. */
+.chart { --names: 4.5rem; --last-label: 4.5rem; --label-row: 1.2rem; --stall: light-dark(#c62828, #e5534b) }
 .chart > header { display: flex; flex-wrap: wrap; gap: 0.5rem 1.5rem; align-items: center }
 .chart > header > h2 { margin-inline-end: auto }
 
@@ -6,7 +7,7 @@
 .legend > li { display: flex; gap: 0.4rem; align-items: center; margin: 0; color: var(--muted-foreground) }
 
 .timeline { overflow-x: auto; padding-bottom: 0.25rem }
-.lanes { position: relative; padding-top: 1.5rem }
+.lanes { position: relative; padding: calc(2 * var(--label-row)) var(--last-label) 0 0 }
 .lane { display: grid; grid-template-columns: var(--names) 1fr; height: 2.1rem }
 .lane:nth-child(2) { height: 2.6rem; padding-bottom: 0.5rem }
 .lane:has(.truck-mark) { height: 1.7rem }
@@ -21,12 +22,13 @@
 }
 .track { position: relative }
 
-.backdrop { position: absolute; inset: 0 0 0 var(--names); overflow: hidden; pointer-events: none }
+.backdrop { position: absolute; inset: 0 var(--last-label) 0 var(--names); pointer-events: none }
 .backdrop > * { position: absolute; top: 0; bottom: 0 }
 .tick { padding-left: 0.3rem; border-left: 1px solid var(--border); color: var(--muted-foreground); font-size: 0.8em; white-space: nowrap }
-.band { top: 1.5rem; background: color-mix(in srgb, var(--stall) 13%, transparent) }
-.now { z-index: 2; border-left: 2px solid var(--primary) }
-.now > span { padding: 0.1rem 0.3rem; background: var(--primary); color: var(--primary-foreground); font-size: 0.75em; vertical-align: top }
+.tick > span { display: block; line-height: 1.1rem }
+.band { top: calc(2 * var(--label-row)); background: color-mix(in srgb, var(--stall) 13%, transparent) }
+.now { top: var(--label-row); z-index: 2; border-left: 2px solid var(--primary) }
+.now > span { display: block; padding: 0 0.3rem; line-height: 1.1rem; background: var(--primary); color: var(--primary-foreground); font-size: 0.75em }
 
 .bar {
   position: absolute;

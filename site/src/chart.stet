@@ -20,7 +20,7 @@ pub view Chart(shown: Board, shows_swap: Bool) {
   live is_long = @whole.to - @whole.from > longest_readable
   live is_zoomed = @wants_zoom and @is_long
   live axis = timeline.axis_for(shown, @is_zoomed)
-  live width = if @is_zoomed { (@axis.to - @axis.from) * zoomed_pixels_a_minute } else { 720 }
+  live width = if @is_zoomed { (@axis.to - @axis.from) * zoomed_pixels_a_minute } else { max(720, least_width(@axis)) }
   live dryers = max(shown.settings.dryers, (@rows.map(row => row.timing.dryer).max() else 0) + 1)
   live stalled = @rows.filter(row => row.timing.leaves > row.timing.washed)
 
@@ -60,6 +60,12 @@ pub view Chart(shown: Board, shows_swap: Bool) {
   </section>
 }
 
+// In pixels, so that the labels don't run together. Those after midnight are longer.
+fn least_width(axis: Axis) -> Int {
+  (margins, label) = (144, 7 * axis.time(axis.to).size)
+  margins + label * (axis.to - axis.from) / axis.step
+}
+
 view Legend(shown: Board) {
   live distributors =
     Map.of(shown.leftovers + shown.rows, row => (row.card.distributor_id, row.card))
@@ -80,7 +86,7 @@ view Legend(shown: Board) {
 view Backdrop(axis: Axis, stalled: [Row], now: Int?) {
   <div class="backdrop" aria-hidden="true">
     for tick in axis.ticks() {
-      <div class="tick" style.left="{axis.at(tick)}%">{axis.time(tick)}</div>
+      <div class="tick" style.left="{axis.at(tick)}%"><span>{axis.time(tick)}</span></div>
     }
     for row in stalled key row.card.load.id {
       <Bar class="band" axis={axis} from={row.timing.washed} to={row.timing.leaves}/>
