@@ -8,7 +8,8 @@ import ./access
 import ./access { Viewer }
 import ./board
 import ./board { Row, Totals }
-import ./forecast { Washer, forecast, lateness }
+import ./forecast { Timing, Washer, forecast, lateness }
+import ./leftovers
 import ./loads { BookedLoad }
 import ./order
 import ./plan
@@ -37,6 +38,7 @@ pub fn for_plan(db: State, viewer: Viewer, planned: Plan) -> Advice? {
   var rows = board.rows_of(db, viewer, after)
   rows[first - planned.leftovers.size].number = planned.number(second)
   rows[second - planned.leftovers.size].number = planned.number(first)
+  prove board.describe_the_day(rows, after, forecast(after.jobs))
   pair = Pair { first: planned.loads[first], second: planned.loads[second] }
   Advice { pair, rows, totals: board.totals_of(after.jobs) }
 }
@@ -56,11 +58,8 @@ spec fn previews(advice: Advice, planned: Plan, first: Size, second: Size) -> Bo
   (after, ahead) = (with_swap(planned, first, second), planned.leftovers.size)
   advice.pair == Pair { first: planned.loads[first], second: planned.loads[second] }
     and advice.totals == board.totals_of(after.jobs)
-    and advice.rows.size == after.jobs.size - ahead
-    and every i, row in advice.rows {
-      board.describes(row, after, forecast(after.jobs), ahead + i)
-        and planned.loads.get(ahead + row.number - 1) == row.card.load
-    }
+    and board.describe_the_day(advice.rows, after, forecast(after.jobs))
+    and every row in advice.rows { planned.loads.get(ahead + row.number - 1) == row.card.load }
 }
 
 // The order may have changed since the swap was suggested, so this works out its effect again.

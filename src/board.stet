@@ -159,11 +159,8 @@ export query try_loads(
 
 // The day's own loads.
 pub fn rows_of(db: State, viewer: Viewer, planned: Plan) -> List<Row> {
-  spec first = planned.leftovers.size
-  claim result.size == planned.jobs.size - first
-  claim every i, row in result {
-    row.number == i + 1 and describes(row, planned, forecast.forecast(planned.jobs), first + i)
-  }
+  claim describe_the_day(result, planned, forecast.forecast(planned.jobs))
+  claim every i, row in result { row.number == i + 1 }
 
   all_rows(db, viewer, planned)[planned.leftovers.size..].list()
 }
@@ -172,6 +169,11 @@ fn all_rows(db: State, viewer: Viewer, planned: Plan) -> List<Row> {
   claim result.size == planned.jobs.size
   claim every i, row in result {
     row.number == planned.number(i) and describes(row, planned, forecast.forecast(planned.jobs), i)
+  }
+
+  spec turns = entries.of(planned.jobs, forecast.forecast(planned.jobs))
+  claim every i, row in result {
+    row.misses_midnight == (i >= planned.started and turns[i] >= planned.midnight)
   }
 
   timings = forecast.forecast(planned.jobs)
@@ -193,8 +195,15 @@ fn all_rows(db: State, viewer: Viewer, planned: Plan) -> List<Row> {
   rows
 }
 
+// Whether there's a row for each of the day's own loads, in order.
+pub spec fn describe_the_day(rows: [Row], planned: Plan, timings: [Timing]) -> Bool {
+  ahead = planned.leftovers.size
+  ahead + rows.size == planned.jobs.size == timings.size
+    and every i, row in rows { describes(row, planned, timings, ahead + i) }
+}
+
 // Whether the row shows the load at this place, with that load's own forecast.
-pub spec fn describes(row: Row, planned: Plan, timings: [Timing], place: Int) -> Bool {
+spec fn describes(row: Row, planned: Plan, timings: [Timing], place: Int) -> Bool {
   require 0 <= place < min(planned.jobs.size, timings.size)
 
   job = planned.jobs[place]
@@ -216,13 +225,17 @@ fn worst_runs_first(planned: Plan, rows: [Row], minute: Int) -> List<Run> {
 pub fn totals_of(jobs: [Job]) -> Totals {
   claim result.lateness == forecast.lateness(jobs)
 
-  all = forecast.forecast(jobs)
-  own = List.filled_by(jobs.size, i => i).filter(i => jobs[i].origin is :own)
-  timings = own.map(i => all[i])
+  var timings = List<Timing>(), late_loads = 0
+  for i, timing in forecast.forecast(jobs) {
+    if jobs[i].origin is not :own { continue }
+    timings.push(timing)
+    if forecast.minutes_late(jobs[i], timing) > 0 { late_loads += 1 }
+  }
+
   Totals {
     stalls: timings.count(timing => timing.stall() > 0),
     stalled: timings.sum(timing => timing.stall()),
-    late_loads: own.count(i => forecast.minutes_late(jobs[i], all[i]) > 0),
+    late_loads,
     lateness: forecast.lateness(jobs),
     last_ready: timings.map(timing => timing.ready).max(),
   }

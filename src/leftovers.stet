@@ -1,4 +1,6 @@
 // Finds the loads that earlier days left in the washer and the dryers when a day began.
+part proofs/leftovers
+
 import time { Date }
 import server/store
 import ./access { Viewer }
@@ -6,19 +8,18 @@ import ./carry_over
 import ./forecast { Job }
 import ./plan
 import ./plan { Plan }
-import ./state { DryerChangeTable, Leftover, LeftoverTable, LoadTable, Order, Setup, Start, State }
+import ./state {
+  DryerChangeTable, Leftover, LeftoverTable, LoadTable, Order, OrderTable, Setup, State,
+}
 import ./wall_clock { WallClock }
 import ./washer
-
-// The loads that were started on a day.
-pub data Batch { day: Date, starts: List<Start> }
 
 // It goes on from the last day whose leftovers were saved, or else from the first load ever
 // started.
 pub fn on(db: State, viewer: Viewer, clock: WallClock, day: Date) -> List<Leftover> {
   (since, known) = last_saved(db.leftovers, day)
-  batches = batches_between(db.orders, since, day)
-  follow(db.loads, db.setups, db.dryer_changes, viewer, clock, known, batches, since, until: day)
+  orders = orders_between(db.orders, since, day)
+  follow(db.loads, db.setups, db.dryer_changes, viewer, clock, known, orders, since, until: day)
 }
 
 // Nothing that's done on a day changes what it began with, so that's only worked out once.
@@ -39,9 +40,12 @@ fn last_saved(table: LeftoverTable, day: Date) -> (Date, List<Leftover>) {
   latest.first() else (Date { year: 0, month: 1, day: 1 }, [])
 }
 
-fn batches_between(orders: store.Table<Date, Order>, since: Date, until: Date) -> List<Batch> {
-  rows = orders.all().from(since).before(until).to_list()
-  rows.map(((day, order)) => Batch { day, starts: order.started })
+fn orders_between(table: OrderTable, since: Date, until: Date) -> List<(Date, Order)> {
+  claim are_the_orders_between(result, table, since, until)
+
+  // A proof can't tell which dates a narrowed walk takes, and there's only one key for each day.
+  days = table.all().keys().filter(day => since <= day < until)
+  days.map(day => (day, table.get(day) else never))
 }
 
 // Runs the plant from one midnight to the next. A backlog can last for weeks.
@@ -52,18 +56,18 @@ fn follow(
   viewer: Viewer,
   clock: WallClock,
   known: [Leftover],
-  batches: [Batch],
+  orders: [(Date, Order)],
   since: Date,
   until: Date,
 ) -> List<Leftover> {
   var left = known.list(), day = since, done = 0
   loop {
-    if left.is_empty() { day = batches.get(done)?.day else until }
+    if left.is_empty() { day = orders.get(done)?.0 else until }
     if day >= until { return left }
 
     var order = Order {}
-    if batches.get(done) is some(batch) and batch.day == day {
-      order.started = batch.starts
+    if orders.get(done) is some((ordered_on, saved)) and ordered_on == day {
+      order.started = saved.started
       done += 1
     }
 

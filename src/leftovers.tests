@@ -4,7 +4,7 @@ import ./access { any_lead }
 import ./forecast { Washer, forecast }
 import ./laundry { monday }
 import ./plant
-import ./state { Load }
+import ./state { Load, Start }
 import ./wall_clock
 
 const usual_washer = Washer { pace: 4, dryers: 4, compartments: 8 }

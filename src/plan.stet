@@ -35,6 +35,11 @@ pub fn Plan.started_at(self, place: Size) -> Int? {
 }
 
 pub fn for_day(db: State, viewer: Viewer, clock: WallClock, day: Date) -> Plan {
+  claim result.leftovers == leftovers.on(db, viewer, clock, day)
+  claim if day >= clock.today {
+    result.changes == washer.changes_on(db.setups, db.dryer_changes, clock, day)
+  }
+
   (setup, ahead) = (washer.setup_on(db.setups, day), leftovers.on(db, viewer, clock, day))
   changes = washer.changes_on(db.setups, db.dryer_changes, clock, day)
   planned = gather(db.loads, viewer, clock, day, ahead, db.order_on(day), setup, changes)
@@ -72,15 +77,15 @@ fn with_later_changes(
 // A setup that's only being tried would take effect now, or as its day begins, and replace what
 // saving it would.
 pub fn with_setup(db: State, viewer: Viewer, clock: WallClock, day: Date, setup: Setup) -> Plan {
-  var changes = for_day(db, viewer, clock, day).changes
+  saved = for_day(db, viewer, clock, day)
+  var changes = copy saved.changes
   dryers = setup.washer.dryers
   if day >= clock.today and dryers != washer.setup_on(db.setups, day).washer.dryers {
     minute = if day == clock.today { clock.minute } else { 0 }
     dryer_changes.add(edit changes, DryerChange { minute, dryers })
   }
 
-  ahead = leftovers.on(db, viewer, clock, day)
-  gather(db.loads, viewer, clock, day, ahead, db.order_on(day), setup, changes)
+  gather(db.loads, viewer, clock, day, saved.leftovers, db.order_on(day), setup, changes)
 }
 
 pub fn gather(

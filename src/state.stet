@@ -66,6 +66,8 @@ pub data Leftover {
   origin: Origin,
 }
 
+pub type OrderTable = store.Table<Date, Order>
+
 pub data Setup { opens: TimeOfDay, washer: Washer }
 
 pub type DryerChangeTable = store.Table<(Date, Reading), DryerCount>
@@ -78,7 +80,7 @@ pub type State {
   pub hospitals: HospitalTable = store.Table(),  // by id
   // By the day of washing and the id. Each row's owner is its hospital.
   pub loads: LoadTable = store.Table(),
-  pub orders: store.Table<Date, Order> = store.Table(),
+  pub orders: OrderTable = store.Table(),
   pub setups: store.Table<Date, Setup> = store.Table(),  // Each holds from its day until the next.
   // By the day and the time at which the number of dryers was changed, while that day ran.
   // A day that has any also has the number that it began with, at 00:00.

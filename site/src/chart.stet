@@ -20,7 +20,12 @@ pub view Chart(shown: Board, shows_swap: Bool) {
   live is_long = @whole.to - @whole.from > longest_readable
   live is_zoomed = @wants_zoom and @is_long
   live axis = timeline.axis_for(shown, @is_zoomed)
-  live width = if @is_zoomed { (@axis.to - @axis.from) * zoomed_pixels_a_minute } else { max(720, least_width(@axis)) }
+  live width = if @is_zoomed {
+    (@axis.to - @axis.from) * zoomed_pixels_a_minute
+  } else {
+    max(720, least_width(@axis))
+  }
+
   live dryers = max(shown.settings.dryers, (@rows.map(row => row.timing.dryer).max() else 0) + 1)
   live stalled = @rows.filter(row => row.timing.leaves > row.timing.washed)
 

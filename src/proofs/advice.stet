@@ -26,7 +26,9 @@ pub fn following_gives_what_was_previewed(
   follow(staff, now, edit db, Seen.of(advice.pair))
   proof trades_these_places(earlier, db, before, advice.pair, first, second)
   prove identical(db.dryer_changes, earlier.dryer_changes) and identical(db.setups, earlier.setups)
+  proof leftovers.ignore_the_days_own_order(earlier, db, viewer, clock, day)
   after = plan.for_day(db, viewer, clock, day)
+  prove after.leftovers == before.leftovers
   proof swaps_the_loads(
     before,
     after,
@@ -60,6 +62,9 @@ pub fn following_gives_what_was_previewed(
   gain = lateness(before.jobs) - lateness(after.jobs)
   prove gain > 0
   prove totals == advice.totals
+  spec timings = forecast(after.jobs)
+  prove forecast(previewed.jobs) == timings
+  proof describe_the_same(rows, after, advice.rows, previewed, timings)
   proof_only(totals == advice.totals and gain > 0 and show_the_same(rows, advice.rows))
 }
 
@@ -70,6 +75,16 @@ spec fn show_the_same(rows: [Row], previewed: [Row]) -> Bool {
       and row.timing == previewed[i].timing
       and row.minutes_late == previewed[i].minutes_late
   }
+}
+
+proof fn describe_the_same(rows: [Row], plan: Plan, others: [Row], other: Plan, timings: [Timing]) {
+  require plan.jobs == other.jobs
+    and plan.loads == other.loads
+    and plan.leftovers == other.leftovers
+  require board.describe_the_day(rows, plan, timings)
+  require board.describe_the_day(others, other, timings)
+
+  claim show_the_same(rows, others)
 }
 
 proof fn trades_these_places(
@@ -111,13 +126,19 @@ proof fn swaps_the_loads(
   require plan.lays_out(after, is_now, is_over: false)
     and plan.has_loads_as_saved(after, table, viewer, clock, day)
   require before.started <= first < second < before.loads.size and is_now.started == was.started
+  require after.leftovers == before.leftovers
   require is_now.waiting == was.waiting.swapped(first - before.started, second - before.started)
 
   claim after.started == before.started and after.loads == before.loads.swapped(first, second)
   claim after.loads[..after.started] == before.loads[..before.started]
 
   prove after.loads.size == before.loads.size
-  prove every i in 0..before.started { after.loads[i].id == before.loads[i].id }
+  prove every i in 0..before.leftovers.size { after.loads[i].id == before.loads[i].id }
+  prove every i in before.leftovers.size..before.started {
+    before.loads[i].id == was.started[i - before.leftovers.size].load_id
+      and after.loads[i].id == was.started[i - before.leftovers.size].load_id
+  }
+
   prove every i in before.started..before.loads.size {
     before.loads[i].id == was.waiting[i - before.started]
       and after.loads[i].id == is_now.waiting[i - before.started]
