@@ -1,5 +1,6 @@
 #!/usr/bin/env python3
-"""Fills a day to its limit on the built server, and follows the suggested swap."""
+"""Fills a day to its limit on the built server and follows the suggested swap, first with the plant
+empty and then behind a full day's backlog."""
 import datetime
 import http.cookiejar
 import json
@@ -11,7 +12,9 @@ import uuid
 
 URL = os.environ["URL"]
 EMAIL, PASSWORD = "admin@example.com", "a-long-password"
-DAY = str(datetime.date.today() + datetime.timedelta(days=2))
+NOW = datetime.datetime.now(datetime.timezone.utc)
+TODAY, DAY = str(NOW.date()), str(NOW.date() + datetime.timedelta(days=2))
+ZONE = f"Etc/GMT{NOW.hour - 12:+}"  # It's about noon there, so today won't end during the script.
 browser = urllib.request.build_opener(urllib.request.HTTPCookieProcessor(http.cookiejar.CookieJar()))
 
 
@@ -43,23 +46,39 @@ def fill_the_day():
         call("loads/add", details=details, count=10)
 
 
-settings = {**os.environ, "ADMIN_EMAIL": EMAIL, "ADMIN_PASSWORD": PASSWORD, "DATA": "data"}
-server = subprocess.Popen([os.environ["PROGRAM"]], env=settings)
-try:
-    wait_for_server()
-    call("account/sign_in", email=EMAIL, password=PASSWORD)
-    fill_the_day()
+def start_a_backlog():
+    hospital = call("hospitals/mine")[0]["id"]
+    details = dict(hospital_id=hospital, linen="towels", drying=180, day=TODAY, truck_day=DAY, truck_time="12:00")
+    for _ in range(15):
+        call("loads/add", details=details, count=20)
+    for row in call("board/show", chosen_day=TODAY)["rows"]:
+        call("order/start", seen=row["card"]["load"])
 
+
+def follow_the_swap():
     began = time.monotonic()
     before = call("board/show", chosen_day=DAY)
     seconds = time.monotonic() - began
-    print(f"A full day's board and its best swap took {seconds:.2f} s.")
+    print(f"A full day's board and its best swap took {seconds:.2f} s, behind {len(before['leftovers'])} loads.")
     assert len(before["rows"]) == 300 and seconds < 10
 
     call("advice/follow", seen=before["advice"]["pair"])
     after = call("board/show", chosen_day=DAY)
     assert after["totals"] == before["advice"]["totals"]
     assert after["totals"]["lateness"] < before["totals"]["lateness"]
+    return after
+
+
+settings = {**os.environ, "ADMIN_EMAIL": EMAIL, "ADMIN_PASSWORD": PASSWORD, "DATA": "data"}
+server = subprocess.Popen([os.environ["PROGRAM"]], env=settings)
+try:
+    wait_for_server()
+    call("account/sign_in", email=EMAIL, password=PASSWORD)
+    call("time_zone/set", zone=ZONE)
+    fill_the_day()
+    assert not follow_the_swap()["leftovers"]
+    start_a_backlog()
+    assert len(follow_the_swap()["leftovers"]) > 200
 finally:
     server.terminate()
     server.wait()
