@@ -38,6 +38,16 @@ test "washing a load a day sooner doesn't bring its truck forward" {
   })
 }
 
+test "a drying time that's typed is kept, even if it's the one that was suggested" {
+  play(() => {
+    tab = open_laundry().ann.client.open_tab("/")
+    tab.click("Add loads")
+    for typed in ["1", "8"] { tab.type("Minutes to dry", typed) }
+    tab.type("Linen", "Gowns")
+    expect tab.value("Minutes to dry") == "8"
+  })
+}
+
 // The days are of March.
 type Entry = linen(Linen) | drying(Minutes) | wash_on(Few) | truck_on(Few)
 type Entries = List<Entry> where 4 <= it.size <= 6
