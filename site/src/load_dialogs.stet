@@ -149,7 +149,7 @@ view LoadFields(
       label="Minutes to dry"
       type="number"
       value={edit @details.drying}
-      on.change={@has_typed_drying = true}
+      on.input={@has_typed_drying = true}
       required
     />
     <Field label="Truck leaves at" type="time" value={edit @details.truck_time} required/>
