@@ -10,8 +10,8 @@ Who may see and do what:
 |-|-|-|
 | A visitor | The sign-in form | Joins, as a distributor who has no hospital |
 | A distributor with no hospital | Their own name | Waits to be given one |
-| A distributor | Every day's order and forecast, and the names of hospitals and distributors | Adds, edits and removes their own hospitals' loads |
-| A shift lead | That, the suggested swap, and people's email addresses | Orders, starts and removes loads, sets up the washer, keeps the list of hospitals, invites distributors and loads the sample |
+| A distributor | Every day's order, pins and forecast, and the names of hospitals and distributors | Adds, edits and removes their own hospitals' loads |
+| A shift lead | That, the suggested swap and order, and people's email addresses | Orders, pins, starts and removes loads, sets up the washer, keeps the list of hospitals, invites distributors and loads the sample |
 | An admin | The same | The same, and gives out roles |
 
 1. Loads leave the washer in order, and no faster than its pace.
@@ -23,10 +23,12 @@ Who may see and do what:
 7. Only a shift lead orders loads or starts them. A distributor's new load joins the end.
 8. Only a shift lead sets the pace, the dryers, the time zone and who looks after a hospital.
 9. Every load has exactly one place in its day's order, and belongs to a hospital that exists.
-10. A suggested swap always reduces lateness, and never moves a started load.
+10. A suggested swap always reduces lateness. Following it or a suggested order never moves a started or pinned load, and leaves the day with exactly the loads that it had.
 11. Someone who is neither a shift lead nor any hospital's distributor learns nothing about the loads.
 12. Rules 1 to 3 hold across midnight, and across a change of the clocks.
 13. Last night's loads have the same ready times on every page that shows them.
+14. "Use this order" saves just the order that was shown, which is better than the one it replaces, or else changes nothing.
+15. Only a shift lead pins a load, or is given or uses a suggested order.
 
 ## Other rules that a user would notice
 The forecast:
@@ -54,7 +56,19 @@ Runs and swaps:
 - A load is slow if it takes longer to dry than the pace times the number of dryers.
 - A run is one distributor's slow loads that overlap at the dryers and meet a stall. Its cost is measured against a day on which they dried just fast enough, and the dryers changed at the same times. So two runs' costs needn't add up to the day's.
 - A run is shown if it adds to the day's minutes of stall, or holds up someone else's load by making the washer stall sooner. Those that add most come first, and any that are already dry come last.
-- Of swaps that do equally well, the one whose loads are closest is suggested. The page says if it would make a punctual load late, and the server refuses it if it no longer helps.
+- The suggested swap is the best of those between unpinned waiting loads. Of swaps that do equally well, it's the one whose loads are closest. The page says if it would make a punctual load late, and the server refuses it if it no longer helps, or either load has been pinned.
+
+A suggested order:
+- A shift lead can ask for one on any day that can still be changed. Asking changes nothing, and the answer comes within five seconds for 300 loads.
+- One order is better than another if it has less lateness, or the same lateness and fewer minutes of stall. Only one that's better than the present one is suggested, and it never leaves more lateness than the suggested swap would.
+- Unpinned loads with the same drying time and time of leaving keep their order among themselves, whatever their hospital and linen.
+- The lead is shown the new order with its ready times, the day's figures before and after, each truck that would leave with more or fewer of the day's loads, and how many loads would newly be late or miss midnight. Trucks that lose come first, then the earliest, then by name.
+- What's shown is as things stood when it was asked for, and doesn't change while the lead looks at it. Going to another day puts it away.
+- Using it is refused, with the reason, if the waiting loads, their order, their details or their pins aren't as they were, if the day is over, or if it's no longer better. A change that has been undone doesn't count.
+
+Pins:
+- A shift lead pins or unpins a waiting load on any day that can still be changed. Both suggestions leave it at its number, though other loads may pass it.
+- A pin binds only the suggestions. It lasts through an edit and a move by hand, and ends when the load is started or goes to another day. A load that wasn't washed has no number, and shows no pin.
 
 Booking:
 - Loads are booked up to 28 days ahead, 20 at a time and 300 to a day, with 1 to 180 minutes of drying.
