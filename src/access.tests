@@ -42,7 +42,7 @@ test "someone who has no hospital can't tell what's been booked" with scenarios 
   })
 }
 
-type Secret = start | order | setup | hospitals
+type Secret = start | order | pin | setup | hospitals
 
 // Cy's only hospital has been handed to Ann, so Cy knows all that a request about its load needs.
 test "someone who has no hospital can't tell what the shift lead has done" with scenarios {
@@ -56,12 +56,14 @@ test "someone who has no hospital can't tell what the shift lead has done" with 
     usual = lead.send(Server.board.show(monday)).settings
     starting = Server.order.start(Seen.of(towels))
     moving = Server.order.move(monday, towels.id, none)
+    pinning = Server.order.set_pinned(monday, towels.id, true)
     setting_up =
       Server.washer.set_up(monday, Edit.of(usual, Settings { ..usual, pace: 5, dryers: 1 }))
     outsiders = [copy cy.client, anonymous()]
     _ = worlds.secretly(owner: lead, outsiders: outsiders, () => match secret {
       :start => lead.post_call(starting)
       :order => lead.post_call(moving)
+      :pin => lead.post_call(pinning)
       :setup => {
         lead.send(Server.time_zone.set("Europe/Berlin"))
         lead.post_call(setting_up)
@@ -85,6 +87,7 @@ test "someone who has no hospital can't tell what the shift lead has done" with 
       _ = outsider.post_call(Server.advice.follow(Seen.of(Pair { first: towels, second: sheets })))
       _ = outsider.post_call(starting)
       _ = outsider.post_call(moving)
+      _ = outsider.post_call(pinning)
       _ = outsider.post_call(setting_up)
     }
   })

@@ -47,6 +47,7 @@ pub data Row {
   minutes_late: Int,
   is_slow: Bool,
   misses_midnight: Bool,
+  is_pinned: Bool,
 }
 
 pub data Totals { stalls: Int, stalled: Int, late_loads: Int, lateness: Int, last_ready: Int? }
@@ -189,6 +190,7 @@ fn all_rows(db: State, viewer: Viewer, planned: Plan) -> List<Row> {
       minutes_late: forecast.minutes_late(job, timing),
       is_slow: runs.is_slow(job),
       misses_midnight: i >= planned.started and goes_in[i] >= planned.midnight,
+      is_pinned: planned.is_pinned(i),
     })
   }
 
@@ -211,6 +213,7 @@ spec fn describes(row: Row, planned: Plan, timings: [Timing], place: Int) -> Boo
     and row.timing == timings[place]
     and row.minutes_late == max(0, timings[place].ready - job.departs)
     and row.is_slow == (job.drying > job.washer.pace * job.dryers())
+    and row.is_pinned == planned.pinned.has(planned.loads[place].id)
     and (row.started_at is none) == (place >= planned.started)
     and if planned.leftovers.size <= place < planned.started { row.started_at == job.enters }
 }

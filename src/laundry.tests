@@ -81,6 +81,20 @@ pub fn Laundry.order(self, day: Date = monday) -> List<BookedLoad> {
 
 pub fn Laundry.start(self, load: BookedLoad) { @lead.send(Server.order.start(Seen.of(load))) }
 
+pub fn Laundry.pin(self, load: BookedLoad, is_pinned: Bool = true) {
+  @lead.send(Server.order.set_pinned(load.details.day, load.id, is_pinned))
+}
+
+// Four loads of Ann's towels, and then three of Bo's sheets, for tomorrow.
+pub fn usual_day(mercy_truck: Str = "08:00", royal_truck: Str = "06:50") -> Laundry {
+  laundry = open_laundry()
+  laundry.ann.client.send(
+    Server.loads.add(laundry.ann.details(:towels, 36, mercy_truck, tuesday), 4)
+  )
+  laundry.bo.client.send(Server.loads.add(laundry.bo.details(:sheets, 8, royal_truck, tuesday), 3))
+  laundry
+}
+
 pub fn Laundry.set_dryers(self, day: Date, dryers: DryerCount) {
   seen = @board(day).settings
   _ = @lead.send(Server.washer.set_up(day, Edit.of(seen, Settings { ..seen, dryers })))

@@ -168,6 +168,7 @@ pub fn leave_order(edit db: State, day: Date, ids: [Text]) {
 
   var order = db.order_on(day)
   order.waiting.retain(id => not ids.has(id))
+  order.pinned.retain(id => not ids.has(id))
   db.orders.put(day, order)
   remove_all(edit db.loads, day, ids)
 }

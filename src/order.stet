@@ -29,6 +29,33 @@ export mutation move(_: Staff, now: Now, edit db: State, day: Date, id: Text, be
   db.orders.put(day, order)
 }
 
+export mutation set_pinned(
+  _: Staff,
+  now: Now,
+  edit db: State,
+  day: Date,
+  id: Text,
+  is_pinned: Bool,
+) {
+  // Just this load's pin changes, and no load moves.
+  spec was = (old db).order_on(day)
+  claim if succeeds {
+    is_now = db.order_on(day)
+    is_now == Order { ..was, pinned: is_now.pinned }
+      and is_now.pinned.has(id) == is_pinned
+      and every other: Text {
+        other == id or is_now.pinned.has(other) == was.pinned.has(other)
+      }
+  }
+
+  wall_clock.read(db, now).check_is_open(day)
+  var order = db.order_on(day)
+  _ = place_in_queue(order, id)
+  order.pinned.retain(other => other != id)
+  if is_pinned { order.pinned.push(id) }
+  db.orders.put(day, order)
+}
+
 // Marks the next load as having gone into the washer now.
 export mutation start(staff: Staff, now: Now, edit db: State, seen: Seen<BookedLoad>) {
   // The load that was confirmed is the one that's marked, at this minute, and it was next.
@@ -52,6 +79,7 @@ export mutation start(staff: Staff, now: Now, edit db: State, seen: Seen<BookedL
 
   seen.check_unchanged(loads.booked(db.loads, access.lead(staff), day, id))
   load_id = order.waiting.remove(0)
+  order.pinned.retain(other => other != id)
   order.started.push(Start {
     load_id,
     minute: clock.reading.minute,

@@ -13,7 +13,8 @@ import ./washer
 
 // `jobs` has an item for each of `loads`. The first `started` have been started, and they begin
 // with the `leftovers` from earlier days. Once a day is over, the loads that were still waiting are
-// `unwashed`, and have no forecast. `midnight` is the one that ends the day.
+// `unwashed`, and have no forecast. `midnight` is the one that ends the day, and `pinned` has the
+// ids of the waiting loads that are pinned.
 pub data Plan {
   leftovers: List<Leftover> = [],
   loads: List<BookedLoad> = [],
@@ -22,6 +23,7 @@ pub data Plan {
   changes: List<DryerChange> = [],
   midnight: Int,
   unwashed: List<BookedLoad> = [],
+  pinned: List<Text> = [],
 } where leftovers.size <= started <= loads.size and loads.size == jobs.size
 
 // A load's place in its own day's order, from 1.
@@ -33,6 +35,8 @@ pub fn Plan.started_at(self, place: Size) -> Int? {
   if place >= @started { return none }
   @leftovers.get(place)?.started_at else @jobs[place].enters
 }
+
+pub fn Plan.is_pinned(self, place: Size) -> Bool { @pinned.has(@loads[place].id) }
 
 pub fn for_day(db: State, viewer: Viewer, clock: WallClock, day: Date) -> Plan {
   claim result.leftovers == leftovers.on(db, viewer, clock, day)
@@ -142,6 +146,7 @@ pub fn gather(
     started: started.size,
     changes,
     midnight: clock.end_of(day),
+    pinned: order.pinned,
   }
 }
 
@@ -151,6 +156,7 @@ pub spec fn lays_out(plan: Plan, order: Order, is_over: Bool) -> Bool {
   plan.started == plan.leftovers.size + order.started.size
     and plan.loads.size + plan.unwashed.size == plan.started + order.waiting.size
     and waiting.size == order.waiting.size
+    and (is_over or plan.pinned == order.pinned)
     and (every i, id in order.waiting { waiting[i].id == id })
     and (every i, left in plan.leftovers { plan.loads[i].id == left.load_id })
     and every i, start in order.started { plan.loads[plan.leftovers.size + i].id == start.load_id }

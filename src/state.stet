@@ -48,7 +48,8 @@ pub data Start { load_id: Text, minute: Int, washer: Washer, is_repeat: Bool = f
 pub fn Start.reading(self) -> Reading { Reading { minute: @minute, is_repeat: @is_repeat } }
 
 // One day's loads. With two lists, there's no way to put a waiting load ahead of a started one.
-pub data Order { started: List<Start> = [], waiting: List<Text> = [] }
+// `pinned` are the waiting loads that a suggestion has to leave where they are.
+pub data Order { started: List<Start> = [], waiting: List<Text> = [], pinned: List<Text> = [] }
 
 pub fn Order.ids(self) -> List<Text> { @started.map(start => start.load_id) + @waiting }
 
@@ -170,6 +171,13 @@ pub State is saved_state.Stored {
     kept_turns = tx.keeps_rule("only a shift lead orders or starts loads", is_lead or nobody_jumps)
     proved require kept_turns
 
+    pins_stay = orders.all_changes(before.orders, (day, _, _) => {
+      keeps_its_pins(before.order_on(day), after.order_on(day))
+    })
+
+    kept_pins = tx.keeps_rule("only a shift lead pins or unpins a load", is_lead or pins_stay)
+    proved require kept_pins
+
     same_leftovers = leftovers.all_changes(before.leftovers, (_, _, _) => false)
     kept_leftovers =
       tx.keeps_rule("only a shift lead saves what a day began with", is_lead or same_leftovers)
@@ -183,6 +191,13 @@ pub State is saved_state.Stored {
     all_placed = orders.all_changes(before.orders, (day, _, _) => after.places_each_load_once(day))
       and loads.all_changes(before.loads, ((day, _), _, _) => after.places_each_load_once(day))
     checks.guard_rule("every load has exactly one place in the order", all_placed)
+
+    pins_wait = orders.all_changes(before.orders, (day, _, _) => {
+      order = after.order_on(day)
+      order.pinned.all(id => order.waiting.has(id))
+    })
+
+    checks.guard_rule("only a waiting load is pinned", pins_wait)
 
     hospital_exists = loads.all_new_values(
       before.loads,
@@ -214,6 +229,12 @@ fn only_joins_or_leaves(before: Order, after: Order) -> Bool {
   staying = before.waiting.filter(id => after.waiting.has(id))
   after.started == before.started
     and (begins_with(after.waiting, before.waiting) or after.waiting == staying)
+}
+
+// A pin only goes if its load does.
+fn keeps_its_pins(before: Order, after: Order) -> Bool {
+  after.pinned.all(id => before.pinned.has(id))
+    and before.pinned.all(id => after.pinned.has(id) or not after.waiting.has(id))
 }
 
 fn State.places_each_load_once(self, day: Date) -> Bool {

@@ -9,26 +9,26 @@ fn load_for(hospital_id: Str, drying: DryingTime = 10) -> Private<Load> {
   Private(hospital_id, Load { linen: :towels, drying, truck_day: monday, truck_time: noon })
 }
 
-fn put_order(edit db: State, started: [Str], waiting: List<Text>) {
+fn put_order(edit db: State, started: [Str], waiting: List<Text>, pinned: List<Text> = []) {
   starts = started.map(id => Start { load_id: id, minute: 540, washer: usual_washer })
-  db.orders.put(monday, Order { started: starts, waiting })
+  db.orders.put(monday, Order { started: starts, waiting, pinned })
 }
 
 // Ann looks after Mercy, and Bo after Royal. Each has a started load, and one that's waiting.
-fn sample_state() -> State {
+fn sample_state(pinned: List<Text>) -> State {
   var sample = State {}
   sample.hospitals.insert("mercy", Hospital { name: "Mercy", distributor_id: "ann" })
   sample.hospitals.insert("royal", Hospital { name: "Royal", distributor_id: "bo" })
   for id in ["a1", "a2"] { sample.loads.insert((monday, id), load_for("mercy")) }
   for id in ["b1", "b2"] { sample.loads.insert((monday, id), load_for("royal")) }
-  put_order(edit sample, ["a1", "b1"], ["a2", "b2"])
+  put_order(edit sample, ["a1", "b1"], ["a2", "b2"], pinned)
   sample
 }
 
 // Returns the name of the rule that stops this edit, if any. Lee is a shift lead.
-fn broken_rule(user_id: Str, make_edit: fn(edit State)) -> Text? {
+fn broken_rule(user_id: Str, make_edit: fn(edit State), pinned: List<Text> = []) -> Text? {
   role = if user_id == "lee" { Role.lead } else { Role.distributor }
-  before = sample_state()
+  before = sample_state(pinned)
   var after = copy before, tx = saved_state.fake_tx(user_id, Moment.epoch(), role.rank())
   make_edit(edit after)
   saved_state.run_rules(before, after, edit tx)
@@ -115,6 +115,20 @@ test "only a shift lead orders or starts loads" {
     db.loads.put((monday, "b3"), load_for("royal"))
     put_order(edit db, ["a1", "b1"], ["a2", "b3", "b2"])
   }) == rule
+}
+
+test "only a shift lead pins or unpins a load" {
+  user_id = each("ann", "lee")
+  changes: List<(List<Text>, List<Text>)> = [([], ["a2"]), (["a2"], []), (["a2"], ["b2"])]
+  (was, is_now) = each(changes)
+  broken = broken_rule(user_id, db => put_order(edit db, ["a1", "b1"], ["a2", "b2"], is_now), was)
+  expect broken == if user_id == "lee" { none } else { "only a shift lead pins or unpins a load" }
+}
+
+test "only a waiting load is pinned" {
+  id = each("a1", "gone")
+  expect broken_rule("lee", db => put_order(edit db, ["a1", "b1"], ["a2", "b2"], [id]))
+    == "only a waiting load is pinned"
 }
 
 test "only a shift lead saves what a day began with" {

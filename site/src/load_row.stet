@@ -36,6 +36,7 @@ pub view LoadLine(row: Row, dial: Dial, children: view()) {
   <div class="load-line" class.stalled={@stall > 0}>
     <span class="place color-{color_number(row.card)}">"{row.number}"</span>
     <LoadName card={row.card} started_at={row.started_at.map(minute => dial.time(minute))}>
+      if row.is_pinned { <PinMark/> }
       if row.misses_midnight { <MidnightMark/> }
     </LoadName>
     <Fact label="Leaves washer" class="leaves">
@@ -77,6 +78,12 @@ pub view LoadName(card: Card, started_at: Text? = none, children: view()) {
     </small>
     children()
   </div>
+}
+
+pub view PinMark() {
+  <span class="badge primary pin" data-tip="Suggestions leave this load at its number">
+    <Icon name={icons.pin}/>"Pinned"
+  </span>
 }
 
 pub view MidnightMark() {

@@ -29,7 +29,9 @@ pub view OrderList(shown: Board, on.edit: BookedLoad) {
     <hgroup>
       <h2>"Washing order"</h2>
       if @may_order {
-        <p>"Drag a load to move it. Once it's started, its place is fixed."</p>
+        <p>
+          "Drag a load to move it, or pin it so that suggestions don't. Once it's started, its place is fixed."
+        </p>
       }
     </hgroup>
     <div class="load-line column-names" aria-hidden="true">
@@ -110,6 +112,9 @@ view Queue(shown: Board, waiting: [Row], on.edit: BookedLoad) {
         <LoadMenu card={item.card} name="load {item.number}" on.edit={on.edit(item.card.load)}>
           <menus.MenuItem on.click={move(id, @first_id)}>"Wash next"</menus.MenuItem>
           <menus.MenuItem on.click={move(id, none)}>"Wash last"</menus.MenuItem>
+          <menus.MenuItem on.click={Server.order.set_pinned(shown.day, id, not item.is_pinned)}>
+            if item.is_pinned { "Unpin" } else { "Pin" }
+          </menus.MenuItem>
         </LoadMenu>
       </LoadLine>
     }
