@@ -27,13 +27,14 @@ pub data Pair { first: BookedLoad, second: BookedLoad }
 pub data Advice { pair: Pair, rows: List<Row>, totals: Totals }
 
 pub fn for_plan(db: State, viewer: Viewer, planned: Plan) -> Advice? {
-  spec best = swaps.best(planned.jobs, planned.started)
+  spec best = swaps.best(planned.jobs, planned.started, planned.pinned_places())
   claim (result is none) == (best is none)
   claim if result is some(advice) and best is some(swap) {
     previews(advice, planned, swap.first, swap.second)
   }
 
-  swaps.Swap { first, second } = try swaps.best(planned.jobs, planned.started)
+  swaps.Swap { first, second } =
+    try swaps.best(planned.jobs, planned.started, planned.pinned_places())
   after = with_swap(planned, first, second)
   var rows = board.rows_of(db, viewer, after)
   rows[first - planned.leftovers.size].number = planned.number(second)
@@ -66,7 +67,8 @@ spec fn previews(advice: Advice, planned: Plan, first: Size, second: Size) -> Bo
 export mutation follow(staff: Staff, now: Now, edit db: State, seen: Seen<Pair>) {
   claim if succeeds { trades_places(old db, db, seen.value) }
 
-  // On an open day, it's accepted just when both loads are waiting as they were seen, and it helps.
+  // On an open day, it's accepted just when both loads are waiting as they were seen, neither is
+  // pinned, and it helps.
   spec laundry_clock = wall_clock.read(old db, now)
   spec seen_day = seen.value.first.details.day
   claim if plan.for_day(old db, access.lead(staff), laundry_clock, seen_day) returns planned {
@@ -90,6 +92,8 @@ fn places_if_it_helps(planned: Plan, saved: Order, seen: Seen<Pair>) -> (Size, S
   claim if succeeds {
     saved.waiting.get(result.0) == seen.value.first.id
       and saved.waiting.get(result.1) == seen.value.second.id
+      and not saved.pinned.has(seen.value.first.id)
+      and not saved.pinned.has(seen.value.second.id)
   }
 
   prove every place in planned.started..planned.loads.size {
@@ -102,6 +106,10 @@ fn places_if_it_helps(planned: Plan, saved: Order, seen: Seen<Pair>) -> (Size, S
   )
   (first, second) = (planned.started + i, planned.started + j)
   seen.check_unchanged(Pair { first: planned.loads[first], second: planned.loads[second] })
+  if planned.is_pinned(first) or planned.is_pinned(second) {
+    fail calls.invalid("One of those loads has been pinned, so it keeps its place.")
+  }
+
   if lateness(swapped(planned.jobs, first, second)) >= lateness(planned.jobs) {
     fail calls.invalid("Things have changed, and that swap no longer reduces lateness.")
   }
@@ -109,13 +117,17 @@ fn places_if_it_helps(planned: Plan, saved: Order, seen: Seen<Pair>) -> (Size, S
   (i, j)
 }
 
-// The two loads, which were both waiting, have each other's places, and nothing else has changed.
+// The two loads, which were both waiting and unpinned, have each other's places, and nothing else
+// has changed.
 spec fn trades_places(before: State, after: State, pair: Pair) -> Bool {
   day = pair.first.details.day
   (was, is_now) = (before.order_on(day), after.order_on(day))
   identical(after, State { ..before, orders: after.orders })
     and after.orders.differs_only_at(before.orders, day)
     and is_now.started == was.started
+    and is_now.pinned == was.pinned
+    and not was.pinned.has(pair.first.id)
+    and not was.pinned.has(pair.second.id)
     and any i in 0..was.waiting.size {
       any j in 0..was.waiting.size {
         was.waiting[i] == pair.first.id
@@ -129,6 +141,8 @@ spec fn still_helps(planned: Plan, pair: Pair) -> Bool {
   any first in planned.started..planned.loads.size {
     any second in planned.started..planned.loads.size {
       pair == Pair { first: planned.loads[first], second: planned.loads[second] }
+        and not planned.pinned.has(pair.first.id)
+        and not planned.pinned.has(pair.second.id)
         and lateness(swapped(planned.jobs, first, second)) < lateness(planned.jobs)
     }
   }

@@ -3,7 +3,7 @@ import test_tabs { css }
 import time
 import server/scenarios
 import ./board { column, figures, towel_morning }
-import ./laundry { Laundry, monday, open_laundry, tuesday }
+import ./laundry { Laundry, monday, open_laundry, tuesday, usual_day }
 import ./main { play }
 import ./people { invited }
 
@@ -78,5 +78,37 @@ test "a swap is refused, and no longer suggested, once one of its loads has been
       and e.message == "That load has already been started, so it keeps its place."
     laundry.lead.send(Server.advice.follow(Seen.of(suggested(laundry, monday))))
     expect laundry.order() == [towels, sheets, gowns]
+  })
+}
+
+test "a swap is refused once either of its loads is pinned, and the best of the rest is suggested" {
+  play(() => {
+    laundry = usual_day()
+    booked = laundry.order(tuesday)
+    pair = suggested(laundry, tuesday)
+    expect pair == Pair { first: booked[2], second: booked[6] }
+    expect laundry.board(tuesday).advice?.totals.lateness == 20
+
+    for load in [copy booked[2], copy booked[6]] {
+      laundry.pin(load)
+      expect laundry.lead.send(Server.advice.follow(Seen.of(pair))) fails e
+        and e.message == "One of those loads has been pinned, so it keeps its place."
+      laundry.pin(load, false)
+    }
+
+    laundry.pin(booked[6])
+    expect laundry.order(tuesday) == booked
+    expect suggested(laundry, tuesday) == Pair { first: booked[2], second: booked[5] }
+    laundry.lead.send(Server.advice.follow(Seen.of(suggested(laundry, tuesday))))
+    expect laundry.board(tuesday).totals.lateness == 32
+  })
+}
+
+test "the page says when only the unpinned loads were tried" with test_tabs {
+  play(() => {
+    laundry = usual_day()
+    for load in laundry.order(tuesday)[4..] { laundry.pin(load) }
+    tab = laundry.lead.open_tab("/?day=2027-03-02")
+    expect tab.is_visible("No single swap of unpinned loads would reduce the lateness.")
   })
 }

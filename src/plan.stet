@@ -38,6 +38,19 @@ pub fn Plan.started_at(self, place: Size) -> Int? {
 
 pub fn Plan.is_pinned(self, place: Size) -> Bool { @pinned.has(@loads[place].id) }
 
+pub fn Plan.pinned_places(self) -> List<Size> {
+  claim every place: Size {
+    result.has(place) == (place < @loads.size and @is_pinned(place))
+  }
+
+  var places = List<Size>()
+  for place in 0..@loads.size {
+    if @is_pinned(place) { places.push(place) }
+  }
+
+  places
+}
+
 pub fn for_day(db: State, viewer: Viewer, clock: WallClock, day: Date) -> Plan {
   claim result.leftovers == leftovers.on(db, viewer, clock, day)
   claim if day >= clock.today {

@@ -24,6 +24,7 @@ type Step =
   | set_up(pace: Few, dryers: Few, compartments: Few)
   | wash_next(Few)
   | remove(Few)
+  | pin_or_unpin(Few)
   | follow_advice
 
 type Steps = List<Step> where 20 <= it.size <= 30
@@ -35,6 +36,7 @@ data Logbook {
   day: Day = Day { dryers: 4 },
   started: List<BookedLoad> = [],
   waiting: List<BookedLoad> = [],
+  pinned: List<BookedLoad> = [],
 }
 
 fn Logbook.start_next(edit self) {
@@ -72,11 +74,12 @@ fn Logbook.totals(self) -> Totals {
   totals
 }
 
-// Tries every swap of two waiting loads, the closest first.
+// Tries every swap of two waiting loads that aren't pinned, the closest first.
 fn Logbook.best_swap(self) -> (Int, Int)? {
   var least = @totals().lateness, best: (Int, Int)? = none
   for gap in 1..@waiting.size {
     for first in 0..@waiting.size - gap {
+      if @pinned.has(@waiting[first]) or @pinned.has(@waiting[first + gap]) { continue }
       var tried = copy self
       tried.waiting.swap(first, first + gap)
       lateness = tried.totals().lateness
@@ -125,6 +128,11 @@ fn take_step(laundry: Laundry, edit log: Logbook, shown: Board, step: Step) {
     :remove(place) => if place < log.waiting.size {
       lead.send(Server.loads.remove(Seen.of(log.waiting.remove(place))))
     }
+    :pin_or_unpin(number) => if log.waiting.get(number - 1) is some(load) {
+      was_pinned = log.pinned.has(load)
+      laundry.pin(load, not was_pinned)
+      if was_pinned { log.pinned.retain(other => other != load) } else { log.pinned.push(load) }
+    }
     :follow_advice => {
       best = log.best_swap()
       expect (shown.advice is none) == (best is none)
@@ -152,6 +160,8 @@ test "through any shift, the board shows what the plant will do" (steps: Steps) 
       expect shown.rows.map(row => row.card.load) == log.started + log.waiting
       expect shown.rows.map(row => row.timing)
         == plant.watch(day.jobs, day.dryers, day.changes).map(exit => exit.timing)
+      expect shown.rows.filter(row => row.is_pinned).map(row => row.card.load)
+        == log.waiting.filter(load => log.pinned.has(load))
       expect shown.totals == log.totals()
       expect shown.runs.sorted_by(run => run.places[0]) == watch_for_runs(day)
     }

@@ -16,6 +16,8 @@ pub view AdviceCard(shown: Board, edit shows_swap: Bool) {
       <Suggestion shown={shown} suggested={suggested} shows_swap={edit @shows_swap}/>
     } else if shown.totals.lateness == 0 {
       <p class="muted">"Every load makes its truck, so there's nothing to swap."</p>
+    } else if shown.rows.any(row => row.is_pinned) {
+      <p class="muted">"No single swap of unpinned loads would reduce the lateness."</p>
     } else {
       <p class="muted">"No single swap of waiting loads would reduce the lateness."</p>
     }

@@ -17,7 +17,8 @@ pub fn following_gives_what_was_previewed(
   if not clock.is_open(day) { return proof_only(true) }
   before = plan.for_day(db, viewer, clock, day)
   advice = for_plan(db, viewer, before) else return proof_only(true)
-  swaps.Swap { first, second } = swaps.best(before.jobs, before.started) else never
+  swaps.Swap { first, second } =
+    swaps.best(before.jobs, before.started, before.pinned_places()) else never
   prove lateness(swapped(before.jobs, first, second)) < lateness(before.jobs)
   spec earlier = db
   spec was = db.order_on(day)
