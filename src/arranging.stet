@@ -1,0 +1,61 @@
+// Finds a better order for a day's waiting loads. An order lists the loads by their present places,
+// counted from 0.
+import ./forecast { Job, forecast, lateness }
+import ./swaps { swapped }
+
+// The day's own minutes of lateness and of stall. Less is better, and lateness comes first.
+pub data Cost { lateness: Int, stalled: Int }
+
+pub Cost is Ordered
+
+pub fn cost(jobs: [Job]) -> Cost {
+  var stalled = 0
+  for i, timing in forecast(jobs) {
+    if jobs[i].origin is :own { stalled += timing.stall() }
+  }
+
+  Cost { lateness: lateness(jobs), stalled }
+}
+
+pub fn arranged<T: Copy + Owned>(items: [T], order: [Size]) -> List<T> {
+  order.map(place => items[place])
+}
+
+// Leaves the first `started` loads alone, and those at the `pinned` places.
+pub fn best(jobs: [Job], started: Size, pinned: [Size]) -> List<Size>? {
+  present = List.filled_by(jobs.size, place => Size(place))
+  free = present.filter(place => place >= started and not pinned.has(place))
+  var order = best_of_all(jobs, present, free)
+  keep_turns(jobs, edit order, free)
+  if cost(arranged(jobs, order)) < cost(jobs) { order } else { none }
+}
+
+// Tries every way to share the `free` places among the loads that have them.
+fn best_of_all(jobs: [Job], order: [Size], free: [Size]) -> List<Size> {
+  var found = order.list()
+  place = free.first() else return found
+  for other in free {
+    tried = best_of_all(jobs, swapped(order, place, other), free[1..])
+    if rank(jobs, tried) < rank(jobs, found) { found = tried }
+  }
+
+  found
+}
+
+// Of orders that do equally well, the one that moves the loads least comes first.
+fn rank(jobs: [Job], order: [Size]) -> (Cost, Int) {
+  var moved = 0
+  for place, was in order { moved += (Int(place) - was).abs() }
+  (cost(arranged(jobs, order)), moved)
+}
+
+// Puts loads that the forecast can't tell apart back in their present order, which changes no time.
+fn keep_turns(jobs: [Job], edit order: List<Size>, free: [Size]) {
+  for i, place in free {
+    for later in free[i + 1..] {
+      if order[later] < order[place] and jobs[order[later]] == jobs[order[place]] {
+        order.swap(place, later)
+      }
+    }
+  }
+}
