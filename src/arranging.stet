@@ -1,7 +1,12 @@
 // Finds a better order for a day's waiting loads. An order lists the loads by their present places,
 // counted from 0.
 import ./forecast { Job, forecast, lateness }
+import ./order_search
+import ./swaps
 import ./swaps { swapped }
+
+// With up to this many loads free to move, every order is tried.
+const most_tried_in_full = 7
 
 // The day's own minutes of lateness and of stall. Less is better, and lateness comes first.
 pub data Cost { lateness: Int, stalled: Int }
@@ -25,7 +30,18 @@ pub fn arranged<T: Copy + Owned>(items: [T], order: [Size]) -> List<T> {
 pub fn best(jobs: [Job], started: Size, pinned: [Size]) -> List<Size>? {
   present = List.filled_by(jobs.size, place => Size(place))
   free = present.filter(place => place >= started and not pinned.has(place))
-  var order = best_of_all(jobs, present, free)
+  var order = if free.size <= most_tried_in_full {
+    best_of_all(jobs, present, free)
+  } else {
+    order_search.improve(jobs, started, by_truck(jobs, present, free), free)
+  }
+
+  // The search mightn't have come across the suggested swap.
+  if swaps.best(jobs, started, pinned) is some(swap) {
+    with_swap = swapped(present, swap.first, swap.second)
+    if cost(arranged(jobs, with_swap)) < cost(arranged(jobs, order)) { order = with_swap }
+  }
+
   keep_turns(jobs, edit order, free)
   if cost(arranged(jobs, order)) < cost(jobs) { order } else { none }
 }
@@ -47,6 +63,18 @@ fn rank(jobs: [Job], order: [Size]) -> (Cost, Int) {
   var moved = 0
   for place, was in order { moved += (Int(place) - was).abs() }
   (cost(arranged(jobs, order)), moved)
+}
+
+// Puts the earliest trucks first, unless the order is better as it is.
+fn by_truck(jobs: [Job], order: [Size], free: [Size]) -> List<Size> {
+  var sorted = order.list()
+  for i, place in free {
+    for later in free[i + 1..] {
+      if jobs[sorted[later]].departs < jobs[sorted[place]].departs { sorted.swap(place, later) }
+    }
+  }
+
+  if cost(arranged(jobs, sorted)) < cost(arranged(jobs, order)) { sorted } else { order.list() }
 }
 
 // Puts loads that the forecast can't tell apart back in their present order, which changes no time.

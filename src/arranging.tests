@@ -108,3 +108,21 @@ test "with seven loads free among started and pinned ones, no order is better" {
   expect orders.size == 5040
   expect orders.map(order => day.watch(order)).min() == day.follow_the_suggestion()
 }
+
+type ManyBookings = List<Booking> where 12 <= it.size <= 16
+
+test "with many loads, a suggestion is fair, and leaves no more lateness than any swap" (
+  bookings: ManyBookings,
+  dryers: Few,
+  started: Few,
+) {
+  set_time_limit(2m)
+  day = morning(bookings, dryers, started - 1)
+  (late, _) = day.follow_the_suggestion()
+  free = day.present().filter(place => not day.is_fixed(place))
+  for i, first in free {
+    for second in free[i + 1..] {
+      expect late <= day.watch(swapped(day.present(), first, second)).0
+    }
+  }
+}

@@ -7,7 +7,7 @@ pub type DryerCount = Int where 1 <= it <= 12, "Enter 1 to 12 dryers."
 pub type Compartments = Int where 1 <= it <= 20, "Enter 1 to 20 compartments."
 pub type DryingTime = Int where 1 <= it <= 180, "Enter a drying time of 1 to 180 minutes."
 
-const most_dryers = 12
+pub const most_dryers = 12
 
 pub type Dryer = Int where 0 <= it < most_dryers
 
