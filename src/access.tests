@@ -146,6 +146,7 @@ fn set_up_users(name: Str) -> Customer {
     staff_only: [
       "/_calls/people/*",
       "/_calls/advice/* /_calls/order/* /_calls/sample/* /_calls/time_zone/* /_calls/washer/* /_calls/board/try_settings",
+      "/_calls/suggestion/*",
       "/_calls/hospitals/* except /_calls/hospitals/list /_calls/hospitals/mine",
     ],
     refused: [

@@ -13,6 +13,7 @@ import ./people
 import ./reset
 import ./sample
 import ./state { database }
+import ./suggestion
 import ./time_zone
 import ./washer
 
@@ -35,6 +36,7 @@ pub fn add(edit router: backend.Router) {
   people.add_routes(edit router)
   reset.add_routes(edit router)
   sample.add_routes(edit router)
+  suggestion.add_routes(edit router)
   time_zone.add_routes(edit router)
   washer.add_routes(edit router)
   backend.add_sign_out(edit router, database)

@@ -1,0 +1,188 @@
+// The cases for a suggested order, with figures that were worked out by hand.
+import calls { Edit }
+import server/scenarios
+import server/scenarios { wait }
+import ../share/linen { Linen }
+import ./forecast { DryingTime }
+import ./hospitals
+import ./hospitals { HospitalDetails }
+import ./laundry { Laundry, monday, open_laundry, tuesday, usual_day }
+import ./loads
+import ./loads { LoadCount, LoadDetails }
+import ./main { play }
+import ./washer
+import ./washer { Settings }
+
+with scenarios
+
+fn suggested(laundry: Laundry, day: Date = tuesday) -> Suggestion {
+  laundry.lead.send(Server.suggestion.ask(day)) else panic("no order was suggested")
+}
+
+fn numbers(found: Suggestion) -> List<Int> { found.rows.map(row => row.number) }
+
+fn ready_times(rows: [Row], dial: Dial) -> List<Text> {
+  rows.map(row => dial.time(row.timing.ready))
+}
+
+// It's 00:06 on Tuesday. Behind last night's four loads of towels and one that has just gone in,
+// two more are waiting, and then two of sheets.
+pub fn night_shift() -> Laundry {
+  laundry = open_laundry()
+  laundry.open_at(tuesday, "00:00")
+  wait(14h + 50m)
+  for _ in 0..4 { laundry.start(laundry.ann.book(:towels, 36, "23:59")) }
+  wait(16m)
+  laundry.start(laundry.ann.book(:towels, 36, "02:00", tuesday))
+  for _ in 0..2 { _ = laundry.ann.book(:towels, 36, "02:00", tuesday) }
+  for _ in 0..2 { _ = laundry.bo.book(:sheets, 8, "01:10", tuesday) }
+  laundry
+}
+
+// It's 23:40 on Monday, with five loads of towels waiting, and then one of sheets.
+pub fn late_evening() -> Laundry {
+  laundry = open_laundry()
+  wait(14h + 40m)
+  towels = LoadDetails { ..laundry.ann.details(:towels, 36, "08:00"), truck_day: tuesday }
+  sheets = LoadDetails { ..laundry.bo.details(:sheets, 8, "00:20"), truck_day: tuesday }
+  laundry.ann.client.send(Server.loads.add(towels, 5))
+  laundry.bo.client.send(Server.loads.add(sheets, 1))
+  laundry
+}
+
+test "on the usual day the sheets go first, and asking changes nothing" {
+  play(() => {
+    laundry = usual_day()
+    shown = laundry.board(tuesday)
+    found = suggested(laundry)
+    expect numbers(found) == [5, 6, 7, 1, 2, 3, 4]
+    expect ready_times(found.rows, found.dial)
+      == ["06:40", "06:44", "06:48", "07:20", "07:24", "07:28", "07:32"]
+    expect found.before
+      == Totals { stalls: 1, stalled: 20, late_loads: 3, lateness: 90, last_ready: 444 }
+    expect found.after
+      == Totals { stalls: 0, stalled: 0, late_loads: 0, lateness: 0, last_ready: 452 }
+    expect found.trucks
+      == [Truck { hospital: "Royal", departs: 410, loads: 3, before: 0, after: 3 }]
+    expect found.newly_late == 0 and found.newly_miss_midnight == 0
+    expect laundry.board(tuesday) == shown
+  })
+}
+
+test "a truck that would lose comes first, and the loads that would become late are counted" {
+  play(() => {
+    found = suggested(usual_day(mercy_truck: "07:20"))
+    expect numbers(found) == [5, 6, 7, 1, 2, 3, 4]
+    expect (found.before.lateness, found.after.lateness, found.newly_late) == (90, 24, 3)
+    expect found.trucks == [
+      Truck { hospital: "Mercy", departs: 440, loads: 4, before: 4, after: 1 },
+      Truck { hospital: "Royal", departs: 410, loads: 3, before: 0, after: 3 },
+    ]
+  })
+}
+
+test "each of a hospital's trucks is listed by itself, the earliest first, with its started loads" {
+  play(() => {
+    laundry = open_laundry()
+    laundry.start(laundry.bo.book(:sheets, 8, "09:50"))
+    laundry.ann.client.send(Server.loads.add(laundry.ann.details(:towels, 36, "12:00"), 4))
+    _ = laundry.bo.book(:sheets, 8, "09:55")
+    _ = laundry.bo.book(:sheets, 8, "09:50")
+    _ = laundry.ann.book(:sheets, 8, "09:55")
+    expect suggested(laundry, monday).trucks == [
+      Truck { hospital: "Royal", departs: 590, loads: 2, before: 1, after: 2 },
+      Truck { hospital: "Mercy", departs: 595, loads: 1, before: 0, after: 1 },
+      Truck { hospital: "Royal", departs: 595, loads: 1, before: 0, after: 1 },
+    ]
+  })
+}
+
+test "with nothing late there's no swap, but an order can save the stall" {
+  play(() => {
+    laundry = usual_day("10:00", "10:00")
+    found = suggested(laundry)
+    expect laundry.board(tuesday).advice is none and found.trucks.is_empty()
+    expect (found.before.stalled, found.after.stalled, found.after.lateness) == (20, 0, 0)
+  })
+}
+
+test "a pinned load keeps its number" {
+  play(() => {
+    laundry = usual_day()
+    booked = laundry.order(tuesday)
+    laundry.pin(booked[6])
+    last_pinned = suggested(laundry)
+    expect numbers(last_pinned)[6] == 7 and last_pinned.rows[6].is_pinned
+    expect (last_pinned.after.lateness, last_pinned.after.stalled) == (26, 12)
+
+    laundry.pin(booked[6], false)
+    laundry.pin(booked[0])
+    first_pinned = suggested(laundry)
+    expect numbers(first_pinned) == [1, 5, 6, 7, 2, 3, 4] and first_pinned.after.lateness == 2
+  })
+}
+
+test "an order is suggested behind the started loads and last night's" {
+  play(() => {
+    found = suggested(night_shift())
+    expect numbers(found) == [1, 4, 5, 2, 3]
+    expect ready_times(found.rows[1..3], found.dial) == ["01:10", "01:14"]
+    expect (found.before.lateness, found.after.lateness) == (24, 4)
+    expect (found.before.stalled, found.after.stalled) == (24, 20)
+  })
+}
+
+test "a load that would be pushed past midnight is counted, though another is brought before it" {
+  play(() => {
+    found = suggested(late_evening(), monday)
+    expect numbers(found) == [6, 1, 2, 3, 4, 5]
+    expect (found.before.lateness, found.after.lateness, found.newly_miss_midnight) == (40, 0, 1)
+  })
+}
+
+test "only a shift lead is given an order, and only for a day that can be changed" {
+  play(() => {
+    laundry = usual_day()
+    expect laundry.ann.client.send(Server.suggestion.ask(tuesday)) fails e and e.kind is :forbidden
+    expect laundry.lead.send(Server.suggestion.ask(monday)) is none
+    expect laundry.lead.send(Server.suggestion.ask(monday.plus_days(-1) else never)) fails e
+      and e.message == "That day is over."
+  })
+}
+
+const usual_batch: List<(Linen, DryingTime, LoadCount)> = [
+  (:sheets, 6, 10), (:gowns, 12, 4), (:towels, 30, 7), (:blankets, 24, 4),
+]
+
+test "one suggestion takes a day of 150 loads from 266 hours of lateness to an hour or less" {
+  set_time_limit(5m)
+  play(() => {
+    laundry = open_laundry()
+    (lead, usual) = (laundry.lead, laundry.board(tuesday).settings)
+    _ = lead.send(Server.washer.set_up(tuesday, Edit.of(usual, Settings {
+      ..usual,
+      pace: 3,
+      compartments: 12,
+      dryers: 5,
+    })))
+
+    for hour in reverse 10..=15 {
+      hospital_id = lead.send(Server.hospitals.add(HospitalDetails {
+        name: "Hospital {hour}",
+        distributor_id: laundry.ann.id,
+      }))
+
+      for (linen, drying, count) in usual_batch {
+        details = laundry.ann.details(linen, drying, "{hour}:00", tuesday)
+        laundry.ann.client.send(Server.loads.add(LoadDetails { ..details, hospital_id }, count))
+      }
+    }
+
+    found = suggested(laundry)
+    expect found.before.lateness == 15_960 and found.after.lateness <= 60
+    for i, row in found.rows {
+      alike = found.rows[..i].filter(ahead => ahead.card.load.details == row.card.load.details)
+      expect alike.all(ahead => ahead.number < row.number)
+    }
+  })
+}
