@@ -12,6 +12,8 @@ import ./loads { LoadDetails }
 import ./main { play }
 import ./order
 import ./people { invited }
+import ./suggestion
+import ./suggestion { Proposal }
 import ./time_zone
 import ./washer { Settings }
 
@@ -56,6 +58,7 @@ test "someone who has no hospital can't tell what the shift lead has done" with 
     usual = lead.send(Server.board.show(monday)).settings
     starting = Server.order.start(Seen.of(towels))
     moving = Server.order.move(monday, towels.id, none)
+    proposal = lead.send(Server.suggestion.ask(monday))?.proposal else panic("the sheets are late")
     pinning = Server.order.set_pinned(monday, towels.id, true)
     setting_up =
       Server.washer.set_up(monday, Edit.of(usual, Settings { ..usual, pace: 5, dryers: 1 }))
@@ -85,6 +88,8 @@ test "someone who has no hospital can't tell what the shift lead has done" with 
       _ = outsider.post_call(Server.loads.add(towels.details, 1))
       _ = outsider.post_call(Server.board.try_loads(towels.details, 1))
       _ = outsider.post_call(Server.advice.follow(Seen.of(Pair { first: towels, second: sheets })))
+      _ = outsider.post_call(Server.suggestion.ask(monday))
+      _ = outsider.post_call(Server.suggestion.follow(proposal))
       _ = outsider.post_call(starting)
       _ = outsider.post_call(moving)
       _ = outsider.post_call(pinning)
@@ -112,6 +117,10 @@ test "only shift leads can tell what a member's email address is" with scenarios
       () => admin.post_call(Server.people.invite("Ann", "ann@example.com", :distributor)),
       () => admin.post_call(Server.people.invite("Ann", "amy@example.com", :distributor)),
     )
+
+    for outsider in [copy bo.client, anonymous()] {
+      _ = outsider.post_call(Server.suggestion.follow(Proposal { day: monday, queue: [], ids: [] }))
+    }
   })
 }
 

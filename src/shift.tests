@@ -12,6 +12,7 @@ import ./order
 import ./plant
 import ./plant { Batch, Day, Exit, Few, Minutes }
 import ./runs { watch_for_runs }
+import ./suggestion
 import ./washer { Settings }
 
 with scenarios
@@ -26,6 +27,7 @@ type Step =
   | remove(Few)
   | pin_or_unpin(Few)
   | follow_advice
+  | follow_order
 
 type Steps = List<Step> where 20 <= it.size <= 30
 
@@ -144,6 +146,23 @@ fn take_step(laundry: Laundry, edit log: Logbook, shown: Board, step: Step) {
         expect advice.rows.map(row => (row.card, row.timing))
           == laundry.board().rows.map(row => (row.card, row.timing))
       }
+    }
+    :follow_order => {
+      found = lead.send(Server.suggestion.ask(monday)) else {
+        expect log.best_swap() is none
+        return
+      }
+
+      lead.send(Server.suggestion.follow(found.proposal))
+      reordered = found.rows[log.started.size..].map(row => row.card.load)
+      expect reordered.sorted_by(load => load.id[..]) == log.waiting.sorted_by(load => load.id[..])
+      for i, load in log.waiting { expect reordered[i] == load or not log.pinned.has(load) }
+      expect found.before == log.totals()
+      log.waiting = reordered
+      expect found.after == log.totals()
+      expect (found.after.lateness, found.after.stalled)
+        < (found.before.lateness, found.before.stalled)
+      expect found.after.lateness <= (shown.advice?.totals else shown.totals).lateness
     }
   }
 }

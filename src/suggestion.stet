@@ -1,4 +1,5 @@
 // The whole order that's suggested to a shift lead who asks, and what it would do.
+import calls
 import time { Date }
 import server/backend { Now, Staff }
 import ../share/dial { Dial }
@@ -11,7 +12,7 @@ import ./board { Row, Totals }
 import ./loads { BookedLoad }
 import ./plan
 import ./plan { Plan }
-import ./state { State }
+import ./state { Order, State }
 import ./wall_clock
 
 pub data Queued { load: BookedLoad, is_pinned: Bool }
@@ -68,6 +69,49 @@ export query ask(staff: Staff, now: Now, db: State, day: Date) -> Suggestion? {
     ),
     rows,
   }
+}
+
+// The clock or the setup may have changed since it was suggested, so this weighs it again.
+export mutation follow(staff: Staff, now: Now, edit db: State, proposal: Proposal) {
+  (viewer, clock, day) = (access.lead(staff), wall_clock.read(db, now), proposal.day)
+  clock.check_is_open(day)
+  (before, saved) = (plan.for_day(db, viewer, clock, day), db.order_on(day))
+  if what_changed(proposal.queue, queue_of(before)) is some(change) {
+    fail calls.invalid("Since that order was suggested, {change}.")
+  }
+
+  if not only_moves_unpinned_loads(saved, proposal.ids) {
+    fail calls.invalid("An order has to list each waiting load once, and leave pinned ones alone.")
+  }
+
+  db.orders.put(day, Order { ..saved, waiting: proposal.ids })
+  after = plan.for_day(db, viewer, clock, day)
+  if arranging.cost(after.jobs) >= arranging.cost(before.jobs) {
+    fail calls.invalid(
+      "The time or the washer's setup has changed, and that order is no longer better."
+    )
+  }
+}
+
+fn what_changed(seen: [Queued], current: [Queued]) -> Str? {
+  if seen == current { return none }
+  (seen_ids, ids) = (seen.map(it => it.load.id), current.map(it => it.load.id))
+  if seen_ids.sorted() != ids.sorted() {
+    return "a load has been added, started or taken out of the day"
+  }
+
+  if seen_ids != ids { return "a load has been moved" }
+  if seen.map(it => it.load) != current.map(it => it.load) { return "a load has been edited" }
+  "a load has been pinned or unpinned"
+}
+
+fn only_moves_unpinned_loads(saved: Order, ids: [Text]) -> Bool {
+  if ids.sorted() != saved.waiting.sorted() { return false }
+  for i, id in saved.waiting {
+    if saved.pinned.has(id) and ids[i] != id { return false }
+  }
+
+  true
 }
 
 fn queue_of(planned: Plan) -> List<Queued> {

@@ -1,7 +1,8 @@
 // The cases for a suggested order, with figures that were worked out by hand.
-import calls { Edit }
+import calls { Edit, Seen }
+import tasks
 import server/scenarios
-import server/scenarios { wait }
+import server/scenarios { kill, wait }
 import ../share/linen { Linen }
 import ./forecast { DryingTime }
 import ./hospitals
@@ -10,6 +11,8 @@ import ./laundry { Laundry, monday, open_laundry, tuesday, usual_day }
 import ./loads
 import ./loads { LoadCount, LoadDetails }
 import ./main { play }
+import ./order
+import ./people { invited }
 import ./washer
 import ./washer { Settings }
 
@@ -17,6 +20,10 @@ with scenarios
 
 fn suggested(laundry: Laundry, day: Date = tuesday) -> Suggestion {
   laundry.lead.send(Server.suggestion.ask(day)) else panic("no order was suggested")
+}
+
+fn use_order(laundry: Laundry, found: Suggestion) {
+  laundry.lead.send(Server.suggestion.follow(found.proposal))
 }
 
 fn numbers(found: Suggestion) -> List<Int> { found.rows.map(row => row.number) }
@@ -50,7 +57,7 @@ pub fn late_evening() -> Laundry {
   laundry
 }
 
-test "on the usual day the sheets go first, and asking changes nothing" {
+test "on the usual day the sheets go first, but only once the order is used" {
   play(() => {
     laundry = usual_day()
     shown = laundry.board(tuesday)
@@ -66,6 +73,12 @@ test "on the usual day the sheets go first, and asking changes nothing" {
       == [Truck { hospital: "Royal", departs: 410, loads: 3, before: 0, after: 3 }]
     expect found.newly_late == 0 and found.newly_miss_midnight == 0
     expect laundry.board(tuesday) == shown
+
+    use_order(laundry, found)
+    used = laundry.board(tuesday)
+    expect used.rows.map(row => (row.card, row.timing))
+      == found.rows.map(row => (row.card, row.timing))
+    expect used.totals == found.after and laundry.lead.send(Server.suggestion.ask(tuesday)) is none
   })
 }
 
@@ -140,13 +153,155 @@ test "a load that would be pushed past midnight is counted, though another is br
   })
 }
 
-test "only a shift lead is given an order, and only for a day that can be changed" {
+test "only a shift lead is given or uses an order, and only for a day that can be changed" {
   play(() => {
     laundry = usual_day()
     expect laundry.ann.client.send(Server.suggestion.ask(tuesday)) fails e and e.kind is :forbidden
+    following = Server.suggestion.follow(suggested(laundry).proposal)
+    expect laundry.ann.client.send(following) fails e and e.kind is :forbidden
     expect laundry.lead.send(Server.suggestion.ask(monday)) is none
     expect laundry.lead.send(Server.suggestion.ask(monday.plus_days(-1) else never)) fails e
       and e.message == "That day is over."
+  })
+}
+
+fn expect_refusal(laundry: Laundry, proposal: Proposal, message: Str) {
+  shown = laundry.board(proposal.day)
+  expect laundry.lead.send(Server.suggestion.follow(proposal)) fails e and e.message == message
+  expect laundry.board(proposal.day) == shown
+}
+
+table Change | reason: Str {
+  add        | "a load has been added, started or taken out of the day"
+  remove     | "a load has been added, started or taken out of the day"
+  correct    | "a load has been edited"
+  move       | "a load has been moved"
+  pin        | "a load has been pinned or unpinned"
+}
+
+// Most of these change no time, so the order would still be better.
+test "an order is refused if the waiting loads aren't as they were" {
+  change = each(Change.all)
+  play(() => {
+    laundry = usual_day()
+    (booked, bo, (kim, _)) = (laundry.order(tuesday), laundry.bo.client, invited("Kim", :lead))
+    (found, last) = (suggested(laundry), booked[6])
+    match change {
+      :add => _ = laundry.bo.book(:sheets, 8, "12:00", tuesday)
+      :remove => bo.send(Server.loads.remove(Seen.of(last)))
+      :correct => {
+        gowns = Edit.of(last.details, LoadDetails { ..last.details, linen: :gowns })
+        _ = bo.send(Server.loads.update(tuesday, last.id, gowns))
+      }
+      :move => kim.send(Server.order.move(tuesday, last.id, booked[5].id))
+      :pin => kim.send(Server.order.set_pinned(tuesday, last.id, true))
+    }
+
+    expect_refusal(laundry, found.proposal, "Since that order was suggested, {change.reason}.")
+  })
+}
+
+test "an order is refused once the next load has been started, or a pin has been taken out" {
+  play(() => {
+    laundry = night_shift()
+    (found, next) = (suggested(laundry), laundry.order(tuesday)[1])
+    laundry.pin(next)
+    around_the_pin = suggested(laundry)
+    laundry.pin(next, false)
+    expect_refusal(
+      laundry,
+      around_the_pin.proposal,
+      "Since that order was suggested, {Change.pin.reason}.",
+    )
+    laundry.start(next)
+    expect_refusal(
+      laundry,
+      found.proposal,
+      "Since that order was suggested, {Change.remove.reason}.",
+    )
+  })
+}
+
+test "an order is accepted after ten minutes, a booking for another day and a restart" {
+  day = each(monday, tuesday)
+  play(() => {
+    laundry = if day == monday { late_evening() } else { usual_day() }
+    found = suggested(laundry, day)
+    wait(10m)
+    _ = laundry.bo.book(:sheets, 8, "12:00", tuesday.plus_days(1) else never)
+    kill()
+    scenarios.start([])
+    use_order(laundry, found)
+    expect laundry.order(day) == found.rows.map(row => row.card.load)
+  })
+}
+
+const no_longer_better =
+  "The time or the washer's setup has changed, and that order is no longer better."
+
+test "an order is refused if a new setup leaves it no better, and accepted if it's still better" {
+  play(() => {
+    laundry = usual_day("10:00", "10:00")
+    found = suggested(laundry)
+    laundry.set_dryers(tuesday, 7)
+    expect_refusal(laundry, found.proposal, no_longer_better)
+    laundry.set_dryers(tuesday, 4)
+    laundry.open_at(tuesday, "07:00")
+    use_order(laundry, found)
+  })
+}
+
+// From 09:00, the second load is only on time if it goes first. By 09:10, both are late either way.
+test "an order is refused once the clock has left it no better, or its day is over" {
+  play(() => {
+    laundry = open_laundry()
+    for truck in ["09:45", "09:40"] { _ = laundry.bo.book(:sheets, 8, truck) }
+    found = suggested(laundry, monday)
+    wait(10m)
+    expect_refusal(laundry, found.proposal, no_longer_better)
+    wait(15h)
+    expect_refusal(laundry, found.proposal, "That day is over.")
+  })
+}
+
+test "a made-up order can't lose, repeat or add a load, or move a pinned one" {
+  play(() => {
+    laundry = usual_day()
+    booked = laundry.order(tuesday)
+    laundry.pin(booked[3])
+    proposal = suggested(laundry).proposal
+    ids = proposal.ids
+    made_up: List<List<Text>> = [
+      ids[..6].list(),
+      ids[..6] + ids[..1],
+      ids + ["new"],
+      (booked[4..] + booked[..4]).map(load => load.id),
+    ]
+    for wrong in made_up {
+      expect_refusal(
+        laundry,
+        Proposal { ..proposal, ids: wrong },
+        "An order has to list each waiting load once, and leave pinned ones alone.",
+      )
+    }
+  })
+}
+
+test "of two leads who use an order while a third pins a load, at most one is accepted" {
+  play(() => {
+    laundry = usual_day()
+    leads = [copy laundry.lead, invited("Kim", :lead).0, invited("Max", :lead).0]
+    (booked, found) = (laundry.order(tuesday), suggested(laundry))
+    following = Server.suggestion.follow(found.proposal)
+    pinning = Server.order.set_pinned(tuesday, booked[0].id, true)
+    replies = simulate(only: [], () => tasks.map_index(3, i => {
+      if i < 2 { leads[i].post_call(following) } else { leads[i].post_call(pinning) }
+    }))
+
+    refused = replies.count(reply => reply.contains("Since that order was suggested"))
+    expect refused >= 1 and laundry.board(tuesday).rows.count(row => row.is_pinned) == 1
+    expect laundry.order(tuesday)
+      == if refused == 2 { booked } else { found.rows.map(row => row.card.load) }
   })
 }
 
@@ -180,6 +335,8 @@ test "one suggestion takes a day of 150 loads from 266 hours of lateness to an h
 
     found = suggested(laundry)
     expect found.before.lateness == 15_960 and found.after.lateness <= 60
+    use_order(laundry, found)
+    expect laundry.board(tuesday).totals == found.after
     for i, row in found.rows {
       alike = found.rows[..i].filter(ahead => ahead.card.load.details == row.card.load.details)
       expect alike.all(ahead => ahead.number < row.number)
