@@ -31,7 +31,7 @@ pub fn best(jobs: [Job], started: Size, pinned: [Size]) -> List<Size>? {
   present = List.filled_by(jobs.size, place => Size(place))
   free = present.filter(place => place >= started and not pinned.has(place))
   var order = if free.size <= most_tried_in_full {
-    best_of_all(jobs, present, free)
+    best_of_all(jobs, present, free).order
   } else {
     order_search.improve(jobs, started, by_truck(jobs, present, free), free)
   }
@@ -46,23 +46,24 @@ pub fn best(jobs: [Job], started: Size, pinned: [Size]) -> List<Size>? {
   if cost(arranged(jobs, order)) < cost(jobs) { order } else { none }
 }
 
+// Of orders that cost the same, the one that has `moved` the loads least is preferred.
+data Trial { cost: Cost, moved: Int, order: List<Size> }
+
 // Tries every way to share the `free` places among the loads that have them.
-fn best_of_all(jobs: [Job], order: [Size], free: [Size]) -> List<Size> {
-  var found = order.list()
-  place = free.first() else return found
-  for other in free {
-    tried = best_of_all(jobs, swapped(order, place, other), free[1..])
-    if rank(jobs, tried) < rank(jobs, found) { found = tried }
+fn best_of_all(jobs: [Job], order: [Size], free: [Size]) -> Trial {
+  if free.is_empty() {
+    var moved = 0
+    for place, was in order { moved += (Int(place) - was).abs() }
+    return Trial { cost: cost(arranged(jobs, order)), moved, order: order.list() }
+  }
+
+  var found = best_of_all(jobs, order, free[1..])
+  for other in free[1..] {
+    tried = best_of_all(jobs, swapped(order, free[0], other), free[1..])
+    if (tried.cost, tried.moved) < (found.cost, found.moved) { found = tried }
   }
 
   found
-}
-
-// Of orders that do equally well, the one that moves the loads least comes first.
-fn rank(jobs: [Job], order: [Size]) -> (Cost, Int) {
-  var moved = 0
-  for place, was in order { moved += (Int(place) - was).abs() }
-  (cost(arranged(jobs, order)), moved)
 }
 
 // Puts the earliest trucks first, unless the order is better as it is.

@@ -4,7 +4,7 @@ import random
 import ./forecast { Job, forecast, most_dryers }
 
 // The work is counted and not timed, so the same day always gets the same answer.
-const tries_per_load = 2000
+const tries_per_load = 1000
 
 // Half of the tries move a load by no more than this many places.
 const short_move = 8
@@ -53,10 +53,10 @@ fn Plant.stays_within(self, limit: (Int, Int), jobs: [Job], rest: [Size]) -> Boo
   var plant = copy self
   for load in rest {
     plant.add(jobs[load])
-    if plant.lateness > limit.0 { return false }
+    if plant.cost() > limit { return false }
   }
 
-  plant.cost() <= limit
+  true
 }
 
 // Works out the plant behind each place from `from` on. `plants[i]` is as it is ahead of place i.
@@ -83,6 +83,7 @@ pub fn improve(jobs: [Job], started: Size, first_order: [Size], free: [Size]) ->
       rng.between(max(0, from - short_move), min(free.size - 1, from + short_move))
     }
 
+    if jobs[order[free[from]]] == jobs[order[free[to]]] { continue }
     var tried = copy order
     if rng.chance(0.5) {
       tried.swap(free[from], free[to])
