@@ -1,6 +1,7 @@
 #!/usr/bin/env python3
-"""Fills a day to its limit on the built server and follows the suggested swap, first with the plant
-empty and then behind a full day's backlog."""
+"""Fills a day to its limit on the built server and follows the suggested swap and order, first
+with the plant empty and then behind a full day's backlog."""
+import concurrent.futures
 import datetime
 import http.cookiejar
 import json
@@ -69,7 +70,33 @@ def follow_the_swap():
     return after
 
 
-settings = {**os.environ, "ADMIN_EMAIL": EMAIL, "ADMIN_PASSWORD": PASSWORD, "DATA": "data"}
+def follow_the_order():
+    rows = call("board/show", chosen_day=DAY)["rows"]
+    for row in rows[::50]:
+        call("order/set_pinned", day=DAY, id=row["card"]["load"]["id"], is_pinned=True)
+    swap = call("board/show", chosen_day=DAY)["advice"]
+
+    # Other calls go on being answered meanwhile, though the server has just one core.
+    began, answered = time.monotonic(), 0
+    with concurrent.futures.ThreadPoolExecutor() as pool:
+        asking = pool.submit(call, "suggestion/ask", day=DAY)
+        while not asking.done():
+            call("order/set_pinned", day=DAY, id=rows[0]["card"]["load"]["id"], is_pinned=True)
+            call("board/show", chosen_day="2020-01-01")
+            answered += 2
+            time.sleep(0.01)
+    found, seconds = asking.result(), time.monotonic() - began
+    print(f"Its suggested order took {seconds:.2f} s, while {answered} other calls were answered.")
+    assert seconds < 5 and answered > 6
+    assert found["after"]["lateness"] <= swap["totals"]["lateness"]
+
+    call("suggestion/follow", proposal=found["proposal"])
+    after = call("board/show", chosen_day=DAY)
+    assert after["totals"] == found["after"]
+    assert [row["card"] for row in after["rows"][::50]] == [row["card"] for row in rows[::50]]
+
+
+settings = {**os.environ, "ADMIN_EMAIL": EMAIL, "ADMIN_PASSWORD": PASSWORD, "DATA": "data", "STET_CORES": "1"}
 server = subprocess.Popen([os.environ["PROGRAM"]], env=settings)
 try:
     wait_for_server()
@@ -77,8 +104,10 @@ try:
     call("time_zone/set", zone=ZONE)
     fill_the_day()
     assert not follow_the_swap()["leftovers"]
+    follow_the_order()
     start_a_backlog()
     assert len(follow_the_swap()["leftovers"]) > 200
+    follow_the_order()
 finally:
     server.terminate()
     server.wait()
