@@ -50,6 +50,7 @@ pub fn best(jobs: [Job], started: Size, pinned: [Size]) -> List<Size>? {
 data Trial { cost: Cost, moved: Int, order: List<Size> }
 
 // Tries every way to share the `free` places among the loads that have them.
+// allow(may-not-terminate): each call has one place fewer, and the first has at most seven.
 fn best_of_all(jobs: [Job], order: [Size], free: [Size]) -> Trial {
   if free.is_empty() {
     var moved = 0

@@ -14,6 +14,7 @@ import ./layout { Shell }
 import ./load_dialogs { LoadEditor, NewLoadDialog }
 import ./order_list { OrderList, UnwashedList }
 import ./runs_card { RunsCard }
+import ./suggestion_card { SuggestionCard }
 import ./time_zone_screen { TimeZoneHint }
 import ./washer_dialog { WasherDialog }
 
@@ -59,8 +60,9 @@ view DayScreen(day: Date? = none) at "/" in Shell {
         <AdviceCard shown={@shown} shows_swap={edit @shows_swap}/>
       }
     </div>
-    <OrderList shown={@shown} on.edit={@editing = value}/>
   }
+  if @shown.is_lead { <SuggestionCard key={day} shown={@shown}/> }
+  if not @shown.rows.is_empty() { <OrderList shown={@shown} on.edit={@editing = value}/> }
   if not @shown.unwashed.is_empty() {
     <UnwashedList cards={@shown.unwashed} on.edit={@editing = value}/>
   }

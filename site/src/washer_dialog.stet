@@ -2,6 +2,7 @@
 import calls
 import editing { Draft }
 import widgets/dialog
+import ../../share/dial { Dial }
 import ../../share/minutes
 import ../../src/board { Board, Totals }
 import ../../src/washer { Settings }
@@ -52,17 +53,22 @@ view Effect(shown: Board, settings: Settings) {
   </div>
 }
 
-pub view Comparison(before: Totals, after: Totals) {
+// With a `dial`, it also says when the loads would all be dry.
+pub view Comparison(before: Totals, after: Totals, dial: read Dial? = none) {
   <dl class="comparison">
     <Change label="Lateness" before={before.lateness} after={after.lateness}/>
     <Change label="Late loads" before={before.late_loads} after={after.late_loads} is_count/>
     <Change label="Stalled" before={before.stalled} after={after.stalled}/>
+    if dial is some(clock) and before.last_ready is some(was) and after.last_ready is some(last) {
+      <Change label="All dry by" before={was} after={last} dial={clock}/>
+    }
   </dl>
 }
 
 // Less is better for each of these figures.
-view Change(label: Str, before: Int, after: Int, is_count: Bool = false) {
+view Change(label: Str, before: Int, after: Int, is_count: Bool = false, dial: read Dial? = none) {
   fn written(amount: Int) -> Text {
+    if dial is some(clock) { return clock.time(amount) }
     if is_count { "{amount}" } else { minutes.as_length(amount) }
   }
 

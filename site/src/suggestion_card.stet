@@ -1,0 +1,162 @@
+// Asks for a whole new order, and shows what it would do before it's used.
+import fields
+import icons { Icon }
+import locale
+import time { Date }
+import extra/data_table
+import widgets/toasts
+import ../../share/dial { Dial }
+import ../../share/minutes
+import ../../src/board { Board, Row }
+import ../../src/suggestion { Suggestion, Truck }
+import ./load_row { MidnightMark, PinMark, Verdict, color_number, midnight_warning, title }
+import ./washer_dialog { Comparison }
+
+data Refusal { day: Date, reason: Text }
+
+// The suggestion isn't a live query, since it's slow and mustn't change while it's being read. It
+// stays when its day ends, so that using it can say why it's refused.
+pub view SuggestionCard(shown: Board) {
+  var suggested: Suggestion? = none
+  var refusal: Refusal? = none
+  var searched_in_vain: Board? = none
+  live may_ask = shown.is_open and not shown.rows.is_empty()
+  live has_asked = (@suggested?.proposal.day else @refusal?.day) == shown.day
+
+  action ask() {
+    skip if running
+
+    (@suggested, @refusal, @searched_in_vain) = (none, none, none)
+    @suggested = await Server.suggestion.ask(shown.day)
+    if @suggested is none { @searched_in_vain = shown }
+  }
+
+  action follow() {
+    skip if running
+
+    proposal = @suggested?.proposal else return
+    await Server.suggestion.follow(proposal) catch e {
+      if e.kind is not :invalid { fail e }
+      (@suggested, @refusal) = (none, Refusal { day: proposal.day, reason: e.message })
+      Server.refresh()
+      return
+    }
+
+    @suggested = none
+    toasts.show("The new order has been saved.", kind: :success)
+  }
+
+  if @may_ask or @suggested is not none or @refusal is not none {
+    <div class="card stack finding suggestion">
+      <header class="row">
+        <h2><Icon name={icons.list_ordered}/>"Suggested order"</h2>
+        if @may_ask {
+          <button aria-busy={ask.running} on.click={ask()}>
+            if @has_asked { "Suggest again" } else { "Suggest an order" }
+          </button>
+        }
+      </header>
+      if @suggested is some(found) {
+        <Effects found={found}/>
+        <div class="row">
+          <button class="primary" aria-busy={follow.running} on.click={follow()}>
+            "Use this order"
+          </button>
+          <button class="ghost" on.click={@suggested = none}>"Dismiss"</button>
+        </div>
+        <NewOrder rows={found.rows} dial={found.dial}/>
+      } else if @refusal is some(refused) {
+        <p class="alert danger" role="alert">"{refused.reason} Nothing was saved."</p>
+      } else {
+        <p class="muted" role="status">
+          if ask.running {
+            "Looking for a better order…"
+          } else if @searched_in_vain is some(searched) and have_same_loads(searched, shown) {
+            "No better order was found."
+          } else {
+            "Rearranges the waiting loads around those that are pinned. You'll see the order before it's used."
+          }
+        </p>
+      }
+    </div>
+  }
+}
+
+fn have_same_loads(one: Board, other: Board) -> Bool {
+  one.settings == other.settings
+    and one.rows.map(row => (row.card.load, row.is_pinned))
+      == other.rows.map(row => (row.card.load, row.is_pinned))
+}
+
+view Effects(found: Suggestion) {
+  <p class="muted">
+    "For {locale.date(found.proposal.day, :month_and_day)}, as things stood at {minutes.as_time(found.asked_at)}."
+  </p>
+  <Comparison before={found.before} after={found.after} dial={found.dial}/>
+  if not found.trucks.is_empty() {
+    <dl class="trucks">
+      <dt>"Loads that make their truck"</dt>
+      for i, truck in found.trucks key i {
+        <dd class.danger={truck.after < truck.before}>{truck_change(truck, found.dial)}</dd>
+      }
+    </dl>
+  }
+  if found.newly_late > 0 {
+    <p class="warning">
+      "{found.newly_late.with_noun("punctual load", "punctual loads")} would become late."
+    </p>
+  }
+  if found.newly_miss_midnight > 0 {
+    <p class="warning">
+      "{found.newly_miss_midnight.with_noun("load", "loads")} would newly be marked \"{midnight_warning}\"."
+    </p>
+  }
+}
+
+// Gives "Royal 06:50: 0 of 3 → 3 of 3".
+fn truck_change(truck: Truck, dial: Dial) -> Text {
+  Truck { hospital, departs, loads, before, after } = truck
+  "{hospital} {dial.time(departs)}: {before} of {loads} → {after} of {loads}"
+}
+
+data Line { number: Int, name: Text, was: Int, ready: Int, truck: Int, spare: Int }
+
+Line is fields.Fields
+
+fn line_for(row: Row, number: Int) -> Line {
+  (ready, truck) = (row.timing.ready, row.card.departs)
+  Line { number, name: title(row.card), was: row.number, ready, truck, spare: truck - ready }
+}
+
+// Sorting by a column would hide the order.
+view NewOrder(rows: [Row], dial: Dial) {
+  live columns = [
+    data_table.column("number", "New no.", sortable: false),
+    data_table.column("name", "Load", sortable: false),
+    data_table.column("was", "Present no.", sortable: false),
+    data_table.column("ready", "Ready", sortable: false),
+    data_table.column("truck", "Truck", sortable: false),
+    data_table.column("spare", "Forecast", sortable: false),
+  ]
+  live lines = List.filled_by(rows.size, i => line_for(rows[i], i + 1))
+  live table = data_table.table(@lines, line => "{line.number}", @columns, is_paged: false)
+
+  <data_table.Table table={@table} label="Suggested order" style.max-height="28rem">
+    view cell(line, field) {
+      row = rows.get(line.number - 1) else return
+      match field {
+        "name" => <span class="row">
+          {line.name}
+          if row.started_at is not none { <span class="badge started">"Started"</span> }
+          if row.is_pinned { <PinMark/> }
+          if row.misses_midnight { <MidnightMark/> }
+        </span>
+        "was" => <span class="place color-{color_number(row.card)}">"{line.was}"</span>
+        "ready" => <strong>{dial.time(line.ready)}</strong>
+        "truck" => "{dial.time(line.truck)}"
+        "spare" => <Verdict spare={line.spare}/>
+        else => "{@table.cell_text(line, field)}"
+      }
+    }
+  </data_table.Table>
+}
