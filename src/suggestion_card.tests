@@ -1,5 +1,5 @@
 // These scenes ask for an order on the page, and read back what it says.
-import test_tabs { BrowserTab, css }
+import test_tabs { BrowserTab, css, role }
 import server/scenarios
 import server/scenarios { wait }
 import ./board { column }
@@ -42,6 +42,27 @@ test "a shift lead looks at the suggested order, and uses it for everyone" {
     _ = laundry.bo.book(:sheets, 8, "06:55", tuesday)
     wait(1s)
     expect not tab.is_visible("No better order was found.")
+  })
+}
+
+test "the chart shows the suggested order or the swap, on one axis" {
+  set_time_limit(2m)
+  play(() => {
+    tab = ask_on_the_page(usual_day())
+    (heading, washer, ticks) = (css(".chart h2"), css(".bar.wash b"), tab.texts(css(".tick")))
+    tab.click("Show this order on the chart")
+    expect tab.texts(heading) == ["Stalls and dryers, in the suggested order"]
+    expect tab.texts(washer) == ["5", "6", "7", "1", "2", "3", "4"]
+    expect tab.count(css(".bar.stall")) == 0 and tab.texts(css(".tick")) == ticks
+    expect tab.is_visible(role(:img, "Load 4: Towels for Mercy, dries 06:56–07:32"))
+    expect tab.is_visible(role(:img, "Royal leaves at 06:50, with 3 of 3 ready"))
+
+    tab.click("Preview on the chart")
+    expect tab.texts(washer) == ["1", "2", "7", "4", "5", "6", "3"]
+    expect not tab.is_checked("Show this order on the chart")
+    tab.click("Show this order on the chart")
+    tab.click("Dismiss")
+    expect tab.texts(heading) == ["Stalls and dryers"] and tab.count(css(".bar.stall")) == 1
   })
 }
 

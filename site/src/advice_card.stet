@@ -6,14 +6,15 @@ import widgets/toasts
 import ../../share/minutes
 import ../../src/advice { Advice }
 import ../../src/board { Board, Row }
+import ./chart { Preview, PreviewSwitch }
 import ./load_row { color_number, title }
 import ./washer_dialog { Comparison }
 
-pub view AdviceCard(shown: Board, edit shows_swap: Bool) {
+pub view AdviceCard(shown: Board, edit preview: Preview) {
   <div class="card stack finding advice">
     <h2><Icon name={icons.arrow_up_down}/>"Suggested swap"</h2>
     if shown.advice is some(suggested) {
-      <Suggestion shown={shown} suggested={suggested} shows_swap={edit @shows_swap}/>
+      <Suggestion shown={shown} suggested={suggested} preview={edit @preview}/>
     } else if shown.totals.lateness == 0 {
       <p class="muted">"Every load makes its truck, so there's nothing to swap."</p>
     } else if shown.rows.any(row => row.is_pinned) {
@@ -24,7 +25,7 @@ pub view AdviceCard(shown: Board, edit shows_swap: Bool) {
   </div>
 }
 
-view Suggestion(shown: Board, suggested: Advice, edit shows_swap: Bool) {
+view Suggestion(shown: Board, suggested: Advice, edit preview: Preview) {
   live decision = calls.deciding_on(suggested.pair)
   live pair = shown.rows.filter(
     row => row.card.load == suggested.pair.first or row.card.load == suggested.pair.second
@@ -50,15 +51,13 @@ view Suggestion(shown: Board, suggested: Advice, edit shows_swap: Bool) {
       class="primary"
       on.click={
         await Server.advice.follow(@decision.seen)
-        @shows_swap = false
+        @preview = :off
         toasts.show("The loads have been swapped.", kind: :success)
       }
     >
       "Swap them"
     </button>
-    <label>
-      <input type="checkbox" role="switch" checked={edit @shows_swap}/>"Preview on the chart"
-    </label>
+    <PreviewSwitch label="Preview on the chart" shows={:swap} preview={edit @preview}/>
   </div>
 }
 

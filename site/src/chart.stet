@@ -11,15 +11,27 @@ const longest_readable = 200
 
 const zoomed_pixels_a_minute = 7
 
-// With `shows_swap`, it draws the day as it would be after the suggested swap.
-pub view Chart(shown: Board, shows_swap: Bool) {
+// Which version of the day the chart draws.
+pub table Preview | heading: Str {
+  off             | "Stalls and dryers"
+  swap            | "Stalls and dryers, after the swap"
+  order           | "Stalls and dryers, in the suggested order"
+}
+
+// `suggested` has the rows of the suggested order, if one has been asked for.
+pub view Chart(shown: Board, suggested: [Row], preview: Preview) {
   var wants_zoom = false
-  live own = if shows_swap and shown.advice is some(advice) { advice.rows } else { shown.rows }
+  live own = match preview {
+    :swap if shown.advice is some(advice) => advice.rows
+    :order if not suggested.is_empty() => suggested.list()
+    else => shown.rows
+  }
+
   live rows = shown.leftovers + @own
-  live whole = timeline.axis_for(shown, false)
+  live whole = timeline.axis_for(shown, suggested, false)
   live is_long = @whole.to - @whole.from > longest_readable
   live is_zoomed = @wants_zoom and @is_long
-  live axis = timeline.axis_for(shown, @is_zoomed)
+  live axis = timeline.axis_for(shown, suggested, @is_zoomed)
   live width = if @is_zoomed {
     (@axis.to - @axis.from) * zoomed_pixels_a_minute
   } else {
@@ -32,7 +44,7 @@ pub view Chart(shown: Board, shows_swap: Bool) {
   <section class="chart">
     <header>
       <h2>
-        if @own == shown.rows { "Stalls and dryers" } else { "Stalls and dryers, after the swap" }
+        {if @own == shown.rows { Preview.off.heading } else { preview.heading }}
       </h2>
       <Legend shown={shown}/>
       if @is_long {
@@ -63,6 +75,19 @@ pub view Chart(shown: Board, shows_swap: Bool) {
       </div>
     </div>
   </section>
+}
+
+// Turning one preview on turns the other off.
+pub view PreviewSwitch(label: Str, shows: Preview, edit preview: Preview) {
+  <label>
+    <input
+      type="checkbox"
+      role="switch"
+      checked={@preview == shows}
+      on.change={@preview = if checked { shows } else { :off }}
+    />
+    {label}
+  </label>
 }
 
 // In pixels, so that the labels don't run together. Those after midnight are longer.

@@ -8,8 +8,9 @@ import ../../src/board { Board }
 import ../../src/hospitals
 import ../../src/loads { BookedLoad }
 import ../../src/sample
+import ../../src/suggestion { Suggestion }
 import ./advice_card { AdviceCard }
-import ./chart { Chart }
+import ./chart { Chart, Preview }
 import ./layout { Shell }
 import ./load_dialogs { LoadEditor, NewLoadDialog }
 import ./order_list { OrderList, UnwashedList }
@@ -25,7 +26,8 @@ view DayScreen(day: Date? = none) at "/" in Shell {
   live cards = @shown.rows.map(row => row.card) + @shown.unwashed
   var is_adding = false
   var is_setting_up = false
-  var shows_swap = false
+  var preview = Preview.off
+  var suggested: Suggestion? = none
   var editing: BookedLoad? = none
 
   <title>"{day_name(@shown)} · Washing order"</title>
@@ -51,17 +53,30 @@ view DayScreen(day: Date? = none) at "/" in Shell {
   if @cards.is_empty() { <EmptyDay shown={@shown}/> }
   if not @shown.rows.is_empty() { <Figures shown={@shown}/> }
   if not @shown.rows.is_empty() or not @shown.leftovers.is_empty() {
-    <Chart shown={@shown} shows_swap={@shows_swap}/>
+    <Chart
+      shown={@shown}
+      suggested={
+        if @suggested is some(found) and found.proposal.day == @shown.day { found.rows } else { [] }
+      }
+      preview={@preview}
+    />
   }
   if not @shown.rows.is_empty() {
     <div class="findings">
       <RunsCard shown={@shown}/>
       if @shown.is_lead and @shown.is_open {
-        <AdviceCard shown={@shown} shows_swap={edit @shows_swap}/>
+        <AdviceCard shown={@shown} preview={edit @preview}/>
       }
     </div>
   }
-  if @shown.is_lead { <SuggestionCard key={day} shown={@shown}/> }
+  if @shown.is_lead {
+    <SuggestionCard
+      chosen_day={day}
+      shown={@shown}
+      suggested={edit @suggested}
+      preview={edit @preview}
+    />
+  }
   if not @shown.rows.is_empty() { <OrderList shown={@shown} on.edit={@editing = value}/> }
   if not @shown.unwashed.is_empty() {
     <UnwashedList cards={@shown.unwashed} on.edit={@editing = value}/>

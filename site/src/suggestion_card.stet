@@ -9,24 +9,40 @@ import ../../share/dial { Dial }
 import ../../share/minutes
 import ../../src/board { Board, Row }
 import ../../src/suggestion { Suggestion, Truck }
+import ./chart { Preview, PreviewSwitch }
 import ./load_row { MidnightMark, PinMark, Verdict, color_number, midnight_warning, title }
 import ./washer_dialog { Comparison }
 
 data Refusal { day: Date, reason: Text }
 
 // The suggestion isn't a live query, since it's slow and mustn't change while it's being read. It
-// stays when its day ends, so that using it can say why it's refused.
-pub view SuggestionCard(shown: Board) {
-  var suggested: Suggestion? = none
+// goes when another day is chosen, but not at midnight, so that using it can say why it's refused.
+pub view SuggestionCard(
+  chosen_day: Date?,
+  shown: Board,
+  edit suggested: Suggestion?,
+  edit preview: Preview,
+) {
   var refusal: Refusal? = none
   var searched_in_vain: Board? = none
   live may_ask = shown.is_open and not shown.rows.is_empty()
   live has_asked = (@suggested?.proposal.day else @refusal?.day) == shown.day
 
+  fn clear() {
+    (@suggested, @refusal, @searched_in_vain) = (none, none, none)
+  }
+
+  task leave_behind {
+    restart on chosen_day
+
+    ask.stop()
+    clear()
+  }
+
   action ask() {
     skip if running
 
-    (@suggested, @refusal, @searched_in_vain) = (none, none, none)
+    clear()
     @suggested = await Server.suggestion.ask(shown.day)
     if @suggested is none { @searched_in_vain = shown }
   }
@@ -42,7 +58,7 @@ pub view SuggestionCard(shown: Board) {
       return
     }
 
-    @suggested = none
+    (@suggested, @preview) = (none, :off)
     toasts.show("The new order has been saved.", kind: :success)
   }
 
@@ -62,7 +78,12 @@ pub view SuggestionCard(shown: Board) {
           <button class="primary" aria-busy={follow.running} on.click={follow()}>
             "Use this order"
           </button>
-          <button class="ghost" on.click={@suggested = none}>"Dismiss"</button>
+          <PreviewSwitch
+            label="Show this order on the chart"
+            shows={:order}
+            preview={edit @preview}
+          />
+          <button class="ghost end" on.click={clear()}>"Dismiss"</button>
         </div>
         <NewOrder rows={found.rows} dial={found.dial}/>
       } else if @refusal is some(refused) {
