@@ -4,6 +4,7 @@ import server/scenarios
 import server/scenarios { wait }
 import ./board { column }
 import ./laundry { Laundry, open_laundry, tuesday, usual_day }
+import ./loads
 import ./main { play }
 import ./suggestion { late_evening, night_shift }
 
@@ -150,6 +151,18 @@ test "a suggestion isn't carried to another day, even if it comes late" {
     tab.click("Previous day")
     wait(10s)
     expect tab.is_visible("Suggest an order") and not tab.is_visible("Use this order")
+  })
+}
+
+test "every load of a long order is listed" {
+  set_time_limit(2m)
+  play(() => {
+    laundry = usual_day()
+    for _ in 0..3 {
+      laundry.bo.client.send(Server.loads.add(laundry.bo.details(:sheets, 8, "23:00", tuesday), 20))
+    }
+
+    expect ready_times(ask_on_the_page(laundry)).size == 67
   })
 }
 

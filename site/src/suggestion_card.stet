@@ -149,18 +149,18 @@ fn line_for(row: Row, number: Int) -> Line {
   Line { number, name: title(row.card), was: row.number, ready, truck, spare: truck - ready }
 }
 
-// Sorting by a column would hide the order.
+// It's all on one page, and can't be sorted, since that would hide the order.
 view NewOrder(rows: [Row], dial: Dial) {
   live columns = [
-    data_table.column("number", "New no.", sortable: false),
+    data_table.column("number", "New no.", sortable: false, width: 80),
     data_table.column("name", "Load", sortable: false),
-    data_table.column("was", "Present no.", sortable: false),
-    data_table.column("ready", "Ready", sortable: false),
-    data_table.column("truck", "Truck", sortable: false),
-    data_table.column("spare", "Forecast", sortable: false),
+    data_table.column("was", "Present no.", sortable: false, width: 110),
+    data_table.column("ready", "Ready", sortable: false, width: 100),
+    data_table.column("truck", "Truck", sortable: false, width: 100),
+    data_table.column("spare", "Forecast", sortable: false, width: 150),
   ]
   live lines = List.filled_by(rows.size, i => line_for(rows[i], i + 1))
-  live table = data_table.table(@lines, line => "{line.number}", @columns, is_paged: false)
+  live table = data_table.table(@lines, line => "{line.number}", @columns, data_table.Query { page_size: rows.size })
 
   <data_table.Table table={@table} label="Suggested order" style.max-height="28rem">
     view cell(line, field) {
