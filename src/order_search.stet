@@ -70,11 +70,15 @@ fn replay(edit plants: List<Plant>, jobs: [Job], order: [Size], from: Size) {
 
 // Moves loads at random among the `free` places, and keeps each move that does little harm.
 pub fn improve(jobs: [Job], started: Size, first_order: [Size], free: [Size]) -> List<Size> {
+  claim reshuffles(result, first_order, free)
+
   var order = first_order.list(), plants = List.filled(jobs.size + 1, Plant.behind(jobs, started))
   replay(edit plants, jobs, order, started)
   var found = copy order, least = plants[jobs.size].cost(), rng = random.new(0)
   tries = tries_per_load * free.size
   for done in 0..tries {
+    invariant reshuffles(order, first_order, free) and reshuffles(found, first_order, free)
+
     if least == (0, 0) { break }
     from = rng.below(free.size)
     to = if rng.chance(0.5) {
@@ -107,6 +111,19 @@ pub fn improve(jobs: [Job], started: Size, first_order: [Size], free: [Size]) ->
 
 // Takes the load at one free place to another, and those in the free places between make room.
 fn shift(edit order: List<Size>, free: [Size], from: Size, to: Size) {
-  for i in from..to { order.swap(free[i], free[i + 1]) }
-  for i in reverse to..from { order.swap(free[i], free[i + 1]) }
+  claim reshuffles(order, old order, free)
+
+  for step in 0..(Int(to) - from).abs() {
+    invariant reshuffles(order, old order, free)
+
+    i = if from < to { from + step } else { from - step - 1 }
+    order.swap(free[i], free[i + 1])
+  }
+}
+
+// Whether the two orders have the same loads, and differ only at the `free` places.
+pub spec fn reshuffles(order: [Size], other: [Size], free: [Size]) -> Bool {
+  order.size == other.size
+    and is_permutation(order, other)
+    and every place in 0..order.size { free.has(place) or order[place] == other[place] }
 }

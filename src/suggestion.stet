@@ -73,6 +73,18 @@ export query ask(staff: Staff, now: Now, db: State, day: Date) -> Suggestion? {
 
 // The clock or the setup may have changed since it was suggested, so this weighs it again.
 export mutation follow(staff: Staff, now: Now, edit db: State, proposal: Proposal) {
+  claim if succeeds { only_reorders(old db, db, proposal) }
+
+  // The day was open and its waiting loads as they had been seen, and the new order is better.
+  spec laundry_clock = wall_clock.read(old db, now)
+  claim if succeeds
+      and plan.for_day(old db, access.lead(staff), laundry_clock, proposal.day) returns was
+      and plan.for_day(db, access.lead(staff), laundry_clock, proposal.day) returns is_now {
+    laundry_clock.is_open(proposal.day)
+      and queue_of(was) == proposal.queue
+      and arranging.is_better(is_now.jobs, was.jobs)
+  }
+
   (viewer, clock, day) = (access.lead(staff), wall_clock.read(db, now), proposal.day)
   clock.check_is_open(day)
   (before, saved) = (plan.for_day(db, viewer, clock, day), db.order_on(day))
@@ -93,6 +105,21 @@ export mutation follow(staff: Staff, now: Now, edit db: State, proposal: Proposa
   }
 }
 
+// The day has just the order that was proposed, with the same loads, and the started and pinned
+// ones where they were. Nothing else has changed.
+spec fn only_reorders(before: State, after: State, proposal: Proposal) -> Bool {
+  (was, is_now) = (before.order_on(proposal.day), after.order_on(proposal.day))
+  identical(after, State { ..before, orders: after.orders })
+    and after.orders.differs_only_at(before.orders, proposal.day)
+    and is_now == Order { ..was, waiting: proposal.ids }
+    and keeps_loads_and_pins(was, is_now.waiting)
+}
+
+spec fn keeps_loads_and_pins(was: Order, ids: [Text]) -> Bool {
+  is_permutation(ids, was.waiting)
+    and every i, id in was.waiting { not was.pinned.has(id) or ids.get(i) == id }
+}
+
 fn what_changed(seen: [Queued], current: [Queued]) -> Str? {
   if seen == current { return none }
   (seen_ids, ids) = (seen.map(it => it.load.id), current.map(it => it.load.id))
@@ -106,6 +133,8 @@ fn what_changed(seen: [Queued], current: [Queued]) -> Str? {
 }
 
 fn only_moves_unpinned_loads(saved: Order, ids: [Text]) -> Bool {
+  claim if result { keeps_loads_and_pins(saved, ids) }
+
   if ids.sorted() != saved.waiting.sorted() { return false }
   for i, id in saved.waiting {
     if saved.pinned.has(id) and ids[i] != id { return false }

@@ -160,7 +160,9 @@ view NewOrder(rows: [Row], dial: Dial) {
     data_table.column("spare", "Forecast", sortable: false, width: 150),
   ]
   live lines = List.filled_by(rows.size, i => line_for(rows[i], i + 1))
-  live table = data_table.table(@lines, line => "{line.number}", @columns, data_table.Query { page_size: rows.size })
+  live table = data_table.table(@lines, line => "{line.number}", @columns, data_table.Query {
+    page_size: rows.size,
+  })
 
   <data_table.Table table={@table} label="Suggested order" style.max-height="28rem">
     view cell(line, field) {
