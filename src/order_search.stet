@@ -4,7 +4,8 @@ import random
 import ./forecast { Job, forecast, most_dryers }
 
 // The work is counted and not timed, so the same day always gets the same answer.
-const tries_per_load = 1000
+const tries_per_load = 2000
+const most_tries = 150_000
 
 // Half of the tries move a load by no more than this many places.
 const short_move = 8
@@ -75,7 +76,7 @@ pub fn improve(jobs: [Job], started: Size, first_order: [Size], free: [Size]) ->
   var order = first_order.list(), plants = List.filled(jobs.size + 1, Plant.behind(jobs, started))
   replay(edit plants, jobs, order, started)
   var found = copy order, least = plants[jobs.size].cost(), rng = random.new(0)
-  tries = tries_per_load * free.size
+  tries = min(tries_per_load * free.size, most_tries)
   for done in 0..tries {
     invariant reshuffles(order, first_order, free) and reshuffles(found, first_order, free)
 

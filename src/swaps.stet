@@ -63,7 +63,7 @@ pub fn best(jobs: [Job], started: Size, pinned: [Size] = []) -> Swap? {
   found
 }
 
-pub spec fn lateness_with(jobs: [Job], choice: Swap?) -> Int {
+spec fn lateness_with(jobs: [Job], choice: Swap?) -> Int {
   match choice {
     some(swap) => lateness(swapped(jobs, swap.first, swap.second))
     none => lateness(jobs)
