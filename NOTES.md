@@ -61,6 +61,7 @@ Runs and swaps:
 A suggested order:
 - A shift lead can ask for one on any day that can still be changed. Asking changes nothing, and the answer comes within five seconds for 300 loads.
 - One order is better than another if it has less lateness, or the same lateness and fewer minutes of stall. Only one that's better than the present one is suggested, and it never leaves more lateness than the suggested swap would.
+- Of orders that do equally well, with up to seven loads free to move, it's the one that moves the loads least.
 - Unpinned loads with the same drying time and time of leaving keep their order among themselves, whatever their hospital and linen.
 - The lead is shown the new order with its ready times, the day's figures before and after, each truck that would leave with more or fewer of the day's loads, and how many loads would newly be late or miss midnight. Trucks that lose come first, then the earliest, then by name.
 - What's shown is as things stood when it was asked for, and doesn't change while the lead looks at it. Going to another day puts it away.
