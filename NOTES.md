@@ -11,7 +11,7 @@ Who may see and do what:
 | A visitor | The sign-in form | Joins, as a distributor who has no hospital |
 | A distributor with no hospital | Their own name | Waits to be given one |
 | A distributor | Every day's order, pins and forecast, and the names of hospitals and distributors | Adds, edits and removes their own hospitals' loads |
-| A shift lead | That, the suggested swap and order, and people's email addresses | Orders, pins, starts and removes loads, sets up the washer, keeps the list of hospitals, invites distributors and loads the sample |
+| A shift lead | That, the suggested swap and order, the offer to undo an order, and people's email addresses | Orders, pins, starts and removes loads, undoes a suggested order, sets up the washer, keeps the list of hospitals, invites distributors and loads the sample |
 | An admin | The same | The same, and gives out roles |
 
 1. Loads leave the washer in order, and no faster than its pace.
@@ -29,6 +29,9 @@ Who may see and do what:
 13. Last night's loads have the same ready times on every page that shows them.
 14. "Use this order" saves just the order that was shown, which is better than the one it replaces, or else changes nothing.
 15. Only a shift lead pins a load, or is given or uses a suggested order.
+16. Undoing an order changes nothing but the order of that day's loads, and leaves every pinned load at its number.
+17. If nothing has happened to the day's loads since an order was used, undoing gives back exactly the order that it replaced.
+18. Only a shift lead is offered an undo, or can make one.
 
 ## Other rules that a user would notice
 The forecast:
@@ -59,17 +62,24 @@ Runs and swaps:
 - The suggested swap is the best of those between unpinned waiting loads. Of swaps that do equally well, it's the one whose loads are closest. The page says if it would make a punctual load late, and the server refuses it if it no longer helps, or either load has been pinned.
 
 A suggested order:
-- A shift lead can ask for one on any day that can still be changed. Asking changes nothing, and the answer comes within five seconds for 300 loads.
+- A shift lead can ask for one on any day that can still be changed. Asking changes nothing, and the answer comes within five seconds for 300 loads, behind no more than one full day's backlog.
 - One order is better than another if it has less lateness, or the same lateness and fewer minutes of stall. Only one that's better than the present one is suggested, and it never leaves more lateness than the suggested swap would.
-- Of orders that do equally well, with up to seven loads free to move, it's the one that moves the loads least.
+- Of orders that do equally well, with up to seven loads free to move, it's the one that moves the loads least. An order may move many loads for a small gain.
 - Unpinned loads with the same drying time and time of leaving keep their order among themselves, whatever their hospital and linen.
 - The lead is shown the new order with its ready times, the day's figures before and after, each truck that would leave with more or fewer of the day's loads, and how many loads would newly be late or miss midnight. Trucks that lose come first, then the earliest, then by name.
 - What's shown is as things stood when it was asked for, and doesn't change while the lead looks at it. Going to another day puts it away.
 - Using it is refused, with the reason, if the waiting loads, their order, their details or their pins aren't as they were, if the day is over, or if it's no longer better. A change that has been undone doesn't count.
 
+Undoing a suggested order:
+- Once one has been used, every shift lead is offered "Undo that order" on that day's board, with the date and time that it was used, by the laundry's clock. The offer lasts until it's taken or the day can no longer be changed, even if no load would move.
+- It puts the waiting loads back in the order that they had among themselves just before. Moves and swaps made since are lost, and the result needn't be better. Edits and pins stay as they are.
+- A load that has been started, is pinned now or has joined the day since keeps its number, and the others go around it. One that has left doesn't come back, and one that went to another day and returned counts as having joined.
+- The page asks first, with the day's figures before and after. Those follow any change that's made while it asks, and such a change is no reason to refuse. Going to another day puts the question away.
+- Only the day's latest order can be undone, and only once. There's no redo. A press that was meant for an order which has since been undone or followed by another is refused, as is one for a day that's over. A refusal changes nothing, and says why.
+
 Pins:
 - A shift lead pins or unpins a waiting load on any day that can still be changed. Both suggestions leave it at its number, though other loads may pass it.
-- A pin binds only the suggestions. It lasts through an edit and a move by hand, and ends when the load is started or goes to another day. A load that wasn't washed has no number, and shows no pin.
+- A pin binds only the suggestions and an undo. It lasts through an edit and a move by hand, and ends when the load is started or goes to another day. A load that wasn't washed has no number, and shows no pin.
 
 Booking:
 - Loads are booked up to 28 days ahead, 20 at a time and 300 to a day, with 1 to 180 minutes of drying.
