@@ -15,6 +15,7 @@ import ./people { invited }
 import ./suggestion
 import ./suggestion { Proposal }
 import ./time_zone
+import ./undo
 import ./washer { Settings }
 
 // This fails if a distributor can change what's another's, or use what's only for shift leads. It
@@ -90,6 +91,7 @@ test "someone who has no hospital can't tell what the shift lead has done" with 
       _ = outsider.post_call(Server.advice.follow(Seen.of(Pair { first: towels, second: sheets })))
       _ = outsider.post_call(Server.suggestion.ask(monday))
       _ = outsider.post_call(Server.suggestion.follow(proposal))
+      _ = outsider.post_call(Server.undo.apply(monday, "any order"))
       _ = outsider.post_call(starting)
       _ = outsider.post_call(moving)
       _ = outsider.post_call(pinning)
@@ -120,6 +122,7 @@ test "only shift leads can tell what a member's email address is" with scenarios
 
     for outsider in [copy bo.client, anonymous()] {
       _ = outsider.post_call(Server.suggestion.follow(Proposal { day: monday, queue: [], ids: [] }))
+      _ = outsider.post_call(Server.undo.apply(monday, "any order"))
     }
   })
 }
@@ -155,7 +158,7 @@ fn set_up_users(name: Str) -> Customer {
     staff_only: [
       "/_calls/people/*",
       "/_calls/advice/* /_calls/order/* /_calls/sample/* /_calls/time_zone/* /_calls/washer/* /_calls/board/try_settings",
-      "/_calls/suggestion/*",
+      "/_calls/suggestion/* /_calls/undo/*",
       "/_calls/hospitals/* except /_calls/hospitals/list /_calls/hospitals/mine",
     ],
     refused: [

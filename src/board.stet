@@ -18,6 +18,8 @@ import ./roles { Role }
 import ./runs
 import ./runs { Run }
 import ./state { State }
+import ./undo
+import ./undo { Offer }
 import ./wall_clock
 import ./wall_clock { WallClock }
 import ./washer
@@ -69,12 +71,13 @@ pub data Board {
   totals: Totals,
   runs: List<Run>,
   advice: Advice?,
+  undo: Offer?,
   overrun: Int?,
 }
 
 // With no day, it's today at the laundry.
 export query show(user: User, now: Now, db: State, chosen_day: Date?) -> Board {
-  claim if succeeds and user.role < Role.lead.rank() { result.advice is none }
+  claim if succeeds and user.role < Role.lead.rank() { result.advice is none and result.undo is none }
 
   (viewer, clock) = (access.viewer(db, user), wall_clock.read(db, now))
   day = chosen_day else clock.today
@@ -96,6 +99,7 @@ export query show(user: User, now: Now, db: State, chosen_day: Date?) -> Board {
     ),
     totals: totals_of(planned.jobs),
     advice: if viewer.is_lead { advice.for_plan(db, viewer, planned) } else { none },
+    undo: if viewer.is_lead { undo.offer(db, viewer, clock, day, planned.leftovers) } else { none },
     overrun: overrun_into(day, db, viewer, clock),
   }
 }

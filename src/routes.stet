@@ -15,6 +15,7 @@ import ./sample
 import ./state { database }
 import ./suggestion
 import ./time_zone
+import ./undo
 import ./washer
 
 // To keep one user from filling the server, add `calls_per_tenant` (`stet doc OVERLOAD`).
@@ -38,6 +39,7 @@ pub fn add(edit router: backend.Router) {
   sample.add_routes(edit router)
   suggestion.add_routes(edit router)
   time_zone.add_routes(edit router)
+  undo.add_routes(edit router)
   washer.add_routes(edit router)
   backend.add_sign_out(edit router, database)
   router.background(() => account_mail.send_codes(database))

@@ -55,6 +55,10 @@ pub fn Order.ids(self) -> List<Text> { @started.map(start => start.load_id) + @w
 
 pub fn Order.has_started(self, id: Str) -> Bool { @started.any(start => start.load_id == id) }
 
+// The latest suggested order that was used on a day. `replaced` is how the waiting loads stood just
+// before, and is none once the order has been undone.
+pub data UsedOrder { id: Text, used_at: Moment, replaced: List<Text>? }
+
 // A load that's in the plant when a later day begins. `day` and `number` are its place in its own
 // day's order, and the minutes are the later day's. The last three say where it has got to.
 pub data Leftover {
@@ -89,6 +93,7 @@ pub type State {
   pub zone: Text = "UTC",
   // What each day began with. This only saves working it out again from all the earlier orders.
   pub leftovers: LeftoverTable = store.Table(),
+  pub used_orders: store.Table<Date, UsedOrder> = store.Table(),
 }
 
 pub State is store.Tables { dryer_changes as store.key_version(2, by: with_reading) }
@@ -116,7 +121,8 @@ pub State is saved_state.Stored {
   // This runs after every change, whichever mutation, job or sign-up made it. If a rule is broken,
   // nothing is saved.
   fn rules(before: State, after: State, edit tx: saved_state.Tx) {
-    State { names, hospitals, loads, orders, setups, dryer_changes, zone, leftovers } = after
+    State { names, hospitals, loads, orders, setups, dryer_changes, zone, leftovers, used_orders } =
+      after
     is_lead = roles.is_lead(tx.role)
 
     only_own_name = names.all_changes(before.names, (member_id, _, _) => member_id == tx.user_id)
@@ -177,6 +183,11 @@ pub State is saved_state.Stored {
 
     kept_pins = tx.keeps_rule("only a shift lead pins or unpins a load", is_lead or pins_stay)
     proved require kept_pins
+
+    same_used_orders = used_orders.all_changes(before.used_orders, (_, _, _) => false)
+    kept_used_orders =
+      tx.keeps_rule("only a shift lead uses or undoes an order", is_lead or same_used_orders)
+    proved require kept_used_orders
 
     same_leftovers = leftovers.all_changes(before.leftovers, (_, _, _) => false)
     kept_leftovers =

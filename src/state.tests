@@ -131,6 +131,13 @@ test "only a waiting load is pinned" {
     == "only a waiting load is pinned"
 }
 
+test "only a shift lead uses or undoes an order" {
+  used = UsedOrder { id: "first", used_at: Moment.epoch(), replaced: ["b2", "a2"] }
+  expect broken_rule("lee", db => db.used_orders.put(monday, used)) is none
+  expect broken_rule("ann", db => db.used_orders.put(monday, used))
+    == "only a shift lead uses or undoes an order"
+}
+
 test "only a shift lead saves what a day began with" {
   expect broken_rule("lee", db => db.leftovers.put(monday, [])) is none
   expect broken_rule("ann", db => db.leftovers.put(monday, []))

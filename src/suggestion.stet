@@ -1,7 +1,7 @@
 // The whole order that's suggested to a shift lead who asks, and what it would do.
 import calls
 import time { Date }
-import server/backend { Now, Staff }
+import server/backend { Now, Staff, Tx }
 import ../share/dial { Dial }
 import ./access
 import ./access { Viewer }
@@ -12,7 +12,7 @@ import ./board { Row, Totals }
 import ./loads { BookedLoad }
 import ./plan
 import ./plan { Plan }
-import ./state { Order, State }
+import ./state { Order, State, UsedOrder }
 import ./wall_clock
 
 pub data Queued { load: BookedLoad, is_pinned: Bool }
@@ -72,8 +72,15 @@ export query ask(staff: Staff, now: Now, db: State, day: Date) -> Suggestion? {
 }
 
 // The clock or the setup may have changed since it was suggested, so this weighs it again.
-export mutation follow(staff: Staff, now: Now, edit db: State, proposal: Proposal) {
+export mutation follow(staff: Staff, now: Now, edit db: State, edit tx: Tx, proposal: Proposal) {
   claim if succeeds { only_reorders(old db, db, proposal) }
+
+  // What it replaced is kept, so that it can be undone.
+  claim if succeeds {
+    db.used_orders.row(proposal.day) is some(used)
+      and used.used_at == now
+      and used.replaced == (old db).order_on(proposal.day).waiting
+  }
 
   // The day was open and its waiting loads as they had been seen, and the new order is better.
   spec laundry_clock = wall_clock.read(old db, now)
@@ -103,13 +110,16 @@ export mutation follow(staff: Staff, now: Now, edit db: State, proposal: Proposa
       "The time or the washer's setup has changed, and that order is no longer better."
     )
   }
+
+  db.used_orders.put(day, UsedOrder { id: tx.new_id(), used_at: now, replaced: saved.waiting })
 }
 
 // The day has just the order that was proposed, with the same loads, and the started and pinned
-// ones where they were. Nothing else has changed.
+// ones where they were. Nothing else has changed, but the record of that day's latest order.
 spec fn only_reorders(before: State, after: State, proposal: Proposal) -> Bool {
   (was, is_now) = (before.order_on(proposal.day), after.order_on(proposal.day))
-  identical(after, State { ..before, orders: after.orders })
+  identical(after, State { ..before, orders: after.orders, used_orders: after.used_orders })
+    and after.used_orders.differs_only_at(before.used_orders, proposal.day)
     and after.orders.differs_only_at(before.orders, proposal.day)
     and is_now == Order { ..was, waiting: proposal.ids }
     and keeps_loads_and_pins(was, is_now.waiting)
