@@ -17,6 +17,7 @@ import ./order_list { OrderList, UnwashedList }
 import ./runs_card { RunsCard }
 import ./suggestion_card { SuggestionCard }
 import ./time_zone_screen { TimeZoneHint }
+import ./undo_notice { UndoNotice }
 import ./washer_dialog { WasherDialog }
 
 // With no day in the address, it's today at the laundry.
@@ -76,6 +77,7 @@ view DayScreen(day: Date? = none) at "/" in Shell {
       suggested={edit @suggested}
       preview={edit @preview}
     />
+    <UndoNotice chosen_day={day} shown={@shown}/>
   }
   if not @shown.rows.is_empty() { <OrderList shown={@shown} on.edit={@editing = value}/> }
   if not @shown.unwashed.is_empty() {
