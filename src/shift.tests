@@ -11,8 +11,10 @@ import ./main { play }
 import ./order
 import ./plant
 import ./plant { Batch, Day, Exit, Few, Minutes }
+import ./restoring { put_back_by_swaps }
 import ./runs { watch_for_runs }
 import ./suggestion
+import ./undo
 import ./washer { Settings }
 
 with scenarios
@@ -28,10 +30,12 @@ type Step =
   | pin_or_unpin(Few)
   | follow_advice
   | follow_order
+  | undo_order
 
 type Steps = List<Step> where 20 <= it.size <= 30
 
-// What someone would have written down. `day` has the loads that have been started.
+// What someone would have written down. `day` has the loads that have been started, and
+// `replaced` those that were waiting before the last suggested order, until that's undone.
 data Logbook {
   minute: Int = 540,
   washer: Washer = Washer { pace: 4, dryers: 4, compartments: 8 },
@@ -39,6 +43,7 @@ data Logbook {
   started: List<BookedLoad> = [],
   waiting: List<BookedLoad> = [],
   pinned: List<BookedLoad> = [],
+  replaced: List<BookedLoad>? = none,
 }
 
 fn Logbook.start_next(edit self) {
@@ -74,6 +79,10 @@ fn Logbook.totals(self) -> Totals {
   }
 
   totals
+}
+
+fn Logbook.undone(self) -> Logbook? {
+  Logbook { ..self, waiting: put_back_by_swaps(@waiting, @pinned, try @replaced), replaced: none }
 }
 
 // Tries every swap of two waiting loads that aren't pinned, the closest first.
@@ -158,11 +167,16 @@ fn take_step(laundry: Laundry, edit log: Logbook, shown: Board, step: Step) {
       expect reordered.sorted_by(load => load.id[..]) == log.waiting.sorted_by(load => load.id[..])
       for i, load in log.waiting { expect reordered[i] == load or not log.pinned.has(load) }
       expect found.before == log.totals()
+      log.replaced = log.waiting
       log.waiting = reordered
       expect found.after == log.totals()
       expect (found.after.lateness, found.after.stalled)
         < (found.before.lateness, found.before.stalled)
       expect found.after.lateness <= (shown.advice?.totals else shown.totals).lateness
+    }
+    :undo_order => if shown.undo is some(offer) and log.undone() is some(undone) {
+      lead.send(Server.undo.apply(monday, offer.id))
+      log = undone
     }
   }
 }
@@ -182,6 +196,7 @@ test "through any shift, the board shows what the plant will do" (steps: Steps) 
       expect shown.rows.filter(row => row.is_pinned).map(row => row.card.load)
         == log.waiting.filter(load => log.pinned.has(load))
       expect shown.totals == log.totals()
+      expect shown.undo?.totals == log.undone().map(undone => undone.totals())
       expect shown.runs.sorted_by(run => run.places[0]) == watch_for_runs(day)
     }
   })

@@ -1,6 +1,6 @@
 #!/usr/bin/env python3
-"""Fills a day to its limit on the built server and follows the suggested swap and order, first
-with the plant empty and then behind a full day's backlog."""
+"""Fills a day to its limit on the built server and follows the suggested swap and order, and
+undoes that order, first with the plant empty and then behind a full day's backlog."""
 import concurrent.futures
 import datetime
 import http.cookiejar
@@ -74,7 +74,8 @@ def follow_the_order():
     rows = call("board/show", chosen_day=DAY)["rows"]
     for row in rows[::50]:
         call("order/set_pinned", day=DAY, id=row["card"]["load"]["id"], is_pinned=True)
-    swap = call("board/show", chosen_day=DAY)["advice"]
+    before = call("board/show", chosen_day=DAY)
+    swap = before["advice"]
 
     # Other calls go on being answered meanwhile, though the server has just one core.
     began, answered = time.monotonic(), 0
@@ -94,6 +95,18 @@ def follow_the_order():
     after = call("board/show", chosen_day=DAY)
     assert after["totals"] == found["after"]
     assert [row["card"] for row in after["rows"][::50]] == [row["card"] for row in rows[::50]]
+    return before
+
+
+def undo_the_order(before):
+    offer = call("board/show", chosen_day=DAY)["undo"]
+    began = time.monotonic()
+    call("undo/apply", day=DAY, id=offer["id"])
+    seconds = time.monotonic() - began
+    print(f"Undoing it took {seconds:.3f} s.")
+    after = call("board/show", chosen_day=DAY)
+    assert seconds < 5 and after.get("undo") is None
+    assert after["rows"] == before["rows"] and after["totals"] == offer["totals"]
 
 
 settings = {**os.environ, "ADMIN_EMAIL": EMAIL, "ADMIN_PASSWORD": PASSWORD, "DATA": "data", "STET_CORES": "1"}
@@ -104,10 +117,10 @@ try:
     call("time_zone/set", zone=ZONE)
     fill_the_day()
     assert not follow_the_swap()["leftovers"]
-    follow_the_order()
+    undo_the_order(follow_the_order())
     start_a_backlog()
     assert len(follow_the_swap()["leftovers"]) > 200
-    follow_the_order()
+    undo_the_order(follow_the_order())
 finally:
     server.terminate()
     server.wait()
