@@ -77,7 +77,9 @@ pub data Board {
 
 // With no day, it's today at the laundry.
 export query show(user: User, now: Now, db: State, chosen_day: Date?) -> Board {
-  claim if succeeds and user.role < Role.lead.rank() { result.advice is none and result.undo is none }
+  claim if succeeds and user.role < Role.lead.rank() {
+    result.advice is none and result.undo is none
+  }
 
   (viewer, clock) = (access.viewer(db, user), wall_clock.read(db, now))
   day = chosen_day else clock.today

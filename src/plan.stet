@@ -106,7 +106,14 @@ pub fn with_setup(db: State, viewer: Viewer, clock: WallClock, day: Date, setup:
 }
 
 // An open day as it would be with this order, behind the loads that are `ahead` of it.
-pub fn with_order(db: State, viewer: Viewer, clock: WallClock, day: Date, ahead: [Leftover], order: Order) -> Plan {
+pub fn with_order(
+  db: State,
+  viewer: Viewer,
+  clock: WallClock,
+  day: Date,
+  ahead: [Leftover],
+  order: Order,
+) -> Plan {
   setup = washer.setup_on(db.setups, day)
   changes = washer.changes_on(db.setups, db.dryer_changes, clock, day)
   gather(db.loads, viewer, clock, day, ahead, order, setup, changes)

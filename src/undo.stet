@@ -1,14 +1,19 @@
 // Lets a shift lead undo the latest suggested order that was used on a day.
+part proofs/undo
+
 import calls
 import time { Date }
-import server/backend { Now, Staff }
+import server/backend { Now, Staff, Tx }
 import ../share/minutes
 import ./access { Viewer }
 import ./board
 import ./board { Totals }
 import ./plan
-import ./restoring { restored }
+import ./restoring
+import ./restoring { are_distinct, restored }
 import ./state { Leftover, Order, State, UsedOrder }
+import ./suggestion
+import ./suggestion { Proposal }
 import ./wall_clock
 import ./wall_clock { WallClock }
 
@@ -18,6 +23,8 @@ pub data Offer { day: Date, id: Text, used_on: Date, used_at: Int, totals: Total
 
 // `ahead` are the earlier days' loads that this one begins behind.
 pub fn offer(db: State, viewer: Viewer, clock: WallClock, day: Date, ahead: [Leftover]) -> Offer? {
+  claim every id: Text { (result?.id == id) == can_be_undone(db, clock, day, id) }
+
   if not clock.is_open(day) { return none }
   used = try db.used_orders.get(day)
   order = put_back(db.order_on(day), try used.replaced)
@@ -33,6 +40,17 @@ pub fn offer(db: State, viewer: Viewer, clock: WallClock, day: Date, ahead: [Lef
 
 // `id` is the offer's, so a late press can't undo an order that the lead hasn't seen.
 export mutation apply(_: Staff, now: Now, edit db: State, day: Date, id: Text) {
+  claim succeeds == can_be_undone(old db, wall_clock.read(old db, now), day, id)
+  claim if fails { identical(db, old db) } else { only_reorders(old db, db, day) }
+
+  // It's done once, and leaves nothing to redo.
+  claim if succeeds { db.used_orders.row(day)?.replaced is none }
+
+  spec was = (old db).order_on(day)
+  claim if succeeds and (old db).used_orders.row(day)?.replaced is some(earlier) {
+    puts_back(db.order_on(day).waiting, was, earlier)
+  }
+
   wall_clock.read(db, now).check_is_open(day)
   used =
     db.used_orders.get(day) else fail calls.invalid("No suggested order has been used on that day.")
@@ -43,6 +61,32 @@ export mutation apply(_: Staff, now: Now, edit db: State, day: Date, id: Text) {
   replaced = used.replaced else fail calls.invalid("That order has already been undone.")
   db.orders.put(day, put_back(db.order_on(day), replaced))
   db.used_orders.put(day, UsedOrder { ..used, replaced: none })
+}
+
+// It's the latest order that was used on an open day, and hasn't been undone.
+spec fn can_be_undone(db: State, clock: WallClock, day: Date, id: Text) -> Bool {
+  clock.is_open(day)
+    and db.used_orders.row(day) is some(used)
+    and used.id == id
+    and used.replaced is not none
+}
+
+// Nothing has changed but the day's waiting list, and the record of its latest order.
+spec fn only_reorders(before: State, after: State, day: Date) -> Bool {
+  identical(after, State { ..before, orders: after.orders, used_orders: after.used_orders })
+    and after.orders.differs_only_at(before.orders, day)
+    and after.used_orders.differs_only_at(before.used_orders, day)
+    and after.order_on(day)
+      == Order { ..before.order_on(day), waiting: after.order_on(day).waiting }
+}
+
+// `State.invariants` checks on every change that no load has two places.
+spec fn puts_back(ids: [Text], was: Order, earlier: [Text]) -> Bool {
+  restoring.goes_around(ids, was.waiting, was.pinned, earlier)
+    and if are_distinct(was.waiting) and are_distinct(earlier) {
+      is_permutation(ids, was.waiting)
+        and restoring.goes_back(ids, was.waiting, was.pinned, earlier)
+    }
 }
 
 fn put_back(order: Order, replaced: [Text]) -> Order {

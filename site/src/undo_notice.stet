@@ -38,7 +38,11 @@ pub view UndoNotice(chosen_day: Date?, shown: Board) {
     </div>
   }
   if @asked is some(offer) {
-    <dialog.AlertDialog class="undo-question" aria-label="Undo that order?" on.close={@asked = none}>
+    <dialog.AlertDialog
+      class="undo-question"
+      aria-label="Undo that order?"
+      on.close={@asked = none}
+    >
       <form on.submit={agree()}>
         <h2>"Undo that order?"</h2>
         <p>
