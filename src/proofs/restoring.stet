@@ -36,18 +36,19 @@ proof fn keeps_the_loads(
   }
 
   if are_distinct(waiting) and are_distinct(earlier) {
+    // There's one place for each returning load, so all of them get one.
     prove every id: Text {
       among(waiting, returning).count_of(id) == returning.count_of(id)
     } by {
       counts_once(waiting, id)
-      counts_once(earlier, id)
     }
 
     prove is_permutation(among(waiting, returning), returning)
     prove among(ids, returning) == returning
+
+    // Each order is made of those loads and the ones that stay.
     permutation_partition(ids, id => returning.has(id), id => not returning.has(id))
     permutation_partition(waiting, id => returning.has(id), id => not returning.has(id))
-    prove is_permutation(ids, waiting)
     filter_same(ids, id => earlier.has(id) and not pinned.has(id), id => returning.has(id))
   }
 }
@@ -71,11 +72,11 @@ proof fn gives_back_exactly(
   claim if is_only_rearranged(waiting, pinned, earlier) { ids == earlier }
 
   if is_only_rearranged(waiting, pinned, earlier) {
-    permutation_has_same_items(waiting, earlier)
     prove every id in earlier { returning.has(id) == not pinned.has(id) }
     prove every id in waiting { returning.has(id) == not pinned.has(id) }
-    filter_same(earlier, id => returning.has(id), id => waiting.has(id) and not pinned.has(id))
     permutation_filter(waiting, earlier, id => returning.has(id))
+
+    // Both orders have the unpinned loads in the same turn, and in the same places.
     prove among(ids, returning) == among(earlier, returning)
     alike_in_turn_are_equal(ids, earlier, returning)
   }
