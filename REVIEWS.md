@@ -24,3 +24,46 @@ Each of these was seen, and breaks no written rule. The setup is the usual one, 
 4. **Should a new time zone be refused, or ask first, if it ends the day?** At 12:00 UTC, changing to Pacific/Auckland is accepted, and today's waiting loads become "not washed".
 5. **Should "No better order was found" go as time passes?** At 09:00, Ann's sheets (truck 12:00) are ahead of Bo's (truck 09:50), and a lead asks for an order. At 09:09 the page still says that, with no time, under a suggested swap that saves Bo's truck.
 6. **Are "Mercy General" and the same with two spaces one hospital?** Both are accepted, as are "St Anne's Café" and the same with a curly apostrophe.
+
+## 2027-01-09, of 56c5a56
+A second review, which looked where the first didn't. It found two more bugs: one in who is blamed for a stall, and a small one in a ready time. No code has changed since the first review, so its bug is still open too.
+
+What was tried, on the built server and in Chromium unless it says otherwise:
+- Generated days whose setup never changes, in a separate model, to see whether everyone whose slow loads hold someone up is named. The days below were then booked on the server.
+- Accounts, with real mail: joining, inviting someone twice, withdrawing, disabling, two admins demoting each other at once, and a new ADMIN_EMAIL.
+- The forms by the keyboard, and after a reload or a cancel. A hospital that changes hands while a form is open, a held Enter on Start, and dragging while loads are added, started or removed.
+- All 598 time zones, and a browser in another zone or on plain HTTP. In scenes, both of Havana's changes of the clocks, which come at midnight.
+- 8,410 loads over 29 days, for which My loads opened in 0.2 s. Data that 06e0b41 had saved, a second server on the same folder, a linked folder, and a saved file cut short.
+
+Backups weren't tried, since `stet deploy docker` needs a tool that wasn't installed.
+
+### Bugs
+The setup is the usual one, with a pace of 4, 8 compartments and 4 dryers, and the washer opens at 06:00.
+
+**1. Ann's towels make Bo's sheets late, and the page blames only Bo.** Unlike the first review's bug, this needs no change of pace or dryers, and the board marks all five of her towels as slow.
+- Input: book these for tomorrow, in this order. Every truck leaves at 12:00, except the last load's, at 07:20.
+
+  | No. | Whose | Linen | Minutes to dry |
+  |-|-|-|-|
+  | 1, 2 | Ann | Towels | 36 |
+  | 3 | Bo | Blankets | 24 |
+  | 4 | Bo | Towels | 36 |
+  | 5 | Ann | Sheets | 8 |
+  | 6, 7, 8 | Ann | Towels | 36 |
+  | 9 | Bo | Sheets | 8 |
+
+- Right answer: Ann is named. The washer stalls for 16 minutes, and load 9 is ready at 07:28, 8 minutes late. Once her towels are edited to dry in 16 minutes, which is just fast enough, the stall is 4 minutes and load 9 makes its truck, at 07:16. README.md says "a distributor whose slow loads make someone else's miss its truck is blamed, on a day when the number of dryers doesn't change", and SPEC.md's first sentence promises it.
+- What it did: the times were right, but "What stalls the washer" had only "Bo's run of 2 loads of slow-drying linen (no. 3 to 4) stalls it for 8 min", with "Ann: 4 loads held up". So Ann appears only as the one who is held up.
+- It can also name nobody. Book Ann's 24 and 24, Bo's 36 and 12, Ann's 8, 8, 36, 36 and 36, and Bo's 8, with the same trucks. His last load is 4 minutes late, and would make its truck if her slow ones dried in 16. The page says "No one distributor's loads are the cause."
+
+**2. Just after the pace is slowed, a load is promised for a truck that it can't make.** The error is small: one beat of the old pace here.
+- Input, in a scene: at 09:00, Ann's sheets are started, and Bo's are next, for a truck at 09:58. Both dry in 8 minutes. In that same minute, the lead changes the pace to 6.
+- Right answer: Bo's load is ready at 10:00, 2 minutes late. By NOTES.md, it "goes in once the one in front has moved on a compartment", which is at 09:04, and its wash takes 6 × 8 = 48 minutes.
+- What it did: it showed 09:56 and "2 min to spare", as if the load went in at 09:00 beside Ann's. Once it was started at 09:04, it showed 10:00 and "2 min late".
+- At 23:57, the same steps give a row that contradicts itself. It's marked "Won't go in before midnight", yet it ends its 48 minutes of wash at 00:45.
+
+### For the owner to decide
+Each of these was seen, and breaks no written rule.
+1. **Should today's board mention the loads that were left unwashed at midnight?** At 23:57, Bo's sheets for tomorrow's 07:30 truck are next, and "On time". Nobody marks them. At 00:02 the lead's page has turned to the new day, shows nothing of them, and says "Every load makes its truck". They're only on yesterday's board and in Bo's My loads, and only Bo can book them again.
+2. **Should a load that two runs make late between them be shown as "made late"?** Tomorrow, Ann books four loads of towels, six of sheets and four more of towels. Bo's sheets follow, for 07:40, and are 36 minutes late. They'd be on time if her towels dried in 16. Both of her runs are named, but each says only "Bo: 1 load held up", just as it would if his truck were safe.
+3. **Should two distributors on one chart ever share a color?** The first and the ninth do, even on a day when nobody else has a load. Their bars, their numbers and their entries in the legend are then all the same blue.
