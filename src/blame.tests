@@ -1,0 +1,104 @@
+// These scenes read back whom "What stalls the washer" names, and for what.
+import calls { Edit }
+import test_tabs { BrowserTab, css }
+import server/scenarios
+import ./board { column, figures }
+import ./laundry { Distributor, Laundry, distributor, open_laundry, tuesday }
+import ./loads
+import ./loads { LoadDetails }
+import ./main { play }
+
+with scenarios, test_tabs
+
+const tomorrow = "/?day=2027-03-02"
+
+fn notes(tab: BrowserTab) -> List<Text> { tab.texts(css(".runs p")) }
+
+// They're for tomorrow's noon truck, so none of them is late.
+fn book_all(who: Distributor, dryings: [Int]) {
+  for drying in dryings { _ = who.book(:towels, drying, "12:00", tuesday) }
+}
+
+test "a distributor whose slow loads make another's late between them is named for that" {
+  play(() => {
+    laundry = open_laundry()
+    book_all(laundry.ann, [36, 36])
+    book_all(laundry.bo, [24, 36])
+    book_all(laundry.ann, [8, 36, 36, 36])
+    _ = laundry.bo.book(:sheets, 8, "07:20", tuesday)
+    tab = laundry.bo.client.open_tab(tomorrow)
+    expect figures(tab)[2] == "16 min" and column(tab, "ready")[8] == "07:28"
+    expect notes(tab) == [
+      "Ann's slow loads, taken together, stall it for 12 min.",
+      "That makes 1 of Bo's loads late.",
+      "Bo's run of 2 loads of towels (no. 3 to 4) stalls it for 8 min.",
+      "That holds up 4 of other people's loads.",
+    ]
+
+    for load in laundry.order(tuesday) {
+      if load.details.hospital_id != laundry.ann.hospital_id or load.details.drying < 36 {
+        continue
+      }
+
+      quicker = Edit.of(load.details, LoadDetails { ..load.details, drying: 16 })
+      _ = laundry.ann.client.send(Server.loads.update(tuesday, load.id, quicker))
+    }
+
+    tab.reload()
+    expect column(tab, "ready")[8] == "07:16" and tab.count(css(".run")) == 1
+    expect notes(tab)[0] == "Bo's run of 2 loads of towels (no. 3 to 4) stalls it for 4 min."
+  })
+}
+
+test "a distributor is named though none of their runs does any harm by itself" {
+  play(() => {
+    laundry = open_laundry()
+    book_all(laundry.ann, [24, 24])
+    book_all(laundry.bo, [36, 12])
+    book_all(laundry.ann, [8, 8, 36, 36, 36])
+    _ = laundry.bo.book(:sheets, 8, "07:20", tuesday)
+    tab = laundry.bo.client.open_tab(tomorrow)
+    expect figures(tab)[2] == "8 min"
+    expect notes(tab) == [
+      "Ann's slow loads, taken together, stall it for 4 min.",
+      "That makes 1 of Bo's loads late.",
+    ]
+  })
+}
+
+test "two runs that each hold a load up are named for making it late between them" {
+  play(() => {
+    laundry = open_laundry()
+    book_all(laundry.ann, List.filled(4, 36) + List.filled(6, 8) + List.filled(4, 36))
+    _ = laundry.bo.book(:sheets, 8, "07:40", tuesday)
+    tab = laundry.bo.client.open_tab(tomorrow)
+    expect figures(tab)[4] == "36 min"
+    expect notes(tab) == [
+      "Ann's slow loads, taken together, stall it for 40 min.",
+      "That makes 1 of Bo's loads late.",
+      "Ann's run of 4 loads of towels (no. 1 to 4) stalls it for 20 min.",
+      "That holds up 1 of other people's loads.",
+      "Ann's run of 4 loads of towels (no. 11 to 14) stalls it for 20 min.",
+      "That holds up 1 of other people's loads.",
+    ]
+  })
+}
+
+// Cy's blankets keep Bo's sheets waiting from 06:48 to 06:52. Each of Ann's runs stalls it longer.
+test "a run isn't folded away if nothing else says that its distributor makes a load late" {
+  play(() => {
+    laundry = open_laundry()
+    book_all(distributor(laundry.lead, "Cy", "Hope"), [20, 20, 20, 20])
+    _ = laundry.bo.book(:sheets, 8, "06:56", tuesday)
+    for _ in 0..4 { book_all(laundry.ann, [8, 8, 8, 8, 36, 36, 36, 36]) }
+    book_all(laundry.ann, [8])
+    tab = laundry.bo.client.open_tab(tomorrow)
+    expect notes(tab)[notes(tab).size - 2..] == [
+      "Cy's run of 4 loads of towels (no. 1 to 4) stalls it for 4 min.",
+      "That holds up 34 of other people's loads, and makes 1 late.",
+    ]
+
+    tab.click("Show 1 more run")
+    expect notes(tab).count(note => note.starts_with("Ann's run")) == 4
+  })
+}
