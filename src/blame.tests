@@ -7,6 +7,10 @@ import ./laundry { Distributor, Laundry, distributor, open_laundry, tuesday }
 import ./loads
 import ./loads { LoadDetails }
 import ./main { play }
+import ./forecast { Job, Washer }
+import ./plant
+import ./plant { Batch }
+import ../share/minutes
 
 with scenarios, test_tabs
 
@@ -100,5 +104,34 @@ test "a run isn't folded away if nothing else says that its distributor makes a 
 
     tab.click("Show 1 more run")
     expect notes(tab).count(note => note.starts_with("Ann's run")) == 4
+  })
+}
+
+type Batches = List<Batch> where 8 <= it.size <= 14
+
+// Bo's sheets come last, and would just make their truck if all of Ann's loads dried in 16 minutes.
+test "on any day, the page says if Ann's slow loads make Bo's late, with nothing unfolded" (
+  batches: Batches,
+) {
+  set_time_limit(2m)
+  play(() => {
+    laundry = open_laundry()
+    people = [copy laundry.ann, copy laundry.bo, distributor(laundry.lead, "Cy", "Hope")]
+    washer = Washer { pace: 4, dryers: 4, compartments: 8 }
+    sheets = Job { enters: 360, washer, drying: 8, departs: 0 }
+    var quicker = List<Job>()
+    for Batch { whose, count, drying, .. } in batches {
+      who = people[Int(whose)]
+      who.client.send(Server.loads.add(who.details(:towels, 2 * drying, "23:59", tuesday), count))
+      quick_drying = if whose is :ann { min(2 * drying, 16) } else { 2 * drying }
+      quicker.extend(List.filled(count, Job { ..sheets, drying: quick_drying }))
+    }
+
+    truck = plant.watch(quicker + [sheets], 4, [])[quicker.size].timing.ready
+    _ = laundry.bo.book(:sheets, 8, minutes.as_time(truck), tuesday)
+    tab = laundry.bo.client.open_tab(tomorrow)
+    is_named =
+      tab.texts(css(".run")).any(note => note.starts_with("Ann's") and note.contains("makes 1"))
+    expect is_named == (figures(tab)[5] == "1 late load")
   })
 }

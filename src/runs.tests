@@ -1,6 +1,6 @@
 import ./forecast { DryerCount, DryingTime, queue }
 import ./plant
-import ./plant { Day, Exit, Turn }
+import ./plant { Day, Exit, Person, Turn }
 
 // With two dryers at this pace, a load is slow if it takes over 10 minutes.
 fn runs_of(loads: [(Str, Int, Int)]) -> List<Run> {
@@ -63,7 +63,7 @@ test "the washer never stalls unless some load is slow" (dryers: DryerCount, dry
 pub fn watch_for_runs(day: Day) -> List<Run> {
   seen = plant.watch(day.jobs, day.dryers, day.changes)
   places = List.filled_by(seen.size, place => Size(place))
-  fast_enough = places.map(place => day.jobs[place].washer.pace * seen[place].in_service)
+  fast_enough = places.map(place => drying_to_keep_up(day, seen, place))
   stalled = stalled_minutes(seen)
   suspects = places.filter(place => {
     day.jobs[place].drying > fast_enough[place]
@@ -102,6 +102,10 @@ pub fn watch_for_runs(day: Day) -> List<Run> {
   })
 }
 
+fn drying_to_keep_up(day: Day, seen: [Exit], place: Size) -> Int {
+  day.jobs[place].washer.pace * seen[place].in_service
+}
+
 fn stalled_minutes(seen: [Exit]) -> List<Int> {
   seen.flat_map(exit => {
     List.filled_by(exit.timing.leaves - exit.timing.washed, waited => exit.timing.washed + waited)
@@ -128,22 +132,31 @@ test "someone whose loads are the only slow ones is always blamed for a stall" (
   expect find(jobs, [], whose).is_empty() == forecast(jobs).all(timing => timing.stall() == 0)
 }
 
-// This knows nothing of how loads are sorted into runs. The number of dryers is steady, since a
-// load can otherwise gain or lose by the luck of which dryer is taken out of service.
-test "someone whose slow loads make another's miss its truck is always blamed" (turns: List<Turn>) {
-  day = plant.day_of(turns[..min(turns.size, 8)].map(turn => Turn { ..turn, dryers: none }))
+// This knows nothing of how loads are sorted into runs.
+test "someone whose slow loads make another's miss its truck is always named for that" (
+  turns: List<Turn>,
+) {
+  day = plant.day_of(turns[..min(turns.size, 12)])
+  named = find(dryer_changes.apply(day.jobs, day.changes), day.changes, day.distributors)
+  for whose in Person.all {
+    theirs = named.filter(blame => day.distributors[blame.places[0]] == whose.name)
+    made_late = made_late_by(whose.name, day)
+    expect made_late.is_empty() or theirs.any(blame => blame.made_late == made_late)
+  }
+}
+
+// Other people's late loads that would be on time if all of this distributor's were fast enough.
+fn made_late_by(whose: Str, day: Day) -> List<Size> {
+  seen = plant.watch(day.jobs, day.dryers, day.changes)
+  places = List.filled_by(seen.size, place => Size(place))
   var quicker = copy day.jobs
-  for i, whose in day.distributors {
-    if whose == "ann" {
-      quicker[i].drying = min(quicker[i].drying, quicker[i].washer.pace * day.dryers)
-    }
+  for place in places.filter(place => day.distributors[place] == whose) {
+    quicker[place].drying = min(quicker[place].drying, drying_to_keep_up(day, seen, place))
   }
 
-  (seen, ideal) = (plant.watch(day.jobs, day.dryers, []), plant.watch(quicker, day.dryers, []))
-  is_blamed =
-    find(day.jobs, [], day.distributors).any(run => day.distributors[run.places[0]] == "ann")
-  for i, job in day.jobs {
-    is_made_late = ideal[i].timing.ready <= job.departs < seen[i].timing.ready
-    if is_made_late and day.distributors[i] != "ann" { expect is_blamed }
-  }
+  ideal = plant.watch(quicker, day.dryers, day.changes)
+  places.filter(place => {
+    day.distributors[place] != whose
+      and ideal[place].timing.ready <= day.jobs[place].departs < seen[place].timing.ready
+  })
 }
