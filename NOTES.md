@@ -32,6 +32,7 @@ Who may see and do what:
 16. Undoing an order changes nothing but the order of that day's loads, and leaves every pinned load at its number.
 17. If nothing has happened to the day's loads since an order was used, undoing gives back exactly the order that it replaced.
 18. Only a shift lead is offered an undo, or can make one.
+19. A distributor whose slow loads make someone else's miss its truck is named for that, however the pace and the dryers change.
 
 ## Other rules that a user would notice
 The forecast:
@@ -59,6 +60,8 @@ Runs and swaps:
 - A load is slow if it takes longer to dry than the pace times the number of dryers.
 - A run is one distributor's slow loads that overlap at the dryers and meet a stall. Its cost is measured against a day on which they dried just fast enough, and the dryers changed at the same times. So two runs' costs needn't add up to the day's.
 - A run is shown if it adds to the day's minutes of stall, or holds up someone else's load by making the washer stall sooner. Those that add most come first, and any that are already dry come last.
+- Each distributor's slow loads on the chart, earlier days' too, are also measured all together, in the same way. If that day has less stall, or has someone else's late load on time, the distributor is named above the runs, with the minutes that they add and how many of whose loads they make late. Those who make most loads late come first. It's left out if one of their runs says the same.
+- Runs after the third are folded away, except one that makes a load late, unless its distributor is named above the runs for making a load late. The page says that no one distributor is the cause only if nobody is named.
 - The suggested swap is the best of those between unpinned waiting loads. Of swaps that do equally well, it's the one whose loads are closest. The page says if it would make a punctual load late, and the server refuses it if it no longer helps, or either load has been pinned.
 
 A suggested order:

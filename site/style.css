@@ -45,8 +45,8 @@
 .findings { display: grid; grid-template-columns: repeat(auto-fit, minmax(min(100%, 22rem), 1fr)); gap: 1rem }
 .finding { --gap: 0.75rem; align-content: start }
 .finding h2 { display: flex; gap: 0.5rem; align-items: center; font-size: 1rem }
-.run { padding-inline-start: 0.75rem; border-inline-start: 4px solid var(--edge) }
-.run > p { margin: 0 }
+.run, .culprit { padding-inline-start: 0.75rem; border-inline-start: 4px solid var(--edge) }
+.run > p, .culprit > p { margin: 0 }
 .held-up { margin: 0; padding: 0; list-style: none }
 .held-up > li { display: flex; gap: 0.5rem; align-items: center; margin: 0.4rem 0 0 }
 .pair { display: flex; flex-wrap: wrap; gap: 0.5rem 1.5rem; margin: 0; padding: 0; list-style: none }

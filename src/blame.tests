@@ -49,7 +49,7 @@ test "a distributor whose slow loads make another's late between them is named f
     }
 
     tab.reload()
-    expect column(tab, "ready")[8] == "07:16" and tab.count(css(".run")) == 1
+    expect column(tab, "ready")[8] == "07:16" and notes(tab).size == 2
     expect notes(tab)[0] == "Bo's run of 2 loads of towels (no. 3 to 4) stalls it for 4 min."
   })
 }
@@ -107,6 +107,22 @@ test "a run isn't folded away if nothing else says that its distributor makes a 
   })
 }
 
+// Without Ann's five runs, the last three loads would be ready at 09:20, 09:24 and 09:28.
+test "a distributor is named for everyone's late loads, and their later runs are still folded" {
+  play(() => {
+    laundry = open_laundry()
+    cy = distributor(laundry.lead, "Cy", "Hope")
+    for _ in 0..5 { book_all(laundry.ann, [36, 36, 36, 36, 8, 8, 8, 8]) }
+    for who in [copy laundry.bo, copy cy, copy cy] { _ = who.book(:sheets, 8, "10:50", tuesday) }
+    tab = cy.client.open_tab(tomorrow)
+    expect notes(tab)[..2] == [
+      "Ann's slow loads, taken together, stall it for 1 h 40 min.",
+      "That makes 1 of Bo's loads and 2 of Cy's loads late.",
+    ]
+    expect tab.count(css(".run")) == 3 and tab.is_visible("Show 2 more runs")
+  })
+}
+
 type Batches = List<Batch> where 8 <= it.size <= 14
 
 // Bo's sheets come last, and would just make their truck if all of Ann's loads dried in 16 minutes.
@@ -130,8 +146,8 @@ test "on any day, the page says if Ann's slow loads make Bo's late, with nothing
     truck = plant.watch(quicker + [sheets], 4, [])[quicker.size].timing.ready
     _ = laundry.bo.book(:sheets, 8, minutes.as_time(truck), tuesday)
     tab = laundry.bo.client.open_tab(tomorrow)
-    is_named =
-      tab.texts(css(".run")).any(note => note.starts_with("Ann's") and note.contains("makes 1"))
+    is_named = tab.texts(css(".run, .culprit"))
+      .any(note => note.starts_with("Ann's") and note.contains("makes 1"))
     expect is_named == (figures(tab)[5] == "1 late load")
   })
 }

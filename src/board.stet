@@ -55,7 +55,8 @@ pub data Row {
 pub data Totals { stalls: Int, stalled: Int, late_loads: Int, lateness: Int, last_ready: Int? }
 
 // `today` and `minute` are the present at the laundry, and `dial` shows any minute of `day`.
-// `leftovers` are earlier days' loads that run into it, and a run's places count those first.
+// `leftovers` are earlier days' loads that run into it, and a run's places count those first. Each
+// of the `culprits` is all of one distributor's slow loads.
 // `overrun` is when the day before's waiting loads would all be dry, if this day's begin sooner.
 pub data Board {
   day: Date,
@@ -70,6 +71,7 @@ pub data Board {
   unwashed: List<Card>,
   totals: Totals,
   runs: List<Run>,
+  culprits: List<Run>,
   advice: Advice?,
   undo: Offer?,
   overrun: Int?,
@@ -94,6 +96,7 @@ export query show(user: User, now: Now, db: State, chosen_day: Date?) -> Board {
     is_lead: viewer.is_lead,
     settings: washer.settings_on(db, day),
     runs: worst_runs_first(planned, rows, if day == clock.today { clock.minute } else { 0 }),
+    culprits: worst_culprits_first(planned, rows),
     leftovers: rows[..planned.leftovers.size].list(),
     rows: rows[planned.leftovers.size..].list(),
     unwashed: planned.unwashed.map(
@@ -228,6 +231,11 @@ spec fn describes(row: Row, planned: Plan, timings: [Timing], place: Int) -> Boo
 fn worst_runs_first(planned: Plan, rows: [Row], minute: Int) -> List<Run> {
   found = runs.find(planned.jobs, planned.changes, rows.map(row => row.card.distributor_id))
   found.sorted_by(run => (run.places.all(place => rows[place].timing.ready <= minute), -run.stall))
+}
+
+fn worst_culprits_first(planned: Plan, rows: [Row]) -> List<Run> {
+  found = runs.culprits(planned.jobs, planned.changes, rows.map(row => row.card.distributor_id))
+  found.sorted_by(culprit => (-culprit.made_late.size, -culprit.stall))
 }
 
 // An earlier day's loads count in its figures, and not in this one's.

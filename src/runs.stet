@@ -1,4 +1,5 @@
-// Finds each distributor's runs of slow-drying loads, and what they cost everyone else.
+// Finds each distributor's runs of slow-drying loads, and what those cost everyone else, one by one
+// and all together.
 part proofs/runs
 
 import ./dryer_changes
@@ -65,6 +66,52 @@ pub fn find(jobs: [Job], changes: [DryerChange], distributors: [Text]) -> List<R
   }
 
   found
+}
+
+// Runs can do harm between them that none does by itself, so this measures all of each
+// distributor's slow loads as if they were one run. It leaves out a distributor who adds no stall
+// and makes nobody late.
+pub fn culprits(jobs: [Job], changes: [DryerChange], distributors: [Text]) -> List<Run> {
+  require distributors.size == jobs.size
+
+  claim every culprit in result {
+    is_to_blame(jobs, changes, forecast(jobs), distributors, culprit)
+  }
+
+  // Whoever adds to the stall, or makes someone else's load miss its truck, is named.
+  claim every whose in distributors {
+    is_named_or_blameless(jobs, changes, forecast(jobs), distributors, result, whose)
+  }
+
+  timings = forecast(jobs)
+  var found = List<Run>()
+  for done, whose in distributors {
+    invariant every culprit in found { is_to_blame(jobs, changes, timings, distributors, culprit) }
+    invariant every earlier in distributors[..done] {
+      is_named_or_blameless(jobs, changes, timings, distributors, found, earlier)
+    }
+
+    if distributors[..done].has(whose) { continue }
+    places = slow_loads(jobs, distributors, whose)
+    if places.is_empty() { continue }
+    ideal = forecast(quicker_day(jobs, changes, places))
+    culprit = measure(jobs, timings, ideal, distributors, places)
+    if culprit.stall > 0 or not culprit.made_late.is_empty() { found.push(culprit) }
+  }
+
+  found
+}
+
+fn slow_loads(jobs: [Job], distributors: [Text], whose: Text) -> List<Size> {
+  proved require distributors.size == jobs.size
+  claim are_all_the_slow_loads(jobs, distributors, whose, result)
+
+  var places = List<Size>()
+  for place, job in jobs {
+    if distributors[place] == whose and is_slow(job) { places.push(place) }
+  }
+
+  places
 }
 
 // A slow load belongs to the same run as its distributor's previous one if it reaches the dryers
@@ -201,6 +248,76 @@ spec fn is_harmless(
         }
       }
     }
+}
+
+// It has all of one distributor's slow loads, which do harm, and its figures are right.
+spec fn is_to_blame(
+  jobs: [Job],
+  changes: [DryerChange],
+  timings: [Timing],
+  distributors: [Text],
+  culprit: Run,
+) -> Bool {
+  require timings.size == jobs.size == distributors.size
+
+  culprit.places.first() is some(first)
+    and first < jobs.size
+    and are_all_the_slow_loads(jobs, distributors, distributors[first], culprit.places)
+    and (culprit.stall > 0 or culprit.made_late.size > 0)
+    and if forecast(quicker_day(jobs, changes, culprit.places)) returns ideal {
+      is_true_cost(jobs, timings, ideal, distributors, culprit)
+    }
+}
+
+spec fn is_named_or_blameless(
+  jobs: [Job],
+  changes: [DryerChange],
+  timings: [Timing],
+  distributors: [Text],
+  named: [Run],
+  whose: Text,
+) -> Bool {
+  require timings.size == jobs.size == distributors.size
+
+  (any culprit in named {
+    are_all_the_slow_loads(jobs, distributors, whose, culprit.places)
+  })
+    or any places: List<Size> {
+      is_blameless(jobs, changes, timings, distributors, whose, places)
+    }
+}
+
+// They have no slow loads. Or else, if all of those dried just fast enough, the washer would stall
+// as long, and everyone else's late loads would still be late.
+spec fn is_blameless(
+  jobs: [Job],
+  changes: [DryerChange],
+  timings: [Timing],
+  distributors: [Text],
+  whose: Text,
+  places: [Size],
+) -> Bool {
+  require timings.size == jobs.size == distributors.size
+
+  are_all_the_slow_loads(jobs, distributors, whose, places)
+    and if places.size > 0 and forecast(quicker_day(jobs, changes, places)) returns ideal {
+      stalled(jobs, ideal) >= stalled(jobs, timings) and every i in 0..jobs.size {
+        if is_anothers(jobs, distributors, i, whose) and timings[i].ready > jobs[i].departs {
+          ideal[i].ready > jobs[i].departs
+        }
+      }
+    }
+}
+
+spec fn are_all_the_slow_loads(
+  jobs: [Job],
+  distributors: [Text],
+  whose: Text,
+  places: [Size],
+) -> Bool {
+  require distributors.size == jobs.size
+
+  lists_just(places, jobs.size, place => distributors[place] == whose and is_slow(jobs[place]))
 }
 
 spec fn blames_no_load_twice(runs: [Run]) -> Bool {

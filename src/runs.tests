@@ -52,6 +52,8 @@ test "an earlier day's run is blamed for what it costs this day's loads, and not
   expect find(jobs, [], ["ann", "ann", "cy", "bo"])
     == [Run { places: [0, 1], stall: 5, held_up: [3], made_late: [3] }]
   expect find(jobs[..3], [], ["ann", "ann", "cy"]).is_empty()
+  expect culprits(jobs, [], ["ann", "ann", "cy", "bo"])
+    == find(jobs, [], ["ann", "ann", "cy", "bo"])
 }
 
 test "the washer never stalls unless some load is slow" (dryers: DryerCount, dryings: List<u8>) {
@@ -84,22 +86,42 @@ pub fn watch_for_runs(day: Day) -> List<Run> {
   }
 
   suspects.filter(place => leaders[place] == place).filter_map(leader => {
-    members = suspects.filter(place => leaders[place] == leader)
-    var quicker = copy day.jobs
-    for place in members { quicker[place].drying = fast_enough[place] }
-    ideal = plant.watch(quicker, day.dryers, day.changes)
-    others = places.filter(place => day.distributors[place] != day.distributors[leader])
-    run = Run {
-      places: members,
-      stall: stalled.size - stalled_minutes(ideal).size,
-      held_up: others.filter(place => ideal[place].timing.ready < seen[place].timing.ready),
-      made_late: others.filter(place => {
-        ideal[place].timing.ready <= day.jobs[place].departs < seen[place].timing.ready
-      }),
-    }
-
+    run = watch_again(day, seen, suspects.filter(place => leaders[place] == leader))
     if run.stall <= 0 and run.held_up.is_empty() { none } else { some(run) }
   })
+}
+
+// Runs the day again for each distributor, in the order of their first slow loads.
+pub fn watch_for_culprits(day: Day) -> List<Run> {
+  seen = plant.watch(day.jobs, day.dryers, day.changes)
+  slow = List
+    .filled_by(seen.size, place => Size(place))
+    .filter(place => day.jobs[place].drying > drying_to_keep_up(day, seen, place))
+  var theirs = Map<Text, List<Size>>()
+  for place in slow {
+    theirs.get_or_insert(day.distributors[place], []).push(place)
+  }
+
+  costs = theirs.values().map(members => watch_again(day, seen, members))
+  costs.filter(cost => cost.stall > 0 or not cost.made_late.is_empty())
+}
+
+// What one distributor's `members` cost, from a day on which they dry just fast enough.
+fn watch_again(day: Day, seen: [Exit], members: [Size]) -> Run {
+  var quicker = copy day.jobs
+  for place in members { quicker[place].drying = drying_to_keep_up(day, seen, place) }
+  ideal = plant.watch(quicker, day.dryers, day.changes)
+  others = List
+    .filled_by(seen.size, place => Size(place))
+    .filter(place => day.distributors[place] != day.distributors[members[0]])
+  Run {
+    places: members,
+    stall: stalled_minutes(seen).size - stalled_minutes(ideal).size,
+    held_up: others.filter(place => ideal[place].timing.ready < seen[place].timing.ready),
+    made_late: others.filter(place => {
+      ideal[place].timing.ready <= day.jobs[place].departs < seen[place].timing.ready
+    }),
+  }
 }
 
 fn drying_to_keep_up(day: Day, seen: [Exit], place: Size) -> Int {
@@ -116,10 +138,12 @@ fn is_at_dryers(exit: Exit, minute: Int) -> Bool {
   exit.timing.washed <= minute < exit.timing.ready
 }
 
-test "the runs and their costs are those that the plant shows" (turns: List<Turn>) {
+test "the runs, the culprits and their costs are those that the plant shows" (turns: List<Turn>) {
   day = plant.day_of(turns[..min(turns.size, 8)])
   jobs = dryer_changes.apply(day.jobs, day.changes)
   expect find(jobs, day.changes, day.distributors) == watch_for_runs(day)
+  expect culprits(jobs, day.changes, day.distributors).sorted_by(culprit => culprit.places[0])
+    == watch_for_culprits(day)
 }
 
 test "someone whose loads are the only slow ones is always blamed for a stall" (
@@ -137,7 +161,7 @@ test "someone whose slow loads make another's miss its truck is always named for
   turns: List<Turn>,
 ) {
   day = plant.day_of(turns[..min(turns.size, 12)])
-  named = find(dryer_changes.apply(day.jobs, day.changes), day.changes, day.distributors)
+  named = culprits(dryer_changes.apply(day.jobs, day.changes), day.changes, day.distributors)
   for whose in Person.all {
     theirs = named.filter(blame => day.distributors[blame.places[0]] == whose.name)
     made_late = made_late_by(whose.name, day)

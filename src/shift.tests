@@ -12,7 +12,7 @@ import ./order
 import ./plant
 import ./plant { Batch, Day, Exit, Few, Minutes }
 import ./restoring { put_back_by_swaps }
-import ./runs { watch_for_runs }
+import ./runs { watch_for_culprits, watch_for_runs }
 import ./suggestion
 import ./undo
 import ./washer { Settings }
@@ -198,6 +198,7 @@ test "through any shift, the board shows what the plant will do" (steps: Steps) 
       expect shown.totals == log.totals()
       expect shown.undo?.totals == log.undone().map(undone => undone.totals())
       expect shown.runs.sorted_by(run => run.places[0]) == watch_for_runs(day)
+      expect shown.culprits.sorted_by(culprit => culprit.places[0]) == watch_for_culprits(day)
     }
   })
 }
