@@ -2,8 +2,9 @@
 import calls { Edit }
 import test_tabs { BrowserTab, css }
 import server/scenarios
+import server/scenarios { wait }
 import ./board { column, figures }
-import ./laundry { Distributor, Laundry, distributor, open_laundry, tuesday }
+import ./laundry { Distributor, Laundry, distributor, monday, open_laundry, tuesday }
 import ./loads
 import ./loads { LoadDetails }
 import ./main { play }
@@ -120,6 +121,77 @@ test "a distributor is named for everyone's late loads, and their later runs are
       "That makes 1 of Bo's loads and 2 of Cy's loads late.",
     ]
     expect tab.count(css(".run")) == 3 and tab.is_visible("Show 2 more runs")
+  })
+}
+
+fn slow_marks(tab: BrowserTab) -> List<Bool> {
+  if tab.is_visible(css(".order .unfold")) { tab.click(css(".order .unfold")) }
+  column(tab, "drying").map(text => text.contains("slow"))
+}
+
+// It ends in the minute of the last start.
+fn start_in_turn(laundry: Laundry, count: Int, apart: Duration) {
+  for i, load in laundry.order()[..count] {
+    if i > 0 { wait(apart) }
+    laundry.start(load)
+  }
+}
+
+// At a pace of 9, Ann's four loads of towels have been started, and Bo's three are waiting.
+fn slow_morning(sheets_drying: Int) -> Laundry {
+  laundry = open_laundry()
+  laundry.set_pace(monday, 9)
+  for _ in 0..4 { _ = laundry.ann.book(:towels, 36, "13:00") }
+  for _ in 0..3 { _ = laundry.bo.book(:sheets, sheets_drying, "11:00") }
+  start_in_turn(laundry, 4, apart: 9m)
+  laundry
+}
+
+test "towels that the dryers kept up with are blamed once the pace is quickened behind them" {
+  play(() => {
+    laundry = slow_morning(8)
+    tab = laundry.bo.client.open_tab("/")
+    expect not slow_marks(tab).has(true)
+    expect notes(tab) == ["Nothing does. Every load finds a free dryer."]
+
+    laundry.set_pace(monday, 4)
+    tab.reload()
+    expect slow_marks(tab) == [true, true, true, true, false, false, false]
+    expect notes(tab) == [
+      "Ann's run of 4 loads of towels (no. 1 to 4) stalls it for 9 min.",
+      "That holds up 3 of other people's loads, and makes 2 late.",
+    ]
+  })
+}
+
+test "a quickened pace doesn't put all of the blame on the loads that are barely slow" {
+  play(() => {
+    laundry = slow_morning(17)
+    laundry.set_pace(monday, 4)
+    expect notes(laundry.bo.client.open_tab("/")) == [
+      "Ann's run of 4 loads of towels (no. 1 to 4) stalls it for 14 min.",
+      "That holds up 3 of other people's loads, and makes 1 late.",
+      "Bo's run of 3 loads of sheets (no. 5 to 7) stalls it for 1 min.",
+      "That holds up nobody else.",
+    ]
+  })
+}
+
+test "blankets that the dryers kept up with are blamed once the dryers are cut behind them" {
+  play(() => {
+    laundry = open_laundry()
+    laundry.set_dryers(monday, 6)
+    for _ in 0..4 { _ = laundry.ann.book(:blankets, 24, "13:00") }
+    for _ in 0..3 { _ = laundry.bo.book(:sheets, 8, "10:00") }
+    start_in_turn(laundry, 7, apart: 4m)
+    wait(21m)
+    laundry.set_dryers(monday, 4)
+    tab = laundry.bo.client.open_tab("/")
+    expect slow_marks(tab) == [true, true, true, true, false, false, false]
+    expect notes(tab) == [
+      "Ann's run of 4 loads of blankets (no. 1 to 4) stalls it for 8 min.",
+      "That holds up 3 of other people's loads, and makes 2 late.",
+    ]
   })
 }
 

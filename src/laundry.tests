@@ -5,7 +5,7 @@ import server/scenarios { TestClient, wait }
 import ../share/linen { Linen }
 import ./board
 import ./board { Board }
-import ./forecast { DryerCount, DryingTime }
+import ./forecast { DryerCount, DryingTime, Pace }
 import ./loads
 import ./loads { BookedLoad, LoadDetails }
 import ./hospitals
@@ -98,6 +98,11 @@ pub fn usual_day(mercy_truck: Str = "08:00", royal_truck: Str = "06:50") -> Laun
 pub fn Laundry.set_dryers(self, day: Date, dryers: DryerCount) {
   seen = @board(day).settings
   _ = @lead.send(Server.washer.set_up(day, Edit.of(seen, Settings { ..seen, dryers })))
+}
+
+pub fn Laundry.set_pace(self, day: Date, pace: Pace) {
+  seen = @board(day).settings
+  _ = @lead.send(Server.washer.set_up(day, Edit.of(seen, Settings { ..seen, pace })))
 }
 
 pub fn Laundry.open_at(self, day: Date, clock: Str) {
