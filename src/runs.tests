@@ -156,6 +156,28 @@ test "someone whose loads are the only slow ones is always blamed for a stall" (
   expect find(jobs, [], whose).is_empty() == forecast(jobs).all(timing => timing.stall() == 0)
 }
 
+// Ann's loads suit the setup that they go in with, and the others dry in a minute. So a stall can
+// only come of hers and a later change, however it's decided which loads are slow.
+test "whoever fills the dryers is named, though the pace changes or the dryers are cut" (
+  turns: List<Turn>,
+  is_pace_steady: Bool,
+) {
+  var day = plant.day_of(turns[..min(turns.size, 12)].map(turn => Turn {
+    ..turn,
+    pace: if is_pace_steady { none } else { turn.pace },
+    dryers: if is_pace_steady and turn.dryers == 1 { turn.dryers } else { none },
+  }))
+
+  for i, whose in day.distributors {
+    washer = day.jobs[i].washer
+    day.jobs[i].drying = if whose == "ann" { washer.pace * washer.dryers } else { 1 }
+  }
+
+  named = culprits(dryer_changes.apply(day.jobs, day.changes), day.changes, day.distributors)
+  has_stall = not stalled_minutes(plant.watch(day.jobs, day.dryers, day.changes)).is_empty()
+  expect named.any(culprit => day.distributors[culprit.places[0]] == "ann") == has_stall
+}
+
 // This knows nothing of how loads are sorted into runs.
 test "someone whose slow loads make another's miss its truck is always named for that" (
   turns: List<Turn>,
