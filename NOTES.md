@@ -57,7 +57,7 @@ Through the night:
 - The day before's waiting loads aren't allowed for. The board warns of them if they wouldn't all be dry when the day's washer opens.
 
 Runs and swaps:
-- A load is slow if it takes longer to dry than the pace times the number of dryers.
+- A load is slow if it takes longer to dry than the pace times the number of dryers: its own, or those of any later load on that day's chart whose wash ends before it's dry. A load's dryers are those in service as it leaves the washer. "Just fast enough" is the least of those figures.
 - A run is one distributor's slow loads that overlap at the dryers and meet a stall. Its cost is measured against a day on which they dried just fast enough, and the dryers changed at the same times. So two runs' costs needn't add up to the day's.
 - A run is shown if it adds to the day's minutes of stall, or holds up someone else's load by making the washer stall sooner. Those that add most come first, and any that are already dry come last.
 - Each distributor's slow loads on the chart, earlier days' too, are also measured all together, in the same way. If that day has less stall, or has someone else's late load on time, the distributor is named above the runs, with the minutes that they add and how many of whose loads they make late. Those who make most loads late come first. It's left out if one of their runs says the same.

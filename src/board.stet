@@ -197,7 +197,7 @@ fn all_rows(db: State, viewer: Viewer, planned: Plan) -> List<Row> {
       started_at: planned.started_at(i),
       timing,
       minutes_late: forecast.minutes_late(job, timing),
-      is_slow: runs.is_slow(job),
+      is_slow: runs.is_slow(planned.jobs, timings, i),
       misses_midnight: i >= planned.started and goes_in[i] >= planned.midnight,
       is_pinned: planned.is_pinned(i),
     })
@@ -221,7 +221,7 @@ spec fn describes(row: Row, planned: Plan, timings: [Timing], place: Int) -> Boo
   row.card.load == planned.loads[place]
     and row.timing == timings[place]
     and row.minutes_late == max(0, timings[place].ready - job.departs)
-    and row.is_slow == (job.drying > job.washer.pace * job.dryers())
+    and row.is_slow == runs.dries_too_slowly(planned.jobs, timings, place)
     and row.is_pinned == planned.pinned.has(planned.loads[place].id)
     and (row.started_at is none) == (place >= planned.started)
     and if planned.leftovers.size <= place < planned.started { row.started_at == job.enters }

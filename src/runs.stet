@@ -7,8 +7,37 @@ import ./forecast {
   DryerChange, Job, Timing, follows_the_rules, forecast, minutes_late, nobody_overtakes,
 }
 
-// The dryers can keep up with any number of loads that aren't slow.
-pub fn is_slow(job: Job) -> Bool { job.drying > job.washer.pace * job.dryers() }
+// `timings` are the jobs' forecast.
+pub fn is_slow(jobs: [Job], timings: [Timing], place: Size) -> Bool {
+  require place < jobs.size == timings.size
+  claim result == dries_too_slowly(jobs, timings, place)
+
+  jobs[place].drying > just_fast_enough(jobs, timings, place)
+}
+
+// The dryers keep up with loads that dry in the pace times their number. A load has to suit its own
+// setup, and that of each load that comes for a dryer while it has one.
+fn just_fast_enough(jobs: [Job], timings: [Timing], place: Size) -> Int {
+  require place < jobs.size == timings.size
+  claim every other in place..jobs.size {
+    if has_to_suit(timings, place, other) {
+      result <= jobs[other].washer.pace * jobs[other].dryers()
+    }
+  }
+
+  claim any other in place..jobs.size {
+    has_to_suit(timings, place, other) and result == jobs[other].washer.pace * jobs[other].dryers()
+  }
+
+  var least = jobs[place].washer.pace * jobs[place].dryers()
+  for later in place + 1..jobs.size {
+    if timings[later].washed < timings[place].ready {
+      least = min(least, jobs[later].washer.pace * jobs[later].dryers())
+    }
+  }
+
+  least
+}
 
 // The lists are of places in the order, counted from 0. A run's cost is measured against a day on
 // which its loads dried just fast enough: the extra minutes of stall, and which of other people's
@@ -60,7 +89,7 @@ pub fn find(jobs: [Job], changes: [DryerChange], distributors: [Text]) -> List<R
     }
 
     proof is_whole(jobs, timings, distributors, groups, done)
-    ideal = forecast(quicker_day(jobs, changes, places))
+    ideal = forecast(quicker_day(jobs, changes, timings, places))
     run = measure(jobs, timings, ideal, distributors, places)
     if run.stall > 0 or not run.held_up.is_empty() { found.push(run) }
   }
@@ -92,9 +121,9 @@ pub fn culprits(jobs: [Job], changes: [DryerChange], distributors: [Text]) -> Li
     }
 
     if distributors[..done].has(whose) { continue }
-    places = slow_loads(jobs, distributors, whose)
+    places = slow_loads(jobs, timings, distributors, whose)
     if places.is_empty() { continue }
-    ideal = forecast(quicker_day(jobs, changes, places))
+    ideal = forecast(quicker_day(jobs, changes, timings, places))
     culprit = measure(jobs, timings, ideal, distributors, places)
     if culprit.stall > 0 or not culprit.made_late.is_empty() { found.push(culprit) }
   }
@@ -102,13 +131,13 @@ pub fn culprits(jobs: [Job], changes: [DryerChange], distributors: [Text]) -> Li
   found
 }
 
-fn slow_loads(jobs: [Job], distributors: [Text], whose: Text) -> List<Size> {
-  proved require distributors.size == jobs.size
-  claim are_all_the_slow_loads(jobs, distributors, whose, result)
+fn slow_loads(jobs: [Job], timings: [Timing], distributors: [Text], whose: Text) -> List<Size> {
+  proved require timings.size == jobs.size == distributors.size
+  claim are_all_the_slow_loads(jobs, timings, distributors, whose, result)
 
   var places = List<Size>()
-  for place, job in jobs {
-    if distributors[place] == whose and is_slow(job) { places.push(place) }
+  for place in 0..jobs.size {
+    if distributors[place] == whose and is_slow(jobs, timings, place) { places.push(place) }
   }
 
   places
@@ -121,10 +150,10 @@ fn slow_groups(jobs: [Job], timings: [Timing], distributors: [Text]) -> List<Lis
   claim are_grouped(jobs, timings, distributors, result, jobs.size)
 
   var groups = List<List<Size>>()
-  for place, job in jobs {
+  for place in 0..jobs.size {
     invariant are_grouped(jobs, timings, distributors, groups, place)
 
-    if not is_slow(job) or not meets_a_stall(timings[place], timings) { continue }
+    if not is_slow(jobs, timings, place) or not meets_a_stall(timings[place], timings) { continue }
     overlapping = groups.find_last_where(group => {
       group.any(
         other => distributors[other] == distributors[place]
@@ -165,22 +194,27 @@ fn meets_a_stall(load: Timing, timings: [Timing]) -> Bool {
 }
 
 // The same loads, but with those at `places` drying just fast enough.
-fn quicker_day(jobs: [Job], changes: [DryerChange], places: [Size]) -> List<Job> {
+fn quicker_day(
+  jobs: [Job],
+  changes: [DryerChange],
+  timings: [Timing],
+  places: [Size],
+) -> List<Job> {
   claim result.size == jobs.size
   claim every i, job in jobs {
     result[i] == Job { ..job, drying: result[i].drying, change: result[i].change }
       and result[i].drying
-        == if places.has(i) { job.washer.pace * job.dryers() } else { job.drying }
+        == if places.has(i) { just_fast_enough(jobs, timings, i) } else { job.drying }
   }
 
   // A load may now be out of the washer before a change that caught it on the real day.
-  claim if dryer_changes.are_in_order(changes) and forecast(result) returns timings {
-    dryer_changes.go_by_the_dryers_in_service(result, timings, changes)
+  claim if dryer_changes.are_in_order(changes) and forecast(result) returns ideal {
+    dryer_changes.go_by_the_dryers_in_service(result, ideal, changes)
   }
 
   var quicker = jobs.list()
   for place in places {
-    quicker[place].drying = jobs[place].washer.pace * jobs[place].dryers()
+    quicker[place].drying = just_fast_enough(jobs, timings, place)
   }
 
   dryer_changes.apply(quicker, changes)
@@ -226,7 +260,7 @@ spec fn is_fair(
 ) -> Bool {
   is_run(jobs, timings, distributors, run.places)
     and (run.stall > 0 or run.held_up.size > 0)
-    and if forecast(quicker_day(jobs, changes, run.places)) returns ideal {
+    and if forecast(quicker_day(jobs, changes, timings, run.places)) returns ideal {
       is_true_cost(jobs, timings, ideal, distributors, run)
     }
 }
@@ -241,7 +275,7 @@ spec fn is_harmless(
   places: [Size],
 ) -> Bool {
   is_run(jobs, timings, distributors, places)
-    and if forecast(quicker_day(jobs, changes, places)) returns ideal {
+    and if forecast(quicker_day(jobs, changes, timings, places)) returns ideal {
       stalled(jobs, ideal) >= stalled(jobs, timings) and every i in 0..jobs.size {
         if is_anothers(jobs, distributors, i, distributors[places[0]]) {
           ideal[i].ready >= timings[i].ready
@@ -262,9 +296,9 @@ spec fn is_to_blame(
 
   culprit.places.first() is some(first)
     and first < jobs.size
-    and are_all_the_slow_loads(jobs, distributors, distributors[first], culprit.places)
+    and are_all_the_slow_loads(jobs, timings, distributors, distributors[first], culprit.places)
     and (culprit.stall > 0 or culprit.made_late.size > 0)
-    and if forecast(quicker_day(jobs, changes, culprit.places)) returns ideal {
+    and if forecast(quicker_day(jobs, changes, timings, culprit.places)) returns ideal {
       is_true_cost(jobs, timings, ideal, distributors, culprit)
     }
 }
@@ -280,7 +314,7 @@ spec fn is_named_or_blameless(
   require timings.size == jobs.size == distributors.size
 
   (any culprit in named {
-    are_all_the_slow_loads(jobs, distributors, whose, culprit.places)
+    are_all_the_slow_loads(jobs, timings, distributors, whose, culprit.places)
   })
     or any places: List<Size> {
       is_blameless(jobs, changes, timings, distributors, whose, places)
@@ -299,8 +333,8 @@ spec fn is_blameless(
 ) -> Bool {
   require timings.size == jobs.size == distributors.size
 
-  are_all_the_slow_loads(jobs, distributors, whose, places)
-    and if places.size > 0 and forecast(quicker_day(jobs, changes, places)) returns ideal {
+  are_all_the_slow_loads(jobs, timings, distributors, whose, places)
+    and if places.size > 0 and forecast(quicker_day(jobs, changes, timings, places)) returns ideal {
       stalled(jobs, ideal) >= stalled(jobs, timings) and every i in 0..jobs.size {
         if is_anothers(jobs, distributors, i, whose) and timings[i].ready > jobs[i].departs {
           ideal[i].ready > jobs[i].departs
@@ -311,13 +345,18 @@ spec fn is_blameless(
 
 spec fn are_all_the_slow_loads(
   jobs: [Job],
+  timings: [Timing],
   distributors: [Text],
   whose: Text,
   places: [Size],
 ) -> Bool {
-  require distributors.size == jobs.size
+  require timings.size == jobs.size == distributors.size
 
-  lists_just(places, jobs.size, place => distributors[place] == whose and is_slow(jobs[place]))
+  lists_just(
+    places,
+    jobs.size,
+    place => distributors[place] == whose and dries_too_slowly(jobs, timings, place),
+  )
 }
 
 spec fn blames_no_load_twice(runs: [Run]) -> Bool {
@@ -354,10 +393,24 @@ spec fn is_chain(jobs: [Job], timings: [Timing], distributors: [Text], places: [
 // A load that's slow, and is waiting or drying at some time when the washer stands still.
 spec fn is_suspect(jobs: [Job], timings: [Timing], place: Int) -> Bool {
   0 <= place < min(jobs.size, timings.size)
-    and jobs[place].drying > jobs[place].washer.pace * jobs[place].dryers()
+    and dries_too_slowly(jobs, timings, place)
     and any other in timings {
       max(other.washed, timings[place].washed) < min(other.leaves, timings[place].ready)
     }
+}
+
+// Its drying time is more than the pace times the dryers, for some load that it has to suit.
+pub spec fn dries_too_slowly(jobs: [Job], timings: [Timing], place: Int) -> Bool {
+  any other in place..min(jobs.size, timings.size) {
+    has_to_suit(timings, place, other)
+      and jobs[place].drying > jobs[other].washer.pace * jobs[other].dryers()
+  }
+}
+
+// The other is the load itself, or a later one whose wash ends before it's dry.
+spec fn has_to_suit(timings: [Timing], place: Int, other: Int) -> Bool {
+  0 <= place <= other < timings.size
+    and (other == place or timings[other].washed < timings[place].ready)
 }
 
 spec fn go_together(timings: [Timing], distributors: [Text], a: Int, b: Int) -> Bool {

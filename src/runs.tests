@@ -58,7 +58,21 @@ test "an earlier day's run is blamed for what it costs this day's loads, and not
 
 test "the washer never stalls unless some load is slow" (dryers: DryerCount, dryings: List<u8>) {
   jobs = queue(dryers, dryings.map(n => (1 + Int(n) % (5 * dryers), 0)))
-  expect not jobs.any(is_slow) and forecast(jobs).all(timing => timing.stall() == 0)
+  expect not slow_marks(jobs).has(true) and forecast(jobs).all(timing => timing.stall() == 0)
+}
+
+fn slow_marks(jobs: [Job]) -> List<Bool> {
+  timings = forecast(jobs)
+  List.filled_by(jobs.size, place => is_slow(jobs, timings, place))
+}
+
+// The first is dry at 20. The second is washed at 19, or at 20.
+test "a load needn't suit one whose wash ends in the minute that it's dry" {
+  var jobs = queue(2, [(10, 0), (1, 0)])
+  (jobs[1].enters, jobs[1].washer.pace) = (17, 1)
+  expect slow_marks(jobs) == [true, false]
+  jobs[1].enters = 18
+  expect slow_marks(jobs) == [false, false]
 }
 
 // Finds the runs from what the plant does each minute, and costs each by running the day again.
@@ -124,8 +138,13 @@ fn watch_again(day: Day, seen: [Exit], members: [Size]) -> Run {
   }
 }
 
-fn drying_to_keep_up(day: Day, seen: [Exit], place: Size) -> Int {
-  day.jobs[place].washer.pace * seen[place].in_service
+// The least pace times dryers of the load itself, and of those that reach the dryers until it's
+// dry.
+pub fn drying_to_keep_up(day: Day, seen: [Exit], place: Size) -> Int {
+  arrivals = List
+    .filled_by(seen.size, other => other)
+    .filter(other => is_at_dryers(seen[place], seen[other].timing.washed))
+  arrivals.map(other => day.jobs[other].washer.pace * seen[other].in_service).min() else never
 }
 
 fn stalled_minutes(seen: [Exit]) -> List<Int> {
@@ -151,8 +170,8 @@ test "someone whose loads are the only slow ones is always blamed for a stall" (
   loads: List<(DryingTime, Bool)>,
 ) {
   jobs = queue(dryers, loads.map(load => (Int(load.0), 0)))
-  whose =
-    List.filled_by(jobs.size, i => Text(if is_slow(jobs[i]) or loads[i].1 { "ann" } else { "bo" }))
+  slow = slow_marks(jobs)
+  whose = List.filled_by(jobs.size, i => Text(if slow[i] or loads[i].1 { "ann" } else { "bo" }))
   expect find(jobs, [], whose).is_empty() == forecast(jobs).all(timing => timing.stall() == 0)
 }
 

@@ -12,7 +12,7 @@ import ./order
 import ./plant
 import ./plant { Batch, Day, Exit, Few, Minutes }
 import ./restoring { put_back_by_swaps }
-import ./runs { watch_for_culprits, watch_for_runs }
+import ./runs { drying_to_keep_up, watch_for_culprits, watch_for_runs }
 import ./suggestion
 import ./undo
 import ./washer { Settings }
@@ -191,8 +191,12 @@ test "through any shift, the board shows what the plant will do" (steps: Steps) 
       shown = laundry.board()
       day = log.whole_day()
       expect shown.rows.map(row => row.card.load) == log.started + log.waiting
-      expect shown.rows.map(row => row.timing)
-        == plant.watch(day.jobs, day.dryers, day.changes).map(exit => exit.timing)
+      seen = plant.watch(day.jobs, day.dryers, day.changes)
+      expect shown.rows.map(row => row.timing) == seen.map(exit => exit.timing)
+      for i, row in shown.rows {
+        expect row.is_slow == (day.jobs[i].drying > drying_to_keep_up(day, seen, i))
+      }
+
       expect shown.rows.filter(row => row.is_pinned).map(row => row.card.load)
         == log.waiting.filter(load => log.pinned.has(load))
       expect shown.totals == log.totals()
