@@ -1,0 +1,88 @@
+// A load that's still waiting at midnight leaves the order, so today's board has to tell of it.
+import calls { Edit, Seen }
+import test_tabs { BrowserTab, css }
+import time { Date }
+import server/scenarios
+import server/scenarios { wait }
+import ./board { figures }
+import ./laundry { Laundry, monday, open_laundry, tuesday }
+import ./loads
+import ./loads { BookedLoad, LoadDetails }
+import ./main { play }
+import ./people { invited }
+
+with scenarios, test_tabs
+
+// What the notice says in all, and then of each day.
+fn notice(tab: BrowserTab) -> List<Text> { tab.texts(css(".stranded p, .stranded li")) }
+
+const royal_notice: List<Text> = [
+  "1 load from the past seven days wasn't washed.",
+  "Mar 1: 1 load for Royal",
+]
+
+// It's 23:57 on Monday, and Bo's sheets for Tuesday's truck are waiting.
+fn forgotten_sheets() -> (Laundry, BookedLoad) {
+  laundry = open_laundry()
+  wait(14h + 57m)
+  details = LoadDetails { ..laundry.bo.details(:sheets, 8, "07:30"), truck_day: tuesday }
+  laundry.bo.client.send(Server.loads.add(details, 1))
+  sheets = copy laundry.order()[0]
+  (laundry, sheets)
+}
+
+test "pages that are open over midnight say what wasn't washed, and link to its day" {
+  set_time_limit(2m)
+  has_loads = each(false, true)
+  play(() => {
+    (laundry, _) = forgotten_sheets()
+    if has_loads { _ = laundry.ann.book(:sheets, 8, "12:00", tuesday) }
+    (lead, ann) = (laundry.lead.open_tab("/"), laundry.ann.client.open_tab("/", browser: "ann"))
+    expect notice(lead).is_empty() and lead.is_visible("On time")
+    wait(5m)
+    expect notice(lead) == royal_notice and notice(ann) == royal_notice
+    if has_loads {
+      expect figures(ann)[..7]
+        == ["1", "0 started", "0 min", "0 stalls", "0 min", "0 late loads", "06:40"]
+    } else {
+      expect figures(ann).is_empty()
+    }
+
+    ann.click("Mar 1")
+    expect ann.texts(css(".unwashed strong")) == ["Sheets for Royal"] and notice(ann).is_empty()
+    expect not ann.is_visible("Change unwashed load 1")
+
+    outsider = invited("Cy").0.open_tab("/", browser: "cy")
+    expect notice(outsider).is_empty() and not outsider.screen().contains("Royal")
+  })
+}
+
+test "the notice goes once the load is moved to today, or removed" {
+  set_time_limit(2m)
+  is_moved = each(true, false)
+  play(() => {
+    (laundry, sheets) = forgotten_sheets()
+    wait(5m)
+    tab = laundry.ann.client.open_tab("/")
+    expect notice(tab) == royal_notice
+    if is_moved {
+      change = Edit.of(sheets.details, LoadDetails { ..sheets.details, day: tuesday })
+      _ = laundry.bo.client.send(Server.loads.update(monday, sheets.id, change))
+    } else {
+      laundry.lead.send(Server.loads.remove(Seen.of(sheets)))
+    }
+
+    wait(5s)
+    expect notice(tab).is_empty()
+  })
+}
+
+test "the notice is still there on the next Monday, and is gone the day after" {
+  set_time_limit(2m)
+  (days_later, expected) = each((7, royal_notice), (8, List<Text>()))
+  play(() => {
+    (laundry, _) = forgotten_sheets()
+    wait(24h * days_later)
+    expect notice(laundry.lead.open_tab("/")) == expected
+  })
+}
