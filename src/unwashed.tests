@@ -10,6 +10,7 @@ import ./loads
 import ./loads { BookedLoad, LoadDetails }
 import ./main { play }
 import ./people { invited }
+import ./plant { Few }
 
 with scenarios, test_tabs
 
@@ -18,7 +19,7 @@ fn notice(tab: BrowserTab) -> List<Text> { tab.texts(css(".stranded p, .stranded
 
 const royal_notice: List<Text> = [
   "1 load from the past seven days wasn't washed.",
-  "Mar 1: 1 load for Royal",
+  "Monday, Mar 1: 1 load for Royal",
 ]
 
 // It's 23:57 on Monday, and Bo's sheets for Tuesday's truck are waiting.
@@ -48,7 +49,7 @@ test "pages that are open over midnight say what wasn't washed, and link to its 
       expect figures(ann).is_empty()
     }
 
-    ann.click("Mar 1")
+    ann.click("Monday, Mar 1")
     expect ann.texts(css(".unwashed strong")) == ["Sheets for Royal"] and notice(ann).is_empty()
     expect not ann.is_visible("Change unwashed load 1")
 
@@ -84,5 +85,47 @@ test "the notice is still there on the next Monday, and is gone the day after" {
     (laundry, _) = forgotten_sheets()
     wait(24h * days_later)
     expect notice(laundry.lead.open_tab("/")) == expected
+  })
+}
+
+// Some loads are booked, and the first few are started. The next shift is `days_later`.
+data Shift { ann: Few?, bo: Few?, started: Few?, days_later: Few }
+
+type Shifts = List<Shift> where 3 <= it.size <= 6
+
+const weekdays: List<Text> = ["Mon", "Tues", "Wednes", "Thurs", "Fri", "Satur", "Sun"]
+
+test "after any shifts, today's board tells of just the past week's loads that weren't started" (
+  shifts: Shifts,
+) {
+  set_time_limit(2m)
+  play(() => {
+    laundry = open_laundry()
+    var today = monday, left = List<(Date, List<Text>)>()
+    for Shift { ann, bo, started, days_later } in shifts {
+      for (who, count) in [(copy laundry.bo, bo), (copy laundry.ann, ann)] {
+        if count is some(n) {
+          who.client.send(Server.loads.add(who.details(:sheets, 8, "12:00", today), n))
+        }
+      }
+
+      booked = List.filled(bo else 0, Text("Royal")) + List.filled(ann else 0, Text("Mercy"))
+      washed = min(started else 0, booked.size)
+      for load in laundry.order(today)[..washed] { laundry.start(load) }
+      if washed < booked.size { left.push((today, booked[washed..].list())) }
+      wait(24h * days_later)
+      today = today.plus_days(days_later) else never
+    }
+
+    _ = laundry.bo.book(:sheets, 8, "12:00", today)
+    left.retain(((day, _)) => time.days_between(day, today) <= 7)
+    tab = laundry.ann.client.open_tab("/")
+    expect tab.texts(css(".stranded li")) == left.map(((day, hospitals)) => {
+      names = Set.of(hospitals).keys().sorted().join(" and ")
+      "{weekdays[(day.day - 1) % 7]}day, Mar {day.day}: {hospitals.size.with_noun("load", "loads")} for {names}"
+    })
+
+    total = left.sum(it => it.1.size)
+    expect total == 0 or notice(tab)[0].starts_with("{total} load")
   })
 }
