@@ -93,6 +93,7 @@ Booking:
 - Only the first waiting load of today's order can be started, and the page asks before it marks one. Not even its truck or a wrong drying time can be corrected after that.
 - A waiting load that's forecast to go in at or after the midnight that ends its day is marked "Won't go in before midnight", on the board and in My loads, and the booking form says so of new ones. It keeps its times, and counts in the day's figures. A load goes in once the one in front has moved on a compartment, there's room for it, and the washer isn't stalled.
 - A load that's still waiting at midnight is shown as not washed, until it's moved to another day or removed. It isn't in that day's figures or chart, and My loads lists it for a week. One that was started stays in My loads until it's dry.
+- Today's board, and no other day's, tells everyone who may see it how many loads of the past seven days are still not washed. It lists each such day, the earliest first, with a link and the hospitals' names. Those loads aren't in today's order, forecast or figures.
 
 Hospitals and the sample:
 - A hospital has one distributor, who may be a shift lead. No two hospitals share a name, and one that has loads can't be removed.

@@ -20,6 +20,8 @@ import ./runs { Run }
 import ./state { State }
 import ./undo
 import ./undo { Offer }
+import ./unwashed
+import ./unwashed { Stranded }
 import ./wall_clock
 import ./wall_clock { WallClock }
 import ./washer
@@ -57,7 +59,9 @@ pub data Totals { stalls: Int, stalled: Int, late_loads: Int, lateness: Int, las
 // `today` and `minute` are the present at the laundry, and `dial` shows any minute of `day`.
 // `leftovers` are earlier days' loads that run into it, and a run's places count those first. Each
 // of the `culprits` is all of one distributor's slow loads.
-// `overrun` is when the day before's waiting loads would all be dry, if this day's begin sooner.
+// `unwashed` are the day's own loads, once it's over, and today's board has the past week's in
+// `stranded`. `overrun` is when the day before's waiting loads would all be dry, if this day's
+// begin sooner.
 pub data Board {
   day: Date,
   today: Date,
@@ -69,6 +73,7 @@ pub data Board {
   leftovers: List<Row>,
   rows: List<Row>,
   unwashed: List<Card>,
+  stranded: List<Stranded>,
   totals: Totals,
   runs: List<Run>,
   culprits: List<Run>,
@@ -102,6 +107,7 @@ export query show(user: User, now: Now, db: State, chosen_day: Date?) -> Board {
     unwashed: planned.unwashed.map(
       load => card(db, viewer, load, load.details.departs(clock, day), is_started: false)
     ),
+    stranded: if day == clock.today { unwashed.before(db, viewer, day) } else { [] },
     totals: totals_of(planned.jobs),
     advice: if viewer.is_lead { advice.for_plan(db, viewer, planned) } else { none },
     undo: if viewer.is_lead { undo.offer(db, viewer, clock, day, planned.leftovers) } else { none },

@@ -8,9 +8,8 @@ import ./board { Card }
 import ./leftovers
 import ./plan
 import ./state { State }
+import ./unwashed { days_back }
 import ./wall_clock
-
-const days_back = 7
 
 pub type Stage = waiting | started | dry | not_washed
 

@@ -9,6 +9,7 @@ import ../../src/hospitals
 import ../../src/loads { BookedLoad }
 import ../../src/sample
 import ../../src/suggestion { Suggestion }
+import ../../src/unwashed { Stranded }
 import ./advice_card { AdviceCard }
 import ./chart { Chart, Preview }
 import ./layout { Shell }
@@ -46,6 +47,7 @@ view DayScreen(day: Date? = none) at "/" in Shell {
       </button>
     }
   </header>
+  if not @shown.stranded.is_empty() { <StrandedNotice days={@shown.stranded}/> }
   if @shown.is_lead { <TimeZoneHint/> }
   if @shown.is_lead and @cards.any(card => card.is_sample and card.may_remove) {
     <SampleNotice day={@shown.day}/>
@@ -177,6 +179,32 @@ view SampleNotice(day: Date) {
     >
       "Clear the sample"
     </button>
+  </div>
+}
+
+view StrandedNotice(days: [Stranded]) {
+  total = days.sum(stranded => stranded.loads)
+
+  <div class="alert danger stranded" role="status">
+    <p>
+      <strong>
+        if total == 1 {
+          "1 load from the past seven days wasn't washed."
+        } else {
+          "{total} loads from the past seven days weren't washed."
+        }
+      </strong>
+    </p>
+    <ul>
+      for stranded in days key "{stranded.day}" {
+        <li>
+          <a href="/?day={stranded.day}">
+            "{locale.date(stranded.day, :weekday)}, {locale.date(stranded.day, :month_and_day)}"
+          </a>
+          ": {stranded.loads.with_noun("load", "loads")} for {locale.list(stranded.hospitals)}"
+        </li>
+      }
+    </ul>
   </div>
 }
 
