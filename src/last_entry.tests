@@ -5,10 +5,12 @@ import server/scenarios
 import server/scenarios { wait }
 import ./board { column, figures }
 import ./forecast { Job, Washer, watch_the_plant }
-import ./laundry { open_laundry, open_laundry_at }
+import ./laundry { Distributor, Laundry, monday, open_laundry, open_laundry_at, tuesday }
 import ./loads
+import ./loads { LoadDetails }
 import ./main { play }
 import ./plant { Few, Minutes }
+import ./undo { use_suggestion }
 
 with scenarios, test_tabs
 
@@ -100,5 +102,60 @@ test "on any evening, just the waiting loads that the plant can't take today are
     expect marked(tab, ".loads > li") == too_late
     tab.click("My loads")
     expect marked(tab, "tbody tr") == too_late
+  })
+}
+
+fn book_for_tomorrows_truck(who: Distributor, drying: Int, truck: Str, count: Int = 1) {
+  details = LoadDetails { ..who.details(:towels, drying, truck), truck_day: tuesday }
+  who.client.send(Server.loads.add(details, count))
+}
+
+// It's 23:54, so only two of the three loads can go in today.
+fn last_two_turns() -> Laundry {
+  laundry = open_laundry()
+  wait(14h + 54m)
+  book_for_tomorrows_truck(laundry.ann, 36, "08:00", count: 2)
+  book_for_tomorrows_truck(laundry.bo, 8, "00:35")
+  laundry
+}
+
+const one_more = `1 load would newly be marked "Won't go in before midnight".`
+
+test "a swap warns of the load that it keeps out, and the page then doesn't say that all is well" {
+  set_time_limit(2m)
+  play(() => {
+    tab = last_two_turns().lead.open_tab("/")
+    expect marked(tab, ".loads > li") == [3] and tab.texts(css(".pair .place")) == ["1", "3"]
+    expect tab.texts(css(".advice dd"))[0] == "7 min → 0 min"
+    expect tab.texts(css(".advice .warning")) == [one_more]
+    tab.click("Swap them")
+    expect marked(tab, ".loads > li") == [3]
+    expect tab.texts(css(".advice p"))
+      == ["There's no lateness for a swap to reduce, but 1 load won't go in before midnight."]
+  })
+}
+
+test "an undo warns of the load that it keeps out, for as long as it would" {
+  set_time_limit(2m)
+  play(() => {
+    laundry = last_two_turns()
+    use_suggestion(laundry, monday)
+    tab = laundry.lead.open_tab("/")
+    tab.click("Undo that order")
+    expect tab.texts(css(".undo-question .warning")) == [one_more]
+    laundry.pin(laundry.order()[0])
+    wait(5s)
+    expect tab.texts(css(".undo-question .warning")).is_empty()
+  })
+}
+
+test "the page doesn't say that every load makes its truck while it tells of unwashed loads" {
+  set_time_limit(2m)
+  play(() => {
+    laundry = last_two_turns()
+    _ = laundry.ann.book(:sheets, 8, "12:00", tuesday)
+    wait(8m)
+    expect laundry.lead.open_tab("/").texts(css(".advice p"))
+      == ["There's no lateness today for a swap to reduce, but not all earlier loads were washed."]
   })
 }
