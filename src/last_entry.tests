@@ -9,7 +9,9 @@ import ./laundry { Distributor, Laundry, monday, open_laundry, open_laundry_at, 
 import ./loads
 import ./loads { LoadDetails }
 import ./main { play }
+import ../share/minutes
 import ./plant { Few, Minutes }
+import ./suggestion
 import ./undo { use_suggestion }
 
 with scenarios, test_tabs
@@ -157,5 +159,49 @@ test "the page doesn't say that every load makes its truck while it tells of unw
     wait(8m)
     expect laundry.lead.open_tab("/").texts(css(".advice p"))
       == ["There's no lateness today for a swap to reduce, but not all earlier loads were washed."]
+  })
+}
+
+fn kept_out(laundry: Laundry) -> List<Text> {
+  laundry.board().rows.filter(row => row.misses_midnight).map(row => row.card.load.id)
+}
+
+// Presses the button if it's there, and compares what was said beside it with what then happens.
+fn press_as_warned(laundry: Laundry, tab: BrowserTab, part: Str, button: Str) {
+  if not tab.is_visible(button) { return }
+  said = tab.texts(css("{part} p.warning")).filter(line => line.contains(mark))
+  before = kept_out(laundry)
+  tab.click(button)
+  after = kept_out(laundry)
+  newly = after.count(id => not before.has(id))
+  warning = "{newly.with_noun("load", "loads")} would newly be marked \"{mark}\"."
+  expect said.join(" ") == if newly > 0 { warning } else { "" }
+  expect after.is_empty() or not tab.has_text(css("main"), "Every load makes its truck")
+}
+
+type Loads = List<(Minutes, Minutes)> where 3 <= it.size <= 6
+
+test "on any evening, each way to reorder the loads first says how many it would keep out" (
+  booked: Loads,
+  turns_left: Few,
+) {
+  set_time_limit(2m)
+  play(() => {
+    laundry = open_laundry()
+    wait(15h - 4m * turns_left)
+    for (drying, truck_in) in booked {
+      book_for_tomorrows_truck(laundry.ann, drying, minutes.as_time(25 + 2 * truck_in))
+    }
+
+    before = kept_out(laundry)
+    if laundry.lead.send(Server.suggestion.ask(monday)) is some(found) {
+      laundry.lead.send(Server.suggestion.follow(found.proposal))
+      expect found.newly_miss_midnight == kept_out(laundry).count(id => not before.has(id))
+    }
+
+    tab = laundry.lead.open_tab("/")
+    if tab.is_visible("Undo that order") { tab.click("Undo that order") }
+    press_as_warned(laundry, tab, ".undo-question", "Undo it")
+    press_as_warned(laundry, tab, ".advice", "Swap them")
   })
 }
