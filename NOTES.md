@@ -62,7 +62,8 @@ Runs and swaps:
 - A run is shown if it adds to the day's minutes of stall, or holds up someone else's load by making the washer stall sooner. Those that add most come first, and any that are already dry come last.
 - Each distributor's slow loads on the chart, earlier days' too, are also measured all together, in the same way. If that day has less stall, or has someone else's late load on time, the distributor is named above the runs, with the minutes that they add and how many of whose loads they make late. Those who make most loads late come first. It's left out if one of their runs says the same.
 - Runs after the third are folded away, except one that makes a load late, unless its distributor is named above the runs for making a load late. The page says that no one distributor is the cause only if nobody is named.
-- The suggested swap is the best of those between unpinned waiting loads. Of swaps that do equally well, it's the one whose loads are closest. The page says if it would make a punctual load late, and the server refuses it if it no longer helps, or either load has been pinned.
+- The suggested swap is the best of those between unpinned waiting loads. Of swaps that do equally well, it's the one whose loads are closest. The page says if it would make a punctual load late, and how many loads would newly be marked "Won't go in before midnight", which doesn't bear on the choice. The server refuses it if it no longer helps, or either load has been pinned.
+- The page never says that every load makes its truck while one has that mark, or while it tells of unwashed loads.
 
 A suggested order:
 - A shift lead can ask for one on any day that can still be changed. Asking changes nothing, and the answer comes within five seconds for 300 loads, behind no more than one full day's backlog.
@@ -77,7 +78,7 @@ Undoing a suggested order:
 - Once one has been used, every shift lead is offered "Undo that order" on that day's board, with the date and time that it was used, by the laundry's clock. The offer lasts until it's taken or the day can no longer be changed, even if no load would move.
 - It puts the waiting loads back in the order that they had among themselves just before. Moves and swaps made since are lost, and the result needn't be better. Edits and pins stay as they are.
 - A load that has been started, is pinned now or has joined the day since keeps its number, and the others go around it. One that has left doesn't come back, and one that went to another day and returned counts as having joined.
-- The page asks first, with the day's figures before and after. Those follow any change that's made while it asks, and such a change is no reason to refuse. Going to another day puts the question away.
+- The page asks first, with the day's figures before and after, and how many loads would newly be marked "Won't go in before midnight". Those follow any change that's made while it asks, and such a change is no reason to refuse. Going to another day puts the question away.
 - Only the day's latest order can be undone, and only once. There's no redo. A press that was meant for an order which has since been undone or followed by another is refused, as is one for a day that's over. A refusal changes nothing, and says why.
 
 Pins:

@@ -24,7 +24,7 @@ import ./washer
 pub data Pair { first: BookedLoad, second: BookedLoad }
 
 // `rows` and `totals` are the day as it would be. Each row keeps the number that it has now.
-pub data Advice { pair: Pair, rows: List<Row>, totals: Totals }
+pub data Advice { pair: Pair, rows: List<Row>, totals: Totals, newly_miss_midnight: Int }
 
 pub fn for_plan(db: State, viewer: Viewer, planned: Plan) -> Advice? {
   spec best = swaps.best(planned.jobs, planned.started, planned.pinned_places())
@@ -41,7 +41,12 @@ pub fn for_plan(db: State, viewer: Viewer, planned: Plan) -> Advice? {
   rows[second - planned.leftovers.size].number = planned.number(first)
   prove board.describe_the_day(rows, after, forecast(after.jobs))
   pair = Pair { first: planned.loads[first], second: planned.loads[second] }
-  Advice { pair, rows, totals: board.totals_of(after.jobs) }
+  Advice {
+    pair,
+    rows,
+    totals: board.totals_of(after.jobs),
+    newly_miss_midnight: after.newly_miss_midnight(planned),
+  }
 }
 
 fn with_swap(planned: Plan, first: Size, second: Size) -> Plan {

@@ -3,6 +3,7 @@ import time { Date }
 import ../share/minutes
 import ./access { Viewer }
 import ./dryer_changes
+import ./entries
 import ./forecast { DryerChange, Job, Washer, forecast }
 import ./leftovers
 import ./loads
@@ -49,6 +50,22 @@ pub fn Plan.pinned_places(self) -> List<Size> {
   }
 
   places
+}
+
+// The ids of the waiting loads whose turns to go in don't come before the day is over.
+fn Plan.kept_out(self) -> Set<Text> {
+  var ids = Set<Text>()
+  for place, turn in entries.of(@jobs, forecast(@jobs)) {
+    if place >= @started and turn >= @midnight { ids.add(@loads[place].id) }
+  }
+
+  ids
+}
+
+// How many loads wouldn't go in before midnight that would as things were.
+pub fn Plan.newly_miss_midnight(self, was: Plan) -> Int {
+  already = was.kept_out()
+  @kept_out().keys().count(id => not already.has(id))
 }
 
 pub fn for_day(db: State, viewer: Viewer, clock: WallClock, day: Date) -> Plan {

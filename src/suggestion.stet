@@ -64,9 +64,7 @@ export query ask(staff: Staff, now: Now, db: State, day: Date) -> Suggestion? {
     newly_late: rows.count(
       row => row.minutes_late > 0 and present[row.number - 1].minutes_late == 0
     ),
-    newly_miss_midnight: rows.count(
-      row => row.misses_midnight and not present[row.number - 1].misses_midnight
-    ),
+    newly_miss_midnight: after.newly_miss_midnight(planned),
     rows,
   }
 }

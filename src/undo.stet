@@ -9,9 +9,10 @@ import ./access { Viewer }
 import ./board
 import ./board { Totals }
 import ./plan
+import ./plan { Plan }
 import ./restoring
 import ./restoring { are_distinct, restored }
-import ./state { Leftover, Order, State, UsedOrder }
+import ./state { Order, State, UsedOrder }
 import ./suggestion
 import ./suggestion { Proposal }
 import ./wall_clock
@@ -19,22 +20,24 @@ import ./wall_clock { WallClock }
 
 // The order was used on `used_on`, when the laundry's clock read `used_at`. `totals` are the day as
 // it would be if that were undone now.
-pub data Offer { day: Date, id: Text, used_on: Date, used_at: Int, totals: Totals }
+pub data Offer { day: Date, id: Text, used_on: Date, used_at: Int, totals: Totals, newly_miss_midnight: Int }
 
-// `ahead` are the earlier days' loads that this one begins behind.
-pub fn offer(db: State, viewer: Viewer, clock: WallClock, day: Date, ahead: [Leftover]) -> Offer? {
+// `planned` is the day as it is.
+pub fn offer(db: State, viewer: Viewer, clock: WallClock, day: Date, planned: Plan) -> Offer? {
   claim every id: Text { (result?.id == id) == can_be_undone(db, clock, day, id) }
 
   if not clock.is_open(day) { return none }
   used = try db.used_orders.get(day)
   order = put_back(db.order_on(day), try used.replaced)
+  undone = plan.with_order(db, viewer, clock, day, planned.leftovers, order)
   local = clock.zone.to_local(used.used_at)
   Offer {
     day,
     id: used.id,
     used_on: local.date,
     used_at: minutes.of(local.time),
-    totals: board.totals_of(plan.with_order(db, viewer, clock, day, ahead, order).jobs),
+    totals: board.totals_of(undone.jobs),
+    newly_miss_midnight: undone.newly_miss_midnight(planned),
   }
 }
 

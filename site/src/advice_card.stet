@@ -7,7 +7,7 @@ import ../../share/minutes
 import ../../src/advice { Advice }
 import ../../src/board { Board, Row }
 import ./chart { Preview, PreviewSwitch }
-import ./load_row { color_number, title }
+import ./load_row { NewMidnightMarks, color_number, title }
 import ./washer_dialog { Comparison }
 
 pub view AdviceCard(shown: Board, edit preview: Preview) {
@@ -16,13 +16,25 @@ pub view AdviceCard(shown: Board, edit preview: Preview) {
     if shown.advice is some(suggested) {
       <Suggestion shown={shown} suggested={suggested} preview={edit @preview}/>
     } else if shown.totals.lateness == 0 {
-      <p class="muted">"Every load makes its truck, so there's nothing to swap."</p>
+      <p class="muted">{why_no_swap_is_needed(shown)}</p>
     } else if shown.rows.any(row => row.is_pinned) {
       <p class="muted">"No single swap of unpinned loads would reduce the lateness."</p>
     } else {
       <p class="muted">"No single swap of waiting loads would reduce the lateness."</p>
     }
   </div>
+}
+
+// A load that isn't washed misses its truck, though it adds no lateness.
+fn why_no_swap_is_needed(shown: Board) -> Text {
+  kept_out = shown.rows.count(row => row.misses_midnight)
+  if kept_out > 0 {
+    "There's no lateness for a swap to reduce, but {kept_out.with_noun("load", "loads")} won't go in before midnight."
+  } else if not shown.stranded.is_empty() {
+    "There's no lateness today for a swap to reduce, but not all earlier loads were washed."
+  } else {
+    "Every load makes its truck, so there's nothing to swap."
+  }
 }
 
 view Suggestion(shown: Board, suggested: Advice, edit preview: Preview) {
@@ -46,6 +58,7 @@ view Suggestion(shown: Board, suggested: Advice, edit preview: Preview) {
   if not @newly_late.is_empty() {
     <p class="warning">"It would make {locale.list(@newly_late.map(loss))}."</p>
   }
+  <NewMidnightMarks count={suggested.newly_miss_midnight}/>
   <div class="row">
     <button
       class="primary"

@@ -10,7 +10,7 @@ import ../../share/minutes
 import ../../src/board { Board, Row }
 import ../../src/suggestion { Suggestion, Truck }
 import ./chart { Preview, PreviewSwitch }
-import ./load_row { MidnightMark, PinMark, Verdict, color_number, midnight_warning, title }
+import ./load_row { MidnightMark, NewMidnightMarks, PinMark, Verdict, color_number, title }
 import ./washer_dialog { Comparison }
 
 data Refusal { day: Date, reason: Text }
@@ -127,11 +127,7 @@ view Effects(found: Suggestion) {
       "{found.newly_late.with_noun("punctual load", "punctual loads")} would become late."
     </p>
   }
-  if found.newly_miss_midnight > 0 {
-    <p class="warning">
-      "{found.newly_miss_midnight.with_noun("load", "loads")} would newly be marked \"{midnight_warning}\"."
-    </p>
-  }
+  <NewMidnightMarks count={found.newly_miss_midnight}/>
 }
 
 // Gives "Royal 06:50: 0 of 3 → 3 of 3".

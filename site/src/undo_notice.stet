@@ -7,6 +7,7 @@ import widgets/toasts
 import ../../share/minutes
 import ../../src/board { Board }
 import ../../src/undo { Offer }
+import ./load_row { NewMidnightMarks }
 import ./washer_dialog { Comparison }
 
 // The question stays about the order that was `asked` about, even if that's no longer on offer, so
@@ -48,9 +49,10 @@ pub view UndoNotice(chosen_day: Date?, shown: Board) {
         <p>
           "The loads go back to the order that they had before the suggested one was used {when_used(offer)}. Any that are started, pinned or new keep their numbers. Moves and swaps made since are lost, and there's no redo."
         </p>
-        <div class="effect" role="status">
+        <div class="effect stack" role="status">
           if shown.undo is some(current) and current.id == offer.id {
             <Comparison before={shown.totals} after={current.totals}/>
+            <NewMidnightMarks count={current.newly_miss_midnight}/>
           } else {
             "That order can no longer be undone."
           }
