@@ -47,6 +47,26 @@ pub fn watch(jobs: [Job], dryers: Int, changes: [DryerChange]) -> List<Exit> {
   exits
 }
 
+// Watches the washer's mouth, and returns the minute at which the last of the loads goes in. Each
+// waits for the washer to be moving, the one in front to have moved on, and a compartment.
+pub fn last_entry(jobs: [Job], dryers: Int, changes: [DryerChange]) -> Int {
+  exits = watch(jobs, dryers, changes).map(exit => exit.timing)
+  var gone_in = 0, gone_out = 0, blocked_for = 0, minute = jobs[0].enters
+  loop {
+    while gone_out < gone_in and exits[gone_out].leaves <= minute { gone_out += 1 }
+    is_stalled = gone_out < gone_in and exits[gone_out].washed <= minute
+    next = jobs[gone_in]
+    has_room = blocked_for == 0 and gone_in - gone_out < next.washer.compartments
+    if not is_stalled and has_room and next.enters <= minute {
+      (gone_in, blocked_for) = (gone_in + 1, next.washer.pace)
+      if gone_in == jobs.size { return minute }
+    }
+
+    if not is_stalled { blocked_for = max(0, blocked_for - 1) }
+    minute += 1
+  }
+}
+
 // These ranges are small, so that most days have stalls, ties and changes that come during both.
 pub type Few = Int where 1 <= it <= 4
 pub type Minutes = Int where 1 <= it <= 30

@@ -1,0 +1,73 @@
+// Saves generated nights as the server would, and compares the plan with a plant that never stops.
+import time { TimeOfDay }
+import server/private_rows { Private }
+import ./access { any_lead }
+import ./laundry { monday }
+import ./plant
+import ./plant { Day, Turn }
+import ./state { Load }
+import ./wall_clock
+
+const midnight_hour = TimeOfDay { hour: 0, minute: 0, second: 0, ms: 0 }
+
+// The plant's minute 0 is this many before Monday's end.
+type Evening = Int where 1 <= it <= 60
+
+// The date and the reading at one of the plant's minutes.
+fn when(evening: Evening, minute: Int) -> (Date, Reading) {
+  since_monday = 1440 - evening + minute
+  (monday.plus_days(since_monday / 1440) else never, Reading { minute: since_monday % 1440 })
+}
+
+// Every load has been started but the last, for which the washer is set up now.
+fn plan_at_the_last_load(night: Day, evening: Evening, is_started: Bool) -> Plan {
+  var db = State {}
+  for i, job in night.jobs {
+    ((day, reading), load_id) = (when(evening, job.enters), "{i}")
+    load = Load { linen: :towels, drying: job.drying, truck_day: day, truck_time: midnight_hour }
+    db.loads.insert((day, load_id), Private("mercy", load))
+    db.setups.put(day, Setup { opens: midnight_hour, washer: job.washer })
+    var order = db.order_on(day)
+    if i < night.jobs.size - 1 or is_started {
+      order.started.push(Start { load_id, minute: reading.minute, washer: job.washer })
+    } else {
+      order.waiting.push(load_id)
+    }
+
+    db.orders.put(day, order)
+  }
+
+  at_midnight = night.changes.last_where(change => change.minute < evening)?.dryers
+  db.dryer_changes.put((monday, Reading { minute: 0 }), night.dryers)
+  db.dryer_changes.put(when(evening, evening), at_midnight else night.dryers)
+  for change in night.changes {
+    db.dryer_changes.put(when(evening, change.minute), change.dryers)
+  }
+
+  (today, reading) = when(evening, night.jobs[night.jobs.size - 1].enters)
+  for_day(db, any_lead(), wall_clock.read(db, today.start_of_day() + 1m * reading.minute), today)
+}
+
+// When the last load would be ready, in the plant's minutes.
+fn promise(night: Day, evening: Evening, is_started: Bool) -> Int {
+  timings = forecast(plan_at_the_last_load(night, evening, is_started).jobs)
+  is_tuesday = night.jobs[night.jobs.size - 1].enters >= evening
+  timings[timings.size - 1].ready + evening - if is_tuesday { 0 } else { 1440 }
+}
+
+type Turns = List<Turn> where 1 <= it.size <= 8
+
+test "the next load is promised for when it's ready if it's started as its turn comes" (
+  turns: Turns,
+  evening: Evening,
+  last_pace: plant.Minutes,
+) {
+  var night = plant.day_of(turns + [Turn { ..turns[0], pause: none, dryers: none }])
+  last = night.jobs.size - 1
+  night.jobs[last].washer.pace = last_pace
+  promised = promise(night, evening, is_started: false)
+
+  night.jobs[last].enters = plant.last_entry(night.jobs, night.dryers, night.changes)
+  expect promised == plant.watch(night.jobs, night.dryers, night.changes)[last].timing.ready
+  expect promised == promise(night, evening, is_started: true)
+}
