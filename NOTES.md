@@ -33,11 +33,14 @@ Who may see and do what:
 17. If nothing has happened to the day's loads since an order was used, undoing gives back exactly the order that it replaced.
 18. Only a shift lead is offered an undo, or can make one.
 19. A distributor whose slow loads make someone else's miss its truck is named for that, however the pace and the dryers change.
+20. Starting the next load in the minute that its turn comes doesn't change its ready time.
+21. While the washer's setup doesn't change, counting from the next load's turn gives the same times, runs, swaps and suggested orders as counting from now would.
 
 ## Other rules that a user would notice
 The forecast:
 - A wash takes the pace times the number of compartments. A new laundry opens at 06:00, with a pace of 4 minutes, 8 compartments and 4 dryers.
 - A started load went in at the minute that it was marked. A waiting load goes in no sooner than the washer opens, or than now, so its forecast slips until it's started.
+- The next load's wash counts from the minute that its turn comes to go in, and the others follow it. A load that's marked before its turn still counts from its mark.
 - An early start doesn't open the washer. If one load is started at 05:00, the rest are still forecast from 06:00, until a shift lead changes the opening time.
 - Lateness is the minutes by which each load misses its truck, added up. No hospital counts for more than another, and a load whose truck has already left still counts.
 - Of several free dryers, a load takes the lowest number. One that's ready at the minute that its truck leaves is on time.
@@ -58,7 +61,7 @@ Through the night:
 
 Runs and swaps:
 - A load is slow if it takes longer to dry than the pace times the number of dryers: its own, or those of any later load on that day's chart whose wash ends before it's dry. A load's dryers are those in service as it leaves the washer. "Just fast enough" is the least of those figures.
-- A run is one distributor's slow loads that overlap at the dryers and meet a stall. Its cost is measured against a day on which they dried just fast enough, and the dryers changed at the same times. So two runs' costs needn't add up to the day's.
+- A run is one distributor's slow loads that overlap at the dryers and meet a stall. Its cost is measured against a day on which they dried just fast enough, the dryers changed at the same times, and the next load went in when its turn came on that day. So two runs' costs needn't add up to the day's.
 - A run is shown if it adds to the day's minutes of stall, or holds up someone else's load by making the washer stall sooner. Those that add most come first, and any that are already dry come last.
 - Each distributor's slow loads on the chart, earlier days' too, are also measured all together, in the same way. If that day has less stall, or has someone else's late load on time, the distributor is named above the runs, with the minutes that they add and how many of whose loads they make late. Those who make most loads late come first. It's left out if one of their runs says the same.
 - Runs after the third are folded away, except one that makes a load late, unless its distributor is named above the runs for making a load late. The page says that no one distributor is the cause only if nobody is named.

@@ -123,7 +123,11 @@ fn overrun_into(day: Date, db: State, viewer: Viewer, clock: WallClock) -> Int? 
   planned = plan.for_day(db, viewer, clock, day_before)
   changes =
     planned.changes + [DryerChange { minute: planned.midnight, dryers: setup.washer.dryers }]
-  waiting = forecast.forecast(dryer_changes.apply(planned.jobs, changes))[planned.started..].list()
+
+  // The new number of dryers is also for the loads whose turns only come after midnight.
+  due = planned.jobs.map(job => Job { ..job, enters: min(job.enters, planned.midnight) })
+  jobs = entries.line_up(dryer_changes.apply(due, changes))
+  waiting = forecast.forecast(jobs)[planned.started..].list()
   dry_at = (try waiting.map(timing => timing.ready).max()) - planned.midnight
   if dry_at > plan.next_entry(clock, day, setup) { dry_at } else { none }
 }
@@ -158,8 +162,9 @@ export query try_loads(
 
   setup = washer.setup_on(db.setups, day)
   planned = plan.for_day(db, viewer, clock, day)
-  job = plan.job(clock, day, details, plan.next_entry(clock, day, setup), setup.washer)
-  jobs = planned.jobs + List.filled(count, job)
+  from = plan.next_entry(clock, day, setup)
+  job = Job { ..plan.job(clock, day, details, from, setup.washer), queued: from }
+  jobs = entries.line_up(planned.jobs + List.filled(count, job))
   timings = forecast.forecast(jobs)
   added = timings[planned.jobs.size..]
   ready = added[count - 1].ready

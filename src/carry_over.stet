@@ -1,5 +1,6 @@
 // Restates the loads that are in the plant at midnight for the next day's forecast, so that it
 // needs to know nothing of those that are dry.
+import ./entries
 import ./forecast { Job, Origin, Timing, Washer, forecast }
 
 // `place` is among the old day's jobs, and `job` is in the new day's minutes.
@@ -11,10 +12,18 @@ pub fn at(midnight: Int, jobs: [Job]) -> List<Carried> {
   claim result.map(carried => Int(carried.place))
     == range_list(0, jobs.size).filter(place => forecast(jobs)[place].ready > midnight)
 
+  timings = forecast(jobs)
+  turns = entries.of(jobs, timings)
   var found = List<Carried>(), stalls_ahead = 0
-  for place, timing in forecast(jobs) {
+  for place, timing in timings {
     if timing.ready <= midnight { continue }
     job = jobs[place]
+
+    // After a change of setup, a load's wash doesn't tell when its turn came, which the turns
+    // behind it go by. So that's restated too, in the same way as `enters` below.
+    in_washer = entries.in_with(job.washer, timings[..place])
+    stalls_since = in_washer.sum(other => max(0, other.leaves - max(other.washed, turns[place])))
+    queued = min(midnight, turns[place] + stalls_since - stalls_ahead)
 
     // Each is given the minute that it would have gone in to be where it is, had only the loads
     // that are still in the washer ever stalled it.
@@ -34,6 +43,7 @@ pub fn at(midnight: Int, jobs: [Job]) -> List<Carried> {
         drying: job.drying,
         departs: job.departs - midnight,
         origin,
+        queued: queued - midnight,
       },
     })
   }

@@ -18,3 +18,12 @@ test "after the pace is quickened, a load goes in as soon as there's room for it
   jobs[0].washer.pace = 20
   expect entries_of(jobs) == [0, 20, 40]
 }
+
+// The fourth goes in at 3, and the washer stands still from 4 to 6, while the second has no dryer.
+test "a stall holds up the load in front, though the next has fewer compartments" {
+  var jobs = queue(1, [(3, 0), (1, 0), (1, 0), (1, 0), (1, 0)])
+  for edit job in jobs { job.washer = Washer { pace: 1, dryers: 1, compartments: 3 } }
+  jobs[3].washer.pace = 9
+  jobs[4].washer.compartments = 2
+  expect entries_of(jobs)[3..] == [3, 14]
+}

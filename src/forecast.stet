@@ -21,9 +21,10 @@ pub data DryerChange { minute: Size, dryers: DryerCount }
 // A load is the day's own, or was left in the plant by an earlier day.
 pub type Origin = own | left_in_washer | left_in_dryer(Dryer)
 
-// A load, as far as the forecast cares. It goes into the washer at `enters`, or as soon after that
-// as its turn comes. `washer` is the setup that it went in with, and `change` is the last change of
-// dryers while it was in there.
+// A load, as far as the forecast cares. Its wash counts from `enters`. `washer` is the setup that
+// it went in with, and `change` is the last change of dryers while it was in there. Its turn to go
+// in is sought from `queued`, or else from `enters`. Of the day's own loads, just the waiting have
+// that.
 pub data Job {
   enters: Int,
   washer: Washer,
@@ -31,7 +32,10 @@ pub data Job {
   departs: Int,
   change: DryerChange? = none,
   origin: Origin = :own,
+  queued: Int? = none,
 }
+
+pub fn Job.is_waiting(self) -> Bool { @origin is :own and @queued is not none }
 
 // How many dryers the load can choose from.
 pub fn Job.dryers(self) -> DryerCount { @change?.dryers else @washer.dryers }

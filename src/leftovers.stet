@@ -81,7 +81,7 @@ fn follow(
 
 fn at_midnight(planned: Plan) -> List<Leftover> {
   carry_over.at(planned.midnight, planned.jobs).map(carried => {
-    Job { enters, washer, origin, .. } = carried.job
+    Job { enters, washer, origin, queued, .. } = carried.job
     load = planned.loads[carried.place]
     started_at = planned.started_at(carried.place) else panic("waiting loads aren't carried over")
     Leftover {
@@ -92,6 +92,7 @@ fn at_midnight(planned: Plan) -> List<Leftover> {
       enters,
       washer,
       origin,
+      queued,
     }
   })
 }

@@ -153,7 +153,8 @@ pub fn gather(
   claim keeps_starts(result, order, clock, day)
   claim has_loads_as_saved(result, table, viewer, clock, day)
 
-  // The waiting loads go by the setup and the clock, and the started ones by the changes of dryers.
+  // The waiting loads go by the setup, the clock and the first one's turn, and the started ones by
+  // the changes of dryers.
   claim queues_from(result, next_entry(clock, day, setup), setup.washer)
   spec in_washer = result.jobs[..result.started]
   claim in_washer == dryer_changes.apply(
@@ -180,8 +181,10 @@ pub fn gather(
     }
   }
 
-  enters = next_entry(clock, day, setup)
-  queued = waiting.map(load => job(clock, day, load.details, enters, setup.washer))
+  from = next_entry(clock, day, setup)
+  turn = entries.next(jobs, from, setup.washer)
+  queued =
+    waiting.map(load => Job { ..job(clock, day, load.details, turn, setup.washer), queued: from })
   prove (jobs + queued)[..started.size] == jobs and (started + waiting)[..started.size] == started
   Plan {
     leftovers: ahead,
@@ -213,12 +216,14 @@ spec fn keeps_starts(plan: Plan, order: Order, clock: WallClock, day: Date) -> B
       plan.jobs[i].enters == left.enters
         and plan.jobs[i].washer == left.washer
         and plan.jobs[i].origin == left.origin
+        and plan.jobs[i].queued == left.queued
     })
     and every i, start in order.started {
       started = plan.jobs[plan.leftovers.size + i]
       started.enters == clock.reaches(day, start.reading())
         and started.washer == start.washer
         and started.origin is :own
+        and not started.is_waiting()
     }
 }
 
@@ -239,9 +244,10 @@ pub spec fn has_loads_as_saved(
     }
 }
 
-pub spec fn queues_from(plan: Plan, enters: Int, washer: Washer) -> Bool {
+pub spec fn queues_from(plan: Plan, minute: Int, washer: Washer) -> Bool {
   every i in plan.started..plan.jobs.size {
-    plan.jobs[i].enters == enters
+    plan.jobs[i].queued == minute
+      and plan.jobs[i].enters == entries.next(plan.jobs[..plan.started], minute, washer)
       and plan.jobs[i].washer == washer
       and plan.jobs[i].change is none
       and plan.jobs[i].origin is :own
@@ -259,7 +265,11 @@ fn as_started(
 
   List.filled_by(booked.size, i => {
     if ahead.get(i) is some(left) {
-      Job { ..job(clock, day, booked[i].details, left.enters, left.washer), origin: left.origin }
+      Job {
+        ..job(clock, day, booked[i].details, left.enters, left.washer),
+        origin: left.origin,
+        queued: left.queued,
+      }
     } else {
       start = starts[i - ahead.size]
       job(clock, day, booked[i].details, clock.reaches(day, start.reading()), start.washer)

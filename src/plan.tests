@@ -5,6 +5,7 @@ import ./access { any_lead }
 import ./laundry { monday }
 import ./plant
 import ./plant { Day, Turn }
+import ./runs
 import ./state { Load }
 import ./wall_clock
 
@@ -70,4 +71,27 @@ test "the next load is promised for when it's ready if it's started as its turn 
   night.jobs[last].enters = plant.last_entry(night.jobs, night.dryers, night.changes)
   expect promised == plant.watch(night.jobs, night.dryers, night.changes)[last].timing.ready
   expect promised == promise(night, evening, is_started: true)
+}
+
+// The first is dry by midnight. It kept the second out until 23:57, and so the third until
+// 00:00.
+test "the next load's turn allows for last night's, though the load that delayed them is forgotten" {
+  slower = Washer { pace: 3, dryers: 2, compartments: 2 }
+  var night = Day { jobs: List.filled(4, Job { enters: 0, washer: slower, drying: 1, departs: 0 }) }
+  (night.jobs[0].washer.pace, night.jobs[3].enters) = (2, 5)
+  expect promise(night, 5, is_started: false) == 15
+}
+
+test "on a night when the setup doesn't change, the turns change no time and no run" (
+  turns: Turns,
+  evening: Evening,
+) {
+  night =
+    plant.day_of(turns.map(turn => Turn { ..turn, pace: none, compartments: none, dryers: none }))
+  Plan { jobs, loads, changes, .. } = plan_at_the_last_load(night, evening, is_started: false)
+  var from_now = jobs.map(job => Job { ..job, queued: none })
+  from_now[jobs.size - 1].enters = jobs[jobs.size - 1].queued else never
+  whose = loads.map(load => night.distributors[load.id.to_int() else never])
+  expect forecast(jobs) == forecast(from_now)
+  expect runs.find(jobs, changes, whose) == runs.find(from_now, changes, whose)
 }

@@ -77,12 +77,26 @@ pub data Batch { whose: Person, count: Few, drying: Minutes, truck_in: Minutes }
 // Some loads are started. After `pause` minutes, the shift lead may change the setup.
 pub data Turn { batch: Batch, pause: Minutes?, pace: Few?, compartments: Few?, dryers: Few? }
 
-// `jobs` are as they went in, and `dryers` is the number that the day began with.
+// `jobs` are as they went in, but for the last few, which are `waiting`. `dryers` is the number
+// that the day began with.
 pub data Day {
   dryers: Int = 2,
   jobs: List<Job> = [],
   distributors: List<Text> = [],
   changes: List<DryerChange> = [],
+  waiting: Size = 0,
+}
+
+// The first waiting load is started as its turn comes, and the others follow it.
+pub fn Day.watch(self) -> List<Exit> {
+  var jobs = copy @jobs
+  if @waiting > 0 {
+    first = jobs.size - @waiting
+    turn = last_entry(jobs[..first + 1], @dryers, @changes)
+    for edit job in jobs[first..] { job.enters = turn }
+  }
+
+  watch(jobs, @dryers, @changes)
 }
 
 pub fn day_of(turns: [Turn]) -> Day {

@@ -3,6 +3,7 @@
 part proofs/runs
 
 import ./dryer_changes
+import ./entries
 import ./forecast {
   DryerChange, Job, Timing, follows_the_rules, forecast, minutes_late, nobody_overtakes,
 }
@@ -89,7 +90,7 @@ pub fn find(jobs: [Job], changes: [DryerChange], distributors: [Text]) -> List<R
     }
 
     proof is_whole(jobs, timings, distributors, groups, done)
-    ideal = forecast(quicker_day(jobs, changes, timings, places))
+    ideal = quicker_forecast(jobs, changes, timings, places)
     run = measure(jobs, timings, ideal, distributors, places)
     if run.stall > 0 or not run.held_up.is_empty() { found.push(run) }
   }
@@ -123,7 +124,7 @@ pub fn culprits(jobs: [Job], changes: [DryerChange], distributors: [Text]) -> Li
     if distributors[..done].has(whose) { continue }
     places = slow_loads(jobs, timings, distributors, whose)
     if places.is_empty() { continue }
-    ideal = forecast(quicker_day(jobs, changes, timings, places))
+    ideal = quicker_forecast(jobs, changes, timings, places)
     culprit = measure(jobs, timings, ideal, distributors, places)
     if culprit.stall > 0 or not culprit.made_late.is_empty() { found.push(culprit) }
   }
@@ -193,6 +194,18 @@ fn meets_a_stall(load: Timing, timings: [Timing]) -> Bool {
   )
 }
 
+// With less stall, the waiting loads' turn may come sooner.
+fn quicker_forecast(
+  jobs: [Job],
+  changes: [DryerChange],
+  timings: [Timing],
+  places: [Size],
+) -> List<Timing> {
+  claim result.size == jobs.size
+
+  forecast(entries.line_up(quicker_day(jobs, changes, timings, places)))
+}
+
 // The same loads, but with those at `places` drying just fast enough.
 fn quicker_day(
   jobs: [Job],
@@ -260,7 +273,7 @@ spec fn is_fair(
 ) -> Bool {
   is_run(jobs, timings, distributors, run.places)
     and (run.stall > 0 or run.held_up.size > 0)
-    and if forecast(quicker_day(jobs, changes, timings, run.places)) returns ideal {
+    and if quicker_forecast(jobs, changes, timings, run.places) returns ideal {
       is_true_cost(jobs, timings, ideal, distributors, run)
     }
 }
@@ -275,7 +288,7 @@ spec fn is_harmless(
   places: [Size],
 ) -> Bool {
   is_run(jobs, timings, distributors, places)
-    and if forecast(quicker_day(jobs, changes, timings, places)) returns ideal {
+    and if quicker_forecast(jobs, changes, timings, places) returns ideal {
       stalled(jobs, ideal) >= stalled(jobs, timings) and every i in 0..jobs.size {
         if is_anothers(jobs, distributors, i, distributors[places[0]]) {
           ideal[i].ready >= timings[i].ready
@@ -298,7 +311,7 @@ spec fn is_to_blame(
     and first < jobs.size
     and are_all_the_slow_loads(jobs, timings, distributors, distributors[first], culprit.places)
     and (culprit.stall > 0 or culprit.made_late.size > 0)
-    and if forecast(quicker_day(jobs, changes, timings, culprit.places)) returns ideal {
+    and if quicker_forecast(jobs, changes, timings, culprit.places) returns ideal {
       is_true_cost(jobs, timings, ideal, distributors, culprit)
     }
 }
@@ -334,7 +347,7 @@ spec fn is_blameless(
   require timings.size == jobs.size == distributors.size
 
   are_all_the_slow_loads(jobs, timings, distributors, whose, places)
-    and if places.size > 0 and forecast(quicker_day(jobs, changes, timings, places)) returns ideal {
+    and if places.size > 0 and quicker_forecast(jobs, changes, timings, places) returns ideal {
       stalled(jobs, ideal) >= stalled(jobs, timings) and every i in 0..jobs.size {
         if is_anothers(jobs, distributors, i, whose) and timings[i].ready > jobs[i].departs {
           ideal[i].ready > jobs[i].departs

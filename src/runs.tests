@@ -77,7 +77,7 @@ test "a load needn't suit one whose wash ends in the minute that it's dry" {
 
 // Finds the runs from what the plant does each minute, and costs each by running the day again.
 pub fn watch_for_runs(day: Day) -> List<Run> {
-  seen = plant.watch(day.jobs, day.dryers, day.changes)
+  seen = day.watch()
   places = List.filled_by(seen.size, place => Size(place))
   fast_enough = places.map(place => drying_to_keep_up(day, seen, place))
   stalled = stalled_minutes(seen)
@@ -107,7 +107,7 @@ pub fn watch_for_runs(day: Day) -> List<Run> {
 
 // Runs the day again for each distributor, in the order of their first slow loads.
 pub fn watch_for_culprits(day: Day) -> List<Run> {
-  seen = plant.watch(day.jobs, day.dryers, day.changes)
+  seen = day.watch()
   slow = List
     .filled_by(seen.size, place => Size(place))
     .filter(place => day.jobs[place].drying > drying_to_keep_up(day, seen, place))
@@ -124,7 +124,7 @@ pub fn watch_for_culprits(day: Day) -> List<Run> {
 fn watch_again(day: Day, seen: [Exit], members: [Size]) -> Run {
   var quicker = copy day.jobs
   for place in members { quicker[place].drying = drying_to_keep_up(day, seen, place) }
-  ideal = plant.watch(quicker, day.dryers, day.changes)
+  ideal = Day { ..day, jobs: quicker }.watch()
   others = List
     .filled_by(seen.size, place => Size(place))
     .filter(place => day.distributors[place] != day.distributors[members[0]])
@@ -165,6 +165,44 @@ test "the runs, the culprits and their costs are those that the plant shows" (tu
     == watch_for_culprits(day)
 }
 
+fn with_waiting(day: Day) -> List<Job> {
+  var jobs = dryer_changes.apply(day.jobs, day.changes)
+  for edit job in jobs[jobs.size - day.waiting..] { job.queued = job.enters }
+  entries.line_up(jobs)
+}
+
+type SomeTurns = List<Turn> where 1 <= it.size <= 8
+
+fn day_with_waiting(turns: SomeTurns) -> Day {
+  last = turns[turns.size - 1]
+  day = plant.day_of(turns[..turns.size - 1].list() + [Turn { ..last, dryers: none }])
+  Day { ..day, waiting: last.batch.count }
+}
+
+test "on the day that a cost is measured against, the waiting loads have their own turn" (
+  turns: SomeTurns,
+) {
+  day = day_with_waiting(turns)
+  expect find(with_waiting(day), day.changes, day.distributors) == watch_for_runs(day)
+  expect culprits(with_waiting(day), day.changes, day.distributors)
+      .sorted_by(culprit => culprit.places[0])
+    == watch_for_culprits(day)
+}
+
+test "while the setup doesn't change, waiting for a turn changes no time and no run" (
+  turns: SomeTurns,
+) {
+  day = day_with_waiting(turns.map(turn => Turn {
+    ..turn,
+    pace: none,
+    compartments: none,
+    dryers: none,
+  }))
+
+  expect forecast(with_waiting(day)) == forecast(day.jobs)
+  expect find(with_waiting(day), [], day.distributors) == find(day.jobs, [], day.distributors)
+}
+
 test "someone whose loads are the only slow ones is always blamed for a stall" (
   dryers: DryerCount,
   loads: List<(DryingTime, Bool)>,
@@ -193,7 +231,7 @@ test "whoever fills the dryers is named, though the pace changes or the dryers a
   }
 
   named = culprits(dryer_changes.apply(day.jobs, day.changes), day.changes, day.distributors)
-  has_stall = not stalled_minutes(plant.watch(day.jobs, day.dryers, day.changes)).is_empty()
+  has_stall = not stalled_minutes(day.watch()).is_empty()
   expect named.any(culprit => day.distributors[culprit.places[0]] == "ann") == has_stall
 }
 
@@ -212,14 +250,14 @@ test "someone whose slow loads make another's miss its truck is always named for
 
 // Other people's late loads that would be on time if all of this distributor's were fast enough.
 fn made_late_by(whose: Str, day: Day) -> List<Size> {
-  seen = plant.watch(day.jobs, day.dryers, day.changes)
+  seen = day.watch()
   places = List.filled_by(seen.size, place => Size(place))
   var quicker = copy day.jobs
   for place in places.filter(place => day.distributors[place] == whose) {
     quicker[place].drying = min(quicker[place].drying, drying_to_keep_up(day, seen, place))
   }
 
-  ideal = plant.watch(quicker, day.dryers, day.changes)
+  ideal = Day { ..day, jobs: quicker }.watch()
   places.filter(place => {
     day.distributors[place] != whose
       and ideal[place].timing.ready <= day.jobs[place].departs < seen[place].timing.ready

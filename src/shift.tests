@@ -9,7 +9,6 @@ import ./laundry { Laundry, monday, open_laundry }
 import ./loads { BookedLoad }
 import ./main { play }
 import ./order
-import ./plant
 import ./plant { Batch, Day, Exit, Few, Minutes }
 import ./restoring { put_back_by_swaps }
 import ./runs { drying_to_keep_up, watch_for_culprits, watch_for_runs }
@@ -54,17 +53,17 @@ fn Logbook.start_next(edit self) {
   @started.push(load)
 }
 
-// The forecast is for a day on which every waiting load is let in from now.
+// The forecast is for a day on which the waiting loads queue from now.
 fn Logbook.whole_day(self) -> Day {
   var rest = copy self
   while not rest.waiting.is_empty() { rest.start_next() }
-  rest.day
+  Day { ..rest.day, waiting: @waiting.size }
 }
 
 fn Logbook.totals(self) -> Totals {
   day = @whole_day()
   var totals = Totals { stalls: 0, stalled: 0, late_loads: 0, lateness: 0, last_ready: none }
-  for i, Exit { timing, .. } in plant.watch(day.jobs, day.dryers, day.changes) {
+  for i, Exit { timing, .. } in day.watch() {
     if timing.leaves > timing.washed {
       totals.stalls += 1
       totals.stalled += timing.leaves - timing.washed
@@ -191,7 +190,7 @@ test "through any shift, the board shows what the plant will do" (steps: Steps) 
       shown = laundry.board()
       day = log.whole_day()
       expect shown.rows.map(row => row.card.load) == log.started + log.waiting
-      seen = plant.watch(day.jobs, day.dryers, day.changes)
+      seen = day.watch()
       expect shown.rows.map(row => row.timing) == seen.map(exit => exit.timing)
       for i, row in shown.rows {
         expect row.is_slow == (day.jobs[i].drying > drying_to_keep_up(day, seen, i))

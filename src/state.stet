@@ -60,7 +60,8 @@ pub fn Order.has_started(self, id: Str) -> Bool { @started.any(start => start.lo
 pub data UsedOrder { id: Text, used_at: Moment, replaced: List<Text>? }
 
 // A load that's in the plant when a later day begins. `day` and `number` are its place in its own
-// day's order, and the minutes are the later day's. The last three say where it has got to.
+// day's order, and the minutes are the later day's. The last four say where it has got to. An older
+// release didn't save `queued`, and `enters` then stands in for it.
 pub data Leftover {
   day: Date,
   load_id: Text,
@@ -69,6 +70,7 @@ pub data Leftover {
   enters: Int,
   washer: Washer,
   origin: Origin,
+  queued: Int? = none,
 }
 
 pub type OrderTable = store.Table<Date, Order>

@@ -20,7 +20,14 @@ import ./wall_clock { WallClock }
 
 // The order was used on `used_on`, when the laundry's clock read `used_at`. `totals` are the day as
 // it would be if that were undone now.
-pub data Offer { day: Date, id: Text, used_on: Date, used_at: Int, totals: Totals, newly_miss_midnight: Int }
+pub data Offer {
+  day: Date,
+  id: Text,
+  used_on: Date,
+  used_at: Int,
+  totals: Totals,
+  newly_miss_midnight: Int,
+}
 
 // `planned` is the day as it is.
 pub fn offer(db: State, viewer: Viewer, clock: WallClock, day: Date, planned: Plan) -> Offer? {
