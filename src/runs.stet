@@ -201,6 +201,7 @@ fn quicker_forecast(
   timings: [Timing],
   places: [Size],
 ) -> List<Timing> {
+  proved require timings.size == jobs.size
   claim result.size == jobs.size
 
   forecast(entries.line_up(quicker_day(jobs, changes, timings, places)))
@@ -213,6 +214,7 @@ fn quicker_day(
   timings: [Timing],
   places: [Size],
 ) -> List<Job> {
+  proved require timings.size == jobs.size
   claim result.size == jobs.size
   claim every i, job in jobs {
     result[i] == Job { ..job, drying: result[i].drying, change: result[i].change }
