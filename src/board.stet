@@ -58,10 +58,9 @@ pub data Totals { stalls: Int, stalled: Int, late_loads: Int, lateness: Int, las
 
 // `today` and `minute` are the present at the laundry, and `dial` shows any minute of `day`.
 // `leftovers` are earlier days' loads that run into it, and a run's places count those first. Each
-// of the `culprits` is all of one distributor's slow loads.
-// `unwashed` are the day's own loads, once it's over, and today's board has the past week's in
-// `stranded`. `overrun` is when the day before's waiting loads would all be dry, if this day's
-// begin sooner.
+// of the `culprits` is all of one distributor's slow loads. A day that's over has its own
+// `unwashed` loads, and today's board has the past week's as `stranded`. `overrun` is when the day
+// before's waiting loads would all be dry, if this day's begin sooner.
 pub data Board {
   day: Date,
   today: Date,

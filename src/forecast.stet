@@ -22,9 +22,9 @@ pub data DryerChange { minute: Size, dryers: DryerCount }
 pub type Origin = own | left_in_washer | left_in_dryer(Dryer)
 
 // A load, as far as the forecast cares. Its wash counts from `enters`. `washer` is the setup that
-// it went in with, and `change` is the last change of dryers while it was in there. Its turn to go
-// in is sought from `queued`, or else from `enters`. Of the day's own loads, just the waiting have
-// that.
+// it went in with, and `change` is the last change of dryers while it was in there. A load that's
+// waiting or left from an earlier day has its turn no sooner than `queued`, and any other no sooner
+// than `enters`.
 pub data Job {
   enters: Int,
   washer: Washer,

@@ -4,7 +4,7 @@ import server/private_rows { Private }
 import ./access { any_lead }
 import ./laundry { monday }
 import ./plant
-import ./plant { Day, Turn }
+import ./plant { Day, Minutes, Turn }
 import ./runs
 import ./state { Load }
 import ./wall_clock
@@ -61,7 +61,7 @@ type Turns = List<Turn> where 1 <= it.size <= 8
 test "the next load is promised for when it's ready if it's started as its turn comes" (
   turns: Turns,
   evening: Evening,
-  last_pace: plant.Minutes,
+  last_pace: Minutes,
 ) {
   var night = plant.day_of(turns + [Turn { ..turns[0], pause: none, dryers: none }])
   last = night.jobs.size - 1

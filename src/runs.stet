@@ -203,6 +203,7 @@ fn quicker_forecast(
 ) -> List<Timing> {
   proved require timings.size == jobs.size
   claim result.size == jobs.size
+  claim result == forecast(entries.line_up(quicker_day(jobs, changes, timings, places)))
 
   forecast(entries.line_up(quicker_day(jobs, changes, timings, places)))
 }
