@@ -1,7 +1,8 @@
 # Notes
 
 ## Open questions
-None.
+- Should the next day's loads make one of last night's slow on last night's board too? For now each board goes by the loads on its own chart. So if the pace is quickened at midnight, the new day's board can blame loads that the old day's doesn't mark.
+- Should a later load count the dryers that it waited for? For now it counts those in service as it leaves, like any load. So if dryers are cut and then brought back while one load waits, that stall may be blamed on nobody.
 
 ## Rules that must always hold
 Who may see and do what:
