@@ -1,47 +1,31 @@
 # Notes
 
-## Open questions
-- Should the next day's loads make one of last night's slow on last night's board too? For now each board goes by the loads on its own chart. So if the pace is quickened at midnight, the new day's board can blame loads that the old day's doesn't mark.
-- Should a later load count the dryers that it waited for? For now it counts those in service as it leaves, like any load. So if dryers are cut and then brought back while one load waits, that stall may be blamed on nobody.
-
 ## Rules that must always hold
-Who may see and do what:
+Each person sees and does only what this table says.
 
 | Person | Sees | Does |
 |-|-|-|
 | A visitor | The sign-in form | Joins, as a distributor who has no hospital |
-| A distributor with no hospital | Their own name | Waits to be given one |
-| A distributor | Every day's order, pins and forecast, and the names of hospitals and distributors | Adds, edits and removes their own hospitals' loads |
-| A shift lead | That, the suggested swap and order, the offer to undo an order, and people's email addresses | Orders, pins, starts and removes loads, undoes a suggested order, sets up the washer, keeps the list of hospitals, invites distributors and loads the sample |
+| A distributor with no hospital | Their own name, and nothing about the loads | Waits to be given one |
+| A distributor | Every day's order, pins and forecast, everyone's loads, and the names of hospitals and distributors | Adds their own hospitals' loads at the end of the order, and edits and removes those |
+| A shift lead | That, the suggested swap and order, the offer to undo an order, and people's email addresses | Orders, pins, starts and removes anyone's loads. Uses a suggestion, and undoes a suggested order. Sets up the washer and the dryers, and sets the time zone. Keeps the list of hospitals and who looks after each, and invites distributors. Loads the sample, and stands in for its made-up distributors |
 | An admin | The same | The same, and gives out roles |
 
-1. Loads leave the washer in order, and no faster than its pace.
-2. Each load takes the first free dryer, and no dryer holds two loads at once.
-3. The washer only stalls while every dryer is busy, and a stall holds up every load behind it.
-4. Only a hospital's distributor adds or edits its loads. A shift lead may remove one. Shift leads also stand in for the sample's made-up distributors.
-5. Nobody reorders a load that has been marked as started, or takes the mark back.
-6. Nobody edits or removes a started load.
-7. Only a shift lead orders loads or starts them. A distributor's new load joins the end.
-8. Only a shift lead sets the pace, the dryers, the time zone and who looks after a hospital.
-9. Every load has exactly one place in its day's order, and belongs to a hospital that exists.
-10. A suggested swap always reduces lateness. Following it or a suggested order never moves a started or pinned load, and leaves the day with exactly the loads that it had.
-11. Someone who is neither a shift lead nor any hospital's distributor learns nothing about the loads.
-12. Rules 1 to 3 hold across midnight, and across a change of the clocks.
-13. Last night's loads have the same ready times on every page that shows them.
-14. "Use this order" saves just the order that was shown, which is better than the one it replaces, or else changes nothing.
-15. Only a shift lead pins a load, or is given or uses a suggested order.
-16. Undoing an order changes nothing but the order of that day's loads, and leaves every pinned load at its number.
-17. If nothing has happened to the day's loads since an order was used, undoing gives back exactly the order that it replaced.
-18. Only a shift lead is offered an undo, or can make one.
-19. A distributor whose slow loads make someone else's miss its truck is named for that, however the pace and the dryers change.
-20. Starting the next load in the minute that its turn comes doesn't change its ready time.
-21. While the washer's setup doesn't change, counting from the next load's turn gives the same times, runs, swaps and suggested orders as counting from now would.
+1. Loads leave the washer in order, and no faster than its pace. Each takes the first free dryer, and no dryer holds two at once. The washer only stalls while every dryer is busy, and a stall holds up every load behind it. All of this holds across midnight, and across a change of the clocks.
+2. Last night's loads have the same ready times on every page that shows them.
+3. Starting the next load in the minute that its turn comes doesn't change its ready time.
+4. Nobody reorders, edits or removes a load that has been marked as started, or takes the mark back.
+5. Every load has exactly one place in its day's order, and belongs to a hospital that exists.
+6. Using a suggestion or undoing an order changes nothing but the order of that day's loads, and never moves a started or pinned one.
+7. A suggested swap always reduces lateness. "Use this order" saves just the order that was shown, which is better than the one it replaces, or else changes nothing.
+8. If nothing has happened to the day's loads since an order was used, undoing gives back exactly the order that it replaced.
+9. A distributor whose slow loads make someone else's miss its truck is named for that, however the pace and the dryers change.
 
 ## Other rules that a user would notice
 The forecast:
 - A wash takes the pace times the number of compartments. A new laundry opens at 06:00, with a pace of 4 minutes, 8 compartments and 4 dryers.
-- A started load went in at the minute that it was marked. A waiting load goes in no sooner than the washer opens, or than now, so its forecast slips until it's started.
-- The next load's wash counts from the minute that its turn comes to go in, and the others follow it. A load that's marked before its turn still counts from its mark.
+- A load's turn to go in comes once the one in front has moved on a compartment, there's room for it, and the washer isn't stalled. A waiting load's comes no sooner than the washer opens, or than now, so its forecast slips until it's started.
+- A started load's wash counts from the minute that it was marked, even if that was before its turn. The next load's counts from its turn, and the others follow it.
 - An early start doesn't open the washer. If one load is started at 05:00, the rest are still forecast from 06:00, until a shift lead changes the opening time.
 - Lateness is the minutes by which each load misses its truck, added up. No hospital counts for more than another, and a load whose truck has already left still counts.
 - Of several free dryers, a load takes the lowest number. One that's ready at the minute that its truck leaves is on time.
@@ -60,13 +44,17 @@ Through the night:
 - A load's wait and lateness count in its own day's figures only. So a run of an earlier day's loads is named for what it costs this day's, and has only those that weren't dry at midnight.
 - The day before's waiting loads aren't allowed for. The board warns of them if they wouldn't all be dry when the day's washer opens.
 
-Runs and swaps:
-- A load is slow if it takes longer to dry than the pace times the number of dryers: its own, or those of any later load on that day's chart whose wash ends before it's dry. A load's dryers are those in service as it leaves the washer. "Just fast enough" is the least of those figures.
+Who is blamed for a stall:
+- A load is slow if it takes longer to dry than the pace times the number of dryers: its own, or those of any later load whose wash ends before it's dry. "Just fast enough" is the least of those figures.
+- Each board goes by the loads on its own chart. So if the pace is quickened at midnight, the new day's board can blame loads that the old day's doesn't mark as slow.
+- A load's dryers are those in service as it leaves the washer, and not those that it waited for. So if dryers are cut and brought back while one load waits, that stall may be blamed on nobody.
 - A run is one distributor's slow loads that overlap at the dryers and meet a stall. Its cost is measured against a day on which they dried just fast enough, the dryers changed at the same times, and the next load went in when its turn came on that day. So two runs' costs needn't add up to the day's.
 - A run is shown if it adds to the day's minutes of stall, or holds up someone else's load by making the washer stall sooner. Those that add most come first, and any that are already dry come last.
 - Each distributor's slow loads on the chart, earlier days' too, are also measured all together, in the same way. If that day has less stall, or has someone else's late load on time, the distributor is named above the runs, with the minutes that they add and how many of whose loads they make late. Those who make most loads late come first. It's left out if one of their runs says the same.
 - Runs after the third are folded away, except one that makes a load late, unless its distributor is named above the runs for making a load late. The page says that no one distributor is the cause only if nobody is named.
-- The suggested swap is the best of those between unpinned waiting loads. Of swaps that do equally well, it's the one whose loads are closest. The page says if it would make a punctual load late, and how many loads would newly be marked "Won't go in before midnight", which doesn't bear on the choice. The server refuses it if it no longer helps, or either load has been pinned.
+
+The suggested swap:
+- It's the best of those between unpinned waiting loads. Of swaps that do equally well, it's the one whose loads are closest. The page says if it would make a punctual load late, and how many loads would newly be marked "Won't go in before midnight". The server refuses it if it no longer helps.
 - The page never says that every load makes its truck while one has that mark, or while it tells of unwashed loads.
 
 A suggested order:
@@ -80,14 +68,14 @@ A suggested order:
 
 Undoing a suggested order:
 - Once one has been used, every shift lead is offered "Undo that order" on that day's board, with the date and time that it was used, by the laundry's clock. The offer lasts until it's taken or the day can no longer be changed, even if no load would move.
-- It puts the waiting loads back in the order that they had among themselves just before. Moves and swaps made since are lost, and the result needn't be better. Edits and pins stay as they are.
-- A load that has been started, is pinned now or has joined the day since keeps its number, and the others go around it. One that has left doesn't come back, and one that went to another day and returned counts as having joined.
+- It puts the waiting loads back in the order that they had among themselves just before. Moves and swaps made since are lost, and the result needn't be better.
+- A load that has joined the day since keeps its number, as started and pinned ones do, and the others go around them. One that has left doesn't come back, and one that went to another day and returned counts as having joined.
 - The page asks first, with the day's figures before and after, and how many loads would newly be marked "Won't go in before midnight". Those follow any change that's made while it asks, and such a change is no reason to refuse. Going to another day puts the question away.
 - Only the day's latest order can be undone, and only once. There's no redo. A press that was meant for an order which has since been undone or followed by another is refused, as is one for a day that's over. A refusal changes nothing, and says why.
 
 Pins:
-- A shift lead pins or unpins a waiting load on any day that can still be changed. Both suggestions leave it at its number, though other loads may pass it.
-- A pin binds only the suggestions and an undo. It lasts through an edit and a move by hand, and ends when the load is started or goes to another day. A load that wasn't washed has no number, and shows no pin.
+- A shift lead pins or unpins a waiting load on any day that can still be changed. That binds only the suggestions and an undo, and other loads may still pass it.
+- A pin lasts through an edit and a move by hand, and ends when the load is started or goes to another day. A load that wasn't washed has no number, and shows no pin.
 
 Booking:
 - Loads are booked up to 28 days ahead, 20 at a time and 300 to a day, with 1 to 180 minutes of drying.
@@ -95,14 +83,13 @@ Booking:
 - A truck leaves within a week of the wash, and can't be one that has already left.
 - The form suggests the linen's usual drying time, and a truck on the day of washing. Neither replaces what was typed or booked, except that a usual drying time follows the linen, and a truck moves on to the day of washing if it would leave before that.
 - An edited load keeps its place. One that's moved to another day joins the end of that.
-- Only the first waiting load of today's order can be started, and the page asks before it marks one. Not even its truck or a wrong drying time can be corrected after that.
-- A waiting load that's forecast to go in at or after the midnight that ends its day is marked "Won't go in before midnight", on the board and in My loads, and the booking form says so of new ones. It keeps its times, and counts in the day's figures. A load goes in once the one in front has moved on a compartment, there's room for it, and the washer isn't stalled.
-- A load that's still waiting at midnight is shown as not washed, until it's moved to another day or removed. It isn't in that day's figures or chart, and My loads lists it for a week. One that was started stays in My loads until it's dry.
-- Today's board, and no other day's, tells everyone who may see it how many loads of the past seven days are still not washed. It lists each such day, the earliest first, with a link and the hospitals' names. Those loads aren't in today's order, forecast or figures.
+- Only the first waiting load of today's order can be started, and the page asks before it marks one.
+- A waiting load whose turn comes at or after the midnight that ends its day is marked "Won't go in before midnight", on the board and in My loads, and the booking form says so of new ones. Until then it has a forecast, and counts in the day's figures.
+- A load that's still waiting at midnight is shown as not washed, until it's moved to another day or removed. It isn't in any day's figures or chart, and My loads lists it for a week. One that was started stays in My loads until it's dry.
+- Today's board, and no other day's, tells everyone who may see it how many loads of the past seven days are still not washed. It lists each such day, the earliest first, with a link and the hospitals' names.
 
 Hospitals and the sample:
 - A hospital has one distributor, who may be a shift lead. No two hospitals share a name, and one that has loads can't be removed.
 - When a hospital changes hands, its loads are the new distributor's, on past days too.
-- Distributors see each other's loads, since they couldn't otherwise see what holds theirs up.
 - An invitation can't be withdrawn from someone who has a hospital.
 - The sample only goes into an empty day. Clearing it leaves real loads and started ones. A sample hospital that's given to someone becomes real.
