@@ -89,6 +89,39 @@ test "two runs that each hold a load up are named for making it late between the
   })
 }
 
+test "whoever makes a load late is named first, ahead of one who stalls the washer for longer" {
+  play(() => {
+    laundry = open_laundry()
+    book_all(laundry.bo, [24])
+    book_all(laundry.ann, [24, 36, 24, 24])
+    _ = laundry.bo.book(:towels, 36, "07:35", tuesday)
+    book_all(laundry.bo, [36, 24])
+    book_all(laundry.ann, [36, 36])
+    tab = laundry.bo.client.open_tab(tomorrow)
+    expect figures(tab)[2] == "28 min"
+    expect tab.texts(css(".culprit p, .run > p:first-child")) == [
+      "Ann's slow loads, taken together, stall it for 12 min.",
+      "That makes 1 of Bo's loads late.",
+      "Bo's slow loads, taken together, stall it for 16 min.",
+      "That makes nobody else's load late.",
+      "Bo's run of 3 loads of towels (no. 6 to 8) stalls it for 12 min.",
+      "Ann's run of 4 loads of towels (no. 2 to 5) stalls it for 8 min.",
+      "Bo's load of towels (no. 1) makes it stall sooner.",
+    ]
+  })
+}
+
+test "a run that has more than one kind of linen is named for none of them" {
+  play(() => {
+    laundry = open_laundry()
+    book_all(laundry.ann, [36, 36])
+    for _ in 0..2 { _ = laundry.ann.book(:blankets, 24, "12:00", tuesday) }
+    _ = laundry.bo.book(:sheets, 8, "12:00", tuesday)
+    expect notes(laundry.bo.client.open_tab(tomorrow))[0]
+      == "Ann's run of 4 loads of slow-drying linen (no. 1 to 4) stalls it for 16 min."
+  })
+}
+
 // Cy's blankets keep Bo's sheets waiting from 06:48 to 06:52. Each of Ann's runs stalls it longer.
 test "a run isn't folded away if nothing else says that its distributor makes a load late" {
   play(() => {
@@ -192,6 +225,50 @@ test "blankets that the dryers kept up with are blamed once the dryers are cut b
       "Ann's run of 4 loads of blankets (no. 1 to 4) stalls it for 8 min.",
       "That holds up 3 of other people's loads, and makes 2 late.",
     ]
+  })
+}
+
+test "nobody is named if the dryers are cut and brought back while one load waits" {
+  play(() => {
+    laundry = open_laundry()
+    _ = laundry.ann.book(:other, 16, "12:00")
+    _ = laundry.bo.book(:sheets, 8, "12:00")
+    start_in_turn(laundry, 2, apart: 4m)
+    wait(30m)
+    laundry.set_dryers(monday, 1)
+    tab = laundry.bo.client.open_tab("/")
+    expect notes(tab)[0] == "Ann's load of mixed linen (no. 1) stalls it for 12 min."
+
+    wait(8m)
+    laundry.set_dryers(monday, 4)
+    tab.reload()
+    expect column(tab, "ready")[1] == "09:50"
+    expect column(tab, "leaves")[1] == "09:42 after a stall of 6 min"
+    expect slow_marks(tab) == [false, false]
+    expect notes(tab)
+      == ["No one distributor's loads are the cause. Between them, they fill the dryers."]
+  })
+}
+
+test "if the pace is quickened at midnight, only the new day's board blames last night's towels" {
+  play(() => {
+    laundry = open_laundry()
+    laundry.open_at(tuesday, "00:00")
+    laundry.set_pace(monday, 9)
+    wait(14h + 24m)
+    for _ in 0..4 { _ = laundry.ann.book(:towels, 36, "23:59") }
+    start_in_turn(laundry, 4, apart: 9m)
+    wait(9m)
+    for _ in 0..3 { _ = laundry.bo.book(:sheets, 8, "12:00", tuesday) }
+    tab = laundry.bo.client.open_tab("/")
+    expect notes(tab) == [
+      "Ann's run of 4 loads of towels (no. 1 to 4 of Mar 1) stalls it for 9 min.",
+      "That holds up 3 of other people's loads.",
+    ]
+
+    tab.click("Previous day")
+    expect slow_marks(tab) == [false, false, false, false]
+    expect notes(tab) == ["Nothing does. Every load finds a free dryer."]
   })
 }
 

@@ -153,6 +153,23 @@ test "a wait of last night's is in last night's figures, and its run is named on
   })
 }
 
+test "a day that has no stall or no loads of its own still tells of last night's" {
+  play(() => {
+    laundry = late_towels(5)
+    sheets = laundry.bo.book(:sheets, 8, "12:00", tuesday)
+    tab = laundry.bo.client.open_tab("/?day=2027-03-02")
+    expect column(tab, "ready") == ["06:40"] and figures(tab)[2..4] == ["0 min", "0 stalls"]
+    expect tab.texts(css(".runs p")) == ["Only an earlier day's loads wait for a dryer."]
+
+    laundry.bo.client.send(Server.loads.remove(Seen.of(sheets)))
+    tab.close()
+    wait(24h)
+    later = laundry.bo.client.open_tab("/?day=2027-03-02")
+    expect later.is_visible("No loads were started on this day.")
+    expect later.count(css(".bar.dry.leftover")) == 5
+  })
+}
+
 // By 00:28 two loads have left. The third would still have found dryer 3 had the cut come at 00:31.
 test "a cut only applies from its own minute, and not from midnight" {
   (cut_after, ready) = each((22m, [58, 62, 94, 98]), (25m, [58, 62, 66, 94]))

@@ -52,6 +52,19 @@ test "the form's estimate counts from the next load's turn, and the others follo
   })
 }
 
+// Ann's second load was marked before its turn, at 09:04, so Bo's only comes at 09:08.
+test "the next load's turn comes after those of loads that were marked all at once" {
+  play(() => {
+    laundry = just_started()
+    laundry.start(laundry.ann.book(:sheets, 8, "12:00"))
+    laundry.set_pace(monday, 6)
+    _ = laundry.bo.book(:sheets, 8, "12:00")
+    tab = laundry.bo.client.open_tab("/")
+    expect column(tab, "leaves") == ["09:32", "09:36", "09:56"]
+    expect column(tab, "ready")[2] == "10:04"
+  })
+}
+
 // It's 23:57, and the pace has been slowed behind Ann's sheets. Bo's can go in at 00:01.
 fn slowed_at_night(first_drying: Int = 8) -> Laundry {
   laundry = open_laundry()
