@@ -89,7 +89,7 @@ pub fn best(jobs: [Job], started: Size, pinned: [Size]) -> List<Size>? {
   proof allowed_orders_reshuffle(jobs.size, started, pinned)
   prove reshuffles(order, present, free)
   spec unsorted = order
-  keep_turns(jobs, edit order, free)
+  put_alike_in_order(jobs, edit order, free)
   prove if arranged(jobs, order) returns a and arranged(jobs, unsorted) returns b { a == b }
   prove if arranged(jobs, present) returns same { same == jobs }
   prove reshuffles(order, present, free)
@@ -187,18 +187,19 @@ fn by_truck(jobs: [Job], order: [Size], free: [Size]) -> List<Size> {
 }
 
 // Puts loads that the forecast can't tell apart back in their present order, which changes no time.
-fn keep_turns(jobs: [Job], edit order: List<Size>, free: [Size]) {
+fn put_alike_in_order(jobs: [Job], edit order: List<Size>, free: [Size]) {
   proved require free.strictly_sorted((a, b) => a < b)
   proved require free.all(place => place < order.size) and order.all(load => load < jobs.size)
-  claim keeps_times(jobs, order, old order, free) and take_turns(jobs, order, free, free.size)
+  claim keeps_times(jobs, order, old order, free)
+    and has_alike_in_order(jobs, order, free, free.size)
 
   spec before = order
   for i, place in free {
-    invariant keeps_times(jobs, order, before, free) and take_turns(jobs, order, free, i)
+    invariant keeps_times(jobs, order, before, free) and has_alike_in_order(jobs, order, free, i)
 
     for k in i + 1..free.size {
-      invariant keeps_times(jobs, order, before, free) and take_turns(jobs, order, free, i)
-      invariant every j in i + 1..k { are_in_turn(jobs, order, place, free[j]) }
+      invariant keeps_times(jobs, order, before, free) and has_alike_in_order(jobs, order, free, i)
+      invariant every j in i + 1..k { are_in_order_if_alike(jobs, order, place, free[j]) }
 
       later = free[k]
       if order[later] < order[place] and jobs[order[later]] == jobs[order[place]] {

@@ -33,7 +33,7 @@ fn morning(bookings: [Booking], dryers: Few, started: Size) -> Morning {
   var day = Morning { dryers, started, jobs: [], pinned: [] }
   for place, Booking { drying, truck_in, pin } in bookings {
     departs = truck_in * 3 * bookings.size
-    day.jobs.push(Job { enters: min(place, started), washer, drying, departs })
+    day.jobs.push(Job { wash_from: min(place, started), washer, drying, departs })
     if place >= started and pin == 3 { day.pinned.push(place) }
   }
 

@@ -163,7 +163,7 @@ fn slow_marks(tab: BrowserTab) -> List<Bool> {
 }
 
 // It ends in the minute of the last start.
-fn start_in_turn(laundry: Laundry, count: Int, apart: Duration) {
+fn start_first(laundry: Laundry, count: Int, apart: Duration) {
   for i, load in laundry.order()[..count] {
     if i > 0 { wait(apart) }
     laundry.start(load)
@@ -176,7 +176,7 @@ fn slow_morning(sheets_drying: Int) -> Laundry {
   laundry.set_pace(monday, 9)
   for _ in 0..4 { _ = laundry.ann.book(:towels, 36, "13:00") }
   for _ in 0..3 { _ = laundry.bo.book(:sheets, sheets_drying, "11:00") }
-  start_in_turn(laundry, 4, apart: 9m)
+  start_first(laundry, 4, apart: 9m)
   laundry
 }
 
@@ -216,7 +216,7 @@ test "blankets that the dryers kept up with are blamed once the dryers are cut b
     laundry.set_dryers(monday, 6)
     for _ in 0..4 { _ = laundry.ann.book(:blankets, 24, "13:00") }
     for _ in 0..3 { _ = laundry.bo.book(:sheets, 8, "10:00") }
-    start_in_turn(laundry, 7, apart: 4m)
+    start_first(laundry, 7, apart: 4m)
     wait(21m)
     laundry.set_dryers(monday, 4)
     tab = laundry.bo.client.open_tab("/")
@@ -233,7 +233,7 @@ test "nobody is named if the dryers are cut and brought back while one load wait
     laundry = open_laundry()
     _ = laundry.ann.book(:other, 16, "12:00")
     _ = laundry.bo.book(:sheets, 8, "12:00")
-    start_in_turn(laundry, 2, apart: 4m)
+    start_first(laundry, 2, apart: 4m)
     wait(30m)
     laundry.set_dryers(monday, 1)
     tab = laundry.bo.client.open_tab("/")
@@ -257,7 +257,7 @@ test "if the pace is quickened at midnight, only the new day's board blames last
     laundry.set_pace(monday, 9)
     wait(14h + 24m)
     for _ in 0..4 { _ = laundry.ann.book(:towels, 36, "23:59") }
-    start_in_turn(laundry, 4, apart: 9m)
+    start_first(laundry, 4, apart: 9m)
     wait(9m)
     for _ in 0..3 { _ = laundry.bo.book(:sheets, 8, "12:00", tuesday) }
     tab = laundry.bo.client.open_tab("/")
@@ -283,7 +283,7 @@ test "on any day, the page says if Ann's slow loads make Bo's late, with nothing
     laundry = open_laundry()
     people = [copy laundry.ann, copy laundry.bo, distributor(laundry.lead, "Cy", "Hope")]
     washer = Washer { pace: 4, dryers: 4, compartments: 8 }
-    sheets = Job { enters: 360, washer, drying: 8, departs: 0 }
+    sheets = Job { wash_from: 360, washer, drying: 8, departs: 0 }
     var quicker = List<Job>()
     for Batch { whose, count, drying, .. } in batches {
       who = people[Int(whose)]

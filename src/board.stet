@@ -8,7 +8,7 @@ import ./account
 import ./advice
 import ./advice { Advice }
 import ./dryer_changes
-import ./entries
+import ./turns
 import ./forecast
 import ./forecast { DryerChange, Job, Timing }
 import ./loads { BookedLoad, LoadCount, LoadDetails }
@@ -124,11 +124,11 @@ fn overrun_into(day: Date, db: State, viewer: Viewer, clock: WallClock) -> Int? 
     planned.changes + [DryerChange { minute: planned.midnight, dryers: setup.washer.dryers }]
 
   // The new number of dryers is also for the loads whose turns only come after midnight.
-  due = planned.jobs.map(job => Job { ..job, enters: min(job.enters, planned.midnight) })
-  jobs = entries.line_up(dryer_changes.apply(due, changes))
+  due = planned.jobs.map(job => Job { ..job, wash_from: min(job.wash_from, planned.midnight) })
+  jobs = turns.line_up(dryer_changes.apply(due, changes))
   waiting = forecast.forecast(jobs)[planned.started..].list()
   dry_at = (try waiting.map(timing => timing.ready).max()) - planned.midnight
-  if dry_at > plan.next_entry(clock, day, setup) { dry_at } else { none }
+  if dry_at > plan.earliest_turn(clock, day, setup) { dry_at } else { none }
 }
 
 // What the day would come to if the washer were set up like this.
@@ -161,9 +161,9 @@ export query try_loads(
 
   setup = washer.setup_on(db.setups, day)
   planned = plan.for_day(db, viewer, clock, day)
-  from = plan.next_entry(clock, day, setup)
+  from = plan.earliest_turn(clock, day, setup)
   job = Job { ..plan.job(clock, day, details, from, setup.washer), queued: from }
-  jobs = entries.line_up(planned.jobs + List.filled(count, job))
+  jobs = turns.line_up(planned.jobs + List.filled(count, job))
   timings = forecast.forecast(jobs)
   added = timings[planned.jobs.size..]
   ready = added[count - 1].ready
@@ -171,8 +171,7 @@ export query try_loads(
     ready,
     spare: job.departs - ready,
     extra_stall: added.sum(timing => timing.stall()),
-    miss_midnight: entries.of(jobs, timings)[planned.jobs.size..]
-      .count(it => it >= planned.midnight),
+    miss_midnight: turns.of(jobs, timings)[planned.jobs.size..].count(it => it >= planned.midnight),
     dial: clock.dial(day),
   }
 }
@@ -191,13 +190,13 @@ fn all_rows(db: State, viewer: Viewer, planned: Plan) -> List<Row> {
     row.number == planned.number(i) and describes(row, planned, forecast.forecast(planned.jobs), i)
   }
 
-  spec turns = entries.of(planned.jobs, forecast.forecast(planned.jobs))
+  spec goes_in_at = turns.of(planned.jobs, forecast.forecast(planned.jobs))
   claim every i, row in result {
-    row.misses_midnight == (i >= planned.started and turns[i] >= planned.midnight)
+    row.misses_midnight == (i >= planned.started and goes_in_at[i] >= planned.midnight)
   }
 
   timings = forecast.forecast(planned.jobs)
-  goes_in = entries.of(planned.jobs, timings)
+  goes_in = turns.of(planned.jobs, timings)
   var rows = List<Row>()
   for i, timing in timings {
     job = planned.jobs[i]
@@ -234,7 +233,7 @@ spec fn describes(row: Row, planned: Plan, timings: [Timing], place: Int) -> Boo
     and row.is_slow == runs.dries_too_slowly(planned.jobs, timings, place)
     and row.is_pinned == planned.pinned.has(planned.loads[place].id)
     and (row.started_at is none) == (place >= planned.started)
-    and if planned.leftovers.size <= place < planned.started { row.started_at == job.enters }
+    and if planned.leftovers.size <= place < planned.started { row.started_at == job.wash_from }
 }
 
 // Runs that are dry by `minute` go last, since nothing can be done about them.

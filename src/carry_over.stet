@@ -1,6 +1,6 @@
 // Restates the loads that are in the plant at midnight for the next day's forecast, so that it
 // needs to know nothing of those that are dry.
-import ./entries
+import ./turns
 import ./forecast { Job, Origin, Timing, Washer, forecast }
 
 // `place` is among the old day's jobs, and `job` is in the new day's minutes.
@@ -13,24 +13,25 @@ pub fn at(midnight: Int, jobs: [Job]) -> List<Carried> {
     == range_list(0, jobs.size).filter(place => forecast(jobs)[place].ready > midnight)
 
   timings = forecast(jobs)
-  turns = entries.of(jobs, timings)
+  went_in = turns.of(jobs, timings)
   var found = List<Carried>(), stalls_ahead = 0
   for place, timing in timings {
     if timing.ready <= midnight { continue }
     job = jobs[place]
 
     // After a change of setup, a load's wash doesn't tell when its turn came, which the turns
-    // behind it go by. So that's restated too, in the same way as `enters` below.
-    in_washer = entries.in_with(job.washer, timings[..place])
-    stalls_since = in_washer.sum(other => max(0, other.leaves - max(other.washed, turns[place])))
-    queued = min(midnight, turns[place] + stalls_since - stalls_ahead)
+    // behind it go by. So that's restated too, in the same way as `wash_from` below.
+    in_washer = turns.in_with(job.washer, timings[..place])
+    stalls_since = in_washer.sum(other => max(0, other.leaves - max(other.washed, went_in[place])))
+    queued = min(midnight, went_in[place] + stalls_since - stalls_ahead)
 
     // Each is given the minute that it would have gone in to be where it is, had only the loads
     // that are still in the washer ever stalled it.
-    var enters = timing.leaves - job.washer.wash_time(), origin = Origin.left_in_dryer(timing.dryer)
+    var wash_from = timing.leaves - job.washer.wash_time()
+    var origin = Origin.left_in_dryer(timing.dryer)
     if timing.leaves > midnight {
       // Loads that were started all at once may still be queuing, and go in as their turn comes.
-      enters = min(midnight, timing.washed - stalls_ahead - job.washer.wash_time())
+      wash_from = min(midnight, timing.washed - stalls_ahead - job.washer.wash_time())
       origin = :left_in_washer
       stalls_ahead += timing.stall()
     }
@@ -38,7 +39,7 @@ pub fn at(midnight: Int, jobs: [Job]) -> List<Carried> {
     found.push(Carried {
       place,
       job: Job {
-        enters: enters - midnight,
+        wash_from: wash_from - midnight,
         washer: Washer { ..job.washer, dryers: job.dryers() },
         drying: job.drying,
         departs: job.departs - midnight,

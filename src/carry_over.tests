@@ -1,7 +1,7 @@
 import ./dryer_changes
 import ./forecast { DryerChange, queue }
 import ./plant
-import ./plant { Minutes, Turn }
+import ./plant { Minutes, Stretch }
 
 // The first is dry at 16, and the second has dryer 1 from 15 until 75.
 test "a load keeps its dryer, though the one before it is dry and forgotten" {
@@ -13,16 +13,16 @@ test "a load keeps its dryer, though the one before it is dry and forgotten" {
 
 // The days are only a few minutes long, so midnights fall in washes, stalls and changes of dryers.
 test "a forecast that's carried from day to day is what the plant does without stopping" (
-  turns: List<Turn>,
+  stretches: List<Stretch>,
   day_length: Minutes,
 ) {
-  whole = plant.day_of(turns[..min(turns.size, 12)])
+  whole = plant.day_of(stretches[..min(stretches.size, 12)])
   seen = plant.watch(whole.jobs, whole.dryers, whole.changes).map(exit => exit.timing)
   var jobs = List<Job>(), places = List<Int>(), begins = 0
   while seen.any(timing => timing.ready > begins) {
     for place, job in whole.jobs {
-      if not (begins <= job.enters < begins + day_length) { continue }
-      jobs.push(Job { ..job, enters: job.enters - begins })
+      if not (begins <= job.wash_from < begins + day_length) { continue }
+      jobs.push(Job { ..job, wash_from: job.wash_from - begins })
       places.push(place)
     }
 
@@ -43,7 +43,8 @@ test "a forecast that's carried from day to day is what the plant does without s
     (jobs, places) = (carried.map(it => it.job), carried.map(it => places[it.place]))
     begins += day_length
     expect places.size
-      == seen.count(timing => timing.ready > begins) - whole.jobs.count(job => job.enters >= begins)
+      == seen.count(timing => timing.ready > begins)
+        - whole.jobs.count(job => job.wash_from >= begins)
   }
 
   expect jobs.is_empty()

@@ -24,7 +24,7 @@ pub fn apply(jobs: [Job], changes: [DryerChange]) -> List<Job> {
     spec before = changed
     timings = forecast(changed)
     for i, timing in timings {
-      if changed[i].enters <= change.minute < timing.leaves { changed[i].change = change }
+      if changed[i].wash_from <= change.minute < timing.leaves { changed[i].change = change }
     }
 
     prove if are_in_order(changes) and forecast(changed) returns updated {
@@ -59,7 +59,7 @@ pub spec fn are_same_loads(jobs: [Job], changed: [Job]) -> Bool {
 // How many dryers are in service at some minute of a load's time in the washer.
 spec fn in_service(job: Job, changes: [DryerChange], minute: Int) -> Int {
   latest = changes.last() else return job.washer.dryers
-  if job.enters <= latest.minute <= minute { return latest.dryers }
+  if job.wash_from <= latest.minute <= minute { return latest.dryers }
   in_service(job, changes[..changes.size - 1], minute)
 }
 

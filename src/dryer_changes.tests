@@ -1,6 +1,6 @@
 import ./forecast { queue }
 import ./plant
-import ./plant { Turn }
+import ./plant { Stretch }
 
 // Each load's minute of leaving the washer, and its dryer.
 fn exits(jobs: [Job], changes: [(Int, Int)]) -> List<(Int, Int)> {
@@ -25,9 +25,9 @@ test "a load that leaves at the very minute that its dryer is taken away has got
 }
 
 test "the forecast is what the plant does, however the pace and the dryers change" (
-  turns: List<Turn>,
+  stretches: List<Stretch>,
 ) {
-  day = plant.day_of(turns)
+  day = plant.day_of(stretches)
   (jobs, seen) = (apply(day.jobs, day.changes), plant.watch(day.jobs, day.dryers, day.changes))
   expect forecast(jobs) == seen.map(exit => exit.timing)
   expect jobs.map(job => Int(job.dryers())) == seen.map(exit => exit.in_service)

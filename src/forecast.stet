@@ -21,12 +21,12 @@ pub data DryerChange { minute: Size, dryers: DryerCount }
 // A load is the day's own, or was left in the plant by an earlier day.
 pub type Origin = own | left_in_washer | left_in_dryer(Dryer)
 
-// A load, as far as the forecast cares. Its wash counts from `enters`. `washer` is the setup that
-// it went in with, and `change` is the last change of dryers while it was in there. A load that's
-// waiting or left from an earlier day has its turn no sooner than `queued`, and any other no sooner
-// than `enters`.
+// A load, as far as the forecast cares. Its wash counts from `wash_from`. `washer` is the setup
+// that it went in with, and `change` is the last change of dryers while it was in there. A load
+// that's waiting or left from an earlier day has its turn no sooner than `queued`, and any other no
+// sooner than `wash_from`.
 pub data Job {
-  enters: Int,
+  wash_from: Int,
   washer: Washer,
   drying: DryingTime,
   departs: Int,
@@ -41,7 +41,7 @@ pub fn Job.is_waiting(self) -> Bool { @origin is :own and @queued is not none }
 pub fn Job.dryers(self) -> DryerCount { @change?.dryers else @washer.dryers }
 
 // A load can't take a dryer before that was brought in.
-fn Job.dryers_since(self) -> Int { @change?.minute else @enters }
+fn Job.dryers_since(self) -> Int { @change?.minute else @wash_from }
 
 // From `washed` until `leaves` the load is waiting for a dryer, and the washer stands still. Dryers
 // are numbered from 0.
@@ -53,7 +53,7 @@ pub fn forecast(jobs: [Job]) -> List<Timing> {
   claim result.size == jobs.size and follows_the_rules(jobs, result)
 
   var timings = List<Timing>()
-  opening = jobs.first()?.enters else 0
+  opening = jobs.first()?.wash_from else 0
   var free_from = [opening; most_dryers]
   for done, job in jobs {
     invariant timings.size == done and follows_the_rules(jobs, timings)
@@ -88,16 +88,16 @@ fn washed_at(jobs: [Job], ahead: [Timing]) -> Int {
   claim result == end_of_wash(jobs[ahead.size], ahead)
 
   job = jobs[ahead.size]
-  previous = ahead.last() else return job.enters + job.washer.wash_time()
+  previous = ahead.last() else return job.wash_from + job.washer.wash_time()
   in_step = previous.leaves + job.washer.pace
 
   // Most loads queue right behind the one in front, so there's no need to add up the stalls.
   in_front = jobs[ahead.size - 1]
-  if job.enters == in_front.enters and job.washer == in_front.washer { return in_step }
+  if job.wash_from == in_front.wash_from and job.washer == in_front.washer { return in_step }
 
   // A stall stops the whole tunnel, so it holds this load up even if there's a gap in front of it.
-  held_up = ahead.sum(timing => max(0, timing.leaves - max(timing.washed, job.enters)))
-  max(in_step, job.enters + job.washer.wash_time() + held_up)
+  held_up = ahead.sum(timing => max(0, timing.leaves - max(timing.washed, job.wash_from)))
+  max(in_step, job.wash_from + job.washer.wash_time() + held_up)
 }
 
 // The dryer that can take a load soonest. Of several that can, it's the lowest.
@@ -158,7 +158,7 @@ spec fn leave_in_order(jobs: [Job], timings: [Timing]) -> Bool {
   require timings.size <= jobs.size
 
   every i in 0..timings.size {
-    jobs[i].enters + jobs[i].washer.pace * jobs[i].washer.compartments
+    jobs[i].wash_from + jobs[i].washer.pace * jobs[i].washer.compartments
         <= timings[i].washed
         <= timings[i].leaves
       and (i == 0 or timings[i].washed >= timings[i - 1].leaves + jobs[i].washer.pace)
@@ -175,7 +175,8 @@ spec fn wash_on_time(jobs: [Job], timings: [Timing]) -> Bool {
 // A wash takes its usual time, plus every minute of stall since the load went in, even if there's
 // a gap in front of it. It only takes longer than that to stay one beat behind the load in front.
 spec fn end_of_wash(job: Job, ahead: [Timing]) -> Int {
-  alone = job.enters + job.washer.pace * job.washer.compartments + stalled_since(job.enters, ahead)
+  alone =
+    job.wash_from + job.washer.pace * job.washer.compartments + stalled_since(job.wash_from, ahead)
   if ahead.last() is some(in_front) { max(alone, in_front.leaves + job.washer.pace) } else { alone }
 }
 

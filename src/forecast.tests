@@ -2,7 +2,7 @@
 // takes 10 minutes, and a load can leave every 5.
 pub fn queue(dryers: DryerCount, loads: [(Int, Int)]) -> List<Job> {
   washer = Washer { pace: 5, dryers, compartments: 2 }
-  loads.map(((drying, departs)) => Job { enters: 0, washer, drying, departs })
+  loads.map(((drying, departs)) => Job { wash_from: 0, washer, drying, departs })
 }
 
 expect forecast([]).is_empty() and lateness([]) == 0
@@ -27,7 +27,7 @@ test "a waiting load takes the dryer that comes free first, and not the one that
 
 test "a stall holds up a load that has a gap in front of it" {
   var jobs = queue(1, [(8, 0), (5, 0), (5, 0)])
-  jobs[2].enters = 14
+  jobs[2].wash_from = 14
 
   // The washer stands still from 15 to 18, so the last load's wash takes 13 minutes.
   expect forecast(jobs).map(timing => timing.washed) == [10, 15, 27]
@@ -40,12 +40,12 @@ test "a load only uses the dryers that are in service for it" {
     == [(0, 10), (1, 15), (0, 40), (1, 45)]
 }
 
-// `entries` are the minutes at which the loads went into the washer.
-pub data Seen { entries: List<Int>, timings: List<Timing> }
+// `turns` are the minutes at which the loads went into the washer.
+pub data Seen { turns: List<Int>, timings: List<Timing> }
 
 // Runs the plant a minute at a time, as someone standing beside it would see it.
 pub fn watch_the_plant(jobs: [Job], washer: Washer) -> Seen {
-  var entries = List<Int>()
+  var turns = List<Int>()
   var timings = List<Timing>(), drying_left = List.filled(washer.dryers, 0)
   var tunnel = List<Int>()  // how long each load that's in it has been moving
   var since_entry: Int = washer.pace, waited = 0, minute = 0
@@ -67,9 +67,9 @@ pub fn watch_the_plant(jobs: [Job], washer: Washer) -> Seen {
 
     if not is_stalled {
       next = jobs.get(timings.size + tunnel.size)
-      if next is some(job) and job.enters <= minute and since_entry >= washer.pace {
+      if next is some(job) and job.wash_from <= minute and since_entry >= washer.pace {
         tunnel.push(0)
-        entries.push(minute)
+        turns.push(minute)
         since_entry = 0
       }
 
@@ -82,17 +82,17 @@ pub fn watch_the_plant(jobs: [Job], washer: Washer) -> Seen {
     minute += 1
   }
 
-  Seen { entries, timings }
+  Seen { turns, timings }
 }
 
 test "the forecast is what the plant does, minute by minute" (
   washer: Washer,
   loads: List<(DryingTime, u8?)>,
 ) {
-  var jobs = List<Job>(), enters = 0
+  var jobs = List<Job>(), wash_from = 0
   for (drying, pause) in loads {
-    enters += pause else 0
-    jobs.push(Job { enters, washer, drying, departs: 0 })
+    wash_from += pause else 0
+    jobs.push(Job { wash_from, washer, drying, departs: 0 })
   }
 
   expect forecast(jobs) == watch_the_plant(jobs, washer).timings

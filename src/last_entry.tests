@@ -93,13 +93,18 @@ test "on any evening, just the waiting loads that the plant can't take today are
     for Booking { count, drying } in bookings {
       details = laundry.ann.details(:towels, 2 * drying, "23:59")
       laundry.ann.client.send(Server.loads.add(details, count))
-      jobs.extend(List.filled(count, Job { enters: now, washer, drying: 2 * drying, departs: 0 }))
+      jobs.extend(List.filled(count, Job {
+        wash_from: now,
+        washer,
+        drying: 2 * drying,
+        departs: 0,
+      }))
     }
 
     for load in laundry.order()[..started - 1] { laundry.start(load) }
-    entries = watch_the_plant(jobs, washer).entries
+    turns = watch_the_plant(jobs, washer).turns
     numbers = List.filled_by(jobs.size, i => i + 1)
-    too_late = numbers.filter(number => number >= started and entries[number - 1] >= 1440)
+    too_late = numbers.filter(number => number >= started and turns[number - 1] >= 1440)
     tab = laundry.ann.client.open_tab("/")
     expect marked(tab, ".loads > li") == too_late
     tab.click("My loads")

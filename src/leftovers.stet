@@ -81,7 +81,7 @@ fn follow(
 
 fn at_midnight(planned: Plan) -> List<Leftover> {
   carry_over.at(planned.midnight, planned.jobs).map(carried => {
-    Job { enters, washer, origin, queued, .. } = carried.job
+    Job { wash_from, washer, origin, queued, .. } = carried.job
     load = planned.loads[carried.place]
     started_at = planned.started_at(carried.place) else panic("waiting loads aren't carried over")
     Leftover {
@@ -89,10 +89,10 @@ fn at_midnight(planned: Plan) -> List<Leftover> {
       load_id: load.id,
       number: planned.number(carried.place),
       started_at: started_at - planned.midnight,
-      enters,
+      wash_from,
       washer,
       origin,
-      queued,
+      earliest_turn: queued,
     }
   })
 }

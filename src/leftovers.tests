@@ -27,7 +27,7 @@ fn busy_days(count: Int) -> (State, List<Job>) {
 
       db.loads.insert((date(day), load_id), Private("mercy", load))
       order.started.push(Start { load_id, minute, washer: usual_washer })
-      jobs.push(Job { enters: day * 1440 + minute, washer: usual_washer, drying, departs: 0 })
+      jobs.push(Job { wash_from: day * 1440 + minute, washer: usual_washer, drying, departs: 0 })
     }
 
     db.orders.put(date(day), order)

@@ -39,8 +39,8 @@ fn date(day: Int) -> Date { monday.plus_days(day) else never }
 
 fn Logbook.today(self) -> Int { @minute / 1440 }
 
-fn job(enters: Int, drying: Int) -> Job {
-  Job { enters, washer: Washer { pace: 4, dryers: 4, compartments: 8 }, drying, departs: 0 }
+fn job(wash_from: Int, drying: Int) -> Job {
+  Job { wash_from, washer: Washer { pace: 4, dryers: 4, compartments: 8 }, drying, departs: 0 }
 }
 
 fn Logbook.change_dryers(edit self, minute: Int, dryers: Int) {
@@ -126,7 +126,7 @@ fn check_pages(laundry: Laundry, log: Logbook) {
       is_forgotten = real.leaves <= day * 1440 and row.timing.stall() == 0
       washed = if is_forgotten { real.leaves } else { real.washed }
       expect as_in_plant(row, day) == Timing { ..real, washed }
-      expect row.started_at == log.jobs[left[i]].enters - day * 1440
+      expect row.started_at == log.jobs[left[i]].wash_from - day * 1440
     }
   }
 

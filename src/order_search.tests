@@ -3,7 +3,7 @@ import ./arranging { arranged }
 import ./dryer_changes
 import ./forecast { Washer, queue }
 import ./plant
-import ./plant { Few, Minutes, Turn }
+import ./plant { Few, Minutes, Stretch }
 
 test "a load is shifted past the other free places, in either direction" {
   var order: List<Size> = [0, 1, 2, 3, 4]
@@ -13,24 +13,24 @@ test "a load is shifted past the other free places, in either direction" {
   expect order == [4, 1, 2, 3, 0]
 }
 
-type Turns = List<Turn> where it.size <= 6
+type Stretches = List<Stretch> where it.size <= 6
 type Waiting = List<(Minutes, Minutes)> where 1 <= it.size <= 12
 
 test "the search's own sums agree with the forecast, behind any started loads" (
-  turns: Turns,
+  stretches: Stretches,
   waiting: Waiting,
   pause: Minutes,
   pace: Few,
   dryers: Few,
 ) {
-  day = plant.day_of(turns)
-  enters = turns.sum(turn => turn.pause else 0) + pause - 1
+  day = plant.day_of(stretches)
+  wash_from = stretches.sum(stretch => stretch.pause else 0) + pause - 1
   washer = Washer { pace, dryers, compartments: 2 }
   jobs = dryer_changes.apply(day.jobs, day.changes) + waiting.map(((drying, truck_in)) => Job {
-    enters,
+    wash_from,
     washer,
     drying,
-    departs: enters + 3 * truck_in,
+    departs: wash_from + 3 * truck_in,
   })
 
   started = day.jobs.size

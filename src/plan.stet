@@ -3,7 +3,7 @@ import time { Date }
 import ../share/minutes
 import ./access { Viewer }
 import ./dryer_changes
-import ./entries
+import ./turns
 import ./forecast { DryerChange, Job, Washer, forecast }
 import ./leftovers
 import ./loads
@@ -34,7 +34,7 @@ pub fn Plan.number(self, place: Int) -> Int {
 
 pub fn Plan.started_at(self, place: Size) -> Int? {
   if place >= @started { return none }
-  @leftovers.get(place)?.started_at else @jobs[place].enters
+  @leftovers.get(place)?.started_at else @jobs[place].wash_from
 }
 
 pub fn Plan.is_pinned(self, place: Size) -> Bool { @pinned.has(@loads[place].id) }
@@ -55,7 +55,7 @@ pub fn Plan.pinned_places(self) -> List<Size> {
 // The ids of the waiting loads whose turns to go in don't come before the day is over.
 fn Plan.kept_out(self) -> Set<Text> {
   var ids = Set<Text>()
-  for place, turn in entries.of(@jobs, forecast(@jobs)) {
+  for place, turn in turns.of(@jobs, forecast(@jobs)) {
     if place >= @started and turn >= @midnight { ids.add(@loads[place].id) }
   }
 
@@ -155,7 +155,7 @@ pub fn gather(
 
   // The waiting loads go by the setup, the clock and the first one's turn, and the started ones by
   // the changes of dryers.
-  claim queues_from(result, next_entry(clock, day, setup), setup.washer)
+  claim queues_from(result, earliest_turn(clock, day, setup), setup.washer)
   spec in_washer = result.jobs[..result.started]
   claim in_washer == dryer_changes.apply(
     as_started(clock, day, ahead, order.started, result.loads[..result.started]),
@@ -181,8 +181,8 @@ pub fn gather(
     }
   }
 
-  from = next_entry(clock, day, setup)
-  turn = entries.next(jobs, from, setup.washer)
+  from = earliest_turn(clock, day, setup)
+  turn = turns.next(jobs, from, setup.washer)
   queued =
     waiting.map(load => Job { ..job(clock, day, load.details, turn, setup.washer), queued: from })
   prove (jobs + queued)[..started.size] == jobs and (started + waiting)[..started.size] == started
@@ -213,14 +213,14 @@ pub spec fn lays_out(plan: Plan, order: Order, is_over: Bool) -> Bool {
 spec fn keeps_starts(plan: Plan, order: Order, clock: WallClock, day: Date) -> Bool {
   plan.started == plan.leftovers.size + order.started.size
     and (every i, left in plan.leftovers {
-      plan.jobs[i].enters == left.enters
+      plan.jobs[i].wash_from == left.wash_from
         and plan.jobs[i].washer == left.washer
         and plan.jobs[i].origin == left.origin
-        and plan.jobs[i].queued == left.queued
+        and plan.jobs[i].queued == left.earliest_turn
     })
     and every i, start in order.started {
       started = plan.jobs[plan.leftovers.size + i]
-      started.enters == clock.reaches(day, start.reading())
+      started.wash_from == clock.reaches(day, start.reading())
         and started.washer == start.washer
         and started.origin is :own
         and not started.is_waiting()
@@ -247,7 +247,7 @@ pub spec fn has_loads_as_saved(
 pub spec fn queues_from(plan: Plan, minute: Int, washer: Washer) -> Bool {
   every i in plan.started..plan.jobs.size {
     plan.jobs[i].queued == minute
-      and plan.jobs[i].enters == entries.next(plan.jobs[..plan.started], minute, washer)
+      and plan.jobs[i].wash_from == turns.next(plan.jobs[..plan.started], minute, washer)
       and plan.jobs[i].washer == washer
       and plan.jobs[i].change is none
       and plan.jobs[i].origin is :own
@@ -266,9 +266,9 @@ fn as_started(
   List.filled_by(booked.size, i => {
     if ahead.get(i) is some(left) {
       Job {
-        ..job(clock, day, booked[i].details, left.enters, left.washer),
+        ..job(clock, day, booked[i].details, left.wash_from, left.washer),
         origin: left.origin,
-        queued: left.queued,
+        queued: left.earliest_turn,
       }
     } else {
       start = starts[i - ahead.size]
@@ -278,11 +278,17 @@ fn as_started(
 }
 
 // A load that hasn't been started can't go in before the washer opens, or in the past.
-pub fn next_entry(clock: WallClock, day: Date, setup: Setup) -> Int {
+pub fn earliest_turn(clock: WallClock, day: Date, setup: Setup) -> Int {
   opens = clock.reaches(day, Reading { minute: minutes.of(setup.opens) })
   if day == clock.today { max(opens, clock.minute) } else { opens }
 }
 
-pub fn job(clock: WallClock, day: Date, details: LoadDetails, enters: Int, washer: Washer) -> Job {
-  Job { enters, washer, drying: details.drying, departs: details.departs(clock, day) }
+pub fn job(
+  clock: WallClock,
+  day: Date,
+  details: LoadDetails,
+  wash_from: Int,
+  washer: Washer,
+) -> Job {
+  Job { wash_from, washer, drying: details.drying, departs: details.departs(clock, day) }
 }

@@ -4,7 +4,7 @@ import server/private_rows { Private }
 import ./access { any_lead }
 import ./laundry { monday }
 import ./plant
-import ./plant { Day, Minutes, Turn }
+import ./plant { Day, Minutes, Stretch }
 import ./runs
 import ./state { Load }
 import ./wall_clock
@@ -24,7 +24,7 @@ fn when(evening: Evening, minute: Int) -> (Date, Reading) {
 fn plan_at_the_last_load(night: Day, evening: Evening, is_started: Bool) -> Plan {
   var db = State {}
   for i, job in night.jobs {
-    ((day, reading), load_id) = (when(evening, job.enters), "{i}")
+    ((day, reading), load_id) = (when(evening, job.wash_from), "{i}")
     load = Load { linen: :towels, drying: job.drying, truck_day: day, truck_time: midnight_hour }
     db.loads.insert((day, load_id), Private("mercy", load))
     db.setups.put(day, Setup { opens: midnight_hour, washer: job.washer })
@@ -45,30 +45,30 @@ fn plan_at_the_last_load(night: Day, evening: Evening, is_started: Bool) -> Plan
     db.dryer_changes.put(when(evening, change.minute), change.dryers)
   }
 
-  (today, reading) = when(evening, night.jobs[night.jobs.size - 1].enters)
+  (today, reading) = when(evening, night.jobs[night.jobs.size - 1].wash_from)
   for_day(db, any_lead(), wall_clock.read(db, today.start_of_day() + 1m * reading.minute), today)
 }
 
 // When the last load would be ready, in the plant's minutes.
 fn promise(night: Day, evening: Evening, is_started: Bool) -> Int {
   timings = forecast(plan_at_the_last_load(night, evening, is_started).jobs)
-  is_tuesday = night.jobs[night.jobs.size - 1].enters >= evening
+  is_tuesday = night.jobs[night.jobs.size - 1].wash_from >= evening
   timings[timings.size - 1].ready + evening - if is_tuesday { 0 } else { 1440 }
 }
 
-type Turns = List<Turn> where 1 <= it.size <= 8
+type Stretches = List<Stretch> where 1 <= it.size <= 8
 
 test "the next load is promised for when it's ready if it's started as its turn comes" (
-  turns: Turns,
+  stretches: Stretches,
   evening: Evening,
   last_pace: Minutes,
 ) {
-  var night = plant.day_of(turns + [Turn { ..turns[0], pause: none, dryers: none }])
+  var night = plant.day_of(stretches + [Stretch { ..stretches[0], pause: none, dryers: none }])
   last = night.jobs.size - 1
   night.jobs[last].washer.pace = last_pace
   promised = promise(night, evening, is_started: false)
 
-  night.jobs[last].enters = plant.last_entry(night.jobs, night.dryers, night.changes)
+  night.jobs[last].wash_from = plant.last_turn(night.jobs, night.dryers, night.changes)
   expect promised == plant.watch(night.jobs, night.dryers, night.changes)[last].timing.ready
   expect promised == promise(night, evening, is_started: true)
 }
@@ -77,20 +77,28 @@ test "the next load is promised for when it's ready if it's started as its turn 
 // 00:00.
 test "the next load's turn allows for last night's, though the load that delayed them is forgotten" {
   slower = Washer { pace: 3, dryers: 2, compartments: 2 }
-  var night = Day { jobs: List.filled(4, Job { enters: 0, washer: slower, drying: 1, departs: 0 }) }
-  (night.jobs[0].washer.pace, night.jobs[3].enters) = (2, 5)
+  var night = Day {
+    jobs: List.filled(4, Job { wash_from: 0, washer: slower, drying: 1, departs: 0 }),
+  }
+
+  (night.jobs[0].washer.pace, night.jobs[3].wash_from) = (2, 5)
   expect promise(night, 5, is_started: false) == 15
 }
 
 test "on a night when the setup doesn't change, the turns change no time and no run" (
-  turns: Turns,
+  stretches: Stretches,
   evening: Evening,
 ) {
-  night =
-    plant.day_of(turns.map(turn => Turn { ..turn, pace: none, compartments: none, dryers: none }))
+  night = plant.day_of(stretches.map(stretch => Stretch {
+    ..stretch,
+    pace: none,
+    compartments: none,
+    dryers: none,
+  }))
+
   Plan { jobs, loads, changes, .. } = plan_at_the_last_load(night, evening, is_started: false)
   var from_now = jobs.map(job => Job { ..job, queued: none })
-  from_now[jobs.size - 1].enters = jobs[jobs.size - 1].queued else never
+  from_now[jobs.size - 1].wash_from = jobs[jobs.size - 1].queued else never
   whose = loads.map(load => night.distributors[load.id.to_int() else never])
   expect forecast(jobs) == forecast(from_now)
   expect runs.find(jobs, changes, whose) == runs.find(from_now, changes, whose)

@@ -34,7 +34,7 @@ pub fn watch(jobs: [Job], dryers: Int, changes: [DryerChange]) -> List<Exit> {
     if not is_stalled {
       since_exit += 1
       for i, job in jobs {
-        if job.enters <= minute { washing_left[i] = max(0, washing_left[i] - 1) }
+        if job.wash_from <= minute { washing_left[i] = max(0, washing_left[i] - 1) }
       }
     }
 
@@ -49,15 +49,15 @@ pub fn watch(jobs: [Job], dryers: Int, changes: [DryerChange]) -> List<Exit> {
 
 // Watches the washer's mouth, and returns the minute at which the last of the loads goes in. Each
 // waits for the washer to be moving, the one in front to have moved on, and a compartment.
-pub fn last_entry(jobs: [Job], dryers: Int, changes: [DryerChange]) -> Int {
+pub fn last_turn(jobs: [Job], dryers: Int, changes: [DryerChange]) -> Int {
   exits = watch(jobs, dryers, changes).map(exit => exit.timing)
-  var gone_in = 0, gone_out = 0, blocked_for = 0, minute = jobs[0].enters
+  var gone_in = 0, gone_out = 0, blocked_for = 0, minute = jobs[0].wash_from
   loop {
     while gone_out < gone_in and exits[gone_out].leaves <= minute { gone_out += 1 }
     is_stalled = gone_out < gone_in and exits[gone_out].washed <= minute
     next = jobs[gone_in]
     has_room = blocked_for == 0 and gone_in - gone_out < next.washer.compartments
-    if not is_stalled and has_room and next.enters <= minute {
+    if not is_stalled and has_room and next.wash_from <= minute {
       (gone_in, blocked_for) = (gone_in + 1, next.washer.pace)
       if gone_in == jobs.size { return minute }
     }
@@ -75,7 +75,7 @@ pub type Person = ann | bo | cy
 pub data Batch { whose: Person, count: Few, drying: Minutes, truck_in: Minutes }
 
 // Some loads are started. After `pause` minutes, the shift lead may change the setup.
-pub data Turn { batch: Batch, pause: Minutes?, pace: Few?, compartments: Few?, dryers: Few? }
+pub data Stretch { batch: Batch, pause: Minutes?, pace: Few?, compartments: Few?, dryers: Few? }
 
 // `jobs` are as they went in, but for the last few, which are `waiting`. `dryers` is the number
 // that the day began with.
@@ -92,19 +92,19 @@ pub fn Day.watch(self) -> List<Exit> {
   var jobs = copy @jobs
   if @waiting > 0 {
     first = jobs.size - @waiting
-    turn = last_entry(jobs[..first + 1], @dryers, @changes)
-    for edit job in jobs[first..] { job.enters = turn }
+    turn = last_turn(jobs[..first + 1], @dryers, @changes)
+    for edit job in jobs[first..] { job.wash_from = turn }
   }
 
   watch(jobs, @dryers, @changes)
 }
 
-pub fn day_of(turns: [Turn]) -> Day {
+pub fn day_of(stretches: [Stretch]) -> Day {
   var day = Day {}, washer = Washer { pace: 2, dryers: 2, compartments: 2 }, minute = 0
-  for Turn { batch, pause, pace, compartments, dryers } in turns {
+  for Stretch { batch, pause, pace, compartments, dryers } in stretches {
     for _ in 0..batch.count {
       departs = minute + 4 * batch.truck_in
-      day.jobs.push(Job { enters: minute, washer, drying: batch.drying, departs })
+      day.jobs.push(Job { wash_from: minute, washer, drying: batch.drying, departs })
       day.distributors.push(batch.whose.name)
     }
 

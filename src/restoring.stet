@@ -18,7 +18,7 @@ pub fn restored(waiting: [Text], pinned: [Text], earlier: [Text]) -> List<Text> 
   ids
 }
 
-// Hands the places that the `returning` loads have to those loads in turn.
+// Hands the places that the `returning` loads have to those loads, one after another.
 fn share_places(waiting: [Text], returning: [Text]) -> List<Text> {
   claim shares_places(result, waiting, returning)
 

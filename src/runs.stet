@@ -3,7 +3,7 @@
 part proofs/runs
 
 import ./dryer_changes
-import ./entries
+import ./turns
 import ./forecast {
   DryerChange, Job, Timing, follows_the_rules, forecast, minutes_late, nobody_overtakes,
 }
@@ -203,9 +203,9 @@ fn quicker_forecast(
 ) -> List<Timing> {
   proved require timings.size == jobs.size
   claim result.size == jobs.size
-  claim result == forecast(entries.line_up(quicker_day(jobs, changes, timings, places)))
+  claim result == forecast(turns.line_up(quicker_day(jobs, changes, timings, places)))
 
-  forecast(entries.line_up(quicker_day(jobs, changes, timings, places)))
+  forecast(turns.line_up(quicker_day(jobs, changes, timings, places)))
 }
 
 // The same loads, but with those at `places` drying just fast enough.

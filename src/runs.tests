@@ -1,6 +1,6 @@
 import ./forecast { DryerCount, DryingTime, queue }
 import ./plant
-import ./plant { Day, Exit, Person, Turn }
+import ./plant { Day, Exit, Person, Stretch }
 
 // With two dryers at this pace, a load is slow if it takes over 10 minutes.
 fn runs_of(loads: [(Str, Int, Int)]) -> List<Run> {
@@ -33,7 +33,7 @@ test "a slow load that only comes once the stall is over isn't part of the run" 
   expect runs.map(run => run.places) == [[0, 1]]
 }
 
-test "two distributors whose slow loads take turns each have a run" {
+test "two distributors whose slow loads alternate each have a run" {
   runs = runs_of([("ann", 30, 0), ("bo", 30, 0), ("cy", 5, 0)])
   expect runs.map(run => (run.places, run.stall)) == [([0], 20), ([1], 15)]
 }
@@ -69,9 +69,9 @@ fn slow_marks(jobs: [Job]) -> List<Bool> {
 // The first is dry at 20. The second is washed at 19, or at 20.
 test "a load needn't suit one whose wash ends in the minute that it's dry" {
   var jobs = queue(2, [(10, 0), (1, 0)])
-  (jobs[1].enters, jobs[1].washer.pace) = (17, 1)
+  (jobs[1].wash_from, jobs[1].washer.pace) = (17, 1)
   expect slow_marks(jobs) == [true, false]
-  jobs[1].enters = 18
+  jobs[1].wash_from = 18
   expect slow_marks(jobs) == [false, false]
 }
 
@@ -157,8 +157,10 @@ fn is_at_dryers(exit: Exit, minute: Int) -> Bool {
   exit.timing.washed <= minute < exit.timing.ready
 }
 
-test "the runs, the culprits and their costs are those that the plant shows" (turns: List<Turn>) {
-  day = plant.day_of(turns[..min(turns.size, 8)])
+test "the runs, the culprits and their costs are those that the plant shows" (
+  stretches: List<Stretch>,
+) {
+  day = plant.day_of(stretches[..min(stretches.size, 8)])
   jobs = dryer_changes.apply(day.jobs, day.changes)
   expect find(jobs, day.changes, day.distributors) == watch_for_runs(day)
   expect culprits(jobs, day.changes, day.distributors).sorted_by(culprit => culprit.places[0])
@@ -167,22 +169,22 @@ test "the runs, the culprits and their costs are those that the plant shows" (tu
 
 fn with_waiting(day: Day) -> List<Job> {
   var jobs = dryer_changes.apply(day.jobs, day.changes)
-  for edit job in jobs[jobs.size - day.waiting..] { job.queued = job.enters }
-  entries.line_up(jobs)
+  for edit job in jobs[jobs.size - day.waiting..] { job.queued = job.wash_from }
+  turns.line_up(jobs)
 }
 
-type SomeTurns = List<Turn> where 1 <= it.size <= 8
+type SomeStretches = List<Stretch> where 1 <= it.size <= 8
 
-fn day_with_waiting(turns: SomeTurns) -> Day {
-  last = turns[turns.size - 1]
-  day = plant.day_of(turns[..turns.size - 1].list() + [Turn { ..last, dryers: none }])
+fn day_with_waiting(stretches: SomeStretches) -> Day {
+  last = stretches[stretches.size - 1]
+  day = plant.day_of(stretches[..stretches.size - 1].list() + [Stretch { ..last, dryers: none }])
   Day { ..day, waiting: last.batch.count }
 }
 
 test "on the day that a cost is measured against, the waiting loads have their own turn" (
-  turns: SomeTurns,
+  stretches: SomeStretches,
 ) {
-  day = day_with_waiting(turns)
+  day = day_with_waiting(stretches)
   expect find(with_waiting(day), day.changes, day.distributors) == watch_for_runs(day)
   expect culprits(with_waiting(day), day.changes, day.distributors)
       .sorted_by(culprit => culprit.places[0])
@@ -190,10 +192,10 @@ test "on the day that a cost is measured against, the waiting loads have their o
 }
 
 test "while the setup doesn't change, waiting for a turn changes no time and no run" (
-  turns: SomeTurns,
+  stretches: SomeStretches,
 ) {
-  day = day_with_waiting(turns.map(turn => Turn {
-    ..turn,
+  day = day_with_waiting(stretches.map(stretch => Stretch {
+    ..stretch,
     pace: none,
     compartments: none,
     dryers: none,
@@ -216,13 +218,13 @@ test "someone whose loads are the only slow ones is always blamed for a stall" (
 // Ann's loads suit the setup that they go in with, and the others dry in a minute. So a stall can
 // only come of hers and a later change, however it's decided which loads are slow.
 test "whoever fills the dryers is named, though the pace changes or the dryers are cut" (
-  turns: List<Turn>,
+  stretches: List<Stretch>,
   is_pace_steady: Bool,
 ) {
-  var day = plant.day_of(turns[..min(turns.size, 12)].map(turn => Turn {
-    ..turn,
-    pace: if is_pace_steady { none } else { turn.pace },
-    dryers: if is_pace_steady and turn.dryers == 1 { turn.dryers } else { none },
+  var day = plant.day_of(stretches[..min(stretches.size, 12)].map(stretch => Stretch {
+    ..stretch,
+    pace: if is_pace_steady { none } else { stretch.pace },
+    dryers: if is_pace_steady and stretch.dryers == 1 { stretch.dryers } else { none },
   }))
 
   for i, whose in day.distributors {
@@ -237,9 +239,9 @@ test "whoever fills the dryers is named, though the pace changes or the dryers a
 
 // This knows nothing of how loads are sorted into runs.
 test "someone whose slow loads make another's miss its truck is always named for that" (
-  turns: List<Turn>,
+  stretches: List<Stretch>,
 ) {
-  day = plant.day_of(turns[..min(turns.size, 12)])
+  day = plant.day_of(stretches[..min(stretches.size, 12)])
   named = culprits(dryer_changes.apply(day.jobs, day.changes), day.changes, day.distributors)
   for whose in Person.all {
     theirs = named.filter(blame => day.distributors[blame.places[0]] == whose.name)

@@ -48,7 +48,7 @@ export mutation load(_: Staff, now: Now, edit db: State, edit tx: Tx, day: Date)
   }
 
   add_hospitals(edit db.hospitals, edit db.names)
-  begins = plan.next_entry(clock, day, washer.setup_on(db.setups, day)).ceil_div(5) * 5
+  begins = plan.earliest_turn(clock, day, washer.setup_on(db.setups, day)).ceil_div(5) * 5
 
   // A hospital that has been given to a real distributor gets no more made-up loads.
   batch =

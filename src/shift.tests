@@ -48,7 +48,7 @@ data Logbook {
 fn Logbook.start_next(edit self) {
   load = @waiting.remove(0)
   departs = load.details.truck_time.hour * 60 + load.details.truck_time.minute
-  @day.jobs.push(Job { enters: @minute, washer: @washer, drying: load.details.drying, departs })
+  @day.jobs.push(Job { wash_from: @minute, washer: @washer, drying: load.details.drying, departs })
   @day.distributors.push(load.details.hospital_id)
   @started.push(load)
 }

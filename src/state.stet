@@ -61,16 +61,22 @@ pub data UsedOrder { id: Text, used_at: Moment, replaced: List<Text>? }
 
 // A load that's in the plant when a later day begins. `day` and `number` are its place in its own
 // day's order, and the minutes are the later day's. The last four say where it has got to. An older
-// release didn't save `queued`, and `enters` then stands in for it.
+// release didn't save `earliest_turn`, and `wash_from` then stands in for it.
 pub data Leftover {
   day: Date,
   load_id: Text,
   number: Int,
   started_at: Int,
-  enters: Int,
+  wash_from: Int,
   washer: Washer,
   origin: Origin,
-  queued: Int? = none,
+  earliest_turn: Int? = none,
+}
+
+// These are the names that the fields were first saved under.
+pub Leftover is store.Row {
+  wash_from as "enters"
+  earliest_turn as "queued"
 }
 
 pub type OrderTable = store.Table<Date, Order>
@@ -176,8 +182,8 @@ pub State is saved_state.Stored {
       only_joins_or_leaves(before.order_on(day), after.order_on(day))
     })
 
-    kept_turns = tx.keeps_rule("only a shift lead orders or starts loads", is_lead or nobody_jumps)
-    proved require kept_turns
+    kept_order = tx.keeps_rule("only a shift lead orders or starts loads", is_lead or nobody_jumps)
+    proved require kept_order
 
     pins_stay = orders.all_changes(before.orders, (day, _, _) => {
       keeps_its_pins(before.order_on(day), after.order_on(day))

@@ -164,11 +164,11 @@ test "however the clocks change, the page shows what they'll read as the plant d
       truck = max(night.hands(now), min(now, night.at)) + 3 * round.truck_in
       for _ in 0..round.booked {
         waiting.push(laundry.ann.book(:towels, round.drying, written(truck), day))
-        jobs.push(Job { enters: 0, washer, drying: round.drying, departs: night.reaches(truck) })
+        jobs.push(Job { wash_from: 0, washer, drying: round.drying, departs: night.reaches(truck) })
       }
 
       for _ in 0..min(round.started, waiting.size) {
-        jobs[jobs.size - waiting.size].enters = now
+        jobs[jobs.size - waiting.size].wash_from = now
         laundry.start(waiting.remove(0))
       }
 
@@ -181,7 +181,7 @@ test "however the clocks change, the page shows what they'll read as the plant d
       }
 
       for edit job in jobs[jobs.size - waiting.size..] {
-        job.enters = max(now, night.reaches(opens))
+        job.wash_from = max(now, night.reaches(opens))
       }
 
       ready = plant.watch(jobs, 4, changes).map(exit => exit.timing.ready)

@@ -93,7 +93,7 @@ test "however the zone is changed, each load is ready when the plant has it read
         :start(count, drying) => for _ in 0..count {
           laundry.lead.send(Server.order.start(Seen.of(laundry.ann.book(:towels, drying, "23:59"))))
           washer = Washer { pace: 4, dryers: 4, compartments: 8 }
-          day.jobs.push(Job { enters: minute, washer, drying, departs: 0 })
+          day.jobs.push(Job { wash_from: minute, washer, drying, departs: 0 })
         }
         :pause(length) => {
           wait(1m * length)

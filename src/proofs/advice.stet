@@ -52,7 +52,7 @@ pub fn following_gives_what_was_previewed(
     viewer,
     clock,
     day,
-    plan.next_entry(clock, day, setup),
+    plan.earliest_turn(clock, day, setup),
     setup.washer,
     first,
     second,
@@ -155,15 +155,15 @@ proof fn swaps_the_jobs(
   viewer: Viewer,
   clock: WallClock,
   day: Date,
-  enters: Int,
+  wash_from: Int,
   setting: Washer,
   first: Int,
   second: Int,
 ) {
   require plan.has_loads_as_saved(before, table, viewer, clock, day)
-    and plan.queues_from(before, enters, setting)
+    and plan.queues_from(before, wash_from, setting)
   require plan.has_loads_as_saved(after, table, viewer, clock, day)
-    and plan.queues_from(after, enters, setting)
+    and plan.queues_from(after, wash_from, setting)
   require before.started <= first < second < before.loads.size and after.started == before.started
   require after.loads == before.loads.swapped(first, second)
   require after.jobs[..after.started] == before.jobs[..before.started]

@@ -1,5 +1,5 @@
-// Shows that trying each load at each free place in turn misses no order, and that putting loads
-// that are alike back in turn changes no time.
+// Shows that trying each load at each free place misses no order, and that putting loads that are
+// alike back in order changes no time.
 part of arranging
 
 spec fn can_be_reshuffled(order: [Size], free: [Size]) -> Bool {
@@ -65,12 +65,12 @@ spec fn keeps_times(jobs: [Job], order: [Size], before: [Size], free: [Size]) ->
 }
 
 // None of the first `count` free places has a load that's ahead of an earlier one like it.
-spec fn take_turns(jobs: [Job], order: [Size], free: [Size], count: Int) -> Bool {
+spec fn has_alike_in_order(jobs: [Job], order: [Size], free: [Size], count: Int) -> Bool {
   every i in 0..count {
-    every k in i + 1..free.size { are_in_turn(jobs, order, free[i], free[k]) }
+    every k in i + 1..free.size { are_in_order_if_alike(jobs, order, free[i], free[k]) }
   }
 }
 
-spec fn are_in_turn(jobs: [Job], order: [Size], first: Size, second: Size) -> Bool {
+spec fn are_in_order_if_alike(jobs: [Job], order: [Size], first: Size, second: Size) -> Bool {
   jobs[order[first]] != jobs[order[second]] or order[first] <= order[second]
 }

@@ -4,17 +4,17 @@ part of dryer_changes
 // This adds that a load which went in after all of the changes has been left alone.
 spec fn is_up_to_date(jobs: [Job], timings: [Timing], changes: [DryerChange]) -> Bool {
   go_by_the_dryers_in_service(jobs, timings, changes) and every job in jobs {
-    job.change is none or (changes.last() is some(latest) and job.enters <= latest.minute)
+    job.change is none or (changes.last() is some(latest) and job.wash_from <= latest.minute)
   }
 }
 
 spec fn caught(job: Job, timing: Timing, change: DryerChange) -> Job {
-  if job.enters <= change.minute < timing.leaves { Job { ..job, change } } else { job }
+  if job.wash_from <= change.minute < timing.leaves { Job { ..job, change } } else { job }
 }
 
 // The number only depends on when the load went in, and with how many.
 proof fn ignores_the_change(job: Job, other: Job, changes: [DryerChange], minute: Int) {
-  require job.enters == other.enters and job.washer == other.washer
+  require job.wash_from == other.wash_from and job.washer == other.washer
 
   claim in_service(job, changes, minute) == in_service(other, changes, minute)
 }
@@ -26,7 +26,7 @@ proof fn settles(job: Job, changes: [DryerChange], minute: Int) {
 }
 
 proof fn misses_earlier_changes(job: Job, changes: [DryerChange], minute: Int) {
-  require every change in changes { change.minute < job.enters }
+  require every change in changes { change.minute < job.wash_from }
 
   claim in_service(job, changes, minute) == job.washer.dryers
 }
@@ -64,7 +64,7 @@ proof fn stays_up_to_date(
 
   change = changes[changes.size - 1]
   prove every i in 0..after.size { goes_by_the_dryers_in_service(after[i], now, i, changes) } by {
-    if before[i].enters > change.minute {
+    if before[i].wash_from > change.minute {
       goes_in_later(before, was, after, now, changes, i)
     } else if was[i].leaves <= change.minute {
       has_left(before, was, after, now, changes, i)
@@ -84,7 +84,7 @@ proof fn goes_in_later(
 ) {
   require is_next_step(before, was, after, now, changes)
   require is_up_to_date(before, was, changes[..changes.size - 1])
-  require 0 <= i < before.size and before[i].enters > changes[changes.size - 1].minute
+  require 0 <= i < before.size and before[i].wash_from > changes[changes.size - 1].minute
 
   claim goes_by_the_dryers_in_service(after[i], now, i, changes)
 
@@ -129,7 +129,7 @@ proof fn is_caught(
   require is_next_step(before, was, after, now, changes)
   require is_up_to_date(before, was, changes[..changes.size - 1])
   require 0 <= i < before.size
-    and before[i].enters <= changes[changes.size - 1].minute < was[i].leaves
+    and before[i].wash_from <= changes[changes.size - 1].minute < was[i].leaves
 
   claim goes_by_the_dryers_in_service(after[i], now, i, changes)
 

@@ -18,9 +18,9 @@ pub proof fn a_stall_stops_the_whole_tunnel(
   behind: Int,
 ) {
   require follows_the_rules(jobs, timings) and 0 <= stalled < behind < timings.size
-  require jobs[behind].enters <= timings[stalled].washed
+  require jobs[behind].wash_from <= timings[stalled].washed
 
-  claim timings[behind].washed - jobs[behind].enters
+  claim timings[behind].washed - jobs[behind].wash_from
     >= jobs[behind].washer.wash_time() + timings[stalled].leaves - timings[stalled].washed
 }
 

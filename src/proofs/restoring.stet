@@ -76,7 +76,7 @@ proof fn gives_back_exactly(
     prove every id in waiting { returning.has(id) == not pinned.has(id) }
     permutation_filter(waiting, earlier, id => returning.has(id))
 
-    // Both orders have the unpinned loads in the same turn, and in the same places.
+    // Both orders have the unpinned loads in the same order, and in the same places.
     prove among(ids, returning) == among(earlier, returning)
     alike_in_turn_are_equal(ids, earlier, returning)
   }

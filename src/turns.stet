@@ -6,13 +6,13 @@ pub fn of(jobs: [Job], timings: [Timing]) -> List<Int> {
   require timings.size == jobs.size
   claim result.size == jobs.size
 
-  var entries = List<Int>()
+  var turns = List<Int>()
   for i, job in jobs {
-    turn = behind(jobs[..i], timings[..i], entries, job.queued else job.enters, job.washer)
-    entries.push(turn)
+    turn = behind(jobs[..i], timings[..i], turns, job.queued else job.wash_from, job.washer)
+    turns.push(turn)
   }
 
-  entries
+  turns
 }
 
 // The turn of a load that queues behind those that have been started.
@@ -26,21 +26,21 @@ pub fn next(started: [Job], queued: Int, washer: Washer) -> Int {
 pub fn line_up(jobs: [Job]) -> List<Job> {
   claim result.size == jobs.size
   claim every i, job in jobs {
-    result[i] == if job.is_waiting() { Job { ..job, enters: result[i].enters } } else { job }
+    result[i] == if job.is_waiting() { Job { ..job, wash_from: result[i].wash_from } } else { job }
   }
 
   first = jobs.find_where(job => job.is_waiting()) else return jobs.list()
   turn = next(jobs[..first], jobs[first].queued else never, jobs[first].washer)
-  jobs.map(job => if job.is_waiting() { Job { ..job, enters: turn } } else { copy job })
+  jobs.map(job => if job.is_waiting() { Job { ..job, wash_from: turn } } else { copy job })
 }
 
 // A load goes in once the one in front has moved on, there's a compartment for it, and the washer
 // isn't stalled.
-fn behind(ahead: [Job], timings: [Timing], entries: [Int], queued: Int, washer: Washer) -> Int {
+fn behind(ahead: [Job], timings: [Timing], turns: [Int], queued: Int, washer: Washer) -> Int {
   room_from = timings.get(ahead.size - washer.compartments)?.leaves else queued
   has_room = moves_on(max(queued, room_from), 0, in_with(washer, timings))
   in_front = ahead.last()?.washer else return has_room
-  max(has_room, moves_on(entries[ahead.size - 1], in_front.pace, in_with(in_front, timings)))
+  max(has_room, moves_on(turns[ahead.size - 1], in_front.pace, in_with(in_front, timings)))
 }
 
 // Those of the loads `ahead` that can still stall the washer once it has room for one more.

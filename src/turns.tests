@@ -1,22 +1,22 @@
 import ./forecast { DryingTime, Washer, forecast, queue, watch_the_plant }
 
-fn entries_of(jobs: [Job]) -> List<Int> { of(jobs, forecast(jobs)) }
+fn turns_of(jobs: [Job]) -> List<Int> { of(jobs, forecast(jobs)) }
 
 test "each load goes in when the plant takes it" (washer: Washer, loads: List<(DryingTime, u8?)>) {
-  var jobs = List<Job>(), enters = 0
+  var jobs = List<Job>(), wash_from = 0
   for (drying, pause) in loads {
-    enters += pause else 0
-    jobs.push(Job { enters, washer, drying, departs: 0 })
+    wash_from += pause else 0
+    jobs.push(Job { wash_from, washer, drying, departs: 0 })
   }
 
-  expect entries_of(jobs) == watch_the_plant(jobs, washer).entries
+  expect turns_of(jobs) == watch_the_plant(jobs, washer).turns
 }
 
 // The first takes 20 minutes over each of the two compartments, and the others only need 5.
 test "after the pace is quickened, a load goes in as soon as there's room for it" {
   var jobs = queue(3, [(1, 0), (1, 0), (1, 0)])
   jobs[0].washer.pace = 20
-  expect entries_of(jobs) == [0, 20, 40]
+  expect turns_of(jobs) == [0, 20, 40]
 }
 
 // The fourth goes in at 3, and the washer stands still from 4 to 6, while the second has no dryer.
@@ -25,5 +25,5 @@ test "a stall holds up the load in front, though the next has fewer compartments
   for edit job in jobs { job.washer = Washer { pace: 1, dryers: 1, compartments: 3 } }
   jobs[3].washer.pace = 9
   jobs[4].washer.compartments = 2
-  expect entries_of(jobs)[3..] == [3, 14]
+  expect turns_of(jobs)[3..] == [3, 14]
 }
