@@ -6,10 +6,12 @@ import time { Date }
 import server/backend { Now, Staff }
 import ./access
 import ./access { Viewer }
+import ./arranging
 import ./board
 import ./board { Row, Totals }
 import ./forecast { Timing, Washer, forecast, lateness }
 import ./leftovers
+import ./lineup { Queue }
 import ./loads { BookedLoad }
 import ./order
 import ./plan
@@ -27,34 +29,30 @@ pub data Pair { first: BookedLoad, second: BookedLoad }
 pub data Advice { pair: Pair, rows: List<Row>, totals: Totals, newly_miss_midnight: Int }
 
 pub fn for_plan(db: State, viewer: Viewer, planned: Plan) -> Advice? {
-  spec best = swaps.best(planned.jobs, planned.started, planned.pinned_places())
+  spec best = swaps.best(planned.lineup.jobs, planned.started(), planned.pinned_places())
   claim (result is none) == (best is none)
   claim if result is some(advice) and best is some(swap) {
     previews(advice, planned, swap.first, swap.second)
   }
 
   swaps.Swap { first, second } =
-    try swaps.best(planned.jobs, planned.started, planned.pinned_places())
+    try swaps.best(planned.lineup.jobs, planned.started(), planned.pinned_places())
   after = with_swap(planned, first, second)
   var rows = board.rows_of(db, viewer, after)
   rows[first - planned.leftovers.size].number = planned.number(second)
   rows[second - planned.leftovers.size].number = planned.number(first)
-  prove board.describe_the_day(rows, after, forecast(after.jobs))
+  prove board.describe_the_day(rows, after, after.lineup.timings)
   pair = Pair { first: planned.loads[first], second: planned.loads[second] }
   Advice {
     pair,
     rows,
-    totals: board.totals_of(after.jobs),
+    totals: board.totals_of(after.lineup.jobs),
     newly_miss_midnight: after.newly_miss_midnight(planned),
   }
 }
 
 fn with_swap(planned: Plan, first: Size, second: Size) -> Plan {
-  Plan {
-    ..planned,
-    loads: swapped(planned.loads, first, second),
-    jobs: swapped(planned.jobs, first, second),
-  }
+  planned.rearranged(swapped(arranging.present_order(planned.loads.size), first, second))
 }
 
 // The advice names the loads at these two places, and shows the day with them swapped.
@@ -63,8 +61,8 @@ spec fn previews(advice: Advice, planned: Plan, first: Size, second: Size) -> Bo
 
   (after, ahead) = (with_swap(planned, first, second), planned.leftovers.size)
   advice.pair == Pair { first: planned.loads[first], second: planned.loads[second] }
-    and advice.totals == board.totals_of(after.jobs)
-    and board.describe_the_day(advice.rows, after, forecast(after.jobs))
+    and advice.totals == board.totals_of(after.lineup.jobs)
+    and board.describe_the_day(advice.rows, after, after.lineup.timings)
     and every row in advice.rows { planned.loads.get(ahead + row.number - 1) == row.card.load }
 }
 
@@ -101,21 +99,21 @@ fn places_if_it_helps(planned: Plan, saved: Order, seen: Seen<Pair>) -> (Size, S
       and not saved.pinned.has(seen.value.second.id)
   }
 
-  prove every place in planned.started..planned.loads.size {
-    planned.loads[place].id == saved.waiting[place - planned.started]
+  prove every place in planned.started()..planned.loads.size {
+    planned.loads[place].id == saved.waiting[place - planned.started()]
   }
 
   (i, j) = (
     order.place_in_queue(saved, seen.value.first.id),
     order.place_in_queue(saved, seen.value.second.id),
   )
-  (first, second) = (planned.started + i, planned.started + j)
+  (first, second) = (planned.started() + i, planned.started() + j)
   seen.check_unchanged(Pair { first: planned.loads[first], second: planned.loads[second] })
   if planned.is_pinned(first) or planned.is_pinned(second) {
     fail calls.invalid("One of those loads has been pinned, so it keeps its place.")
   }
 
-  if lateness(swapped(planned.jobs, first, second)) >= lateness(planned.jobs) {
+  if lateness(swapped(planned.lineup.jobs, first, second)) >= lateness(planned.lineup.jobs) {
     fail calls.invalid("Things have changed, and that swap no longer reduces lateness.")
   }
 
@@ -143,12 +141,12 @@ spec fn trades_places(before: State, after: State, pair: Pair) -> Bool {
 }
 
 spec fn still_helps(planned: Plan, pair: Pair) -> Bool {
-  any first in planned.started..planned.loads.size {
-    any second in planned.started..planned.loads.size {
+  any first in planned.started()..planned.loads.size {
+    any second in planned.started()..planned.loads.size {
       pair == Pair { first: planned.loads[first], second: planned.loads[second] }
         and not planned.pinned.has(pair.first.id)
         and not planned.pinned.has(pair.second.id)
-        and lateness(swapped(planned.jobs, first, second)) < lateness(planned.jobs)
+        and lateness(swapped(planned.lineup.jobs, first, second)) < lateness(planned.lineup.jobs)
     }
   }
 }

@@ -96,7 +96,7 @@ pub fn best(jobs: [Job], started: Size, pinned: [Size]) -> List<Size>? {
   if cost(arranged(jobs, order)) < cost(jobs) { order } else { none }
 }
 
-fn present_order(count: Size) -> List<Size> {
+pub fn present_order(count: Size) -> List<Size> {
   claim result.size == count and every place in 0..count { result[place] == place }
 
   List.filled_by(count, place => Size(place))

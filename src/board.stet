@@ -7,8 +7,6 @@ import ./access { Viewer }
 import ./account
 import ./advice
 import ./advice { Advice }
-import ./dryer_changes
-import ./turns
 import ./forecast
 import ./forecast { DryerChange, Job, Timing }
 import ./loads { BookedLoad, LoadCount, LoadDetails }
@@ -107,7 +105,7 @@ export query show(user: User, now: Now, db: State, chosen_day: Date?) -> Board {
       load => card(db, viewer, load, load.details.departs(clock, day), is_started: false)
     ),
     stranded: if day == clock.today { unwashed.before(db, viewer, day) } else { [] },
-    totals: totals_of(planned.jobs),
+    totals: totals_of(planned.lineup.jobs),
     advice: if viewer.is_lead { advice.for_plan(db, viewer, planned) } else { none },
     undo: if viewer.is_lead { undo.offer(db, viewer, clock, day, planned) } else { none },
     overrun: overrun_into(day, db, viewer, clock),
@@ -120,13 +118,8 @@ fn overrun_into(day: Date, db: State, viewer: Viewer, clock: WallClock) -> Int? 
   if day <= clock.today { return none }
   (day_before, setup) = (try day.plus_days(-1), washer.setup_on(db.setups, day))
   planned = plan.for_day(db, viewer, clock, day_before)
-  changes =
-    planned.changes + [DryerChange { minute: planned.midnight, dryers: setup.washer.dryers }]
-
-  // The new number of dryers is also for the loads whose turns only come after midnight.
-  due = planned.jobs.map(job => Job { ..job, wash_from: min(job.wash_from, planned.midnight) })
-  jobs = turns.line_up(dryer_changes.apply(due, changes))
-  waiting = forecast.forecast(jobs)[planned.started..].list()
+  change = DryerChange { minute: planned.midnight, dryers: setup.washer.dryers }
+  waiting = planned.lineup.timings_with(change)[planned.started()..].list()
   dry_at = (try waiting.map(timing => timing.ready).max()) - planned.midnight
   if dry_at > plan.earliest_turn(clock, day, setup) { dry_at } else { none }
 }
@@ -140,7 +133,7 @@ export query try_settings(
   settings: Settings,
 ) -> Totals {
   clock = wall_clock.read(db, now)
-  totals_of(plan.with_setup(db, access.lead(staff), clock, day, settings.as_setup()).jobs)
+  totals_of(plan.with_setup(db, access.lead(staff), clock, day, settings.as_setup()).lineup.jobs)
 }
 
 // When the last of some new loads would be ready, how much longer the washer would stall, and how
@@ -159,55 +152,52 @@ export query try_loads(
   access.check_looks_after(db, viewer, details.hospital_id)
   if not clock.is_open(day) { return none }
 
-  setup = washer.setup_on(db.setups, day)
   planned = plan.for_day(db, viewer, clock, day)
-  from = plan.earliest_turn(clock, day, setup)
-  job = Job { ..plan.job(clock, day, details, from, setup.washer), queued: from }
-  jobs = turns.line_up(planned.jobs + List.filled(count, job))
-  timings = forecast.forecast(jobs)
-  added = timings[planned.jobs.size..]
+  load = plan.as_waiting(clock, day, details)
+  tried = planned.lineup.with_waiting(planned.lineup.queue.loads + List.filled(count, load))
+  added = tried.timings[planned.loads.size..]
   ready = added[count - 1].ready
   Estimate {
     ready,
-    spare: job.departs - ready,
+    spare: load.departs - ready,
     extra_stall: added.sum(timing => timing.stall()),
-    miss_midnight: turns.of(jobs, timings)[planned.jobs.size..].count(it => it >= planned.midnight),
+    miss_midnight: tried.turns()[planned.loads.size..].count(it => it >= planned.midnight),
     dial: clock.dial(day),
   }
 }
 
 // The day's own loads.
 pub fn rows_of(db: State, viewer: Viewer, planned: Plan) -> List<Row> {
-  claim describe_the_day(result, planned, forecast.forecast(planned.jobs))
+  claim describe_the_day(result, planned, planned.lineup.timings)
   claim every i, row in result { row.number == i + 1 }
 
   all_rows(db, viewer, planned)[planned.leftovers.size..].list()
 }
 
 fn all_rows(db: State, viewer: Viewer, planned: Plan) -> List<Row> {
-  claim result.size == planned.jobs.size
+  claim result.size == planned.lineup.jobs.size
   claim every i, row in result {
-    row.number == planned.number(i) and describes(row, planned, forecast.forecast(planned.jobs), i)
+    row.number == planned.number(i) and describes(row, planned, planned.lineup.timings, i)
   }
 
-  spec goes_in_at = turns.of(planned.jobs, forecast.forecast(planned.jobs))
+  spec goes_in_at = planned.lineup.turns()
   claim every i, row in result {
-    row.misses_midnight == (i >= planned.started and goes_in_at[i] >= planned.midnight)
+    row.misses_midnight == (i >= planned.started() and goes_in_at[i] >= planned.midnight)
   }
 
-  timings = forecast.forecast(planned.jobs)
-  goes_in = turns.of(planned.jobs, timings)
+  timings = planned.lineup.timings
+  goes_in = planned.lineup.turns()
   var rows = List<Row>()
   for i, timing in timings {
-    job = planned.jobs[i]
+    job = planned.lineup.jobs[i]
     rows.push(Row {
-      card: card(db, viewer, planned.loads[i], job.departs, is_started: i < planned.started),
+      card: card(db, viewer, planned.loads[i], job.departs, is_started: i < planned.started()),
       number: planned.number(i),
       started_at: planned.started_at(i),
       timing,
       minutes_late: forecast.minutes_late(job, timing),
-      is_slow: runs.is_slow(planned.jobs, timings, i),
-      misses_midnight: i >= planned.started and goes_in[i] >= planned.midnight,
+      is_slow: runs.is_slow(planned.lineup.jobs, timings, i),
+      misses_midnight: i >= planned.started() and goes_in[i] >= planned.midnight,
       is_pinned: planned.is_pinned(i),
     })
   }
@@ -218,32 +208,32 @@ fn all_rows(db: State, viewer: Viewer, planned: Plan) -> List<Row> {
 // Whether there's a row for each of the day's own loads, in order.
 pub spec fn describe_the_day(rows: [Row], planned: Plan, timings: [Timing]) -> Bool {
   ahead = planned.leftovers.size
-  ahead + rows.size == planned.jobs.size == timings.size
+  ahead + rows.size == planned.lineup.jobs.size == timings.size
     and every i, row in rows { describes(row, planned, timings, ahead + i) }
 }
 
 // Whether the row shows the load at this place, with that load's own forecast.
 spec fn describes(row: Row, planned: Plan, timings: [Timing], place: Int) -> Bool {
-  require 0 <= place < min(planned.jobs.size, timings.size)
+  require 0 <= place < min(planned.lineup.jobs.size, timings.size)
 
-  job = planned.jobs[place]
+  job = planned.lineup.jobs[place]
   row.card.load == planned.loads[place]
     and row.timing == timings[place]
     and row.minutes_late == max(0, timings[place].ready - job.departs)
-    and row.is_slow == runs.dries_too_slowly(planned.jobs, timings, place)
+    and row.is_slow == runs.dries_too_slowly(planned.lineup.jobs, timings, place)
     and row.is_pinned == planned.pinned.has(planned.loads[place].id)
-    and (row.started_at is none) == (place >= planned.started)
-    and if planned.leftovers.size <= place < planned.started { row.started_at == job.wash_from }
+    and (row.started_at is none) == (place >= planned.started())
+    and if planned.leftovers.size <= place < planned.started() { row.started_at == job.wash_from }
 }
 
 // Runs that are dry by `minute` go last, since nothing can be done about them.
 fn worst_runs_first(planned: Plan, rows: [Row], minute: Int) -> List<Run> {
-  found = runs.find(planned.jobs, planned.changes, rows.map(row => row.card.distributor_id))
+  found = runs.find(planned.lineup, rows.map(row => row.card.distributor_id))
   found.sorted_by(run => (run.places.all(place => rows[place].timing.ready <= minute), -run.stall))
 }
 
 fn worst_culprits_first(planned: Plan, rows: [Row]) -> List<Run> {
-  found = runs.culprits(planned.jobs, planned.changes, rows.map(row => row.card.distributor_id))
+  found = runs.culprits(planned.lineup, rows.map(row => row.card.distributor_id))
   found.sorted_by(culprit => (-culprit.made_late.size, -culprit.stall))
 }
 

@@ -1,29 +1,29 @@
 // Restates the loads that are in the plant at midnight for the next day's forecast, so that it
 // needs to know nothing of those that are dry.
+import ./forecast { Job, Origin, Washer }
+import ./lineup { Lineup, Started }
 import ./turns
-import ./forecast { Job, Origin, Timing, Washer, forecast }
 
-// `place` is among the old day's jobs, and `job` is in the new day's minutes.
-pub data Carried { place: Size, job: Job }
+// `place` is in the old day's lineup, and `load` is in the new day's minutes.
+pub data Carried { place: Size, load: Started }
 
-// The jobs have all been started before `midnight`, and have had their changes of dryers applied.
-pub fn at(midnight: Int, jobs: [Job]) -> List<Carried> {
+// The loads have all been started before `midnight`.
+pub fn at(midnight: Int, lineup: Lineup) -> List<Carried> {
   // Every load that isn't dry is carried over, once and in its order, and no other is.
   claim result.map(carried => Int(carried.place))
-    == range_list(0, jobs.size).filter(place => forecast(jobs)[place].ready > midnight)
+    == range_list(0, lineup.jobs.size).filter(place => lineup.timings[place].ready > midnight)
 
-  timings = forecast(jobs)
-  went_in = turns.of(jobs, timings)
+  (timings, went_in) = (lineup.timings, lineup.turns())
   var found = List<Carried>(), stalls_ahead = 0
   for place, timing in timings {
     if timing.ready <= midnight { continue }
-    job = jobs[place]
+    job = lineup.jobs[place]
 
     // After a change of setup, a load's wash doesn't tell when its turn came, which the turns
     // behind it go by. So that's restated too, in the same way as `wash_from` below.
     in_washer = turns.in_with(job.washer, timings[..place])
     stalls_since = in_washer.sum(other => max(0, other.leaves - max(other.washed, went_in[place])))
-    queued = min(midnight, went_in[place] + stalls_since - stalls_ahead)
+    earliest_turn = min(midnight, went_in[place] + stalls_since - stalls_ahead)
 
     // Each is given the minute that it would have gone in to be where it is, had only the loads
     // that are still in the washer ever stalled it.
@@ -36,16 +36,17 @@ pub fn at(midnight: Int, jobs: [Job]) -> List<Carried> {
       stalls_ahead += timing.stall()
     }
 
+    restated = Job {
+      wash_from: wash_from - midnight,
+      washer: Washer { ..job.washer, dryers: job.dryers() },
+      drying: job.drying,
+      departs: job.departs - midnight,
+      origin,
+    }
+
     found.push(Carried {
       place,
-      job: Job {
-        wash_from: wash_from - midnight,
-        washer: Washer { ..job.washer, dryers: job.dryers() },
-        drying: job.drying,
-        departs: job.departs - midnight,
-        origin,
-        queued: queued - midnight,
-      },
+      load: Started { job: restated, earliest_turn: earliest_turn - midnight },
     })
   }
 

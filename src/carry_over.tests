@@ -1,13 +1,14 @@
-import ./dryer_changes
-import ./forecast { DryerChange, queue }
+import ./forecast { DryerChange, forecast, queue }
+import ./lineup
+import ./lineup { all_started, no_queue }
 import ./plant
 import ./plant { Minutes, Stretch }
 
 // The first is dry at 16, and the second has dryer 1 from 15 until 75.
 test "a load keeps its dryer, though the one before it is dry and forgotten" {
-  carried = at(20, queue(2, [(6, 0), (60, 0)]))
+  carried = at(20, all_started(queue(2, [(6, 0), (60, 0)])))
   expect carried.map(it => it.place) == [1]
-  expect forecast(carried.map(it => it.job)).map(timing => (timing.dryer, timing.ready))
+  expect forecast(carried.map(it => it.load.job)).map(timing => (timing.dryer, timing.ready))
     == [(1, 55)]
 }
 
@@ -18,11 +19,11 @@ test "a forecast that's carried from day to day is what the plant does without s
 ) {
   whole = plant.day_of(stretches[..min(stretches.size, 12)])
   seen = plant.watch(whole.jobs, whole.dryers, whole.changes).map(exit => exit.timing)
-  var jobs = List<Job>(), places = List<Int>(), begins = 0
+  var started = List<Started>(), places = List<Int>(), begins = 0
   while seen.any(timing => timing.ready > begins) {
     for place, job in whole.jobs {
       if not (begins <= job.wash_from < begins + day_length) { continue }
-      jobs.push(Job { ..job, wash_from: job.wash_from - begins })
+      started.push(lineup.as_marked(Job { ..job, wash_from: job.wash_from - begins }))
       places.push(place)
     }
 
@@ -30,8 +31,8 @@ test "a forecast that's carried from day to day is what the plant does without s
     changes = whole.changes
       .filter(change => begins <= change.minute < begins + day_length)
       .map(change => DryerChange { ..change, minute: change.minute - begins })
-    jobs = dryer_changes.apply(jobs, changes)
-    for i, timing in forecast(jobs) {
+    day = Lineup(started, changes, no_queue)
+    for i, timing in day.timings {
       real = seen[places[i]]
       if min(timing.leaves, real.leaves - begins) >= day_length { continue }
       expect (begins + timing.leaves, timing.dryer, begins + timing.ready)
@@ -39,13 +40,13 @@ test "a forecast that's carried from day to day is what the plant does without s
       if timing.leaves > 0 { expect begins + timing.washed == real.washed }
     }
 
-    carried = at(day_length, jobs)
-    (jobs, places) = (carried.map(it => it.job), carried.map(it => places[it.place]))
+    carried = at(day_length, day)
+    (started, places) = (carried.map(it => it.load), carried.map(it => places[it.place]))
     begins += day_length
     expect places.size
       == seen.count(timing => timing.ready > begins)
         - whole.jobs.count(job => job.wash_from >= begins)
   }
 
-  expect jobs.is_empty()
+  expect started.is_empty()
 }

@@ -21,10 +21,8 @@ pub data DryerChange { minute: Size, dryers: DryerCount }
 // A load is the day's own, or was left in the plant by an earlier day.
 pub type Origin = own | left_in_washer | left_in_dryer(Dryer)
 
-// A load, as far as the forecast cares. Its wash counts from `wash_from`. `washer` is the setup
-// that it went in with, and `change` is the last change of dryers while it was in there. A load
-// that's waiting or left from an earlier day has its turn no sooner than `queued`, and any other no
-// sooner than `wash_from`.
+// A load, as far as the forecast cares. Its wash counts from the minute `wash_from`. `washer` is
+// the setup that it went in with, and `change` is the last change of dryers while it was in there.
 pub data Job {
   wash_from: Int,
   washer: Washer,
@@ -32,10 +30,7 @@ pub data Job {
   departs: Int,
   change: DryerChange? = none,
   origin: Origin = :own,
-  queued: Int? = none,
 }
-
-pub fn Job.is_waiting(self) -> Bool { @origin is :own and @queued is not none }
 
 // How many dryers the load can choose from.
 pub fn Job.dryers(self) -> DryerCount { @change?.dryers else @washer.dryers }

@@ -80,8 +80,8 @@ fn follow(
 }
 
 fn at_midnight(planned: Plan) -> List<Leftover> {
-  carry_over.at(planned.midnight, planned.jobs).map(carried => {
-    Job { wash_from, washer, origin, queued, .. } = carried.job
+  carry_over.at(planned.midnight, planned.lineup).map(carried => {
+    Job { wash_from, washer, origin, .. } = carried.load.job
     load = planned.loads[carried.place]
     started_at = planned.started_at(carried.place) else panic("waiting loads aren't carried over")
     Leftover {
@@ -92,7 +92,7 @@ fn at_midnight(planned: Plan) -> List<Leftover> {
       wash_from,
       washer,
       origin,
-      earliest_turn: queued,
+      earliest_turn: carried.load.earliest_turn,
     }
   })
 }

@@ -50,8 +50,9 @@ test "a day begins with the same loads, however many of the days' leftovers have
   clock = wall_clock.read(db, date(12).start_of_day())
   for day in 0..12 {
     planned = plan.for_day(db, any_lead(), clock, date(day))
-    expect forecast(planned.jobs)[..planned.leftovers.size]
-        .map(it => (it.dryer, day * 1440 + it.ready))
+    expect planned.lineup.timings[..planned.leftovers.size].map(
+      it => (it.dryer, day * 1440 + it.ready)
+    )
       == seen[..min(16 * day, seen.size)]
         .filter(it => it.ready > day * 1440)
         .map(it => (it.dryer, it.ready))

@@ -2,8 +2,10 @@
 import time { Date }
 import ../share/minutes
 import ./access { Viewer }
+import ./arranging { arranged }
 import ./dryer_changes
-import ./turns
+import ./lineup
+import ./lineup { Lineup, Queue, Started, Waiting }
 import ./forecast { DryerChange, Job, Washer, forecast }
 import ./leftovers
 import ./loads
@@ -12,20 +14,21 @@ import ./state { Leftover, LoadTable, Order, Reading, Setup, Start, State }
 import ./wall_clock { WallClock }
 import ./washer
 
-// `jobs` has an item for each of `loads`. The first `started` have been started, and they begin
-// with the `leftovers` from earlier days. Once a day is over, the loads that were still waiting are
-// `unwashed`, and have no forecast. `midnight` is the one that ends the day, and `pinned` has the
-// ids of the waiting loads that are pinned.
+// `lineup` has a place for each of `loads`, and its started ones begin with the `leftovers` from
+// earlier days. Once a day is over, the loads that were still waiting are `unwashed`, and have no
+// forecast. `midnight` is the one that ends the day, and `pinned` has the ids of the waiting loads
+// that are pinned.
 pub data Plan {
-  leftovers: List<Leftover> = [],
-  loads: List<BookedLoad> = [],
-  jobs: List<Job> = [],
-  started: Size = 0,
-  changes: List<DryerChange> = [],
+  leftovers: List<Leftover>,
+  loads: List<BookedLoad>,
+  lineup: Lineup,
   midnight: Int,
   unwashed: List<BookedLoad> = [],
   pinned: List<Text> = [],
-} where leftovers.size <= started <= loads.size and loads.size == jobs.size
+} where leftovers.size <= lineup.started.size and loads.size == lineup.jobs.size
+
+// How many of the loads have been started.
+pub fn Plan.started(self) -> Size { @lineup.started.size }
 
 // A load's place in its own day's order, from 1.
 pub fn Plan.number(self, place: Int) -> Int {
@@ -33,8 +36,8 @@ pub fn Plan.number(self, place: Int) -> Int {
 }
 
 pub fn Plan.started_at(self, place: Size) -> Int? {
-  if place >= @started { return none }
-  @leftovers.get(place)?.started_at else @jobs[place].wash_from
+  if place >= @started() { return none }
+  @leftovers.get(place)?.started_at else @lineup.jobs[place].wash_from
 }
 
 pub fn Plan.is_pinned(self, place: Size) -> Bool { @pinned.has(@loads[place].id) }
@@ -55,8 +58,8 @@ pub fn Plan.pinned_places(self) -> List<Size> {
 // The ids of the waiting loads whose turns to go in don't come before the day is over.
 fn Plan.kept_out(self) -> Set<Text> {
   var ids = Set<Text>()
-  for place, turn in turns.of(@jobs, forecast(@jobs)) {
-    if place >= @started and turn >= @midnight { ids.add(@loads[place].id) }
+  for place, turn in @lineup.turns() {
+    if place >= @started() and turn >= @midnight { ids.add(@loads[place].id) }
   }
 
   ids
@@ -68,10 +71,17 @@ pub fn Plan.newly_miss_midnight(self, was: Plan) -> Int {
   @kept_out().keys().count(id => not already.has(id))
 }
 
+// The same day in another order, which lists the loads by their present places. The started ones
+// have to stay where they are.
+pub fn Plan.rearranged(self, order: [Size]) -> Plan {
+  waiting = order[@started()..].map(place => @lineup.queue.loads[place - @started()])
+  Plan { ..self, loads: arranged(@loads, order), lineup: @lineup.with_waiting(waiting) }
+}
+
 pub fn for_day(db: State, viewer: Viewer, clock: WallClock, day: Date) -> Plan {
   claim result.leftovers == leftovers.on(db, viewer, clock, day)
   claim if day >= clock.today {
-    result.changes == washer.changes_on(db.setups, db.dryer_changes, clock, day)
+    result.lineup.changes == washer.changes_on(db.setups, db.dryer_changes, clock, day)
   }
 
   (setup, ahead) = (washer.setup_on(db.setups, day), leftovers.on(db, viewer, clock, day))
@@ -79,7 +89,8 @@ pub fn for_day(db: State, viewer: Viewer, clock: WallClock, day: Date) -> Plan {
   planned = gather(db.loads, viewer, clock, day, ahead, db.order_on(day), setup, changes)
   if day >= clock.today { return planned }
 
-  so_far = with_later_changes(db, clock, day, planned.jobs, changes)
+  so_far = with_later_changes(db, clock, day, planned.lineup.jobs, changes)
+  if so_far == changes { return planned }
   gather(db.loads, viewer, clock, day, ahead, db.order_on(day), setup, so_far)
 }
 
@@ -112,7 +123,7 @@ fn with_later_changes(
 // saving it would.
 pub fn with_setup(db: State, viewer: Viewer, clock: WallClock, day: Date, setup: Setup) -> Plan {
   saved = for_day(db, viewer, clock, day)
-  var changes = copy saved.changes
+  var changes = copy saved.lineup.changes
   dryers = setup.washer.dryers
   if day >= clock.today and dryers != washer.setup_on(db.setups, day).washer.dryers {
     minute = if day == clock.today { clock.minute } else { 0 }
@@ -147,61 +158,44 @@ pub fn gather(
   changes: [DryerChange],
 ) -> Plan {
   proved require dryer_changes.are_in_order(changes)
-  claim result.leftovers == ahead and result.changes == changes
-  claim result.midnight == clock.end_of(day)
+  claim result.leftovers == ahead and result.midnight == clock.end_of(day)
   claim lays_out(result, order, is_over: day < clock.today)
   claim keeps_starts(result, order, clock, day)
   claim has_loads_as_saved(result, table, viewer, clock, day)
 
-  // The waiting loads go by the setup, the clock and the first one's turn, and the started ones by
-  // the changes of dryers.
-  claim queues_from(result, earliest_turn(clock, day, setup), setup.washer)
-  spec in_washer = result.jobs[..result.started]
-  claim in_washer == dryer_changes.apply(
-    as_started(clock, day, ahead, order.started, result.loads[..result.started]),
-    changes,
-  )
-  claim if forecast(in_washer) returns timings {
-    dryer_changes.go_by_the_dryers_in_service(in_washer, timings, changes)
-  }
+  // The waiting loads go by the setup and the clock, and the started ones by the changes of dryers.
+  claim result.lineup.queue.earliest_turn == earliest_turn(clock, day, setup)
+  claim result.lineup.queue.washer == setup.washer and result.lineup.changes == changes
+  claim result.lineup.started
+    == as_started(clock, day, ahead, order.started, result.loads[..result.started()])
 
   started = ahead.map(left => loads.booked(table, viewer, left.day, left.load_id))
     + order.started.map(start => loads.booked(table, viewer, day, start.load_id))
-  waiting = order.waiting.map(id => loads.booked(table, viewer, day, id))
-  jobs = dryer_changes.apply(as_started(clock, day, ahead, order.started, started), changes)
-  if day < clock.today {
-    return Plan {
-      leftovers: ahead,
-      loads: started,
-      jobs,
-      started: started.size,
-      changes,
-      midnight: clock.end_of(day),
-      unwashed: waiting,
-    }
+  rest = order.waiting.map(id => loads.booked(table, viewer, day, id))
+  is_over = day < clock.today
+  waiting: List<BookedLoad> = if is_over { [] } else { rest }
+  queue = Queue {
+    earliest_turn: earliest_turn(clock, day, setup),
+    washer: setup.washer,
+    loads: waiting.map(load => as_waiting(clock, day, load.details)),
   }
 
-  from = earliest_turn(clock, day, setup)
-  turn = turns.next(jobs, from, setup.washer)
-  queued =
-    waiting.map(load => Job { ..job(clock, day, load.details, turn, setup.washer), queued: from })
-  prove (jobs + queued)[..started.size] == jobs and (started + waiting)[..started.size] == started
+  prove (started + waiting)[..started.size] == started
   Plan {
     leftovers: ahead,
     loads: started + waiting,
-    jobs: jobs + queued,
-    started: started.size,
-    changes,
+    lineup: Lineup(as_started(clock, day, ahead, order.started, started), changes, queue),
     midnight: clock.end_of(day),
-    pinned: order.pinned,
+    unwashed: if is_over { rest } else { [] },
+    pinned: if is_over { [] } else { order.pinned },
   }
 }
 
 // Every load of the order is in the plan, in its place, behind those from earlier days.
 pub spec fn lays_out(plan: Plan, order: Order, is_over: Bool) -> Bool {
-  waiting = if is_over { plan.unwashed[..] } else { plan.loads[plan.started..] }
-  plan.started == plan.leftovers.size + order.started.size
-    and plan.loads.size + plan.unwashed.size == plan.started + order.waiting.size
+  waiting = if is_over { plan.unwashed[..] } else { plan.loads[plan.started()..] }
+  plan.started() == plan.leftovers.size + order.started.size
+    and plan.loads.size + plan.unwashed.size == plan.started() + order.waiting.size
     and waiting.size == order.waiting.size
     and (is_over or plan.pinned == order.pinned)
     and (every i, id in order.waiting { waiting[i].id == id })
@@ -211,19 +205,19 @@ pub spec fn lays_out(plan: Plan, order: Order, is_over: Bool) -> Bool {
 
 // A started load keeps the minute and the washer that it went in with, or else where it had got to.
 spec fn keeps_starts(plan: Plan, order: Order, clock: WallClock, day: Date) -> Bool {
-  plan.started == plan.leftovers.size + order.started.size
+  plan.started() == plan.leftovers.size + order.started.size
     and (every i, left in plan.leftovers {
-      plan.jobs[i].wash_from == left.wash_from
-        and plan.jobs[i].washer == left.washer
-        and plan.jobs[i].origin == left.origin
-        and plan.jobs[i].queued == left.earliest_turn
+      plan.lineup.jobs[i].wash_from == left.wash_from
+        and plan.lineup.jobs[i].washer == left.washer
+        and plan.lineup.jobs[i].origin == left.origin
+        and plan.lineup.started[i].earliest_turn == (left.earliest_turn else left.wash_from)
     })
     and every i, start in order.started {
-      started = plan.jobs[plan.leftovers.size + i]
+      started = plan.lineup.jobs[plan.leftovers.size + i]
       started.wash_from == clock.reaches(day, start.reading())
         and started.washer == start.washer
         and started.origin is :own
-        and not started.is_waiting()
+        and plan.lineup.started[plan.leftovers.size + i].earliest_turn == started.wash_from
     }
 }
 
@@ -238,20 +232,10 @@ pub spec fn has_loads_as_saved(
     loads.is_as_saved(load, table, viewer, plan.leftovers.get(i)?.day else day)
   })
     and (every load in plan.unwashed { loads.is_as_saved(load, table, viewer, day) })
-    and every i, job in plan.jobs {
+    and every i, job in plan.lineup.jobs {
       job.drying == plan.loads[i].details.drying
         and job.departs == plan.loads[i].details.departs(clock, day)
     }
-}
-
-pub spec fn queues_from(plan: Plan, minute: Int, washer: Washer) -> Bool {
-  every i in plan.started..plan.jobs.size {
-    plan.jobs[i].queued == minute
-      and plan.jobs[i].wash_from == turns.next(plan.jobs[..plan.started], minute, washer)
-      and plan.jobs[i].washer == washer
-      and plan.jobs[i].change is none
-      and plan.jobs[i].origin is :own
-  }
 }
 
 fn as_started(
@@ -260,19 +244,19 @@ fn as_started(
   ahead: [Leftover],
   starts: [Start],
   booked: [BookedLoad],
-) -> List<Job> {
+) -> List<Started> {
   proved require ahead.size + starts.size == booked.size
 
   List.filled_by(booked.size, i => {
+    Waiting { drying, departs } = as_waiting(clock, day, booked[i].details)
     if ahead.get(i) is some(left) {
-      Job {
-        ..job(clock, day, booked[i].details, left.wash_from, left.washer),
-        origin: left.origin,
-        queued: left.earliest_turn,
-      }
+      Leftover { wash_from, washer, origin, .. } = left
+      job = Job { wash_from, washer, drying, departs, origin }
+      Started { job, earliest_turn: left.earliest_turn else wash_from }
     } else {
       start = starts[i - ahead.size]
-      job(clock, day, booked[i].details, clock.reaches(day, start.reading()), start.washer)
+      marked = clock.reaches(day, start.reading())
+      lineup.as_marked(Job { wash_from: marked, washer: start.washer, drying, departs })
     }
   })
 }
@@ -283,12 +267,6 @@ pub fn earliest_turn(clock: WallClock, day: Date, setup: Setup) -> Int {
   if day == clock.today { max(opens, clock.minute) } else { opens }
 }
 
-pub fn job(
-  clock: WallClock,
-  day: Date,
-  details: LoadDetails,
-  wash_from: Int,
-  washer: Washer,
-) -> Job {
-  Job { wash_from, washer, drying: details.drying, departs: details.departs(clock, day) }
+pub fn as_waiting(clock: WallClock, day: Date, details: LoadDetails) -> Waiting {
+  Waiting { drying: details.drying, departs: details.departs(clock, day) }
 }

@@ -51,7 +51,7 @@ fn plan_at_the_last_load(night: Day, evening: Evening, is_started: Bool) -> Plan
 
 // When the last load would be ready, in the plant's minutes.
 fn promise(night: Day, evening: Evening, is_started: Bool) -> Int {
-  timings = forecast(plan_at_the_last_load(night, evening, is_started).jobs)
+  timings = copy plan_at_the_last_load(night, evening, is_started).lineup.timings
   is_tuesday = night.jobs[night.jobs.size - 1].wash_from >= evening
   timings[timings.size - 1].ready + evening - if is_tuesday { 0 } else { 1440 }
 }
@@ -96,10 +96,11 @@ test "on a night when the setup doesn't change, the turns change no time and no 
     dryers: none,
   }))
 
-  Plan { jobs, loads, changes, .. } = plan_at_the_last_load(night, evening, is_started: false)
-  var from_now = jobs.map(job => Job { ..job, queued: none })
-  from_now[jobs.size - 1].wash_from = jobs[jobs.size - 1].queued else never
-  whose = loads.map(load => night.distributors[load.id.to_int() else never])
-  expect forecast(jobs) == forecast(from_now)
-  expect runs.find(jobs, changes, whose) == runs.find(from_now, changes, whose)
+  planned = plan_at_the_last_load(night, evening, is_started: false)
+  Lineup { started, changes, queue, jobs, .. } = planned.lineup
+  marked_now = lineup.as_marked(Job { ..jobs[jobs.size - 1], wash_from: queue.earliest_turn })
+  from_now = Lineup(started + [marked_now], changes, Queue { ..queue, loads: [] })
+  whose = planned.loads.map(load => night.distributors[load.id.to_int() else never])
+  expect planned.lineup.timings == from_now.timings
+  expect runs.find(planned.lineup, whose) == runs.find(from_now, whose)
 }

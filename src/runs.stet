@@ -2,8 +2,8 @@
 // and all together.
 part proofs/runs
 
-import ./dryer_changes
-import ./turns
+import ./lineup
+import ./lineup { Lineup }
 import ./forecast {
   DryerChange, Job, Timing, follows_the_rules, forecast, minutes_late, nobody_overtakes,
 }
@@ -46,37 +46,36 @@ fn just_fast_enough(jobs: [Job], timings: [Timing], place: Size) -> Int {
 // run, but its own wait and lateness are that day's cost, and not this one's.
 pub data Run { places: List<Size>, stall: Int, held_up: List<Size>, made_late: List<Size> }
 
-// `changes` have already been applied to the jobs, and `distributors` says whose each job is. A run
-// that adds no stall and holds up nobody is left out.
-pub fn find(jobs: [Job], changes: [DryerChange], distributors: [Text]) -> List<Run> {
-  require distributors.size == jobs.size
+// `distributors` says whose each load is. A run that adds no stall and holds up nobody is left out.
+pub fn find(line: Lineup, distributors: [Text]) -> List<Run> {
+  require distributors.size == line.jobs.size
 
-  claim every run in result { is_fair(jobs, changes, forecast(jobs), distributors, run) }
+  claim every run in result { is_fair(line, distributors, run) }
   claim blames_no_load_twice(result)
 
   // Nobody is blamed for more stall than the day has, or for lateness that they had no part in.
   claim every run in result {
-    run.stall <= stalled(jobs, forecast(jobs))
+    run.stall <= stalled(line.jobs, line.timings)
       and every place in run.made_late { run.held_up.has(place) }
   }
 
   // A slow load that meets a stall is only let off if its run does no harm.
-  claim every place in 0..jobs.size {
-    if is_suspect(jobs, forecast(jobs), place) {
+  claim every place in 0..line.jobs.size {
+    if is_suspect(line.jobs, line.timings, place) {
       (any run in result { run.places.has(place) }) or any places: List<Size> {
-        places.has(place) and is_harmless(jobs, changes, forecast(jobs), distributors, places)
+        places.has(place) and is_harmless(line, distributors, places)
       }
     }
   }
 
-  timings = forecast(jobs)
-  groups = slow_groups(jobs, timings, distributors)
+  timings = line.timings
+  groups = slow_groups(line.jobs, timings, distributors)
   var found = List<Run>()
   for done, places in groups {
-    invariant every run in found { is_fair(jobs, changes, timings, distributors, run) }
+    invariant every run in found { is_fair(line, distributors, run) }
     invariant blames_no_load_twice(found)
     invariant every run in found {
-      run.stall <= stalled(jobs, timings)
+      run.stall <= stalled(line.jobs, timings)
         and every place in run.made_late { run.held_up.has(place) }
     }
 
@@ -85,13 +84,12 @@ pub fn find(jobs: [Job], changes: [DryerChange], distributors: [Text]) -> List<R
     }
 
     invariant every g in 0..done {
-      (any run in found { run.places == groups[g] })
-        or is_harmless(jobs, changes, timings, distributors, groups[g])
+      (any run in found { run.places == groups[g] }) or is_harmless(line, distributors, groups[g])
     }
 
-    proof is_whole(jobs, timings, distributors, groups, done)
-    ideal = quicker_forecast(jobs, changes, timings, places)
-    run = measure(jobs, timings, ideal, distributors, places)
+    proof is_whole(line.jobs, timings, distributors, groups, done)
+    ideal = quicker_forecast(line, places)
+    run = measure(line.jobs, timings, ideal, distributors, places)
     if run.stall > 0 or not run.held_up.is_empty() { found.push(run) }
   }
 
@@ -101,31 +99,27 @@ pub fn find(jobs: [Job], changes: [DryerChange], distributors: [Text]) -> List<R
 // Runs can do harm between them that none does by itself, so this measures all of each
 // distributor's slow loads as if they were one run. It leaves out a distributor who adds no stall
 // and makes nobody late.
-pub fn culprits(jobs: [Job], changes: [DryerChange], distributors: [Text]) -> List<Run> {
-  require distributors.size == jobs.size
+pub fn culprits(line: Lineup, distributors: [Text]) -> List<Run> {
+  require distributors.size == line.jobs.size
 
-  claim every culprit in result {
-    is_to_blame(jobs, changes, forecast(jobs), distributors, culprit)
-  }
+  claim every culprit in result { is_to_blame(line, distributors, culprit) }
 
   // Whoever adds to the stall, or makes someone else's load miss its truck, is named.
-  claim every whose in distributors {
-    is_named_or_blameless(jobs, changes, forecast(jobs), distributors, result, whose)
-  }
+  claim every whose in distributors { is_named_or_blameless(line, distributors, result, whose) }
 
-  timings = forecast(jobs)
+  timings = line.timings
   var found = List<Run>()
   for done, whose in distributors {
-    invariant every culprit in found { is_to_blame(jobs, changes, timings, distributors, culprit) }
+    invariant every culprit in found { is_to_blame(line, distributors, culprit) }
     invariant every earlier in distributors[..done] {
-      is_named_or_blameless(jobs, changes, timings, distributors, found, earlier)
+      is_named_or_blameless(line, distributors, found, earlier)
     }
 
     if distributors[..done].has(whose) { continue }
-    places = slow_loads(jobs, timings, distributors, whose)
+    places = slow_loads(line.jobs, timings, distributors, whose)
     if places.is_empty() { continue }
-    ideal = quicker_forecast(jobs, changes, timings, places)
-    culprit = measure(jobs, timings, ideal, distributors, places)
+    ideal = quicker_forecast(line, places)
+    culprit = measure(line.jobs, timings, ideal, distributors, places)
     if culprit.stall > 0 or not culprit.made_late.is_empty() { found.push(culprit) }
   }
 
@@ -194,46 +188,26 @@ fn meets_a_stall(load: Timing, timings: [Timing]) -> Bool {
   )
 }
 
-// With less stall, the waiting loads' turn may come sooner.
-fn quicker_forecast(
-  jobs: [Job],
-  changes: [DryerChange],
-  timings: [Timing],
-  places: [Size],
-) -> List<Timing> {
-  proved require timings.size == jobs.size
-  claim result.size == jobs.size
-  claim result == forecast(turns.line_up(quicker_day(jobs, changes, timings, places)))
+fn quicker_forecast(line: Lineup, places: [Size]) -> List<Timing> {
+  claim result.size == line.jobs.size and result == quicker_day(line, places).timings
 
-  forecast(turns.line_up(quicker_day(jobs, changes, timings, places)))
+  copy quicker_day(line, places).timings
 }
 
 // The same loads, but with those at `places` drying just fast enough.
-fn quicker_day(
-  jobs: [Job],
-  changes: [DryerChange],
-  timings: [Timing],
-  places: [Size],
-) -> List<Job> {
-  proved require timings.size == jobs.size
-  claim result.size == jobs.size
-  claim every i, job in jobs {
-    result[i] == Job { ..job, drying: result[i].drying, change: result[i].change }
-      and result[i].drying
-        == if places.has(i) { just_fast_enough(jobs, timings, i) } else { job.drying }
+fn quicker_day(line: Lineup, places: [Size]) -> Lineup {
+  claim lineup.differ_only_in_drying(result, line)
+  claim every i, job in line.jobs {
+    result.jobs[i].drying
+      == if places.has(i) { just_fast_enough(line.jobs, line.timings, i) } else { job.drying }
   }
 
-  // A load may now be out of the washer before a change that caught it on the real day.
-  claim if dryer_changes.are_in_order(changes) and forecast(result) returns ideal {
-    dryer_changes.go_by_the_dryers_in_service(result, ideal, changes)
-  }
-
-  var quicker = jobs.list()
+  var drying = line.jobs.map(job => job.drying)
   for place in places {
-    quicker[place].drying = just_fast_enough(jobs, timings, place)
+    drying[place] = just_fast_enough(line.jobs, line.timings, place)
   }
 
-  dryer_changes.apply(quicker, changes)
+  line.with_drying(drying)
 }
 
 fn measure(
@@ -267,95 +241,74 @@ fn measure(
 // ## What's proved of the runs
 
 // It's a whole run, it adds to the day's stalls or holds someone up, and its figures are right.
-spec fn is_fair(
-  jobs: [Job],
-  changes: [DryerChange],
-  timings: [Timing],
-  distributors: [Text],
-  run: Run,
-) -> Bool {
-  is_run(jobs, timings, distributors, run.places)
+spec fn is_fair(line: Lineup, distributors: [Text], run: Run) -> Bool {
+  is_run(line.jobs, line.timings, distributors, run.places)
     and (run.stall > 0 or run.held_up.size > 0)
-    and if quicker_forecast(jobs, changes, timings, run.places) returns ideal {
-      is_true_cost(jobs, timings, ideal, distributors, run)
+    and if quicker_forecast(line, run.places) returns ideal {
+      is_true_cost(line.jobs, line.timings, ideal, distributors, run)
     }
 }
 
 // If it dried just fast enough, the washer would stall as long, and nobody else's load would be
 // ready any sooner.
-spec fn is_harmless(
-  jobs: [Job],
-  changes: [DryerChange],
-  timings: [Timing],
-  distributors: [Text],
-  places: [Size],
-) -> Bool {
-  is_run(jobs, timings, distributors, places)
-    and if quicker_forecast(jobs, changes, timings, places) returns ideal {
-      stalled(jobs, ideal) >= stalled(jobs, timings) and every i in 0..jobs.size {
-        if is_anothers(jobs, distributors, i, distributors[places[0]]) {
-          ideal[i].ready >= timings[i].ready
+spec fn is_harmless(line: Lineup, distributors: [Text], places: [Size]) -> Bool {
+  is_run(line.jobs, line.timings, distributors, places)
+    and if quicker_forecast(line, places) returns ideal {
+      stalled(line.jobs, ideal) >= stalled(line.jobs, line.timings)
+        and every i in 0..line.jobs.size {
+          if is_anothers(line.jobs, distributors, i, distributors[places[0]]) {
+            ideal[i].ready >= line.timings[i].ready
+          }
         }
-      }
     }
 }
 
 // It has all of one distributor's slow loads, which do harm, and its figures are right.
-spec fn is_to_blame(
-  jobs: [Job],
-  changes: [DryerChange],
-  timings: [Timing],
-  distributors: [Text],
-  culprit: Run,
-) -> Bool {
-  require timings.size == jobs.size == distributors.size
+spec fn is_to_blame(line: Lineup, distributors: [Text], culprit: Run) -> Bool {
+  require line.timings.size == line.jobs.size == distributors.size
 
   culprit.places.first() is some(first)
-    and first < jobs.size
-    and are_all_the_slow_loads(jobs, timings, distributors, distributors[first], culprit.places)
+    and first < line.jobs.size
+    and are_all_the_slow_loads(
+      line.jobs,
+      line.timings,
+      distributors,
+      distributors[first],
+      culprit.places,
+    )
     and (culprit.stall > 0 or culprit.made_late.size > 0)
-    and if quicker_forecast(jobs, changes, timings, culprit.places) returns ideal {
-      is_true_cost(jobs, timings, ideal, distributors, culprit)
+    and if quicker_forecast(line, culprit.places) returns ideal {
+      is_true_cost(line.jobs, line.timings, ideal, distributors, culprit)
     }
 }
 
 spec fn is_named_or_blameless(
-  jobs: [Job],
-  changes: [DryerChange],
-  timings: [Timing],
+  line: Lineup,
   distributors: [Text],
   named: [Run],
   whose: Text,
 ) -> Bool {
-  require timings.size == jobs.size == distributors.size
+  require line.timings.size == line.jobs.size == distributors.size
 
   (any culprit in named {
-    are_all_the_slow_loads(jobs, timings, distributors, whose, culprit.places)
-  })
-    or any places: List<Size> {
-      is_blameless(jobs, changes, timings, distributors, whose, places)
-    }
+    are_all_the_slow_loads(line.jobs, line.timings, distributors, whose, culprit.places)
+  }) or any places: List<Size> { is_blameless(line, distributors, whose, places) }
 }
 
 // They have no slow loads. Or else, if all of those dried just fast enough, the washer would stall
 // as long, and everyone else's late loads would still be late.
-spec fn is_blameless(
-  jobs: [Job],
-  changes: [DryerChange],
-  timings: [Timing],
-  distributors: [Text],
-  whose: Text,
-  places: [Size],
-) -> Bool {
-  require timings.size == jobs.size == distributors.size
+spec fn is_blameless(line: Lineup, distributors: [Text], whose: Text, places: [Size]) -> Bool {
+  require line.timings.size == line.jobs.size == distributors.size
 
-  are_all_the_slow_loads(jobs, timings, distributors, whose, places)
-    and if places.size > 0 and quicker_forecast(jobs, changes, timings, places) returns ideal {
-      stalled(jobs, ideal) >= stalled(jobs, timings) and every i in 0..jobs.size {
-        if is_anothers(jobs, distributors, i, whose) and timings[i].ready > jobs[i].departs {
-          ideal[i].ready > jobs[i].departs
+  are_all_the_slow_loads(line.jobs, line.timings, distributors, whose, places)
+    and if places.size > 0 and quicker_forecast(line, places) returns ideal {
+      stalled(line.jobs, ideal) >= stalled(line.jobs, line.timings)
+        and every i in 0..line.jobs.size {
+          if is_anothers(line.jobs, distributors, i, whose)
+              and line.timings[i].ready > line.jobs[i].departs {
+            ideal[i].ready > line.jobs[i].departs
+          }
         }
-      }
     }
 }
 

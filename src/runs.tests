@@ -1,10 +1,11 @@
 import ./forecast { DryerCount, DryingTime, queue }
+import ./lineup { Queue, Waiting, all_started }
 import ./plant
 import ./plant { Day, Exit, Person, Stretch }
 
 // With two dryers at this pace, a load is slow if it takes over 10 minutes.
 fn runs_of(loads: [(Str, Int, Int)]) -> List<Run> {
-  find(queue(2, loads.map(load => (load.1, load.2))), [], loads.map(load => Text(load.0)))
+  find(all_started(queue(2, loads.map(load => (load.1, load.2)))), loads.map(load => Text(load.0)))
 }
 
 expect runs_of([]).is_empty()
@@ -49,11 +50,11 @@ test "a run that only brings a stall forward is blamed for the load that it make
 test "an earlier day's run is blamed for what it costs this day's loads, and not that day's" {
   var jobs = queue(2, [(30, 0), (35, 0), (10, 30), (5, 40)])
   for edit job in jobs[..3] { job.origin = :left_in_washer }
-  expect find(jobs, [], ["ann", "ann", "cy", "bo"])
+  expect find(all_started(jobs), ["ann", "ann", "cy", "bo"])
     == [Run { places: [0, 1], stall: 5, held_up: [3], made_late: [3] }]
-  expect find(jobs[..3], [], ["ann", "ann", "cy"]).is_empty()
-  expect culprits(jobs, [], ["ann", "ann", "cy", "bo"])
-    == find(jobs, [], ["ann", "ann", "cy", "bo"])
+  expect find(all_started(jobs[..3]), ["ann", "ann", "cy"]).is_empty()
+  expect culprits(all_started(jobs), ["ann", "ann", "cy", "bo"])
+    == find(all_started(jobs), ["ann", "ann", "cy", "bo"])
 }
 
 test "the washer never stalls unless some load is slow" (dryers: DryerCount, dryings: List<u8>) {
@@ -161,16 +162,17 @@ test "the runs, the culprits and their costs are those that the plant shows" (
   stretches: List<Stretch>,
 ) {
   day = plant.day_of(stretches[..min(stretches.size, 8)])
-  jobs = dryer_changes.apply(day.jobs, day.changes)
-  expect find(jobs, day.changes, day.distributors) == watch_for_runs(day)
-  expect culprits(jobs, day.changes, day.distributors).sorted_by(culprit => culprit.places[0])
+  expect find(lineup_of(day), day.distributors) == watch_for_runs(day)
+  expect culprits(lineup_of(day), day.distributors).sorted_by(culprit => culprit.places[0])
     == watch_for_culprits(day)
 }
 
-fn with_waiting(day: Day) -> List<Job> {
-  var jobs = dryer_changes.apply(day.jobs, day.changes)
-  for edit job in jobs[jobs.size - day.waiting..] { job.queued = job.wash_from }
-  turns.line_up(jobs)
+fn lineup_of(day: Day) -> Lineup {
+  first = day.jobs.size - day.waiting
+  next = day.jobs.get(first) else return all_started(day.jobs, day.changes)
+  loads = day.jobs[first..].map(job => Waiting { drying: job.drying, departs: job.departs })
+  queue = Queue { earliest_turn: next.wash_from, washer: next.washer, loads }
+  Lineup(day.jobs[..first].map(lineup.as_marked), day.changes, queue)
 }
 
 type SomeStretches = List<Stretch> where 1 <= it.size <= 8
@@ -185,9 +187,8 @@ test "on the day that a cost is measured against, the waiting loads have their o
   stretches: SomeStretches,
 ) {
   day = day_with_waiting(stretches)
-  expect find(with_waiting(day), day.changes, day.distributors) == watch_for_runs(day)
-  expect culprits(with_waiting(day), day.changes, day.distributors)
-      .sorted_by(culprit => culprit.places[0])
+  expect find(lineup_of(day), day.distributors) == watch_for_runs(day)
+  expect culprits(lineup_of(day), day.distributors).sorted_by(culprit => culprit.places[0])
     == watch_for_culprits(day)
 }
 
@@ -201,8 +202,8 @@ test "while the setup doesn't change, waiting for a turn changes no time and no 
     dryers: none,
   }))
 
-  expect forecast(with_waiting(day)) == forecast(day.jobs)
-  expect find(with_waiting(day), [], day.distributors) == find(day.jobs, [], day.distributors)
+  expect lineup_of(day).timings == forecast(day.jobs)
+  expect find(lineup_of(day), day.distributors) == find(all_started(day.jobs), day.distributors)
 }
 
 test "someone whose loads are the only slow ones is always blamed for a stall" (
@@ -212,7 +213,8 @@ test "someone whose loads are the only slow ones is always blamed for a stall" (
   jobs = queue(dryers, loads.map(load => (Int(load.0), 0)))
   slow = slow_marks(jobs)
   whose = List.filled_by(jobs.size, i => Text(if slow[i] or loads[i].1 { "ann" } else { "bo" }))
-  expect find(jobs, [], whose).is_empty() == forecast(jobs).all(timing => timing.stall() == 0)
+  expect find(all_started(jobs), whose).is_empty()
+    == forecast(jobs).all(timing => timing.stall() == 0)
 }
 
 // Ann's loads suit the setup that they go in with, and the others dry in a minute. So a stall can
@@ -232,7 +234,7 @@ test "whoever fills the dryers is named, though the pace changes or the dryers a
     day.jobs[i].drying = if whose == "ann" { washer.pace * washer.dryers } else { 1 }
   }
 
-  named = culprits(dryer_changes.apply(day.jobs, day.changes), day.changes, day.distributors)
+  named = culprits(lineup_of(day), day.distributors)
   has_stall = not stalled_minutes(day.watch()).is_empty()
   expect named.any(culprit => day.distributors[culprit.places[0]] == "ann") == has_stall
 }
@@ -242,7 +244,7 @@ test "someone whose slow loads make another's miss its truck is always named for
   stretches: List<Stretch>,
 ) {
   day = plant.day_of(stretches[..min(stretches.size, 12)])
-  named = culprits(dryer_changes.apply(day.jobs, day.changes), day.changes, day.distributors)
+  named = culprits(lineup_of(day), day.distributors)
   for whose in Person.all {
     theirs = named.filter(blame => day.distributors[blame.places[0]] == whose.name)
     made_late = made_late_by(whose.name, day)

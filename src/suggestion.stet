@@ -6,7 +6,6 @@ import ../share/dial { Dial }
 import ./access
 import ./access { Viewer }
 import ./arranging
-import ./arranging { arranged }
 import ./board
 import ./board { Row, Totals }
 import ./loads { BookedLoad }
@@ -42,24 +41,19 @@ export query ask(staff: Staff, now: Now, db: State, day: Date) -> Suggestion? {
   (viewer, clock) = (access.lead(staff), wall_clock.read(db, now))
   clock.check_is_open(day)
   planned = plan.for_day(db, viewer, clock, day)
-  order = try arranging.best(planned.jobs, planned.started, planned.pinned_places())
-  after = Plan {
-    ..planned,
-    loads: arranged(planned.loads, order),
-    jobs: arranged(planned.jobs, order),
-  }
-
+  order = try arranging.best(planned.lineup.jobs, planned.started(), planned.pinned_places())
+  after = planned.rearranged(order)
   present = board.rows_of(db, viewer, planned)
   var rows = board.rows_of(db, viewer, after)
   for i, place in order[planned.leftovers.size..] { rows[i].number = planned.number(place) }
 
-  ids = after.loads[after.started..].map(load => load.id)
+  ids = after.loads[after.started()..].map(load => load.id)
   Suggestion {
     proposal: Proposal { day, queue: queue_of(planned), ids },
     asked_at: clock.reading.minute,
     dial: clock.dial(day),
-    before: board.totals_of(planned.jobs),
-    after: board.totals_of(after.jobs),
+    before: board.totals_of(planned.lineup.jobs),
+    after: board.totals_of(after.lineup.jobs),
     trucks: changed_trucks(present, rows),
     newly_late: rows.count(
       row => row.minutes_late > 0 and present[row.number - 1].minutes_late == 0
@@ -87,7 +81,7 @@ export mutation follow(staff: Staff, now: Now, edit db: State, edit tx: Tx, prop
       and plan.for_day(db, access.lead(staff), laundry_clock, proposal.day) returns is_now {
     laundry_clock.is_open(proposal.day)
       and queue_of(was) == proposal.queue
-      and arranging.is_better(is_now.jobs, was.jobs)
+      and arranging.is_better(is_now.lineup.jobs, was.lineup.jobs)
   }
 
   (viewer, clock, day) = (access.lead(staff), wall_clock.read(db, now), proposal.day)
@@ -103,7 +97,7 @@ export mutation follow(staff: Staff, now: Now, edit db: State, edit tx: Tx, prop
 
   db.orders.put(day, Order { ..saved, waiting: proposal.ids })
   after = plan.for_day(db, viewer, clock, day)
-  if arranging.cost(after.jobs) >= arranging.cost(before.jobs) {
+  if arranging.cost(after.lineup.jobs) >= arranging.cost(before.lineup.jobs) {
     fail calls.invalid(
       "The time or the washer's setup has changed, and that order is no longer better."
     )
@@ -152,7 +146,7 @@ fn only_moves_unpinned_loads(saved: Order, ids: [Text]) -> Bool {
 }
 
 fn queue_of(planned: Plan) -> List<Queued> {
-  planned.loads[planned.started..].map(load => Queued {
+  planned.loads[planned.started()..].map(load => Queued {
     load,
     is_pinned: planned.pinned.has(load.id),
   })

@@ -5,7 +5,6 @@ import server/backend { Now, Staff }
 import ../share/minutes
 import ./access
 import ./access { Viewer }
-import ./forecast { forecast }
 import ./leftovers
 import ./plan
 import ./state { State }
@@ -50,7 +49,7 @@ fn minutes_until_dry(db: State, viewer: Viewer, clock: WallClock) -> List<Int> {
   later_days = db.orders.all().after(clock.today).keys()
   ([clock.today] + later_days).flat_map(day => {
     planned = plan.for_day(db, viewer, clock, day)
-    timings = forecast(planned.jobs[..planned.started])
+    timings = planned.lineup.timings[..planned.started()]
     timings.map(timing => timing.ready - clock.minute_of(day)).filter(left => left > 0)
   })
 }

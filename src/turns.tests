@@ -1,6 +1,6 @@
 import ./forecast { DryingTime, Washer, forecast, queue, watch_the_plant }
 
-fn turns_of(jobs: [Job]) -> List<Int> { of(jobs, forecast(jobs)) }
+fn turns_of(jobs: [Job]) -> List<Int> { of(jobs, forecast(jobs), jobs.map(job => job.wash_from)) }
 
 test "each load goes in when the plant takes it" (washer: Washer, loads: List<(DryingTime, u8?)>) {
   var jobs = List<Job>(), wash_from = 0

@@ -43,7 +43,7 @@ pub fn offer(db: State, viewer: Viewer, clock: WallClock, day: Date, planned: Pl
     id: used.id,
     used_on: local.date,
     used_at: minutes.of(local.time),
-    totals: board.totals_of(undone.jobs),
+    totals: board.totals_of(undone.lineup.jobs),
     newly_miss_midnight: undone.newly_miss_midnight(planned),
   }
 }

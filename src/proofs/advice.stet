@@ -18,8 +18,8 @@ pub fn following_gives_what_was_previewed(
   before = plan.for_day(db, viewer, clock, day)
   advice = for_plan(db, viewer, before) else return proof_only(true)
   swaps.Swap { first, second } =
-    swaps.best(before.jobs, before.started, before.pinned_places()) else never
-  prove lateness(swapped(before.jobs, first, second)) < lateness(before.jobs)
+    swaps.best(before.lineup.jobs, before.started(), before.pinned_places()) else never
+  prove lateness(swapped(before.lineup.jobs, first, second)) < lateness(before.lineup.jobs)
   spec earlier = db
   spec was = db.order_on(day)
   prove day >= clock.today and advice.pair.first.details.day == day
@@ -42,29 +42,17 @@ pub fn following_gives_what_was_previewed(
     first,
     second,
   )
-  prove after.changes == before.changes
-  prove after.jobs[..after.started] == before.jobs[..before.started]
-  spec setup = washer.setup_on(db.setups, day)
-  proof swaps_the_jobs(
-    before,
-    after,
-    db.loads,
-    viewer,
-    clock,
-    day,
-    plan.earliest_turn(clock, day, setup),
-    setup.washer,
-    first,
-    second,
-  )
+  prove after.lineup.changes == before.lineup.changes
+  prove after.lineup.started == before.lineup.started
+  proof swaps_the_jobs(before, after, db.loads, viewer, clock, day, first, second)
   previewed = with_swap(before, first, second)
-  prove after.jobs == previewed.jobs and after.loads == previewed.loads
-  (rows, totals) = (board.rows_of(db, viewer, after), board.totals_of(after.jobs))
-  gain = lateness(before.jobs) - lateness(after.jobs)
+  prove after.lineup.jobs == previewed.lineup.jobs and after.loads == previewed.loads
+  (rows, totals) = (board.rows_of(db, viewer, after), board.totals_of(after.lineup.jobs))
+  gain = lateness(before.lineup.jobs) - lateness(after.lineup.jobs)
   prove gain > 0
   prove totals == advice.totals
-  spec timings = forecast(after.jobs)
-  prove forecast(previewed.jobs) == timings
+  spec timings = after.lineup.timings
+  prove previewed.lineup.timings == timings
   proof describe_the_same(rows, after, advice.rows, previewed, timings)
   proof_only(totals == advice.totals and gain > 0 and show_the_same(rows, advice.rows))
 }
@@ -79,7 +67,7 @@ spec fn show_the_same(rows: [Row], previewed: [Row]) -> Bool {
 }
 
 proof fn describe_the_same(rows: [Row], plan: Plan, others: [Row], other: Plan, timings: [Timing]) {
-  require plan.jobs == other.jobs
+  require plan.lineup.jobs == other.lineup.jobs
     and plan.loads == other.loads
     and plan.leftovers == other.leftovers
   require board.describe_the_day(rows, plan, timings)
@@ -100,14 +88,14 @@ proof fn trades_these_places(
 
   require trades_places(earlier, later, pair) and lists_no_load_twice(was)
   require plan.lays_out(planned, was, is_over: false)
-    and planned.started <= first < second < planned.loads.size
+    and planned.started() <= first < second < planned.loads.size
   require pair == Pair { first: planned.loads[first], second: planned.loads[second] }
 
   claim later.order_on(pair.first.details.day).waiting
-    == was.waiting.swapped(first - planned.started, second - planned.started)
+    == was.waiting.swapped(first - planned.started(), second - planned.started())
 
-  prove pair.first.id == was.waiting[first - planned.started]
-    and pair.second.id == was.waiting[second - planned.started]
+  prove pair.first.id == was.waiting[first - planned.started()]
+    and pair.second.id == was.waiting[second - planned.started()]
 }
 
 proof fn swaps_the_loads(
@@ -126,23 +114,23 @@ proof fn swaps_the_loads(
     and plan.has_loads_as_saved(before, table, viewer, clock, day)
   require plan.lays_out(after, is_now, is_over: false)
     and plan.has_loads_as_saved(after, table, viewer, clock, day)
-  require before.started <= first < second < before.loads.size and is_now.started == was.started
+  require before.started() <= first < second < before.loads.size and is_now.started == was.started
   require after.leftovers == before.leftovers
-  require is_now.waiting == was.waiting.swapped(first - before.started, second - before.started)
+  require is_now.waiting == was.waiting.swapped(first - before.started(), second - before.started())
 
-  claim after.started == before.started and after.loads == before.loads.swapped(first, second)
-  claim after.loads[..after.started] == before.loads[..before.started]
+  claim after.started() == before.started() and after.loads == before.loads.swapped(first, second)
+  claim after.loads[..after.started()] == before.loads[..before.started()]
 
   prove after.loads.size == before.loads.size
   prove every i in 0..before.leftovers.size { after.loads[i].id == before.loads[i].id }
-  prove every i in before.leftovers.size..before.started {
+  prove every i in before.leftovers.size..before.started() {
     before.loads[i].id == was.started[i - before.leftovers.size].load_id
       and after.loads[i].id == was.started[i - before.leftovers.size].load_id
   }
 
-  prove every i in before.started..before.loads.size {
-    before.loads[i].id == was.waiting[i - before.started]
-      and after.loads[i].id == is_now.waiting[i - before.started]
+  prove every i in before.started()..before.loads.size {
+    before.loads[i].id == was.waiting[i - before.started()]
+      and after.loads[i].id == is_now.waiting[i - before.started()]
   }
 
   prove every i, load in after.loads { load.id == before.loads.swapped(first, second)[i].id }
@@ -155,20 +143,19 @@ proof fn swaps_the_jobs(
   viewer: Viewer,
   clock: WallClock,
   day: Date,
-  wash_from: Int,
-  setting: Washer,
   first: Int,
   second: Int,
 ) {
   require plan.has_loads_as_saved(before, table, viewer, clock, day)
-    and plan.queues_from(before, wash_from, setting)
   require plan.has_loads_as_saved(after, table, viewer, clock, day)
-    and plan.queues_from(after, wash_from, setting)
-  require before.started <= first < second < before.loads.size and after.started == before.started
+  require before.started() <= first < second < before.loads.size
+    and after.started() == before.started()
   require after.loads == before.loads.swapped(first, second)
-  require after.jobs[..after.started] == before.jobs[..before.started]
+  require after.lineup.started == before.lineup.started
+    and after.lineup.changes == before.lineup.changes
+  require after.lineup.queue == Queue { ..before.lineup.queue, loads: after.lineup.queue.loads }
 
-  claim after.jobs == before.jobs.swapped(first, second)
+  claim after.lineup.jobs == before.lineup.jobs.swapped(first, second)
 
-  prove every i in 0..before.started { after.jobs[i] == before.jobs[i] }
+  prove every i in 0..before.started() { after.lineup.jobs[i] == before.lineup.jobs[i] }
 }
