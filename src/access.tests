@@ -17,6 +17,7 @@ import ./suggestion { Proposal }
 import ./time_zone
 import ./undo
 import ./washer { Settings }
+import ./what_if
 
 // This fails if a distributor can change what's another's, or use what's only for shift leads. It
 // finds each export by itself. The board and the days are meant to be shared among them.
@@ -25,9 +26,9 @@ test "each route keeps users apart" with scenarios {
   access_test.run(play, set_up_users, [
     :shared("/_calls/account/join"),
     :shared("/_calls/reset/*"),
-    :shared_reply("/_calls/board/* /_calls/hospitals/list"),
-    :shared_input("/_calls/board/* /_calls/loads/*", "day"),
-    :shared_input("/_calls/board/* /_calls/loads/*", "truck_day"),
+    :shared_reply("/_calls/board/* /_calls/what_if/* /_calls/hospitals/list"),
+    :shared_input("/_calls/board/* /_calls/what_if/* /_calls/loads/*", "day"),
+    :shared_input("/_calls/board/* /_calls/what_if/* /_calls/loads/*", "truck_day"),
   ])
 }
 
@@ -87,7 +88,7 @@ test "someone who has no hospital can't tell what the shift lead has done" with 
       _ = outsider.post_call(Server.loads.update(monday, towels.id, quicker))
       _ = outsider.post_call(Server.loads.remove(Seen.of(towels)))
       _ = outsider.post_call(Server.loads.add(towels.details, 1))
-      _ = outsider.post_call(Server.board.try_loads(towels.details, 1))
+      _ = outsider.post_call(Server.what_if.try_loads(towels.details, 1))
       _ = outsider.post_call(Server.advice.follow(Seen.of(Pair { first: towels, second: sheets })))
       _ = outsider.post_call(Server.suggestion.ask(monday))
       _ = outsider.post_call(Server.suggestion.follow(proposal))
@@ -157,7 +158,7 @@ fn set_up_users(name: Str) -> Customer {
     staff: [copy admin, copy clerk],  // They may see every user's data.
     staff_only: [
       "/_calls/people/*",
-      "/_calls/advice/* /_calls/order/* /_calls/sample/* /_calls/time_zone/* /_calls/washer/* /_calls/board/try_settings",
+      "/_calls/advice/* /_calls/order/* /_calls/sample/* /_calls/time_zone/* /_calls/washer/* /_calls/what_if/try_settings",
       "/_calls/suggestion/* /_calls/undo/*",
       "/_calls/hospitals/* except /_calls/hospitals/list /_calls/hospitals/mine",
     ],

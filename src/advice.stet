@@ -7,21 +7,20 @@ import server/backend { Now, Staff }
 import ./access
 import ./access { Viewer }
 import ./arranging
-import ./board
-import ./board { Row, Totals }
-import ./forecast { Timing, Washer, forecast, lateness }
+import ./forecast { Timing, lateness }
 import ./leftovers
 import ./lineup { Queue }
 import ./loads { BookedLoad }
 import ./order
 import ./plan
 import ./plan { Plan }
+import ./rows { Row, describe_the_day, own_rows }
 import ./state { LoadTable, Order, State }
 import ./swaps
 import ./swaps { swapped }
+import ./totals { Totals, totals_of }
 import ./wall_clock
 import ./wall_clock { WallClock }
-import ./washer
 
 pub data Pair { first: BookedLoad, second: BookedLoad }
 
@@ -38,15 +37,15 @@ pub fn for_plan(db: State, viewer: Viewer, planned: Plan) -> Advice? {
   swaps.Swap { first, second } =
     try swaps.best(planned.lineup.jobs, planned.started(), planned.pinned_places())
   after = with_swap(planned, first, second)
-  var rows = board.rows_of(db, viewer, after)
+  var rows = own_rows(db, viewer, after)
   rows[first - planned.leftovers.size].number = planned.number(second)
   rows[second - planned.leftovers.size].number = planned.number(first)
-  prove board.describe_the_day(rows, after, after.lineup.timings)
+  prove describe_the_day(rows, after, after.lineup.timings)
   pair = Pair { first: planned.loads[first], second: planned.loads[second] }
   Advice {
     pair,
     rows,
-    totals: board.totals_of(after.lineup.jobs),
+    totals: totals_of(after.lineup),
     newly_miss_midnight: after.newly_miss_midnight(planned),
   }
 }
@@ -61,8 +60,8 @@ spec fn previews(advice: Advice, planned: Plan, first: Size, second: Size) -> Bo
 
   (after, ahead) = (with_swap(planned, first, second), planned.leftovers.size)
   advice.pair == Pair { first: planned.loads[first], second: planned.loads[second] }
-    and advice.totals == board.totals_of(after.lineup.jobs)
-    and board.describe_the_day(advice.rows, after, after.lineup.timings)
+    and advice.totals == totals_of(after.lineup)
+    and describe_the_day(advice.rows, after, after.lineup.timings)
     and every row in advice.rows { planned.loads.get(ahead + row.number - 1) == row.card.load }
 }
 

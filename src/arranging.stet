@@ -2,7 +2,7 @@
 // counted from 0.
 part proofs/arranging
 
-import ./forecast { Job, forecast, lateness }
+import ./forecast { Job, forecast, lateness, minutes_stalled }
 import ./order_search
 import ./order_search { reshuffles }
 import ./swaps
@@ -24,12 +24,7 @@ pub fn cost(jobs: [Job]) -> Cost {
     0
   })
 
-  var stalled = 0
-  for i, timing in forecast(jobs) {
-    if jobs[i].origin is :own { stalled += timing.stall() }
-  }
-
-  Cost { lateness: lateness(jobs), stalled }
+  Cost { lateness: lateness(jobs), stalled: minutes_stalled(jobs, forecast(jobs)) }
 }
 
 pub spec fn is_better(jobs: [Job], others: [Job]) -> Bool {

@@ -6,6 +6,7 @@ import ./hospitals { HospitalDetails }
 import ./laundry { Laundry, open_laundry, tuesday }
 import ./main { play }
 import ./order
+import ./loads
 
 with scenarios, test_tabs
 

@@ -137,6 +137,18 @@ pub fn lateness(jobs: [Job]) -> Int {
   total
 }
 
+// The minutes that the day's own loads wait for a dryer. `timings` are the jobs' forecast.
+pub fn minutes_stalled(jobs: [Job], timings: [Timing]) -> Int {
+  require timings.size == jobs.size
+
+  var total = 0
+  for i, timing in timings {
+    if jobs[i].origin is :own { total += timing.stall() }
+  }
+
+  total
+}
+
 // ## What every forecast is proved to do
 
 pub spec fn follows_the_rules(jobs: [Job], timings: [Timing]) -> Bool {

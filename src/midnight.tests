@@ -4,7 +4,6 @@ import test_tabs { BrowserTab, css, role }
 import server/scenarios
 import server/scenarios { kill, start, wait }
 import ./advice
-import ./board
 import ./board { column, figures }
 import ./forecast { Timing }
 import ./laundry { Laundry, monday, open_laundry, tuesday }
@@ -12,6 +11,7 @@ import ./loads
 import ./main { play }
 import ./my_loads
 import ./washer { Settings }
+import ./what_if
 
 with scenarios, test_tabs
 
@@ -217,7 +217,7 @@ test "a preview of tomorrow's dryers allows for tonight's loads, and so does the
 
     // The last two of tonight's then have the dryers until 01:34 and 01:38.
     two_dryers = Settings { ..laundry.board(tuesday).settings, dryers: 2 }
-    tried = laundry.lead.send(Server.board.try_settings(tuesday, two_dryers))
+    tried = laundry.lead.send(Server.what_if.try_settings(tuesday, two_dryers))
     laundry.set_dryers(tuesday, 2)
     expect tried.lateness == 36 and laundry.board(tuesday).totals == tried
   })

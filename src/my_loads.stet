@@ -3,10 +3,9 @@ import time { Date }
 import server/backend { Now, User }
 import ../share/dial { Dial }
 import ./access
-import ./board
-import ./board { Card }
 import ./leftovers
 import ./plan
+import ./rows { Card, card, own_rows }
 import ./state { State }
 import ./unwashed { days_back }
 import ./wall_clock
@@ -37,13 +36,13 @@ export query list(user: User, now: Now, db: State) -> MyLoads {
     for load in planned.unwashed {
       if day < week_ago { break }
       found.push(MyLoad {
-        card: board.card(db, viewer, load, load.details.departs(clock, day), is_started: false),
+        card: card(db, viewer, load, load.details.departs(clock, day), is_started: false),
         dial,
         stage: :not_washed,
       })
     }
 
-    for row in board.rows_of(db, viewer, planned) {
+    for row in own_rows(db, viewer, planned) {
       ready = row.timing.ready
       is_dry = ready <= clock.minute_of(day)
       if is_dry and day < clock.today { continue }

@@ -3,13 +3,13 @@ import calls { Edit }
 import test_tabs { css }
 import server/scenarios
 import server/scenarios { wait }
-import ./board
 import ./board { column }
 import ./laundry { Laundry, monday, open_laundry, tuesday }
 import ./loads
 import ./loads { LoadDetails }
 import ./main { play }
 import ./washer { Settings }
+import ./what_if
 
 with scenarios, test_tabs
 
@@ -28,7 +28,7 @@ test "just after the wash is made longer, the next load is shown as it will be o
     sheets = laundry.bo.book(:sheets, 8, "09:58")
     usual = laundry.board().settings
     longer = Settings { ..usual, pace, compartments }
-    expect laundry.lead.send(Server.board.try_settings(monday, longer)).lateness == 2
+    expect laundry.lead.send(Server.what_if.try_settings(monday, longer)).lateness == 2
     _ = laundry.lead.send(Server.washer.set_up(monday, Edit.of(usual, longer)))
     tab = laundry.bo.client.open_tab("/")
     expect column(tab, "ready") == ["09:40", "10:00"] and tab.is_visible("2 min late")
@@ -45,10 +45,10 @@ test "the form's estimate counts from the next load's turn, and the others follo
     laundry = just_started()
     laundry.set_pace(monday, 6)
     sheets = laundry.bo.details(:sheets, 8, "12:00")
-    expect laundry.bo.client.send(Server.board.try_loads(sheets, 1))?.ready == 600
+    expect laundry.bo.client.send(Server.what_if.try_loads(sheets, 1))?.ready == 600
     laundry.bo.client.send(Server.loads.add(sheets, 2))
     expect laundry.board().rows.map(row => row.timing.ready) == [580, 600, 606]
-    expect laundry.bo.client.send(Server.board.try_loads(sheets, 1))?.ready == 612
+    expect laundry.bo.client.send(Server.what_if.try_loads(sheets, 1))?.ready == 612
   })
 }
 

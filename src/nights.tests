@@ -3,8 +3,6 @@
 import time { Date }
 import server/scenarios
 import server/scenarios { wait }
-import ./board
-import ./board { Row }
 import ./forecast { DryerChange, Job, Timing, Washer }
 import ./laundry { Laundry, monday, open_laundry }
 import ./loads { BookedLoad }
@@ -12,6 +10,8 @@ import ./main { play }
 import ./my_loads
 import ./plant
 import ./plant { Few, Minutes }
+import ./rows { Row }
+import ./what_if
 
 with scenarios
 
@@ -146,7 +146,7 @@ fn check_pages(laundry: Laundry, log: Logbook) {
   later.pass(1440)
   later.jobs.push(job(later.today() * 1440 + 360, 8))
   sheets = laundry.ann.details(:sheets, 8, "12:00", date(later.today()))
-  expect laundry.ann.client.send(Server.board.try_loads(sheets, 1))?.ready
+  expect laundry.ann.client.send(Server.what_if.try_loads(sheets, 1))?.ready
     == later.timings().last().map(timing => timing.ready - later.today() * 1440)
 }
 

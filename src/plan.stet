@@ -4,10 +4,10 @@ import ../share/minutes
 import ./access { Viewer }
 import ./arranging { arranged }
 import ./dryer_changes
+import ./forecast { DryerChange, Job, forecast }
+import ./leftovers
 import ./lineup
 import ./lineup { Lineup, Queue, Started, Waiting }
-import ./forecast { DryerChange, Job, Washer, forecast }
-import ./leftovers
 import ./loads
 import ./loads { BookedLoad, LoadDetails }
 import ./state { Leftover, LoadTable, Order, Reading, Setup, Start, State }
@@ -117,20 +117,6 @@ fn with_later_changes(
   }
 
   changes
-}
-
-// A setup that's only being tried would take effect now, or as its day begins, and replace what
-// saving it would.
-pub fn with_setup(db: State, viewer: Viewer, clock: WallClock, day: Date, setup: Setup) -> Plan {
-  saved = for_day(db, viewer, clock, day)
-  var changes = copy saved.lineup.changes
-  dryers = setup.washer.dryers
-  if day >= clock.today and dryers != washer.setup_on(db.setups, day).washer.dryers {
-    minute = if day == clock.today { clock.minute } else { 0 }
-    dryer_changes.add(edit changes, DryerChange { minute, dryers })
-  }
-
-  gather(db.loads, viewer, clock, day, saved.leftovers, db.order_on(day), setup, changes)
 }
 
 // An open day as it would be with this order, behind the loads that are `ahead` of it.

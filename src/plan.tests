@@ -2,6 +2,7 @@
 import time { TimeOfDay }
 import server/private_rows { Private }
 import ./access { any_lead }
+import ./forecast { Washer }
 import ./laundry { monday }
 import ./plant
 import ./plant { Day, Minutes, Stretch }

@@ -12,6 +12,7 @@ import ./loads { BookedLoad, LoadCount, LoadDetails }
 import ./my_loads
 import ./roles { Role }
 import ./state { State }
+import ./what_if
 
 // Every export that takes a `User` and reads the State. Add a case for each new one.
 pub type Call =
@@ -32,7 +33,7 @@ fn outcome_of(call: Call, user: User, now: Now, edit db: State, edit tx: Tx) -> 
     match call {
       :me => return :greeted(account.me(user, db))
       :show_board(day) => _ = board.show(user, now, db, day)
-      :try_loads(details, count) => _ = board.try_loads(user, now, db, details, count)
+      :try_loads(details, count) => _ = what_if.try_loads(user, now, db, details, count)
       :all_hospitals => _ = hospitals.list(user, db)
       :my_hospitals => _ = hospitals.mine(user, db)
       :my_loads => _ = my_loads.list(user, now, db)

@@ -17,6 +17,7 @@ import ./suggestion
 import ./time_zone
 import ./undo
 import ./washer
+import ./what_if
 
 // To keep one user from filling the server, add `calls_per_tenant` (`stet doc OVERLOAD`).
 pub fn config() -> http.Config {
@@ -41,6 +42,7 @@ pub fn add(edit router: backend.Router) {
   time_zone.add_routes(edit router)
   undo.add_routes(edit router)
   washer.add_routes(edit router)
+  what_if.add_routes(edit router)
   backend.add_sign_out(edit router, database)
   router.background(() => account_mail.send_codes(database))
   router.background(() => account_mail.send_links(database))

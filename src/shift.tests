@@ -3,7 +3,7 @@ import calls { Edit, Seen }
 import server/scenarios { wait }
 import ../share/minutes
 import ./advice
-import ./board { Board, Totals }
+import ./board { Board }
 import ./forecast { DryerChange, Job, Washer }
 import ./laundry { Laundry, monday, open_laundry }
 import ./loads { BookedLoad }
@@ -13,8 +13,10 @@ import ./plant { Batch, Day, Exit, Few, Minutes }
 import ./restoring { put_back_by_swaps }
 import ./runs { drying_to_keep_up, watch_for_culprits, watch_for_runs }
 import ./suggestion
+import ./totals { Totals }
 import ./undo
 import ./washer { Settings }
+import ./what_if
 
 with scenarios
 
@@ -120,7 +122,7 @@ fn take_step(laundry: Laundry, edit log: Logbook, shown: Board, step: Step) {
     }
     :set_up(pace, dryers, compartments) => {
       settings = Settings { ..shown.settings, pace, dryers, compartments }
-      tried = lead.send(Server.board.try_settings(monday, settings))
+      tried = lead.send(Server.what_if.try_settings(monday, settings))
       _ = lead.send(Server.washer.set_up(monday, Edit.of(shown.settings, settings)))
       if dryers != log.washer.dryers {
         log.day.changes.retain(change => change.minute != log.minute)

@@ -4,14 +4,13 @@ import time { Date }
 import server/backend { Now, Staff, Tx }
 import ../share/dial { Dial }
 import ./access
-import ./access { Viewer }
 import ./arranging
-import ./board
-import ./board { Row, Totals }
 import ./loads { BookedLoad }
 import ./plan
 import ./plan { Plan }
+import ./rows { Row, own_rows }
 import ./state { Order, State, UsedOrder }
+import ./totals { Totals, totals_of }
 import ./wall_clock
 
 pub data Queued { load: BookedLoad, is_pinned: Bool }
@@ -43,8 +42,8 @@ export query ask(staff: Staff, now: Now, db: State, day: Date) -> Suggestion? {
   planned = plan.for_day(db, viewer, clock, day)
   order = try arranging.best(planned.lineup.jobs, planned.started(), planned.pinned_places())
   after = planned.rearranged(order)
-  present = board.rows_of(db, viewer, planned)
-  var rows = board.rows_of(db, viewer, after)
+  present = own_rows(db, viewer, planned)
+  var rows = own_rows(db, viewer, after)
   for i, place in order[planned.leftovers.size..] { rows[i].number = planned.number(place) }
 
   ids = after.loads[after.started()..].map(load => load.id)
@@ -52,8 +51,8 @@ export query ask(staff: Staff, now: Now, db: State, day: Date) -> Suggestion? {
     proposal: Proposal { day, queue: queue_of(planned), ids },
     asked_at: clock.reading.minute,
     dial: clock.dial(day),
-    before: board.totals_of(planned.lineup.jobs),
-    after: board.totals_of(after.lineup.jobs),
+    before: totals_of(planned.lineup),
+    after: totals_of(after.lineup),
     trucks: changed_trucks(present, rows),
     newly_late: rows.count(
       row => row.minutes_late > 0 and present[row.number - 1].minutes_late == 0

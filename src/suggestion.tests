@@ -13,6 +13,7 @@ import ./loads { LoadCount, LoadDetails }
 import ./main { play }
 import ./order
 import ./people { invited }
+import ./totals { Totals }
 import ./washer
 import ./washer { Settings }
 

@@ -6,8 +6,6 @@ import time { Date }
 import server/backend { Now, Staff, Tx }
 import ../share/minutes
 import ./access { Viewer }
-import ./board
-import ./board { Totals }
 import ./plan
 import ./plan { Plan }
 import ./restoring
@@ -15,6 +13,7 @@ import ./restoring { are_distinct, restored }
 import ./state { Order, State, UsedOrder }
 import ./suggestion
 import ./suggestion { Proposal }
+import ./totals { Totals, totals_of }
 import ./wall_clock
 import ./wall_clock { WallClock }
 
@@ -43,7 +42,7 @@ pub fn offer(db: State, viewer: Viewer, clock: WallClock, day: Date, planned: Pl
     id: used.id,
     used_on: local.date,
     used_at: minutes.of(local.time),
-    totals: board.totals_of(undone.lineup.jobs),
+    totals: totals_of(undone.lineup),
     newly_miss_midnight: undone.newly_miss_midnight(planned),
   }
 }

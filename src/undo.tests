@@ -12,6 +12,8 @@ import ./people { invited }
 import ./suggestion
 import ./suggestion { night_shift }
 import ./time_zone
+import ./totals { Totals }
+import ./board
 
 with scenarios
 

@@ -7,6 +7,7 @@ import ./laundry { Laundry, monday, open_laundry, tuesday }
 import ./main { play }
 import ./order
 import ./time_zone
+import ./what_if
 
 with scenarios
 
@@ -85,7 +86,7 @@ test "a dryer that's brought in ends a stall from that minute, and no sooner" {
     wait(55m)
     expect exits(laundry)[4] == "10:08 to 1"
     five_dryers = Settings { ..laundry.board().settings, dryers: 5 }
-    expect laundry.lead.send(Server.board.try_settings(monday, five_dryers)).stalled == 7
+    expect laundry.lead.send(Server.what_if.try_settings(monday, five_dryers)).stalled == 7
 
     set_pace_and_dryers(laundry, monday, 4, 5)
     wait(1h)
@@ -100,7 +101,7 @@ test "taking back a change of dryers in the same minute does what its preview sa
     wait(55m)
     four_dryers = laundry.board().settings
     set_pace_and_dryers(laundry, monday, 4, 5)
-    tried = laundry.lead.send(Server.board.try_settings(monday, four_dryers))
+    tried = laundry.lead.send(Server.what_if.try_settings(monday, four_dryers))
     set_pace_and_dryers(laundry, monday, 4, 4)
     expect tried.stalled == 20 and laundry.board().totals == tried
   })

@@ -5,7 +5,8 @@ import locale
 import widgets/toasts
 import ../../share/minutes
 import ../../src/advice { Advice }
-import ../../src/board { Board, Row }
+import ../../src/board { Board }
+import ../../src/rows { Row }
 import ./chart { Preview, PreviewSwitch }
 import ./load_row { NewMidnightMarks, color_number, title }
 import ./washer_dialog { Comparison }

@@ -1,7 +1,8 @@
 // The day as a chart, with a lane for the washer, one for each dryer, and one for the trucks.
 import icons { Icon }
 import ../../share/minutes
-import ../../src/board { Board, Row }
+import ../../src/board { Board }
+import ../../src/rows { Row }
 import ./load_row { color_number, is_leftover, number_on, title }
 import ./timeline
 import ./timeline { Axis, Truck }

@@ -6,9 +6,10 @@ import widgets/dialog
 import widgets/toasts
 import ../../share/linen { Linen }
 import ../../share/minutes
-import ../../src/board { Card }
 import ../../src/hospitals { ListedHospital }
 import ../../src/loads { BookedLoad, LoadCount, LoadDetails }
+import ../../src/rows { Card }
+import ../../src/what_if
 import ./layout { Field }
 import ./load_row { Verdict, midnight_warning }
 
@@ -50,7 +51,7 @@ pub view NewLoadDialog(day: Date, choices: [ListedHospital], on.close) {
 
 // What would become of these loads at the end of the order as it stands.
 view Outlook(details: LoadDetails, count: LoadCount) {
-  live latest = Server.board.try_loads(details, count)
+  live latest = Server.what_if.try_loads(details, count)
   live tried = calls.keep_previous(@latest)
 
   if @tried.value is some(some(estimate)) {

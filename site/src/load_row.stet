@@ -7,8 +7,8 @@ import widgets/dialog
 import widgets/menus
 import ../../share/dial { Dial }
 import ../../share/minutes
-import ../../src/board { Card, Row }
 import ../../src/loads
+import ../../src/rows { Card, Row }
 
 // The style sheet has this many colors for distributors.
 const color_count = 8

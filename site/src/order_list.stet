@@ -6,9 +6,10 @@ import widgets/dialog
 import widgets/menus
 import ../../share/dial { Dial }
 import ../../share/reorder
-import ../../src/board { Board, Card, Row }
+import ../../src/board { Board }
 import ../../src/loads { BookedLoad }
 import ../../src/order
+import ../../src/rows { Card, Row }
 import ./load_row { LoadLine, LoadMenu, LoadName, title }
 
 // Earlier ones are folded away while there's a queue, so that it stays in reach all day.

@@ -3,7 +3,8 @@ import icons { Icon }
 import locale
 import time { Date }
 import ../../share/minutes
-import ../../src/board { Board, Card, Row }
+import ../../src/board { Board }
+import ../../src/rows { Card, Row }
 import ../../src/runs { Run }
 import ./load_row { color_number, is_leftover, number_on }
 

@@ -7,7 +7,8 @@ import extra/data_table
 import widgets/toasts
 import ../../share/dial { Dial }
 import ../../share/minutes
-import ../../src/board { Board, Row }
+import ../../src/board { Board }
+import ../../src/rows { Row }
 import ../../src/suggestion { Suggestion, Truck }
 import ./chart { Preview, PreviewSwitch }
 import ./load_row { MidnightMark, NewMidnightMarks, PinMark, Verdict, color_number, title }

@@ -1,7 +1,8 @@
 // Where things go along the chart's axis of time.
 import time { Date }
 import ../../share/dial { Dial }
-import ../../src/board { Board, Card, Row }
+import ../../src/board { Board }
+import ../../src/rows { Card, Row }
 
 // The chart of `day` runs from `from` to `to`, with a label every `step` minutes.
 pub data Axis { day: Date, from: Int, to: Int, step: Int, dial: Dial }

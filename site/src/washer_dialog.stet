@@ -4,8 +4,10 @@ import editing { Draft }
 import widgets/dialog
 import ../../share/dial { Dial }
 import ../../share/minutes
-import ../../src/board { Board, Totals }
+import ../../src/board { Board }
+import ../../src/totals { Totals }
 import ../../src/washer { Settings }
+import ../../src/what_if
 import ./layout { Field }
 
 pub view WasherDialog(shown: Board, on.close) {
@@ -40,7 +42,7 @@ pub view WasherDialog(shown: Board, on.close) {
 }
 
 view Effect(shown: Board, settings: Settings) {
-  live latest = Server.board.try_settings(shown.day, settings)
+  live latest = Server.what_if.try_settings(shown.day, settings)
   live tried = calls.keep_previous(@latest)
 
   <div class="effect stack" role="status">

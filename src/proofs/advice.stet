@@ -1,6 +1,8 @@
 // Proves what happens when a shift lead follows the board's advice. Nothing calls this code.
 part of advice
 
+import ../totals
+
 // If the day and the minute are still the same, the swap is accepted, and the board then has the
 // rows and totals that were previewed, with less lateness than before.
 pub fn following_gives_what_was_previewed(
@@ -47,7 +49,7 @@ pub fn following_gives_what_was_previewed(
   proof swaps_the_jobs(before, after, db.loads, viewer, clock, day, first, second)
   previewed = with_swap(before, first, second)
   prove after.lineup.jobs == previewed.lineup.jobs and after.loads == previewed.loads
-  (rows, totals) = (board.rows_of(db, viewer, after), board.totals_of(after.lineup.jobs))
+  (rows, totals) = (own_rows(db, viewer, after), totals_of(after.lineup))
   gain = lateness(before.lineup.jobs) - lateness(after.lineup.jobs)
   prove gain > 0
   prove totals == advice.totals
@@ -70,8 +72,8 @@ proof fn describe_the_same(rows: [Row], plan: Plan, others: [Row], other: Plan, 
   require plan.lineup.jobs == other.lineup.jobs
     and plan.loads == other.loads
     and plan.leftovers == other.leftovers
-  require board.describe_the_day(rows, plan, timings)
-  require board.describe_the_day(others, other, timings)
+  require describe_the_day(rows, plan, timings)
+  require describe_the_day(others, other, timings)
 
   claim show_the_same(rows, others)
 }
