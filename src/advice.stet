@@ -7,9 +7,9 @@ import server/backend { Now, Staff }
 import ./access
 import ./access { Viewer }
 import ./arranging
-import ./forecast { Timing, lateness }
+import ./forecast { lateness }
 import ./leftovers
-import ./lineup { Queue }
+import ./lineup { Lineup, Queue }
 import ./loads { BookedLoad }
 import ./order
 import ./plan
@@ -18,16 +18,18 @@ import ./rows { Row, describe_the_day, own_rows }
 import ./state { LoadTable, Order, State }
 import ./swaps
 import ./swaps { swapped }
-import ./totals { Totals, totals_of }
+import ./totals { totals_of }
 import ./wall_clock
 import ./wall_clock { WallClock }
+import ./what_if { Effect }
 
 pub data Pair { first: BookedLoad, second: BookedLoad }
 
-// `rows` and `totals` are the day as it would be. Each row keeps the number that it has now.
-pub data Advice { pair: Pair, rows: List<Row>, totals: Totals, newly_miss_midnight: Int }
+// `rows` are the day as it would be, each with the number that it has now.
+pub data Advice { pair: Pair, rows: List<Row>, effect: Effect }
 
 pub fn for_plan(db: State, viewer: Viewer, planned: Plan) -> Advice? {
+  proved require plan.is_in_saved_order(planned)
   spec best = swaps.best(planned.lineup.jobs, planned.started(), planned.pinned_places())
   claim (result is none) == (best is none)
   claim if result is some(advice) and best is some(swap) {
@@ -37,31 +39,31 @@ pub fn for_plan(db: State, viewer: Viewer, planned: Plan) -> Advice? {
   swaps.Swap { first, second } =
     try swaps.best(planned.lineup.jobs, planned.started(), planned.pinned_places())
   after = with_swap(planned, first, second)
-  var rows = own_rows(db, viewer, after)
-  rows[first - planned.leftovers.size].number = planned.number(second)
-  rows[second - planned.leftovers.size].number = planned.number(first)
-  prove describe_the_day(rows, after, after.lineup.timings)
-  pair = Pair { first: planned.loads[first], second: planned.loads[second] }
   Advice {
-    pair,
-    rows,
-    totals: totals_of(after.lineup),
-    newly_miss_midnight: after.newly_miss_midnight(planned),
+    pair: Pair { first: planned.loads[first], second: planned.loads[second] },
+    rows: own_rows(db, viewer, after),
+    effect: what_if.effect_of(planned, after),
   }
 }
 
 fn with_swap(planned: Plan, first: Size, second: Size) -> Plan {
+  proved require planned.started() <= first < second < planned.loads.size
+  claim result.leftovers == planned.leftovers
+    and result.loads == planned.loads.swapped(first, second)
+  claim result.numbers == planned.numbers.swapped(first, second)
+  claim is_swapped(result.lineup, planned.lineup, first, second)
+
   planned.rearranged(swapped(arranging.present_order(planned.loads.size), first, second))
 }
 
 // The advice names the loads at these two places, and shows the day with them swapped.
 spec fn previews(advice: Advice, planned: Plan, first: Size, second: Size) -> Bool {
-  require first < planned.loads.size and second < planned.loads.size
+  require planned.started() <= first < second < planned.loads.size
 
   (after, ahead) = (with_swap(planned, first, second), planned.leftovers.size)
   advice.pair == Pair { first: planned.loads[first], second: planned.loads[second] }
-    and advice.totals == totals_of(after.lineup)
-    and describe_the_day(advice.rows, after, after.lineup.timings)
+    and advice.effect.after == totals_of(after.lineup)
+    and describe_the_day(advice.rows, after)
     and every row in advice.rows { planned.loads.get(ahead + row.number - 1) == row.card.load }
 }
 

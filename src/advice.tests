@@ -87,7 +87,7 @@ test "a swap is refused once either of its loads is pinned, and the best of the 
     booked = laundry.order(tuesday)
     pair = suggested(laundry, tuesday)
     expect pair == Pair { first: booked[2], second: booked[6] }
-    expect laundry.board(tuesday).advice?.totals.lateness == 20
+    expect laundry.board(tuesday).advice?.effect.after.lateness == 20
 
     for load in [copy booked[2], copy booked[6]] {
       laundry.pin(load)

@@ -75,7 +75,7 @@ export query show(user: User, now: Now, db: State, chosen_day: Date?) -> Board {
     stranded: if day == clock.today { unwashed.before(db, viewer, day) } else { [] },
     totals: totals_of(planned.lineup),
     advice: if viewer.is_lead { advice.for_plan(db, viewer, planned) } else { none },
-    undo: if viewer.is_lead { undo.offer(db, viewer, clock, day, planned) } else { none },
+    undo: if viewer.is_lead { undo.offer(db, clock, day, planned) } else { none },
     overrun: overrun.into(db, viewer, clock, day),
   }
 }

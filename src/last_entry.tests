@@ -3,13 +3,13 @@ import test_tabs { BrowserTab, css }
 import time { Date }
 import server/scenarios
 import server/scenarios { wait }
+import ../share/minutes
 import ./board { column, figures }
 import ./forecast { Job, Washer, watch_the_plant }
 import ./laundry { Distributor, Laundry, monday, open_laundry, open_laundry_at, tuesday }
 import ./loads
 import ./loads { LoadDetails }
 import ./main { play }
-import ../share/minutes
 import ./plant { Few, Minutes }
 import ./suggestion
 import ./undo { use_suggestion }
@@ -201,7 +201,7 @@ test "on any evening, each way to reorder the loads first says how many it would
     before = kept_out(laundry)
     if laundry.lead.send(Server.suggestion.ask(monday)) is some(found) {
       laundry.lead.send(Server.suggestion.follow(found.proposal))
-      expect found.newly_miss_midnight == kept_out(laundry).count(id => not before.has(id))
+      expect found.effect.newly_miss_midnight == kept_out(laundry).count(id => not before.has(id))
     }
 
     tab = laundry.lead.open_tab("/")

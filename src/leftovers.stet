@@ -87,7 +87,7 @@ fn at_midnight(planned: Plan) -> List<Leftover> {
     Leftover {
       day: load.details.day,
       load_id: load.id,
-      number: planned.number(carried.place),
+      number: planned.numbers[carried.place],
       started_at: started_at - planned.midnight,
       wash_from,
       washer,

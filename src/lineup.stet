@@ -1,7 +1,7 @@
 // A day's loads in single file, first those that have been started and then those that wait, with
 // their forecast. Only this module can make or change one, so that forecast is never out of date.
 import ./dryer_changes
-import ./forecast { DryerChange, DryingTime, Job, Timing, Washer, forecast }
+import ./forecast { DryerChange, DryingTime, Job, Timing, Washer, forecast, minutes_late }
 import ./turns
 
 // A load that has been started. Its turn to go in came no sooner than `earliest_turn`.
@@ -84,6 +84,8 @@ pub fn Lineup.timings_with(self, change: DryerChange) -> List<Timing> {
   forecast(jobs)
 }
 
+pub fn Lineup.minutes_late(self, place: Size) -> Int { minutes_late(@jobs[place], @timings[place]) }
+
 // The minute at which each load's turn comes to go in.
 pub fn Lineup.turns(self) -> List<Int> {
   claim result.size == @jobs.size
@@ -91,6 +93,14 @@ pub fn Lineup.turns(self) -> List<Int> {
   earliest =
     @started.map(load => load.earliest_turn) + List.filled(@queue.loads.size, @queue.earliest_turn)
   turns.of(@jobs, @timings, earliest)
+}
+
+// Whether each load is a waiting one whose turn doesn't come before the day is over.
+pub fn Lineup.misses_midnight(self, midnight: Int) -> List<Bool> {
+  claim result.size == @jobs.size
+
+  turn_of = @turns()
+  List.filled_by(@jobs.size, place => place >= @started.size and turn_of[place] >= midnight)
 }
 
 fn with_changes(started: [Started], changes: [DryerChange]) -> List<Job> {

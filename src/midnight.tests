@@ -213,7 +213,7 @@ test "a preview of tomorrow's dryers allows for tonight's loads, and so does the
     expect advice.rows.map(row => (row.number, row.timing.ready)) == [(2, 66), (1, 98)]
     laundry.lead.send(Server.advice.follow(Seen.of(advice.pair)))
     expect laundry.order(tuesday) == [sheets, towels]
-      and laundry.board(tuesday).totals == advice.totals
+      and laundry.board(tuesday).totals == advice.effect.after
 
     // The last two of tonight's then have the dryers until 01:34 and 01:38.
     two_dryers = Settings { ..laundry.board(tuesday).settings, dryers: 2 }

@@ -15,25 +15,21 @@ import ./wall_clock { WallClock }
 import ./washer
 
 // `lineup` has a place for each of `loads`, and its started ones begin with the `leftovers` from
-// earlier days. Once a day is over, the loads that were still waiting are `unwashed`, and have no
-// forecast. `midnight` is the one that ends the day, and `pinned` has the ids of the waiting loads
-// that are pinned.
+// earlier days. `numbers` has each load's place in its own day's saved order, from 1. Once a day is
+// over, the loads that were still waiting are `unwashed`, and have no forecast. `midnight` is the
+// one that ends the day, and `pinned` has the ids of the waiting loads that are pinned.
 pub data Plan {
   leftovers: List<Leftover>,
   loads: List<BookedLoad>,
+  numbers: List<Int>,
   lineup: Lineup,
   midnight: Int,
   unwashed: List<BookedLoad> = [],
   pinned: List<Text> = [],
-} where leftovers.size <= lineup.started.size and loads.size == lineup.jobs.size
+} where leftovers.size <= lineup.started.size and loads.size == numbers.size == lineup.jobs.size
 
 // How many of the loads have been started.
 pub fn Plan.started(self) -> Size { @lineup.started.size }
-
-// A load's place in its own day's order, from 1.
-pub fn Plan.number(self, place: Int) -> Int {
-  @leftovers.get(place)?.number else place - @leftovers.size + 1
-}
 
 pub fn Plan.started_at(self, place: Size) -> Int? {
   if place >= @started() { return none }
@@ -55,31 +51,22 @@ pub fn Plan.pinned_places(self) -> List<Size> {
   places
 }
 
-// The ids of the waiting loads whose turns to go in don't come before the day is over.
-fn Plan.kept_out(self) -> Set<Text> {
-  var ids = Set<Text>()
-  for place, turn in @lineup.turns() {
-    if place >= @started() and turn >= @midnight { ids.add(@loads[place].id) }
-  }
-
-  ids
-}
-
-// How many loads wouldn't go in before midnight that would as things were.
-pub fn Plan.newly_miss_midnight(self, was: Plan) -> Int {
-  already = was.kept_out()
-  @kept_out().keys().count(id => not already.has(id))
-}
-
-// The same day in another order, which lists the loads by their present places. The started ones
-// have to stay where they are.
+// The day as it would be in another order, which lists the loads by their present places, and
+// leaves the started ones where they are. Each load keeps the number that it has now.
 pub fn Plan.rearranged(self, order: [Size]) -> Plan {
   waiting = order[@started()..].map(place => @lineup.queue.loads[place - @started()])
-  Plan { ..self, loads: arranged(@loads, order), lineup: @lineup.with_waiting(waiting) }
+  Plan {
+    ..self,
+    loads: arranged(@loads, order),
+    numbers: arranged(@numbers, order),
+    lineup: @lineup.with_waiting(waiting),
+  }
 }
 
 pub fn for_day(db: State, viewer: Viewer, clock: WallClock, day: Date) -> Plan {
-  claim result.leftovers == leftovers.on(db, viewer, clock, day)
+  claim result.leftovers == leftovers.on(db, viewer, clock, day) and is_in_saved_order(result)
+  claim lays_out(result, db.order_on(day), is_over: day < clock.today)
+  claim has_loads_as_saved(result, db.loads, viewer, clock, day)
   claim if day >= clock.today {
     result.lineup.changes == washer.changes_on(db.setups, db.dryer_changes, clock, day)
   }
@@ -119,20 +106,6 @@ fn with_later_changes(
   changes
 }
 
-// An open day as it would be with this order, behind the loads that are `ahead` of it.
-pub fn with_order(
-  db: State,
-  viewer: Viewer,
-  clock: WallClock,
-  day: Date,
-  ahead: [Leftover],
-  order: Order,
-) -> Plan {
-  setup = washer.setup_on(db.setups, day)
-  changes = washer.changes_on(db.setups, db.dryer_changes, clock, day)
-  gather(db.loads, viewer, clock, day, ahead, order, setup, changes)
-}
-
 pub fn gather(
   table: LoadTable,
   viewer: Viewer,
@@ -145,7 +118,7 @@ pub fn gather(
 ) -> Plan {
   proved require dryer_changes.are_in_order(changes)
   claim result.leftovers == ahead and result.midnight == clock.end_of(day)
-  claim lays_out(result, order, is_over: day < clock.today)
+  claim lays_out(result, order, is_over: day < clock.today) and is_in_saved_order(result)
   claim keeps_starts(result, order, clock, day)
   claim has_loads_as_saved(result, table, viewer, clock, day)
 
@@ -166,10 +139,12 @@ pub fn gather(
     loads: waiting.map(load => as_waiting(clock, day, load.details)),
   }
 
+  own_count = order.started.size + waiting.size
   prove (started + waiting)[..started.size] == started
   Plan {
     leftovers: ahead,
     loads: started + waiting,
+    numbers: ahead.map(left => left.number) + List.filled_by(own_count, i => i + 1),
     lineup: Lineup(as_started(clock, day, ahead, order.started, started), changes, queue),
     midnight: clock.end_of(day),
     unwashed: if is_over { rest } else { [] },
@@ -187,6 +162,13 @@ pub spec fn lays_out(plan: Plan, order: Order, is_over: Bool) -> Bool {
     and (every i, id in order.waiting { waiting[i].id == id })
     and (every i, left in plan.leftovers { plan.loads[i].id == left.load_id })
     and every i, start in order.started { plan.loads[plan.leftovers.size + i].id == start.load_id }
+}
+
+// The day's own loads are numbered from 1, and an earlier day's have the numbers that they had.
+pub spec fn is_in_saved_order(plan: Plan) -> Bool {
+  every place, number in plan.numbers {
+    number == (plan.leftovers.get(place)?.number else place - plan.leftovers.size + 1)
+  }
 }
 
 // A started load keeps the minute and the washer that it went in with, or else where it had got to.

@@ -2,7 +2,6 @@
 import ./access
 import ./access { Viewer }
 import ./account
-import ./forecast
 import ./forecast { Timing }
 import ./loads { BookedLoad }
 import ./plan { Plan }
@@ -23,8 +22,8 @@ pub data Card {
   may_remove: Bool,
 }
 
-// `number` is the load's place in its own day's order, from 1. A waiting load `misses_midnight` if
-// its turn to go in doesn't come before its day is over.
+// `number` is the load's place in its own day's saved order, from 1. A waiting load
+// `misses_midnight` if its turn to go in doesn't come before its day is over.
 pub data Row {
   card: Card,
   number: Int,
@@ -38,8 +37,11 @@ pub data Row {
 
 // The day's own loads.
 pub fn own_rows(db: State, viewer: Viewer, planned: Plan) -> List<Row> {
-  claim describe_the_day(result, planned, planned.lineup.timings)
-  claim every i, row in result { row.number == i + 1 }
+  claim describe_the_day(result, planned)
+  claim every i, row in result { row.number == planned.numbers[planned.leftovers.size + i] }
+  claim if plan.is_in_saved_order(planned) {
+    every i, row in result { row.number == i + 1 }
+  }
 
   all_rows(db, viewer, planned)[planned.leftovers.size..].list()
 }
@@ -47,27 +49,27 @@ pub fn own_rows(db: State, viewer: Viewer, planned: Plan) -> List<Row> {
 pub fn all_rows(db: State, viewer: Viewer, planned: Plan) -> List<Row> {
   claim result.size == planned.lineup.jobs.size
   claim every i, row in result {
-    row.number == planned.number(i) and describes(row, planned, planned.lineup.timings, i)
+    row.number == planned.numbers[i] and describes(row, planned, i)
   }
 
-  spec goes_in_at = planned.lineup.turns()
+  spec turns = planned.lineup.turns()
   claim every i, row in result {
-    row.misses_midnight == (i >= planned.started() and goes_in_at[i] >= planned.midnight)
+    row.misses_midnight == (i >= planned.started() and turns[i] >= planned.midnight)
   }
 
   timings = planned.lineup.timings
-  goes_in = planned.lineup.turns()
+  misses_midnight = planned.lineup.misses_midnight(planned.midnight)
   var rows = List<Row>()
   for i, timing in timings {
     job = planned.lineup.jobs[i]
     rows.push(Row {
       card: card(db, viewer, planned.loads[i], job.departs, is_started: i < planned.started()),
-      number: planned.number(i),
+      number: planned.numbers[i],
       started_at: planned.started_at(i),
       timing,
-      minutes_late: forecast.minutes_late(job, timing),
+      minutes_late: planned.lineup.minutes_late(i),
       is_slow: runs.is_slow(planned.lineup.jobs, timings, i),
-      misses_midnight: i >= planned.started() and goes_in[i] >= planned.midnight,
+      misses_midnight: misses_midnight[i],
       is_pinned: planned.is_pinned(i),
     })
   }
@@ -76,17 +78,17 @@ pub fn all_rows(db: State, viewer: Viewer, planned: Plan) -> List<Row> {
 }
 
 // Whether there's a row for each of the day's own loads, in order.
-pub spec fn describe_the_day(rows: [Row], planned: Plan, timings: [Timing]) -> Bool {
+pub spec fn describe_the_day(rows: [Row], planned: Plan) -> Bool {
   ahead = planned.leftovers.size
-  ahead + rows.size == planned.lineup.jobs.size == timings.size
-    and every i, row in rows { describes(row, planned, timings, ahead + i) }
+  ahead + rows.size == planned.loads.size
+    and every i, row in rows { describes(row, planned, ahead + i) }
 }
 
 // Whether the row shows the load at this place, with that load's own forecast.
-spec fn describes(row: Row, planned: Plan, timings: [Timing], place: Int) -> Bool {
-  require 0 <= place < min(planned.lineup.jobs.size, timings.size)
+spec fn describes(row: Row, planned: Plan, place: Int) -> Bool {
+  require 0 <= place < planned.loads.size
 
-  job = planned.lineup.jobs[place]
+  (job, timings) = (planned.lineup.jobs[place], planned.lineup.timings)
   row.card.load == planned.loads[place]
     and row.timing == timings[place]
     and row.minutes_late == max(0, timings[place].ready - job.departs)

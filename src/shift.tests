@@ -152,7 +152,7 @@ fn take_step(laundry: Laundry, edit log: Logbook, shown: Board, step: Step) {
         expect [advice.pair.first, advice.pair.second] == [log.waiting[first], log.waiting[second]]
         lead.send(Server.advice.follow(Seen.of(advice.pair)))
         log.waiting.swap(first, second)
-        expect advice.totals == log.totals()
+        expect advice.effect.after == log.totals()
         expect advice.rows.map(row => (row.card, row.timing))
           == laundry.board().rows.map(row => (row.card, row.timing))
       }
@@ -167,13 +167,13 @@ fn take_step(laundry: Laundry, edit log: Logbook, shown: Board, step: Step) {
       reordered = found.rows[log.started.size..].map(row => row.card.load)
       expect reordered.sorted_by(load => load.id[..]) == log.waiting.sorted_by(load => load.id[..])
       for i, load in log.waiting { expect reordered[i] == load or not log.pinned.has(load) }
-      expect found.before == log.totals()
+      expect found.effect.before == log.totals()
       log.replaced = log.waiting
       log.waiting = reordered
-      expect found.after == log.totals()
-      expect (found.after.lateness, found.after.stalled)
-        < (found.before.lateness, found.before.stalled)
-      expect found.after.lateness <= (shown.advice?.totals else shown.totals).lateness
+      expect found.effect.after == log.totals()
+      expect (found.effect.after.lateness, found.effect.after.stalled)
+        < (found.effect.before.lateness, found.effect.before.stalled)
+      expect found.effect.after.lateness <= (shown.advice?.effect.after else shown.totals).lateness
     }
     :undo_order => if shown.undo is some(offer) and log.undone() is some(undone) {
       lead.send(Server.undo.apply(monday, offer.id))
@@ -201,7 +201,7 @@ test "through any shift, the board shows what the plant will do" (steps: Steps) 
       expect shown.rows.filter(row => row.is_pinned).map(row => row.card.load)
         == log.waiting.filter(load => log.pinned.has(load))
       expect shown.totals == log.totals()
-      expect shown.undo?.totals == log.undone().map(undone => undone.totals())
+      expect shown.undo?.effect.after == log.undone().map(undone => undone.totals())
       expect shown.runs.sorted_by(run => run.places[0]) == watch_for_runs(day)
       expect shown.culprits.sorted_by(culprit => culprit.places[0]) == watch_for_culprits(day)
     }

@@ -10,8 +10,8 @@ import ./plan
 import ./plan { Plan }
 import ./rows { Row, own_rows }
 import ./state { Order, State, UsedOrder }
-import ./totals { Totals, totals_of }
 import ./wall_clock
+import ./what_if { Effect }
 
 pub data Queued { load: BookedLoad, is_pinned: Bool }
 
@@ -28,11 +28,8 @@ pub data Suggestion {
   asked_at: Int,
   dial: Dial,
   rows: List<Row>,
-  before: Totals,
-  after: Totals,
+  effect: Effect,
   trucks: List<Truck>,
-  newly_late: Int,
-  newly_miss_midnight: Int,
 }
 
 // It's none if no better order was found.
@@ -42,22 +39,14 @@ export query ask(staff: Staff, now: Now, db: State, day: Date) -> Suggestion? {
   planned = plan.for_day(db, viewer, clock, day)
   order = try arranging.best(planned.lineup.jobs, planned.started(), planned.pinned_places())
   after = planned.rearranged(order)
-  present = own_rows(db, viewer, planned)
-  var rows = own_rows(db, viewer, after)
-  for i, place in order[planned.leftovers.size..] { rows[i].number = planned.number(place) }
-
+  rows = own_rows(db, viewer, after)
   ids = after.loads[after.started()..].map(load => load.id)
   Suggestion {
     proposal: Proposal { day, queue: queue_of(planned), ids },
     asked_at: clock.reading.minute,
     dial: clock.dial(day),
-    before: totals_of(planned.lineup),
-    after: totals_of(after.lineup),
-    trucks: changed_trucks(present, rows),
-    newly_late: rows.count(
-      row => row.minutes_late > 0 and present[row.number - 1].minutes_late == 0
-    ),
-    newly_miss_midnight: after.newly_miss_midnight(planned),
+    effect: what_if.effect_of(planned, after),
+    trucks: changed_trucks(own_rows(db, viewer, planned), rows),
     rows,
   }
 }

@@ -66,20 +66,21 @@ test "on the usual day the sheets go first, but only once the order is used" {
     expect numbers(found) == [5, 6, 7, 1, 2, 3, 4]
     expect ready_times(found.rows, found.dial)
       == ["06:40", "06:44", "06:48", "07:20", "07:24", "07:28", "07:32"]
-    expect found.before
+    expect found.effect.before
       == Totals { stalls: 1, stalled: 20, late_loads: 3, lateness: 90, last_ready: 444 }
-    expect found.after
+    expect found.effect.after
       == Totals { stalls: 0, stalled: 0, late_loads: 0, lateness: 0, last_ready: 452 }
     expect found.trucks
       == [Truck { hospital: "Royal", departs: 410, loads: 3, before: 0, after: 3 }]
-    expect found.newly_late == 0 and found.newly_miss_midnight == 0
+    expect found.effect.newly_late.size == 0 and found.effect.newly_miss_midnight == 0
     expect laundry.board(tuesday) == shown
 
     use_order(laundry, found)
     used = laundry.board(tuesday)
     expect used.rows.map(row => (row.card, row.timing))
       == found.rows.map(row => (row.card, row.timing))
-    expect used.totals == found.after and laundry.lead.send(Server.suggestion.ask(tuesday)) is none
+    expect used.totals == found.effect.after
+      and laundry.lead.send(Server.suggestion.ask(tuesday)) is none
   })
 }
 
@@ -87,7 +88,8 @@ test "a truck that would lose comes first, and the loads that would become late 
   play(() => {
     found = suggested(usual_day(mercy_truck: "07:20"))
     expect numbers(found) == [5, 6, 7, 1, 2, 3, 4]
-    expect (found.before.lateness, found.after.lateness, found.newly_late) == (90, 24, 3)
+    expect (found.effect.before.lateness, found.effect.after.lateness, found.effect.newly_late.size)
+      == (90, 24, 3)
     expect found.trucks == [
       Truck { hospital: "Mercy", departs: 440, loads: 4, before: 4, after: 1 },
       Truck { hospital: "Royal", departs: 410, loads: 3, before: 0, after: 3 },
@@ -116,7 +118,8 @@ test "with nothing late there's no swap, but an order can save the stall" {
     laundry = usual_day("10:00", "10:00")
     found = suggested(laundry)
     expect laundry.board(tuesday).advice is none and found.trucks.is_empty()
-    expect (found.before.stalled, found.after.stalled, found.after.lateness) == (20, 0, 0)
+    expect (found.effect.before.stalled, found.effect.after.stalled, found.effect.after.lateness)
+      == (20, 0, 0)
   })
 }
 
@@ -127,12 +130,13 @@ test "a pinned load keeps its number" {
     laundry.pin(booked[6])
     last_pinned = suggested(laundry)
     expect numbers(last_pinned)[6] == 7 and last_pinned.rows[6].is_pinned
-    expect (last_pinned.after.lateness, last_pinned.after.stalled) == (26, 12)
+    expect (last_pinned.effect.after.lateness, last_pinned.effect.after.stalled) == (26, 12)
 
     laundry.pin(booked[6], false)
     laundry.pin(booked[0])
     first_pinned = suggested(laundry)
-    expect numbers(first_pinned) == [1, 5, 6, 7, 2, 3, 4] and first_pinned.after.lateness == 2
+    expect numbers(first_pinned) == [1, 5, 6, 7, 2, 3, 4]
+      and first_pinned.effect.after.lateness == 2
   })
 }
 
@@ -141,8 +145,8 @@ test "an order is suggested behind the started loads and last night's" {
     found = suggested(night_shift())
     expect numbers(found) == [1, 4, 5, 2, 3]
     expect ready_times(found.rows[1..3], found.dial) == ["01:10", "01:14"]
-    expect (found.before.lateness, found.after.lateness) == (24, 4)
-    expect (found.before.stalled, found.after.stalled) == (24, 20)
+    expect (found.effect.before.lateness, found.effect.after.lateness) == (24, 4)
+    expect (found.effect.before.stalled, found.effect.after.stalled) == (24, 20)
   })
 }
 
@@ -150,7 +154,11 @@ test "a load that would be pushed past midnight is counted, though another is br
   play(() => {
     found = suggested(late_evening(), monday)
     expect numbers(found) == [6, 1, 2, 3, 4, 5]
-    expect (found.before.lateness, found.after.lateness, found.newly_miss_midnight) == (40, 0, 1)
+    expect (
+      found.effect.before.lateness,
+      found.effect.after.lateness,
+      found.effect.newly_miss_midnight,
+    ) == (40, 0, 1)
   })
 }
 
@@ -335,9 +343,9 @@ test "one suggestion takes a day of 150 loads from 266 hours of lateness to an h
     }
 
     found = suggested(laundry)
-    expect found.before.lateness == 15_960 and found.after.lateness <= 60
+    expect found.effect.before.lateness == 15_960 and found.effect.after.lateness <= 60
     use_order(laundry, found)
-    expect laundry.board(tuesday).totals == found.after
+    expect laundry.board(tuesday).totals == found.effect.after
     for i, row in found.rows {
       alike = found.rows[..i].filter(ahead => ahead.card.load.details == row.card.load.details)
       expect alike.all(ahead => ahead.number < row.number)

@@ -13,7 +13,7 @@ pub fn totals_of(lineup: Lineup) -> Totals {
   for i, timing in lineup.timings {
     if lineup.jobs[i].origin is not :own { continue }
     own.push(timing)
-    if forecast.minutes_late(lineup.jobs[i], timing) > 0 { late_loads += 1 }
+    if lineup.minutes_late(i) > 0 { late_loads += 1 }
   }
 
   Totals {

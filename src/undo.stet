@@ -5,7 +5,7 @@ import calls
 import time { Date }
 import server/backend { Now, Staff, Tx }
 import ../share/minutes
-import ./access { Viewer }
+import ./arranging
 import ./plan
 import ./plan { Plan }
 import ./restoring
@@ -13,37 +13,34 @@ import ./restoring { are_distinct, restored }
 import ./state { Order, State, UsedOrder }
 import ./suggestion
 import ./suggestion { Proposal }
-import ./totals { Totals, totals_of }
 import ./wall_clock
 import ./wall_clock { WallClock }
+import ./what_if { Effect }
 
-// The order was used on `used_on`, when the laundry's clock read `used_at`. `totals` are the day as
-// it would be if that were undone now.
-pub data Offer {
-  day: Date,
-  id: Text,
-  used_on: Date,
-  used_at: Int,
-  totals: Totals,
-  newly_miss_midnight: Int,
-}
+// The order was used on `used_on`, when the laundry's clock read `used_at`. `effect` is what
+// undoing it would do now.
+pub data Offer { day: Date, id: Text, used_on: Date, used_at: Int, effect: Effect }
 
 // `planned` is the day as it is.
-pub fn offer(db: State, viewer: Viewer, clock: WallClock, day: Date, planned: Plan) -> Offer? {
+pub fn offer(db: State, clock: WallClock, day: Date, planned: Plan) -> Offer? {
+  proved require plan.is_in_saved_order(planned)
   claim every id: Text { (result?.id == id) == can_be_undone(db, clock, day, id) }
 
   if not clock.is_open(day) { return none }
   used = try db.used_orders.get(day)
-  order = put_back(db.order_on(day), try used.replaced)
-  undone = plan.with_order(db, viewer, clock, day, planned.leftovers, order)
+  saved = db.order_on(day)
+  places = put_back(saved, try used.replaced).waiting.map(id => {
+    Size(planned.started() + (saved.waiting.find(id) else panic("an undo adds no load")))
+  })
+
+  undone = planned.rearranged(arranging.present_order(planned.started()) + places)
   local = clock.zone.to_local(used.used_at)
   Offer {
     day,
     id: used.id,
     used_on: local.date,
     used_at: minutes.of(local.time),
-    totals: totals_of(undone.lineup),
-    newly_miss_midnight: undone.newly_miss_midnight(planned),
+    effect: what_if.effect_of(planned, undone),
   }
 }
 

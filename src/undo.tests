@@ -3,6 +3,7 @@ import calls { Edit, Seen }
 import tasks
 import server/scenarios
 import server/scenarios { kill, wait }
+import ./board
 import ./laundry { Laundry, monday, tuesday, usual_day }
 import ./loads
 import ./loads { BookedLoad, LoadDetails }
@@ -13,7 +14,6 @@ import ./suggestion
 import ./suggestion { night_shift }
 import ./time_zone
 import ./totals { Totals }
-import ./board
 
 with scenarios
 
@@ -31,8 +31,8 @@ pub fn undo_it(laundry: Laundry, day: Date = tuesday) -> Totals {
   taken = offered(laundry, day)
   laundry.lead.send(Server.undo.apply(day, taken.id))
   shown = laundry.board(day)
-  expect shown.totals == taken.totals and shown.undo is none
-  taken.totals
+  expect shown.totals == taken.effect.after and shown.undo is none
+  taken.effect.after
 }
 
 // Gives "T1 T2 S1". The loads were `booked` as T1 to T4, and then S1 onward.

@@ -8,10 +8,43 @@ import ./forecast { DryerChange }
 import ./lineup { Lineup, Queue }
 import ./loads { LoadCount, LoadDetails }
 import ./plan
+import ./plan { Plan }
 import ./state { State }
 import ./totals { Totals, totals_of }
 import ./wall_clock
 import ./washer { Settings }
+
+pub data LateLoad { number: Int, minutes_late: Int }
+
+// What a swap, a suggested order or an undo would do. `newly_late` are the loads that are punctual
+// now and would be late, in their new order.
+pub data Effect {
+  before: Totals,
+  after: Totals,
+  newly_late: List<LateLoad> = [],
+  newly_miss_midnight: Int = 0,
+}
+
+// `after` is the day `before`, rearranged.
+pub fn effect_of(before: Plan, after: Plan) -> Effect {
+  proved require plan.is_in_saved_order(before)
+  claim result.before == totals_of(before.lineup) and result.after == totals_of(after.lineup)
+
+  missed = before.lineup.misses_midnight(before.midnight)
+  would_miss = after.lineup.misses_midnight(after.midnight)
+  var effect = Effect { before: totals_of(before.lineup), after: totals_of(after.lineup) }
+  for place in after.leftovers.size..after.loads.size {
+    (number, minutes_late) = (after.numbers[place], after.lineup.minutes_late(place))
+    present = before.leftovers.size + number - 1
+    if minutes_late > 0 and before.lineup.minutes_late(present) == 0 {
+      effect.newly_late.push(LateLoad { number, minutes_late })
+    }
+
+    if would_miss[place] and not missed[present] { effect.newly_miss_midnight += 1 }
+  }
+
+  effect
+}
 
 // The settings would take effect now, or as their day begins, and replace what saving them would.
 export query try_settings(
@@ -59,7 +92,7 @@ export query try_loads(
     ready,
     spare: load.departs - ready,
     extra_stall: added.sum(timing => timing.stall()),
-    miss_midnight: tried.turns()[planned.loads.size..].count(it => it >= planned.midnight),
+    miss_midnight: tried.misses_midnight(planned.midnight)[planned.loads.size..].count(it => it),
     dial: clock.dial(day),
   }
 }

@@ -65,7 +65,7 @@ def follow_the_swap():
 
     call("advice/follow", seen=before["advice"]["pair"])
     after = call("board/show", chosen_day=DAY)
-    assert after["totals"] == before["advice"]["totals"]
+    assert after["totals"] == before["advice"]["effect"]["after"]
     assert after["totals"]["lateness"] < before["totals"]["lateness"]
     return after
 
@@ -89,11 +89,11 @@ def follow_the_order():
     found, seconds = asking.result(), time.monotonic() - began
     print(f"Its suggested order took {seconds:.2f} s, while {answered} other calls were answered.")
     assert seconds < 5 and answered > 6
-    assert found["after"]["lateness"] <= swap["totals"]["lateness"]
+    assert found["effect"]["after"]["lateness"] <= swap["effect"]["after"]["lateness"]
 
     call("suggestion/follow", proposal=found["proposal"])
     after = call("board/show", chosen_day=DAY)
-    assert after["totals"] == found["after"]
+    assert after["totals"] == found["effect"]["after"]
     assert [row["card"] for row in after["rows"][::50]] == [row["card"] for row in rows[::50]]
     return before
 
@@ -106,7 +106,7 @@ def undo_the_order(before):
     print(f"Undoing it took {seconds:.3f} s.")
     after = call("board/show", chosen_day=DAY)
     assert seconds < 5 and after.get("undo") is None
-    assert after["rows"] == before["rows"] and after["totals"] == offer["totals"]
+    assert after["rows"] == before["rows"] and after["totals"] == offer["effect"]["after"]
 
 
 settings = {**os.environ, "ADMIN_EMAIL": EMAIL, "ADMIN_PASSWORD": PASSWORD, "DATA": "data", "STET_CORES": "1"}

@@ -6,10 +6,10 @@ import widgets/toasts
 import ../../share/minutes
 import ../../src/advice { Advice }
 import ../../src/board { Board }
-import ../../src/rows { Row }
+import ../../src/what_if { LateLoad }
 import ./chart { Preview, PreviewSwitch }
-import ./load_row { NewMidnightMarks, color_number, title }
-import ./washer_dialog { Comparison }
+import ./comparison { Comparison, NewMidnightMarks }
+import ./load_row { color_number, title }
 
 pub view AdviceCard(shown: Board, edit preview: Preview) {
   <div class="card stack finding advice">
@@ -43,9 +43,7 @@ view Suggestion(shown: Board, suggested: Advice, edit preview: Preview) {
   live pair = shown.rows.filter(
     row => row.card.load == suggested.pair.first or row.card.load == suggested.pair.second
   )
-  live newly_late = suggested.rows.filter(
-    row => row.minutes_late > 0 and shown.rows[row.number - 1].minutes_late == 0
-  )
+  live effect = suggested.effect
 
   <ul class="pair">
     for row in @pair key row.number {
@@ -55,11 +53,11 @@ view Suggestion(shown: Board, suggested: Advice, edit preview: Preview) {
       </li>
     }
   </ul>
-  <Comparison before={shown.totals} after={suggested.totals}/>
-  if not @newly_late.is_empty() {
-    <p class="warning">"It would make {locale.list(@newly_late.map(loss))}."</p>
+  <Comparison before={@effect.before} after={@effect.after}/>
+  if not @effect.newly_late.is_empty() {
+    <p class="warning">"It would make {locale.list(@effect.newly_late.map(loss))}."</p>
   }
-  <NewMidnightMarks count={suggested.newly_miss_midnight}/>
+  <NewMidnightMarks count={@effect.newly_miss_midnight}/>
   <div class="row">
     <button
       class="primary"
@@ -75,6 +73,6 @@ view Suggestion(shown: Board, suggested: Advice, edit preview: Preview) {
   </div>
 }
 
-fn loss(row: Row) -> Text {
-  "load {row.number} late by {minutes.as_length(row.minutes_late)}"
+fn loss(load: LateLoad) -> Text {
+  "load {load.number} late by {minutes.as_length(load.minutes_late)}"
 }

@@ -90,15 +90,6 @@ pub view MidnightMark() {
   <span class="badge danger midnight">{midnight_warning}</span>
 }
 
-// For a change of order that would give `count` more loads the mark.
-pub view NewMidnightMarks(count: Int) {
-  if count > 0 {
-    <p class="warning">
-      "{count.with_noun("load", "loads")} would newly be marked \"{midnight_warning}\"."
-    </p>
-  }
-}
-
 // A load that has less than this to spare would be made late by one short stall.
 const tight_margin = 10
 

@@ -11,8 +11,8 @@ import ../../src/board { Board }
 import ../../src/rows { Row }
 import ../../src/suggestion { Suggestion, Truck }
 import ./chart { Preview, PreviewSwitch }
-import ./load_row { MidnightMark, NewMidnightMarks, PinMark, Verdict, color_number, title }
-import ./washer_dialog { Comparison }
+import ./comparison { Comparison, NewMidnightMarks }
+import ./load_row { MidnightMark, PinMark, Verdict, color_number, title }
 
 data Refusal { day: Date, reason: Text }
 
@@ -114,7 +114,7 @@ view Effects(found: Suggestion) {
   <p class="muted">
     "For {locale.date(found.proposal.day, :month_and_day)}, as things stood at {minutes.as_time(found.asked_at)}."
   </p>
-  <Comparison before={found.before} after={found.after} dial={found.dial}/>
+  <Comparison before={found.effect.before} after={found.effect.after} dial={found.dial}/>
   if not found.trucks.is_empty() {
     <dl class="trucks">
       <dt>"Loads that make their truck"</dt>
@@ -123,12 +123,12 @@ view Effects(found: Suggestion) {
       }
     </dl>
   }
-  if found.newly_late > 0 {
+  if found.effect.newly_late.size > 0 {
     <p class="warning">
-      "{found.newly_late.with_noun("punctual load", "punctual loads")} would become late."
+      "{found.effect.newly_late.size.with_noun("punctual load", "punctual loads")} would become late."
     </p>
   }
-  <NewMidnightMarks count={found.newly_miss_midnight}/>
+  <NewMidnightMarks count={found.effect.newly_miss_midnight}/>
 }
 
 // Gives "Royal 06:50: 0 of 3 → 3 of 3".

@@ -7,8 +7,7 @@ import widgets/toasts
 import ../../share/minutes
 import ../../src/board { Board }
 import ../../src/undo { Offer }
-import ./load_row { NewMidnightMarks }
-import ./washer_dialog { Comparison }
+import ./comparison { Comparison, NewMidnightMarks }
 
 // The question stays about the order that was `asked` about, even if that's no longer on offer, so
 // that agreeing can't undo another one, and can say why it's refused.
@@ -51,8 +50,8 @@ pub view UndoNotice(chosen_day: Date?, shown: Board) {
         </p>
         <div class="effect stack" role="status">
           if shown.undo is some(current) and current.id == offer.id {
-            <Comparison before={shown.totals} after={current.totals}/>
-            <NewMidnightMarks count={current.newly_miss_midnight}/>
+            <Comparison before={current.effect.before} after={current.effect.after}/>
+            <NewMidnightMarks count={current.effect.newly_miss_midnight}/>
           } else {
             "That order can no longer be undone."
           }

@@ -2,12 +2,10 @@
 import calls
 import editing { Draft }
 import widgets/dialog
-import ../../share/dial { Dial }
-import ../../share/minutes
 import ../../src/board { Board }
-import ../../src/totals { Totals }
 import ../../src/washer { Settings }
 import ../../src/what_if
+import ./comparison { Comparison }
 import ./layout { Field }
 
 pub view WasherDialog(shown: Board, on.close) {
@@ -29,7 +27,7 @@ pub view WasherDialog(shown: Board, on.close) {
         <Field label="Washer opens at" type="time" value={edit @draft.opens} required/>
         <Field label="Compartments" type="number" value={edit @draft.compartments} required/>
       </div>
-      if @draft.value() is some(settings) { <Effect shown={shown} settings={settings}/> }
+      if @draft.value() is some(settings) { <Outlook shown={shown} settings={settings}/> }
       <p class="muted">
         "Loads that are in the washer keep their pace, but go by the new number of dryers. Later days keep all this until it's changed again."
       </p>
@@ -41,7 +39,7 @@ pub view WasherDialog(shown: Board, on.close) {
   </dialog.Dialog>
 }
 
-view Effect(shown: Board, settings: Settings) {
+view Outlook(shown: Board, settings: Settings) {
   live latest = Server.what_if.try_settings(shown.day, settings)
   live tried = calls.keep_previous(@latest)
 
@@ -52,33 +50,5 @@ view Effect(shown: Board, settings: Settings) {
     if not shown.rows.is_empty() and @tried.value is some(totals) {
       <Comparison before={shown.totals} after={totals}/>
     }
-  </div>
-}
-
-// With a `dial`, it also says when the loads would all be dry.
-pub view Comparison(before: Totals, after: Totals, dial: read Dial? = none) {
-  <dl class="comparison">
-    <Change label="Lateness" before={before.lateness} after={after.lateness}/>
-    <Change label="Late loads" before={before.late_loads} after={after.late_loads} is_count/>
-    <Change label="Stalled" before={before.stalled} after={after.stalled}/>
-    if dial is some(clock) and before.last_ready is some(was) and after.last_ready is some(last) {
-      <Change label="All dry by" before={was} after={last} dial={clock}/>
-    }
-  </dl>
-}
-
-// Less is better for each of these figures.
-view Change(label: Str, before: Int, after: Int, is_count: Bool = false, dial: read Dial? = none) {
-  fn written(amount: Int) -> Text {
-    if dial is some(clock) { return clock.time(amount) }
-    if is_count { "{amount}" } else { minutes.as_length(amount) }
-  }
-
-  <div>
-    <dt>{label}</dt>
-    <dd>
-      if after != before { "{written(before)} → " }
-      <strong class.success={after < before} class.danger={after > before}>{written(after)}</strong>
-    </dd>
   </div>
 }

@@ -1,8 +1,6 @@
 // Proves what happens when a shift lead follows the board's advice. Nothing calls this code.
 part of advice
 
-import ../totals
-
 // If the day and the minute are still the same, the swap is accepted, and the board then has the
 // rows and totals that were previewed, with less lateness than before.
 pub fn following_gives_what_was_previewed(
@@ -48,15 +46,24 @@ pub fn following_gives_what_was_previewed(
   prove after.lineup.started == before.lineup.started
   proof swaps_the_jobs(before, after, db.loads, viewer, clock, day, first, second)
   previewed = with_swap(before, first, second)
-  prove after.lineup.jobs == previewed.lineup.jobs and after.loads == previewed.loads
+  prove after.lineup == previewed.lineup and after.loads == previewed.loads
   (rows, totals) = (own_rows(db, viewer, after), totals_of(after.lineup))
   gain = lateness(before.lineup.jobs) - lateness(after.lineup.jobs)
   prove gain > 0
-  prove totals == advice.totals
-  spec timings = after.lineup.timings
-  prove previewed.lineup.timings == timings
-  proof describe_the_same(rows, after, advice.rows, previewed, timings)
-  proof_only(totals == advice.totals and gain > 0 and show_the_same(rows, advice.rows))
+  prove totals == advice.effect.after
+  proof describe_the_same(rows, after, advice.rows, previewed)
+  proof_only(totals == advice.effect.after and gain > 0 and show_the_same(rows, advice.rows))
+}
+
+// Two waiting loads have traded places, and all else is the same.
+spec fn is_swapped(lineup: Lineup, was: Lineup, first: Int, second: Int) -> Bool {
+  count = was.started.size
+  count <= first < second < was.jobs.size
+    and lineup.started == was.started
+    and lineup.changes == was.changes
+    and lineup.queue == Queue { ..was.queue, loads: lineup.queue.loads }
+    and lineup.queue.loads == was.queue.loads.swapped(first - count, second - count)
+    and lineup.jobs == was.jobs.swapped(first, second)
 }
 
 // A previewed row still has its old number.
@@ -68,12 +75,12 @@ spec fn show_the_same(rows: [Row], previewed: [Row]) -> Bool {
   }
 }
 
-proof fn describe_the_same(rows: [Row], plan: Plan, others: [Row], other: Plan, timings: [Timing]) {
+proof fn describe_the_same(rows: [Row], plan: Plan, others: [Row], other: Plan) {
   require plan.lineup.jobs == other.lineup.jobs
     and plan.loads == other.loads
     and plan.leftovers == other.leftovers
-  require describe_the_day(rows, plan, timings)
-  require describe_the_day(others, other, timings)
+  require describe_the_day(rows, plan)
+  require describe_the_day(others, other)
 
   claim show_the_same(rows, others)
 }
@@ -157,7 +164,7 @@ proof fn swaps_the_jobs(
     and after.lineup.changes == before.lineup.changes
   require after.lineup.queue == Queue { ..before.lineup.queue, loads: after.lineup.queue.loads }
 
-  claim after.lineup.jobs == before.lineup.jobs.swapped(first, second)
+  claim is_swapped(after.lineup, before.lineup, first, second)
 
   prove every i in 0..before.started() { after.lineup.jobs[i] == before.lineup.jobs[i] }
 }
