@@ -5,9 +5,11 @@ import ../share/dial { Dial }
 import ./access
 import ./advice
 import ./advice { Advice }
+import ./blame { Evidence }
+import ./culprits
+import ./culprits { Culprit }
 import ./overrun
 import ./plan
-import ./plan { Plan }
 import ./roles { Role }
 import ./rows { Card, Row, all_rows, card }
 import ./runs
@@ -23,8 +25,8 @@ import ./washer
 import ./washer { Settings }
 
 // `today` and `minute` are the present at the laundry, and `dial` shows any minute of `day`.
-// `leftovers` are earlier days' loads that run into it, and a run's places count those first. Each
-// of the `culprits` is all of one distributor's slow loads. A day that's over has its own
+// `leftovers` are earlier days' loads that run into it, and the places in `runs` and `culprits`
+// count those first. A day that's over has its own
 // `unwashed` loads, and today's board has the past week's as `stranded`. `overrun` is when the day
 // before's waiting loads would all be dry, if this day's begin sooner.
 pub data Board {
@@ -41,7 +43,7 @@ pub data Board {
   stranded: List<Stranded>,
   totals: Totals,
   runs: List<Run>,
-  culprits: List<Run>,
+  culprits: List<Culprit>,
   advice: Advice?,
   undo: Offer?,
   overrun: Int?,
@@ -57,6 +59,11 @@ export query show(user: User, now: Now, db: State, chosen_day: Date?) -> Board {
   day = chosen_day else clock.today
   planned = plan.for_day(db, viewer, clock, day)
   rows = all_rows(db, viewer, planned)
+  evidence = Evidence {
+    lineup: planned.lineup,
+    distributors: rows.map(row => row.card.distributor_id),
+  }
+
   Board {
     day,
     today: clock.today,
@@ -65,8 +72,8 @@ export query show(user: User, now: Now, db: State, chosen_day: Date?) -> Board {
     is_open: clock.is_open(day),
     is_lead: viewer.is_lead,
     settings: washer.settings_on(db, day),
-    runs: worst_runs_first(planned, rows, if day == clock.today { clock.minute } else { 0 }),
-    culprits: worst_culprits_first(planned, rows),
+    runs: worst_runs_first(evidence, if day == clock.today { clock.minute } else { 0 }),
+    culprits: worst_culprits_first(evidence),
     leftovers: rows[..planned.leftovers.size].list(),
     rows: rows[planned.leftovers.size..].list(),
     unwashed: planned.unwashed.map(
@@ -81,12 +88,12 @@ export query show(user: User, now: Now, db: State, chosen_day: Date?) -> Board {
 }
 
 // Runs that are dry by `minute` go last, since nothing can be done about them.
-fn worst_runs_first(planned: Plan, rows: [Row], minute: Int) -> List<Run> {
-  found = runs.find(planned.lineup, rows.map(row => row.card.distributor_id))
-  found.sorted_by(run => (run.places.all(place => rows[place].timing.ready <= minute), -run.stall))
+fn worst_runs_first(evidence: Evidence, minute: Int) -> List<Run> {
+  timings = evidence.lineup.timings
+  runs.find(evidence)
+    .sorted_by(run => (run.places.all(place => timings[place].ready <= minute), -run.harm.stall))
 }
 
-fn worst_culprits_first(planned: Plan, rows: [Row]) -> List<Run> {
-  found = runs.culprits(planned.lineup, rows.map(row => row.card.distributor_id))
-  found.sorted_by(culprit => (-culprit.made_late.size, -culprit.stall))
+fn worst_culprits_first(evidence: Evidence) -> List<Culprit> {
+  culprits.find(evidence).sorted_by(it => (-it.harm.made_late.size, -it.harm.stall))
 }

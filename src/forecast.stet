@@ -140,6 +140,8 @@ pub fn lateness(jobs: [Job]) -> Int {
 // The minutes that the day's own loads wait for a dryer. `timings` are the jobs' forecast.
 pub fn minutes_stalled(jobs: [Job], timings: [Timing]) -> Int {
   require timings.size == jobs.size
+  claim result == range_list(0, jobs.size)
+    .sum(i => if jobs[i].origin is :own { timings[i].leaves - timings[i].washed } else { 0 })
 
   var total = 0
   for i, timing in timings {

@@ -1,7 +1,9 @@
 // A day's loads in single file, first those that have been started and then those that wait, with
 // their forecast. Only this module can make or change one, so that forecast is never out of date.
 import ./dryer_changes
-import ./forecast { DryerChange, DryingTime, Job, Timing, Washer, forecast, minutes_late }
+import ./forecast {
+  DryerChange, DryingTime, Job, Timing, Washer, follows_the_rules, forecast, minutes_late,
+}
 import ./turns
 
 // A load that has been started. Its turn to go in came no sooner than `earliest_turn`.
@@ -28,7 +30,7 @@ pub type Lineup {
   pub readonly timings: List<Timing>,
 }
   claim @jobs.size == @started.size + @queue.loads.size and @timings.size == @jobs.size
-  claim @timings == forecast(@jobs)
+  claim @timings == forecast(@jobs) and follows_the_rules(@jobs, @timings)
   // The started loads go by the changes of dryers.
   claim @jobs[..@started.size] == with_changes(@started, @changes)
   // The waiting ones go by the setup, and their washes count from the first one's turn.

@@ -2,6 +2,7 @@
 import time { TimeOfDay }
 import server/private_rows { Private }
 import ./access { any_lead }
+import ./blame { Evidence }
 import ./forecast { Washer }
 import ./laundry { monday }
 import ./plant
@@ -101,7 +102,8 @@ test "on a night when the setup doesn't change, the turns change no time and no 
   Lineup { started, changes, queue, jobs, .. } = planned.lineup
   marked_now = lineup.as_marked(Job { ..jobs[jobs.size - 1], wash_from: queue.earliest_turn })
   from_now = Lineup(started + [marked_now], changes, Queue { ..queue, loads: [] })
-  whose = planned.loads.map(load => night.distributors[load.id.to_int() else never])
+  distributors = planned.loads.map(load => night.distributors[load.id.to_int() else never])
   expect planned.lineup.timings == from_now.timings
-  expect runs.find(planned.lineup, whose) == runs.find(from_now, whose)
+  expect runs.find(Evidence { lineup: planned.lineup, distributors })
+    == runs.find(Evidence { lineup: from_now, distributors })
 }

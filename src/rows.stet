@@ -5,7 +5,7 @@ import ./account
 import ./forecast { Timing }
 import ./loads { BookedLoad }
 import ./plan { Plan }
-import ./runs
+import ./slow_loads
 import ./state { State }
 
 // What's shown of a load whether or not it has a forecast. `color` tells distributors apart.
@@ -57,10 +57,9 @@ pub fn all_rows(db: State, viewer: Viewer, planned: Plan) -> List<Row> {
     row.misses_midnight == (i >= planned.started() and turns[i] >= planned.midnight)
   }
 
-  timings = planned.lineup.timings
   misses_midnight = planned.lineup.misses_midnight(planned.midnight)
   var rows = List<Row>()
-  for i, timing in timings {
+  for i, timing in planned.lineup.timings {
     job = planned.lineup.jobs[i]
     rows.push(Row {
       card: card(db, viewer, planned.loads[i], job.departs, is_started: i < planned.started()),
@@ -68,7 +67,7 @@ pub fn all_rows(db: State, viewer: Viewer, planned: Plan) -> List<Row> {
       started_at: planned.started_at(i),
       timing,
       minutes_late: planned.lineup.minutes_late(i),
-      is_slow: runs.is_slow(planned.lineup.jobs, timings, i),
+      is_slow: slow_loads.is_slow(planned.lineup, i),
       misses_midnight: misses_midnight[i],
       is_pinned: planned.is_pinned(i),
     })
@@ -92,7 +91,7 @@ spec fn describes(row: Row, planned: Plan, place: Int) -> Bool {
   row.card.load == planned.loads[place]
     and row.timing == timings[place]
     and row.minutes_late == max(0, timings[place].ready - job.departs)
-    and row.is_slow == runs.dries_too_slowly(planned.lineup.jobs, timings, place)
+    and row.is_slow == slow_loads.dries_too_slowly(planned.lineup, place)
     and row.is_pinned == planned.pinned.has(planned.loads[place].id)
     and (row.started_at is none) == (place >= planned.started())
     and if planned.leftovers.size <= place < planned.started() { row.started_at == job.wash_from }

@@ -8,10 +8,10 @@ import ./forecast { DryerChange, Job, Washer }
 import ./laundry { Laundry, monday, open_laundry }
 import ./loads { BookedLoad }
 import ./main { play }
+import ./models/blaming { drying_to_keep_up, watch_for_culprits, watch_for_runs }
 import ./order
 import ./plant { Batch, Day, Exit, Few, Minutes }
 import ./restoring { put_back_by_swaps }
-import ./runs { drying_to_keep_up, watch_for_culprits, watch_for_runs }
 import ./suggestion
 import ./totals { Totals }
 import ./undo
@@ -203,7 +203,7 @@ test "through any shift, the board shows what the plant will do" (steps: Steps) 
       expect shown.totals == log.totals()
       expect shown.undo?.effect.after == log.undone().map(undone => undone.totals())
       expect shown.runs.sorted_by(run => run.places[0]) == watch_for_runs(day)
-      expect shown.culprits.sorted_by(culprit => culprit.places[0]) == watch_for_culprits(day)
+      expect shown.culprits.sorted_by(culprit => culprit.slow_loads[0]) == watch_for_culprits(day)
     }
   })
 }

@@ -38,14 +38,14 @@ pub fn best(jobs: [Job], started: Size, pinned: [Size] = []) -> Swap? {
 
   var least = lateness(jobs), found: Swap? = none
   for gap in 1..jobs.size {
-    invariant is_fair(jobs, started, pinned, found, least)
+    invariant may_end_with(jobs, started, pinned, found, least)
     invariant every a in started..jobs.size {
       every b in a + 1..min(jobs.size, a + gap) { is_no_gain(jobs, pinned, a, b, least) }
     }
 
     if least == 0 { break }
     for first in started..jobs.size - gap {
-      invariant is_fair(jobs, started, pinned, found, least)
+      invariant may_end_with(jobs, started, pinned, found, least)
       invariant every a in started..jobs.size {
         every b in a + 1..min(jobs.size, a + gap) { is_no_gain(jobs, pinned, a, b, least) }
       }
@@ -75,7 +75,13 @@ spec fn is_no_gain(jobs: [Job], pinned: [Size], first: Size, second: Size, least
 }
 
 // Whether the search may end with this choice, and `least` is the lateness that it leaves.
-spec fn is_fair(jobs: [Job], started: Size, pinned: [Size], choice: Swap?, least: Int) -> Bool {
+spec fn may_end_with(
+  jobs: [Job],
+  started: Size,
+  pinned: [Size],
+  choice: Swap?,
+  least: Int,
+) -> Bool {
   match choice {
     some(swap) => started <= swap.first < swap.second < jobs.size
       and not pinned.has(swap.first)

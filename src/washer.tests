@@ -168,7 +168,7 @@ test "a run is still blamed for a stall that an extra dryer cut short" {
     start_towels(laundry, 5)
     wait(55m)
     set_pace_and_dryers(laundry, monday, 4, 5)
-    expect laundry.board().runs.map(run => (run.places, run.stall)) == [([0, 1, 2, 3, 4], 7)]
+    expect laundry.board().runs.map(run => (run.places, run.harm.stall)) == [([0, 1, 2, 3, 4], 7)]
   })
 }
 

@@ -3,7 +3,9 @@ import icons { Icon }
 import locale
 import time { Date }
 import ../../share/minutes
+import ../../src/blame { Harm }
 import ../../src/board { Board }
+import ../../src/culprits { Culprit }
 import ../../src/rows { Card, Row }
 import ../../src/runs { Run }
 import ./load_row { color_number, is_leftover, number_on }
@@ -17,12 +19,7 @@ pub view RunsCard(shown: Board) {
   live culprits = shown.culprits.filter(
     culprit => not shown.runs.any(run => say_the_same(run, culprit, @all_rows))
   )
-  live listed = if @is_unfolded {
-    shown.runs
-  } else {
-    always_listed(shown.runs, @culprits, @all_rows)
-  }
-
+  live listed = if @is_unfolded { shown.runs } else { always_listed(shown.runs, @culprits) }
   live folded = shown.runs.size - @listed.size
 
   <div class="card stack finding runs">
@@ -52,38 +49,35 @@ pub view RunsCard(shown: Board) {
   </div>
 }
 
-fn whose(run: Run, all_rows: [Row]) -> Text { all_rows[run.places[0]].card.distributor_id }
-
 // Whether they name one distributor, for as much stall, and as many of each person's loads made
 // late.
-fn say_the_same(run: Run, other: Run, all_rows: [Row]) -> Bool {
-  whose(run, all_rows) == whose(other, all_rows)
-    and max(0, run.stall) == max(0, other.stall)
-    and run.made_late.map(place => all_rows[place].card.distributor_id).sorted()
-      == other.made_late.map(place => all_rows[place].card.distributor_id).sorted()
+fn say_the_same(run: Run, culprit: Culprit, all_rows: [Row]) -> Bool {
+  run.whose == culprit.whose
+    and max(0, run.harm.stall) == max(0, culprit.harm.stall)
+    and run.harm.made_late.map(place => all_rows[place].card.distributor_id).sorted()
+      == culprit.harm.made_late.map(place => all_rows[place].card.distributor_id).sorted()
 }
 
 // A run that makes a load late is only folded away if its distributor is named for that above it.
-fn always_listed(runs: [Run], culprits: [Run], all_rows: [Row]) -> List<Run> {
-  named = culprits.filter(it => not it.made_late.is_empty()).map(it => whose(it, all_rows))
+fn always_listed(runs: [Run], culprits: [Culprit]) -> List<Run> {
+  named = culprits.filter(it => not it.harm.made_late.is_empty()).map(it => it.whose)
   first = min(most_shown, runs.size)
-  runs[..first].list() + runs[first..].filter(
-    run => not run.made_late.is_empty() and not named.has(whose(run, all_rows))
-  )
+  runs[..first].list()
+    + runs[first..].filter(run => not run.harm.made_late.is_empty() and not named.has(run.whose))
 }
 
-view CulpritNote(culprit: Run, all_rows: [Row]) {
-  card = all_rows[culprit.places[0]].card
-  losses = costs_by_distributor(culprit, all_rows)
+view CulpritNote(culprit: Culprit, all_rows: [Row]) {
+  card = all_rows[culprit.slow_loads[0]].card
+  losses = shares_of(culprit.harm, all_rows)
     .values()
-    .filter(cost => cost.made_late > 0)
-    .map(cost => "{cost.made_late} of {cost.card.distributor}'s loads")
+    .filter(share => share.made_late > 0)
+    .map(share => "{share.made_late} of {share.card.distributor}'s loads")
 
   <div class="culprit color-{color_number(card)}">
     <p>
       <strong>"{card.distributor}'s slow loads"</strong>
-      if culprit.stall > 0 {
-        ", taken together, stall it for {minutes.as_length(culprit.stall)}."
+      if culprit.harm.stall > 0 {
+        ", taken together, stall it for {minutes.as_length(culprit.harm.stall)}."
       } else {
         ", taken together, add nothing to this day's minutes of stall."
       }
@@ -104,22 +98,24 @@ view RunNote(run: Run, all_rows: [Row], day: Date) {
     <p>
       <strong>"{first.card.distributor}'s {run_name(rows)}"</strong>
       " ({numbers(rows, day)})"
-      if run.stall > 0 {
-        " stalls it for {minutes.as_length(run.stall)}."
+      if run.harm.stall > 0 {
+        " stalls it for {minutes.as_length(run.harm.stall)}."
       } else if is_leftover(first, day) {
         " stalls it ahead of this day's loads."
       } else {
         " makes it stall sooner."
       }
     </p>
-    <p class="muted">{cost_to_others(run)}</p>
+    <p class="muted">{harm_to_others(run.harm)}</p>
     <ul class="held-up">
-      for id, cost in costs_by_distributor(run, all_rows) key id {
+      for id, share in shares_of(run.harm, all_rows) key id {
         <li>
-          <span class="swatch color-{color_number(cost.card)}"></span>
-          <span>"{cost.card.distributor}: {cost.held_up.with_noun("load", "loads")} held up"</span>
-          if cost.made_late > 0 {
-            <span class="badge danger">"{cost.made_late} made late"</span>
+          <span class="swatch color-{color_number(share.card)}"></span>
+          <span>
+            "{share.card.distributor}: {share.held_up.with_noun("load", "loads")} held up"
+          </span>
+          if share.made_late > 0 {
+            <span class="badge danger">"{share.made_late} made late"</span>
           }
         </li>
       }
@@ -127,19 +123,19 @@ view RunNote(run: Run, all_rows: [Row], day: Date) {
   </div>
 }
 
-// `card` is that of one of the distributor's loads.
-data Cost { card: Card, held_up: Int = 0, made_late: Int = 0 }
+// What one other distributor bears of the harm. `card` is that of one of their loads.
+data Share { card: Card, held_up: Int = 0, made_late: Int = 0 }
 
-fn costs_by_distributor(run: Run, all_rows: [Row]) -> Map<Text, Cost> {
-  var costs = Map<Text, Cost>()
-  for place in run.held_up {
+fn shares_of(harm: Harm, all_rows: [Row]) -> Map<Text, Share> {
+  var shares = Map<Text, Share>()
+  for place in harm.held_up {
     card = all_rows[place].card
-    edit cost = costs.get_or_insert(card.distributor_id, Cost { card })
-    cost.held_up += 1
-    if run.made_late.has(place) { cost.made_late += 1 }
+    edit share = shares.get_or_insert(card.distributor_id, Share { card })
+    share.held_up += 1
+    if harm.made_late.has(place) { share.made_late += 1 }
   }
 
-  costs
+  shares
 }
 
 fn numbers(rows: [Row], day: Date) -> Text {
@@ -155,12 +151,12 @@ fn run_name(rows: [Row]) -> Text {
   if rows.size == 1 { "load of {contents}" } else { "run of {rows.size} loads of {contents}" }
 }
 
-fn cost_to_others(run: Run) -> Text {
-  if run.held_up.is_empty() { return "That holds up nobody else." }
-  held_up = "That holds up {run.held_up.size} of other people's loads"
-  if run.made_late.is_empty() {
+fn harm_to_others(harm: Harm) -> Text {
+  if harm.held_up.is_empty() { return "That holds up nobody else." }
+  held_up = "That holds up {harm.held_up.size} of other people's loads"
+  if harm.made_late.is_empty() {
     "{held_up}."
   } else {
-    "{held_up}, and makes {run.made_late.size} late."
+    "{held_up}, and makes {harm.made_late.size} late."
   }
 }
