@@ -8,8 +8,8 @@
 .field-pairs input { width: 100%; min-width: 0 }
 .empty > .row { margin-top: 1rem }
 .day-picker { --gap: 0 }
-.stranded { display: block; overflow-wrap: anywhere }
-.stranded > * { margin-block: 0 }
+.unwashed-days { display: block; overflow-wrap: anywhere }
+.unwashed-days > * { margin-block: 0 }
 
 .effect { --gap: 0.75rem; padding: 0.75rem 1rem; border-radius: var(--radius); background: var(--selected) }
 .comparison { display: flex; flex-wrap: wrap; gap: 0.5rem 1.75rem; margin: 0 }

@@ -19,7 +19,7 @@ import ./totals { Totals, totals_of }
 import ./undo
 import ./undo { Offer }
 import ./unwashed
-import ./unwashed { Stranded }
+import ./unwashed { UnwashedDay }
 import ./wall_clock
 import ./washer
 import ./washer { Settings }
@@ -27,8 +27,8 @@ import ./washer { Settings }
 // `today` and `minute` are the present at the laundry, and `dial` shows any minute of `day`.
 // `leftovers` are earlier days' loads that run into it, and the places in `runs` and `culprits`
 // count those first. A day that's over has its own
-// `unwashed` loads, and today's board has the past week's as `stranded`. `overrun` is when the day
-// before's waiting loads would all be dry, if this day's begin sooner.
+// `unwashed` loads, and today's board has the past week's `unwashed_days`. `overrun` is when the
+// day before's waiting loads would all be dry, if this day's begin sooner.
 pub data Board {
   day: Date,
   today: Date,
@@ -40,7 +40,7 @@ pub data Board {
   leftovers: List<Row>,
   rows: List<Row>,
   unwashed: List<Card>,
-  stranded: List<Stranded>,
+  unwashed_days: List<UnwashedDay>,
   totals: Totals,
   runs: List<Run>,
   culprits: List<Culprit>,
@@ -79,7 +79,7 @@ export query show(user: User, now: Now, db: State, chosen_day: Date?) -> Board {
     unwashed: planned.unwashed.map(
       load => card(db, viewer, load, load.details.departs(clock, day), is_started: false)
     ),
-    stranded: if day == clock.today { unwashed.before(db, viewer, day) } else { [] },
+    unwashed_days: if day == clock.today { unwashed.before(db, viewer, day) } else { [] },
     totals: totals_of(planned.lineup),
     advice: if viewer.is_lead { advice.for_plan(db, viewer, planned) } else { none },
     undo: if viewer.is_lead { undo.offer(db, clock, day, planned) } else { none },

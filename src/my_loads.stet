@@ -10,7 +10,7 @@ import ./state { State }
 import ./unwashed { days_back }
 import ./wall_clock
 
-pub type Stage = waiting | started | dry | not_washed
+pub type Stage = waiting | started | dry | unwashed
 
 // A load that wasn't washed has no place in the order, and is never ready.
 pub data MyLoad {
@@ -38,7 +38,7 @@ export query list(user: User, now: Now, db: State) -> MyLoads {
       found.push(MyLoad {
         card: card(db, viewer, load, load.details.departs(clock, day), is_started: false),
         dial,
-        stage: :not_washed,
+        stage: :unwashed,
       })
     }
 

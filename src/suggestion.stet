@@ -53,7 +53,7 @@ export query ask(staff: Staff, now: Now, db: State, day: Date) -> Suggestion? {
 
 // The clock or the setup may have changed since it was suggested, so this weighs it again.
 export mutation follow(staff: Staff, now: Now, edit db: State, edit tx: Tx, proposal: Proposal) {
-  claim if succeeds { only_reorders(old db, db, proposal) }
+  claim if succeeds { saves_just_the_proposal(old db, db, proposal) }
 
   // What it replaced is kept, so that it can be undone.
   claim if succeeds {
@@ -96,7 +96,7 @@ export mutation follow(staff: Staff, now: Now, edit db: State, edit tx: Tx, prop
 
 // The day has just the order that was proposed, with the same loads, and the started and pinned
 // ones where they were. Nothing else has changed, but the record of that day's latest order.
-spec fn only_reorders(before: State, after: State, proposal: Proposal) -> Bool {
+spec fn saves_just_the_proposal(before: State, after: State, proposal: Proposal) -> Bool {
   (was, is_now) = (before.order_on(proposal.day), after.order_on(proposal.day))
   identical(after, State { ..before, orders: after.orders, used_orders: after.used_orders })
     and after.used_orders.differs_only_at(before.used_orders, proposal.day)

@@ -47,7 +47,7 @@ pub fn offer(db: State, clock: WallClock, day: Date, planned: Plan) -> Offer? {
 // `id` is the offer's, so a late press can't undo an order that the lead hasn't seen.
 export mutation apply(_: Staff, now: Now, edit db: State, day: Date, id: Text) {
   claim succeeds == can_be_undone(old db, wall_clock.read(old db, now), day, id)
-  claim if fails { identical(db, old db) } else { only_reorders(old db, db, day) }
+  claim if fails { identical(db, old db) } else { changes_just_the_waiting_list(old db, db, day) }
 
   // It's done once, and leaves nothing to redo.
   claim if succeeds { db.used_orders.row(day)?.replaced is none }
@@ -78,7 +78,7 @@ spec fn can_be_undone(db: State, clock: WallClock, day: Date, id: Text) -> Bool 
 }
 
 // Nothing has changed but the day's waiting list, and the record of its latest order.
-spec fn only_reorders(before: State, after: State, day: Date) -> Bool {
+spec fn changes_just_the_waiting_list(before: State, after: State, day: Date) -> Bool {
   identical(after, State { ..before, orders: after.orders, used_orders: after.used_orders })
     and after.orders.differs_only_at(before.orders, day)
     and after.used_orders.differs_only_at(before.used_orders, day)

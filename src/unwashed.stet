@@ -8,28 +8,28 @@ import ./state { State }
 pub const days_back = 7
 
 // How many of one day's loads weren't washed, and the names of their hospitals, in order.
-pub data Stranded { day: Date, loads: Int, hospitals: List<Text> }
+pub data UnwashedDay { day: Date, loads: Int, hospitals: List<Text> }
 
 // The earliest day comes first.
-pub fn before(db: State, viewer: Viewer, today: Date) -> List<Stranded> {
+pub fn before(db: State, viewer: Viewer, today: Date) -> List<UnwashedDay> {
   // No day of the past seven is left out if it has such a load, and no other is listed.
   claim every back in 1..=7 {
     if today.plus_days(-back) is some(day) and db.order_on(day).waiting.size > 0 {
-      any stranded in result { stranded.day == day }
+      any unwashed in result { unwashed.day == day }
     }
   }
 
-  claim every stranded in result {
-    0 < stranded.loads == db.order_on(stranded.day).waiting.size
-      and any back in 1..=7 { today.plus_days(-back) == stranded.day }
+  claim every unwashed in result {
+    0 < unwashed.loads == db.order_on(unwashed.day).waiting.size
+      and any back in 1..=7 { today.plus_days(-back) == unwashed.day }
   }
 
-  var found = List<Stranded>()
+  var found = List<UnwashedDay>()
   for back in reverse 1..=days_back {
     day = today.plus_days(-back) else continue
     ids = db.order_on(day).waiting
     if ids.is_empty() { continue }
-    found.push(Stranded { day, loads: ids.size, hospitals: hospitals_of(db, viewer, day, ids) })
+    found.push(UnwashedDay { day, loads: ids.size, hospitals: hospitals_of(db, viewer, day, ids) })
   }
 
   found

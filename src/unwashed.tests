@@ -15,7 +15,7 @@ import ./plant { Few }
 with scenarios, test_tabs
 
 // What the notice says in all, and then of each day.
-fn notice(tab: BrowserTab) -> List<Text> { tab.texts(css(".stranded p, .stranded li")) }
+fn notice(tab: BrowserTab) -> List<Text> { tab.texts(css(".unwashed-days p, .unwashed-days li")) }
 
 const royal_notice: List<Text> = [
   "1 load from the past seven days wasn't washed.",
@@ -120,7 +120,7 @@ test "after any shifts, today's board tells of just the past week's loads that w
     _ = laundry.bo.book(:sheets, 8, "12:00", today)
     left.retain(((day, _)) => time.days_between(day, today) <= 7)
     tab = laundry.ann.client.open_tab("/")
-    expect tab.texts(css(".stranded li")) == left.map(((day, hospitals)) => {
+    expect tab.texts(css(".unwashed-days li")) == left.map(((day, hospitals)) => {
       names = Set.of(hospitals).keys().sorted().join(" and ")
       "{weekdays[(day.day - 1) % 7]}day, Mar {day.day}: {hospitals.size.with_noun("load", "loads")} for {names}"
     })

@@ -28,10 +28,10 @@ pub view AdviceCard(shown: Board, edit preview: Preview) {
 
 // A load that isn't washed misses its truck, though it adds no lateness.
 fn why_no_swap_is_needed(shown: Board) -> Text {
-  kept_out = shown.rows.count(row => row.misses_midnight)
-  if kept_out > 0 {
-    "There's no lateness for a swap to reduce, but {kept_out.with_noun("load", "loads")} won't go in before midnight."
-  } else if not shown.stranded.is_empty() {
+  miss_midnight = shown.rows.count(row => row.misses_midnight)
+  if miss_midnight > 0 {
+    "There's no lateness for a swap to reduce, but {miss_midnight.with_noun("load", "loads")} won't go in before midnight."
+  } else if not shown.unwashed_days.is_empty() {
     "There's no lateness today for a swap to reduce, but not all earlier loads were washed."
   } else {
     "Every load makes its truck, so there's nothing to swap."

@@ -9,7 +9,7 @@ import ../../src/hospitals
 import ../../src/loads { BookedLoad }
 import ../../src/sample
 import ../../src/suggestion { Suggestion }
-import ../../src/unwashed { Stranded }
+import ../../src/unwashed { UnwashedDay }
 import ./advice_card { AdviceCard }
 import ./chart { Chart, Preview }
 import ./layout { Shell }
@@ -47,7 +47,7 @@ view DayScreen(day: Date? = none) at "/" in Shell {
       </button>
     }
   </header>
-  if not @shown.stranded.is_empty() { <StrandedNotice days={@shown.stranded}/> }
+  if not @shown.unwashed_days.is_empty() { <UnwashedNotice days={@shown.unwashed_days}/> }
   if @shown.is_lead { <TimeZoneHint/> }
   if @shown.is_lead and @cards.any(card => card.is_sample and card.may_remove) {
     <SampleNotice day={@shown.day}/>
@@ -182,10 +182,10 @@ view SampleNotice(day: Date) {
   </div>
 }
 
-view StrandedNotice(days: [Stranded]) {
-  total = days.sum(stranded => stranded.loads)
+view UnwashedNotice(days: [UnwashedDay]) {
+  total = days.sum(unwashed => unwashed.loads)
 
-  <div class="alert danger stranded" role="status">
+  <div class="alert danger unwashed-days" role="status">
     <p>
       <strong>
         if total == 1 {
@@ -196,12 +196,12 @@ view StrandedNotice(days: [Stranded]) {
       </strong>
     </p>
     <ul>
-      for stranded in days key "{stranded.day}" {
+      for unwashed in days key "{unwashed.day}" {
         <li>
-          <a href="/?day={stranded.day}">
-            "{locale.date(stranded.day, :weekday)}, {locale.date(stranded.day, :month_and_day)}"
+          <a href="/?day={unwashed.day}">
+            "{locale.date(unwashed.day, :weekday)}, {locale.date(unwashed.day, :month_and_day)}"
           </a>
-          ": {stranded.loads.with_noun("load", "loads")} for {locale.list(stranded.hospitals)}"
+          ": {unwashed.loads.with_noun("load", "loads")} for {locale.list(unwashed.hospitals)}"
         </li>
       }
     </ul>

@@ -13,10 +13,10 @@ import ./load_dialogs { LoadEditor, NewLoadDialog }
 import ./load_row { LoadMenu, MidnightMark, Verdict }
 
 table stage_name(stage: Stage) -> Str {
-  :waiting    => "Waiting"
-  :started    => "Started"
-  :dry        => "Should be dry"
-  :not_washed => "Not washed"
+  :waiting  => "Waiting"
+  :started  => "Started"
+  :dry      => "Should be dry"
+  :unwashed => "Not washed"
 }
 
 // What the table sorts and filters by.
@@ -82,7 +82,7 @@ view MyLoadsScreen() at "/my-loads" in Shell {
 }
 
 fn summary(mine: [MyLoad]) -> Text {
-  unwashed = mine.count(it => it.stage is :not_washed)
+  unwashed = mine.count(it => it.stage is :unwashed)
   late = mine.count(it => it.ready is some(ready) and ready > it.card.departs)
   booked = "{(mine.size - unwashed).with_noun("load", "loads")} from today on, {late} late"
   if unwashed == 0 { "{booked}." } else { "{booked}. {unwashed} left unwashed on earlier days." }

@@ -167,7 +167,7 @@ test "the page doesn't say that every load makes its truck while it tells of unw
   })
 }
 
-fn kept_out(laundry: Laundry) -> List<Text> {
+fn missing_midnight(laundry: Laundry) -> List<Text> {
   laundry.board().rows.filter(row => row.misses_midnight).map(row => row.card.load.id)
 }
 
@@ -175,9 +175,9 @@ fn kept_out(laundry: Laundry) -> List<Text> {
 fn press_as_warned(laundry: Laundry, tab: BrowserTab, part: Str, button: Str) {
   if not tab.is_visible(button) { return }
   said = tab.texts(css("{part} p.warning")).filter(line => line.contains(mark))
-  before = kept_out(laundry)
+  before = missing_midnight(laundry)
   tab.click(button)
-  after = kept_out(laundry)
+  after = missing_midnight(laundry)
   newly = after.count(id => not before.has(id))
   warning = "{newly.with_noun("load", "loads")} would newly be marked \"{mark}\"."
   expect said.join(" ") == if newly > 0 { warning } else { "" }
@@ -198,10 +198,11 @@ test "on any evening, each way to reorder the loads first says how many it would
       book_for_tomorrows_truck(laundry.ann, drying, minutes.as_time(25 + 2 * truck_in))
     }
 
-    before = kept_out(laundry)
+    before = missing_midnight(laundry)
     if laundry.lead.send(Server.suggestion.ask(monday)) is some(found) {
       laundry.lead.send(Server.suggestion.follow(found.proposal))
-      expect found.effect.newly_miss_midnight == kept_out(laundry).count(id => not before.has(id))
+      expect found.effect.newly_miss_midnight
+        == missing_midnight(laundry).count(id => not before.has(id))
     }
 
     tab = laundry.lead.open_tab("/")
