@@ -53,8 +53,8 @@
 .held-up > li { display: flex; gap: 0.5rem; align-items: center; margin: 0.4rem 0 0 }
 .pair { display: flex; flex-wrap: wrap; gap: 0.5rem 1.5rem; margin: 0; padding: 0; list-style: none }
 .pair > li { display: flex; gap: 0.5rem; align-items: center; margin: 0; font-weight: 550 }
-.suggestion > header { justify-content: space-between; margin: 0 }
-.suggestion td .row { --gap: 0.15rem 0.5rem; flex-wrap: wrap; white-space: normal }
+.suggested-order > header { justify-content: space-between; margin: 0 }
+.suggested-order td .row { --gap: 0.15rem 0.5rem; flex-wrap: wrap; white-space: normal }
 .trucks { display: block; margin: 0 }
 .trucks dt { color: var(--muted-foreground); font-size: 0.85em; font-weight: 400 }
 .trucks dd { display: inline-block; margin: 0 1.75rem 0 0; font-variant-numeric: tabular-nums }

@@ -3,7 +3,6 @@ import server/access_test { Customer }
 import server/scenarios { TestClient, anonymous }
 import server/two_worlds
 import ./account { joined, signed_in }
-import ./advice { Pair }
 import ./board
 import ./hospitals { HospitalDetails }
 import ./laundry { Laundry, distributor, monday, open_laundry, tuesday }
@@ -12,8 +11,9 @@ import ./loads { LoadDetails }
 import ./main { play }
 import ./order
 import ./people { invited }
-import ./suggestion
-import ./suggestion { Proposal }
+import ./suggested_order
+import ./suggested_order { Proposal }
+import ./suggested_swap { Pair }
 import ./time_zone
 import ./undo
 import ./washer { Settings }
@@ -60,7 +60,8 @@ test "someone who has no hospital can't tell what the shift lead has done" with 
     usual = lead.send(Server.board.show(monday)).settings
     starting = Server.order.start(Seen.of(towels))
     moving = Server.order.move(monday, towels.id, none)
-    proposal = lead.send(Server.suggestion.ask(monday))?.proposal else panic("the sheets are late")
+    proposal =
+      lead.send(Server.suggested_order.ask(monday))?.proposal else panic("the sheets are late")
     pinning = Server.order.set_pinned(monday, towels.id, true)
     setting_up =
       Server.washer.set_up(monday, Edit.of(usual, Settings { ..usual, pace: 5, dryers: 1 }))
@@ -84,14 +85,15 @@ test "someone who has no hospital can't tell what the shift lead has done" with 
 
     // Several of each call's inputs have to agree, so the test couldn't make these up.
     quicker = Edit.of(towels.details, LoadDetails { ..towels.details, drying: 30 })
+    pair = Pair { first: towels, second: sheets }
     for outsider in outsiders {
       _ = outsider.post_call(Server.loads.update(monday, towels.id, quicker))
       _ = outsider.post_call(Server.loads.remove(Seen.of(towels)))
       _ = outsider.post_call(Server.loads.add(towels.details, 1))
       _ = outsider.post_call(Server.what_if.try_loads(towels.details, 1))
-      _ = outsider.post_call(Server.advice.follow(Seen.of(Pair { first: towels, second: sheets })))
-      _ = outsider.post_call(Server.suggestion.ask(monday))
-      _ = outsider.post_call(Server.suggestion.follow(proposal))
+      _ = outsider.post_call(Server.suggested_swap.follow(Seen.of(pair)))
+      _ = outsider.post_call(Server.suggested_order.ask(monday))
+      _ = outsider.post_call(Server.suggested_order.follow(proposal))
       _ = outsider.post_call(Server.undo.apply(monday, "any order"))
       _ = outsider.post_call(starting)
       _ = outsider.post_call(moving)
@@ -121,8 +123,9 @@ test "only shift leads can tell what a member's email address is" with scenarios
       () => admin.post_call(Server.people.invite("Ann", "amy@example.com", :distributor)),
     )
 
+    proposal = Proposal { day: monday, queue: [], ids: [] }
     for outsider in [copy bo.client, anonymous()] {
-      _ = outsider.post_call(Server.suggestion.follow(Proposal { day: monday, queue: [], ids: [] }))
+      _ = outsider.post_call(Server.suggested_order.follow(proposal))
       _ = outsider.post_call(Server.undo.apply(monday, "any order"))
     }
   })
@@ -153,13 +156,18 @@ fn set_up_users(name: Str) -> Customer {
   quicker = Edit.of(kept.details, LoadDetails { ..kept.details, drying: 30 })
   _ = user.client.send(Server.loads.update(day, kept.id, quicker))
   user.client.send(Server.loads.remove(Seen.of(removed)))
+
+  // The test copies these requests, and a late load gives it a swap to try.
+  urgent = user.book(:sheets, 8, "06:40", day)
+  admin.send(Server.order.move(day, kept.id, urgent.id))
+  admin.send(Server.order.set_pinned(day, kept.id, false))
   Customer {
     people: [user.client],
     staff: [copy admin, copy clerk],  // They may see every user's data.
     staff_only: [
       "/_calls/people/*",
-      "/_calls/advice/* /_calls/order/* /_calls/sample/* /_calls/time_zone/* /_calls/washer/* /_calls/what_if/try_settings",
-      "/_calls/suggestion/* /_calls/undo/*",
+      "/_calls/order/* /_calls/sample/* /_calls/time_zone/* /_calls/washer/* /_calls/what_if/try_settings",
+      "/_calls/suggested_order/* /_calls/suggested_swap/* /_calls/undo/*",
       "/_calls/hospitals/* except /_calls/hospitals/list /_calls/hospitals/mine",
     ],
     refused: [

@@ -3,8 +3,6 @@ import time { Date }
 import server/backend { Now, User }
 import ../share/dial { Dial }
 import ./access
-import ./advice
-import ./advice { Advice }
 import ./blame { Evidence }
 import ./culprits
 import ./culprits { Culprit }
@@ -15,6 +13,8 @@ import ./rows { Card, Row, all_rows, card }
 import ./runs
 import ./runs { Run }
 import ./state { State }
+import ./suggested_swap
+import ./suggested_swap { SuggestedSwap }
 import ./totals { Totals, totals_of }
 import ./undo
 import ./undo { Offer }
@@ -44,16 +44,14 @@ pub data Board {
   totals: Totals,
   runs: List<Run>,
   culprits: List<Culprit>,
-  advice: Advice?,
+  swap: SuggestedSwap?,
   undo: Offer?,
   overrun: Int?,
 }
 
 // With no day, it's today at the laundry.
 export query show(user: User, now: Now, db: State, chosen_day: Date?) -> Board {
-  claim if succeeds and user.role < Role.lead.rank() {
-    result.advice is none and result.undo is none
-  }
+  claim if succeeds and user.role < Role.lead.rank() { result.swap is none and result.undo is none }
 
   (viewer, clock) = (access.viewer(db, user), wall_clock.read(db, now))
   day = chosen_day else clock.today
@@ -81,7 +79,7 @@ export query show(user: User, now: Now, db: State, chosen_day: Date?) -> Board {
     ),
     unwashed_days: if day == clock.today { unwashed.before(db, viewer, day) } else { [] },
     totals: totals_of(planned.lineup),
-    advice: if viewer.is_lead { advice.for_plan(db, viewer, planned) } else { none },
+    swap: if viewer.is_lead { suggested_swap.for_plan(db, viewer, planned) } else { none },
     undo: if viewer.is_lead { undo.offer(db, clock, day, planned) } else { none },
     overrun: overrun.into(db, viewer, clock, day),
   }

@@ -3,13 +3,13 @@ import calls { Seen }
 import test_tabs { BrowserTab, css, role }
 import server/scenarios
 import server/scenarios { kill, start, wait }
-import ./advice
 import ./board { column, figures }
 import ./forecast { Timing }
 import ./laundry { Laundry, monday, open_laundry, tuesday }
 import ./loads
 import ./main { play }
 import ./my_loads
+import ./suggested_swap
 import ./washer { Settings }
 import ./what_if
 
@@ -209,11 +209,11 @@ test "a preview of tomorrow's dryers allows for tonight's loads, and so does the
     sheets = laundry.bo.book(:sheets, 8, "01:06", tuesday)
 
     // With an empty plant, the sheets would be ready at 00:44. They're ready at 01:10, or 01:06.
-    advice = laundry.board(tuesday).advice else panic("there's no suggestion")
-    expect advice.rows.map(row => (row.number, row.timing.ready)) == [(2, 66), (1, 98)]
-    laundry.lead.send(Server.advice.follow(Seen.of(advice.pair)))
+    swap = laundry.board(tuesday).swap else panic("no swap was suggested")
+    expect swap.rows.map(row => (row.number, row.timing.ready)) == [(2, 66), (1, 98)]
+    laundry.lead.send(Server.suggested_swap.follow(Seen.of(swap.pair)))
     expect laundry.order(tuesday) == [sheets, towels]
-      and laundry.board(tuesday).totals == advice.effect.after
+      and laundry.board(tuesday).totals == swap.effect.after
 
     // The last two of tonight's then have the dryers until 01:34 and 01:38.
     two_dryers = Settings { ..laundry.board(tuesday).settings, dryers: 2 }

@@ -11,7 +11,7 @@ import ./loads
 import ./loads { LoadDetails }
 import ./main { play }
 import ./plant { Few, Minutes }
-import ./suggestion
+import ./suggested_order
 import ./undo { use_suggestion }
 
 with scenarios, test_tabs
@@ -133,11 +133,11 @@ test "a swap warns of the load that it keeps out, and the page then doesn't say 
   play(() => {
     tab = last_two_turns().lead.open_tab("/")
     expect marked(tab, ".loads > li") == [3] and tab.texts(css(".pair .place")) == ["1", "3"]
-    expect tab.texts(css(".advice dd"))[0] == "7 min → 0 min"
-    expect tab.texts(css(".advice .warning")) == [one_more]
+    expect tab.texts(css(".suggested-swap dd"))[0] == "7 min → 0 min"
+    expect tab.texts(css(".suggested-swap .warning")) == [one_more]
     tab.click("Swap them")
     expect marked(tab, ".loads > li") == [3]
-    expect tab.texts(css(".advice p"))
+    expect tab.texts(css(".suggested-swap p"))
       == ["There's no lateness for a swap to reduce, but 1 load won't go in before midnight."]
   })
 }
@@ -162,7 +162,7 @@ test "the page doesn't say that every load makes its truck while it tells of unw
     laundry = last_two_turns()
     _ = laundry.ann.book(:sheets, 8, "12:00", tuesday)
     wait(8m)
-    expect laundry.lead.open_tab("/").texts(css(".advice p"))
+    expect laundry.lead.open_tab("/").texts(css(".suggested-swap p"))
       == ["There's no lateness today for a swap to reduce, but not all earlier loads were washed."]
   })
 }
@@ -199,8 +199,8 @@ test "on any evening, each way to reorder the loads first says how many it would
     }
 
     before = missing_midnight(laundry)
-    if laundry.lead.send(Server.suggestion.ask(monday)) is some(found) {
-      laundry.lead.send(Server.suggestion.follow(found.proposal))
+    if laundry.lead.send(Server.suggested_order.ask(monday)) is some(found) {
+      laundry.lead.send(Server.suggested_order.follow(found.proposal))
       expect found.effect.newly_miss_midnight
         == missing_midnight(laundry).count(id => not before.has(id))
     }
@@ -208,6 +208,6 @@ test "on any evening, each way to reorder the loads first says how many it would
     tab = laundry.lead.open_tab("/")
     if tab.is_visible("Undo that order") { tab.click("Undo that order") }
     press_as_warned(laundry, tab, ".undo-question", "Undo it")
-    press_as_warned(laundry, tab, ".advice", "Swap them")
+    press_as_warned(laundry, tab, ".suggested-swap", "Swap them")
   })
 }

@@ -3,7 +3,6 @@ import server/backend
 import server/http
 import ./account
 import ./account_mail
-import ./advice
 import ./board
 import ./hospitals
 import ./loads
@@ -13,7 +12,8 @@ import ./people
 import ./reset
 import ./sample
 import ./state { database }
-import ./suggestion
+import ./suggested_order
+import ./suggested_swap
 import ./time_zone
 import ./undo
 import ./washer
@@ -29,7 +29,6 @@ pub fn config() -> http.Config {
 // A file's add_routes serves its queries and mutations.
 pub fn add(edit router: backend.Router) {
   account.add_routes(edit router)
-  advice.add_routes(edit router)
   board.add_routes(edit router)
   hospitals.add_routes(edit router)
   loads.add_routes(edit router)
@@ -38,7 +37,8 @@ pub fn add(edit router: backend.Router) {
   people.add_routes(edit router)
   reset.add_routes(edit router)
   sample.add_routes(edit router)
-  suggestion.add_routes(edit router)
+  suggested_order.add_routes(edit router)
+  suggested_swap.add_routes(edit router)
   time_zone.add_routes(edit router)
   undo.add_routes(edit router)
   washer.add_routes(edit router)

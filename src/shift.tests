@@ -2,7 +2,6 @@
 import calls { Edit, Seen }
 import server/scenarios { wait }
 import ../share/minutes
-import ./advice
 import ./board { Board }
 import ./forecast { DryerChange, Job, Washer }
 import ./laundry { Laundry, monday, open_laundry }
@@ -12,7 +11,8 @@ import ./models/blaming { drying_to_keep_up, watch_for_culprits, watch_for_runs 
 import ./order
 import ./plant { Batch, Day, Exit, Few, Minutes }
 import ./restoring { put_back_by_swaps }
-import ./suggestion
+import ./suggested_order
+import ./suggested_swap
 import ./totals { Totals }
 import ./undo
 import ./washer { Settings }
@@ -29,7 +29,7 @@ type Step =
   | wash_next(Few)
   | remove(Few)
   | pin_or_unpin(Few)
-  | follow_advice
+  | follow_swap
   | follow_order
   | undo_order
 
@@ -145,25 +145,25 @@ fn take_step(laundry: Laundry, edit log: Logbook, shown: Board, step: Step) {
       laundry.pin(load, not was_pinned)
       if was_pinned { log.pinned.retain(other => other != load) } else { log.pinned.push(load) }
     }
-    :follow_advice => {
+    :follow_swap => {
       best = log.best_swap()
-      expect (shown.advice is none) == (best is none)
-      if shown.advice is some(advice) and best is some((first, second)) {
-        expect [advice.pair.first, advice.pair.second] == [log.waiting[first], log.waiting[second]]
-        lead.send(Server.advice.follow(Seen.of(advice.pair)))
+      expect (shown.swap is none) == (best is none)
+      if shown.swap is some(swap) and best is some((first, second)) {
+        expect [swap.pair.first, swap.pair.second] == [log.waiting[first], log.waiting[second]]
+        lead.send(Server.suggested_swap.follow(Seen.of(swap.pair)))
         log.waiting.swap(first, second)
-        expect advice.effect.after == log.totals()
-        expect advice.rows.map(row => (row.card, row.timing))
+        expect swap.effect.after == log.totals()
+        expect swap.rows.map(row => (row.card, row.timing))
           == laundry.board().rows.map(row => (row.card, row.timing))
       }
     }
     :follow_order => {
-      found = lead.send(Server.suggestion.ask(monday)) else {
+      found = lead.send(Server.suggested_order.ask(monday)) else {
         expect log.best_swap() is none
         return
       }
 
-      lead.send(Server.suggestion.follow(found.proposal))
+      lead.send(Server.suggested_order.follow(found.proposal))
       reordered = found.rows[log.started.size..].map(row => row.card.load)
       expect reordered.sorted_by(load => load.id[..]) == log.waiting.sorted_by(load => load.id[..])
       for i, load in log.waiting { expect reordered[i] == load or not log.pinned.has(load) }
@@ -173,7 +173,7 @@ fn take_step(laundry: Laundry, edit log: Logbook, shown: Board, step: Step) {
       expect found.effect.after == log.totals()
       expect (found.effect.after.lateness, found.effect.after.stalled)
         < (found.effect.before.lateness, found.effect.before.stalled)
-      expect found.effect.after.lateness <= (shown.advice?.effect.after else shown.totals).lateness
+      expect found.effect.after.lateness <= (shown.swap?.effect.after else shown.totals).lateness
     }
     :undo_order => if shown.undo is some(offer) and log.undone() is some(undone) {
       lead.send(Server.undo.apply(monday, offer.id))

@@ -11,8 +11,8 @@ import ./plan { Plan }
 import ./restoring
 import ./restoring { are_distinct, restored }
 import ./state { Order, State, UsedOrder }
-import ./suggestion
-import ./suggestion { Proposal }
+import ./suggested_order
+import ./suggested_order { Proposal }
 import ./wall_clock
 import ./wall_clock { WallClock }
 import ./what_if { Effect }

@@ -10,16 +10,16 @@ import ./loads { BookedLoad, LoadDetails }
 import ./main { play }
 import ./order
 import ./people { invited }
-import ./suggestion
-import ./suggestion { night_shift }
+import ./suggested_order
+import ./suggested_order { night_shift }
 import ./time_zone
 import ./totals { Totals }
 
 with scenarios
 
 pub fn use_suggestion(laundry: Laundry, day: Date = tuesday) {
-  found = laundry.lead.send(Server.suggestion.ask(day)) else panic("no order was suggested")
-  laundry.lead.send(Server.suggestion.follow(found.proposal))
+  found = laundry.lead.send(Server.suggested_order.ask(day)) else panic("no order was suggested")
+  laundry.lead.send(Server.suggested_order.follow(found.proposal))
 }
 
 fn offered(laundry: Laundry, day: Date = tuesday) -> Offer {
@@ -66,13 +66,14 @@ const followed = "Another order has been used since, so that one can't be undone
 test "undoing gives back the day as it was, and the same order is suggested again" {
   play(() => {
     laundry = usual_day()
-    (shown, found) = (laundry.board(tuesday), laundry.lead.send(Server.suggestion.ask(tuesday)))
+    (shown, found) =
+      (laundry.board(tuesday), laundry.lead.send(Server.suggested_order.ask(tuesday)))
     expect laundry.board(tuesday).undo is none
     use_suggestion(laundry)
     expect (offered(laundry).used_on, offered(laundry).used_at) == (monday, 540)
     totals = undo_it(laundry)
     expect (totals.lateness, totals.stalled) == (90, 20) and laundry.board(tuesday) == shown
-    expect laundry.lead.send(Server.suggestion.ask(tuesday)) == found
+    expect laundry.lead.send(Server.suggested_order.ask(tuesday)) == found
   })
 }
 
@@ -162,10 +163,10 @@ test "a late press doesn't undo the very same order, used again in the same minu
 test "an order that's refused leaves the offer as it was" {
   play(() => {
     laundry = usual_day()
-    stale = laundry.lead.send(Server.suggestion.ask(tuesday)) else panic("the sheets are late")
+    stale = laundry.lead.send(Server.suggested_order.ask(tuesday)) else panic("the sheets are late")
     use_suggestion(laundry)
     first = offered(laundry)
-    expect laundry.lead.send(Server.suggestion.follow(stale.proposal)) fails e
+    expect laundry.lead.send(Server.suggested_order.follow(stale.proposal)) fails e
       and e.kind is :invalid
     expect offered(laundry) == first
   })

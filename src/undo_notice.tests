@@ -9,7 +9,7 @@ import ./loads
 import ./main { play }
 import ./order
 import ./people { invited }
-import ./suggestion { late_evening }
+import ./suggested_order { late_evening }
 import ./undo { names, rearranged_day, undo_it, use_suggestion }
 
 with scenarios, test_tabs
@@ -44,7 +44,7 @@ test "a shift lead is asked first, and then undoes the order for everyone" {
     expect column(tab, "ready") == times and column(bo, "ready") == times
     expect figures(tab).is_empty() and not tab.is_visible("Undo that order")
     tab.click("Suggest an order")
-    expect tab.texts(css(".suggestion .place")) == ["5", "6", "7", "1", "2", "3", "4"]
+    expect tab.texts(css(".suggested-order .place")) == ["5", "6", "7", "1", "2", "3", "4"]
   })
 }
 

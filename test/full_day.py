@@ -63,9 +63,9 @@ def follow_the_swap():
     print(f"A full day's board and its best swap took {seconds:.2f} s, behind {len(before['leftovers'])} loads.")
     assert len(before["rows"]) == 300 and seconds < 10
 
-    call("advice/follow", seen=before["advice"]["pair"])
+    call("suggested_swap/follow", seen=before["swap"]["pair"])
     after = call("board/show", chosen_day=DAY)
-    assert after["totals"] == before["advice"]["effect"]["after"]
+    assert after["totals"] == before["swap"]["effect"]["after"]
     assert after["totals"]["lateness"] < before["totals"]["lateness"]
     return after
 
@@ -75,12 +75,12 @@ def follow_the_order():
     for row in rows[::50]:
         call("order/set_pinned", day=DAY, id=row["card"]["load"]["id"], is_pinned=True)
     before = call("board/show", chosen_day=DAY)
-    swap = before["advice"]
+    swap = before["swap"]
 
     # Other calls go on being answered meanwhile, though the server has just one core.
     began, answered = time.monotonic(), 0
     with concurrent.futures.ThreadPoolExecutor() as pool:
-        asking = pool.submit(call, "suggestion/ask", day=DAY)
+        asking = pool.submit(call, "suggested_order/ask", day=DAY)
         while not asking.done():
             call("order/set_pinned", day=DAY, id=rows[0]["card"]["load"]["id"], is_pinned=True)
             call("board/show", chosen_day="2020-01-01")
@@ -91,7 +91,7 @@ def follow_the_order():
     assert seconds < 5 and answered > 6
     assert found["effect"]["after"]["lateness"] <= swap["effect"]["after"]["lateness"]
 
-    call("suggestion/follow", proposal=found["proposal"])
+    call("suggested_order/follow", proposal=found["proposal"])
     after = call("board/show", chosen_day=DAY)
     assert after["totals"] == found["effect"]["after"]
     assert [row["card"] for row in after["rows"][::50]] == [row["card"] for row in rows[::50]]

@@ -23,7 +23,7 @@ pub table Preview | heading: Str {
 pub view Chart(shown: Board, suggested: [Row], preview: Preview) {
   var wants_zoom = false
   live own = match preview {
-    :swap if shown.advice is some(advice) => advice.rows
+    :swap if shown.swap is some(swap) => swap.rows
     :order if not suggested.is_empty() => suggested.list()
     else => shown.rows
   }

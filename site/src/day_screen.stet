@@ -8,15 +8,15 @@ import ../../src/board { Board }
 import ../../src/hospitals
 import ../../src/loads { BookedLoad }
 import ../../src/sample
-import ../../src/suggestion { Suggestion }
+import ../../src/suggested_order { SuggestedOrder }
 import ../../src/unwashed { UnwashedDay }
-import ./advice_card { AdviceCard }
 import ./chart { Chart, Preview }
 import ./layout { Shell }
 import ./load_dialogs { LoadEditor, NewLoadDialog }
 import ./order_list { OrderList, UnwashedList }
 import ./runs_card { RunsCard }
-import ./suggestion_card { SuggestionCard }
+import ./suggested_order_card { SuggestedOrderCard }
+import ./suggested_swap_card { SuggestedSwapCard }
 import ./time_zone_screen { TimeZoneHint }
 import ./undo_notice { UndoNotice }
 import ./washer_dialog { WasherDialog }
@@ -29,7 +29,7 @@ view DayScreen(day: Date? = none) at "/" in Shell {
   var is_adding = false
   var is_setting_up = false
   var preview = Preview.off
-  var suggested: Suggestion? = none
+  var suggested: SuggestedOrder? = none
   var editing: BookedLoad? = none
 
   <title>"{day_name(@shown)} · Washing order"</title>
@@ -68,12 +68,12 @@ view DayScreen(day: Date? = none) at "/" in Shell {
     <div class="findings">
       <RunsCard shown={@shown}/>
       if @shown.is_lead and @shown.is_open {
-        <AdviceCard shown={@shown} preview={edit @preview}/>
+        <SuggestedSwapCard shown={@shown} preview={edit @preview}/>
       }
     </div>
   }
   if @shown.is_lead {
-    <SuggestionCard
+    <SuggestedOrderCard
       chosen_day={day}
       shown={@shown}
       suggested={edit @suggested}

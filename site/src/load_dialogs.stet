@@ -108,7 +108,7 @@ pub view LoadEditor(opened: BookedLoad, cards: [Card], choices: [ListedHospital]
   </dialog.Dialog>
 }
 
-// A suggestion gives way to what the person has typed, or had `booked` before.
+// A default gives way to what the person has typed, or had `booked` before.
 view LoadFields(
   edit details: Draft<LoadDetails>,
   choices: [ListedHospital],

@@ -16,7 +16,7 @@ const truck_reach = 30
 // A zoomed chart is wide enough for a label every 15 minutes.
 pub fn axis_for(shown: Board, suggested: [Row], is_zoomed: Bool) -> Axis {
   // All versions of the day share an axis, so that they can be compared.
-  own = shown.rows + (shown.advice?.rows else []) + suggested
+  own = shown.rows + (shown.swap?.rows else []) + suggested
   rows = shown.leftovers + own
 
   // What last night's loads did before midnight is on their own day's chart.

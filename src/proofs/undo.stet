@@ -15,7 +15,7 @@ pub fn undoing_gives_back_what_was_replaced(
   claim succeeds and result
 
   (day, replaced) = (proposal.day, db.order_on(proposal.day))
-  suggestion.follow(staff, now, edit db, edit tx, proposal) catch _ { return proof_only(true) }
+  suggested_order.follow(staff, now, edit db, edit tx, proposal) catch _ { return proof_only(true) }
   used = db.used_orders.get(day) else return proof_only(false)
   is_untouched = later.order_on(day) == db.order_on(day) and later.used_orders.get(day) == used
   if not is_untouched or not wall_clock.read(later, then).is_open(day) { return proof_only(true) }

@@ -9,7 +9,7 @@ import ../../share/dial { Dial }
 import ../../share/minutes
 import ../../src/board { Board }
 import ../../src/rows { Row }
-import ../../src/suggestion { Suggestion, Truck }
+import ../../src/suggested_order { SuggestedOrder, Truck }
 import ./chart { Preview, PreviewSwitch }
 import ./comparison { Comparison, NewMidnightMarks }
 import ./load_row { MidnightMark, PinMark, Verdict, color_number, title }
@@ -18,10 +18,10 @@ data Refusal { day: Date, reason: Text }
 
 // The suggestion isn't a live query, since it's slow and mustn't change while it's being read. It
 // goes when another day is chosen, but not at midnight, so that using it can say why it's refused.
-pub view SuggestionCard(
+pub view SuggestedOrderCard(
   chosen_day: Date?,
   shown: Board,
-  edit suggested: Suggestion?,
+  edit suggested: SuggestedOrder?,
   edit preview: Preview,
 ) {
   var refusal: Refusal? = none
@@ -44,7 +44,7 @@ pub view SuggestionCard(
     skip if running
 
     clear()
-    @suggested = await Server.suggestion.ask(shown.day)
+    @suggested = await Server.suggested_order.ask(shown.day)
     if @suggested is none { @searched_in_vain = shown }
   }
 
@@ -52,7 +52,7 @@ pub view SuggestionCard(
     skip if running
 
     proposal = @suggested?.proposal else return
-    await Server.suggestion.follow(proposal) catch e {
+    await Server.suggested_order.follow(proposal) catch e {
       if e.kind is not :invalid { fail e }
       (@suggested, @refusal) = (none, Refusal { day: proposal.day, reason: e.message })
       Server.refresh()
@@ -64,7 +64,7 @@ pub view SuggestionCard(
   }
 
   if @may_ask or @suggested is not none or @refusal is not none {
-    <div class="card stack finding suggestion">
+    <div class="card stack finding suggested-order">
       <header class="row">
         <h2><Icon name={icons.list_ordered}/>"Suggested order"</h2>
         if @may_ask {
@@ -110,7 +110,7 @@ fn have_same_loads(one: Board, other: Board) -> Bool {
       == other.rows.map(row => (row.card.load, row.is_pinned))
 }
 
-view Effects(found: Suggestion) {
+view Effects(found: SuggestedOrder) {
   <p class="muted">
     "For {locale.date(found.proposal.day, :month_and_day)}, as things stood at {minutes.as_time(found.asked_at)}."
   </p>

@@ -6,7 +6,7 @@ import ./board { column }
 import ./laundry { Laundry, open_laundry, tuesday, usual_day }
 import ./loads
 import ./main { play }
-import ./suggestion { late_evening, night_shift }
+import ./suggested_order { late_evening, night_shift }
 
 with scenarios, test_tabs
 
@@ -16,11 +16,11 @@ fn ask_on_the_page(laundry: Laundry, address: Str = "/?day=2027-03-02") -> Brows
   tab
 }
 
-fn figures(tab: BrowserTab) -> List<Text> { tab.texts(css(".suggestion .comparison dd")) }
+fn figures(tab: BrowserTab) -> List<Text> { tab.texts(css(".suggested-order .comparison dd")) }
 
-fn warnings(tab: BrowserTab) -> List<Text> { tab.texts(css(".suggestion p.warning")) }
+fn warnings(tab: BrowserTab) -> List<Text> { tab.texts(css(".suggested-order p.warning")) }
 
-fn ready_times(tab: BrowserTab) -> List<Text> { tab.texts(css(".suggestion td strong")) }
+fn ready_times(tab: BrowserTab) -> List<Text> { tab.texts(css(".suggested-order td strong")) }
 
 test "a shift lead looks at the suggested order, and uses it for everyone" {
   set_time_limit(2m)
@@ -28,11 +28,11 @@ test "a shift lead looks at the suggested order, and uses it for everyone" {
     laundry = usual_day()
     (tab, bo) = (ask_on_the_page(laundry), laundry.bo.client.open_tab("/?day=2027-03-02"))
     times: List<Text> = ["06:40", "06:44", "06:48", "07:20", "07:24", "07:28", "07:32"]
-    expect tab.texts(css(".suggestion .place")) == ["5", "6", "7", "1", "2", "3", "4"]
+    expect tab.texts(css(".suggested-order .place")) == ["5", "6", "7", "1", "2", "3", "4"]
     expect ready_times(tab) == times
     expect figures(tab) == ["90 min → 0 min", "3 → 0", "20 min → 0 min", "07:24 → 07:32"]
     expect tab.texts(css(".trucks dd")) == ["Royal 06:50: 0 of 3 → 3 of 3"]
-    expect warnings(tab).is_empty() and bo.count(css(".suggestion")) == 0
+    expect warnings(tab).is_empty() and bo.count(css(".suggested-order")) == 0
     expect column(tab, "ready")[0] == "07:08" and column(bo, "ready")[0] == "07:08"
 
     tab.click("Use this order")
@@ -85,8 +85,8 @@ test "the suggested order shows which loads are started or pinned" {
     laundry = night_shift()
     laundry.pin(laundry.order(tuesday)[2])
     tab = ask_on_the_page(laundry, "/")
-    expect tab.texts(css(".suggestion .place")) == ["1", "4", "3", "5", "2"]
-    expect tab.texts(css(".suggestion tr:has(.badge.started, .pin) .place")) == ["1", "3"]
+    expect tab.texts(css(".suggested-order .place")) == ["1", "4", "3", "5", "2"]
+    expect tab.texts(css(".suggested-order tr:has(.badge.started, .pin) .place")) == ["1", "3"]
   })
 }
 
@@ -110,7 +110,7 @@ test "once the day is over, the page says so, and doesn't offer to suggest again
     expect tab.is_visible("For Mar 1, as things stood at 23:59.")
     tab.click("Use this order")
     expect tab.is_visible("That day is over. Nothing was saved.")
-    expect tab.count(css(".suggestion button")) == 0
+    expect tab.count(css(".suggested-order button")) == 0
   })
 }
 
@@ -134,7 +134,7 @@ test "the order on the screen stays as it was, is refused if it's stale, and can
     tab.click("Use this order")
     wait(10s)
     expect column(tab, "ready")[..4] == ["06:40", "06:44", "06:48", "06:52"]
-    expect tab.count(css(".suggestion .alert")) == 0
+    expect tab.count(css(".suggested-order .alert")) == 0
   })
 }
 
@@ -145,7 +145,10 @@ test "a suggestion isn't carried to another day, even if it comes late" {
     laundry = usual_day()
     _ = laundry.bo.book(:sheets, 8, "12:00")
     tab = laundry.lead.open_tab("/?day=2027-03-02")
-    if is_late { tab.set_network(:late_request(5s), only: "suggestion/ask") }
+    if is_late {
+      tab.set_network(:late_request(5s), only: "suggested_order/ask")
+    }
+
     tab.click("Suggest an order")
     tab.set_network(:ok)
     tab.click("Previous day")
@@ -168,6 +171,6 @@ test "every load of a long order is listed" {
 
 test "there's nothing to ask about on an empty day" {
   play(() => {
-    expect open_laundry().lead.open_tab("/").count(css(".suggestion")) == 0
+    expect open_laundry().lead.open_tab("/").count(css(".suggested-order")) == 0
   })
 }

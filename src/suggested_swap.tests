@@ -10,7 +10,7 @@ import ./people { invited }
 with scenarios
 
 fn suggested(laundry: Laundry, day: time.Date) -> Pair {
-  copy (laundry.board(day).advice else panic("there's no suggestion")).pair
+  copy (laundry.board(day).swap else panic("no swap was suggested")).pair
 }
 
 // With the sheets fourth, they're ready at 06:52 and the towels take their dryer then, to be ready
@@ -21,8 +21,8 @@ test "a shift lead is shown the best swap, and follows it" with test_tabs {
     laundry = towel_morning()
     tab = laundry.lead.open_tab("/?day=2027-03-02")
     expect tab.texts(css(".pair li span")) == ["3", "Towels for Mercy", "5", "Sheets for Royal"]
-    expect tab.texts(css(".advice dd")) == ["25 min → 5 min", "2 → 1", "20 min → 16 min"]
-    expect tab.count(css(".advice .warning")) == 0
+    expect tab.texts(css(".suggested-swap dd")) == ["25 min → 5 min", "2 → 1", "20 min → 16 min"]
+    expect tab.count(css(".suggested-swap .warning")) == 0
     tab.click("Swap them")
     expect column(tab, "ready") == ["07:08", "07:12", "06:48", "07:20", "07:24", "07:20"]
     expect figures(tab)[4] == "5 min"
@@ -47,17 +47,17 @@ test "a swap that would make a punctual load late says so" with test_tabs {
 test "a distributor isn't given the swap, and can't make it" {
   play(() => {
     laundry = towel_morning()
-    expect laundry.bo.client.send(Server.board.show(tuesday)).advice is none
-    following = Server.advice.follow(Seen.of(suggested(laundry, tuesday)))
+    expect laundry.bo.client.send(Server.board.show(tuesday)).swap is none
+    following = Server.suggested_swap.follow(Seen.of(suggested(laundry, tuesday)))
     expect laundry.bo.client.send(following) fails e and e.kind is :forbidden
   })
 }
 
-test "two leads who follow the same advice at once don't undo each other" {
+test "two leads who follow the same swap at once don't undo each other" {
   play(() => {
     laundry = towel_morning()
     leads = [copy laundry.lead, invited("Kim", :lead).0]
-    following = Server.advice.follow(Seen.of(suggested(laundry, tuesday)))
+    following = Server.suggested_swap.follow(Seen.of(suggested(laundry, tuesday)))
     replies = simulate(only: [], () => tasks.map_index(2, i => leads[i].post_call(following)))
     expect replies.count(reply => reply.contains("no longer reduces lateness")) == 1
     expect laundry.board(tuesday).totals.lateness == 5
@@ -74,9 +74,9 @@ test "a swap is refused, and no longer suggested, once one of its loads has been
     expect pair == Pair { first: towels, second: sheets }
 
     laundry.lead.send(Server.order.start(Seen.of(towels)))
-    expect laundry.lead.send(Server.advice.follow(Seen.of(pair))) fails e
+    expect laundry.lead.send(Server.suggested_swap.follow(Seen.of(pair))) fails e
       and e.message == "That load has already been started, so it keeps its place."
-    laundry.lead.send(Server.advice.follow(Seen.of(suggested(laundry, monday))))
+    laundry.lead.send(Server.suggested_swap.follow(Seen.of(suggested(laundry, monday))))
     expect laundry.order() == [towels, sheets, gowns]
   })
 }
@@ -87,11 +87,11 @@ test "a swap is refused once either of its loads is pinned, and the best of the 
     booked = laundry.order(tuesday)
     pair = suggested(laundry, tuesday)
     expect pair == Pair { first: booked[2], second: booked[6] }
-    expect laundry.board(tuesday).advice?.effect.after.lateness == 20
+    expect laundry.board(tuesday).swap?.effect.after.lateness == 20
 
     for load in [copy booked[2], copy booked[6]] {
       laundry.pin(load)
-      expect laundry.lead.send(Server.advice.follow(Seen.of(pair))) fails e
+      expect laundry.lead.send(Server.suggested_swap.follow(Seen.of(pair))) fails e
         and e.message == "One of those loads has been pinned, so it keeps its place."
       laundry.pin(load, false)
     }
@@ -99,7 +99,7 @@ test "a swap is refused once either of its loads is pinned, and the best of the 
     laundry.pin(booked[6])
     expect laundry.order(tuesday) == booked
     expect suggested(laundry, tuesday) == Pair { first: booked[2], second: booked[5] }
-    laundry.lead.send(Server.advice.follow(Seen.of(suggested(laundry, tuesday))))
+    laundry.lead.send(Server.suggested_swap.follow(Seen.of(suggested(laundry, tuesday))))
     expect laundry.board(tuesday).totals.lateness == 32
   })
 }

@@ -1,5 +1,5 @@
 // The swap that's suggested to a shift lead, and what it would do.
-part proofs/advice
+part proofs/suggested_swap
 
 import calls { Seen }
 import time { Date }
@@ -26,20 +26,20 @@ import ./what_if { Effect }
 pub data Pair { first: BookedLoad, second: BookedLoad }
 
 // `rows` are the day as it would be, each with the number that it has now.
-pub data Advice { pair: Pair, rows: List<Row>, effect: Effect }
+pub data SuggestedSwap { pair: Pair, rows: List<Row>, effect: Effect }
 
-pub fn for_plan(db: State, viewer: Viewer, planned: Plan) -> Advice? {
+pub fn for_plan(db: State, viewer: Viewer, planned: Plan) -> SuggestedSwap? {
   proved require plan.is_in_saved_order(planned)
   spec best = swaps.best(planned.lineup.jobs, planned.started(), planned.pinned_places())
   claim (result is none) == (best is none)
-  claim if result is some(advice) and best is some(swap) {
-    previews(advice, planned, swap.first, swap.second)
+  claim if result is some(suggested) and best is some(swap) {
+    previews(suggested, planned, swap.first, swap.second)
   }
 
   swaps.Swap { first, second } =
     try swaps.best(planned.lineup.jobs, planned.started(), planned.pinned_places())
   after = with_swap(planned, first, second)
-  Advice {
+  SuggestedSwap {
     pair: Pair { first: planned.loads[first], second: planned.loads[second] },
     rows: own_rows(db, viewer, after),
     effect: what_if.effect_of(planned, after),
@@ -56,15 +56,15 @@ fn with_swap(planned: Plan, first: Size, second: Size) -> Plan {
   planned.rearranged(swapped(arranging.present_order(planned.loads.size), first, second))
 }
 
-// The advice names the loads at these two places, and shows the day with them swapped.
-spec fn previews(advice: Advice, planned: Plan, first: Size, second: Size) -> Bool {
+// It names the loads at these two places, and shows the day with them swapped.
+spec fn previews(suggested: SuggestedSwap, planned: Plan, first: Size, second: Size) -> Bool {
   require planned.started() <= first < second < planned.loads.size
 
   (after, ahead) = (with_swap(planned, first, second), planned.leftovers.size)
-  advice.pair == Pair { first: planned.loads[first], second: planned.loads[second] }
-    and advice.effect.after == totals_of(after.lineup)
-    and describe_the_day(advice.rows, after)
-    and every row in advice.rows { planned.loads.get(ahead + row.number - 1) == row.card.load }
+  suggested.pair == Pair { first: planned.loads[first], second: planned.loads[second] }
+    and suggested.effect.after == totals_of(after.lineup)
+    and describe_the_day(suggested.rows, after)
+    and every row in suggested.rows { planned.loads.get(ahead + row.number - 1) == row.card.load }
 }
 
 // The order may have changed since the swap was suggested, so this works out its effect again.

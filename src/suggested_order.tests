@@ -19,15 +19,15 @@ import ./washer { Settings }
 
 with scenarios
 
-fn suggested(laundry: Laundry, day: Date = tuesday) -> Suggestion {
-  laundry.lead.send(Server.suggestion.ask(day)) else panic("no order was suggested")
+fn suggested(laundry: Laundry, day: Date = tuesday) -> SuggestedOrder {
+  laundry.lead.send(Server.suggested_order.ask(day)) else panic("no order was suggested")
 }
 
-fn use_order(laundry: Laundry, found: Suggestion) {
-  laundry.lead.send(Server.suggestion.follow(found.proposal))
+fn use_order(laundry: Laundry, found: SuggestedOrder) {
+  laundry.lead.send(Server.suggested_order.follow(found.proposal))
 }
 
-fn numbers(found: Suggestion) -> List<Int> { found.rows.map(row => row.number) }
+fn numbers(found: SuggestedOrder) -> List<Int> { found.rows.map(row => row.number) }
 
 fn ready_times(rows: [Row], dial: Dial) -> List<Text> {
   rows.map(row => dial.time(row.timing.ready))
@@ -80,7 +80,7 @@ test "on the usual day the sheets go first, but only once the order is used" {
     expect used.rows.map(row => (row.card, row.timing))
       == found.rows.map(row => (row.card, row.timing))
     expect used.totals == found.effect.after
-      and laundry.lead.send(Server.suggestion.ask(tuesday)) is none
+      and laundry.lead.send(Server.suggested_order.ask(tuesday)) is none
   })
 }
 
@@ -117,7 +117,7 @@ test "with nothing late there's no swap, but an order can save the stall" {
   play(() => {
     laundry = usual_day("10:00", "10:00")
     found = suggested(laundry)
-    expect laundry.board(tuesday).advice is none and found.trucks.is_empty()
+    expect laundry.board(tuesday).swap is none and found.trucks.is_empty()
     expect (found.effect.before.stalled, found.effect.after.stalled, found.effect.after.lateness)
       == (20, 0, 0)
   })
@@ -165,18 +165,19 @@ test "a load that would be pushed past midnight is counted, though another is br
 test "only a shift lead is given or uses an order, and only for a day that can be changed" {
   play(() => {
     laundry = usual_day()
-    expect laundry.ann.client.send(Server.suggestion.ask(tuesday)) fails e and e.kind is :forbidden
-    following = Server.suggestion.follow(suggested(laundry).proposal)
+    expect laundry.ann.client.send(Server.suggested_order.ask(tuesday)) fails e
+      and e.kind is :forbidden
+    following = Server.suggested_order.follow(suggested(laundry).proposal)
     expect laundry.ann.client.send(following) fails e and e.kind is :forbidden
-    expect laundry.lead.send(Server.suggestion.ask(monday)) is none
-    expect laundry.lead.send(Server.suggestion.ask(monday.plus_days(-1) else never)) fails e
+    expect laundry.lead.send(Server.suggested_order.ask(monday)) is none
+    expect laundry.lead.send(Server.suggested_order.ask(monday.plus_days(-1) else never)) fails e
       and e.message == "That day is over."
   })
 }
 
 fn expect_refusal(laundry: Laundry, proposal: Proposal, message: Str) {
   shown = laundry.board(proposal.day)
-  expect laundry.lead.send(Server.suggestion.follow(proposal)) fails e and e.message == message
+  expect laundry.lead.send(Server.suggested_order.follow(proposal)) fails e and e.message == message
   expect laundry.board(proposal.day) == shown
 }
 
@@ -301,7 +302,7 @@ test "of two leads who use an order while a third pins a load, at most one is ac
     laundry = usual_day()
     leads = [copy laundry.lead, invited("Kim", :lead).0, invited("Max", :lead).0]
     (booked, found) = (laundry.order(tuesday), suggested(laundry))
-    following = Server.suggestion.follow(found.proposal)
+    following = Server.suggested_order.follow(found.proposal)
     pinning = Server.order.set_pinned(tuesday, booked[0].id, true)
     replies = simulate(only: [], () => tasks.map_index(3, i => {
       if i < 2 { leads[i].post_call(following) } else { leads[i].post_call(pinning) }

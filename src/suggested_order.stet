@@ -23,7 +23,7 @@ pub data Truck { hospital: Text, departs: Int, loads: Int = 0, before: Int = 0, 
 
 // `rows` are the day as it would be, each with the number that it has now. All of this is as things
 // stood when the clock read `asked_at`.
-pub data Suggestion {
+pub data SuggestedOrder {
   proposal: Proposal,
   asked_at: Int,
   dial: Dial,
@@ -33,7 +33,7 @@ pub data Suggestion {
 }
 
 // It's none if no better order was found.
-export query ask(staff: Staff, now: Now, db: State, day: Date) -> Suggestion? {
+export query ask(staff: Staff, now: Now, db: State, day: Date) -> SuggestedOrder? {
   (viewer, clock) = (access.lead(staff), wall_clock.read(db, now))
   clock.check_is_open(day)
   planned = plan.for_day(db, viewer, clock, day)
@@ -41,7 +41,7 @@ export query ask(staff: Staff, now: Now, db: State, day: Date) -> Suggestion? {
   after = planned.rearranged(order)
   rows = own_rows(db, viewer, after)
   ids = after.loads[after.started()..].map(load => load.id)
-  Suggestion {
+  SuggestedOrder {
     proposal: Proposal { day, queue: queue_of(planned), ids },
     asked_at: clock.reading.minute,
     dial: clock.dial(day),

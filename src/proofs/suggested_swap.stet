@@ -1,5 +1,5 @@
-// Proves what happens when a shift lead follows the board's advice. Nothing calls this code.
-part of advice
+// Proves what happens when a shift lead follows the suggested swap. Nothing calls this code.
+part of suggested_swap
 
 // If the day and the minute are still the same, the swap is accepted, and the board then has the
 // rows and totals that were previewed, with less lateness than before.
@@ -16,16 +16,16 @@ pub fn following_gives_what_was_previewed(
   (viewer, clock) = (access.lead(staff), wall_clock.read(db, now))
   if not clock.is_open(day) { return proof_only(true) }
   before = plan.for_day(db, viewer, clock, day)
-  advice = for_plan(db, viewer, before) else return proof_only(true)
+  suggested = for_plan(db, viewer, before) else return proof_only(true)
   swaps.Swap { first, second } =
     swaps.best(before.lineup.jobs, before.started(), before.pinned_places()) else never
   prove lateness(swapped(before.lineup.jobs, first, second)) < lateness(before.lineup.jobs)
   spec earlier = db
   spec was = db.order_on(day)
-  prove day >= clock.today and advice.pair.first.details.day == day
-  prove still_helps(before, advice.pair)
-  follow(staff, now, edit db, Seen.of(advice.pair))
-  proof trades_these_places(earlier, db, before, advice.pair, first, second)
+  prove day >= clock.today and suggested.pair.first.details.day == day
+  prove still_helps(before, suggested.pair)
+  follow(staff, now, edit db, Seen.of(suggested.pair))
+  proof trades_these_places(earlier, db, before, suggested.pair, first, second)
   prove identical(db.dryer_changes, earlier.dryer_changes) and identical(db.setups, earlier.setups)
   proof leftovers.ignore_the_days_own_order(earlier, db, viewer, clock, day)
   after = plan.for_day(db, viewer, clock, day)
@@ -50,9 +50,9 @@ pub fn following_gives_what_was_previewed(
   (rows, totals) = (own_rows(db, viewer, after), totals_of(after.lineup))
   gain = lateness(before.lineup.jobs) - lateness(after.lineup.jobs)
   prove gain > 0
-  prove totals == advice.effect.after
-  proof describe_the_same(rows, after, advice.rows, previewed)
-  proof_only(totals == advice.effect.after and gain > 0 and show_the_same(rows, advice.rows))
+  prove totals == suggested.effect.after
+  proof describe_the_same(rows, after, suggested.rows, previewed)
+  proof_only(totals == suggested.effect.after and gain > 0 and show_the_same(rows, suggested.rows))
 }
 
 // Two waiting loads have traded places, and all else is the same.

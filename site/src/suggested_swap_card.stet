@@ -4,18 +4,18 @@ import icons { Icon }
 import locale
 import widgets/toasts
 import ../../share/minutes
-import ../../src/advice { Advice }
 import ../../src/board { Board }
+import ../../src/suggested_swap { SuggestedSwap }
 import ../../src/what_if { LateLoad }
 import ./chart { Preview, PreviewSwitch }
 import ./comparison { Comparison, NewMidnightMarks }
 import ./load_row { color_number, title }
 
-pub view AdviceCard(shown: Board, edit preview: Preview) {
-  <div class="card stack finding advice">
+pub view SuggestedSwapCard(shown: Board, edit preview: Preview) {
+  <div class="card stack finding suggested-swap">
     <h2><Icon name={icons.arrow_up_down}/>"Suggested swap"</h2>
-    if shown.advice is some(suggested) {
-      <Suggestion shown={shown} suggested={suggested} preview={edit @preview}/>
+    if shown.swap is some(suggested) {
+      <SwapDetails shown={shown} suggested={suggested} preview={edit @preview}/>
     } else if shown.totals.lateness == 0 {
       <p class="muted">{why_no_swap_is_needed(shown)}</p>
     } else if shown.rows.any(row => row.is_pinned) {
@@ -38,7 +38,7 @@ fn why_no_swap_is_needed(shown: Board) -> Text {
   }
 }
 
-view Suggestion(shown: Board, suggested: Advice, edit preview: Preview) {
+view SwapDetails(shown: Board, suggested: SuggestedSwap, edit preview: Preview) {
   live decision = calls.deciding_on(suggested.pair)
   live pair = shown.rows.filter(
     row => row.card.load == suggested.pair.first or row.card.load == suggested.pair.second
@@ -62,7 +62,7 @@ view Suggestion(shown: Board, suggested: Advice, edit preview: Preview) {
     <button
       class="primary"
       on.click={
-        await Server.advice.follow(@decision.seen)
+        await Server.suggested_swap.follow(@decision.seen)
         @preview = :off
         toasts.show("The loads have been swapped.", kind: :success)
       }
