@@ -1,6 +1,7 @@
-import ./forecast { Washer, queue }
-import ./plant
-import ./plant { Few, Minutes }
+import ./forecast { Washer }
+import ./models/plant
+import ./models/plant { Few, Minutes }
+import ./sums { queue }
 
 expect best([], 0, []) is none and best(queue(1, [(30, 0)]), 0, []) is none
 

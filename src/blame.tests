@@ -3,15 +3,15 @@ import calls { Edit }
 import test_tabs { BrowserTab, css }
 import server/scenarios
 import server/scenarios { wait }
+import ../share/minutes
 import ./board { column, figures }
+import ./forecast { Job, Washer }
 import ./laundry { Distributor, Laundry, distributor, monday, open_laundry, tuesday }
 import ./loads
 import ./loads { LoadDetails }
 import ./main { play }
-import ./forecast { Job, Washer }
-import ./plant
-import ./plant { Batch }
-import ../share/minutes
+import ./models/plant
+import ./models/plant { Batch }
 
 with scenarios, test_tabs
 

@@ -1,8 +1,8 @@
-import ./forecast { DryerChange, forecast, queue }
+import ./forecast { DryerChange, forecast }
 import ./lineup
-import ./lineup { all_started, no_queue }
-import ./plant
-import ./plant { Minutes, Stretch }
+import ./models/plant
+import ./models/plant { Minutes, Stretch }
+import ./sums { all_started, no_queue, queue }
 
 // The first is dry at 16, and the second has dryer 1 from 15 until 75.
 test "a load keeps its dryer, though the one before it is dry and forgotten" {

@@ -9,8 +9,8 @@ import ./laundry { open_laundry }
 import ./loads
 import ./loads { LoadCount }
 import ./main { play }
+import ./models/plant { Few, Minutes }
 import ./order
-import ./plant { Few, Minutes }
 
 with scenarios, test_tabs
 

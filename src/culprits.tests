@@ -1,7 +1,7 @@
-import ./lineup { evidence_of }
 import ./models/blaming { drying_to_keep_up, stalled_minutes }
-import ./plant
-import ./plant { Day, Person, Stretch }
+import ./models/plant
+import ./models/plant { Day, Person, Stretch }
+import ./sums { evidence_of }
 
 // Ann's loads suit the setup that they go in with, and the others dry in a minute. So a stall can
 // only come of hers and a later change, however it's decided which loads are slow.

@@ -1,6 +1,6 @@
-import ./forecast { queue }
-import ./plant
-import ./plant { Stretch }
+import ./models/plant
+import ./models/plant { Stretch }
+import ./sums { queue }
 
 // Each load's minute of leaving the washer, and its dryer.
 fn exits(jobs: [Job], changes: [(Int, Int)]) -> List<(Int, Int)> {

@@ -1,9 +1,9 @@
 import time { TimeOfDay }
 import server/private_rows { Private }
 import ./access { any_lead }
-import ./forecast { Washer, forecast }
+import ./forecast { Washer }
 import ./laundry { monday }
-import ./plant
+import ./models/plant
 import ./state { Load, Start }
 import ./wall_clock
 

@@ -1,16 +1,4 @@
-import ./blame { Evidence }
-import ./forecast { queue }
-import ./plant { Day }
-
-// For tests in which no load is waiting.
-pub fn all_started(jobs: [Job], changes: [DryerChange] = []) -> Lineup {
-  Lineup(jobs.map(as_marked), changes, no_queue)
-}
-
-pub const no_queue = Queue {
-  earliest_turn: 0,
-  washer: Washer { pace: 5, dryers: 1, compartments: 2 },
-}
+import ./sums { no_queue, queue }
 
 // With one dryer, the second load stalls the washer from 15 to 40, and the fourth's turn only comes
 // at 40.
@@ -32,17 +20,4 @@ test "a change of dryers that's still to come is also for a load whose turn come
   expect line.timings.map(timing => timing.leaves) == [30, 60]
   expect line.timings_with(DryerChange { minute: 10, dryers: 2 }).map(timing => timing.leaves)
     == [30, 35]
-}
-
-// A generated day, as the server would line it up.
-pub fn lineup_of(day: Day) -> Lineup {
-  first = day.jobs.size - day.waiting
-  next = day.jobs.get(first) else return all_started(day.jobs, day.changes)
-  loads = day.jobs[first..].map(job => Waiting { drying: job.drying, departs: job.departs })
-  queue = Queue { earliest_turn: next.wash_from, washer: next.washer, loads }
-  Lineup(day.jobs[..first].map(as_marked), day.changes, queue)
-}
-
-pub fn evidence_of(day: Day) -> Evidence {
-  Evidence { lineup: lineup_of(day), distributors: day.distributors }
 }

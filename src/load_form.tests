@@ -5,7 +5,7 @@ import ../share/linen { Linen }
 import ./laundry { monday, open_laundry, tuesday }
 import ./loads { LoadDetails }
 import ./main { play }
-import ./plant { Few, Minutes }
+import ./models/plant { Few, Minutes }
 
 with scenarios, test_tabs
 

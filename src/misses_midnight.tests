@@ -5,12 +5,13 @@ import server/scenarios
 import server/scenarios { wait }
 import ../share/minutes
 import ./board { column, figures }
-import ./forecast { Job, Washer, watch_the_plant }
+import ./forecast { Job, Washer }
 import ./laundry { Distributor, Laundry, monday, open_laundry, open_laundry_at, tuesday }
 import ./loads
 import ./loads { LoadDetails }
 import ./main { play }
-import ./plant { Few, Minutes }
+import ./models/plant { Few, Minutes }
+import ./models/tunnel
 import ./suggested_order
 import ./undo { use_suggestion }
 
@@ -102,7 +103,7 @@ test "on any evening, just the waiting loads that the plant can't take today are
     }
 
     for load in laundry.order()[..started - 1] { laundry.start(load) }
-    turns = watch_the_plant(jobs, washer).turns
+    turns = tunnel.watch(jobs, washer).turns
     numbers = List.filled_by(jobs.size, i => i + 1)
     too_late = numbers.filter(number => number >= started and turns[number - 1] >= 1440)
     tab = laundry.ann.client.open_tab("/")

@@ -3,10 +3,10 @@ import test_tabs { BrowserTab, css }
 import server/scenarios { wait }
 import ../share/linen { Linen }
 import ./laundry { monday, open_laundry, tuesday }
-import ./main { play }
-import ./order
-import ./plant { Few, Minutes }
 import ./loads
+import ./main { play }
+import ./models/plant { Few, Minutes }
+import ./order
 
 with scenarios, test_tabs
 

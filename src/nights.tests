@@ -7,9 +7,9 @@ import ./forecast { DryerChange, Job, Timing, Washer }
 import ./laundry { Laundry, monday, open_laundry }
 import ./loads { BookedLoad }
 import ./main { play }
+import ./models/plant
+import ./models/plant { Few, Minutes }
 import ./my_loads
-import ./plant
-import ./plant { Few, Minutes }
 import ./rows { Row }
 import ./what_if
 

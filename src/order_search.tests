@@ -1,9 +1,10 @@
 import ./arranging
 import ./arranging { arranged }
 import ./dryer_changes
-import ./forecast { Washer, queue }
-import ./plant
-import ./plant { Few, Minutes, Stretch }
+import ./forecast { Washer }
+import ./models/plant
+import ./models/plant { Few, Minutes, Stretch }
+import ./sums { queue }
 
 test "a load is shifted past the other free places, in either direction" {
   var order: List<Size> = [0, 1, 2, 3, 4]

@@ -5,8 +5,8 @@ import ./access { any_lead }
 import ./blame { Evidence }
 import ./forecast { Washer }
 import ./laundry { monday }
-import ./plant
-import ./plant { Day, Minutes, Stretch }
+import ./models/plant
+import ./models/plant { Day, Minutes, Stretch }
 import ./runs
 import ./state { Load }
 import ./wall_clock

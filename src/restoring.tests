@@ -1,3 +1,5 @@
+import ./models/undoing { put_back_by_swaps }
+
 // Each letter is a load.
 fn letters(word: Str) -> List<Text> { List.filled_by(word.size, i => "{Char(word[i])}") }
 
@@ -17,25 +19,6 @@ test "they go around a load that's pinned or new" {
   expect put_back("dxcyba", earlier: "abcd") == "axbycd"
   expect put_back("dxcba", earlier: "abcd", pinned: "xd") == "dxabc"
   expect put_back("dcba", earlier: "abcd", pinned: "abcd") == "dcba"
-}
-
-// A slow model, which swaps any two loads that are free to move and the wrong way round.
-pub fn put_back_by_swaps<T: Equal + Copy + Owned>(
-  waiting: [T],
-  pinned: [T],
-  earlier: [T],
-) -> List<T> {
-  var loads = waiting.list()
-  for first in 0..loads.size {
-    for second in first + 1..loads.size {
-      if pinned.has(loads[first]) or pinned.has(loads[second]) { continue }
-      one = earlier.find_where(load => load == loads[first]) else continue
-      other = earlier.find_where(load => load == loads[second]) else continue
-      if other < one { loads.swap(first, second) }
-    }
-  }
-
-  loads
 }
 
 fn some_of_twelve(numbers: [u8]) -> List<Text> {

@@ -1,10 +1,10 @@
 import ./culprits
 import ./culprits { Culprit }
-import ./forecast { DryerCount, DryingTime, forecast, queue }
-import ./lineup { all_started, evidence_of, lineup_of }
+import ./forecast { DryerCount, DryingTime, forecast }
 import ./models/blaming { watch_for_culprits, watch_for_runs }
-import ./plant
-import ./plant { Day, Stretch }
+import ./models/plant
+import ./models/plant { Day, Stretch }
+import ./sums { all_started, evidence_of, lineup_of, queue }
 
 // With two dryers at this pace, a load is slow if it takes over 10 minutes.
 fn runs_of(loads: [(Str, Int, Int)]) -> List<Run> {

@@ -8,9 +8,9 @@ import ./laundry { Laundry, monday, open_laundry }
 import ./loads { BookedLoad }
 import ./main { play }
 import ./models/blaming { drying_to_keep_up, watch_for_culprits, watch_for_runs }
+import ./models/plant { Batch, Day, Exit, Few, Minutes }
+import ./models/undoing { put_back_by_swaps }
 import ./order
-import ./plant { Batch, Day, Exit, Few, Minutes }
-import ./restoring { put_back_by_swaps }
 import ./suggested_order
 import ./suggested_swap
 import ./totals { Totals }

@@ -1,5 +1,5 @@
-import ./forecast { DryerCount, Job, forecast, queue }
-import ./lineup { all_started }
+import ./forecast { DryerCount, Job, forecast }
+import ./sums { all_started, queue }
 
 test "the washer never stalls unless some load is slow" (dryers: DryerCount, dryings: List<u8>) {
   jobs = queue(dryers, dryings.map(n => (1 + Int(n) % (5 * dryers), 0)))

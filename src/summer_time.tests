@@ -9,8 +9,8 @@ import ./laundry { open_laundry_at }
 import ./loads
 import ./loads { BookedLoad }
 import ./main { play }
-import ./plant
-import ./plant { Few, Minutes }
+import ./models/plant
+import ./models/plant { Few, Minutes }
 import ./time_zone
 
 with scenarios, test_tabs

@@ -1,4 +1,5 @@
-import ./forecast { DryerCount, DryingTime, queue }
+import ./forecast { DryerCount, DryingTime }
+import ./sums { queue }
 
 expect best([], 0) is none and best(queue(1, [(30, 0)]), 0) is none
 

@@ -6,9 +6,9 @@ import ./account { sign_in_by_form }
 import ./forecast { DryerChange, Job, Washer }
 import ./laundry { monday, open_laundry }
 import ./main { play }
+import ./models/plant
+import ./models/plant { Day, Few, Minutes }
 import ./order
-import ./plant
-import ./plant { Day, Few, Minutes }
 import ./washer { Settings }
 
 with scenarios

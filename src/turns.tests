@@ -1,4 +1,6 @@
-import ./forecast { DryingTime, Washer, forecast, queue, watch_the_plant }
+import ./forecast { DryingTime, Washer, forecast }
+import ./models/tunnel
+import ./sums { queue }
 
 fn turns_of(jobs: [Job]) -> List<Int> { of(jobs, forecast(jobs), jobs.map(job => job.wash_from)) }
 
@@ -9,7 +11,7 @@ test "each load goes in when the plant takes it" (washer: Washer, loads: List<(D
     jobs.push(Job { wash_from, washer, drying, departs: 0 })
   }
 
-  expect turns_of(jobs) == watch_the_plant(jobs, washer).turns
+  expect turns_of(jobs) == tunnel.watch(jobs, washer).turns
 }
 
 // The first takes 20 minutes over each of the two compartments, and the others only need 5.

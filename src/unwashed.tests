@@ -9,8 +9,8 @@ import ./laundry { Laundry, monday, open_laundry, tuesday }
 import ./loads
 import ./loads { BookedLoad, LoadDetails }
 import ./main { play }
+import ./models/plant { Few }
 import ./people { invited }
-import ./plant { Few }
 
 with scenarios, test_tabs
 

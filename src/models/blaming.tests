@@ -2,8 +2,8 @@
 // slow_loads.stet, blame.stet, runs.stet and culprits.stet, and shares only their types.
 import ../blame { Harm }
 import ../culprits { Culprit }
-import ../plant { Day, Exit }
 import ../runs { Run }
+import ./plant { Day, Exit }
 
 // Finds the runs from what the plant does each minute, and measures each by running the day again.
 pub fn watch_for_runs(day: Day) -> List<Run> {

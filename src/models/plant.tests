@@ -1,5 +1,7 @@
-// A slow model of a day on which the washer's setup changes. It shares no sums with the forecast.
-import ./forecast { DryerChange, Job, Timing, Washer }
+// A slow model of a day on which the pace, the compartments and the dryers change, and generated
+// days to run it on. It counts down each load's wash from the minute that it's given, and shares no
+// sums with the forecast, or with the other model of the plant, in tunnel.tests.
+import ../forecast { DryerChange, Job, Timing, Washer }
 
 // `in_service` is how many dryers the load had to choose from.
 pub data Exit { timing: Timing, in_service: Int }
