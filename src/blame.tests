@@ -4,9 +4,11 @@ import test_tabs { BrowserTab, css }
 import server/scenarios
 import server/scenarios { wait }
 import ../share/minutes
-import ./board { column, figures }
-import ./forecast { Job, Washer }
-import ./laundry { Distributor, Laundry, distributor, monday, open_laundry, tuesday }
+import ./forecast { Job }
+import ./laundry {
+  Distributor, Laundry, column, distributor, figures, monday, open_laundry, tuesday, tuesday_page,
+  usual_washer,
+}
 import ./loads
 import ./loads { LoadDetails }
 import ./main { play }
@@ -14,8 +16,6 @@ import ./models/plant
 import ./models/plant { Batch }
 
 with scenarios, test_tabs
-
-const tomorrow = "/?day=2027-03-02"
 
 fn notes(tab: BrowserTab) -> List<Text> { tab.texts(css(".runs p")) }
 
@@ -31,7 +31,7 @@ test "a distributor whose slow loads make another's late between them is named f
     book_all(laundry.bo, [24, 36])
     book_all(laundry.ann, [8, 36, 36, 36])
     _ = laundry.bo.book(:sheets, 8, "07:20", tuesday)
-    tab = laundry.bo.client.open_tab(tomorrow)
+    tab = laundry.bo.client.open_tab(tuesday_page)
     expect figures(tab)[2] == "16 min" and column(tab, "ready")[8] == "07:28"
     expect notes(tab) == [
       "Ann's slow loads, taken together, stall it for 12 min.",
@@ -62,7 +62,7 @@ test "a distributor is named though none of their runs does any harm by itself" 
     book_all(laundry.bo, [36, 12])
     book_all(laundry.ann, [8, 8, 36, 36, 36])
     _ = laundry.bo.book(:sheets, 8, "07:20", tuesday)
-    tab = laundry.bo.client.open_tab(tomorrow)
+    tab = laundry.bo.client.open_tab(tuesday_page)
     expect figures(tab)[2] == "8 min"
     expect notes(tab) == [
       "Ann's slow loads, taken together, stall it for 4 min.",
@@ -76,7 +76,7 @@ test "two runs that each hold a load up are named for making it late between the
     laundry = open_laundry()
     book_all(laundry.ann, List.filled(4, 36) + List.filled(6, 8) + List.filled(4, 36))
     _ = laundry.bo.book(:sheets, 8, "07:40", tuesday)
-    tab = laundry.bo.client.open_tab(tomorrow)
+    tab = laundry.bo.client.open_tab(tuesday_page)
     expect figures(tab)[4] == "36 min"
     expect notes(tab) == [
       "Ann's slow loads, taken together, stall it for 40 min.",
@@ -97,7 +97,7 @@ test "whoever makes a load late is named first, ahead of one who stalls the wash
     _ = laundry.bo.book(:towels, 36, "07:35", tuesday)
     book_all(laundry.bo, [36, 24])
     book_all(laundry.ann, [36, 36])
-    tab = laundry.bo.client.open_tab(tomorrow)
+    tab = laundry.bo.client.open_tab(tuesday_page)
     expect figures(tab)[2] == "28 min"
     expect tab.texts(css(".culprit p, .run > p:first-child")) == [
       "Ann's slow loads, taken together, stall it for 12 min.",
@@ -117,7 +117,7 @@ test "a run that has more than one kind of linen is named for none of them" {
     book_all(laundry.ann, [36, 36])
     for _ in 0..2 { _ = laundry.ann.book(:blankets, 24, "12:00", tuesday) }
     _ = laundry.bo.book(:sheets, 8, "12:00", tuesday)
-    expect notes(laundry.bo.client.open_tab(tomorrow))[0]
+    expect notes(laundry.bo.client.open_tab(tuesday_page))[0]
       == "Ann's run of 4 loads of slow-drying linen (no. 1 to 4) stalls it for 16 min."
   })
 }
@@ -130,7 +130,7 @@ test "a run isn't folded away if nothing else says that its distributor makes a 
     _ = laundry.bo.book(:sheets, 8, "06:56", tuesday)
     for _ in 0..4 { book_all(laundry.ann, [8, 8, 8, 8, 36, 36, 36, 36]) }
     book_all(laundry.ann, [8])
-    tab = laundry.bo.client.open_tab(tomorrow)
+    tab = laundry.bo.client.open_tab(tuesday_page)
     expect notes(tab)[notes(tab).size - 2..] == [
       "Cy's run of 4 loads of towels (no. 1 to 4) stalls it for 4 min.",
       "That holds up 34 of other people's loads, and makes 1 late.",
@@ -148,7 +148,7 @@ test "a distributor is named for everyone's late loads, and their later runs are
     cy = distributor(laundry.lead, "Cy", "Hope")
     for _ in 0..5 { book_all(laundry.ann, [36, 36, 36, 36, 8, 8, 8, 8]) }
     for who in [copy laundry.bo, copy cy, copy cy] { _ = who.book(:sheets, 8, "10:50", tuesday) }
-    tab = cy.client.open_tab(tomorrow)
+    tab = cy.client.open_tab(tuesday_page)
     expect notes(tab)[..2] == [
       "Ann's slow loads, taken together, stall it for 1 h 40 min.",
       "That makes 1 of Bo's loads and 2 of Cy's loads late.",
@@ -173,7 +173,7 @@ fn start_first(laundry: Laundry, count: Int, apart: Duration) {
 // At a pace of 9, Ann's four loads of towels have been started, and Bo's three are waiting.
 fn slow_morning(sheets_drying: Int) -> Laundry {
   laundry = open_laundry()
-  laundry.set_pace(monday, 9)
+  laundry.set_up(monday, pace: 9)
   for _ in 0..4 { _ = laundry.ann.book(:towels, 36, "13:00") }
   for _ in 0..3 { _ = laundry.bo.book(:sheets, sheets_drying, "11:00") }
   start_first(laundry, 4, apart: 9m)
@@ -187,7 +187,7 @@ test "towels that the dryers kept up with are blamed once the pace is quickened 
     expect not slow_marks(tab).has(true)
     expect notes(tab) == ["Nothing does. Every load finds a free dryer."]
 
-    laundry.set_pace(monday, 4)
+    laundry.set_up(monday, pace: 4)
     tab.reload()
     expect slow_marks(tab) == [true, true, true, true, false, false, false]
     expect notes(tab) == [
@@ -200,7 +200,7 @@ test "towels that the dryers kept up with are blamed once the pace is quickened 
 test "a quickened pace doesn't put all of the blame on the loads that are barely slow" {
   play(() => {
     laundry = slow_morning(17)
-    laundry.set_pace(monday, 4)
+    laundry.set_up(monday, pace: 4)
     expect notes(laundry.bo.client.open_tab("/")) == [
       "Ann's run of 4 loads of towels (no. 1 to 4) stalls it for 14 min.",
       "That holds up 3 of other people's loads, and makes 1 late.",
@@ -213,12 +213,12 @@ test "a quickened pace doesn't put all of the blame on the loads that are barely
 test "blankets that the dryers kept up with are blamed once the dryers are cut behind them" {
   play(() => {
     laundry = open_laundry()
-    laundry.set_dryers(monday, 6)
+    laundry.set_up(monday, dryers: 6)
     for _ in 0..4 { _ = laundry.ann.book(:blankets, 24, "13:00") }
     for _ in 0..3 { _ = laundry.bo.book(:sheets, 8, "10:00") }
     start_first(laundry, 7, apart: 4m)
     wait(21m)
-    laundry.set_dryers(monday, 4)
+    laundry.set_up(monday, dryers: 4)
     tab = laundry.bo.client.open_tab("/")
     expect slow_marks(tab) == [true, true, true, true, false, false, false]
     expect notes(tab) == [
@@ -235,12 +235,12 @@ test "nobody is named if the dryers are cut and brought back while one load wait
     _ = laundry.bo.book(:sheets, 8, "12:00")
     start_first(laundry, 2, apart: 4m)
     wait(30m)
-    laundry.set_dryers(monday, 1)
+    laundry.set_up(monday, dryers: 1)
     tab = laundry.bo.client.open_tab("/")
     expect notes(tab)[0] == "Ann's load of mixed linen (no. 1) stalls it for 12 min."
 
     wait(8m)
-    laundry.set_dryers(monday, 4)
+    laundry.set_up(monday, dryers: 4)
     tab.reload()
     expect column(tab, "ready")[1] == "09:50"
     expect column(tab, "leaves")[1] == "09:42 after a stall of 6 min"
@@ -253,8 +253,8 @@ test "nobody is named if the dryers are cut and brought back while one load wait
 test "if the pace is quickened at midnight, only the new day's board blames last night's towels" {
   play(() => {
     laundry = open_laundry()
-    laundry.open_at(tuesday, "00:00")
-    laundry.set_pace(monday, 9)
+    laundry.set_up(tuesday, opens: "00:00")
+    laundry.set_up(monday, pace: 9)
     wait(14h + 24m)
     for _ in 0..4 { _ = laundry.ann.book(:towels, 36, "23:59") }
     start_first(laundry, 4, apart: 9m)
@@ -282,8 +282,7 @@ test "on any day, the page says if Ann's slow loads make Bo's late, with nothing
   play(() => {
     laundry = open_laundry()
     people = [copy laundry.ann, copy laundry.bo, distributor(laundry.lead, "Cy", "Hope")]
-    washer = Washer { pace: 4, dryers: 4, compartments: 8 }
-    sheets = Job { wash_from: 360, washer, drying: 8, departs: 0 }
+    sheets = Job { wash_from: 360, washer: usual_washer, drying: 8, departs: 0 }
     var quicker = List<Job>()
     for Batch { whose, count, drying, .. } in batches {
       who = people[Int(whose)]
@@ -294,7 +293,7 @@ test "on any day, the page says if Ann's slow loads make Bo's late, with nothing
 
     truck = plant.watch(quicker + [sheets], 4, [])[quicker.size].timing.ready
     _ = laundry.bo.book(:sheets, 8, minutes.as_time(truck), tuesday)
-    tab = laundry.bo.client.open_tab(tomorrow)
+    tab = laundry.bo.client.open_tab(tuesday_page)
     is_named = tab.texts(css(".run, .culprit"))
       .any(note => note.starts_with("Ann's") and note.contains("makes 1"))
     expect is_named == (figures(tab)[5] == "1 late load")

@@ -1,31 +1,15 @@
 // These scenes read the day's screen back, and compare it with figures worked out by hand.
 import calls { Seen }
-import test_tabs { BrowserTab, css }
+import test_tabs { css }
 import server/scenarios { becomes_true, wait }
 import ./hospitals { HospitalDetails }
-import ./laundry { Laundry, open_laundry, tuesday }
-import ./main { play }
-import ./order
+import ./laundry {
+  Laundry, column, figures, monday_page, open_laundry, towel_morning, tuesday, tuesday_page,
+}
 import ./loads
+import ./main { play }
 
 with scenarios, test_tabs
-
-// The washer takes 32 minutes, passes a load every 4, and has 4 dryers. From 06:00, the towels
-// leave it at 06:32, 06:36, 06:40 and 06:44, and are ready 36 minutes later. The sheets are washed
-// at 06:48, wait until 07:08 and are ready at 07:16. The gowns leave at 07:12, ready at 07:24.
-pub fn towel_morning() -> Laundry {
-  laundry = open_laundry()
-  for _ in 0..4 { _ = laundry.ann.book(:towels, 36, "07:25", tuesday) }
-  _ = laundry.bo.book(:sheets, 8, "07:00", tuesday)
-  _ = laundry.bo.book(:gowns, 12, "07:15", tuesday)
-  laundry
-}
-
-pub fn column(tab: BrowserTab, name: Literal) -> List<Text> {
-  tab.texts(css(".loads .{name} .value"))
-}
-
-pub fn figures(tab: BrowserTab) -> List<Text> { tab.texts(css(".stats dd")) }
 
 test "the order shows when each load is ready, and how late" {
   play(() => {
@@ -61,7 +45,7 @@ test "a load that's ready as its truck leaves is on time, and one minute later i
   play(() => {
     ann = open_laundry().ann
     for truck in ["06:40", "06:43", "06:58"] { _ = ann.book(:sheets, 8, truck, tuesday) }
-    tab = ann.client.open_tab("/?day=2027-03-02")
+    tab = ann.client.open_tab(tuesday_page)
     expect tab.texts(css(".verdict")) == ["0 min to spare", "1 min late", "On time"]
     expect figures(tab)[2..6] == ["0 min", "0 stalls", "1 min", "1 late load"]
   })
@@ -83,7 +67,7 @@ test "each distributor has one color, for all of their hospitals" {
     var hope = laundry.ann.details(:sheets, 8, "12:00", tuesday)
     hope.hospital_id = laundry.lead.send(Server.hospitals.add(details))
     laundry.ann.client.send(Server.loads.add(hope, 1))
-    tab = laundry.bo.client.open_tab("/?day=2027-03-02")
+    tab = laundry.bo.client.open_tab(tuesday_page)
     expect tab.texts(css(".loads .color-0")) == ["1", "2", "3", "4", "7"]
     expect tab.texts(css(".loads .color-1")) == ["5", "6"]
     expect tab.texts(css(".legend li"))[..3] == ["Ann", "Bo", "Stall"]
@@ -94,7 +78,7 @@ test "each distributor has one color, for all of their hospitals" {
 test "everyone is told whose towels stall the washer, and at what cost" {
   play(() => {
     laundry = towel_morning()
-    tab = laundry.bo.client.open_tab("/?day=2027-03-02")
+    tab = laundry.bo.client.open_tab(tuesday_page)
     expect tab.texts(css(".runs p")) == [
       "Ann's run of 4 loads of towels (no. 1 to 4) stalls it for 20 min.",
       "That holds up 2 of other people's loads, and makes 2 late.",
@@ -113,7 +97,7 @@ test "a distributor is told whose load makes theirs late, though the day stalls 
     laundry = open_laundry()
     _ = laundry.ann.book(:blankets, 18, "12:00", tuesday)
     for _ in 0..5 { _ = laundry.bo.book(:towels, 36, "07:25", tuesday) }
-    expect laundry.bo.client.open_tab("/?day=2027-03-02").texts(css(".runs p")) == [
+    expect laundry.bo.client.open_tab(tuesday_page).texts(css(".runs p")) == [
       "Bo's run of 5 loads of towels (no. 2 to 6) stalls it for 18 min.",
       "That holds up nobody else.",
       "Ann's load of blankets (no. 1) makes it stall sooner.",
@@ -144,9 +128,7 @@ test "every run can be read, however many the day has" {
 test "the worst run comes first, until it's over" {
   play(() => {
     laundry = open_laundry()
-    for _ in 0..5 {
-      laundry.lead.send(Server.order.start(Seen.of(laundry.ann.book(:towels, 60, "23:00"))))
-    }
+    for _ in 0..5 { laundry.start(laundry.ann.book(:towels, 60, "23:00")) }
 
     for _ in 0..5 { _ = laundry.bo.book(:sheets, 4, "23:00") }
     for _ in 0..5 { _ = laundry.bo.book(:blankets, 20, "23:00") }
@@ -193,7 +175,7 @@ test "a distributor adds, edits and removes loads, and the others see it happen"
 // 07:52.
 test "a distributor is warned of a stall and a missed truck before they add loads" {
   play(() => {
-    tab = towel_morning().ann.client.open_tab("/?day=2027-03-02")
+    tab = towel_morning().ann.client.open_tab(tuesday_page)
     tab.click("Add loads")
     tab.type("Linen", "Towels")
     tab.type("Truck leaves at", "08:15")
@@ -253,7 +235,7 @@ test "a load that's left at midnight is shown as not washed, and can be booked a
     laundry = open_laundry()
     _ = laundry.ann.book(:sheets, 8, "12:00")
     wait(15h)
-    tab = laundry.ann.client.open_tab("/?day=2027-03-01")
+    tab = laundry.ann.client.open_tab(monday_page)
     expect tab.texts(css("h1")) == ["Yesterday"] and not tab.is_visible("Add loads")
     expect tab.texts(css(".unwashed strong")) == ["Sheets for Mercy"] and figures(tab).is_empty()
 

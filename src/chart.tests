@@ -1,16 +1,13 @@
 // These scenes read the chart back, both its words and where its bars are.
-import calls { Seen }
 import test_tabs { BrowserTab, css, role }
 import server/scenarios
 import server/scenarios { wait }
-import ./board { towel_morning }
 import ./forecast { DryingTime }
-import ./laundry { open_laundry }
+import ./laundry { open_laundry, towel_morning, tuesday_page }
 import ./loads
 import ./loads { LoadCount }
 import ./main { play }
 import ./models/plant { Few, Minutes }
-import ./order
 
 with scenarios, test_tabs
 
@@ -29,7 +26,7 @@ fn edges(tab: BrowserTab, selector: Str) -> (Int, Int) {
 test "the chart draws the stall, each dryer's loads and the trucks at their times" {
   set_time_limit(2m)
   play(() => {
-    tab = towel_morning().bo.client.open_tab("/?day=2027-03-02")
+    tab = towel_morning().bo.client.open_tab(tuesday_page)
     expect labels(tab) == ["06:30", "06:40", "06:50", "07:00", "07:10", "07:20"]
     expect edges(tab, ".bar.stall") == (18, 38) and edges(tab, ".band") == (18, 38)
     expect tab.is_visible(role(:img, "Stalled 06:48–07:08, while load 5 waits for a dryer"))
@@ -52,7 +49,7 @@ test "previewing the swap redraws the chart, and saves nothing" {
   set_time_limit(2m)
   play(() => {
     laundry = towel_morning()
-    tab = laundry.lead.open_tab("/?day=2027-03-02")
+    tab = laundry.lead.open_tab(tuesday_page)
     tab.click("Preview on the chart")
     expect tab.is_visible("Stalls and dryers, after the swap")
     expect tab.texts(css(".bar.wash b")) == ["1", "2", "5", "4", "3", "6"]
@@ -66,7 +63,7 @@ test "today's chart marks the present" {
   set_time_limit(2m)
   play(() => {
     laundry = open_laundry()
-    laundry.lead.send(Server.order.start(Seen.of(laundry.ann.book(:towels, 36, "12:00"))))
+    laundry.start(laundry.ann.book(:towels, 36, "12:00"))
     wait(45m)
     tab = laundry.ann.client.open_tab("/")
     expect labels(tab)[0] == "09:30" and edges(tab, ".now").0 == 15

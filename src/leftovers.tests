@@ -1,13 +1,10 @@
 import time { TimeOfDay }
 import server/private_rows { Private }
 import ./access { any_lead }
-import ./forecast { Washer }
-import ./laundry { monday }
+import ./laundry { monday, usual_washer }
 import ./models/plant
 import ./state { Load, Start }
 import ./wall_clock
-
-const usual_washer = Washer { pace: 4, dryers: 4, compartments: 8 }
 
 fn date(day: Int) -> Date { monday.plus_days(day) else never }
 

@@ -2,7 +2,7 @@
 import test_tabs
 import server/scenarios
 import ../share/linen { Linen }
-import ./laundry { monday, open_laundry, tuesday }
+import ./laundry { monday, open_laundry, tuesday, tuesday_page }
 import ./loads { LoadDetails }
 import ./main { play }
 import ./models/plant { Few, Minutes }
@@ -29,7 +29,7 @@ test "washing a load a day sooner doesn't bring its truck forward" {
   play(() => {
     laundry = open_laundry()
     towels = laundry.ann.book(:towels, 36, "10:00", tuesday)
-    tab = laundry.ann.client.open_tab("/?day=2027-03-02")
+    tab = laundry.ann.client.open_tab(tuesday_page)
     tab.click("Change load 1")
     tab.click("Edit…")
     tab.type("Wash on", "2027-03-01")
@@ -67,7 +67,7 @@ test "in whatever order the form is filled in, it only suggests what nobody has 
       if opened is :thick_towels { given_drying = 45 }
     }
 
-    tab = ann.client.open_tab("/?day=2027-03-02")
+    tab = ann.client.open_tab(tuesday_page)
     if opened is :blank {
       tab.click("Add loads")
     } else {

@@ -3,9 +3,10 @@ import calls { Seen }
 import test_tabs { BrowserTab, css, role }
 import server/scenarios
 import server/scenarios { kill, start, wait }
-import ./board { column, figures }
 import ./forecast { Timing }
-import ./laundry { Laundry, monday, open_laundry, tuesday }
+import ./laundry {
+  column, figures, late_towels, monday, monday_page, open_laundry, tuesday, tuesday_page,
+}
 import ./loads
 import ./main { play }
 import ./my_loads
@@ -14,17 +15,6 @@ import ./washer { Settings }
 import ./what_if
 
 with scenarios, test_tabs
-
-// Four loads of towels go in at 23:50, and have every dryer from 00:34 to 00:58. The last is ready
-// at 01:10. It's then 00:06 on Tuesday.
-fn late_towels(count: Int = 4) -> Laundry {
-  laundry = open_laundry()
-  wait(14h + 50m)
-  for _ in 0..count { laundry.start(laundry.ann.book(:towels, 36, "23:59")) }
-
-  wait(16m)
-  laundry
-}
 
 // What the chart says of each load in the dryers, a dryer at a time.
 fn dryer_bars(tab: BrowserTab) -> List<Text> {
@@ -73,7 +63,7 @@ test "the chart shows last night's towels, and their run is named for the stall"
 test "the form's estimate allows for last night's towels, and the board agrees with it" {
   play(() => {
     laundry = late_towels()
-    laundry.open_at(tuesday, "00:00")
+    laundry.set_up(tuesday, opens: "00:00")
     laundry.start(laundry.bo.book(:sheets, 8, "00:50", tuesday))
     tab = laundry.bo.client.open_tab("/")
     tab.click("Add loads")
@@ -88,13 +78,13 @@ test "dryers that are cut after midnight hold up last night's towels, on every p
   play(() => {
     laundry = late_towels()
     wait(4m)
-    laundry.set_dryers(tuesday, 2)
+    laundry.set_up(tuesday, dryers: 2)
     if each(false, true) {
       kill()
       start([])
     }
 
-    tab = laundry.ann.client.open_tab("/?day=2027-03-01")
+    tab = laundry.ann.client.open_tab(monday_page)
     ready: List<Text> = ["00:58 +1d", "01:02 +1d", "01:34 +1d", "01:38 +1d"]
     expect column(tab, "ready") == ready
     tab.click("My loads")
@@ -115,10 +105,10 @@ test "the day before's waiting loads are warned of, and allowed for once they're
     wait(14h + 50m)
     for _ in 0..4 { _ = laundry.ann.book(:towels, 36, "23:59") }
     _ = laundry.bo.book(:sheets, 8, "02:00", tuesday)
-    tab = laundry.bo.client.open_tab("/?day=2027-03-02")
+    tab = laundry.bo.client.open_tab(tuesday_page)
     expect tab.count(css(".overrun")) == 0  // They'd be dry long before it opens.
 
-    laundry.open_at(tuesday, "00:00")
+    laundry.set_up(tuesday, opens: "00:00")
     tab.reload()
     expect column(tab, "ready") == ["00:40"]
       and tab.texts(css(".overrun .muted")) == [
@@ -157,14 +147,14 @@ test "a day that has no stall or no loads of its own still tells of last night's
   play(() => {
     laundry = late_towels(5)
     sheets = laundry.bo.book(:sheets, 8, "12:00", tuesday)
-    tab = laundry.bo.client.open_tab("/?day=2027-03-02")
+    tab = laundry.bo.client.open_tab(tuesday_page)
     expect column(tab, "ready") == ["06:40"] and figures(tab)[2..4] == ["0 min", "0 stalls"]
     expect tab.texts(css(".runs p")) == ["Only an earlier day's loads wait for a dryer."]
 
     laundry.bo.client.send(Server.loads.remove(Seen.of(sheets)))
     tab.close()
     wait(24h)
-    later = laundry.bo.client.open_tab("/?day=2027-03-02")
+    later = laundry.bo.client.open_tab(tuesday_page)
     expect later.is_visible("No loads were started on this day.")
     expect later.count(css(".bar.dry.leftover")) == 5
   })
@@ -176,7 +166,7 @@ test "a cut only applies from its own minute, and not from midnight" {
   play(() => {
     laundry = late_towels()
     wait(cut_after)
-    laundry.set_dryers(tuesday, 2)
+    laundry.set_up(tuesday, dryers: 2)
     expect laundry.board(tuesday).leftovers.map(row => row.timing.ready) == ready
   })
 }
@@ -185,14 +175,14 @@ test "a cut only applies from its own minute, and not from midnight" {
 test "a day's own number of dryers ends a wait at its midnight" {
   play(() => {
     laundry = open_laundry()
-    laundry.set_dryers(tuesday, 5)
+    laundry.set_up(tuesday, dryers: 5)
     wait(14h)
     for _ in 0..5 { laundry.start(laundry.ann.book(:towels, 36, "23:59")) }
     released = Timing { washed: -12, leaves: 0, dryer: 4, ready: 36 }
     expect laundry.board(tuesday).leftovers[4].timing == released
 
     wait(65m)
-    laundry.set_dryers(tuesday, 4)
+    laundry.set_up(tuesday, dryers: 4)
     expect laundry.board(tuesday).leftovers[4].timing == released
     expect laundry.board(monday).rows[4].timing.ready == 1440 + 36
     expect laundry.board(monday).totals.stalled == 12
@@ -204,7 +194,7 @@ test "a preview of tomorrow's dryers allows for tonight's loads, and so does the
     laundry = open_laundry()
     wait(14h + 50m)
     for _ in 0..4 { laundry.start(laundry.ann.book(:towels, 36, "23:59")) }
-    laundry.open_at(tuesday, "00:00")
+    laundry.set_up(tuesday, opens: "00:00")
     towels = laundry.ann.book(:towels, 36, "03:00", tuesday)
     sheets = laundry.bo.book(:sheets, 8, "01:06", tuesday)
 
@@ -218,7 +208,7 @@ test "a preview of tomorrow's dryers allows for tonight's loads, and so does the
     // The last two of tonight's then have the dryers until 01:34 and 01:38.
     two_dryers = Settings { ..laundry.board(tuesday).settings, dryers: 2 }
     tried = laundry.lead.send(Server.what_if.try_settings(tuesday, two_dryers))
-    laundry.set_dryers(tuesday, 2)
+    laundry.set_up(tuesday, dryers: 2)
     expect tried.lateness == 36 and laundry.board(tuesday).totals == tried
   })
 }
@@ -228,7 +218,7 @@ test "a backlog holds up the days after it for as long as it lasts" {
   set_time_limit(2m)
   play(() => {
     laundry = open_laundry()
-    laundry.set_dryers(monday, 1)
+    laundry.set_up(monday, dryers: 1)
     for _ in 0..7 {
       laundry.ann.client.send(Server.loads.add(laundry.ann.details(:towels, 180, "12:00"), 10))
     }

@@ -4,16 +4,16 @@ import time { Date }
 import server/scenarios
 import server/scenarios { wait }
 import ../share/minutes
-import ./board { column, figures }
-import ./forecast { Job, Washer }
-import ./laundry { Distributor, Laundry, monday, open_laundry, open_laundry_at, tuesday }
+import ./forecast { Job }
+import ./laundry {
+  Laundry, column, comparison, figures, monday, open_laundry, open_laundry_at, tuesday,
+  usual_washer,
+}
 import ./loads
-import ./loads { LoadDetails }
 import ./main { play }
 import ./models/plant { Few, Minutes }
 import ./models/tunnel
 import ./suggested_order
-import ./undo { use_suggestion }
 
 with scenarios, test_tabs
 
@@ -89,7 +89,7 @@ test "on any evening, just the waiting loads that the plant can't take today are
   play(() => {
     (laundry, now) = (open_laundry(), 1440 - 2 * early_by)
     wait(1m * (now - 540))
-    washer = Washer { pace: 4, dryers: 4, compartments: 8 }
+    washer = usual_washer
     var jobs = List<Job>()
     for Booking { count, drying } in bookings {
       details = laundry.ann.details(:towels, 2 * drying, "23:59")
@@ -113,17 +113,12 @@ test "on any evening, just the waiting loads that the plant can't take today are
   })
 }
 
-fn book_for_tomorrows_truck(who: Distributor, drying: Int, truck: Str, count: Int = 1) {
-  details = LoadDetails { ..who.details(:towels, drying, truck), truck_day: tuesday }
-  who.client.send(Server.loads.add(details, count))
-}
-
 // It's 23:54, so only two of the three loads can go in today.
 fn last_two_turns() -> Laundry {
   laundry = open_laundry()
   wait(14h + 54m)
-  book_for_tomorrows_truck(laundry.ann, 36, "08:00", count: 2)
-  book_for_tomorrows_truck(laundry.bo, 8, "00:35")
+  laundry.ann.book_for_tomorrows_truck(:towels, 36, "08:00", count: 2)
+  laundry.bo.book_for_tomorrows_truck(:towels, 8, "00:35")
   laundry
 }
 
@@ -134,7 +129,7 @@ test "a swap warns of the load that it keeps out, and the page then doesn't say 
   play(() => {
     tab = last_two_turns().lead.open_tab("/")
     expect marked(tab, ".loads > li") == [3] and tab.texts(css(".pair .place")) == ["1", "3"]
-    expect tab.texts(css(".suggested-swap dd"))[0] == "7 min → 0 min"
+    expect comparison(tab, ".suggested-swap")[0] == "7 min → 0 min"
     expect tab.texts(css(".suggested-swap .warning")) == [one_more]
     tab.click("Swap them")
     expect marked(tab, ".loads > li") == [3]
@@ -147,7 +142,7 @@ test "an undo warns of the load that it keeps out, for as long as it would" {
   set_time_limit(2m)
   play(() => {
     laundry = last_two_turns()
-    use_suggestion(laundry, monday)
+    laundry.use_order(laundry.suggested_order(monday))
     tab = laundry.lead.open_tab("/")
     tab.click("Undo that order")
     expect tab.texts(css(".undo-question .warning")) == [one_more]
@@ -196,12 +191,12 @@ test "on any evening, each way to reorder the loads first says how many it would
     laundry = open_laundry()
     wait(15h - 4m * turns_left)
     for (drying, truck_in) in booked {
-      book_for_tomorrows_truck(laundry.ann, drying, minutes.as_time(25 + 2 * truck_in))
+      laundry.ann.book_for_tomorrows_truck(:towels, drying, minutes.as_time(25 + 2 * truck_in))
     }
 
     before = missing_midnight(laundry)
     if laundry.lead.send(Server.suggested_order.ask(monday)) is some(found) {
-      laundry.lead.send(Server.suggested_order.follow(found.proposal))
+      laundry.use_order(found)
       expect found.effect.newly_miss_midnight
         == missing_midnight(laundry).count(id => not before.has(id))
     }

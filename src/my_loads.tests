@@ -1,4 +1,3 @@
-import calls { Seen }
 import test_tabs { BrowserTab, css }
 import server/scenarios { wait }
 import ../share/linen { Linen }
@@ -6,7 +5,6 @@ import ./laundry { monday, open_laundry, tuesday }
 import ./loads
 import ./main { play }
 import ./models/plant { Few, Minutes }
-import ./order
 
 with scenarios, test_tabs
 
@@ -19,12 +17,12 @@ test "a distributor sees their own loads on every day, with the forecast for eac
   play(() => {
     laundry = open_laundry()
     (ann, bo, wednesday) = (laundry.ann, laundry.bo, tuesday.plus_days(1) else never)
-    laundry.lead.send(Server.order.start(Seen.of(bo.book(:blankets, 24, "12:00"))))
+    laundry.start(bo.book(:blankets, 24, "12:00"))
     _ = bo.book(:scrubs, 14, "12:00")
     wait(24h)
-    laundry.lead.send(Server.order.start(Seen.of(bo.book(:sheets, 8, "12:00", tuesday))))
+    laundry.start(bo.book(:sheets, 8, "12:00", tuesday))
     wait(40m)
-    laundry.lead.send(Server.order.start(Seen.of(bo.book(:gowns, 12, "10:30", tuesday))))
+    laundry.start(bo.book(:gowns, 12, "10:30", tuesday))
     _ = ann.book(:towels, 36, "12:00", wednesday)
     _ = bo.book(:sheets, 8, "06:40", wednesday)
 

@@ -1,12 +1,9 @@
 // The next load's wash counts from the minute that its turn comes to go in.
-import calls { Edit }
 import test_tabs { css }
 import server/scenarios
 import server/scenarios { wait }
-import ./board { column }
-import ./laundry { Laundry, monday, open_laundry, tuesday }
+import ./laundry { Laundry, column, monday, open_laundry, tuesday }
 import ./loads
-import ./loads { LoadDetails }
 import ./main { play }
 import ./washer { Settings }
 import ./what_if
@@ -29,7 +26,7 @@ test "just after the wash is made longer, the next load is shown as it will be o
     usual = laundry.board().settings
     longer = Settings { ..usual, pace, compartments }
     expect laundry.lead.send(Server.what_if.try_settings(monday, longer)).lateness == 2
-    _ = laundry.lead.send(Server.washer.set_up(monday, Edit.of(usual, longer)))
+    laundry.set_up(monday, pace: pace, compartments: compartments)
     tab = laundry.bo.client.open_tab("/")
     expect column(tab, "ready") == ["09:40", "10:00"] and tab.is_visible("2 min late")
 
@@ -43,7 +40,7 @@ test "just after the wash is made longer, the next load is shown as it will be o
 test "the form's estimate counts from the next load's turn, and the others follow it" {
   play(() => {
     laundry = just_started()
-    laundry.set_pace(monday, 6)
+    laundry.set_up(monday, pace: 6)
     sheets = laundry.bo.details(:sheets, 8, "12:00")
     expect laundry.bo.client.send(Server.what_if.try_loads(sheets, 1))?.ready == 600
     laundry.bo.client.send(Server.loads.add(sheets, 2))
@@ -57,7 +54,7 @@ test "the next load's turn comes after those of loads that were marked all at on
   play(() => {
     laundry = just_started()
     laundry.start(laundry.ann.book(:sheets, 8, "12:00"))
-    laundry.set_pace(monday, 6)
+    laundry.set_up(monday, pace: 6)
     _ = laundry.bo.book(:sheets, 8, "12:00")
     tab = laundry.bo.client.open_tab("/")
     expect column(tab, "leaves") == ["09:32", "09:36", "09:56"]
@@ -70,9 +67,8 @@ fn slowed_at_night(first_drying: Int = 8) -> Laundry {
   laundry = open_laundry()
   wait(14h + 57m)
   laundry.start(laundry.ann.book(:sheets, first_drying, "23:59"))
-  sheets = LoadDetails { ..laundry.bo.details(:sheets, 8, "07:30"), truck_day: tuesday }
-  laundry.bo.client.send(Server.loads.add(sheets, 1))
-  laundry.set_pace(monday, 6)
+  laundry.bo.book_for_tomorrows_truck(:sheets, 8, "07:30")
+  laundry.set_up(monday, pace: 6)
   laundry
 }
 
@@ -89,8 +85,8 @@ test "the warning on the next day's board counts from the load's turn, with that
   (dryers, all_dry) = each((4, 57), (1, 73))
   play(() => {
     laundry = slowed_at_night(first_drying: 36)
-    laundry.open_at(tuesday, "00:00")
-    laundry.set_dryers(tuesday, dryers)
+    laundry.set_up(tuesday, opens: "00:00")
+    laundry.set_up(tuesday, dryers: dryers)
     expect laundry.board(tuesday).overrun == all_dry
   })
 }

@@ -3,8 +3,8 @@
 import time { Date }
 import server/scenarios
 import server/scenarios { wait }
-import ./forecast { DryerChange, Job, Timing, Washer }
-import ./laundry { Laundry, monday, open_laundry }
+import ./forecast { DryerChange, Job, Timing }
+import ./laundry { Laundry, monday, open_laundry, usual_washer }
 import ./loads { BookedLoad }
 import ./main { play }
 import ./models/plant
@@ -40,7 +40,7 @@ fn date(day: Int) -> Date { monday.plus_days(day) else never }
 fn Logbook.today(self) -> Int { @minute / 1440 }
 
 fn job(wash_from: Int, drying: Int) -> Job {
-  Job { wash_from, washer: Washer { pace: 4, dryers: 4, compartments: 8 }, drying, departs: 0 }
+  Job { wash_from, washer: usual_washer, drying, departs: 0 }
 }
 
 fn Logbook.change_dryers(edit self, minute: Int, dryers: Int) {
@@ -76,9 +76,7 @@ fn take_step(laundry: Laundry, edit log: Logbook, step: Step) {
       count
     } {
       length = if is_very_slow { 150 + drying } else { 2 * drying }
-      var details = laundry.ann.details(:towels, length, "12:00", today)
-      details.truck_day = date(log.today() + 1)
-      laundry.ann.client.send(Server.loads.add(details, 1))
+      laundry.ann.book_for_tomorrows_truck(:towels, length, "12:00", day: today)
       load = laundry.order(today).last() else never
       laundry.start(load)
       log.jobs.push(job(log.minute, length))
@@ -88,11 +86,11 @@ fn take_step(laundry: Laundry, edit log: Logbook, step: Step) {
     :until_midnight(early_by) =>
       pause(edit log, max(0, 1440 - log.minute % 1440 - (early_by else 0)))
     :set_dryers(dryers) => {
-      laundry.set_dryers(today, dryers)
+      laundry.set_up(today, dryers: dryers)
       if dryers != log.dryers { log.change_dryers(log.minute, dryers) }
     }
     :set_dryers_for_tomorrow(dryers) => {
-      laundry.set_dryers(date(log.today() + 1), dryers)
+      laundry.set_up(date(log.today() + 1), dryers: dryers)
       log.dryers_tomorrow = dryers
     }
   }

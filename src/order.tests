@@ -2,8 +2,7 @@ import calls { Edit }
 import tasks
 import test_tabs { css }
 import server/scenarios { kill, wait }
-import ./board { column, figures, towel_morning }
-import ./laundry { monday, open_laundry, tuesday }
+import ./laundry { column, figures, monday, open_laundry, towel_morning, tuesday, tuesday_page }
 import ./loads { LoadDetails }
 import ./main { play }
 import ./people { invited }
@@ -13,7 +12,7 @@ with scenarios
 test "a shift lead moves loads by the keys and by the menu, and the forecast follows"
     with test_tabs {
   play(() => {
-    tab = towel_morning().lead.open_tab("/?day=2027-03-02")
+    tab = towel_morning().lead.open_tab(tuesday_page)
     expect not tab.is_visible("Start load 1")
     tab.click("Change load 5")
     tab.click("Wash next")
@@ -36,7 +35,7 @@ test "a dragged load shows in its new place at once, and goes back if that can't
   set_time_limit(2m)
   play(() => {
     laundry = towel_morning()
-    tab = laundry.lead.open_tab("/?day=2027-03-02")
+    tab = laundry.lead.open_tab(tuesday_page)
     tab.resize(1280, 1600)
     tab.drag("Move load 6", "Move load 1")
     wait(1s)
@@ -105,7 +104,7 @@ test "all but the last three started loads are folded away" with test_tabs {
   play(() => {
     laundry = towel_morning()
     wait(20h)
-    for load in laundry.order(tuesday)[..5] { laundry.lead.send(Server.order.start(Seen.of(load))) }
+    for load in laundry.order(tuesday)[..5] { laundry.start(load) }
     tab = laundry.bo.client.open_tab("/")
     expect tab.texts(css(".loads .place")) == ["3", "4", "5", "6"]
     tab.click("Show 2 earlier loads")
@@ -155,7 +154,7 @@ test "a distributor whose load is started while they edit it is told so" with te
     tab.click("Change load 1")
     tab.click("Edit…")
     tab.type("Minutes to dry", "20")
-    laundry.lead.send(Server.order.start(Seen.of(towels)))
+    laundry.start(towels)
     wait(5s)
     tab.click("Save")
     expect tab.is_visible("That load has been started, so it can't be changed.")

@@ -4,7 +4,7 @@ import test_tabs { css }
 import time { Date }
 import server/scenarios
 import server/scenarios { kill, wait }
-import ./laundry { Laundry, monday, open_laundry, tuesday, usual_day }
+import ./laundry { Laundry, monday, open_laundry, tuesday, tuesday_page, usual_day }
 import ./loads
 import ./loads { LoadDetails }
 import ./main { play }
@@ -20,8 +20,7 @@ fn pins(laundry: Laundry, day: Date = tuesday) -> List<Int> {
 test "a shift lead pins and unpins a load, and a distributor sees that" with test_tabs {
   play(() => {
     laundry = usual_day()
-    (lead, ann) =
-      (laundry.lead.open_tab("/?day=2027-03-02"), laundry.ann.client.open_tab("/?day=2027-03-02"))
+    (lead, ann) = (laundry.lead.open_tab(tuesday_page), laundry.ann.client.open_tab(tuesday_page))
     lead.click("Change load 2")
     lead.click("Pin")
     wait(1s)

@@ -1,12 +1,11 @@
-import calls { Edit, Seen }
+import calls { Edit }
 import test_tabs { css }
 import server/scenarios { wait }
 import ./account { signed_in }
-import ./board { column, figures }
 import ./hospitals { HospitalDetails }
-import ./laundry { monday, open_laundry, tuesday }
+import ./laundry { column, figures, monday, open_laundry, tuesday }
 import ./main { play }
-import ./order
+import ./board
 
 with scenarios
 
@@ -39,7 +38,7 @@ test "clearing the sample leaves real loads, started ones and other days alone" 
     laundry = open_laundry()
     for day in [monday, tuesday] { laundry.lead.send(Server.sample.load(day)) }
     (first, real) = (copy laundry.order()[0], laundry.ann.book(:sheets, 8, "12:00"))
-    laundry.lead.send(Server.order.start(Seen.of(first)))
+    laundry.start(first)
     laundry.lead.send(Server.sample.clear(monday))
     expect laundry.order() == [first, real] and laundry.order(tuesday).size == 20
 

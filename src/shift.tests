@@ -1,10 +1,10 @@
 // Plays generated shifts on the real server, and compares each board with the plant's.
-import calls { Edit, Seen }
+import calls { Seen }
 import server/scenarios { wait }
 import ../share/minutes
 import ./board { Board }
 import ./forecast { DryerChange, Job, Washer }
-import ./laundry { Laundry, monday, open_laundry }
+import ./laundry { Laundry, monday, open_laundry, usual_washer }
 import ./loads { BookedLoad }
 import ./main { play }
 import ./models/blaming { drying_to_keep_up, watch_for_culprits, watch_for_runs }
@@ -39,7 +39,7 @@ type Steps = List<Step> where 20 <= it.size <= 30
 // `replaced` those that were waiting before the last suggested order, until that's undone.
 data Logbook {
   minute: Int = 540,
-  washer: Washer = Washer { pace: 4, dryers: 4, compartments: 8 },
+  washer: Washer = usual_washer,
   day: Day = Day { dryers: 4 },
   started: List<BookedLoad> = [],
   waiting: List<BookedLoad> = [],
@@ -123,7 +123,7 @@ fn take_step(laundry: Laundry, edit log: Logbook, shown: Board, step: Step) {
     :set_up(pace, dryers, compartments) => {
       settings = Settings { ..shown.settings, pace, dryers, compartments }
       tried = lead.send(Server.what_if.try_settings(monday, settings))
-      _ = lead.send(Server.washer.set_up(monday, Edit.of(shown.settings, settings)))
+      laundry.set_up(monday, pace: pace, dryers: dryers, compartments: compartments)
       if dryers != log.washer.dryers {
         log.day.changes.retain(change => change.minute != log.minute)
         log.day.changes.push(DryerChange { minute: log.minute, dryers })

@@ -7,25 +7,15 @@ import ../share/linen { Linen }
 import ./forecast { DryingTime }
 import ./hospitals
 import ./hospitals { HospitalDetails }
-import ./laundry { Laundry, monday, open_laundry, tuesday, usual_day }
+import ./laundry { Laundry, late_evening, monday, night_shift, open_laundry, tuesday, usual_day }
 import ./loads
 import ./loads { LoadCount, LoadDetails }
 import ./main { play }
 import ./order
 import ./people { invited }
 import ./totals { Totals }
-import ./washer
-import ./washer { Settings }
 
 with scenarios
-
-fn suggested(laundry: Laundry, day: Date = tuesday) -> SuggestedOrder {
-  laundry.lead.send(Server.suggested_order.ask(day)) else panic("no order was suggested")
-}
-
-fn use_order(laundry: Laundry, found: SuggestedOrder) {
-  laundry.lead.send(Server.suggested_order.follow(found.proposal))
-}
 
 fn numbers(found: SuggestedOrder) -> List<Int> { found.rows.map(row => row.number) }
 
@@ -33,36 +23,11 @@ fn ready_times(rows: [Row], dial: Dial) -> List<Text> {
   rows.map(row => dial.time(row.timing.ready))
 }
 
-// It's 00:06 on Tuesday. Behind last night's four loads of towels and one that has just gone in,
-// two more are waiting, and then two of sheets.
-pub fn night_shift() -> Laundry {
-  laundry = open_laundry()
-  laundry.open_at(tuesday, "00:00")
-  wait(14h + 50m)
-  for _ in 0..4 { laundry.start(laundry.ann.book(:towels, 36, "23:59")) }
-  wait(16m)
-  laundry.start(laundry.ann.book(:towels, 36, "02:00", tuesday))
-  for _ in 0..2 { _ = laundry.ann.book(:towels, 36, "02:00", tuesday) }
-  for _ in 0..2 { _ = laundry.bo.book(:sheets, 8, "01:10", tuesday) }
-  laundry
-}
-
-// It's 23:40 on Monday, with five loads of towels waiting, and then one of sheets.
-pub fn late_evening() -> Laundry {
-  laundry = open_laundry()
-  wait(14h + 40m)
-  towels = LoadDetails { ..laundry.ann.details(:towels, 36, "08:00"), truck_day: tuesday }
-  sheets = LoadDetails { ..laundry.bo.details(:sheets, 8, "00:20"), truck_day: tuesday }
-  laundry.ann.client.send(Server.loads.add(towels, 5))
-  laundry.bo.client.send(Server.loads.add(sheets, 1))
-  laundry
-}
-
 test "on the usual day the sheets go first, but only once the order is used" {
   play(() => {
     laundry = usual_day()
     shown = laundry.board(tuesday)
-    found = suggested(laundry)
+    found = laundry.suggested_order()
     expect numbers(found) == [5, 6, 7, 1, 2, 3, 4]
     expect ready_times(found.rows, found.dial)
       == ["06:40", "06:44", "06:48", "07:20", "07:24", "07:28", "07:32"]
@@ -75,7 +40,7 @@ test "on the usual day the sheets go first, but only once the order is used" {
     expect found.effect.newly_late.size == 0 and found.effect.newly_miss_midnight == 0
     expect laundry.board(tuesday) == shown
 
-    use_order(laundry, found)
+    laundry.use_order(found)
     used = laundry.board(tuesday)
     expect used.rows.map(row => (row.card, row.timing))
       == found.rows.map(row => (row.card, row.timing))
@@ -86,7 +51,7 @@ test "on the usual day the sheets go first, but only once the order is used" {
 
 test "a truck that would lose comes first, and the loads that would become late are counted" {
   play(() => {
-    found = suggested(usual_day(mercy_truck: "07:20"))
+    found = usual_day(mercy_truck: "07:20").suggested_order()
     expect numbers(found) == [5, 6, 7, 1, 2, 3, 4]
     expect (found.effect.before.lateness, found.effect.after.lateness, found.effect.newly_late.size)
       == (90, 24, 3)
@@ -105,7 +70,7 @@ test "each of a hospital's trucks is listed by itself, the earliest first, with 
     _ = laundry.bo.book(:sheets, 8, "09:55")
     _ = laundry.bo.book(:sheets, 8, "09:50")
     _ = laundry.ann.book(:sheets, 8, "09:55")
-    expect suggested(laundry, monday).trucks == [
+    expect laundry.suggested_order(monday).trucks == [
       Truck { hospital: "Royal", departs: 590, loads: 2, before: 1, after: 2 },
       Truck { hospital: "Mercy", departs: 595, loads: 1, before: 0, after: 1 },
       Truck { hospital: "Royal", departs: 595, loads: 1, before: 0, after: 1 },
@@ -116,7 +81,7 @@ test "each of a hospital's trucks is listed by itself, the earliest first, with 
 test "with nothing late there's no swap, but an order can save the stall" {
   play(() => {
     laundry = usual_day("10:00", "10:00")
-    found = suggested(laundry)
+    found = laundry.suggested_order()
     expect laundry.board(tuesday).swap is none and found.trucks.is_empty()
     expect (found.effect.before.stalled, found.effect.after.stalled, found.effect.after.lateness)
       == (20, 0, 0)
@@ -128,13 +93,13 @@ test "a pinned load keeps its number" {
     laundry = usual_day()
     booked = laundry.order(tuesday)
     laundry.pin(booked[6])
-    last_pinned = suggested(laundry)
+    last_pinned = laundry.suggested_order()
     expect numbers(last_pinned)[6] == 7 and last_pinned.rows[6].is_pinned
     expect (last_pinned.effect.after.lateness, last_pinned.effect.after.stalled) == (26, 12)
 
     laundry.pin(booked[6], false)
     laundry.pin(booked[0])
-    first_pinned = suggested(laundry)
+    first_pinned = laundry.suggested_order()
     expect numbers(first_pinned) == [1, 5, 6, 7, 2, 3, 4]
       and first_pinned.effect.after.lateness == 2
   })
@@ -142,7 +107,7 @@ test "a pinned load keeps its number" {
 
 test "an order is suggested behind the started loads and last night's" {
   play(() => {
-    found = suggested(night_shift())
+    found = night_shift().suggested_order()
     expect numbers(found) == [1, 4, 5, 2, 3]
     expect ready_times(found.rows[1..3], found.dial) == ["01:10", "01:14"]
     expect (found.effect.before.lateness, found.effect.after.lateness) == (24, 4)
@@ -152,7 +117,7 @@ test "an order is suggested behind the started loads and last night's" {
 
 test "a load that would be pushed past midnight is counted, though another is brought before it" {
   play(() => {
-    found = suggested(late_evening(), monday)
+    found = late_evening().suggested_order(monday)
     expect numbers(found) == [6, 1, 2, 3, 4, 5]
     expect (
       found.effect.before.lateness,
@@ -167,7 +132,7 @@ test "only a shift lead is given or uses an order, and only for a day that can b
     laundry = usual_day()
     expect laundry.ann.client.send(Server.suggested_order.ask(tuesday)) fails e
       and e.kind is :forbidden
-    following = Server.suggested_order.follow(suggested(laundry).proposal)
+    following = Server.suggested_order.follow(laundry.suggested_order().proposal)
     expect laundry.ann.client.send(following) fails e and e.kind is :forbidden
     expect laundry.lead.send(Server.suggested_order.ask(monday)) is none
     expect laundry.lead.send(Server.suggested_order.ask(monday.plus_days(-1) else never)) fails e
@@ -195,7 +160,7 @@ test "an order is refused if the waiting loads aren't as they were" {
   play(() => {
     laundry = usual_day()
     (booked, bo, (kim, _)) = (laundry.order(tuesday), laundry.bo.client, invited("Kim", :lead))
-    (found, last) = (suggested(laundry), booked[6])
+    (found, last) = (laundry.suggested_order(), booked[6])
     match change {
       :add => _ = laundry.bo.book(:sheets, 8, "12:00", tuesday)
       :remove => bo.send(Server.loads.remove(Seen.of(last)))
@@ -214,9 +179,9 @@ test "an order is refused if the waiting loads aren't as they were" {
 test "an order is refused once the next load has been started, or a pin has been taken out" {
   play(() => {
     laundry = night_shift()
-    (found, next) = (suggested(laundry), laundry.order(tuesday)[1])
+    (found, next) = (laundry.suggested_order(), laundry.order(tuesday)[1])
     laundry.pin(next)
-    around_the_pin = suggested(laundry)
+    around_the_pin = laundry.suggested_order()
     laundry.pin(next, false)
     expect_refusal(
       laundry,
@@ -236,12 +201,12 @@ test "an order is accepted after ten minutes, a booking for another day and a re
   day = each(monday, tuesday)
   play(() => {
     laundry = if day == monday { late_evening() } else { usual_day() }
-    found = suggested(laundry, day)
+    found = laundry.suggested_order(day)
     wait(10m)
     _ = laundry.bo.book(:sheets, 8, "12:00", tuesday.plus_days(1) else never)
     kill()
     scenarios.start([])
-    use_order(laundry, found)
+    laundry.use_order(found)
     expect laundry.order(day) == found.rows.map(row => row.card.load)
   })
 }
@@ -252,12 +217,12 @@ const no_longer_better =
 test "an order is refused if a new setup leaves it no better, and accepted if it's still better" {
   play(() => {
     laundry = usual_day("10:00", "10:00")
-    found = suggested(laundry)
-    laundry.set_dryers(tuesday, 7)
+    found = laundry.suggested_order()
+    laundry.set_up(tuesday, dryers: 7)
     expect_refusal(laundry, found.proposal, no_longer_better)
-    laundry.set_dryers(tuesday, 4)
-    laundry.open_at(tuesday, "07:00")
-    use_order(laundry, found)
+    laundry.set_up(tuesday, dryers: 4)
+    laundry.set_up(tuesday, opens: "07:00")
+    laundry.use_order(found)
   })
 }
 
@@ -266,7 +231,7 @@ test "an order is refused once the clock has left it no better, or its day is ov
   play(() => {
     laundry = open_laundry()
     for truck in ["09:45", "09:40"] { _ = laundry.bo.book(:sheets, 8, truck) }
-    found = suggested(laundry, monday)
+    found = laundry.suggested_order(monday)
     wait(10m)
     expect_refusal(laundry, found.proposal, no_longer_better)
     wait(15h)
@@ -279,7 +244,7 @@ test "a made-up order can't lose, repeat or add a load, or move a pinned one" {
     laundry = usual_day()
     booked = laundry.order(tuesday)
     laundry.pin(booked[3])
-    proposal = suggested(laundry).proposal
+    proposal = laundry.suggested_order().proposal
     ids = proposal.ids
     made_up: List<List<Text>> = [
       ids[..6].list(),
@@ -301,7 +266,7 @@ test "of two leads who use an order while a third pins a load, at most one is ac
   play(() => {
     laundry = usual_day()
     leads = [copy laundry.lead, invited("Kim", :lead).0, invited("Max", :lead).0]
-    (booked, found) = (laundry.order(tuesday), suggested(laundry))
+    (booked, found) = (laundry.order(tuesday), laundry.suggested_order())
     following = Server.suggested_order.follow(found.proposal)
     pinning = Server.order.set_pinned(tuesday, booked[0].id, true)
     replies = simulate(only: [], () => tasks.map_index(3, i => {
@@ -323,16 +288,9 @@ test "one suggestion takes a day of 150 loads from 266 hours of lateness to an h
   set_time_limit(5m)
   play(() => {
     laundry = open_laundry()
-    (lead, usual) = (laundry.lead, laundry.board(tuesday).settings)
-    _ = lead.send(Server.washer.set_up(tuesday, Edit.of(usual, Settings {
-      ..usual,
-      pace: 3,
-      compartments: 12,
-      dryers: 5,
-    })))
-
+    laundry.set_up(tuesday, pace: 3, dryers: 5, compartments: 12)
     for hour in reverse 10..=15 {
-      hospital_id = lead.send(Server.hospitals.add(HospitalDetails {
+      hospital_id = laundry.lead.send(Server.hospitals.add(HospitalDetails {
         name: "Hospital {hour}",
         distributor_id: laundry.ann.id,
       }))
@@ -343,9 +301,9 @@ test "one suggestion takes a day of 150 loads from 266 hours of lateness to an h
       }
     }
 
-    found = suggested(laundry)
+    found = laundry.suggested_order()
     expect found.effect.before.lateness == 15_960 and found.effect.after.lateness <= 60
-    use_order(laundry, found)
+    laundry.use_order(found)
     expect laundry.board(tuesday).totals == found.effect.after
     for i, row in found.rows {
       alike = found.rows[..i].filter(ahead => ahead.card.load.details == row.card.load.details)

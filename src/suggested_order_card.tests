@@ -2,21 +2,20 @@
 import test_tabs { BrowserTab, css, role }
 import server/scenarios
 import server/scenarios { wait }
-import ./board { column }
-import ./laundry { Laundry, open_laundry, tuesday, usual_day }
+import ./laundry {
+  Laundry, column, comparison, late_evening, monday_page, night_shift, open_laundry, tuesday,
+  tuesday_page, usual_day,
+}
 import ./loads
 import ./main { play }
-import ./suggested_order { late_evening, night_shift }
 
 with scenarios, test_tabs
 
-fn ask_on_the_page(laundry: Laundry, address: Str = "/?day=2027-03-02") -> BrowserTab {
+fn ask_on_the_page(laundry: Laundry, address: Str = tuesday_page) -> BrowserTab {
   tab = laundry.lead.open_tab(address)
   tab.click("Suggest an order")
   tab
 }
-
-fn figures(tab: BrowserTab) -> List<Text> { tab.texts(css(".suggested-order .comparison dd")) }
 
 fn warnings(tab: BrowserTab) -> List<Text> { tab.texts(css(".suggested-order p.warning")) }
 
@@ -26,11 +25,12 @@ test "a shift lead looks at the suggested order, and uses it for everyone" {
   set_time_limit(2m)
   play(() => {
     laundry = usual_day()
-    (tab, bo) = (ask_on_the_page(laundry), laundry.bo.client.open_tab("/?day=2027-03-02"))
+    (tab, bo) = (ask_on_the_page(laundry), laundry.bo.client.open_tab(tuesday_page))
     times: List<Text> = ["06:40", "06:44", "06:48", "07:20", "07:24", "07:28", "07:32"]
     expect tab.texts(css(".suggested-order .place")) == ["5", "6", "7", "1", "2", "3", "4"]
     expect ready_times(tab) == times
-    expect figures(tab) == ["90 min → 0 min", "3 → 0", "20 min → 0 min", "07:24 → 07:32"]
+    expect comparison(tab, ".suggested-order")
+      == ["90 min → 0 min", "3 → 0", "20 min → 0 min", "07:24 → 07:32"]
     expect tab.texts(css(".trucks dd")) == ["Royal 06:50: 0 of 3 → 3 of 3"]
     expect warnings(tab).is_empty() and bo.count(css(".suggested-order")) == 0
     expect column(tab, "ready")[0] == "07:08" and column(bo, "ready")[0] == "07:08"
@@ -75,7 +75,7 @@ test "the page says who would lose" {
       == ["Mercy 07:20: 4 of 4 → 1 of 4", "Royal 06:50: 0 of 3 → 3 of 3"]
     expect warnings(tab) == ["3 punctual loads would become late."]
     tab.click("Dismiss")
-    expect figures(tab).is_empty() and tab.is_visible("Suggest an order")
+    expect comparison(tab, ".suggested-order").is_empty() and tab.is_visible("Suggest an order")
   })
 }
 
@@ -101,7 +101,7 @@ test "the page warns of a load that would be pushed past midnight" {
 
 test "once the day is over, the page says so, and doesn't offer to suggest again" {
   set_time_limit(2m)
-  address = each("/", "/?day=2027-03-01")
+  address = each("/", monday_page)
   play(() => {
     laundry = late_evening()
     wait(19m)
@@ -144,7 +144,7 @@ test "a suggestion isn't carried to another day, even if it comes late" {
   play(() => {
     laundry = usual_day()
     _ = laundry.bo.book(:sheets, 8, "12:00")
-    tab = laundry.lead.open_tab("/?day=2027-03-02")
+    tab = laundry.lead.open_tab(tuesday_page)
     if is_late {
       tab.set_network(:late_request(5s), only: "suggested_order/ask")
     }

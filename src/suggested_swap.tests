@@ -2,10 +2,13 @@ import tasks
 import test_tabs { css }
 import time
 import server/scenarios
-import ./board { column, figures, towel_morning }
-import ./laundry { Laundry, monday, open_laundry, tuesday, usual_day }
+import ./laundry {
+  Laundry, column, comparison, figures, monday, open_laundry, towel_morning, tuesday, tuesday_page,
+  usual_day,
+}
 import ./main { play }
 import ./people { invited }
+import ./board
 
 with scenarios
 
@@ -19,9 +22,9 @@ fn suggested(laundry: Laundry, day: time.Date) -> Pair {
 test "a shift lead is shown the best swap, and follows it" with test_tabs {
   play(() => {
     laundry = towel_morning()
-    tab = laundry.lead.open_tab("/?day=2027-03-02")
+    tab = laundry.lead.open_tab(tuesday_page)
     expect tab.texts(css(".pair li span")) == ["3", "Towels for Mercy", "5", "Sheets for Royal"]
-    expect tab.texts(css(".suggested-swap dd")) == ["25 min → 5 min", "2 → 1", "20 min → 16 min"]
+    expect comparison(tab, ".suggested-swap") == ["25 min → 5 min", "2 → 1", "20 min → 16 min"]
     expect tab.count(css(".suggested-swap .warning")) == 0
     tab.click("Swap them")
     expect column(tab, "ready") == ["07:08", "07:12", "06:48", "07:20", "07:24", "07:20"]
@@ -33,7 +36,7 @@ test "a swap that would make a punctual load late says so" with test_tabs {
   play(() => {
     laundry = open_laundry()
     _ = laundry.ann.book(:sheets, 8, "06:43", tuesday)
-    tab = laundry.lead.open_tab("/?day=2027-03-02")
+    tab = laundry.lead.open_tab(tuesday_page)
     expect tab.is_visible("Every load makes its truck, so there's nothing to swap.")
 
     _ = laundry.bo.book(:sheets, 8, "06:30", tuesday)
@@ -73,7 +76,7 @@ test "a swap is refused, and no longer suggested, once one of its loads has been
     pair = suggested(laundry, monday)
     expect pair == Pair { first: towels, second: sheets }
 
-    laundry.lead.send(Server.order.start(Seen.of(towels)))
+    laundry.start(towels)
     expect laundry.lead.send(Server.suggested_swap.follow(Seen.of(pair))) fails e
       and e.message == "That load has already been started, so it keeps its place."
     laundry.lead.send(Server.suggested_swap.follow(Seen.of(suggested(laundry, monday))))
@@ -108,7 +111,7 @@ test "the page says when only the unpinned loads were tried" with test_tabs {
   play(() => {
     laundry = usual_day()
     for load in laundry.order(tuesday)[4..] { laundry.pin(load) }
-    tab = laundry.lead.open_tab("/?day=2027-03-02")
+    tab = laundry.lead.open_tab(tuesday_page)
     expect tab.is_visible("No single swap of unpinned loads would reduce the lateness.")
   })
 }

@@ -3,9 +3,8 @@ import test_tabs { css, role }
 import time { Date }
 import server/scenarios
 import server/scenarios { wait }
-import ./board { column }
-import ./forecast { DryerChange, Job, Washer }
-import ./laundry { open_laundry_at }
+import ./forecast { DryerChange, Job }
+import ./laundry { column, open_laundry_at, usual_washer }
 import ./loads
 import ./loads { BookedLoad }
 import ./main { play }
@@ -67,7 +66,7 @@ test "a truck in the hour that repeats is the first of the two" {
 test "the chart and the form's estimate skip the hour that the clocks do" {
   play(() => {
     laundry = open_laundry_at("Europe/Berlin", "2027-03-28T01:10:00+01:00")
-    laundry.open_at(spring, "02:30")
+    laundry.set_up(spring, opens: "02:30")
     laundry.start(laundry.ann.book(:towels, 36, "03:30", spring))
     tab = laundry.bo.client.open_tab("/")
     expect tab.texts(css(".tick")) == ["01:40", "01:50", "03:00", "03:10", "03:20", "03:30"]
@@ -157,8 +156,8 @@ test "however the clocks change, the page shows what they'll read as the plant d
     laundry = open_laundry_at(night.zone, night.begins)
     day = Date.parse(night.begins[..10]) else never
     opens = 80 + 4 * opens_after
-    laundry.open_at(day, written(opens))
-    var now = night.at - 40, washer = Washer { pace: 4, dryers: 4, compartments: 8 }
+    laundry.set_up(day, opens: written(opens))
+    var now = night.at - 40, washer = usual_washer
     var jobs = List<Job>(), waiting = List<BookedLoad>(), changes = List<DryerChange>()
     for round in rounds {
       truck = max(night.hands(now), min(now, night.at)) + 3 * round.truck_in
@@ -175,7 +174,7 @@ test "however the clocks change, the page shows what they'll read as the plant d
       wait(1m * round.pause)
       now += round.pause
       if round.dryers is some(dryers) and dryers != washer.dryers {
-        laundry.set_dryers(day, dryers)
+        laundry.set_up(day, dryers: dryers)
         washer.dryers = dryers
         changes.push(DryerChange { minute: now, dryers })
       }

@@ -1,15 +1,12 @@
-import calls { Edit, Seen }
 import test_tabs
 import server/scenarios
 import server/scenarios { wait }
 import ./account { sign_in_by_form }
-import ./forecast { DryerChange, Job, Washer }
-import ./laundry { monday, open_laundry }
+import ./forecast { DryerChange, Job }
+import ./laundry { monday, open_laundry, usual_washer }
 import ./main { play }
 import ./models/plant
 import ./models/plant { Day, Few, Minutes }
-import ./order
-import ./washer { Settings }
 
 with scenarios
 
@@ -50,7 +47,7 @@ test "the clock isn't moved until the started loads are dry by both the old time
     each(("America/New_York", 368m, "6 h 8 min"), ("Europe/Berlin", 68m, "68 min"))
   play(() => {
     laundry = open_laundry()
-    laundry.lead.send(Server.order.start(Seen.of(laundry.ann.book(:towels, 36, "12:00"))))
+    laundry.start(laundry.ann.book(:towels, 36, "12:00"))
     setting = Server.time_zone.set(zone)
     expect laundry.lead.send(setting) fails e and e.message.contains("Try again in {in_words}")
     laundry.lead.send(Server.time_zone.set("Europe/London"))  // It reads the same as UTC.
@@ -67,7 +64,7 @@ test "the clock isn't moved under a load from last night, or put back to before 
   play(() => {
     laundry = open_laundry()
     wait(14h + 50m)
-    laundry.lead.send(Server.order.start(Seen.of(laundry.ann.book(:towels, 36, "23:59"))))
+    laundry.start(laundry.ann.book(:towels, 36, "23:59"))
     wait(after_start)
     expect laundry.lead.send(Server.time_zone.set(zone)) fails e and e.message.contains("Try again")
   })
@@ -91,17 +88,15 @@ test "however the zone is changed, each load is ready when the plant has it read
     for step in steps {
       match step {
         :start(count, drying) => for _ in 0..count {
-          laundry.lead.send(Server.order.start(Seen.of(laundry.ann.book(:towels, drying, "23:59"))))
-          washer = Washer { pace: 4, dryers: 4, compartments: 8 }
-          day.jobs.push(Job { wash_from: minute, washer, drying, departs: 0 })
+          laundry.start(laundry.ann.book(:towels, drying, "23:59"))
+          day.jobs.push(Job { wash_from: minute, washer: usual_washer, drying, departs: 0 })
         }
         :pause(length) => {
           wait(1m * length)
           minute += length
         }
         :set_dryers(dryers) => if dryers != shown.settings.dryers {
-          change = Edit.of(shown.settings, Settings { ..shown.settings, dryers })
-          _ = laundry.lead.send(Server.washer.set_up(monday, change))
+          laundry.set_up(monday, dryers: dryers)
           day.changes.retain(other => other.minute != minute)
           day.changes.push(DryerChange { minute, dryers })
         }

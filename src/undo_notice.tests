@@ -1,29 +1,24 @@
 // These scenes undo an order on the page, and read back what it says.
 import calls { Seen }
-import test_tabs { BrowserTab, css }
+import test_tabs { css }
 import server/scenarios
 import server/scenarios { kill, wait }
-import ./board { column }
-import ./laundry { monday, tuesday, usual_day }
+import ./laundry {
+  column, comparison, late_evening, monday, monday_page, rearranged_day, tuesday, tuesday_page,
+  usual_day,
+}
 import ./loads
 import ./main { play }
 import ./order
 import ./people { invited }
-import ./suggested_order { late_evening }
-import ./undo { names, rearranged_day, undo_it, use_suggestion }
 
 with scenarios, test_tabs
-
-const tomorrow = "/?day=2027-03-02"
-
-// Lateness, late loads and stall.
-fn figures(tab: BrowserTab) -> List<Text> { tab.texts(css(".undo-question dd")) }
 
 test "a shift lead is asked first, and then undoes the order for everyone" {
   set_time_limit(2m)
   play(() => {
     laundry = usual_day()
-    (tab, bo) = (laundry.lead.open_tab(tomorrow), laundry.bo.client.open_tab(tomorrow))
+    (tab, bo) = (laundry.lead.open_tab(tuesday_page), laundry.bo.client.open_tab(tuesday_page))
     tab.click("Suggest an order")
     expect not tab.is_visible("Undo that order")
     tab.click("Use this order")
@@ -33,16 +28,16 @@ test "a shift lead is asked first, and then undoes the order for everyone" {
 
     used = laundry.board(tuesday)
     tab.click("Undo that order")
-    expect figures(tab) == ["0 min → 90 min", "0 → 3", "0 min → 20 min"]
+    expect comparison(tab, ".undo-question") == ["0 min → 90 min", "0 → 3", "0 min → 20 min"]
     tab.click("Cancel")
-    expect figures(tab).is_empty() and laundry.board(tuesday) == used
+    expect comparison(tab, ".undo-question").is_empty() and laundry.board(tuesday) == used
 
     tab.click("Undo that order")
     tab.click("Undo it")
     wait(1s)
     times: List<Text> = ["07:08", "07:12", "07:16", "07:20", "07:16", "07:20", "07:24"]
     expect column(tab, "ready") == times and column(bo, "ready") == times
-    expect figures(tab).is_empty() and not tab.is_visible("Undo that order")
+    expect comparison(tab, ".undo-question").is_empty() and not tab.is_visible("Undo that order")
     tab.click("Suggest an order")
     expect tab.texts(css(".suggested-order .place")) == ["5", "6", "7", "1", "2", "3", "4"]
   })
@@ -52,17 +47,17 @@ test "the figures follow what changes while the page asks, and a lost reply does
   set_time_limit(2m)
   play(() => {
     (laundry, booked) = rearranged_day()
-    tab = laundry.lead.open_tab(tomorrow)
+    tab = laundry.lead.open_tab(tuesday_page)
     tab.click("Undo that order")
     fourth = laundry.bo.book(:sheets, 8, "06:50", tuesday)
     laundry.lead.send(Server.order.move(tuesday, fourth.id, booked[4].id))
     laundry.ann.client.send(Server.loads.remove(Seen.of(booked[1])))
     wait(5s)
-    expect figures(tab)[0] == "2 min → 42 min"
+    expect comparison(tab, ".undo-question")[0] == "2 min → 42 min"
     tab.set_network(:lost_reply(1))
     tab.click("Undo it")
     expect scenarios.becomes_true(10s, () => tab.is_visible("The order has been undone."))
-    expect names(laundry, booked + [fourth]) == "S4 T1 T3 T4 S1 S2 S3"
+    expect laundry.load_names(booked + [fourth]) == "S4 T1 T3 T4 S1 S2 S3"
   })
 }
 
@@ -72,21 +67,22 @@ test "a lead who agrees after another order has been used is refused, and can un
     laundry = usual_day()
     booked = laundry.order(tuesday)
     laundry.pin(booked[6])
-    use_suggestion(laundry)
-    kim = invited("Kim", :lead).0.open_tab(tomorrow)
+    laundry.use_order(laundry.suggested_order())
+    kim = invited("Kim", :lead).0.open_tab(tuesday_page)
     kim.click("Undo that order")
     laundry.pin(booked[6], false)
-    use_suggestion(laundry)
+    laundry.use_order(laundry.suggested_order())
     wait(5s)
-    expect figures(kim).is_empty() and kim.is_visible("That order can no longer be undone.")
+    expect comparison(kim, ".undo-question").is_empty()
+      and kim.is_visible("That order can no longer be undone.")
     kim.click("Undo it")
     expect kim.is_visible("Another order has been used since, so that one can't be undone.")
-    expect names(laundry, booked) == "S1 S2 S3 T1 T2 T3 T4"
+    expect laundry.load_names(booked) == "S1 S2 S3 T1 T2 T3 T4"
 
     kim.click("Undo that order")
-    expect figures(kim)[0] == "0 min → 26 min"
+    expect comparison(kim, ".undo-question")[0] == "0 min → 26 min"
     kim.click("Undo it")
-    expect names(laundry, booked) == "T1 S1 S2 T2 T3 T4 S3"
+    expect laundry.load_names(booked) == "T1 S1 S2 T2 T3 T4 S3"
       and not kim.is_visible("Undo that order")
   })
 }
@@ -95,9 +91,9 @@ test "a lead who agrees after someone else has undone the order is told so" {
   set_time_limit(2m)
   play(() => {
     (laundry, _) = rearranged_day()
-    kim = invited("Kim", :lead).0.open_tab(tomorrow)
+    kim = invited("Kim", :lead).0.open_tab(tuesday_page)
     kim.click("Undo that order")
-    _ = undo_it(laundry)
+    _ = laundry.undo_order()
     wait(5s)
     kim.click("Undo it")
     expect kim.is_visible("That order has already been undone.")
@@ -121,10 +117,10 @@ test "after a restart, another lead is offered it on that day alone, and leaving
 
 test "a lead who agrees once the day is over is told so" {
   set_time_limit(2m)
-  address = each("/", "/?day=2027-03-01")
+  address = each("/", monday_page)
   play(() => {
     laundry = late_evening()
-    use_suggestion(laundry, monday)
+    laundry.use_order(laundry.suggested_order(monday))
     wait(19m)
     tab = laundry.lead.open_tab(address)
     tab.click("Undo that order")
@@ -139,9 +135,9 @@ test "the offer lasts when every load has been removed" {
   play(() => {
     (laundry, booked) = rearranged_day()
     for load in booked { laundry.lead.send(Server.loads.remove(Seen.of(load))) }
-    tab = laundry.lead.open_tab(tomorrow)
+    tab = laundry.lead.open_tab(tuesday_page)
     tab.click("Undo that order")
-    expect figures(tab) == ["0 min", "0", "0 min"]
+    expect comparison(tab, ".undo-question") == ["0 min", "0", "0 min"]
     tab.click("Undo it")
     expect laundry.order(tuesday).is_empty() and not tab.is_visible("Undo that order")
   })

@@ -4,8 +4,7 @@ import test_tabs { BrowserTab, css }
 import time { Date }
 import server/scenarios
 import server/scenarios { wait }
-import ./board { figures }
-import ./laundry { Laundry, monday, open_laundry, tuesday }
+import ./laundry { Laundry, figures, monday, open_laundry, tuesday }
 import ./loads
 import ./loads { BookedLoad, LoadDetails }
 import ./main { play }
@@ -26,8 +25,7 @@ const royal_notice: List<Text> = [
 fn forgotten_sheets() -> (Laundry, BookedLoad) {
   laundry = open_laundry()
   wait(14h + 57m)
-  details = LoadDetails { ..laundry.bo.details(:sheets, 8, "07:30"), truck_day: tuesday }
-  laundry.bo.client.send(Server.loads.add(details, 1))
+  laundry.bo.book_for_tomorrows_truck(:sheets, 8, "07:30")
   sheets = copy laundry.order()[0]
   (laundry, sheets)
 }

@@ -1,25 +1,20 @@
-import test_tabs { css }
+import test_tabs
 import server/scenarios
 import server/scenarios { wait }
 import ../share/minutes
-import ./board { column, figures, towel_morning }
-import ./laundry { Laundry, monday, open_laundry, tuesday }
+import ./laundry {
+  Laundry, column, comparison, figures, monday, open_laundry, towel_morning, tuesday, tuesday_page,
+}
 import ./main { play }
-import ./order
 import ./time_zone
 import ./what_if
 
 with scenarios
 
-fn set_pace_and_dryers(laundry: Laundry, day: Date, pace: Pace, dryers: DryerCount) {
-  seen = laundry.board(day).settings
-  _ = laundry.lead.send(Server.washer.set_up(day, Edit.of(seen, Settings { ..seen, pace, dryers })))
-}
-
 test "a shift lead sees what a fifth dryer would do before saving it" with test_tabs {
   play(() => {
     laundry = towel_morning()
-    tab = laundry.lead.open_tab("/?day=2027-03-02")
+    tab = laundry.lead.open_tab(tuesday_page)
     tab.click("Washer and dryers")
     tab.type("Dryers in service", "13")
     tab.click("Save")
@@ -28,7 +23,7 @@ test "a shift lead sees what a fifth dryer would do before saving it" with test_
     // The sheets are then ready at 06:56, and the gowns wait 4 minutes for their dryer.
     tab.type("Dryers in service", "5")
     expect tab.is_visible("A wash takes 32 min. The dryers keep up with loads that dry in 20 min.")
-    expect tab.texts(css("dialog .comparison dd")) == ["25 min → 0 min", "2 → 0", "20 min → 4 min"]
+    expect comparison(tab, "dialog") == ["25 min → 0 min", "2 → 0", "20 min → 4 min"]
     expect laundry.board(tuesday).settings.dryers == 4
 
     tab.type("Washer opens at", "05:00")
@@ -41,17 +36,15 @@ test "a shift lead sees what a fifth dryer would do before saving it" with test_
 test "a setup holds for later days until it's changed, and not for earlier ones" {
   play(() => {
     laundry = open_laundry()
-    set_pace_and_dryers(laundry, monday.plus_days(3) else never, 6, 2)
-    set_pace_and_dryers(laundry, tuesday, 5, 3)
+    laundry.set_up(monday.plus_days(3) else never, pace: 6, dryers: 2)
+    laundry.set_up(tuesday, pace: 5, dryers: 3)
     paces = [0, 1, 2, 3, 4].map(n => laundry.board(monday.plus_days(n) else never).settings.pace)
     expect paces == [4, 5, 5, 6, 6]
   })
 }
 
 fn start_towels(laundry: Laundry, count: Int) {
-  for _ in 0..count {
-    laundry.lead.send(Server.order.start(calls.Seen.of(laundry.ann.book(:towels, 36, "12:00"))))
-  }
+  for _ in 0..count { laundry.start(laundry.ann.book(:towels, 36, "12:00")) }
 }
 
 // Each load's time of leaving the washer, and its dryer.
@@ -64,7 +57,7 @@ test "a new pace leaves started loads as they were" {
     laundry = open_laundry()
     start_towels(laundry, 2)
     _ = laundry.bo.book(:sheets, 8, "12:00")
-    set_pace_and_dryers(laundry, monday, 2, 4)
+    laundry.set_up(monday, pace: 2, dryers: 4)
     expect exits(laundry) == ["09:32 to 1", "09:36 to 2", "09:38 to 3"]
   })
 }
@@ -74,7 +67,7 @@ test "a dryer that breaks down affects the loads in the washer, and not those th
     laundry = open_laundry()
     start_towels(laundry, 3)
     wait(36m)
-    set_pace_and_dryers(laundry, monday, 4, 1)
+    laundry.set_up(monday, pace: 4, dryers: 1)
     expect exits(laundry) == ["09:32 to 1", "09:36 to 2", "10:08 to 1"]
   })
 }
@@ -88,7 +81,7 @@ test "a dryer that's brought in ends a stall from that minute, and no sooner" {
     five_dryers = Settings { ..laundry.board().settings, dryers: 5 }
     expect laundry.lead.send(Server.what_if.try_settings(monday, five_dryers)).stalled == 7
 
-    set_pace_and_dryers(laundry, monday, 4, 5)
+    laundry.set_up(monday, pace: 4, dryers: 5)
     wait(1h)
     expect exits(laundry)[4] == "09:55 to 5" and laundry.board().totals.stalled == 7
   })
@@ -100,9 +93,9 @@ test "taking back a change of dryers in the same minute does what its preview sa
     start_towels(laundry, 5)
     wait(55m)
     four_dryers = laundry.board().settings
-    set_pace_and_dryers(laundry, monday, 4, 5)
+    laundry.set_up(monday, pace: 4, dryers: 5)
     tried = laundry.lead.send(Server.what_if.try_settings(monday, four_dryers))
-    set_pace_and_dryers(laundry, monday, 4, 4)
+    laundry.set_up(monday, pace: 4, dryers: 4)
     expect tried.stalled == 20 and laundry.board().totals == tried
   })
 }
@@ -110,9 +103,9 @@ test "taking back a change of dryers in the same minute does what its preview sa
 test "a change of dryers doesn't come round again after the clock is put back" {
   play(() => {
     laundry = open_laundry()
-    set_pace_and_dryers(laundry, monday, 4, 1)
+    laundry.set_up(monday, pace: 4, dryers: 1)
     laundry.lead.send(Server.time_zone.set("Atlantic/Azores"))
-    set_pace_and_dryers(laundry, monday, 4, 4)
+    laundry.set_up(monday, pace: 4, dryers: 4)
     wait(45m)
     start_towels(laundry, 2)
     expect exits(laundry) == ["09:17 to 1", "09:21 to 2"]
@@ -125,12 +118,12 @@ test "a change of dryers replaces one that seems later because summer time has e
     wait(24h * 33 + 6h + 30m)
     (laundry, day) = (open_laundry(), Date { year: 2027, month: 4, day: 4 })
     laundry.lead.send(Server.time_zone.set("Australia/Sydney"))
-    set_pace_and_dryers(laundry, day, 4, 1)
+    laundry.set_up(day, pace: 4, dryers: 1)
     wait(30m)
-    set_pace_and_dryers(laundry, day, 4, 4)
+    laundry.set_up(day, pace: 4, dryers: 4)
     for _ in 0..2 {
       towels = laundry.ann.book(:towels, 36, "12:00", day)
-      laundry.lead.send(Server.order.start(calls.Seen.of(towels)))
+      laundry.start(towels)
     }
 
     shown = laundry.board(day)
@@ -141,9 +134,9 @@ test "a change of dryers replaces one that seems later because summer time has e
 test "a dryer that was mended doesn't break down again after the clock is put back" {
   play(() => {
     laundry = open_laundry()
-    set_pace_and_dryers(laundry, monday, 4, 1)
+    laundry.set_up(monday, pace: 4, dryers: 1)
     wait(30m)
-    set_pace_and_dryers(laundry, monday, 4, 4)
+    laundry.set_up(monday, pace: 4, dryers: 4)
     laundry.lead.send(Server.time_zone.set("Atlantic/Azores"))
     start_towels(laundry, 2)
     expect exits(laundry) == ["09:02 to 1", "09:06 to 2"]
@@ -153,9 +146,9 @@ test "a dryer that was mended doesn't break down again after the clock is put ba
 test "nor does it if the clock is put back to the very minute that it broke down" {
   play(() => {
     laundry = open_laundry()
-    laundry.set_dryers(monday, 1)
+    laundry.set_up(monday, dryers: 1)
     wait(1h)
-    laundry.set_dryers(monday, 4)
+    laundry.set_up(monday, dryers: 4)
     laundry.lead.send(Server.time_zone.set("Atlantic/Azores"))
     start_towels(laundry, 2)
     expect exits(laundry) == ["09:32 to 1", "09:36 to 2"]
@@ -167,7 +160,7 @@ test "a run is still blamed for a stall that an extra dryer cut short" {
     laundry = open_laundry()
     start_towels(laundry, 5)
     wait(55m)
-    set_pace_and_dryers(laundry, monday, 4, 5)
+    laundry.set_up(monday, pace: 4, dryers: 5)
     expect laundry.board().runs.map(run => (run.places, run.harm.stall)) == [([0, 1, 2, 3, 4], 7)]
   })
 }
@@ -180,7 +173,7 @@ test "the washer isn't set up by a distributor, over someone's change, or for a 
     slower = Server.washer.set_up(monday, Edit.of(seen, Settings { ..seen, pace: 9 }))
     expect not laundry.ann.client.open_tab("/").is_visible("Washer and dryers")
     expect laundry.ann.client.send(slower) fails e and e.kind is :forbidden
-    set_pace_and_dryers(laundry, monday, 5, 3)
+    laundry.set_up(monday, pace: 5, dryers: 3)
     expect laundry.lead.send(slower) fails e and e.code == "changed_elsewhere"
     yesterday = monday.plus_days(-1) else never
     expect laundry.lead.send(Server.washer.set_up(yesterday, Edit.of(seen, seen))) fails e
