@@ -23,11 +23,10 @@ Each person sees and does only what this table says.
 
 ## Other rules that a user would notice
 The forecast:
-- A wash takes the pace times the number of compartments. A new laundry opens at 06:00, with a pace of 4 minutes, 8 compartments and 4 dryers.
 - A load's turn to go in comes once the one in front has moved on a compartment, there's room for it, and the washer isn't stalled. A waiting load's comes no sooner than the washer opens, or than now, so its forecast slips until it's started.
 - A started load's wash counts from the minute that it was marked, even if that was before its turn. The next load's counts from its turn, and the others follow it.
 - An early start doesn't open the washer. If one load is started at 05:00, the rest are still forecast from 06:00, until a shift lead changes the opening time.
-- Lateness is the minutes by which each load misses its truck, added up. No hospital counts for more than another, and a load whose truck has already left still counts.
+- No hospital's lateness counts for more than another's, and a load whose truck has already left still counts.
 - Of several free dryers, a load takes the lowest number. One that's ready at the minute that its truck leaves is on time.
 - A new pace is for the loads that haven't been started. A new number of dryers is also for those that are still in the washer, and it's the highest-numbered dryers that go out of service.
 - A load that can leave at the very minute of a change of dryers gets out ahead of it. A change replaces another from the same minute, and any that seem later because the clock has been put back.
@@ -38,28 +37,27 @@ The forecast:
 - A new time zone that moves the clock, or the time that a started load has to go, is refused until every started load is dry by both the old time and the new, and the refusal says how long that is. It forgets the changes of dryers that it would put in the future.
 
 Through the night:
-- Each day has its own order, but its loads go in behind all that were started on earlier days, however long ago. Every time, preview, estimate and swap allows for those.
+- A day's loads go in behind all that were started on earlier days, however long ago. Every time, preview, estimate and swap allows for those.
 - A change of dryers also applies to earlier days' loads that are still in the washer, and a day's own number of dryers counts as a change at its midnight. The new day's board shows that in advance. The old day's board and My loads show it from midnight.
 - A day's chart also shows the earlier days' loads that aren't dry when it begins, marked as such, from midnight on. Their trucks stay on their own day's chart.
 - A load's wait and lateness count in its own day's figures only. So a run of an earlier day's loads is named for what it costs this day's, and has only those that weren't dry at midnight.
 - The day before's waiting loads aren't allowed for. The board warns of them if they wouldn't all be dry when the day's washer opens.
 
 Who is blamed for a stall:
-- A load is slow if it takes longer to dry than the pace times the number of dryers: its own, or those of any later load whose wash ends before it's dry. "Just fast enough" is the least of those figures.
+- Whether a load is slow goes by its own pace and dryers, and by those of each later load whose wash ends before it's dry. "Just fast enough" is the least pace times dryers among those.
 - Each board goes by the loads on its own chart. So if the pace is quickened at midnight, the new day's board can blame loads that the old day's doesn't mark as slow.
 - A load's dryers are those in service as it leaves the washer, and not those that it waited for. So if dryers are cut and brought back while one load waits, that stall may be blamed on nobody.
-- A run is one distributor's slow loads that overlap at the dryers and meet a stall. Its cost is measured against a day on which they dried just fast enough, the dryers changed at the same times, and the next load went in when its turn came on that day. So two runs' costs needn't add up to the day's.
-- A run is shown if it adds to the day's minutes of stall, or holds up someone else's load by making the washer stall sooner. Those that add most come first, and any that are already dry come last.
-- Each distributor's slow loads on the chart, earlier days' too, are also measured all together, in the same way. If that day has less stall, or has someone else's late load on time, the distributor is named above the runs, with the minutes that they add and how many of whose loads they make late. Those who make most loads late come first. It's left out if one of their runs says the same.
+- On the day that a run is measured against, the dryers change at the same times, and the next load goes in when its turn comes on that day. Each run is measured by itself, so their stalls needn't add up to the day's.
+- The runs that add most stall come first, and any that are already dry come last.
+- A distributor is judged by all of their slow loads on the chart, earlier days' too. One who is at fault is named above the runs, with the minutes that they add and how many of whose loads they make late, unless one of their runs says the same. Those who make most loads late come first.
 - Runs after the third are folded away, except one that makes a load late, unless its distributor is named above the runs for making a load late. The page says that no one distributor is the cause only if nobody is named.
 
 The suggested swap:
-- It's the best of those between unpinned waiting loads. Of swaps that do equally well, it's the one whose loads are closest. The page says if it would make a punctual load late, and how many loads would newly be marked "Won't go in before midnight". The server refuses it if it no longer helps.
+- Of swaps that do equally well, it's the one whose loads are closest. The page says if it would make a punctual load late, and how many loads would newly be marked "Won't go in before midnight". The server refuses it if it no longer helps.
 - The page never says that every load makes its truck while one has that mark, or while it tells of unwashed loads.
 
 A suggested order:
 - A shift lead can ask for one on any day that can still be changed. Asking changes nothing, and the answer comes within five seconds for 300 loads, behind no more than one full day's backlog.
-- One order is better than another if it has less lateness, or the same lateness and fewer minutes of stall. Only one that's better than the present one is suggested, and it never leaves more lateness than the suggested swap would.
 - Of orders that do equally well, with up to seven loads free to move, it's the one that moves the loads least. An order may move many loads for a small gain.
 - Unpinned loads with the same drying time and time of leaving keep their order among themselves, whatever their hospital and linen.
 - The lead is shown the new order with its ready times, the day's figures before and after, each truck that would leave with more or fewer of the day's loads, and how many loads would newly be late or miss midnight. Trucks that lose come first, then the earliest, then by name.
@@ -69,9 +67,9 @@ A suggested order:
 Undoing a suggested order:
 - Once one has been used, every shift lead is offered "Undo that order" on that day's board, with the date and time that it was used, by the laundry's clock. The offer lasts until it's taken or the day can no longer be changed, even if no load would move.
 - It puts the waiting loads back in the order that they had among themselves just before. Moves and swaps made since are lost, and the result needn't be better.
-- A load that has joined the day since keeps its number, as started and pinned ones do, and the others go around them. One that has left doesn't come back, and one that went to another day and returned counts as having joined.
+- They go around those that keep their numbers. A load that has left the day doesn't come back, and one that went to another day and returned counts as new.
 - The page asks first, with the day's figures before and after, and how many loads would newly be marked "Won't go in before midnight". Those follow any change that's made while it asks, and such a change is no reason to refuse. Going to another day puts the question away.
-- Only the day's latest order can be undone, and only once. There's no redo. A press that was meant for an order which has since been undone or followed by another is refused, as is one for a day that's over. A refusal changes nothing, and says why.
+- There's no redo. A press that was meant for an order which has since been undone or followed by another is refused, and the refusal says why.
 
 Pins:
 - A shift lead pins or unpins a waiting load on any day that can still be changed. That binds only the suggestions and an undo, and other loads may still pass it.
@@ -83,7 +81,6 @@ Booking:
 - A truck leaves within a week of the wash, and can't be one that has already left.
 - The form suggests the linen's usual drying time, and a truck on the day of washing. Neither replaces what was typed or booked, except that a usual drying time follows the linen, and a truck moves on to the day of washing if it would leave before that.
 - An edited load keeps its place. One that's moved to another day joins the end of that.
-- Only the first waiting load of today's order can be started, and the page asks before it marks one.
 - A waiting load whose turn comes at or after the midnight that ends its day is marked "Won't go in before midnight", on the board and in My loads, and the booking form says so of new ones. Until then it has a forecast, and counts in the day's figures.
 - A load that's still waiting at midnight is shown as not washed, until it's moved to another day or removed. It isn't in any day's figures or chart, and My loads lists it for a week. One that was started stays in My loads until it's dry.
 - Today's board, and no other day's, tells everyone who may see it how many loads of the past seven days are still not washed. It lists each such day, the earliest first, with a link and the hospitals' names.
