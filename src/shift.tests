@@ -38,6 +38,7 @@ type Steps = List<Step> where 20 <= it.size <= 30
 // What someone would have written down. `day` has the loads that have been started, and
 // `replaced` those that were waiting before the last suggested order, until that's undone.
 data Logbook {
+  distributor_ids: Map<Text, Text>,  // by hospital
   minute: Int = 540,
   washer: Washer = usual_washer,
   day: Day = Day { dryers: 4 },
@@ -51,7 +52,7 @@ fn Logbook.start_next(edit self) {
   load = @waiting.remove(0)
   departs = load.details.truck_time.hour * 60 + load.details.truck_time.minute
   @day.jobs.push(Job { wash_from: @minute, washer: @washer, drying: load.details.drying, departs })
-  @day.distributors.push(load.details.hospital_id)
+  @day.distributors.push(@distributor_ids.get(load.details.hospital_id) else never)
   @started.push(load)
 }
 
@@ -186,7 +187,8 @@ test "through any shift, the board shows what the plant will do" (steps: Steps) 
   set_time_limit(2m)
   play(() => {
     laundry = open_laundry()
-    var log = Logbook {}, shown = laundry.board()
+    distributor_ids = Map.of([copy laundry.ann, copy laundry.bo], it => (it.hospital_id, it.id))
+    var log = Logbook { distributor_ids }, shown = laundry.board()
     for step in steps {
       take_step(laundry, edit log, shown, step)
       shown = laundry.board()
