@@ -26,9 +26,9 @@ import ./washer { Settings }
 
 // `today` and `minute` are the present at the laundry, and `dial` shows any minute of `day`.
 // `leftovers` are earlier days' loads that run into it, and the places in `runs` and `culprits`
-// count those first. A day that's over has its own
-// `unwashed` loads, and today's board has the past week's `unwashed_days`. `overrun` is when the
-// day before's waiting loads would all be dry, if this day's begin sooner.
+// count those first. A day that's over has its own `unwashed` loads, and today's board has the past
+// week's `unwashed_days`. `overrun` is when the day before's waiting loads would all be dry, if
+// this day's begin sooner.
 pub data Board {
   day: Date,
   today: Date,
