@@ -47,12 +47,13 @@ pub fn Lineup.new(started: [Started], changes: [DryerChange], queue: Queue) -> L
   line_up(started, changes, with_changes(started, changes), queue)
 }
 
-// The same started loads, with another queue behind them.
+// The same started loads, with others waiting behind them. That doesn't change the next turn.
 pub fn Lineup.with_waiting(self, loads: [Waiting]) -> Lineup {
   claim result.started == @started and result.changes == @changes
   claim result.queue == Queue { ..@queue, loads }
 
-  line_up(@started, @changes, @jobs[..@started.size], Queue { ..@queue, loads })
+  known_turn = @jobs.get(@started.size)?.wash_from
+  line_up(@started, @changes, @jobs[..@started.size], Queue { ..@queue, loads }, known_turn)
 }
 
 // The same loads, with other drying times. Other changes of dryers may then catch them in the
@@ -114,13 +115,23 @@ fn next_turn(started: [Started], ahead: [Job], since: Int, washer: Washer) -> In
   turns.next(ahead, started.map(load => load.earliest_turn), since, washer)
 }
 
-fn line_up(started: [Started], changes: [DryerChange], ahead: [Job], queue: Queue) -> Lineup {
+fn line_up(
+  started: [Started],
+  changes: [DryerChange],
+  ahead: [Job],
+  queue: Queue,
+  known_turn: Int? = none,
+) -> Lineup {
   proved require ahead.size == started.size and ahead == with_changes(started, changes)
+  proved require if known_turn is some(turn) {
+    turn == next_turn(started, ahead, queue.earliest_turn, queue.washer)
+  }
+
   claim result.started == started and result.changes == changes and result.queue == queue
 
   var jobs = ahead.list()
   if not queue.loads.is_empty() {
-    turn = next_turn(started, ahead, queue.earliest_turn, queue.washer)
+    turn = known_turn else next_turn(started, ahead, queue.earliest_turn, queue.washer)
     jobs.extend(queue.loads.map(load => queue.job(load, turn)))
   }
 
